@@ -1,0 +1,43 @@
+# Notes
+
+## Open questions
+- **Is a go the end of a poll?** The brief doesn't say. Here it isn't, since a no that comes a second after the go still matters. The poll stays open until its director closes it as launched or scrubbed.
+- **May a system change hands?** The brief doesn't say, but a launch attempt can outlast a shift. Here it may, in ways that don't let the director get round an answer.
+- **May the director own a system?** Here they may, since a small team has to double up.
+
+## Rules that must always hold
+### Who may see and do what
+- One server is for one team. Nobody joins without an invitation, and a visitor sees nothing.
+- **Crew** see every poll and its log, and answer for the systems that they own.
+- **A flight director** can also open a poll, take one over, and invite or disable crew. Only they see email addresses, as admins do.
+- **An admin** can do all that a flight director can, and gives out the roles.
+
+### Answers
+- Only a system's owner answers for it. Neither the director nor an admin can.
+- An answer is a no, or a yes with a start and a later end. Every yes expires.
+- Only a system's latest answer counts.
+- A no stands until the system's owner answers again.
+- While a poll is open, an owner's no is never turned away for coming from an old screen.
+- A yes from an old screen never replaces an answer that its sender hasn't seen.
+
+### The shared window
+- The window is exactly the moments at which every system's yes holds.
+- If the yeses share no moment, the board names each one that runs out before another begins.
+
+### The go
+- Only a poll's director records a go, and only while the server's time lies inside every system's latest span.
+- A no that was saved a moment earlier blocks the go, whatever the director's screen shows.
+- A go stands only for as long as every system stays ready. After any break, it takes a new go.
+
+### No way round an answer
+- No system is ever dropped from a poll.
+- The director can't take a system away from an owner whose answer is on the board.
+- A yes counts only while the person who gave it owns the system.
+
+### The record
+- Every change to a poll is logged, with who made it and when. The log is never edited.
+- A closed poll never changes.
+
+## Other rules
+- All times are in UTC, by the server's clock.
+- A yes holds from its start up to its end, but not at its end. So two that only touch share nothing.
