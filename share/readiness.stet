@@ -1,0 +1,106 @@
+// What the systems' answers add up to. The server decides by these functions, and the page draws
+// from them.
+import ./spans { Span }
+
+pub type Answer = unanswered | no | yes(Span)
+
+pub fn Answer.span(self) -> Span? {
+  if self is :yes(span) { span } else { none }
+}
+
+// What an answer means at one moment.
+pub type Standing = unanswered | no | not_yet | ready | ran_out
+
+pub fn Answer.standing_at(self, now: Moment) -> Standing {
+  claim (result is :ready) == (self is :yes(given) and given.from <= now < given.until)
+
+  match self {
+    :unanswered => :unanswered
+    :no => :no
+    :yes(span) if now < span.from => :not_yet
+    :yes(span) if now < span.until => :ready
+    :yes(_) => :ran_out
+  }
+}
+
+// The span of the answer at `early` runs out before that of the one at `late` begins.
+pub data Clash { early: Size, late: Size }
+
+spec fn Clash.is_among(self, answers: [Answer]) -> Bool {
+  answers.get(@early) is some(:yes(first))
+    and answers.get(@late) is some(:yes(second))
+    and first.until <= second.from
+}
+
+pub fn clashes(answers: [Answer]) -> List<Clash> {
+  claim every clash: Clash { result.has(clash) == clash.is_among(answers) }
+
+  var found = List<Clash>()
+  for early, answer in answers {
+    invariant every clash: Clash {
+      found.has(clash) == (clash.is_among(answers) and clash.early < early)
+    }
+
+    for late, other in answers {
+      invariant every clash: Clash {
+        found.has(clash)
+          == (clash.is_among(answers)
+            and (clash.early < early or (clash.early == early and clash.late < late)))
+      }
+
+      if answer is :yes(ending) and other is :yes(starting) and ending.until <= starting.from {
+        found.push(Clash { early, late })
+      }
+    }
+  }
+
+  found
+}
+
+// Returns what the yeses share, leaving out any system that hasn't said yes.
+pub fn overlap_so_far(answers: [Answer]) -> Span? {
+  spans.shared(answers.filter_map(answer => answer.span()))
+}
+
+// Returns the launch window, which takes a yes from every system.
+pub fn window(answers: [Answer]) -> Span? {
+  claim every moment: Moment {
+    (result is some(open) and open.from <= moment < open.until)
+      == (answers.size > 0
+        and every answer in answers { answer is :yes(span) and span.from <= moment < span.until })
+  }
+
+  if answers.all(answer => answer is :yes(_)) { overlap_so_far(answers) } else { none }
+}
+
+// When everyone has said yes, the board has either a window or a clash to show, and never both.
+pub proof fn window_or_clash(answers: [Answer]) {
+  require answers.size > 0 and answers.all(answer => answer is :yes(_))
+  claim (window(answers) is none) == (any clash: Clash { clash.is_among(answers) })
+
+  given = answers.filter_map(answer => answer.span())
+  if window(answers) is none {
+    early =
+      answers.find_where(answer => answer.span() == given.min_by(span => span.until)) else never
+    late = answers.find_where(answer => answer.span() == given.max_by(span => span.from)) else never
+    prove Clash { early, late }.is_among(answers)
+  }
+}
+
+// The one thing that the team most needs to know. A no comes first, and waiting for an answer comes
+// last, since that alone may need nobody to change anything.
+pub type Outlook = refused | no_overlap | ran_out | waiting | opens_later(Span) | open(Span)
+
+pub fn outlook(answers: [Answer], now: Moment) -> Outlook {
+  // The board says "all ready" exactly when every system is.
+  claim (result is :open(_))
+    == (answers.size > 0
+      and every answer in answers { answer is :yes(span) and span.from <= now < span.until })
+  claim (result is :refused) == answers.has(:no)
+
+  if answers.has(:no) { return :refused }
+  if not clashes(answers).is_empty() { return :no_overlap }
+  if answers.any(answer => answer.standing_at(now) is :ran_out) { return :ran_out }
+  shared = window(answers) else return :waiting
+  if shared.holds_at(now) { :open(shared) } else { :opens_later(shared) }
+}
