@@ -1,9 +1,22 @@
 // Who may see and do what. Queries and mutations get their polls from these functions, and don't
 // test the user themselves.
+import calls
 import server/backend { User }
-import ./state { Poll, State }
+import ./model { Poll }
+import ./roles { Role }
+import ./state { State }
 
 // Everyone who has an account was invited to the team, so they may all see every poll.
 pub fn polls_newest_first(db: State, _user: User) -> List<(Text, Poll)> {
   db.polls.all().reversed().map(row => (row.key(), row.value()))
+}
+
+pub fn poll(db: State, _user: User, id: Str) -> Poll {
+  db.polls.get(id) else fail calls.not_found("There's no such poll.")
+}
+
+pub fn may_direct(user: User) -> Bool { user.role >= Role.director.rank() }
+
+pub fn check_may_direct(user: User) {
+  if not may_direct(user) { fail calls.forbidden("Only a flight director can do that.") }
 }

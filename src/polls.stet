@@ -1,15 +1,44 @@
-// The list of polls.
+// What the page is told about the polls.
 import server/backend { User }
 import ./access
 import ./account
+import ./model { Poll }
 import ./state { State }
 
-pub data Summary { key id: Text, title: Text, director: Text }
+// One system's line on a board.
+pub data Station { key name: Text, owner: Text, owner_id: Text }
 
-export query list(user: User, db: State) -> List<Summary> {
-  access.polls_newest_first(db, user).map(((id, poll)) => Summary {
+// A poll, as one user sees it.
+pub data Board {
+  key id: Text,
+  title: Text,
+  briefing: Text,
+  director: Text,
+  opened_at: Moment,
+  revision: Int,
+  stations: List<Station>,
+}
+
+export query list(user: User, db: State) -> List<Board> {
+  access.polls_newest_first(db, user).map(((id, poll)) => shown(db, id, poll))
+}
+
+export query board(user: User, db: State, id: Text) -> Board {
+  shown(db, id, access.poll(db, user, id))
+}
+
+fn shown(db: State, id: Str, poll: Poll) -> Board {
+  Board {
     id,
     title: poll.title,
+    briefing: poll.briefing,
     director: account.name_of(db, poll.director_id),
-  })
+    opened_at: poll.opened_at,
+    revision: poll.revision,
+    stations: poll.systems.map((name, system) => Station {
+      name,
+      owner: account.name_of(db, system.owner_id),
+      owner_id: system.owner_id,
+    }),
+  }
 }

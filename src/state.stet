@@ -3,26 +3,30 @@
 import server/members
 import server/saved_state
 import server/store
+import ./model { Entry, Event, Poll }
+import ./poll_rules
 import ./roles { Role }
 
 // A form shows the message that follows each `where`.
 pub type UserName = Text
   where not it.is_blank() and it.char_count() <= 100, "Enter a name of up to 100 characters."
 
-pub type Title = Text
-  where not it.is_blank() and it.char_count() <= 80, "Enter a title of up to 80 characters."
-
-// One launch attempt.
-pub data Poll { title: Title, director_id: Text }
-
 // The whole team may see all of these rows.
 pub type State {
   // By user id. Show these to others, and not email addresses.
   pub names: store.Table<Text, UserName> = store.Table(),
-  pub polls: store.Table<Text, Poll> = store.Table(),  // by id, and so oldest first
+  pub polls: store.Table<Text, Poll> = store.Table(),        // by id, and so oldest first
+  pub log: store.Table<(Text, Int), Entry> = store.Table(),  // by poll and revision
 }
 
 pub State is store.Tables
+
+// Saves a poll, and logs what has happened to it.
+pub fn State.record(edit self, tx: saved_state.Tx, id: Str, take poll: Poll, take event: Event) {
+  poll.revision += 1
+  @log.insert((id, poll.revision), Entry { at: tx.now, author_id: tx.user_id, event })
+  @polls.put(id, poll)
+}
 
 pub const database = saved_state.Database<State>.new()
 
@@ -46,12 +50,41 @@ pub State is saved_state.Stored {
   // nothing is saved.
   fn rules(before: State, after: State, edit tx: saved_state.Tx) {
     // A new table won't compile until it's listed here. Give it a rule, or write `name: _`.
-    State { names, polls: _ } = after
+    State { names, polls, log } = after
+    (user_id, may_direct) = (tx.user_id, tx.role >= Role.director.rank())
 
-    only_own_name = names.all_changes(before.names, (member_id, _, _) => member_id == tx.user_id)
-    tx.guard_rule(
-      "only a director can set someone else's name",
-      only_own_name or tx.role >= Role.director.rank(),
+    only_own_name = names.all_changes(before.names, (member_id, _, _) => member_id == user_id)
+    tx.guard_rule("only a director can set someone else's name", only_own_name or may_direct)
+
+    rightful_director = polls.all_changes(before.polls, (_, previous, next) => {
+      poll_rules.has_rightful_director(previous, next, user_id, may_direct)
+    })
+
+    kept_director =
+      tx.keeps_rule("only a flight director takes charge of a poll", rightful_director)
+    proved require kept_director
+
+    nothing_dropped = polls.all_changes(
+      before.polls,
+      (_, previous, next) => poll_rules.drops_nothing(previous, next),
     )
+    kept_systems = tx.keeps_rule("no poll or system is ever dropped", nothing_dropped)
+    proved require kept_systems
+
+    is_logged = polls.all_changes(before.polls, (id, _, next) => {
+      next is some(poll)
+        and log.has((id, poll.revision))
+        and not before.log.has((id, poll.revision))
+    })
+
+    kept_logging = tx.keeps_rule("every change to a poll is logged", is_logged)
+    proved require kept_logging
+
+    log_is_true = log.all_changes(before.log, (_, previous, next) => {
+      previous is none and next is some(entry) and entry.author_id == user_id and entry.at == tx.now
+    })
+
+    kept_log = tx.keeps_rule("the log says who and when, and is never edited", log_is_true)
+    proved require kept_log
   }
 }

@@ -1,17 +1,74 @@
 // These tests break each rule in `State.rules` on purpose. The mutations never do, so nothing else
 // would notice if a rule were weakened or removed.
+import ./model { System }
 
-// Returns whether the rules let `user_id` make this edit.
-fn is_allowed(user_id: Str, role: Int = 0, make_edit: fn(edit State)) -> Bool {
-  before = State {}
-  var after = copy before, tx = saved_state.fake_tx(user_id, Moment.epoch(), role)
+const nine = Moment.epoch() + 9h
+
+// Dee directs a poll in which Bo owns the batteries and Wen the weather.
+fn sample_poll() -> Poll {
+  var poll = Poll { title: "Attempt 1", briefing: "", director_id: "dee", opened_at: nine }
+  poll.systems["Batteries"] = System { owner_id: "bo" }
+  poll.systems["Weather"] = System { owner_id: "wen" }
+  poll
+}
+
+// Dee and Flo are flight directors.
+fn tx_for(user_id: Str) -> saved_state.Tx {
+  role = if user_id == "dee" or user_id == "flo" { Role.director } else { Role.crew }
+  saved_state.fake_tx(user_id, nine, role.rank())
+}
+
+// Returns the name of the rule that stops this edit, or "" if none does.
+fn broken_by(user_id: Str, start: Poll = sample_poll(), make_edit: fn(edit State)) -> Text {
+  var before = State {}
+  before.record(tx_for("dee"), "1", start, :opened)
+  var after = copy before, tx = tx_for(user_id)
   make_edit(edit after)
   saved_state.run_rules(before, after, edit tx)
-  tx.broken_rule is none  // It's an Error, whose text() is the rule's message, or else its name.
+  if tx.broken_rule is some(rule) { "{rule.text()}" } else { "" }
+}
+
+// The same, for an edit to the poll that's properly logged.
+fn stopped_by(user_id: Str, start: Poll = sample_poll(), make_edit: fn(edit Poll)) -> Text {
+  broken_by(user_id, start: start, current => {
+    var poll = current.polls.get("1") else never
+    make_edit(edit poll)
+    current.record(tx_for(user_id), "1", poll, :opened)
+  })
 }
 
 test "only a director can set someone else's name" {
-  expect is_allowed("ann", current => current.names.put("ann", "Ann"))
-  expect not is_allowed("bo", current => current.names.put("ann", "Ann"))
-  expect is_allowed("bo", Role.director.rank(), current => current.names.put("ann", "Ann"))
+  expect broken_by(each("ann", "dee"), current => current.names.put("ann", "Ann")) == ""
+  expect broken_by("bo", current => current.names.put("ann", "Ann")).contains("name")
+}
+
+test "only a flight director takes charge of a poll" {
+  rule = "only a flight director takes charge of a poll"
+  expect stopped_by("flo", poll => { poll.director_id = "flo" }) == ""
+  expect stopped_by(each("bo", "dee"), poll => { poll.director_id = "bo" }) == rule
+
+  own_poll = Poll { ..sample_poll(), director_id: "bo" }
+  expect broken_by("bo", current => current.record(tx_for("bo"), "2", own_poll, :opened)) == rule
+}
+
+test "no poll or system is ever dropped" {
+  rule = "no poll or system is ever dropped"
+  expect stopped_by("dee", poll => { _ = poll.systems.swap_remove("Weather") }) == rule
+  expect broken_by("dee", current => current.polls.remove("1")) != ""
+}
+
+test "every change to a poll is logged" {
+  renamed = Poll { ..sample_poll(), title: "Attempt 2", revision: each(1, 2) }
+  expect broken_by("dee", current => current.polls.put("1", renamed)).contains("is logged")
+}
+
+test "the log says who and when, and is never edited" {
+  rule = "the log says who and when, and is never edited"
+  entry = Entry { at: nine, author_id: "bo", event: :opened }
+  expect broken_by("bo", current => current.log.put(("1", 2), entry)) == ""
+  expect broken_by("dee", current => current.log.put(("1", 2), entry)) == rule
+  expect broken_by("bo", current => current.log.put(("1", 2), Entry { ..entry, at: nine - 1m }))
+    == rule
+  expect broken_by("bo", current => current.log.put(("1", 1), entry)) == rule
+  expect broken_by("dee", current => current.log.remove(("1", 1))) == rule
 }

@@ -1,0 +1,72 @@
+// Opening a poll, with its systems and their owners.
+import calls
+import unicode
+import server/backend { Tx, User }
+import ./access
+import ./account
+import ./model { Note, Poll, System, SystemName, Title }
+import ./state { database, State }
+
+// This is far more than a director can call by voice, and keeps a board quick to draw.
+const max_systems = 40
+
+pub data Teammate { key id: Text, name: Text }
+
+// The people who can be given a system, by name.
+export query teammates(_user: User) -> List<Teammate> {
+  active = database.members().list().items.filter(member => not member.disabled)
+  active
+    .map(member => Teammate { id: member.id, name: account.name_of(database.state(), member.id) })
+    .sorted_by(teammate => unicode.name_key(teammate.name))
+}
+
+pub data Assignment { name: SystemName, owner_id: Text }
+
+// Returns the new poll's id.
+export mutation open(
+  user: User,
+  edit db: State,
+  edit tx: Tx,
+  title: Title,
+  briefing: Note,
+  systems: List<Assignment>,
+) -> Text {
+  access.check_may_direct(user)
+  if systems.is_empty() { fail calls.invalid("A poll needs at least one system.") }
+
+  var poll = Poll { title, briefing, director_id: user.id, opened_at: tx.now }
+  for i, system in systems {
+    name = new_name(poll, system.name, field: "systems[{i}].name")
+    check_on_team(tx, system.owner_id, field: "systems[{i}].owner_id")
+    poll.systems[name] = System { owner_id: system.owner_id }
+  }
+
+  id = tx.new_id()
+  if db.polls.has(id) { panic("a new id is never in use") }
+  db.record(tx, id, poll, :opened)
+  id
+}
+
+// Returns the name under which the poll can take one more system.
+fn new_name(poll: Poll, typed: Str, field: Str = "name") -> Text {
+  claim if succeeds { not poll.systems.has(result) }
+
+  name = Text(unicode.trim(typed))
+  looks_taken = poll.systems.any((other, _) => unicode.name_key(other) == unicode.name_key(name))
+  if poll.systems.has(name) or looks_taken {
+    fail calls.invalid("This poll already has a system called {name}.", field: field)
+  }
+
+  if name.is_empty() { fail calls.invalid("Name the system.", field: field) }
+  if poll.systems.size >= max_systems {
+    fail calls.invalid("A poll can have at most {max_systems} systems.")
+  }
+
+  name
+}
+
+pub fn check_on_team(tx: Tx, owner_id: Str, field: Str = "owner_id") {
+  if tx.members.get(owner_id)?.disabled != false {
+    fail calls.invalid("Choose an owner who is on the team.", field: field)
+  }
+}

@@ -1,0 +1,56 @@
+import server/scenarios { anonymous }
+import ./main { play }
+import ./team { Team, person }
+import ./polls
+import ./people
+
+with scenarios
+
+test "the whole team sees a new poll, with its systems in order" {
+  play(() => {
+    team = Team()
+    board = person("Observer").client.send(Server.polls.board(team.poll_id))
+    expect board.title == "Attempt 1" and board.director == "Dee"
+    expect board.stations.map(it => "{it.name} {it.owner}")
+      == ["Batteries Bo", "Cooling Cy", "Pointing Cy", "Weather Wen"]
+    expect anonymous().send(Server.polls.board(team.poll_id)) fails e and e.kind is :signed_out
+  })
+}
+
+test "crew can't open a poll" {
+  play(() => {
+    bo = person("Bo")
+    opening = Server.setup.open("Mine", "", [Assignment { name: "Batteries", owner_id: bo.id }])
+    expect bo.client.send(opening) fails e and e.message == "Only a flight director can do that."
+  })
+}
+
+test "a poll needs systems that have different names, and owners who are on the team" {
+  play(() => {
+    (dee, left) = (person("Dee", is_director: true), person("Left"))
+    dee.client.send(Server.people.set_disabled(left.id, true))
+    expect dee.client.send(Server.setup.teammates()).map(it => it.name) == ["Admin", "Dee"]
+
+    weather = Assignment { name: "Weather", owner_id: dee.id }
+    mistakes: List<(List<Assignment>, Str)> = [
+      ([], "A poll needs at least one system."),
+      (
+        [weather, Assignment { ..weather, name: " weather" }],
+        "This poll already has a system called weather.",
+      ),
+      ([Assignment { ..weather, owner_id: left.id }], "Choose an owner who is on the team."),
+      ([Assignment { ..weather, owner_id: "nobody" }], "Choose an owner who is on the team."),
+      (
+        List.filled_by(41, i => Assignment { ..weather, name: "System {i}" }),
+        "A poll can have at most 40 systems.",
+      ),
+    ]
+
+    for (systems, message) in mistakes {
+      expect dee.client.send(Server.setup.open("Attempt 1", "", systems)) fails e
+        and e.message == message
+    }
+
+    expect dee.client.send(Server.polls.list()).is_empty()
+  })
+}
