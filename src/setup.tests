@@ -1,4 +1,5 @@
-import server/scenarios { anonymous }
+import test_tabs
+import server/scenarios { anonymous, wait }
 import ./main { play }
 import ./team { Team, person }
 import ./polls
@@ -52,5 +53,45 @@ test "a poll needs systems that have different names, and owners who are on the 
     }
 
     expect dee.client.send(Server.polls.list()).is_empty()
+  })
+}
+
+test "a director opens a poll from the form, and is told of a mistake" with test_tabs {
+  play(() => {
+    (dee, _) = (person("Dee", is_director: true), person("Bo"))
+    tab = dee.client.open_tab("/")
+    tab.click("Open a poll")
+    tab.type("Title", "Attempt 1")
+    tab.click("Remove system 2")
+    tab.click("Add a system")
+    tab.type("System 4", "weather")
+    for number in 1..=4 {
+      tab.type("Owner {number}", if number == 3 { "Dee" } else { "Bo" })
+    }
+
+    tab.click("Open the poll")
+    expect tab.is_visible("This poll already has a system called weather.")
+
+    tab.type("System 4", "Telemetry")
+    tab.click("Open the poll")
+    board = dee.client.send(Server.polls.list())[0]
+    expect tab.address() == "/polls/{board.id}"
+    expect board.stations.map(it => "{it.name} {it.owner}")
+      == ["Batteries Bo", "Pointing Bo", "Weather Dee", "Telemetry Bo"]
+  })
+}
+
+test "the next poll starts with the last one's systems, and is opened once" with test_tabs {
+  play(() => {
+    team = Team()
+    tab = team.dee.client.open_tab("/new-poll")
+    tab.type("Title", "Attempt 2")
+    tab.set_network(:lost_reply(1))
+    tab.click("Open the poll")
+    wait(10s)
+    boards = team.dee.client.send(Server.polls.list())
+    expect boards.map(it => it.title) == ["Attempt 2", "Attempt 1"]
+    expect boards[0].stations.map(it => it.owner) == ["Bo", "Cy", "Cy", "Wen"]
+    expect not team.bo.client.open_tab("/").is_visible("Open a poll")
   })
 }

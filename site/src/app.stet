@@ -5,7 +5,9 @@ import site
 import ./layout { Doorway }
 import ./account_screen
 import ./home_screen
+import ./new_poll_screen
 import ./people_screen
+import ./poll_screen
 import ./reset_screens
 import ./sign_in { SignInForm }
 

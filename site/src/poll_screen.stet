@@ -1,0 +1,19 @@
+// One poll's board.
+import ../../src/polls
+import ./layout { Shell }
+
+view PollScreen(id: Text) at "/polls/{id}" in Shell {
+  live board = await Server.polls.board(id)
+
+  <title>{@board.title}</title>
+  <header>
+    <hgroup>
+      <h1>{@board.title}</h1>
+      <p>"Directed by {@board.director}"</p>
+    </hgroup>
+  </header>
+  if not @board.briefing.is_blank() { <p class="briefing">{@board.briefing}</p> }
+  <ul class="list">
+    for station in @board.stations { <li class="station">"{station.name} {station.owner}"</li> }
+  </ul>
+}
