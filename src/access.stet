@@ -2,7 +2,8 @@
 // test the user themselves.
 import calls
 import server/backend { User }
-import ./model { Poll }
+import ./account
+import ./model { Poll, System }
 import ./roles { Role }
 import ./state { State }
 
@@ -19,4 +20,16 @@ pub fn may_direct(user: User) -> Bool { user.role >= Role.director.rank() }
 
 pub fn check_may_direct(user: User) {
   if not may_direct(user) { fail calls.forbidden("Only a flight director can do that.") }
+}
+
+pub fn owns(user: User, system: System) -> Bool { system.owner_id == user.id }
+
+pub fn poll_to_answer(db: State, user: User, id: Str, name: Str) -> Poll {
+  found = poll(db, user, id)
+  system = found.system(name)
+  if not owns(user, system) {
+    fail calls.forbidden("Only {account.name_of(db, system.owner_id)} can answer for {name}.")
+  }
+
+  found
 }

@@ -1,9 +1,13 @@
+import calls { Seen }
 import server/access_test { Customer }
-import server/scenarios { anonymous }
+import server/scenarios { TestClient, anonymous }
 import server/two_worlds
 import ./account { joined, signed_in }
 import ./main { play }
 import ./people { invited }
+import ./setup { Assignment }
+import ./team { at }
+import ./answers
 
 // This fails if a user can see or change what's another's, or use what's only for staff. It finds
 // each export by itself. What the whole team is meant to see is listed here.
@@ -14,6 +18,8 @@ test "each route keeps users apart" with scenarios {
     :shared("/_calls/reset/*"),
     :shared("/_calls/polls/*"),
     :shared("/_calls/setup/teammates"),
+    // A refusal names the owner, as the board does. Whose rows these change is still tested.
+    :shared_reply("/_calls/answers/*"),
   ])
 }
 
@@ -41,10 +47,12 @@ const only_for_admins = """
 // This is called for each of two users, on one server. If the test can't make an export work, it
 // prints a line to add here, and a release waits for that.
 fn set_up_users(name: Str) -> Customer {
-  (user, signed_out, admin) = (joined(name), joined("old-{name}"), signed_in("admin"))
+  ((user, user_id), signed_out, admin) = (invited(name), joined("old-{name}"), signed_in("admin"))
   expect signed_out.post("/_calls/sign_out", "").status() == 204
   ((clerk, _), (leaver, leaver_id)) =
     (invited("clerk-{name}", :director), invited("left-{name}", :director))
+  give_a_system(clerk, user, user_id)
+  give_a_system(clerk, leaver, leaver_id)
   Customer {
     people: [user],
     staff: [copy admin, copy clerk],  // They may see every user's data.
@@ -52,4 +60,11 @@ fn set_up_users(name: Str) -> Customer {
     refused: [(signed_out, "/_calls/account/my_name"), (clerk, only_for_admins)],
     leavers: [(leaver, admin.new_call(Server.people.set_disabled(leaver_id, true)))],
   }
+}
+
+// The test learns from these calls how to make each export work.
+fn give_a_system(director: TestClient, owner: TestClient, owner_id: Str) {
+  id = director.send(Server.setup.open("Attempt", "", [Assignment { name: "Weather", owner_id }]))
+  owner.send(Server.answers.say_yes(id, "Weather", Seen.of(1), at("09:00"), at("23:00"), ""))
+  owner.send(Server.answers.say_no(id, "Weather", ""))
 }

@@ -1,4 +1,6 @@
 // What a poll is made of, as it's saved.
+import calls
+import ../share/readiness { Answer }
 
 // A form shows the message that follows each `where`.
 pub type Title = Text
@@ -9,7 +11,17 @@ pub type SystemName = Text
 
 pub type Note = Text where it.char_count() <= 300, "Keep this to 300 characters."
 
-pub data System { owner_id: Text }
+pub data Reply { answer: Answer, note: Note, author_id: Text, at: Moment }
+  where @answer is not :unanswered
+
+// Only a system's latest reply is kept here. The earlier ones are in the log.
+pub data System {
+  owner_id: Text,
+  reply: Reply? = none,
+  revision: Int = 0,  // the poll's revision when this last changed
+}
+
+pub fn System.answer(self) -> Answer { @reply?.answer else :unanswered }
 
 // One launch attempt.
 pub data Poll {
@@ -21,7 +33,16 @@ pub data Poll {
   revision: Int = 0,                   // the number of its latest log entry
 }
 
-pub type Event = opened
+pub fn Poll.system(self, name: Str) -> System {
+  @systems.get(name) else fail calls.not_found("This poll has no such system.")
+}
+
+// Adds a system, or changes one.
+pub fn Poll.put_system(edit self, name: Str, owner_id: Str, take reply: Reply?) {
+  @systems[name] = System { owner_id, reply, revision: @revision + 1 }
+}
+
+pub type Event = opened | answered(system: Text, answer: Answer, note: Note)
 
 // One line of a poll's log.
 pub data Entry { at: Moment, author_id: Text, event: Event }

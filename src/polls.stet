@@ -1,12 +1,22 @@
 // What the page is told about the polls.
 import server/backend { User }
+import ../share/readiness { Answer }
 import ./access
 import ./account
-import ./model { Poll }
+import ./model { Poll, System }
 import ./state { State }
 
 // One system's line on a board.
-pub data Station { key name: Text, owner: Text, owner_id: Text }
+pub data Station {
+  key name: Text,
+  owner: Text,
+  owner_id: Text,
+  is_mine: Bool,
+  answer: Answer,
+  note: Text,
+  answered_at: Moment?,
+  revision: Int,
+}
 
 // A poll, as one user sees it.
 pub data Board {
@@ -20,14 +30,14 @@ pub data Board {
 }
 
 export query list(user: User, db: State) -> List<Board> {
-  access.polls_newest_first(db, user).map(((id, poll)) => shown(db, id, poll))
+  access.polls_newest_first(db, user).map(((id, poll)) => shown(db, user, id, poll))
 }
 
 export query board(user: User, db: State, id: Text) -> Board {
-  shown(db, id, access.poll(db, user, id))
+  shown(db, user, id, access.poll(db, user, id))
 }
 
-fn shown(db: State, id: Str, poll: Poll) -> Board {
+fn shown(db: State, user: User, id: Str, poll: Poll) -> Board {
   Board {
     id,
     title: poll.title,
@@ -35,10 +45,19 @@ fn shown(db: State, id: Str, poll: Poll) -> Board {
     director: account.name_of(db, poll.director_id),
     opened_at: poll.opened_at,
     revision: poll.revision,
-    stations: poll.systems.map((name, system) => Station {
-      name,
-      owner: account.name_of(db, system.owner_id),
-      owner_id: system.owner_id,
-    }),
+    stations: poll.systems.map((name, system) => station(db, user, name, system)),
+  }
+}
+
+fn station(db: State, user: User, name: Str, system: System) -> Station {
+  Station {
+    name,
+    owner: account.name_of(db, system.owner_id),
+    owner_id: system.owner_id,
+    is_mine: access.owns(user, system),
+    answer: system.answer(),
+    note: system.reply?.note else "",
+    answered_at: system.reply?.at,
+    revision: system.revision,
   }
 }

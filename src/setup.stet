@@ -4,7 +4,7 @@ import unicode
 import server/backend { Tx, User }
 import ./access
 import ./account
-import ./model { Note, Poll, System, SystemName, Title }
+import ./model { Note, Poll, SystemName, Title }
 import ./state { database, State }
 
 // This is far more than a director can call by voice, and keeps a board quick to draw.
@@ -38,7 +38,7 @@ export mutation open(
   for i, system in systems {
     name = new_name(poll, system.name, field: "systems[{i}].name")
     check_on_team(tx, system.owner_id, field: "systems[{i}].owner_id")
-    poll.systems[name] = System { owner_id: system.owner_id }
+    poll.put_system(name, system.owner_id, none)
   }
 
   id = tx.new_id()

@@ -64,6 +64,13 @@ pub State is saved_state.Stored {
       tx.keeps_rule("only a flight director takes charge of a poll", rightful_director)
     proved require kept_director
 
+    only_owners = polls.all_changes(before.polls, (_, previous, next) => {
+      poll_rules.only_owners_answer(previous, next, user_id)
+    })
+
+    kept_answers = tx.keeps_rule("only a system's owner answers for it", only_owners)
+    proved require kept_answers
+
     nothing_dropped = polls.all_changes(
       before.polls,
       (_, previous, next) => poll_rules.drops_nothing(previous, next),

@@ -1,6 +1,8 @@
 // These tests break each rule in `State.rules` on purpose. The mutations never do, so nothing else
 // would notice if a rule were weakened or removed.
-import ./model { System }
+import ../share/readiness { Answer }
+import ../share/spans { Span }
+import ./model { Reply, System }
 
 const nine = Moment.epoch() + 9h
 
@@ -71,4 +73,40 @@ test "the log says who and when, and is never edited" {
     == rule
   expect broken_by("bo", current => current.log.put(("1", 1), entry)) == rule
   expect broken_by("dee", current => current.log.remove(("1", 1))) == rule
+}
+
+const this_hour = Answer.yes(Span { from: nine, until: nine + 1h })
+
+fn reply_by(author_id: Str, answer: Answer) -> Reply {
+  Reply { answer, note: "", author_id, at: nine }
+}
+
+// Returns the sample poll, in which Bo has said yes for this hour and Wen has given this answer.
+fn with_weather(answer: Answer) -> Poll {
+  var poll = sample_poll()
+  poll.put_system("Batteries", "bo", reply_by("bo", this_hour))
+  if answer is not :unanswered { poll.put_system("Weather", "wen", reply_by("wen", answer)) }
+  poll
+}
+
+test "only a system's owner answers for it" {
+  rule = "only a system's owner answers for it"
+  start = with_weather(each(Answer.unanswered, Answer.no))
+  wens_yes = reply_by("wen", this_hour)
+  expect stopped_by("wen", start: start, poll => poll.put_system("Weather", "wen", wens_yes)) == ""
+  expect stopped_by(
+    each("bo", "dee"),
+    start: start,
+    poll => poll.put_system("Weather", "wen", wens_yes),
+  ) == rule
+  expect stopped_by(
+    "dee",
+    start: start,
+    poll => poll.put_system(each("Weather", "New"), "dee", reply_by("dee", this_hour)),
+  ) == rule
+  expect stopped_by(
+    "dee",
+    start: with_weather(:no),
+    poll => poll.put_system("Weather", "wen", none),
+  ) == rule
 }

@@ -1,8 +1,13 @@
 // The people and the poll that most scenes start from.
+import calls { ExportCall, Seen }
+import time
 import server/scenarios { TestClient }
+import ../share/readiness { Answer }
+import ../share/spans { Span }
 import ./people { invited }
-import ./polls { Board }
+import ./polls { Board, Station }
 import ./setup { Assignment }
+import ./answers
 
 pub data Person { client: TestClient, id: Text }
 
@@ -28,3 +33,24 @@ pub fn Team.new() -> Team {
 }
 
 pub fn Team.board(self) -> Board { @dee.client.send(Server.polls.board(@poll_id)) }
+
+pub fn Team.station(self, system: Str) -> Station {
+  @board().stations.first_where(it => it.name == system) else panic("there's no such system")
+}
+
+// A scene starts just after 09:00 on this day.
+pub fn at(clock: Str) -> Moment {
+  time.parse("2027-03-01T{clock}:00Z") else panic("that's no time")
+}
+
+pub fn between(from: Str, until: Str) -> Answer { :yes(Span { from: at(from), until: at(until) }) }
+
+// These two make the calls that a page would, if it were up to date.
+pub fn Team.yes(self, system: Str, from: Str, until: Str, note: Str = "") -> ExportCall<()> {
+  seen = Seen.of(@station(system).revision)
+  Server.answers.say_yes(@poll_id, system, seen, at(from), at(until), note)
+}
+
+pub fn Team.no(self, system: Str, note: Str = "") -> ExportCall<()> {
+  Server.answers.say_no(@poll_id, system, note)
+}

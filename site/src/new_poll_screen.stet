@@ -46,6 +46,7 @@ view NewPollForm(start: List<Row>, teammates: List<Teammate>) {
     @next_id += 1
   }
 
+  // allow(unchecked-edit): The last poll only suggests these values, and isn't changed.
   <form
     class="card new-poll"
     key={1}

@@ -1,0 +1,75 @@
+// An owner's yes or no for their system.
+import calls { Seen }
+import server/backend { Tx, User }
+import ../share/readiness { Answer }
+import ../share/spans { Span }
+import ./access
+import ./model { Note, Poll, Reply }
+import ./state { State }
+
+// A time that's further off than this has a mistyped date, and would make a yes last for good.
+const max_days_away = 30
+
+// A no can only stop a launch, so it's taken however old its sender's screen is.
+export mutation say_no(
+  user: User,
+  edit db: State,
+  edit tx: Tx,
+  id: Text,
+  system: Text,
+  note: Note,
+) {
+  poll = access.poll_to_answer(db, user, id, system)
+  save(edit db, tx, id, poll, system, :no, note)
+}
+
+// `seen` is the system's revision. Without it, a yes that was held up on one device could undo a
+// no from another.
+export mutation say_yes(
+  user: User,
+  edit db: State,
+  edit tx: Tx,
+  id: Text,
+  system: Text,
+  seen: Seen<Int>,
+  from: Moment,
+  until: Moment,
+  note: Note,
+) {
+  poll = access.poll_to_answer(db, user, id, system)
+  seen.check_unchanged(
+    poll.system(system).revision,
+    message: "{system} changed while your yes was on its way, so the yes wasn't saved. Check the board, and send it again if it's still true.",
+  )
+  save(edit db, tx, id, poll, system, :yes(checked_span(from, until, tx.now)), note)
+}
+
+fn checked_span(from: Moment, until: Moment, now: Moment) -> Span {
+  claim if succeeds {
+    result.from == from and result.until == until and now < until
+  }
+
+  if until <= from { fail calls.invalid("A yes has to end after it begins.") }
+  if until <= now {
+    fail calls.invalid("That end time has already passed. Times are in UTC.")
+  }
+
+  if max(until - now, now - from) > 24h * max_days_away {
+    fail calls.invalid("Check the dates. They have to be within {max_days_away} days of today.")
+  }
+
+  // The board shows minutes, so seconds would make it look wrong.
+  if from != from.round_down(1m) or until != until.round_down(1m) {
+    fail calls.invalid("Give the times in whole minutes.")
+  }
+
+  Span { from, until }
+}
+
+fn save(edit db: State, tx: Tx, id: Str, take poll: Poll, name: Str, answer: Answer, note: Note) {
+  require answer is not :unanswered
+
+  reply = Reply { answer, note, author_id: tx.user_id, at: tx.now }
+  poll.put_system(name, tx.user_id, reply)
+  db.record(tx, id, poll, :answered(name, answer, note))
+}
