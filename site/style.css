@@ -3,6 +3,16 @@
 /* The blue of the sky at float altitude. Green, amber and red are kept for the answers. */
 @palette { color: #2f4fb5; gray: cool }
 
+/* A tone gives an element the color `--tone`, which can be read as text on the background. */
+.tone-neutral { --tone: light-dark(#556074, #a3adc2) }
+.tone-primary { --tone: light-dark(#2f4fb5, #93adff) }
+.tone-success { --tone: light-dark(#0f7343, #4cd08d) }
+.tone-warning { --tone: light-dark(#9a5300, #f5b54a) }
+.tone-danger { --tone: light-dark(#bb1f2f, #ff8289) }
+
+.mission-clock { font-size: 1.125rem; font-weight: 650; white-space: nowrap }
+.mission-clock small { color: var(--muted-foreground); font-weight: 500 }
+
 .doorway { padding-top: 10vh }
 .doorway > hgroup { text-align: center }
 .doorway .brand { display: flex; gap: 0.5rem; align-items: center; justify-content: center; color: var(--primary-text); font-size: 1.75rem; font-weight: 700 }

@@ -7,6 +7,7 @@ import ./polls
 import ./answers
 import ./people
 import ./reset
+import ./server_time
 import ./setup
 import ./state { database }
 
@@ -24,6 +25,7 @@ pub fn add(edit router: backend.Router) {
   answers.add_routes(edit router)
   people.add_routes(edit router)
   reset.add_routes(edit router)
+  server_time.add_routes(edit router)
   setup.add_routes(edit router)
   backend.add_sign_out(edit router, database)
   router.background(() => account_mail.send_codes(database))

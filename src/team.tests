@@ -1,13 +1,15 @@
 // The people and the poll that most scenes start from.
 import calls { ExportCall, Seen }
+import test_tabs { BrowserTab }
 import time
-import server/scenarios { TestClient }
+import server/scenarios { TestClient, move_clock }
 import ../share/readiness { Answer }
 import ../share/spans { Span }
 import ./people { invited }
 import ./polls { Board, Station }
 import ./setup { Assignment }
 import ./answers
+import ./server_time
 
 pub data Person { client: TestClient, id: Text }
 
@@ -53,4 +55,21 @@ pub fn Team.yes(self, system: Str, from: Str, until: Str, note: Str = "") -> Exp
 
 pub fn Team.no(self, system: Str, note: Str = "") -> ExportCall<()> {
   Server.answers.say_no(@poll_id, system, note)
+}
+
+// Has every owner say yes. The window is then 09:10 to 09:45, between Cooling and Batteries.
+pub fn Team.say_yes(self) {
+  @bo.client.send(@yes("Batteries", "09:00", "09:45"))
+  @cy.client.send(@yes("Cooling", "09:10", "11:00"))
+  @cy.client.send(@yes("Pointing", "09:05", "10:30"))
+  @wen.client.send(@yes("Weather", "08:30", "10:00"))
+}
+
+pub fn Team.open_board(self, viewer: Person) -> BrowserTab {
+  viewer.client.open_tab("/polls/{@poll_id}")
+}
+
+// Sets the server's clock, which leaves the devices' clocks behind.
+pub fn Team.skip_to(self, clock: Str) {
+  move_clock(at(clock) - @dee.client.send(Server.server_time.now()))
 }

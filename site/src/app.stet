@@ -11,7 +11,8 @@ import ./poll_screen
 import ./reset_screens
 import ./sign_in { SignInForm }
 
-const config = site.Config {}
+// Nearly all that the screens show depends on the second, so the server doesn't draw them ahead.
+const config = site.Config { render: :in_browser }
 
 // This takes a screen's place if there's no such address, or if a query that the screen awaits is
 // refused.

@@ -5,6 +5,7 @@ import router
 import widgets/dialog
 import widgets/toasts
 import ../../src/account
+import ./clock { ConnectionWarning, MissionClock }
 import ./sign_in { SignInAgain }
 
 // Goes around every screen.
@@ -59,11 +60,15 @@ pub view Shell(children: view()) in Layout {
         </a>
       </nav>
       <div class="row">
+        <MissionClock/>
         <Avatar name={@name} class="wide-only" title={@name}/>
         <button class="ghost small" on.click={Server.sign_out("/")}>"Sign out"</button>
       </div>
     </header>
-    <main class="flow">children()</main>
+    <main class="flow">
+      <ConnectionWarning/>
+      children()
+    </main>
   </div>
 }
 

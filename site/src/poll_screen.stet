@@ -1,6 +1,9 @@
 // One poll's board.
 import ../../src/polls
+import ./clock
 import ./layout { Shell }
+import ./verdict
+import ./verdict_panel { VerdictPanel }
 
 view PollScreen(id: Text) at "/polls/{id}" in Shell {
   live board = await Server.polls.board(id)
@@ -13,6 +16,7 @@ view PollScreen(id: Text) at "/polls/{id}" in Shell {
     </hgroup>
   </header>
   if not @board.briefing.is_blank() { <p class="briefing">{@board.briefing}</p> }
+  <VerdictPanel verdict={verdict.of_stations(@board.stations, clock.now)}/>
   <ul class="list">
     for station in @board.stations { <li class="station">"{station.name} {station.owner}"</li> }
   </ul>

@@ -1,0 +1,98 @@
+// Puts a board's outlook into words.
+import ../../share/readiness { Answer, Outlook, Standing }
+import ../../share/spans { Span }
+import ../../share/wording { clock, listed }
+import ../../src/polls { Station }
+
+pub type Tone = neutral | primary | success | warning | danger
+
+pub data Countdown { label: Text, until: Moment }
+
+pub data Verdict { tone: Tone, headline: Text, details: List<Text>, countdown: Countdown? = none }
+
+pub fn answers_of(stations: [Station]) -> List<Answer> { stations.map(station => station.answer) }
+
+pub fn of_stations(stations: [Station], now: Moment) -> Verdict {
+  details = obstacles(stations, now)
+  match readiness.outlook(answers_of(stations), now) {
+    :refused => Verdict { tone: :danger, headline: "No from {names(stations, :no, now)}", details }
+    :no_overlap => Verdict { tone: :warning, headline: "No shared window", details }
+    :ran_out => Verdict {
+      tone: :warning,
+      headline: "{names(stations, :ran_out, now)} ran out",
+      details,
+    }
+    :waiting => Verdict {
+      tone: :neutral,
+      headline: "Waiting for {names(stations, :unanswered, now)}",
+      details: details + overlap_so_far(stations, now),
+    }
+    :opens_later(window) => Verdict {
+      tone: :primary,
+      headline: "All ready at {clock(window.from, now)}",
+      details: [describe_window(window, now), last_to_begin(stations, window)],
+      countdown: Countdown { label: "Window opens in", until: window.from },
+    }
+    :open(window) => Verdict {
+      tone: :success,
+      headline: "All ready now",
+      details: [describe_window(window, now), first_to_end(stations, window)],
+      countdown: Countdown { label: "Window closes in", until: window.until },
+    }
+  }
+}
+
+fn names(stations: [Station], standing: Standing, now: Moment) -> Text {
+  listed(stations.filter(it => it.answer.standing_at(now) == standing).map(it => it.name))
+}
+
+fn describe_window(window: Span, now: Moment) -> Text {
+  "The window is {wording.from_to(window, now)} ({wording.length(window.length())})."
+}
+
+fn last_to_begin(stations: [Station], window: Span) -> Text {
+  "Last to be ready: {listed(stations.filter(it => it.answer.span()?.from == window.from).map(it => it.name))}."
+}
+
+fn first_to_end(stations: [Station], window: Span) -> Text {
+  "First to run out: {listed(stations.filter(it => it.answer.span()?.until == window.until).map(it => it.name))}."
+}
+
+fn overlap_so_far(stations: [Station], now: Moment) -> List<Text> {
+  overlap = readiness.overlap_so_far(answers_of(stations)) else return []
+  ["So far, the yeses share {wording.from_to(overlap, now)}."]
+}
+
+// Everything that's in the way, whichever of them makes the headline.
+fn obstacles(stations: [Station], now: Moment) -> List<Text> {
+  var found = stations.filter(it => it.answer is :no).map(describe_no)
+  clashes = readiness.clashes(answers_of(stations))
+  for i, station in stations {
+    span = station.answer.span() else continue
+    later = clashes.filter(clash => clash.early == i).map(clash => stations[clash.late])
+    if not later.is_empty() or span.until <= now {
+      found.push(describe_end(station, span, later, now))
+    }
+  }
+
+  silent = stations.filter(it => it.answer is :unanswered).map(it => "{it.name} ({it.owner})")
+  if not silent.is_empty() { found.push("No answer yet for {listed(silent)}.") }
+  found
+}
+
+fn describe_no(station: Station) -> Text {
+  reason: Text = if station.note.is_blank() { "." } else { ": “{station.note}”" }
+  "{station.name} ({station.owner}) says no{reason}"
+}
+
+// `later` has the systems that don't begin until this one has run out.
+fn describe_end(station: Station, span: Span, later: [Station], now: Moment) -> Text {
+  verb = if span.until <= now { "ran" } else { "runs" }
+  ending: Text = "{station.name} ({station.owner}) {verb} out at {clock(span.until, now)}"
+  starts = later.filter_map(other => {
+    start = (try other.answer.span()).from
+    some("{other.name} ({other.owner}) begins at {clock(start, now)}")
+  })
+
+  if starts.is_empty() { "{ending}." } else { "{ending}, before {listed(starts)}." }
+}

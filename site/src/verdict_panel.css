@@ -1,0 +1,20 @@
+.verdict {
+  display: flex;
+  flex-flow: row wrap;
+  gap: 1rem 2.5rem;
+  align-items: center;
+  min-height: 8.5rem;
+  padding: 1.25rem 1.5rem;
+  border: 1px solid color-mix(in srgb, var(--tone) 40%, var(--background));
+  border-inline-start: 0.5rem solid var(--tone);
+  border-radius: var(--radius);
+  background: color-mix(in srgb, var(--tone) 9%, var(--background));
+}
+
+.stale { filter: grayscale(1); opacity: 0.7 }
+.words { flex: 1 1 20rem; min-width: 0; overflow-wrap: anywhere }
+h2 { margin: 0 0 0.35rem; color: var(--tone); font-size: clamp(1.5rem, 3vw, 2.125rem); font-weight: 700; line-height: 1.15 }
+ul { display: grid; gap: 0.15rem; margin: 0; padding: 0; list-style: none }
+.countdown { display: grid; margin: 0 }
+.countdown small { color: var(--muted-foreground) }
+.countdown strong { font-size: clamp(1.5rem, 3vw, 2.125rem); line-height: 1.15; white-space: nowrap }

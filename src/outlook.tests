@@ -1,0 +1,85 @@
+// What the panel at the top of a board says.
+import test_tabs { BrowserTab, css }
+import server/scenarios { becomes_true, wait }
+import ./main { play }
+import ./team { Team }
+
+with scenarios, test_tabs
+
+// Returns the headline, and then the details, once the page has caught up.
+pub fn outlook(tab: BrowserTab) -> List<Text> {
+  wait(6s)
+  tab.texts(css(".verdict h2, .verdict li"))
+}
+
+test "the board follows the answers as they come in" {
+  play(() => {
+    team = Team()
+    tab = team.open_board(team.dee)
+    team.bo.client.send(team.yes("Batteries", "09:00", "09:45"))
+    team.cy.client.send(team.yes("Cooling", "09:10", "11:00"))
+    expect outlook(tab) == [
+      "Waiting for Pointing and Weather",
+      "No answer yet for Pointing (Cy) and Weather (Wen).",
+      "So far, the yeses share 09:10 to 09:45.",
+    ]
+
+    team.say_yes()
+    expect outlook(tab) == [
+      "All ready at 09:10",
+      "The window is 09:10 to 09:45 (35 min).",
+      "Last to be ready: Cooling.",
+    ]
+    team.wen.client.send(team.no("Weather", "Gusts of 12 knots"))
+    expect outlook(tab) == ["No from Weather", "Weather (Wen) says no: “Gusts of 12 knots”"]
+  })
+}
+
+test "the window opens and shuts by the server's clock, whatever the device's says" {
+  play(() => {
+    team = Team()
+    team.say_yes()
+    tab = team.open_board(team.bo)
+    team.skip_to("09:08")
+    wait(10s)
+    expect tab.texts(css(".countdown > *")) == ["Window opens in", "1 min 49 s"]
+
+    team.skip_to("09:44")
+    expect outlook(tab)
+      == ["All ready now", "The window is 09:10 to 09:45 (35 min).", "First to run out: Batteries."]
+    expect tab.texts(css(".countdown > *")) == ["Window closes in", "0 min 53 s"]
+    wait(53s)
+    expect tab.is_visible("All ready now")
+    wait(2s)
+    expect tab.texts(css(".verdict h2, .verdict li"))
+      == ["Batteries ran out", "Batteries (Bo) ran out at 09:45."]
+  })
+}
+
+test "with no shared window, the board says who runs out before whom" {
+  play(() => {
+    team = Team()
+    team.say_yes()
+    team.cy.client.send(team.yes("Cooling", "10:15", "12:00"))
+    team.cy.client.send(team.yes("Pointing", "09:45", "10:30"))
+    expect outlook(team.open_board(team.wen)) == [
+      "No shared window",
+      "Batteries (Bo) runs out at 09:45, before Cooling (Cy) begins at 10:15 and Pointing (Cy) begins at 09:45.",
+      "Weather (Wen) runs out at 10:00, before Cooling (Cy) begins at 10:15.",
+    ]
+  })
+}
+
+test "a screen that has lost the server says so, until it's back" {
+  play(() => {
+    team = Team()
+    tab = team.open_board(team.dee)
+    wait(30s)
+    expect not tab.has_text(css("main"), "isn't live") and tab.count(css(".stale")) == 0
+    tab.set_network(:offline)
+    wait(17s)
+    expect tab.has_text(css("main"), "isn't live") and tab.count(css(".stale")) == 1
+    tab.set_network(:ok)
+    expect becomes_true(10s, () => not tab.has_text(css("main"), "isn't live"))
+  })
+}
