@@ -2,6 +2,7 @@
 import ../../src/polls
 import ./clock
 import ./layout { Shell }
+import ./timeline { Timeline }
 import ./verdict
 import ./verdict_panel { VerdictPanel }
 
@@ -17,7 +18,5 @@ view PollScreen(id: Text) at "/polls/{id}" in Shell {
   </header>
   if not @board.briefing.is_blank() { <p class="briefing">{@board.briefing}</p> }
   <VerdictPanel verdict={verdict.of_stations(@board.stations, clock.now)}/>
-  <ul class="list">
-    for station in @board.stations { <li class="station">"{station.name} {station.owner}"</li> }
-  </ul>
+  <Timeline stations={@board.stations} now={clock.now}/>
 }

@@ -1,0 +1,28 @@
+fn at(minute: Int) -> Moment { Moment.epoch() + 1m * minute }
+
+fn between(from: Int, until: Int) -> Span { Span { from: at(from), until: at(until) } }
+
+test "with no answers, the axis shows the next hour" {
+  axis = Axis([], at(545), :fit)
+  expect axis.span == between(540, 610) and axis.ticks() == [550, 560, 570, 580, 590, 600].map(at)
+}
+
+test "a week-long yes doesn't squeeze a short one" {
+  axis = Axis([between(0, 10_000), between(550, 580)], at(540), :fit)
+  expect axis.span == between(525, 660)
+  expect axis.percent(at(0)) == 0.0 and axis.percent(at(10_000)) == 100.0
+}
+
+type Minute = Int where 0 <= it <= 40_000
+
+test "the fitted axis shows the present and the window" (
+  now: Minute,
+  pairs: List<(Minute, Minute)>,
+) {
+  given = pairs.map(((from, length)) => between(from, from + length + 1))
+  axis = Axis(given, at(now), :fit)
+  expect axis.span.holds_at(at(now)) and 3 <= axis.ticks().size <= 10
+  if spans.shared(given) is some(window) {
+    expect axis.shows(window) and window.until <= axis.span.until
+  }
+}

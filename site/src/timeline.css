@@ -1,0 +1,51 @@
+.timeline { --labels: 16rem; display: block; padding: 0.75rem 1.25rem }
+.line { display: grid; grid-template-columns: var(--labels) minmax(0, 1fr); align-items: center }
+.lines, .track { position: relative }
+ul { margin: 0; padding: 0; list-style: none }
+
+.ruler { align-items: end; padding-bottom: 0.25rem }
+.ruler .segmented { justify-self: start; align-self: center }
+.ruler .track { height: 3.5rem }
+.tick, .now-label { position: absolute; translate: -50%; font-size: 0.8125rem; line-height: 1.15; text-align: center; white-space: nowrap }
+.tick { top: 0.25rem; color: var(--muted-foreground) }
+.tick small { display: block }
+.now-label { bottom: -0.25rem; padding: 0.1rem 0.45rem; border-radius: 0.3rem; background: var(--foreground); color: var(--background); font-weight: 600 }
+
+.backdrop { position: absolute; inset: 0 0 0 var(--labels); pointer-events: none }
+.backdrop > * { position: absolute; top: 0; bottom: 0 }
+.rule { border-left: 1px solid color-mix(in srgb, var(--border) 70%, transparent) }
+.band { border-inline: 1px solid var(--tone); background: color-mix(in srgb, var(--tone) 13%, transparent) }
+.gap { background: repeating-linear-gradient(135deg, color-mix(in srgb, var(--tone) 20%, transparent) 0 5px, transparent 5px 11px) }
+.past { z-index: 1; border-right: 2px solid var(--foreground); background: color-mix(in srgb, var(--card) 45%, transparent) }
+
+.station, .shared { min-height: 4.5rem; padding-block: 0.5rem; border-top: 1px solid var(--border) }
+.shared { border-top: 2px solid var(--muted-foreground) }
+.who { position: relative; z-index: 2; display: flex; flex-wrap: wrap; gap: 0.1rem 0.5rem; align-items: center; padding-right: 1rem; overflow-wrap: anywhere }
+.who h3 { margin: 0; font-size: 1.0625rem }
+.who p { flex-basis: 100%; margin: 0; color: var(--muted-foreground); font-size: 0.875rem; font-variant-numeric: tabular-nums }
+.standing { padding: 0 0.5rem; border-radius: 1rem; background: color-mix(in srgb, var(--tone) 14%, transparent); color: var(--tone); font-size: 0.8125rem; font-weight: 600 }
+
+.bar { position: relative; display: flex; gap: 0.4rem; align-items: center; justify-content: center; height: 1.625rem; border-radius: 0.35rem; font-size: 0.8125rem; font-weight: 500 }
+.span { min-width: 2px; background: var(--tone) }
+.cut-start { border-start-start-radius: 0; border-end-start-radius: 0 }
+.cut-end { clip-path: polygon(0 0, calc(100% - 0.6rem) 0, 100% 50%, calc(100% - 0.6rem) 100%, 0 100%) }
+.refusal { border: 1px solid var(--tone); background: color-mix(in srgb, var(--tone) 14%, var(--card)); color: var(--tone) }
+.blank { border: 1px dashed var(--muted-foreground); background: var(--card); color: var(--muted-foreground) }
+.off-axis { justify-content: start; color: var(--muted-foreground) }
+.later { justify-content: end }
+.missing { border-inline: 3px solid var(--tone); border-radius: 0; background: linear-gradient(var(--tone), var(--tone)) center / 100% 3px no-repeat }
+
+/* These mark the ends that would have to move for there to be a window. */
+.ends-early::after, .starts-late::before { content: ""; position: absolute; inset-block: -0.3rem; width: 0.35rem; border-radius: 0.2rem; background: light-dark(#e08600, #f5b54a); outline: 2px solid var(--card) }
+.ends-early::after { right: 0 }
+.starts-late::before { left: 0 }
+
+.remark { position: relative; z-index: 2; width: fit-content; margin: 0.25rem 0 0; padding-inline: 0.25rem; border-radius: 0.25rem; background: var(--card); color: var(--muted-foreground); font-size: 0.8125rem; overflow-wrap: anywhere }
+
+@media (max-width: 44rem) {
+  .timeline { --labels: 0rem; padding-inline: 0.75rem }
+  .line { grid-template-columns: minmax(0, 1fr); gap: 0.35rem }
+  .who { width: fit-content; padding-inline: 0.25rem; border-radius: 0.25rem; background: var(--card) }
+  .who p { flex-basis: auto }
+  .tick:nth-of-type(even) { display: none }
+}

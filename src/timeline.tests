@@ -1,0 +1,83 @@
+// What a board's timeline draws. These measure it in a real browser.
+import test_tabs { BrowserTab, css }
+import server/scenarios { wait }
+import ./main { play }
+import ./team { Team }
+
+with scenarios, test_tabs
+
+// Reads each match against the ruler, as a person would. It returns the minutes after 09:00 at
+// which it starts and ends.
+fn read_off(tab: BrowserTab, selector: Str) -> List<(Int, Int)> {
+  nine = middle_of_tick(tab, "09:00")
+  minute = (middle_of_tick(tab, "10:00") - nine) / 60.0
+  tab.bounding_boxes(css(selector)).map(box => {
+    (nearest((box.x - nine) / minute), nearest((box.x + box.width - nine) / minute))
+  })
+}
+
+fn middle_of_tick(tab: BrowserTab, label: Str) -> F64 {
+  box = tab.bounding_box(css(".tick", text: label))
+  box.x + box.width / 2.0
+}
+
+fn nearest(minutes: F64) -> Int {
+  minutes.round().to_int() else panic("the ruler has no length")
+}
+
+test "each span is drawn at its times, with the window across them" {
+  play(() => {
+    team = Team()
+    team.say_yes()
+    team.skip_to("09:03")
+    tab = team.open_board(team.bo)
+    wait(1s)
+
+    // The axis starts at 08:45, so that's where the weather's span is cut off.
+    expect read_off(tab, ".station .bar") == [(0, 45), (10, 120), (5, 90), (-15, 60)]
+    expect read_off(tab, ".band, .shared .bar") == [(10, 45), (10, 45)]
+    expect read_off(tab, ".past") == [(-15, 3)]
+    expect tab.texts(css(".standing")) == ["Ready", "Not yet", "Not yet", "Ready"]
+    expect tab.texts(css(".who p")) == [
+      "Bo · 09:00 to 09:45",
+      "Cy · 09:10 to 11:00",
+      "Cy · 09:05 to 10:30",
+      "Wen · 08:30 to 10:00",
+      "09:10 to 09:45 · 35 min",
+    ]
+
+    tab.click("8 h")
+    expect read_off(tab, ".station .bar") == [(0, 45), (10, 120), (5, 90), (-30, 60)]
+    tab.resize(360, 740)
+    expect not tab.overflows_horizontally(css("html"))
+  })
+}
+
+test "a gap is drawn from the first end to the last start, and the clashing ends are marked" {
+  play(() => {
+    team = Team()
+    team.say_yes()
+    team.cy.client.send(team.yes("Cooling", "10:15", "11:00"))
+    tab = team.open_board(team.bo)
+    expect read_off(tab, ".gap, .missing") == [(45, 75), (45, 75)]
+    expect read_off(tab, ".ends-early") == [(0, 45), (-15, 60)]
+    expect read_off(tab, ".starts-late") == [(75, 120)]
+    expect tab.texts(css(".shared p")) == ["A gap of 30 min"]
+  })
+}
+
+test "no window is drawn while anyone says no, or hasn't answered" {
+  play(() => {
+    team = Team()
+    tab = team.open_board(team.bo)
+    expect tab.texts(css(".shared p")) == ["No yeses yet"] and tab.is_visible("Waiting for Wen")
+
+    team.say_yes()
+    team.bo.client.send(team.no("Batteries", "Pack B is cold"))
+    wait(1s)
+    expect tab.texts(css(".standing")) == ["No", "Not yet", "Not yet", "Ready"]
+    expect tab.is_visible("Answered 09:00: “Pack B is cold”")
+    expect tab.texts(css(".shared p")) == ["Not everyone: 09:10 to 10:00"]
+    expect tab.count(css(".band, .shared .span")) == 0
+  })
+}
