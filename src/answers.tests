@@ -1,5 +1,6 @@
-import server/scenarios { anonymous, power_loss, start }
-import ./account { signed_in }
+import test_tabs { css, open_blank_tab }
+import server/scenarios { anonymous, power_loss, start, wait }
+import ./account { sign_in_by_form, signed_in }
 import ./main { play }
 import ./team { Team, at, between }
 
@@ -69,4 +70,114 @@ test "a yes needs times that make sense" {
   expect checked_span(now, now + 720h + 1m, now) fails e and e.message.contains("Check the dates")
   expect checked_span(now - 721h, now + 1h, now) fails e and e.message.contains("Check the dates")
   expect checked_span(now, now + 90s, now) fails e and e.message.contains("whole minutes")
+}
+
+// ## Through the page
+
+test "an owner says yes in UTC, having seen how it fits and what that is in their own zone"
+    with test_tabs {
+  play(() => {
+    team = Team()
+    team.bo.client.send(team.yes("Batteries", "09:00", "09:45"))
+    tab = open_blank_tab()
+    tab.set_time_zone("Asia/Tokyo")
+    tab.visit("/polls/{team.poll_id}")
+    sign_in_by_form(tab, "wen", "a-password")
+    expect tab.texts(css(".answer p")) == ["Dee is asking whether you're ready."]
+    tab.click("Yes for Weather")
+    tab.click("In 1 h")
+    tab.click("For 2 h")
+    expect tab.texts(css(".preview p"))[..2] == [
+      "Your yes is for 10:00 to 12:00 UTC (2 h). Where you are, that's 7:00 PM to 9:00 PM.",
+      "The board will say: No shared window",
+    ]
+
+    tab.type("Ready from", "930")
+    tab.type("Note (optional)", "Until the sea breeze")
+    tab.click("Send yes")
+    expect team.station("Weather").answer == between("09:30", "12:00")
+    expect team.station("Weather").note == "Until the sea breeze"
+    expect tab.texts(css(".answer p")) == ["You said yes for 09:30 to 12:00."]
+  })
+}
+
+test "a yes can run past midnight, or to a day that's chosen" with test_tabs {
+  play(() => {
+    team = Team()
+    team.skip_to("23:30")
+    tab = team.open_board(team.bo)
+    tab.click("Yes for Batteries")
+    tab.type("Good until", "01:15")
+    tab.click("Send yes")
+    expect tab.is_visible("You said yes for 23:30 to Mar 2 01:15.")
+
+    wait(1s)
+    tab.click("Change times for Batteries")
+    tab.type("Good until, day", "2027-03-04")
+    tab.click("Send yes")
+    expect tab.is_visible("You said yes for 23:30 to Mar 4 01:15.")
+  })
+}
+
+test "a yes with no end, or one that has passed, is explained and not saved" with test_tabs {
+  play(() => {
+    team = Team()
+    tab = team.open_board(team.bo)
+    tab.click("Yes for Batteries")
+    tab.click("Send yes")
+    expect tab.is_visible("Enter when that stops being true, such as 11:00.")
+    tab.type("Ready from", "08:00")
+    tab.type("Good until", "08:45")
+    tab.click("Send yes")
+    expect tab.is_visible("That end time has already passed. Times are in UTC.")
+    expect tab.value("Good until") == "08:45" and team.station("Batteries").answer is :unanswered
+  })
+}
+
+test "a no takes one press, is saved once if its reply is lost, and gets its reason after"
+    with test_tabs {
+  play(() => {
+    team = Team()
+    tab = team.open_board(team.cy)
+    expect tab.texts(css(".answer h2")) == ["Cooling is yours", "Pointing is yours"]
+    tab.set_network(:lost_reply(1))
+    tab.click("No for Pointing")
+    wait(10s)
+    expect team.station("Pointing").answer is :no and team.board().revision == 2
+
+    tab.type("Reason for Pointing", "Star camera is fogged")
+    tab.click("Send the reason for Pointing")
+    expect tab.is_visible("Pointing (Cy) says no: “Star camera is fogged”")
+  })
+}
+
+test "a yes that's being typed is stopped once by a no from the owner's other device"
+    with test_tabs {
+  play(() => {
+    team = Team()
+    tab = team.open_board(team.wen)
+    tab.click("Yes for Weather")
+    tab.click("For 1 h")
+    team.wen.client.send(team.no("Weather"))
+    wait(2s)
+    tab.click("Send yes")
+    expect team.station("Weather").answer is :no and tab.has_text(css("body"), "changed")
+    wait(1s)
+    tab.click("Send yes")
+    expect team.station("Weather").answer == between("09:00", "10:00")
+  })
+}
+
+test "an owner is warned before their yes runs out, and told when it has" with test_tabs {
+  play(() => {
+    team = Team()
+    team.say_yes()
+    team.skip_to("09:40")
+    tab = team.open_board(team.bo)
+    wait(500ms)
+    expect tab.texts(css(".answer p")) == ["Your yes runs out in 4 min 59 s."]
+    team.skip_to("09:45")
+    wait(6s)
+    expect tab.texts(css(".answer p")) == ["Your yes ran out at 09:45. Answer again."]
+  })
 }

@@ -1,5 +1,6 @@
 // One poll's board.
 import ../../src/polls
+import ./answer_card { AnswerCard }
 import ./clock
 import ./layout { Shell }
 import ./timeline { Timeline }
@@ -8,6 +9,7 @@ import ./verdict_panel { VerdictPanel }
 
 view PollScreen(id: Text) at "/polls/{id}" in Shell {
   live board = await Server.polls.board(id)
+  live mine = @board.stations.filter(station => station.is_mine)
 
   <title>{@board.title}</title>
   <header>
@@ -18,5 +20,10 @@ view PollScreen(id: Text) at "/polls/{id}" in Shell {
   </header>
   if not @board.briefing.is_blank() { <p class="briefing">{@board.briefing}</p> }
   <VerdictPanel verdict={verdict.of_stations(@board.stations, clock.now)}/>
+  if not @mine.is_empty() {
+    <div class="cards">
+      for station in @mine { <AnswerCard board={@board} station={station}/> }
+    </div>
+  }
   <Timeline stations={@board.stations} now={clock.now}/>
 }

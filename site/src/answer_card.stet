@@ -1,0 +1,80 @@
+// What an owner sees above the timeline, for each of their systems.
+import icons { Icon }
+import ../../share/wording
+import ../../src/answers
+import ../../src/polls { Board, Station }
+import ./clock
+import ./verdict { Tone }
+import ./yes_dialog { YesDialog }
+
+// An owner is warned this long before their yes runs out.
+const warning_time = 10m
+
+fn prompt(board: Board, station: Station, now: Moment) -> (Text, Tone) {
+  match station.answer {
+    :unanswered => ("{board.director} is asking whether you're ready.", :primary)
+    :no => ("You said no. That stands until you answer again.", :danger)
+    :yes(span) if span.until <= now =>
+      ("Your yes ran out at {wording.clock(span.until, now)}. Answer again.", :warning)
+    :yes(span) if span.until - now <= warning_time =>
+      ("Your yes runs out in {wording.countdown(span.until - now)}.", :warning)
+    :yes(span) => ("You said yes for {wording.from_to(span, now)}.", :neutral)
+  }
+}
+
+pub view AnswerCard(board: Board, station: Station) {
+  var is_saying_yes = false
+  live asked = prompt(board, station, clock.now)
+  live yes_label = if station.answer is :yes(_) { "Change times" } else { "Yes" }
+
+  <article class="card answer tone-{@asked.1.name}">
+    <div class="question">
+      <h2>{station.name} <small>" is yours"</small></h2>
+      <p>{@asked.0}</p>
+    </div>
+    <div class="choices">
+      <button aria-label="{@yes_label} for {station.name}" on.click={@is_saying_yes = true}>
+        <Icon name={icons.check}/>"{@yes_label}…"
+      </button>
+
+      // A no can't wait for a form, so it's sent at once, and its reason can follow.
+      <button
+        class="no tone-danger"
+        aria-label="No for {station.name}"
+        disabled={station.answer is :no}
+        on.click={await Server.answers.say_no(board.id, station.name, "")}
+      >
+        <Icon name={icons.octagon_x}/>"No"
+      </button>
+    </div>
+    if station.answer is :no { <ReasonForm id={board.id} station={station}/> }
+    if @is_saying_yes {
+      <YesDialog
+        key={station.name}
+        board={board}
+        station={station}
+        on.close={@is_saying_yes = false}
+      />
+    }
+  </article>
+}
+
+view ReasonForm(id: Str, station: Station) {
+  <form
+    class="reason"
+    on.submit={
+      await Server.answers.say_no(id, station.name, form)
+      form.reset()
+    }
+  >
+    <div>
+      <input
+        name="note"
+        aria-label="Reason for {station.name}"
+        placeholder="Tell the team why"
+        required
+      />
+    </div>
+    <button aria-label="Send the reason for {station.name}">"Send"</button>
+  </form>
+}

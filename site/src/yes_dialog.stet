@@ -1,0 +1,128 @@
+// The form in which an owner says from when they'll be ready, and until when.
+import calls
+import locale
+import widgets/dialog
+import ../../share/spans { Span }
+import ../../share/wording
+import ../../src/answers
+import ../../src/polls { Board, Station }
+import ./clock
+import ./typed_time { TypedTime }
+import ./verdict
+
+const waits: [Duration; 4] = [0s, 15m, 30m, 1h]
+const lengths: [Duration; 4] = [30m, 1h, 2h, 4h]
+
+// An owner usually moves one end of a yes that hasn't run out, so the form starts from that.
+fn first_times(station: Station, now: Moment) -> (TypedTime, TypedTime) {
+  if station.answer is :yes(span) and now < span.until {
+    return (TypedTime.of(span.from, now), TypedTime.of(span.until, max(span.from, now)))
+  }
+
+  (TypedTime.of(now.round_down(1m), now), TypedTime {})
+}
+
+pub view YesDialog(board: Board, station: Station, on.close) {
+  var typed_from = first_times(station, clock.now).0
+  var typed_until = first_times(station, clock.now).1
+  var note: Text = if station.answer is :yes(_) { station.note } else { "" }
+  live decision = calls.deciding_on(station.revision)
+  live minute = clock.now.round_down(1m)
+  live from = @typed_from.moment(@minute)
+  live counted_from = max(@from else @minute, @minute)
+  live until = @typed_until.moment(@counted_from)
+
+  fn send() {
+    start = @from else fail calls.invalid("Enter when you'll be ready, such as 09:30.")
+    end = @until else fail calls.invalid("Enter when that stops being true, such as 11:00.")
+    await Server.answers.say_yes(board.id, station.name, @decision.seen, start, end, @note)
+    await on.close()
+  }
+
+  <dialog.Dialog aria-label="Say yes for {station.name}" class="yes-dialog" on.close={on.close()}>
+    <form on.submit={await send()}>
+      <h2>"When will {station.name} be ready?"</h2>
+      <TimeField label="Ready from" typed={edit @typed_from} near={@minute}>
+        for wait in waits key wait {
+          <button
+            type="button"
+            class="small"
+            on.click={@typed_from = TypedTime.of(@minute + wait, @minute)}
+          >
+            if wait == 0s { "Now" } else { "In {wording.length(wait)}" }
+          </button>
+        }
+      </TimeField>
+      <TimeField label="Good until" typed={edit @typed_until} near={@counted_from}>
+        for length in lengths key length {
+          <button
+            type="button"
+            class="small"
+            on.click={@typed_until = TypedTime.of(@counted_from + length, @counted_from)}
+          >
+            "For {wording.length(length)}"
+          </button>
+        }
+      </TimeField>
+      <label>
+        "Note (optional)"
+        <input value={edit @note} maxlength="300" placeholder="What sets the limit?"/>
+      </label>
+      <div class="preview">
+        if @from is some(start) and @until is some(end) and start < end {
+          <Preview
+            stations={board.stations}
+            name={station.name}
+            span={Span { from: start, until: end }}
+          />
+        } else {
+          <p class="muted">"Give a start and a later end, to see how they fit with the others."</p>
+        }
+      </div>
+      <footer>
+        <button type="button" on.click={on.close()}>"Cancel"</button>
+        <button class="primary">"Send yes"</button>
+      </footer>
+    </form>
+  </dialog.Dialog>
+}
+
+// `children` are the buttons that fill it in.
+view TimeField(label: Str, edit typed: TypedTime, near: Moment, children: view()) {
+  <fieldset>
+    <legend>"{label} (UTC)"</legend>
+    <div class="when">
+      <input
+        class="clock number"
+        aria-label={label}
+        inputmode="numeric"
+        placeholder="HH:MM"
+        autocomplete="off"
+        value={edit @typed.clock}
+      />
+      <input
+        type="date"
+        aria-label="{label}, day"
+        value={@typed.shown_day(near)}
+        on.change={@typed.day = value}
+      />
+    </div>
+    <div class="shortcuts-row">children()</div>
+  </fieldset>
+}
+
+// Shows what the board would say with this yes.
+view Preview(stations: List<Station>, name: Str, span: Span) {
+  live proposed =
+    stations.map(it => if it.name == name { Station { ..it, answer: :yes(span) } } else { it })
+  live outcome = verdict.of_stations(@proposed, clock.now)
+
+  <p>
+    "Your yes is for {wording.from_to(span, clock.now)} UTC ({wording.length(span.length())})."
+    if locale.utc_offset(span.from) is some(offset) and offset != 0s {
+      " Where you are, that's {locale.moment_time(span.from)} to {locale.moment_time(span.until)}."
+    }
+  </p>
+  <p class="outcome tone-{@outcome.tone.name}">"The board will say: {@outcome.headline}"</p>
+  if not @outcome.details.is_empty() { <p class="muted">{@outcome.details.join(" ")}</p> }
+}
