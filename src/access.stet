@@ -33,3 +33,19 @@ pub fn poll_to_answer(db: State, user: User, id: Str, name: Str) -> Poll {
 
   found
 }
+
+pub fn directs(user: User, directed: Poll) -> Bool {
+  may_direct(user) and directed.director_id == user.id
+}
+
+pub fn poll_to_direct(db: State, user: User, id: Str) -> Poll {
+  check_may_direct(user)
+  found = poll(db, user, id)
+  if not directs(user, found) {
+    fail calls.forbidden(
+      "{account.name_of(db, found.director_id)} is directing this poll, so only they can do that."
+    )
+  }
+
+  found
+}

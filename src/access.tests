@@ -8,6 +8,7 @@ import ./people { invited }
 import ./setup { Assignment }
 import ./team { at }
 import ./answers
+import ./decisions
 
 // This fails if a user can see or change what's another's, or use what's only for staff. It finds
 // each export by itself. What the whole team is meant to see is listed here.
@@ -56,7 +57,7 @@ fn set_up_users(name: Str) -> Customer {
   Customer {
     people: [user],
     staff: [copy admin, copy clerk],  // They may see every user's data.
-    staff_only: ["/_calls/people/*", "/_calls/setup/open"],
+    staff_only: ["/_calls/people/*", "/_calls/setup/open", "/_calls/decisions/*"],
     refused: [(signed_out, "/_calls/account/my_name"), (clerk, only_for_admins)],
     leavers: [(leaver, admin.new_call(Server.people.set_disabled(leaver_id, true)))],
   }
@@ -66,5 +67,6 @@ fn set_up_users(name: Str) -> Customer {
 fn give_a_system(director: TestClient, owner: TestClient, owner_id: Str) {
   id = director.send(Server.setup.open("Attempt", "", [Assignment { name: "Weather", owner_id }]))
   owner.send(Server.answers.say_yes(id, "Weather", Seen.of(1), at("09:00"), at("23:00"), ""))
+  director.send(Server.decisions.record_go(id, Seen.of(2)))
   owner.send(Server.answers.say_no(id, "Weather", ""))
 }

@@ -70,6 +70,6 @@ fn save(edit db: State, tx: Tx, id: Str, take poll: Poll, name: Str, answer: Ans
   require answer is not :unanswered
 
   reply = Reply { answer, note, author_id: tx.user_id, at: tx.now }
-  poll.put_system(name, tx.user_id, reply)
+  poll.put_system(name, tx.user_id, reply, tx.now)
   db.record(tx, id, poll, :answered(name, answer, note))
 }

@@ -1,6 +1,7 @@
 // What a poll is made of, as it's saved.
 import calls
 import ../share/readiness { Answer }
+import ../share/spans { Span }
 
 // A form shows the message that follows each `where`.
 pub type Title = Text
@@ -23,6 +24,10 @@ pub data System {
 
 pub fn System.answer(self) -> Answer { @reply?.answer else :unanswered }
 
+// A go is withdrawn by the first change that finds or leaves a system not ready. So it stands at a
+// given moment if it isn't withdrawn and every system is ready.
+pub data Go { at: Moment, director_id: Text, is_withdrawn: Bool = false }
+
 // One launch attempt.
 pub data Poll {
   title: Title,
@@ -30,6 +35,7 @@ pub data Poll {
   director_id: Text,
   opened_at: Moment,
   systems: Map<Text, System> = Map(),  // by name, in the order that they're called
+  go: Go? = none,                      // the latest
   revision: Int = 0,                   // the number of its latest log entry
 }
 
@@ -37,12 +43,24 @@ pub fn Poll.system(self, name: Str) -> System {
   @systems.get(name) else fail calls.not_found("This poll has no such system.")
 }
 
-// Adds a system, or changes one.
-pub fn Poll.put_system(edit self, name: Str, owner_id: Str, take reply: Reply?) {
-  @systems[name] = System { owner_id, reply, revision: @revision + 1 }
+pub fn Poll.answers(self) -> List<Answer> { @systems.values().map(system => system.answer()) }
+
+pub fn Poll.has_go(self) -> Bool { @go is some(go) and not go.is_withdrawn }
+
+fn Poll.is_all_ready(self, now: Moment) -> Bool {
+  @systems.all((_, system) => system.answer().standing_at(now) is :ready)
 }
 
-pub type Event = opened | answered(system: Text, answer: Answer, note: Note)
+// Adds a system, or changes one.
+pub fn Poll.put_system(edit self, name: Str, owner_id: Str, take reply: Reply?, now: Moment) {
+  was_all_ready = @is_all_ready(now)
+  @systems[name] = System { owner_id, reply, revision: @revision + 1 }
+  if @go is some(go) and not (was_all_ready and @is_all_ready(now)) {
+    @go = Go { ..go, is_withdrawn: true }
+  }
+}
+
+pub type Event = opened | answered(system: Text, answer: Answer, note: Note) | go(window: Span)
 
 // One line of a poll's log.
-pub data Entry { at: Moment, author_id: Text, event: Event }
+pub data Entry { at: Moment, author_id: Text, event: Event, withdrew_go: Bool = false }

@@ -1,6 +1,6 @@
 // How a poll may change. `State.rules` holds every change to these. They're written apart from the
 // mutations, so that one slip can't change both.
-import ./model { Poll, System }
+import ./model { Go, Poll, System }
 
 // In each rule, `previous` is none for a poll that's being opened, and `next` for one that's being
 // removed.
@@ -21,6 +21,38 @@ pub fn only_owners_answer(previous: Poll?, next: Poll?, user_id: Str) -> Bool {
     earlier = system_in(previous, name)
     system.reply == earlier?.reply
       or (earlier?.owner_id == user_id and system.reply?.author_id == user_id)
+  })
+}
+
+pub fn has_rightful_go(
+  previous: Poll?,
+  next: Poll?,
+  user_id: Str,
+  may_direct: Bool,
+  now: Moment,
+) -> Bool {
+  later = next else return true
+  earlier = previous else return later.go is none
+  if later.go == earlier.go { return true }
+  if earlier.go is some(go) and later.go == Go { ..go, is_withdrawn: true } { return true }
+  later.go == Go { at: now, director_id: user_id }
+    and may_direct
+    and earlier.director_id == user_id
+    and is_inside_every_span(earlier, now)
+    and is_inside_every_span(later, now)
+}
+
+// Otherwise a yes that follows a no, or one that has run out, would bring the old go back.
+pub fn go_ends_at_a_break(previous: Poll?, next: Poll?, now: Moment) -> Bool {
+  (some(earlier), some(later)) = (previous, next) else return true
+  later.go?.is_withdrawn != false
+    or later.systems.all((name, system) => earlier.systems.get(name) == system)
+    or (is_inside_every_span(earlier, now) and is_inside_every_span(later, now))
+}
+
+fn is_inside_every_span(poll: Poll, now: Moment) -> Bool {
+  poll.systems.all((_, system) => {
+    system.reply is some(reply) and reply.answer is :yes(span) and span.from <= now < span.until
   })
 }
 

@@ -18,6 +18,8 @@ pub data Station {
   revision: Int,
 }
 
+pub data RecordedGo { at: Moment, director: Text, is_withdrawn: Bool }
+
 // A poll, as one user sees it.
 pub data Board {
   key id: Text,
@@ -27,6 +29,8 @@ pub data Board {
   opened_at: Moment,
   revision: Int,
   stations: List<Station>,
+  go: RecordedGo?,
+  is_mine: Bool,
 }
 
 export query list(user: User, db: State) -> List<Board> {
@@ -46,6 +50,12 @@ fn shown(db: State, user: User, id: Str, poll: Poll) -> Board {
     opened_at: poll.opened_at,
     revision: poll.revision,
     stations: poll.systems.map((name, system) => station(db, user, name, system)),
+    go: poll.go.map(go => RecordedGo {
+      at: go.at,
+      director: account.name_of(db, go.director_id),
+      is_withdrawn: go.is_withdrawn,
+    }),
+    is_mine: access.directs(user, poll),
   }
 }
 

@@ -5,6 +5,7 @@ import ./account
 import ./account_mail
 import ./polls
 import ./answers
+import ./decisions
 import ./people
 import ./reset
 import ./server_time
@@ -23,6 +24,7 @@ pub fn add(edit router: backend.Router) {
   account.add_routes(edit router)
   polls.add_routes(edit router)
   answers.add_routes(edit router)
+  decisions.add_routes(edit router)
   people.add_routes(edit router)
   reset.add_routes(edit router)
   server_time.add_routes(edit router)

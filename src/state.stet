@@ -24,7 +24,8 @@ pub State is store.Tables
 // Saves a poll, and logs what has happened to it.
 pub fn State.record(edit self, tx: saved_state.Tx, id: Str, take poll: Poll, take event: Event) {
   poll.revision += 1
-  @log.insert((id, poll.revision), Entry { at: tx.now, author_id: tx.user_id, event })
+  withdrew_go = @polls.get(id)?.has_go() == true and not poll.has_go()
+  @log.insert((id, poll.revision), Entry { at: tx.now, author_id: tx.user_id, event, withdrew_go })
   @polls.put(id, poll)
 }
 
@@ -70,6 +71,21 @@ pub State is saved_state.Stored {
 
     kept_answers = tx.keeps_rule("only a system's owner answers for it", only_owners)
     proved require kept_answers
+
+    rightful_go = polls.all_changes(before.polls, (_, previous, next) => {
+      poll_rules.has_rightful_go(previous, next, user_id, may_direct, tx.now)
+    })
+
+    kept_go =
+      tx.keeps_rule("only the director records a go, and only while all are ready", rightful_go)
+    proved require kept_go
+
+    unbroken_go = polls.all_changes(before.polls, (_, previous, next) => {
+      poll_rules.go_ends_at_a_break(previous, next, tx.now)
+    })
+
+    kept_unbroken = tx.keeps_rule("a go doesn't outlast a break in readiness", unbroken_go)
+    proved require kept_unbroken
 
     nothing_dropped = polls.all_changes(
       before.polls,

@@ -2,7 +2,7 @@
 // would notice if a rule were weakened or removed.
 import ../share/readiness { Answer }
 import ../share/spans { Span }
-import ./model { Reply, System }
+import ./model { Go, Reply, System }
 
 const nine = Moment.epoch() + 9h
 
@@ -84,8 +84,11 @@ fn reply_by(author_id: Str, answer: Answer) -> Reply {
 // Returns the sample poll, in which Bo has said yes for this hour and Wen has given this answer.
 fn with_weather(answer: Answer) -> Poll {
   var poll = sample_poll()
-  poll.put_system("Batteries", "bo", reply_by("bo", this_hour))
-  if answer is not :unanswered { poll.put_system("Weather", "wen", reply_by("wen", answer)) }
+  poll.put_system("Batteries", "bo", reply_by("bo", this_hour), nine)
+  if answer is not :unanswered {
+    poll.put_system("Weather", "wen", reply_by("wen", answer), nine)
+  }
+
   poll
 }
 
@@ -93,20 +96,59 @@ test "only a system's owner answers for it" {
   rule = "only a system's owner answers for it"
   start = with_weather(each(Answer.unanswered, Answer.no))
   wens_yes = reply_by("wen", this_hour)
-  expect stopped_by("wen", start: start, poll => poll.put_system("Weather", "wen", wens_yes)) == ""
+  expect stopped_by("wen", start: start, poll => poll.put_system("Weather", "wen", wens_yes, nine))
+    == ""
   expect stopped_by(
     each("bo", "dee"),
     start: start,
-    poll => poll.put_system("Weather", "wen", wens_yes),
+    poll => poll.put_system("Weather", "wen", wens_yes, nine),
   ) == rule
   expect stopped_by(
     "dee",
     start: start,
-    poll => poll.put_system(each("Weather", "New"), "dee", reply_by("dee", this_hour)),
+    poll => poll.put_system(each("Weather", "New"), "dee", reply_by("dee", this_hour), nine),
   ) == rule
   expect stopped_by(
     "dee",
     start: with_weather(:no),
-    poll => poll.put_system("Weather", "wen", none),
+    poll => poll.put_system("Weather", "wen", none, nine),
   ) == rule
+}
+
+fn yes_for(from: Moment, until: Moment) -> Answer { :yes(Span { from, until }) }
+
+fn record_go(edit poll: Poll, director_id: Str = "dee", at: Moment = nine) {
+  poll.go = Go { at, director_id }
+}
+
+test "only the director records a go, and only while all are ready" {
+  rule = "only the director records a go, and only while all are ready"
+  ready = with_weather(this_hour)
+  expect stopped_by("dee", start: ready, poll => record_go(edit poll)) == ""
+  for other in ["wen", "flo"] {
+    expect stopped_by(other, start: ready, poll => record_go(edit poll, other)) == rule
+  }
+
+  expect stopped_by("dee", start: ready, poll => record_go(edit poll, at: nine - 1m)) == rule
+  expect stopped_by(
+    "bo",
+    start: Poll { ..ready, director_id: "bo" },
+    poll => record_go(edit poll, "bo"),
+  ) == rule
+
+  not_ready =
+    each(Answer.unanswered, Answer.no, yes_for(nine - 1h, nine), yes_for(nine + 1ms, nine + 1h))
+  expect stopped_by("dee", start: with_weather(not_ready), poll => record_go(edit poll)) == rule
+}
+
+test "a go doesn't outlast a break in readiness" {
+  go = Go { at: nine - 5m, director_id: "dee" }
+  (was, becomes) = each((this_hour, Answer.no), (yes_for(nine - 1h, nine), this_hour))
+  start = Poll { ..with_weather(was), go }
+  reply = reply_by("wen", becomes)
+  expect stopped_by("wen", start: start, poll => poll.put_system("Weather", "wen", reply, nine))
+    == ""
+  expect stopped_by("wen", start: start, poll => {
+    poll.systems["Weather"] = System { owner_id: "wen", reply }
+  }) == "a go doesn't outlast a break in readiness"
 }

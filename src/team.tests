@@ -10,6 +10,7 @@ import ./polls { Board, Station }
 import ./setup { Assignment }
 import ./answers
 import ./server_time
+import ./decisions
 
 pub data Person { client: TestClient, id: Text }
 
@@ -57,6 +58,10 @@ pub fn Team.no(self, system: Str, note: Str = "") -> ExportCall<()> {
   Server.answers.say_no(@poll_id, system, note)
 }
 
+pub fn Team.go(self) -> ExportCall<()> {
+  Server.decisions.record_go(@poll_id, Seen.of(@board().revision))
+}
+
 // Has every owner say yes. The window is then 09:10 to 09:45, between Cooling and Batteries.
 pub fn Team.say_yes(self) {
   @bo.client.send(@yes("Batteries", "09:00", "09:45"))
@@ -72,4 +77,12 @@ pub fn Team.open_board(self, viewer: Person) -> BrowserTab {
 // Sets the server's clock, which leaves the devices' clocks behind.
 pub fn Team.skip_to(self, clock: Str) {
   move_clock(at(clock) - @dee.client.send(Server.server_time.now()))
+}
+
+// Returns a team for whom it's 09:20, and all are ready until 09:45.
+pub fn ready_team() -> Team {
+  team = Team()
+  team.say_yes()
+  team.skip_to("09:20")
+  team
 }

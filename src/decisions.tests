@@ -1,0 +1,112 @@
+import tasks
+import server/scenarios { anonymous, kill, start }
+import ./account { signed_in }
+import ./main { play }
+import ./team { Team, person, ready_team }
+import ./people
+
+with scenarios
+
+fn go_stands(team: Team) -> Bool { team.board().go?.is_withdrawn == false }
+
+test "a go is refused, with the reasons, until now is inside every span" {
+  play(() => {
+    team = Team()
+    team.bo.client.send(team.no("Batteries"))
+    team.cy.client.send(team.yes("Cooling", "09:10", "11:00"))
+    team.cy.client.send(team.yes("Pointing", "09:00", "11:00"))
+    expect team.dee.client.send(team.go()) fails e
+      and e.message
+        == "The go wasn't recorded: Batteries has said no, Cooling isn't ready until 09:10 and Weather hasn't answered."
+
+    team.say_yes()
+    team.skip_to("09:09")
+    expect team.dee.client.send(team.go()) fails e and e.message.contains("isn't ready until 09:10")
+    team.skip_to("09:10")
+    team.dee.client.send(team.go())
+    kill()
+    start([])
+    expect go_stands(team) and team.board().go?.director == "Dee"
+    expect team.dee.client.send(team.go()) fails e and e.message.contains("already been recorded")
+  })
+}
+
+test "a go from an old screen is blocked by a no, by the clock, or by a shorter yes" {
+  play(() => {
+    team = ready_team()
+    old_go = team.go()
+    team.wen.client.send(team.no("Weather"))
+    expect team.dee.client.send(old_go) fails e
+      and e.message == "The go wasn't recorded: Weather has said no."
+
+    team.wen.client.send(team.yes("Weather", "09:00", "09:22"))
+    expect team.dee.client.send(old_go) fails e and e.message.contains("the poll has just changed")
+
+    newer_go = team.go()
+    team.skip_to("09:22")
+    expect team.dee.client.send(newer_go) fails e
+      and e.message == "The go wasn't recorded: Weather ran out at 09:22."
+    expect team.board().go is none
+  })
+}
+
+test "only the poll's own director records a go, and not once they've been demoted" {
+  play(() => {
+    (team, admin) = (ready_team(), signed_in("admin"))
+    for client in [copy team.bo.client, person("Flo", is_director: true).client, copy admin] {
+      expect client.send(team.go()) fails e and e.kind is :forbidden
+    }
+
+    expect anonymous().send(team.go()) fails e and e.kind is :signed_out
+    admin.send(Server.people.set_role(team.dee.id, :crew))
+    expect team.dee.client.send(team.go()) fails e and e.kind is :forbidden
+    expect team.board().go is none
+  })
+}
+
+test "however a no and a go race, the no is saved and no go stands" {
+  play(() => {
+    simulate(only: [], () => {
+      team = ready_team()
+      calls = [(copy team.dee.client, team.go()), (copy team.wen.client, team.no("Weather"))]
+      replies = tasks.map_index(2, i => calls[i].0.post_call(calls[i].1))
+      expect replies[1].status() == 200 and team.station("Weather").answer is :no
+      expect not go_stands(team) and (team.board().go is not none) == (replies[0].status() == 200)
+    })
+  })
+}
+
+test "a go survives a longer yes, but not a no, even once that's lifted" {
+  play(() => {
+    team = ready_team()
+    team.dee.client.send(team.go())
+    team.bo.client.send(team.yes("Batteries", "09:00", "11:00"))
+    expect go_stands(team)
+    team.wen.client.send(team.no("Weather"))
+    team.wen.client.send(team.yes("Weather", "09:00", "10:00"))
+    expect not go_stands(team)
+    team.dee.client.send(team.go())
+    expect go_stands(team)
+  })
+}
+
+test "a go that has run out isn't brought back by a new yes" {
+  play(() => {
+    team = ready_team()
+    team.dee.client.send(team.go())
+    team.skip_to("09:46")
+    team.bo.client.send(team.yes("Batteries", "09:00", "11:00"))
+    expect not go_stands(team)
+  })
+}
+
+test "a go is recorded once, even if the server crashes or its disk fails" {
+  play(() => {
+    team = ready_team()
+    (same_call, go, revision) =
+      (team.dee.client.with_header("idempotency-key", "go"), team.go(), team.board().revision)
+    _ = simulate(() => same_call.post_call(go))
+    same_call.send(go)
+    expect go_stands(team) and team.board().revision == revision + 1
+  })
+}
