@@ -1,7 +1,9 @@
 import tasks
-import server/scenarios { anonymous, kill, start }
+import test_tabs { BrowserTab, css }
+import server/scenarios { anonymous, kill, start, wait }
 import ./account { signed_in }
 import ./main { play }
+import ./outlook { outlook }
 import ./team { Team, person, ready_team }
 import ./people
 
@@ -108,5 +110,70 @@ test "a go is recorded once, even if the server crashes or its disk fails" {
     _ = simulate(() => same_call.post_call(go))
     same_call.send(go)
     expect go_stands(team) and team.board().revision == revision + 1
+  })
+}
+
+// ## Through the page
+
+fn press_go(tab: BrowserTab) {
+  tab.click("Record go")
+  tab.click("Go for launch")
+}
+
+test "only the director has the button, which works only while the window is open" with test_tabs {
+  play(() => {
+    team = Team()
+    team.say_yes()
+    (director, crew) = (team.open_board(team.dee), team.open_board(team.bo))
+    expect director.is_disabled("Record go") and not crew.is_visible("Record go")
+
+    team.skip_to("09:20")
+    wait(6s)
+    press_go(director)
+    expect outlook(crew)
+      == ["Go for launch", "Dee recorded the go at 09:20:06.", "First to run out: Batteries."]
+    expect crew.texts(css(".countdown small")) == ["Go runs out in"]
+    expect not director.is_visible("Record go")
+  })
+}
+
+test "a no that overtakes the director's go blocks it, and they're told why" with test_tabs {
+  play(() => {
+    team = ready_team()
+    (director, weather) = (team.open_board(team.dee), team.open_board(team.wen))
+    director.set_network(:late_request(2s))
+    press_go(director)
+    weather.click("No for Weather")
+    wait(10s)
+    expect director.is_visible("The go wasn't recorded: Weather has said no.")
+    expect director.is_visible("No from Weather") and team.board().go is none
+  })
+}
+
+test "a yes that's cut short while the director is being asked stops the go" with test_tabs {
+  play(() => {
+    team = ready_team()
+    tab = team.open_board(team.dee)
+    tab.click("Record go")
+    expect tab.has_text(css("dialog"), "Every system is ready until 09:45 UTC.")
+    team.wen.client.send(team.yes("Weather", "09:00", "09:22"))
+    wait(2s)
+    tab.click("Go for launch")
+    expect tab.has_text(css("body"), "the poll has just changed") and team.board().go is none
+  })
+}
+
+test "every screen calls a hold when a go runs out or is withdrawn" with test_tabs {
+  play(() => {
+    team = ready_team()
+    team.dee.client.send(team.go())
+    tab = team.open_board(team.cy)
+    expect tab.is_visible("Go for launch") and tab.count(css(".alarm")) == 0
+
+    hold: List<Text> = ["Hold. The go of 09:20:00 no longer stands, and a launch takes a new one."]
+    team.skip_to("09:45")
+    expect outlook(tab)[0] == "Batteries ran out" and tab.texts(css(".alarm")) == hold
+    team.bo.client.send(team.yes("Batteries", "09:00", "11:00"))
+    expect outlook(tab)[0] == "All ready now" and tab.texts(css(".alarm")) == hold
   })
 }

@@ -2,15 +2,42 @@
 import ../../share/readiness { Answer, Outlook, Standing }
 import ../../share/spans { Span }
 import ../../share/wording { clock, listed }
-import ../../src/polls { Station }
+import ../../src/polls { Board, Station }
 
 pub type Tone = neutral | primary | success | warning | danger
 
 pub data Countdown { label: Text, until: Moment }
 
-pub data Verdict { tone: Tone, headline: Text, details: List<Text>, countdown: Countdown? = none }
+pub data Verdict {
+  tone: Tone,
+  headline: Text,
+  details: List<Text>,
+  countdown: Countdown? = none,
+  is_go: Bool = false,
+  alarm: Text? = none,
+}
 
 pub fn answers_of(stations: [Station]) -> List<Answer> { stations.map(station => station.answer) }
+
+pub fn of_board(board: Board, now: Moment) -> Verdict {
+  plain = of_stations(board.stations, now)
+  go = board.go else return plain
+  when = wording.to_the_second(go.at)
+  if not go.is_withdrawn and readiness.outlook(answers_of(board.stations), now) is :open(window) {
+    return Verdict {
+      tone: :success,
+      headline: "Go for launch",
+      details: ["{go.director} recorded the go at {when}.", first_to_end(board.stations, window)],
+      countdown: Countdown { label: "Go runs out in", until: window.until },
+      is_go: true,
+    }
+  }
+
+  Verdict {
+    ..plain,
+    alarm: "Hold. The go of {when} no longer stands, and a launch takes a new one.",
+  }
+}
 
 pub fn of_stations(stations: [Station], now: Moment) -> Verdict {
   details = obstacles(stations, now)

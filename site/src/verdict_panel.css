@@ -18,3 +18,9 @@ ul { display: grid; gap: 0.15rem; margin: 0; padding: 0; list-style: none }
 .countdown { display: grid; margin: 0 }
 .countdown small { color: var(--muted-foreground) }
 .countdown strong { font-size: clamp(1.5rem, 3vw, 2.125rem); line-height: 1.15; white-space: nowrap }
+
+.alarm { display: flex; flex-basis: 100%; gap: 0.5rem; align-items: center; margin: 0; padding: 0.5rem 0.75rem; border-radius: var(--radius); background: #b01c2b; color: white; font-weight: 650 }
+
+/* Only a go that stands is filled in, so that "all ready" can't be taken for one. */
+.is-go { border-color: #0f7343; background: #0f7343; color: white }
+.is-go :is(h2, .countdown small) { color: inherit }

@@ -1,4 +1,5 @@
 // The panel at the top of a board, which has to be readable from across a room.
+import icons { Icon }
 import ../../share/wording
 import ./clock
 import ./verdict { Verdict }
@@ -8,8 +9,12 @@ pub view VerdictPanel(verdict: Verdict, children: view()) {
   <section
     class="verdict tone-{verdict.tone.name}"
     class.stale={not clock.is_live}
+    class.is-go={verdict.is_go}
     aria-label="Outlook"
   >
+    if verdict.alarm is some(alarm) {
+      <p class="alarm" role="alert"><Icon name={icons.hand}/>{alarm}</p>
+    }
     <div class="words">
       <h2 role="status">{verdict.headline}</h2>
       <ul>
