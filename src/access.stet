@@ -16,6 +16,17 @@ pub fn poll(db: State, _user: User, id: Str) -> Poll {
   db.polls.get(id) else fail calls.not_found("There's no such poll.")
 }
 
+fn open_poll(db: State, user: User, id: Str) -> Poll {
+  found = poll(db, user, id)
+  if found.closing is some(closing) {
+    fail calls.invalid(
+      "That wasn't saved, because this poll has been closed as {closing.outcome.name}."
+    )
+  }
+
+  found
+}
+
 pub fn may_direct(user: User) -> Bool { user.role >= Role.director.rank() }
 
 pub fn check_may_direct(user: User) {
@@ -25,7 +36,7 @@ pub fn check_may_direct(user: User) {
 pub fn owns(user: User, system: System) -> Bool { system.owner_id == user.id }
 
 pub fn poll_to_answer(db: State, user: User, id: Str, name: Str) -> Poll {
-  found = poll(db, user, id)
+  found = open_poll(db, user, id)
   system = found.system(name)
   if not owns(user, system) {
     fail calls.forbidden("Only {account.name_of(db, system.owner_id)} can answer for {name}.")
@@ -40,7 +51,7 @@ pub fn directs(user: User, directed: Poll) -> Bool {
 
 pub fn poll_to_direct(db: State, user: User, id: Str) -> Poll {
   check_may_direct(user)
-  found = poll(db, user, id)
+  found = open_poll(db, user, id)
   if not directs(user, found) {
     fail calls.forbidden(
       "{account.name_of(db, found.director_id)} is directing this poll, so only they can do that."

@@ -28,6 +28,10 @@ pub fn System.answer(self) -> Answer { @reply?.answer else :unanswered }
 // given moment if it isn't withdrawn and every system is ready.
 pub data Go { at: Moment, director_id: Text, is_withdrawn: Bool = false }
 
+pub type Outcome = launched | scrubbed
+
+pub data Closing { outcome: Outcome, note: Note, at: Moment }
+
 // One launch attempt.
 pub data Poll {
   title: Title,
@@ -36,7 +40,8 @@ pub data Poll {
   opened_at: Moment,
   systems: Map<Text, System> = Map(),  // by name, in the order that they're called
   go: Go? = none,                      // the latest
-  revision: Int = 0,                   // the number of its latest log entry
+  closing: Closing? = none,
+  revision: Int = 0,  // the number of its latest log entry
 }
 
 pub fn Poll.system(self, name: Str) -> System {
@@ -60,7 +65,11 @@ pub fn Poll.put_system(edit self, name: Str, owner_id: Str, take reply: Reply?, 
   }
 }
 
-pub type Event = opened | answered(system: Text, answer: Answer, note: Note) | go(window: Span)
+pub type Event =
+  | opened
+  | answered(system: Text, answer: Answer, note: Note)
+  | go(window: Span)
+  | closed(outcome: Outcome, note: Note)
 
 // One line of a poll's log.
 pub data Entry { at: Moment, author_id: Text, event: Event, withdrew_go: Bool = false }

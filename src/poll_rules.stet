@@ -50,6 +50,14 @@ pub fn go_ends_at_a_break(previous: Poll?, next: Poll?, now: Moment) -> Bool {
     or (is_inside_every_span(earlier, now) and is_inside_every_span(later, now))
 }
 
+pub fn is_rightly_closed(previous: Poll?, next: Poll?, user_id: Str, may_direct: Bool) -> Bool {
+  if previous?.closing is not none { return false }
+  closing = next?.closing else return true
+  may_direct
+    and previous?.director_id == user_id
+    and (closing.outcome is :scrubbed or previous?.go is not none)
+}
+
 fn is_inside_every_span(poll: Poll, now: Moment) -> Bool {
   poll.systems.all((_, system) => {
     system.reply is some(reply) and reply.answer is :yes(span) and span.from <= now < span.until

@@ -3,7 +3,7 @@ import server/backend { User }
 import ../share/readiness { Answer }
 import ./access
 import ./account
-import ./model { Poll, System }
+import ./model { Outcome, Poll, System }
 import ./state { State }
 
 // One system's line on a board.
@@ -20,6 +20,8 @@ pub data Station {
 
 pub data RecordedGo { at: Moment, director: Text, is_withdrawn: Bool }
 
+pub data Ending { outcome: Outcome, note: Text, at: Moment }
+
 // A poll, as one user sees it.
 pub data Board {
   key id: Text,
@@ -30,6 +32,7 @@ pub data Board {
   revision: Int,
   stations: List<Station>,
   go: RecordedGo?,
+  closing: Ending?,
   is_mine: Bool,
 }
 
@@ -55,6 +58,7 @@ fn shown(db: State, user: User, id: Str, poll: Poll) -> Board {
       director: account.name_of(db, go.director_id),
       is_withdrawn: go.is_withdrawn,
     }),
+    closing: poll.closing.map(it => Ending { outcome: it.outcome, note: it.note, at: it.at }),
     is_mine: access.directs(user, poll),
   }
 }

@@ -87,6 +87,14 @@ pub State is saved_state.Stored {
     kept_unbroken = tx.keeps_rule("a go doesn't outlast a break in readiness", unbroken_go)
     proved require kept_unbroken
 
+    rightly_closed = polls.all_changes(before.polls, (_, previous, next) => {
+      poll_rules.is_rightly_closed(previous, next, user_id, may_direct)
+    })
+
+    kept_closing =
+      tx.keeps_rule("only the director closes a poll, and it then never changes", rightly_closed)
+    proved require kept_closing
+
     nothing_dropped = polls.all_changes(
       before.polls,
       (_, previous, next) => poll_rules.drops_nothing(previous, next),

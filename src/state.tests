@@ -2,7 +2,7 @@
 // would notice if a rule were weakened or removed.
 import ../share/readiness { Answer }
 import ../share/spans { Span }
-import ./model { Go, Reply, System }
+import ./model { Closing, Go, Reply, System }
 
 const nine = Moment.epoch() + 9h
 
@@ -151,4 +151,21 @@ test "a go doesn't outlast a break in readiness" {
   expect stopped_by("wen", start: start, poll => {
     poll.systems["Weather"] = System { owner_id: "wen", reply }
   }) == "a go doesn't outlast a break in readiness"
+}
+
+test "only the director closes a poll, and it then never changes" {
+  rule = "only the director closes a poll, and it then never changes"
+  closing = Closing { outcome: :scrubbed, note: "", at: nine }
+  expect stopped_by("dee", poll => { poll.closing = closing }) == ""
+  expect stopped_by(each("bo", "flo"), poll => { poll.closing = closing }) == rule
+  expect stopped_by("dee", poll => { poll.closing = Closing { ..closing, outcome: :launched } })
+    == rule
+
+  closed = Poll { ..sample_poll(), closing }
+  expect stopped_by("dee", start: closed, poll => { poll.closing = none }) == rule
+  expect stopped_by(
+    "wen",
+    start: closed,
+    poll => poll.put_system("Weather", "wen", reply_by("wen", :no), nine),
+  ) == rule
 }

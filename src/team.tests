@@ -5,12 +5,14 @@ import time
 import server/scenarios { TestClient, move_clock }
 import ../share/readiness { Answer }
 import ../share/spans { Span }
+import ./model { Outcome }
 import ./people { invited }
 import ./polls { Board, Station }
 import ./setup { Assignment }
 import ./answers
 import ./server_time
 import ./decisions
+import ./closing
 
 pub data Person { client: TestClient, id: Text }
 
@@ -60,6 +62,10 @@ pub fn Team.no(self, system: Str, note: Str = "") -> ExportCall<()> {
 
 pub fn Team.go(self) -> ExportCall<()> {
   Server.decisions.record_go(@poll_id, Seen.of(@board().revision))
+}
+
+pub fn Team.close(self, outcome: Outcome, note: Str = "") -> ExportCall<()> {
+  Server.closing.close(@poll_id, Seen.of(@board().revision), outcome, note)
 }
 
 // Has every owner say yes. The window is then 09:10 to 09:45, between Cooling and Batteries.

@@ -10,10 +10,10 @@ import ../../src/polls { Board }
 import ./clock
 import ./verdict
 
-// The revision is the one that the question describes, however long that stays open.
 fn ask_and_record(id: Text, revision: Int, window: Span) {
   detail: Text = "Every system is ready until {wording.clock(window.until, clock.now)} UTC. The answers are checked again as it's saved."
   if await dialog.confirm("Record a go for launch?", detail: detail, accept: "Go for launch") {
+    // allow(unchecked-edit): It's the revision that the question describes, however long that's open.
     await Server.decisions.record_go(id, Seen.of(revision))
   }
 }

@@ -1,7 +1,9 @@
 // One poll's board.
-import ../../src/polls
+import ../../share/wording
+import ../../src/polls { Board }
 import ./answer_card { AnswerCard }
 import ./clock
+import ./close_dialog { CloseDialog }
 import ./go_button { GoButton }
 import ./layout { Shell }
 import ./timeline { Timeline }
@@ -10,24 +12,50 @@ import ./verdict_panel { VerdictPanel }
 
 view PollScreen(id: Text) at "/polls/{id}" in Shell {
   live board = await Server.polls.board(id)
-  live outcome = verdict.of_board(@board, clock.now)
-  live mine = @board.stations.filter(station => station.is_mine)
 
   <title>{@board.title}</title>
+  <div class="board">
+    <Heading board={@board}/>
+    if @board.closing is some(closing) {
+      <VerdictPanel verdict={verdict.of_board(@board, closing.at)}/>
+      <Timeline stations={@board.stations} now={closing.at} now_label="Closed"/>
+    } else {
+      <OpenBoard board={@board}/>
+    }
+  </div>
+}
+
+view Heading(board: Board) {
+  var is_closing = false
+
   <header>
     <hgroup>
-      <h1>{@board.title}</h1>
-      <p>"Directed by {@board.director}"</p>
+      <h1>{board.title}</h1>
+      <p>"Directed by {board.director} · opened {wording.clock(board.opened_at, clock.now)}"</p>
+      if not board.briefing.is_blank() { <p class="briefing">{board.briefing}</p> }
     </hgroup>
+    if board.is_mine and board.closing is none {
+      <div class="row">
+        <button on.click={@is_closing = true}>"Close the poll…"</button>
+      </div>
+    }
   </header>
-  if not @board.briefing.is_blank() { <p class="briefing">{@board.briefing}</p> }
+  if @is_closing {
+    <CloseDialog board={board} on.close={@is_closing = false}/>
+  }
+}
+
+view OpenBoard(board: Board) {
+  live outcome = verdict.of_board(board, clock.now)
+  live mine = board.stations.filter(station => station.is_mine)
+
   <VerdictPanel verdict={@outcome}>
-    if @board.is_mine and not @outcome.is_go { <GoButton board={@board}/> }
+    if board.is_mine and not @outcome.is_go { <GoButton board={board}/> }
   </VerdictPanel>
   if not @mine.is_empty() {
     <div class="cards">
-      for station in @mine { <AnswerCard board={@board} station={station}/> }
+      for station in @mine { <AnswerCard board={board} station={station}/> }
     </div>
   }
-  <Timeline stations={@board.stations} now={clock.now}/>
+  <Timeline stations={board.stations} now={clock.now}/>
 }

@@ -2,7 +2,7 @@
 import ../../share/readiness { Answer, Outlook, Standing }
 import ../../share/spans { Span }
 import ../../share/wording { clock, listed }
-import ../../src/polls { Board, Station }
+import ../../src/polls { Board, Ending, Station }
 
 pub type Tone = neutral | primary | success | warning | danger
 
@@ -20,6 +20,7 @@ pub data Verdict {
 pub fn answers_of(stations: [Station]) -> List<Answer> { stations.map(station => station.answer) }
 
 pub fn of_board(board: Board, now: Moment) -> Verdict {
+  if board.closing is some(closing) { return of_closing(board, closing) }
   plain = of_stations(board.stations, now)
   go = board.go else return plain
   when = wording.to_the_second(go.at)
@@ -36,6 +37,23 @@ pub fn of_board(board: Board, now: Moment) -> Verdict {
   Verdict {
     ..plain,
     alarm: "Hold. The go of {when} no longer stands, and a launch takes a new one.",
+  }
+}
+
+fn of_closing(board: Board, closing: Ending) -> Verdict {
+  var details: List<Text> = [
+    "{board.director} closed the poll on {wording.day(closing.at)} at {wording.to_the_second(closing.at)}.",
+  ]
+  if board.go is some(go) {
+    details.push(
+      "The last go was recorded on {wording.day(go.at)} at {wording.to_the_second(go.at)}."
+    )
+  }
+
+  if not closing.note.is_blank() { details.push("“{closing.note}”") }
+  match closing.outcome {
+    :launched => Verdict { tone: :primary, headline: "Launched", details }
+    :scrubbed => Verdict { tone: :neutral, headline: "Scrubbed", details }
   }
 }
 
