@@ -60,3 +60,27 @@ pub fn poll_to_direct(db: State, user: User, id: Str) -> Poll {
 
   found
 }
+
+pub fn poll_to_take_over(db: State, user: User, id: Str) -> Poll {
+  check_may_direct(user)
+  open_poll(db, user, id)
+}
+
+// The director can replace an owner who is silent, but can't shop around for a better answer.
+pub fn may_hand_over(user: User, within: Poll, system: System) -> Bool {
+  within.closing is none
+    and (owns(user, system) or (directs(user, within) and system.reply is none))
+}
+
+pub fn poll_to_hand_over(db: State, user: User, id: Str, name: Str) -> Poll {
+  found = open_poll(db, user, id)
+  system = found.system(name)
+  if not may_hand_over(user, found, system) {
+    owner = account.name_of(db, system.owner_id)
+    fail calls.forbidden(
+      "Only {owner} can hand over {name}, or else the director while it has no answer."
+    )
+  }
+
+  found
+}

@@ -21,6 +21,9 @@ test "each route keeps users apart" with scenarios {
     :shared("/_calls/setup/teammates"),
     // A refusal names the owner, as the board does. Whose rows these change is still tested.
     :shared_reply("/_calls/answers/*"),
+    :shared_reply("/_calls/handovers/hand_over"),
+    // Anyone on the team can be given one.
+    :shared_input("/_calls/handovers/hand_over", "owner_id"),
   ])
 }
 
@@ -59,6 +62,7 @@ fn set_up_users(name: Str) -> Customer {
     staff: [copy admin, copy clerk],  // They may see every user's data.
     staff_only: [
       "/_calls/people/*", "/_calls/setup/open", "/_calls/decisions/*", "/_calls/closing/*",
+      "/_calls/setup/add_system", "/_calls/handovers/take_over",
     ],
     refused: [(signed_out, "/_calls/account/my_name"), (clerk, only_for_admins)],
     leavers: [(leaver, admin.new_call(Server.people.set_disabled(leaver_id, true)))],

@@ -68,6 +68,9 @@ pub fn Poll.put_system(edit self, name: Str, owner_id: Str, take reply: Reply?, 
 pub type Event =
   | opened
   | answered(system: Text, answer: Answer, note: Note)
+  | added(system: Text, owner_id: Text)
+  | handed_over(system: Text, owner_id: Text)
+  | took_over
   | go(window: Span)
   | closed(outcome: Outcome, note: Note)
 

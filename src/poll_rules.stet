@@ -15,12 +15,28 @@ pub fn has_rightful_director(previous: Poll?, next: Poll?, user_id: Str, may_dir
 }
 
 // A reply that appears, or takes another's place, is from whoever owned the system beforehand.
+// A yes may be taken off the board, but a no can only be replaced.
 pub fn only_owners_answer(previous: Poll?, next: Poll?, user_id: Str) -> Bool {
   later = next else return true
   later.systems.all((name, system) => {
     earlier = system_in(previous, name)
     system.reply == earlier?.reply
       or (earlier?.owner_id == user_id and system.reply?.author_id == user_id)
+      or (earlier?.owner_id == user_id
+        and earlier?.answer() is some(:yes(_))
+        and system.reply is none)
+  })
+}
+
+// A system that gets a new owner doesn't bring a yes along.
+pub fn has_rightful_owners(previous: Poll?, next: Poll?, user_id: Str, may_direct: Bool) -> Bool {
+  later = next else return true
+  is_director = may_direct and later.director_id == user_id
+  later.systems.all((name, system) => {
+    earlier = system_in(previous, name) else return is_director
+    system.owner_id == earlier.owner_id
+      or (system.answer() is not :yes(_)
+        and (earlier.owner_id == user_id or (is_director and earlier.reply is none)))
   })
 }
 

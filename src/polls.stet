@@ -12,7 +12,9 @@ pub data Station {
   owner: Text,
   owner_id: Text,
   is_mine: Bool,
+  may_hand_over: Bool,
   answer: Answer,
+  left_by: Text?,  // who gave the answer, if that was an earlier owner
   note: Text,
   answered_at: Moment?,
   revision: Int,
@@ -34,6 +36,7 @@ pub data Board {
   go: RecordedGo?,
   closing: Ending?,
   is_mine: Bool,
+  may_direct: Bool,
 }
 
 export query list(user: User, db: State) -> List<Board> {
@@ -52,7 +55,7 @@ fn shown(db: State, user: User, id: Str, poll: Poll) -> Board {
     director: account.name_of(db, poll.director_id),
     opened_at: poll.opened_at,
     revision: poll.revision,
-    stations: poll.systems.map((name, system) => station(db, user, name, system)),
+    stations: poll.systems.map((name, system) => station(db, user, poll, name, system)),
     go: poll.go.map(go => RecordedGo {
       at: go.at,
       director: account.name_of(db, go.director_id),
@@ -60,16 +63,20 @@ fn shown(db: State, user: User, id: Str, poll: Poll) -> Board {
     }),
     closing: poll.closing.map(it => Ending { outcome: it.outcome, note: it.note, at: it.at }),
     is_mine: access.directs(user, poll),
+    may_direct: access.may_direct(user),
   }
 }
 
-fn station(db: State, user: User, name: Str, system: System) -> Station {
+fn station(db: State, user: User, poll: Poll, name: Str, system: System) -> Station {
+  author_id = system.reply?.author_id else system.owner_id
   Station {
     name,
     owner: account.name_of(db, system.owner_id),
     owner_id: system.owner_id,
     is_mine: access.owns(user, system),
+    may_hand_over: access.may_hand_over(user, poll, system),
     answer: system.answer(),
+    left_by: if author_id != system.owner_id { account.name_of(db, author_id) } else { none },
     note: system.reply?.note else "",
     answered_at: system.reply?.at,
     revision: system.revision,

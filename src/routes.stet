@@ -7,6 +7,7 @@ import ./polls
 import ./answers
 import ./closing
 import ./decisions
+import ./handovers
 import ./people
 import ./reset
 import ./server_time
@@ -27,6 +28,7 @@ pub fn add(edit router: backend.Router) {
   answers.add_routes(edit router)
   closing.add_routes(edit router)
   decisions.add_routes(edit router)
+  handovers.add_routes(edit router)
   people.add_routes(edit router)
   reset.add_routes(edit router)
   server_time.add_routes(edit router)

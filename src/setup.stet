@@ -49,6 +49,14 @@ export mutation open(
   id
 }
 
+export mutation add_system(user: User, edit db: State, edit tx: Tx, id: Text, system: Assignment) {
+  var poll = access.poll_to_direct(db, user, id)
+  name = new_name(poll, system.name)
+  check_on_team(tx, system.owner_id)
+  poll.put_system(name, system.owner_id, none, tx.now)
+  db.record(tx, id, poll, :added(name, system.owner_id))
+}
+
 // Returns the name under which the poll can take one more system.
 fn new_name(poll: Poll, typed: Str, field: Str = "name") -> Text {
   claim if succeeds { not poll.systems.has(result) }

@@ -72,6 +72,14 @@ pub State is saved_state.Stored {
     kept_answers = tx.keeps_rule("only a system's owner answers for it", only_owners)
     proved require kept_answers
 
+    rightful_owners = polls.all_changes(before.polls, (_, previous, next) => {
+      poll_rules.has_rightful_owners(previous, next, user_id, may_direct)
+    })
+
+    kept_owners =
+      tx.keeps_rule("only its owner hands over a system that has an answer", rightful_owners)
+    proved require kept_owners
+
     rightful_go = polls.all_changes(before.polls, (_, previous, next) => {
       poll_rules.has_rightful_go(previous, next, user_id, may_direct, tx.now)
     })

@@ -169,3 +169,34 @@ test "only the director closes a poll, and it then never changes" {
     poll => poll.put_system("Weather", "wen", reply_by("wen", :no), nine),
   ) == rule
 }
+
+test "only its owner hands over a system that has an answer" {
+  rule = "only its owner hands over a system that has an answer"
+  expect stopped_by(each("wen", "dee"), poll => poll.put_system("Weather", "bo", none, nine)) == ""
+  expect stopped_by(
+    each("bo", "flo"),
+    poll => poll.put_system(each("Weather", "New"), "bo", none, nine),
+  ) == rule
+
+  (no, yes) = (reply_by("wen", :no), reply_by("wen", this_hour))
+  expect stopped_by(
+    "wen",
+    start: with_weather(:no),
+    poll => poll.put_system("Weather", "bo", no, nine),
+  ) == ""
+  expect stopped_by(
+    "dee",
+    start: with_weather(:no),
+    poll => poll.put_system("Weather", "dee", no, nine),
+  ) == rule
+  expect stopped_by(
+    "wen",
+    start: with_weather(:no),
+    poll => poll.put_system("Weather", "bo", none, nine),
+  ) != ""
+  expect stopped_by(
+    "wen",
+    start: with_weather(this_hour),
+    poll => poll.put_system("Weather", "bo", yes, nine),
+  ) == rule
+}

@@ -13,6 +13,8 @@ const warning_time = 10m
 fn prompt(board: Board, station: Station, now: Moment) -> (Text, Tone) {
   match station.answer {
     :unanswered => ("{board.director} is asking whether you're ready.", :primary)
+    :no if station.left_by is some(earlier) =>
+      ("{earlier} said no. That stands until you answer.", :danger)
     :no => ("You said no. That stands until you answer again.", :danger)
     :yes(span) if span.until <= now =>
       ("Your yes ran out at {wording.clock(span.until, now)}. Answer again.", :warning)

@@ -3,7 +3,8 @@ import ../../share/wording
 import ../../src/polls { Board }
 import ./answer_card { AnswerCard }
 import ./clock
-import ./close_dialog { CloseDialog }
+import ./crew_dialogs { HandOverDialog }
+import ./director_tools { DirectorTools }
 import ./go_button { GoButton }
 import ./layout { Shell }
 import ./timeline { Timeline }
@@ -26,26 +27,18 @@ view PollScreen(id: Text) at "/polls/{id}" in Shell {
 }
 
 view Heading(board: Board) {
-  var is_closing = false
-
   <header>
     <hgroup>
       <h1>{board.title}</h1>
       <p>"Directed by {board.director} · opened {wording.clock(board.opened_at, clock.now)}"</p>
       if not board.briefing.is_blank() { <p class="briefing">{board.briefing}</p> }
     </hgroup>
-    if board.is_mine and board.closing is none {
-      <div class="row">
-        <button on.click={@is_closing = true}>"Close the poll…"</button>
-      </div>
-    }
+    if board.may_direct and board.closing is none { <DirectorTools board={board}/> }
   </header>
-  if @is_closing {
-    <CloseDialog board={board} on.close={@is_closing = false}/>
-  }
 }
 
 view OpenBoard(board: Board) {
+  var handing_over: Text? = none
   live outcome = verdict.of_board(board, clock.now)
   live mine = board.stations.filter(station => station.is_mine)
 
@@ -57,5 +50,13 @@ view OpenBoard(board: Board) {
       for station in @mine { <AnswerCard board={board} station={station}/> }
     </div>
   }
-  <Timeline stations={board.stations} now={clock.now}/>
+  <Timeline stations={board.stations} now={clock.now} on.hand_over={@handing_over = value}/>
+  if board.stations.first_where(it => it.name == @handing_over) is some(station) {
+    <HandOverDialog
+      key={station.name}
+      id={board.id}
+      station={station}
+      on.close={@handing_over = none}
+    />
+  }
 }

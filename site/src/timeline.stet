@@ -29,7 +29,12 @@ fn band_of(stations: [Station]) -> Band {
   :gap(first_end, last_start)
 }
 
-pub view Timeline(stations: List<Station>, now: Moment, now_label: Str = "Now") {
+pub view Timeline(
+  stations: List<Station>,
+  now: Moment,
+  now_label: Str = "Now",
+  on.hand_over: Text,
+) {
   var zoom = Zoom.fit
   live axis = Axis(stations.filter_map(station => station.answer.span()), now, @zoom)
   live band = band_of(stations)
@@ -49,7 +54,13 @@ pub view Timeline(stations: List<Station>, now: Moment, now_label: Str = "Now") 
       <Backdrop axis={@axis} band={@band} now={now}/>
       <ul>
         for station in stations {
-          <StationLine station={station} axis={@axis} band={@band} now={now}/>
+          <StationLine
+            station={station}
+            axis={@axis}
+            band={@band}
+            now={now}
+            on.hand_over={on.hand_over(station.name)}
+          />
         }
       </ul>
       <SharedLine axis={@axis} band={@band} now={now}/>
@@ -93,13 +104,22 @@ view Backdrop(axis: Axis, band: Band, now: Moment) {
   </div>
 }
 
-view StationLine(station: Station, axis: Axis, band: Band, now: Moment) {
+view StationLine(station: Station, axis: Axis, band: Band, now: Moment, on.hand_over) {
   live look = look_of(station.answer.standing_at(now))
 
   <li class="line station tone-{@look.1.name}">
     <div class="who">
       <h3>{station.name}</h3>
       <span class="standing">{@look.0}</span>
+      if station.may_hand_over {
+        <button
+          class="ghost small hand-over"
+          aria-label="Hand over {station.name}"
+          on.click={on.hand_over()}
+        >
+          "Hand over"
+        </button>
+      }
       <p>
         {station.owner}
         if station.answer is :yes(span) { " · {wording.from_to(span, now)}" }

@@ -127,7 +127,7 @@ fn obstacles(stations: [Station], now: Moment) -> List<Text> {
 
 fn describe_no(station: Station) -> Text {
   reason: Text = if station.note.is_blank() { "." } else { ": “{station.note}”" }
-  "{station.name} ({station.owner}) says no{reason}"
+  "{station.name} ({station.left_by else station.owner}) says no{reason}"
 }
 
 // `later` has the systems that don't begin until this one has run out.

@@ -1,0 +1,90 @@
+import calls { ExportCall }
+import test_tabs { css }
+import server/scenarios
+import ./main { play }
+import ./outlook { outlook }
+import ./setup { Assignment }
+import ./team { Person, Team, person, ready_team }
+
+with scenarios
+
+fn give(team: Team, system: Str, to: Person) -> ExportCall<()> {
+  Server.handovers.hand_over(team.poll_id, system, Seen.of(team.station(system).revision), to.id)
+}
+
+test "the director can replace a silent owner, but can't get round an answer" {
+  play(() => {
+    team = Team()
+    expect team.bo.client.send(give(team, "Weather", team.bo)) fails e and e.kind is :forbidden
+    team.dee.client.send(give(team, "Weather", team.bo))
+    expect team.wen.client.send(team.no("Weather")) fails e
+      and e.message == "Only Bo can answer for Weather."
+
+    for answer in [team.yes("Weather", "11:00", "12:00"), team.no("Weather")] {
+      team.bo.client.send(answer)
+      expect not team.station("Weather").may_hand_over
+      expect team.dee.client.send(give(team, "Weather", team.dee)) fails e and e.kind is :forbidden
+    }
+  })
+}
+
+test "a yes ends when its owner hands over, and takes the go with it" {
+  play(() => {
+    team = ready_team()
+    team.dee.client.send(team.go())
+    expect team.wen.client.send(give(team, "Weather", team.wen)) fails e
+      and e.message == "They already own Weather."
+    team.wen.client.send(give(team, "Weather", team.bo))
+    expect team.station("Weather").answer is :unanswered and team.board().go?.is_withdrawn == true
+  })
+}
+
+test "adding a system can't wipe one that has the same name, and is only for the director" {
+  play(() => {
+    team = Team()
+    adding =
+      Server.setup.add_system(team.poll_id, Assignment { name: "Weather ", owner_id: team.dee.id })
+    expect team.dee.client.send(adding) fails e and e.message.contains("already has a system")
+    expect person("Flo", is_director: true).client.send(adding) fails e and e.kind is :forbidden
+  })
+}
+
+test "a no outlasts a change of shift, until the new owner answers" with test_tabs {
+  play(() => {
+    team = ready_team()
+    team.wen.client.send(team.no("Weather"))
+    (leaving, arriving) = (team.open_board(team.wen), team.open_board(team.bo))
+    expect not arriving.is_visible("Hand over Weather")
+    leaving.click("Hand over Weather")
+    leaving.type("New owner", "Bo")
+    leaving.click(css("dialog button", text: "Hand over"))
+    expect outlook(arriving) == ["No from Weather", "Weather (Wen) says no."]
+    expect arriving.is_visible("Wen said no. That stands until you answer.")
+    expect not leaving.is_visible("Yes for Weather")
+    expect team.dee.client.send(give(team, "Weather", team.dee)) fails e and e.kind is :forbidden
+
+    team.bo.client.send(team.yes("Weather", "09:00", "10:00"))
+    expect outlook(arriving)[0] == "All ready now"
+  })
+}
+
+test "another director takes over, and adds a system that ends the go" with test_tabs {
+  play(() => {
+    team = ready_team()
+    team.dee.client.send(team.go())
+    expect team.bo.client.send(Server.handovers.take_over(team.poll_id)) fails e
+      and e.kind is :forbidden
+    tab = team.open_board(person("Flo", is_director: true))
+    tab.click("Take over as director…")
+    tab.click("Take over")
+    expect outlook(tab)[0] == "Go for launch"
+    expect team.dee.client.send(team.close(:scrubbed)) fails e
+      and e.message.contains("Flo is directing")
+
+    tab.click("Add a system…")
+    tab.type("System", "Telemetry")
+    tab.type("Owner", "Cy")
+    tab.click("Add it")
+    expect outlook(tab)[0] == "Waiting for Telemetry" and tab.count(css(".alarm")) == 1
+  })
+}
