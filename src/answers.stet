@@ -73,3 +73,24 @@ fn save(edit db: State, tx: Tx, id: Str, take poll: Poll, name: Str, answer: Ans
   poll.put_system(name, tx.user_id, reply, tx.now)
   db.record(tx, id, poll, :answered(name, answer, note))
 }
+
+// Someone whose account is disabled can no longer say no, so their yeses mustn't go on counting.
+pub fn strike_yeses(edit db: State, tx: Tx, owner_id: Str) {
+  ids = db.polls.all().keys()
+  spec (polls_before, log_before) = (db.polls, db.log)
+  for done, id in ids {
+    invariant every i in done..ids.size {
+      identical(db.polls.row(ids[i]), polls_before.row(ids[i]))
+    }
+
+    invariant every key: (Text, Int) {
+      if log_before.row(key) is not none { db.log.row(key) is not none }
+    }
+
+    var poll = db.polls.get(id) else continue
+    if poll.closing is none and poll.systems.any((_, system) => system.has_yes_from(owner_id)) {
+      poll.strike_yeses(owner_id)
+      db.record(tx, id, poll, :disabled(owner_id))
+    }
+  }
+}

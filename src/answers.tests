@@ -2,7 +2,8 @@ import test_tabs { css, open_blank_tab }
 import server/scenarios { anonymous, power_loss, start, wait }
 import ./account { sign_in_by_form, signed_in }
 import ./main { play }
-import ./team { Team, at, between }
+import ./team { Team, at, between, ready_team }
+import ./people
 
 with scenarios
 
@@ -56,6 +57,24 @@ test "another system's answer doesn't get in the way of a yes" {
     weather = team.yes("Weather", "09:00", "10:00")
     team.bo.client.send(team.no("Batteries"))
     team.wen.client.send(weather)
+  })
+}
+
+test "a disabled owner's yeses are struck from open polls, but their no stands" {
+  play(() => {
+    team = ready_team()
+    team.dee.client.send(team.go())
+    team.dee.client.send(Server.people.set_disabled(team.cy.id, true))
+    expect team.board().stations.map(it => it.answer is :unanswered) == [false, true, true, false]
+    expect team.board().go?.is_withdrawn == true
+
+    team.wen.client.send(team.no("Weather"))
+    team.dee.client.send(Server.people.set_disabled(team.wen.id, true))
+    expect team.station("Weather").answer is :no
+
+    team.dee.client.send(team.close(:scrubbed))
+    team.dee.client.send(Server.people.set_disabled(team.bo.id, true))
+    expect team.station("Batteries").answer is :yes(_)
   })
 }
 

@@ -24,6 +24,10 @@ pub data System {
 
 pub fn System.answer(self) -> Answer { @reply?.answer else :unanswered }
 
+pub fn System.has_yes_from(self, person_id: Str) -> Bool {
+  @owner_id == person_id and @answer() is :yes(_)
+}
+
 // A go is withdrawn by the first change that finds or leaves a system not ready. So it stands at a
 // given moment if it isn't withdrawn and every system is ready.
 pub data Go { at: Moment, director_id: Text, is_withdrawn: Bool = false }
@@ -60,9 +64,45 @@ fn Poll.is_all_ready(self, now: Moment) -> Bool {
 pub fn Poll.put_system(edit self, name: Str, owner_id: Str, take reply: Reply?, now: Moment) {
   was_all_ready = @is_all_ready(now)
   @systems[name] = System { owner_id, reply, revision: @revision + 1 }
-  if @go is some(go) and not (was_all_ready and @is_all_ready(now)) {
-    @go = Go { ..go, is_withdrawn: true }
+  if not (was_all_ready and @is_all_ready(now)) { @withdraw_go() }
+}
+
+pub fn Poll.strike_yeses(edit self, owner_id: Str) {
+  struck = System { owner_id, revision: @revision + 1 }
+  @systems = without_yeses(@systems, struck)
+  @withdraw_go()
+}
+
+// Puts `struck` in place of each system that has a yes from its owner.
+fn without_yeses(systems: Map<Text, System>, struck: System) -> Map<Text, System> {
+  claim every name: Text {
+    result.get(name)
+      == if systems.get(name)?.has_yes_from(struck.owner_id) == true {
+        some(struck)
+      } else {
+        systems.get(name)
+      }
   }
+
+  var kept = copy systems
+  for name, system in systems {
+    invariant every other: Text {
+      kept.get(other)
+        == if not _rest.has(other) and systems.get(other)?.has_yes_from(struck.owner_id) == true {
+          some(struck)
+        } else {
+          systems.get(other)
+        }
+    }
+
+    if system.has_yes_from(struck.owner_id) { kept[name] = struck }
+  }
+
+  kept
+}
+
+fn Poll.withdraw_go(edit self) {
+  if @go is some(go) { @go = Go { ..go, is_withdrawn: true } }
 }
 
 pub type Event =
@@ -71,6 +111,7 @@ pub type Event =
   | added(system: Text, owner_id: Text)
   | handed_over(system: Text, owner_id: Text)
   | took_over
+  | disabled(owner_id: Text)
   | go(window: Span)
   | closed(outcome: Outcome, note: Note)
 

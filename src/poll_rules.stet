@@ -1,5 +1,6 @@
 // How a poll may change. `State.rules` holds every change to these. They're written apart from the
 // mutations, so that one slip can't change both.
+import server/saved_state { Tx }
 import ./model { Go, Poll, System }
 
 // In each rule, `previous` is none for a poll that's being opened, and `next` for one that's being
@@ -14,17 +15,25 @@ pub fn has_rightful_director(previous: Poll?, next: Poll?, user_id: Str, may_dir
   next?.director_id == previous?.director_id or (may_direct and next?.director_id == user_id)
 }
 
-// A reply that appears, or takes another's place, is from whoever owned the system beforehand.
-// A yes may be taken off the board, but a no can only be replaced.
+// A reply that appears, or takes another's place, is from whoever owned the system beforehand. A no
+// can only be replaced, and the next rule says who may take a yes off the board.
 pub fn only_owners_answer(previous: Poll?, next: Poll?, user_id: Str) -> Bool {
   later = next else return true
   later.systems.all((name, system) => {
-    earlier = system_in(previous, name)
-    system.reply == earlier?.reply
-      or (earlier?.owner_id == user_id and system.reply?.author_id == user_id)
-      or (earlier?.owner_id == user_id
-        and earlier?.answer() is some(:yes(_))
-        and system.reply is none)
+    earlier = system_in(previous, name) else return system.reply is none
+    if system.reply == earlier.reply { return true }
+    reply = system.reply else return earlier.answer() is :yes(_)
+    earlier.owner_id == user_id and reply.author_id == user_id
+  })
+}
+
+pub fn strikes_rightly(previous: Poll?, next: Poll?, tx: Tx) -> Bool {
+  earlier = previous else return true
+  earlier.systems.all((name, system) => {
+    system.reply is none
+      or system_in(next, name)?.reply is not none
+      or system.owner_id == tx.user_id
+      or tx.members.get(system.owner_id)?.disabled == true
   })
 }
 

@@ -200,3 +200,10 @@ test "only its owner hands over a system that has an answer" {
     poll => poll.put_system("Weather", "bo", yes, nine),
   ) == rule
 }
+
+test "only a disabled owner's yes is struck by someone else" {
+  start = with_weather(this_hour)
+  expect stopped_by("wen", start: start, poll => poll.strike_yeses("wen")) == ""
+  expect stopped_by("dee", start: start, poll => poll.strike_yeses("wen"))
+    .contains("disabled owner")
+}
