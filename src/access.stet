@@ -3,7 +3,7 @@
 import calls
 import server/backend { User }
 import ./account
-import ./model { Poll, System }
+import ./model { Entry, Poll, System }
 import ./roles { Role }
 import ./state { State }
 
@@ -14,6 +14,12 @@ pub fn polls_newest_first(db: State, _user: User) -> List<(Text, Poll)> {
 
 pub fn poll(db: State, _user: User, id: Str) -> Poll {
   db.polls.get(id) else fail calls.not_found("There's no such poll.")
+}
+
+// Each entry comes with its number.
+pub fn log_newest_first(db: State, user: User, id: Str) -> List<(Int, Entry)> {
+  _ = poll(db, user, id)
+  db.log.all().under(id).reversed().map(row => (row.key().1, row.value()))
 }
 
 fn open_poll(db: State, user: User, id: Str) -> Poll {

@@ -17,6 +17,7 @@ test "each route keeps users apart" with scenarios {
   access_test.run(play, set_up_users, [
     :shared("/_calls/account/join"),
     :shared("/_calls/reset/*"),
+    :shared("/_calls/poll_log/lines"),
     :shared("/_calls/polls/*"),
     :shared("/_calls/setup/teammates"),
     // A refusal names the owner, as the board does. Whose rows these change is still tested.

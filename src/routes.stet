@@ -3,6 +3,7 @@ import server/backend
 import server/http
 import ./account
 import ./account_mail
+import ./poll_log
 import ./polls
 import ./answers
 import ./closing
@@ -24,6 +25,7 @@ pub fn config() -> http.Config {
 // A file's add_routes serves its queries and mutations.
 pub fn add(edit router: backend.Router) {
   account.add_routes(edit router)
+  poll_log.add_routes(edit router)
   polls.add_routes(edit router)
   answers.add_routes(edit router)
   closing.add_routes(edit router)

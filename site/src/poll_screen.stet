@@ -7,12 +7,15 @@ import ./crew_dialogs { HandOverDialog }
 import ./director_tools { DirectorTools }
 import ./go_button { GoButton }
 import ./layout { Shell }
+import ./log_table { LogTable }
 import ./timeline { Timeline }
 import ./verdict
 import ./verdict_panel { VerdictPanel }
+import ../../src/poll_log
 
 view PollScreen(id: Text) at "/polls/{id}" in Shell {
   live board = await Server.polls.board(id)
+  live lines = await Server.poll_log.lines(id)
 
   <title>{@board.title}</title>
   <div class="board">
@@ -24,6 +27,7 @@ view PollScreen(id: Text) at "/polls/{id}" in Shell {
       <OpenBoard board={@board}/>
     }
   </div>
+  <LogTable lines={@lines}/>
 }
 
 view Heading(board: Board) {

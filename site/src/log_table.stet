@@ -1,0 +1,29 @@
+// Everything that has happened in a poll, newest first.
+import extra/data_table { DataTable }
+import ../../share/wording
+import ../../src/poll_log { Line }
+
+pub view LogTable(lines: List<Line>) {
+  live columns = [
+    data_table.column("at", "Time (UTC)", searchable: false),
+    data_table.column("author", "Who", filter: true),
+    data_table.column("system", "System", filter: true),
+    data_table.column("what", "What", sortable: false, cell_class: "wrap"),
+    data_table.column("note", "Note", sortable: false, cell_class: "wrap"),
+  ]
+  live table = data_table.table(lines, line => "{line.number}", @columns)
+
+  <section class="log">
+    <h2>"Log"</h2>
+    <DataTable table={@table} label="Log">
+      view cell(line, field) {
+        match field {
+          "at" => <span class="number">
+            "{wording.day(line.at)} {wording.to_the_second(line.at)}"
+          </span>
+          else => "{@table.cell_text(line, field)}"
+        }
+      }
+    </DataTable>
+  </section>
+}

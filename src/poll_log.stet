@@ -1,0 +1,47 @@
+// A poll's log, in words.
+import fields
+import server/backend { User }
+import ../share/wording
+import ./access
+import ./account { name_of }
+import ./model { Entry }
+import ./state { State }
+
+pub data Line { key number: Int, at: Moment, author: Text, system: Text, what: Text, note: Text }
+
+pub Line is fields.Fields
+
+export query lines(user: User, db: State, id: Text) -> List<Line> {
+  access.log_newest_first(db, user, id).map(((number, entry)) => Line {
+    number,
+    at: entry.at,
+    author: name_of(db, entry.author_id),
+    system: match entry.event {
+      :answered(system, _, _) | :added(system, _) | :handed_over(system, _) => system
+      else => ""
+    },
+    what: if entry.withdrew_go {
+      "{describe(db, entry)} The earlier go is withdrawn."
+    } else {
+      describe(db, entry)
+    },
+    note: match entry.event {
+      :answered(_, _, note) | :closed(_, note) => note
+      else => ""
+    },
+  })
+}
+
+fn describe(db: State, entry: Entry) -> Text {
+  match entry.event {
+    :opened => "Opened the poll."
+    :answered(_, :yes(span), _) => "Yes, {wording.from_to(span, entry.at)}."
+    :answered(_, _, _) => "No."
+    :added(_, owner_id) => "Added it, with {name_of(db, owner_id)} as its owner."
+    :handed_over(_, owner_id) => "Handed it to {name_of(db, owner_id)}."
+    :took_over => "Took over as director."
+    :disabled(owner_id) => "Disabled {name_of(db, owner_id)}'s account, which ends their yeses."
+    :go(window) => "Recorded a go, in the window {wording.from_to(window, entry.at)}."
+    :closed(outcome, _) => "Closed the poll as {outcome.name}."
+  }
+}

@@ -1,0 +1,46 @@
+import calls { Seen }
+import test_tabs { css }
+import server/scenarios { anonymous }
+import ./main { play }
+import ./setup { Assignment }
+import ./team { Team, person, ready_team }
+import ./handovers
+import ./people
+
+with scenarios, test_tabs
+
+test "the log tells the whole story, newest first" {
+  play(() => {
+    team = ready_team()
+    (id, flo) = (team.poll_id, person("Flo", is_director: true).client)
+    team.dee.client.send(team.go())
+    team.wen.client.send(team.no("Weather", "Gusts"))
+    team.wen.client.send(Server.handovers.hand_over(id, "Weather", Seen.of(7), team.bo.id))
+    flo.send(Server.handovers.take_over(id))
+    flo.send(Server.setup.add_system(id, Assignment { name: "Telemetry", owner_id: team.dee.id }))
+    flo.send(Server.people.set_disabled(team.cy.id, true))
+    flo.send(team.close(:scrubbed, "Try tomorrow"))
+    _ = flo.send(Server.setup.open("Attempt 2", "", [
+      Assignment { name: "Weather", owner_id: team.bo.id },
+    ]))
+
+    tab = team.open_board(team.bo)
+    cells = tab.texts(css(".log tbody :is(th, td)"))
+    expect cells.chunks(5).map(row => row[1..].join(" | ")) == [
+      "Flo |  | Closed the poll as scrubbed. | Try tomorrow",
+      "Flo |  | Disabled Cy's account, which ends their yeses. | ",
+      "Flo | Telemetry | Added it, with Dee as its owner. | ",
+      "Flo |  | Took over as director. | ",
+      "Wen | Weather | Handed it to Bo. | ",
+      "Wen | Weather | No. The earlier go is withdrawn. | Gusts",
+      "Dee |  | Recorded a go, in the window 09:10 to 09:45. | ",
+      "Wen | Weather | Yes, 08:30 to 10:00. | ",
+      "Cy | Pointing | Yes, 09:05 to 10:30. | ",
+      "Cy | Cooling | Yes, 09:10 to 11:00. | ",
+      "Bo | Batteries | Yes, 09:00 to 09:45. | ",
+      "Dee |  | Opened the poll. | ",
+    ]
+    expect cells[0] == "Mar 1 09:20:00" and cells[55] == "Mar 1 09:00:00"
+    expect anonymous().send(Server.poll_log.lines(id)) fails e and e.kind is :signed_out
+  })
+}
