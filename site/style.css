@@ -10,6 +10,11 @@
 .tone-warning { --tone: light-dark(#9a5300, #f5b54a) }
 .tone-danger { --tone: light-dark(#bb1f2f, #ff8289) }
 
+.pill { padding: 0.05rem 0.55rem; border-radius: 1rem; background: color-mix(in srgb, var(--tone) 13%, transparent); color: var(--tone); font-size: 0.8125rem; font-weight: 600 }
+
+/* For a verdict on a screen that has lost touch with the server. */
+.stale { filter: grayscale(1); opacity: 0.7 }
+
 .mission-clock { font-size: 1.125rem; font-weight: 650; white-space: nowrap }
 .mission-clock small { color: var(--muted-foreground); font-weight: 500 }
 

@@ -1,21 +1,81 @@
-// The first screen, which lists the polls.
+// The first screen, which has the open polls and then the closed ones.
 import icons { Icon }
-import ../../src/polls
-import ./layout { Shell }
+import ../../share/wording
 import ../../src/account
+import ../../src/polls { Board }
+import ./clock
+import ./layout { Shell }
+import ./past_polls { PastPolls }
+import ./timeline { look_of }
+import ./verdict
 
 view HomeScreen() at "/" in Shell {
   live boards = await Server.polls.list()
   live is_staff = await Server.account.is_staff()
+  live open = @boards.filter(board => board.closing is none)
 
   <header>
-    <h1>"Launch polls"</h1>
+    <hgroup>
+      <h1>"Launch polls"</h1>
+      <p>"Every yes runs out. A launch needs them all to hold at once."</p>
+    </hgroup>
     if @is_staff {
       <a class="button primary" href="/new-poll"><Icon name={icons.plus}/>"Open a poll"</a>
     }
   </header>
-  if @boards.is_empty() { <div class="empty"><h2>"No poll is open"</h2></div> }
-  <ul class="list">
-    for board in @boards { <li><a href="/polls/{board.id}">{board.title}</a></li> }
-  </ul>
+  if @open.is_empty() {
+    <div class="empty">
+      <Icon name={icons.balloon}/>
+      <h2>"No poll is open"</h2>
+      <p>
+        if @is_staff {
+          "Invite the people who own the systems from "
+          <a href="/people">"the team's page"</a>
+          ", and open a poll for each launch attempt."
+        } else {
+          "When a flight director opens one, it will appear here."
+        }
+      </p>
+    </div>
+  } else {
+    <div class="cards">
+      for board in @open { <PollCard board={board}/> }
+    </div>
+  }
+  if @open.size < @boards.size { <PastPolls boards={@boards}/> }
+}
+
+// The user's own systems that have no answer, or one that has run out.
+fn owed_answers(board: Board, now: Moment) -> List<Text> {
+  board.stations
+    .filter(it => it.is_mine and it.answer.standing_at(now) is :unanswered | :ran_out)
+    .map(it => it.name)
+}
+
+view PollCard(board: Board) {
+  live outcome = verdict.of_board(board, clock.now)
+  live owed = owed_answers(board, clock.now)
+
+  <article class="poll tone-{@outcome.tone.name}" class.stale={not clock.is_live}>
+    <hgroup>
+      <h2><a href="/polls/{board.id}">{board.title}</a></h2>
+      <p>"Directed by {board.director}"</p>
+    </hgroup>
+    <p class="headline">{@outcome.headline}</p>
+    if @outcome.countdown is some(countdown) {
+      <p class="left number">
+        "{countdown.label} {wording.countdown(countdown.until - clock.now)}"
+      </p>
+    }
+    if @outcome.alarm is some(alarm) { <p class="alert danger">{alarm}</p> }
+    <ul>
+      for station in board.stations {
+        (label, tone) = look_of(station.answer.standing_at(clock.now))
+        <li class="pill tone-{tone.name}">"{station.name}: {label}"</li>
+      }
+    </ul>
+    if not @owed.is_empty() {
+      <p class="alert primary">"Your answer is needed for {wording.listed(@owed)}."</p>
+    }
+  </article>
 }

@@ -24,7 +24,6 @@ ul { margin: 0; padding: 0; list-style: none }
 .who h3 { margin: 0; font-size: 1.0625rem }
 .who p { flex-basis: 100%; margin: 0; color: var(--muted-foreground); font-size: 0.875rem; font-variant-numeric: tabular-nums }
 .hand-over { min-height: 1.5rem; margin-left: auto; padding: 0 0.375rem; color: var(--muted-foreground); font-size: 0.75rem }
-.standing { padding: 0 0.5rem; border-radius: 1rem; background: color-mix(in srgb, var(--tone) 14%, transparent); color: var(--tone); font-size: 0.8125rem; font-weight: 600 }
 
 .bar { position: relative; display: flex; gap: 0.4rem; align-items: center; justify-content: center; height: 1.625rem; border-radius: 0.35rem; font-size: 0.8125rem; font-weight: 500 }
 .span { min-width: 2px; background: var(--tone) }

@@ -110,7 +110,7 @@ view StationLine(station: Station, axis: Axis, band: Band, now: Moment, on.hand_
   <li class="line station tone-{@look.1.name}">
     <div class="who">
       <h3>{station.name}</h3>
-      <span class="standing">{@look.0}</span>
+      <span class="pill standing">{@look.0}</span>
       if station.may_hand_over {
         <button
           class="ghost small hand-over"

@@ -11,7 +11,6 @@
   background: color-mix(in srgb, var(--tone) 9%, var(--background));
 }
 
-.stale { filter: grayscale(1); opacity: 0.7 }
 .words { flex: 1 1 20rem; min-width: 0; overflow-wrap: anywhere }
 h2 { margin: 0 0 0.35rem; color: var(--tone); font-size: clamp(1.5rem, 3vw, 2.125rem); font-weight: 700; line-height: 1.15 }
 ul { display: grid; gap: 0.15rem; margin: 0; padding: 0; list-style: none }

@@ -1,0 +1,23 @@
+.poll {
+  position: relative;
+  display: grid;
+  gap: 0.75rem;
+  align-content: start;
+  padding: 1.25rem 1.5rem;
+  border: 1px solid var(--border);
+  border-inline-start: 0.5rem solid var(--tone);
+  border-radius: var(--radius);
+  background: var(--card);
+  overflow-wrap: anywhere;
+}
+
+.poll:hover { border-color: var(--tone) }
+.poll > * { margin: 0 }
+.poll h2 a { color: inherit; text-decoration: none }
+
+/* The whole card is the link. */
+.poll h2 a::after { content: ""; position: absolute; inset: 0; z-index: 1 }
+
+.headline { color: var(--tone); font-size: 1.5rem; font-weight: 700; line-height: 1.15 }
+.poll > .left { margin-top: -0.5rem; text-align: start }
+ul { display: flex; flex-wrap: wrap; gap: 0.375rem; padding: 0; list-style: none }
