@@ -7,7 +7,7 @@
 .tone-neutral { --tone: light-dark(#556074, #a3adc2) }
 .tone-primary { --tone: light-dark(#2f4fb5, #93adff) }
 .tone-success { --tone: light-dark(#0f7343, #4cd08d) }
-.tone-warning { --tone: light-dark(#9a5300, #f5b54a) }
+.tone-warning { --tone: light-dark(#925d00, #f5b54a) }
 .tone-danger { --tone: light-dark(#bb1f2f, #ff8289) }
 
 .pill { padding: 0.05rem 0.55rem; border-radius: 1rem; background: color-mix(in srgb, var(--tone) 13%, transparent); color: var(--tone); font-size: 0.8125rem; font-weight: 600 }
@@ -16,11 +16,8 @@
 .stale { filter: grayscale(1); opacity: 0.7 }
 
 .mission-clock { font-size: 1.125rem; font-weight: 650; white-space: nowrap }
-.mission-clock small { color: var(--muted-foreground); font-weight: 500 }
+.mission-clock small { display: inline; color: var(--muted-foreground); font-weight: 500 }
 
-.doorway { padding-top: 10vh }
-.doorway > hgroup { text-align: center }
-.doorway .brand { display: flex; gap: 0.5rem; align-items: center; justify-content: center; color: var(--primary-text); font-size: 1.75rem; font-weight: 700 }
 .short-form { max-width: 28rem }
 
 .sign-in { width: 100%; max-width: 24rem; margin-inline: auto }
@@ -30,4 +27,4 @@
 .sign-in-again > .row { order: -1 }
 .sign-in-again::backdrop { background: var(--background) }
 fieldset[name=code] { display: contents }
-.cards { display: grid; grid-template-columns: repeat(auto-fit, minmax(min(26rem, 100%), 1fr)); gap: 1rem }
+.cards { display: grid; grid-template-columns: repeat(auto-fit, minmax(min(26rem, 100%), 1fr)); gap: 0.75rem }

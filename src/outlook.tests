@@ -16,6 +16,7 @@ test "the board follows the answers as they come in" {
   play(() => {
     team = Team()
     tab = team.open_board(team.dee)
+    expect outlook(tab)[0] == "Waiting for 4 systems"
     team.bo.client.send(team.yes("Batteries", "09:00", "09:45"))
     team.cy.client.send(team.yes("Cooling", "09:10", "11:00"))
     expect outlook(tab) == [

@@ -16,7 +16,6 @@ pub data Station {
   answer: Answer,
   left_by: Text?,  // who gave the answer, if that was an earlier owner
   note: Text,
-  answered_at: Moment?,
   revision: Int,
 }
 
@@ -78,7 +77,6 @@ fn station(db: State, user: User, poll: Poll, name: Str, system: System) -> Stat
     answer: system.answer(),
     left_by: if author_id != system.owner_id { account.name_of(db, author_id) } else { none },
     note: system.reply?.note else "",
-    answered_at: system.reply?.at,
     revision: system.revision,
   }
 }

@@ -76,8 +76,8 @@ test "no window is drawn while anyone says no, or hasn't answered" {
     team.bo.client.send(team.no("Batteries", "Pack B is cold"))
     wait(1s)
     expect tab.texts(css(".standing")) == ["No", "Not yet", "Not yet", "Ready"]
-    expect tab.is_visible("Answered 09:00: “Pack B is cold”")
-    expect tab.texts(css(".shared p")) == ["Not everyone: 09:10 to 10:00"]
+    expect tab.texts(css(".station q")) == ["Pack B is cold"]
+    expect tab.texts(css(".shared p")) == ["No window. Yeses share 09:10 to 10:00"]
     expect tab.count(css(".band, .shared .span")) == 0
   })
 }

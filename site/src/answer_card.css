@@ -1,4 +1,5 @@
-.answer { display: flex; flex-flow: row wrap; gap: 0.75rem 1rem; align-items: center; align-content: start; padding: 1rem 1.25rem }
+.answer { display: flex; flex-flow: row wrap; gap: 0.75rem 1rem; align-items: center; align-content: start; padding: 0.75rem 1.25rem }
+.answer > * { margin-block: 0 }
 .question { flex: 1 1 14rem; min-width: 0 }
 h2 { margin: 0; font-size: 1.0625rem; overflow-wrap: anywhere }
 h2 small { color: var(--muted-foreground); font-size: inherit; font-weight: 400 }

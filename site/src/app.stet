@@ -2,7 +2,8 @@
 // import that file here.
 import calls { CallError }
 import site
-import ./layout { Doorway }
+import ./entrance { Entrance }
+import ./layout { Layout }
 import ./account_screen
 import ./home_screen
 import ./new_poll_screen
@@ -16,12 +17,14 @@ const config = site.Config { render: :in_browser }
 
 // This takes a screen's place if there's no such address, or if a query that the screen awaits is
 // refused.
-view ErrorPage(error: CallError) at else in Doorway {
+view ErrorPage(error: CallError) at else in Layout {
   // If a session has just ended, the layout is already offering a sign-in.
   if error.kind is :signed_out and not Server.session_ended {
-    <SignInForm/>
+    <Entrance><SignInForm/></Entrance>
   } else {
-    <h1>{error.message}</h1>
-    <a href="/">"Go to the polls"</a>
+    <div class="empty">
+      <h1>{error.message}</h1>
+      <a href="/">"Go to the polls"</a>
+    </div>
   }
 }

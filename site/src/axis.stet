@@ -1,5 +1,6 @@
 // Which stretch of time the timeline shows, and where things fall on it.
 import ../../share/spans { Span }
+import ../../share/wording
 
 pub table Zoom | label: Str | length: Duration? {
   fit          | "Fit"      | none
@@ -34,6 +35,11 @@ fn fitted(given: [Span], now: Moment) -> (Moment, Moment) {
 pub fn Axis.ticks(self) -> List<Moment> {
   count = @span.length() / @step - 1
   List.filled_by(count, i => @span.from + @step * (i + 1))
+}
+
+// Midnight is labeled with the day that it begins.
+pub fn tick_label(tick: Moment) -> Text {
+  if tick == tick.round_down(24h) { wording.day(tick) } else { wording.hour_and_minute(tick) }
 }
 
 // How far along a moment is, in percent. One that's off the axis is put at its nearest end.

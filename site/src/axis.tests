@@ -13,6 +13,11 @@ test "a week-long yes doesn't squeeze a short one" {
   expect axis.percent(at(0)) == 0.0 and axis.percent(at(10_000)) == 100.0
 }
 
+test "the ruler names the day as it passes midnight" {
+  expect Axis([], at(1_400), :short).ticks().map(tick_label)[..5]
+    == ["23:30", "23:45", "Jan 2", "00:15", "00:30"]
+}
+
 type Minute = Int where 0 <= it <= 40_000
 
 test "the fitted axis shows the present and the window" (

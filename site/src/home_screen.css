@@ -12,7 +12,7 @@
 }
 
 .poll:hover { border-color: var(--tone) }
-.poll > * { margin: 0 }
+.poll > * { max-width: none; margin: 0 }
 .poll h2 a { color: inherit; text-decoration: none }
 
 /* The whole card is the link. */

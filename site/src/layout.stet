@@ -6,10 +6,11 @@ import widgets/dialog
 import widgets/toasts
 import ../../src/account
 import ./clock { ConnectionWarning, MissionClock }
+import ./entrance { Entrance }
 import ./sign_in { SignInAgain }
 
 // Goes around every screen.
-view Layout(children: view()) {
+pub view Layout(children: view()) {
   <title>"All Ready at Once"</title>
   if Server.session_ended { <SignInAgain/> }
 
@@ -26,13 +27,7 @@ view Layout(children: view()) {
 
 // Goes around the screens that a visitor can reach.
 pub view Doorway(children: view()) in Layout {
-  <main class="flow narrow doorway">
-    <hgroup>
-      <p class="brand"><Icon name={icons.balloon}/>"All Ready at Once"</p>
-      <p>"Every yes runs out. Launch while they all still hold."</p>
-    </hgroup>
-    children()
-  </main>
+  <Entrance>children()</Entrance>
 }
 
 // Goes around the screens that need an account.

@@ -6,7 +6,7 @@ import ../../src/poll_log { Line }
 pub view LogTable(lines: List<Line>) {
   live columns = [
     data_table.column("at", "Time (UTC)", searchable: false),
-    data_table.column("author", "Who", filter: true),
+    data_table.column("author", "Who", filter: true, cell_class: "card-top"),
     data_table.column("system", "System", filter: true),
     data_table.column("what", "What", sortable: false, cell_class: "wrap"),
     data_table.column("note", "Note", sortable: false, cell_class: "wrap"),

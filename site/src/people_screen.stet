@@ -27,8 +27,8 @@ view PeopleScreen() at "/people" in Shell {
     </p>
   </hgroup>
   <div class="columns">
-    <section class="wide"><PeopleTable everyone={@everyone} is_admin={@is_admin}/></section>
-    <section><InviteForm is_admin={@is_admin}/></section>
+    <div class="wide"><PeopleTable everyone={@everyone} is_admin={@is_admin}/></div>
+    <div><InviteForm is_admin={@is_admin}/></div>
   </div>
 }
 

@@ -1,15 +1,14 @@
-.timeline { --labels: 16rem; display: block; padding: 0.75rem 1.25rem }
+.timeline { --labels: 18rem; display: block; padding: 0.5rem 1.25rem }
+.timeline > * { margin: 0 }
 .line { display: grid; grid-template-columns: var(--labels) minmax(0, 1fr); align-items: center }
 .lines, .track { position: relative }
 ul { margin: 0; padding: 0; list-style: none }
 
-.ruler { align-items: end; padding-bottom: 0.25rem }
-.ruler .segmented { justify-self: start; align-self: center }
-.ruler .track { height: 3.5rem }
+.ruler .segmented { justify-self: start }
+.ruler .track { height: 2.75rem }
 .tick, .now-label { position: absolute; translate: -50%; font-size: 0.8125rem; line-height: 1.15; text-align: center; white-space: nowrap }
 .tick { top: 0.25rem; color: var(--muted-foreground) }
-.tick small { display: block }
-.now-label { bottom: -0.25rem; padding: 0.1rem 0.45rem; border-radius: 0.3rem; background: var(--foreground); color: var(--background); font-weight: 600 }
+.now-label { bottom: 0; padding: 0.15rem 0.45rem; border-radius: 0.3rem; background: var(--foreground); color: var(--background); font-weight: 600 }
 
 .backdrop { position: absolute; inset: 0 0 0 var(--labels); pointer-events: none }
 .backdrop > * { position: absolute; top: 0; bottom: 0 }
@@ -18,11 +17,12 @@ ul { margin: 0; padding: 0; list-style: none }
 .gap { background: repeating-linear-gradient(135deg, color-mix(in srgb, var(--tone) 20%, transparent) 0 5px, transparent 5px 11px) }
 .past { z-index: 1; border-right: 2px solid var(--foreground); background: color-mix(in srgb, var(--card) 45%, transparent) }
 
-.station, .shared { min-height: 4.5rem; padding-block: 0.5rem; border-top: 1px solid var(--border) }
+.station, .shared { min-height: 3.5rem; padding-block: 0.375rem; border-top: 1px solid var(--border) }
 .shared { border-top: 2px solid var(--muted-foreground) }
-.who { position: relative; z-index: 2; display: flex; flex-wrap: wrap; gap: 0.1rem 0.5rem; align-items: center; padding-right: 1rem; overflow-wrap: anywhere }
+.who { position: relative; z-index: 2; display: flex; flex-wrap: wrap; gap: 0 0.5rem; align-items: center; padding-right: 1rem; overflow-wrap: anywhere }
 .who h3 { margin: 0; font-size: 1.0625rem }
 .who p { flex-basis: 100%; margin: 0; color: var(--muted-foreground); font-size: 0.875rem; font-variant-numeric: tabular-nums }
+.who q { flex-basis: 100%; font-size: 0.8125rem; font-style: italic }
 .hand-over { min-height: 1.5rem; margin-left: auto; padding: 0 0.375rem; color: var(--muted-foreground); font-size: 0.75rem }
 
 .bar { position: relative; display: flex; gap: 0.4rem; align-items: center; justify-content: center; height: 1.625rem; border-radius: 0.35rem; font-size: 0.8125rem; font-weight: 500 }
@@ -40,12 +40,10 @@ ul { margin: 0; padding: 0; list-style: none }
 .ends-early::after { right: 0 }
 .starts-late::before { left: 0 }
 
-.remark { position: relative; z-index: 2; width: fit-content; margin: 0.25rem 0 0; padding-inline: 0.25rem; border-radius: 0.25rem; background: var(--card); color: var(--muted-foreground); font-size: 0.8125rem; overflow-wrap: anywhere }
-
 @media (max-width: 44rem) {
   .timeline { --labels: 0rem; padding-inline: 0.75rem }
   .line { grid-template-columns: minmax(0, 1fr); gap: 0.35rem }
-  .who { width: fit-content; padding-inline: 0.25rem; border-radius: 0.25rem; background: var(--card) }
-  .who p { flex-basis: auto }
+  .who { padding: 0.375rem 0 0.125rem; background: color-mix(in srgb, var(--card) 92%, transparent) }
+  .station, .shared { padding-block: 0 0.625rem }
   .tick:nth-of-type(even) { display: none }
 }

@@ -1,11 +1,10 @@
 // Draws each system's span on one axis, with the stretch that they share or the gap between them.
 import icons { Icon }
-import time
 import ../../share/readiness { Standing }
 import ../../share/spans { Span }
 import ../../share/wording
 import ../../src/polls { Station }
-import ./axis { Axis, Zoom }
+import ./axis { Axis, Zoom, tick_label }
 import ./verdict { Tone, answers_of }
 
 pub table look_of(standing: Standing) -> (Str, Tone) {
@@ -71,10 +70,7 @@ pub view Timeline(
 view Ruler(axis: Axis, now: Moment, now_label: Str) {
   <div class="track" aria-hidden="true">
     for tick in axis.ticks() key tick {
-      <span class="tick number" style.left="{axis.percent(tick)}%">
-        {wording.hour_and_minute(tick)}
-        if time.date(tick) != time.date(now) { <small>{wording.day(tick)}</small> }
-      </span>
+      <span class="tick number" style.left="{axis.percent(tick)}%">{tick_label(tick)}</span>
     }
     <span class="now-label" style.left="{axis.percent(now)}%">{now_label}</span>
   </div>
@@ -124,18 +120,13 @@ view StationLine(station: Station, axis: Axis, band: Band, now: Moment, on.hand_
         {station.owner}
         if station.answer is :yes(span) { " · {wording.from_to(span, now)}" }
       </p>
+      if not station.note.is_blank() { <q>{station.note}</q> }
     </div>
     <div class="track">
       match station.answer {
         :yes(span) => <Bar span={span} axis={axis} band={band}/>
         :no => <div class="bar refusal"><Icon name={icons.octagon_x}/>"Not ready"</div>
         :unanswered => <div class="bar blank">"Waiting for {station.owner}"</div>
-      }
-      if station.answered_at is some(at) {
-        <p class="remark">
-          "Answered {wording.clock(at, now)}"
-          if not station.note.is_blank() { ": “{station.note}”" }
-        </p>
       }
     </div>
   </li>
@@ -167,7 +158,7 @@ view SharedLine(axis: Axis, band: Band, now: Moment) {
       <p>
         match band {
           :window(span) => "{wording.from_to(span, now)} · {wording.length(span.length())}"
-          :so_far(span) => "Not everyone: {wording.from_to(span, now)}"
+          :so_far(span) => "No window. Yeses share {wording.from_to(span, now)}"
           :gap(from, until) if from == until => "The spans only touch"
           :gap(from, until) => "A gap of {wording.length(until - from)}"
           :nothing => "No yeses yet"

@@ -87,8 +87,10 @@ pub fn of_stations(stations: [Station], now: Moment) -> Verdict {
   }
 }
 
+// Names the systems for a headline, or counts them if that would be too long.
 fn names(stations: [Station], standing: Standing, now: Moment) -> Text {
-  listed(stations.filter(it => it.answer.standing_at(now) == standing).map(it => it.name))
+  found = stations.filter(it => it.answer.standing_at(now) == standing).map(it => it.name)
+  if found.size > 3 { "{found.size} systems" } else { listed(found) }
 }
 
 fn describe_window(window: Span, now: Moment) -> Text {

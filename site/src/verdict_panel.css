@@ -3,14 +3,15 @@
   flex-flow: row wrap;
   gap: 1rem 2.5rem;
   align-items: center;
-  min-height: 8.5rem;
-  padding: 1.25rem 1.5rem;
+  min-height: 7.5rem;
+  padding: 1rem 1.5rem;
   border: 1px solid color-mix(in srgb, var(--tone) 40%, var(--background));
   border-inline-start: 0.5rem solid var(--tone);
   border-radius: var(--radius);
-  background: color-mix(in srgb, var(--tone) 9%, var(--background));
+  background: color-mix(in srgb, var(--tone) 8%, var(--card));
 }
 
+.verdict > :global(*) { margin: 0 }
 .words { flex: 1 1 20rem; min-width: 0; overflow-wrap: anywhere }
 h2 { margin: 0 0 0.35rem; color: var(--tone); font-size: clamp(1.5rem, 3vw, 2.125rem); font-weight: 700; line-height: 1.15 }
 ul { display: grid; gap: 0.15rem; margin: 0; padding: 0; list-style: none }
@@ -18,7 +19,8 @@ ul { display: grid; gap: 0.15rem; margin: 0; padding: 0; list-style: none }
 .countdown small { color: var(--muted-foreground) }
 .countdown strong { font-size: clamp(1.5rem, 3vw, 2.125rem); line-height: 1.15; white-space: nowrap }
 
-.alarm { display: flex; flex-basis: 100%; gap: 0.5rem; align-items: center; margin: 0; padding: 0.5rem 0.75rem; border-radius: var(--radius); background: #b01c2b; color: white; font-weight: 650 }
+.verdict.tone-warning { background: color-mix(in srgb, #ffb81f 14%, var(--card)) }
+.alarm { display: flex; flex-basis: 100%; max-width: none; gap: 0.5rem; align-items: center; margin: 0; padding: 0.5rem 0.75rem; border-radius: var(--radius); background: #b01c2b; color: white; font-weight: 650 }
 
 /* Only a go that stands is filled in, so that "all ready" can't be taken for one. */
 .is-go { border-color: #0f7343; background: #0f7343; color: white }
