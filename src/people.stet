@@ -4,8 +4,12 @@
 //
 // Nothing here sets a password or an address, since whoever can do that can sign in as anyone, and
 // read what's private to them. People choose their own passwords, by a link that's mailed to them.
+import calls
 import fields
+import settings
+import unicode
 import server/backend { After, Staff, Tx }
+import server/config
 import server/members
 import server/password_reset
 import ./account
@@ -19,12 +23,15 @@ import ./state { database, State }
 // If the role went to whoever joined first, a stranger could take over a new server. If no admin
 // can sign in, a new ADMIN_EMAIL adds another, who can then disable the old ones.
 pub fn add_first_admin() {
+  name = UserName.of("{settings.text("ADMIN_NAME") else "Admin"}")
+    else fail config.invalid("ADMIN_NAME", "set it to a name of up to 100 characters")
+
   members.add_admin_from_env_with(
     "ADMIN_EMAIL",
     "ADMIN_PASSWORD",
     database,
     Role.admin.rank(),
-    (draft, admin) => { draft.state.names.insert(admin.id, "Admin") },
+    (draft, admin) => { draft.state.names.insert(admin.id, name) },
   )
 }
 
@@ -68,7 +75,20 @@ Invitation is backend.Change {
     if @role is not :crew { roles.check_at_least(staff.role, :admin) }
     member = password_reset.invite(edit tx, @email, members.as_staff(staff), database)
     members.set_role(edit tx, member.id, @role.rank(), members.as_staff(staff), database)
+    check_name_is_free(db, @name, member.id)
     db.names.put(member.id, @name)
+  }
+}
+
+// Owners are chosen by name, and the log goes by name, so no two people may look alike.
+fn check_name_is_free(db: State, name: Str, member_id: Str) {
+  for row in db.names.all() {
+    if row.key() != member_id and unicode.name_key(row.value()) == unicode.name_key(name) {
+      fail calls.invalid(
+        "Someone on the team has that name. Add a surname or an initial.",
+        field: "name",
+      )
+    }
   }
 }
 

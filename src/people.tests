@@ -62,3 +62,16 @@ test "an admin can disable another, even the first, but not themselves" with sce
     expect ann.send(Server.people.set_disabled(ann_id, true)) fails e and e.kind is :forbidden
   })
 }
+
+test "two people can't have the same name, but one can be invited again" with scenarios {
+  play(() => {
+    admin = signed_in("admin")
+    for _ in 0..2 {
+      admin.send(Server.people.invite("Sam", "sam@example.com", :crew))
+    }
+
+    expect admin.send(Server.people.invite("sam", "other@example.com", :crew)) fails e
+      and e.message.contains("has that name")
+    expect admin.send(Server.people.list()).size == 2
+  })
+}
