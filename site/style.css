@@ -16,6 +16,7 @@
 .stale { filter: grayscale(1); opacity: 0.7 }
 
 .mission-clock { font-size: 1.125rem; font-weight: 650; white-space: nowrap }
+@media (max-width: 24rem) { .mission-clock { font-size: 0.875rem } }
 .mission-clock small { display: inline; color: var(--muted-foreground); font-weight: 500 }
 
 .short-form { max-width: 28rem }

@@ -107,7 +107,7 @@ test "an owner says yes in UTC, having seen how it fits and what that is in thei
     tab.click("In 1 h")
     tab.click("For 2 h")
     expect tab.texts(css(".preview p"))[..2] == [
-      "Your yes is for 10:00 to 12:00 UTC (2 h). Where you are, that's 7:00 PM to 9:00 PM.",
+      "Your yes is for 10:00 to 12:00 UTC (2 h), starting in 59 min. Where you are, that's 7:00 PM to 9:00 PM.",
       "The board will say: No shared window",
     ]
 
@@ -198,5 +198,18 @@ test "an owner is warned before their yes runs out, and told when it has" with t
     team.skip_to("09:45")
     wait(6s)
     expect tab.texts(css(".answer p")) == ["Your yes ran out at 09:45. Answer again."]
+  })
+}
+
+test "a long-standing yes keeps its day while its form is open" with test_tabs {
+  play(() => {
+    team = Team()
+    team.bo.client.send(team.yes("Batteries", "01:01", "10:00"))
+    tab = team.open_board(team.bo)
+    tab.click("Change times for Batteries")
+    wait(2m)
+    tab.click("Send yes")
+    expect team.station("Batteries").answer == between("01:01", "10:00")
+      and team.board().revision == 3
   })
 }

@@ -2,7 +2,7 @@
 import test_tabs { BrowserTab, css }
 import server/scenarios { becomes_true, wait }
 import ./main { play }
-import ./team { Team }
+import ./team { Team, ready_team }
 
 with scenarios, test_tabs
 
@@ -82,5 +82,13 @@ test "a screen that has lost the server says so, until it's back" {
     expect tab.has_text(css("main"), "isn't live") and tab.count(css(".stale")) == 1
     tab.set_network(:ok)
     expect becomes_true(10s, () => not tab.has_text(css("main"), "isn't live"))
+  })
+}
+
+test "no run of clicks breaks a board" {
+  set_time_limit(3m)
+  play(() => {
+    team = ready_team()
+    team.open_board(each(copy team.dee, copy team.cy)).run_random_steps(60)
   })
 }

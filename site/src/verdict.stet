@@ -45,8 +45,9 @@ fn of_closing(board: Board, closing: Ending) -> Verdict {
     "{board.director} closed the poll on {wording.day(closing.at)} at {wording.to_the_second(closing.at)}.",
   ]
   if board.go is some(go) {
+    fate = if go.is_withdrawn { ", and was later withdrawn" } else { "" }
     details.push(
-      "The last go was recorded on {wording.day(go.at)} at {wording.to_the_second(go.at)}."
+      "The last go was recorded on {wording.day(go.at)} at {wording.to_the_second(go.at)}{fate}."
     )
   }
 

@@ -23,14 +23,16 @@ fn first_times(station: Station, now: Moment) -> (TypedTime, TypedTime) {
 }
 
 pub view YesDialog(board: Board, station: Station, on.close) {
-  var typed_from = first_times(station, clock.now).0
-  var typed_until = first_times(station, clock.now).1
+  // Days are worked out from this, so that they don't shift while the form is open.
+  var opened = clock.now
+  var typed_from = first_times(station, @opened).0
+  var typed_until = first_times(station, @opened).1
   var note: Text = if station.answer is :yes(_) { station.note } else { "" }
   live decision = calls.deciding_on(station.revision)
   live minute = clock.now.round_down(1m)
-  live from = @typed_from.moment(@minute)
-  live counted_from = max(@from else @minute, @minute)
-  live until = @typed_until.moment(@counted_from)
+  live from = @typed_from.moment(@opened)
+  live after = max(@from else @opened, @opened)
+  live until = @typed_until.moment(@after)
 
   fn send() {
     start = @from else fail calls.invalid("Enter when you'll be ready, such as 09:30.")
@@ -42,23 +44,25 @@ pub view YesDialog(board: Board, station: Station, on.close) {
   <dialog.Dialog aria-label="Say yes for {station.name}" class="yes-dialog" on.close={on.close()}>
     <form on.submit={await send()}>
       <h2>"When will {station.name} be ready?"</h2>
-      <TimeField label="Ready from" typed={edit @typed_from} near={@minute}>
+      <TimeField label="Ready from" typed={edit @typed_from} near={@opened}>
         for wait in waits key wait {
           <button
             type="button"
             class="small"
-            on.click={@typed_from = TypedTime.of(@minute + wait, @minute)}
+            on.click={@typed_from = TypedTime.of(@minute + wait, @opened)}
           >
             if wait == 0s { "Now" } else { "In {wording.length(wait)}" }
           </button>
         }
       </TimeField>
-      <TimeField label="Good until" typed={edit @typed_until} near={@counted_from}>
+      <TimeField label="Good until" typed={edit @typed_until} near={@after}>
         for length in lengths key length {
           <button
             type="button"
             class="small"
-            on.click={@typed_until = TypedTime.of(@counted_from + length, @counted_from)}
+            on.click={
+              @typed_until = TypedTime.of(max(@after, @minute).round_down(1m) + length, @after)
+            }
           >
             "For {wording.length(length)}"
           </button>
@@ -115,10 +119,16 @@ view TimeField(label: Str, edit typed: TypedTime, near: Moment, children: view()
 view Preview(stations: List<Station>, name: Str, span: Span) {
   live proposed =
     stations.map(it => if it.name == name { Station { ..it, answer: :yes(span) } } else { it })
+  live wait: Text = if span.from <= clock.now {
+    "now"
+  } else {
+    "in {wording.length(span.from - clock.now)}"
+  }
+
   live outcome = verdict.of_stations(@proposed, clock.now)
 
   <p>
-    "Your yes is for {wording.from_to(span, clock.now)} UTC ({wording.length(span.length())})."
+    "Your yes is for {wording.from_to(span, clock.now)} UTC ({wording.length(span.length())}), starting {@wait}."
     if locale.utc_offset(span.from) is some(offset) and offset != 0s {
       " Where you are, that's {locale.moment_time(span.from)} to {locale.moment_time(span.until)}."
     }
