@@ -5,6 +5,7 @@ import ./main { play }
 import ./outlook { outlook }
 import ./setup { Assignment }
 import ./team { Person, Team, person, ready_team }
+import ./people
 
 with scenarios
 
@@ -36,6 +37,28 @@ test "a yes ends when its owner hands over, and takes the go with it" {
       and e.message == "They already own Weather."
     team.wen.client.send(give(team, "Weather", team.bo))
     expect team.station("Weather").answer is :unanswered and team.board().go?.is_withdrawn == true
+  })
+}
+
+test "a handover from an old screen can't throw away a newer yes" {
+  play(() => {
+    team = Team()
+    old_handover = give(team, "Weather", team.bo)
+    team.wen.client.send(team.yes("Weather", "09:00", "10:00"))
+    expect team.wen.client.send(old_handover) fails e and e.code == "changed_elsewhere"
+  })
+}
+
+test "no system goes to someone who has left" {
+  play(() => {
+    (team, left) = (Team(), person("Left"))
+    team.dee.client.send(Server.people.set_disabled(left.id, true))
+    adding =
+      Server.setup.add_system(team.poll_id, Assignment { name: "Telemetry", owner_id: left.id })
+    for call in [give(team, "Weather", left), adding] {
+      expect team.dee.client.send(call) fails e
+        and e.message == "Choose an owner who is on the team."
+    }
   })
 }
 

@@ -36,7 +36,7 @@ test "the board follows the answers as they come in" {
   })
 }
 
-test "the window opens and shuts by the server's clock, whatever the device's says" {
+test "the window opens and shuts as time passes" {
   play(() => {
     team = Team()
     team.say_yes()

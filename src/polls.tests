@@ -44,6 +44,7 @@ test "a closed poll moves to the table, and its answers don't carry over to the 
     ]))
     tab = team.wen.client.open_tab("/")
     expect tab.texts(css(".poll h2, .poll li")) == ["Attempt 2", "Weather: No answer"]
+    expect tab.is_visible("Your answer is needed for Weather.")
     expect tab.texts(css("tbody :is(th, td)"))
       == ["Attempt 1", "Scrubbed", "2027-03-01 09:20", "Dee", "Surface winds"]
   })

@@ -80,7 +80,7 @@ pub fn Team.open_board(self, viewer: Person) -> BrowserTab {
   viewer.client.open_tab("/polls/{@poll_id}")
 }
 
-// Sets the server's clock, which leaves the devices' clocks behind.
+// Sets the clocks, without playing out the time between.
 pub fn Team.skip_to(self, clock: Str) {
   move_clock(at(clock) - @dee.client.send(Server.server_time.now()))
 }

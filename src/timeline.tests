@@ -81,3 +81,20 @@ test "no window is drawn while anyone says no, or hasn't answered" {
     expect tab.count(css(".band, .shared .span")) == 0
   })
 }
+
+test "spans that only touch are marked, and one that's off the axis points its way" {
+  play(() => {
+    team = Team()
+    team.bo.client.send(team.yes("Batteries", "09:00", "09:45"))
+    team.cy.client.send(team.yes("Cooling", "09:45", "11:00"))
+    tab = team.open_board(team.bo)
+    expect tab.texts(css(".shared p")) == ["The spans only touch"]
+    expect read_off(tab, ".ends-early, .starts-late") == [(0, 45), (45, 120)]
+
+    team.wen.client.send(team.yes("Weather", "20:00", "21:00"))
+    team.skip_to("10:30")
+    wait(6s)
+    tab.click("2 h")
+    expect tab.texts(css(".off-axis")) == ["Earlier", "Later"]
+  })
+}
