@@ -4,6 +4,7 @@
 - **Is a go the end of a poll?** The brief doesn't say. Here it isn't, since a no that comes a second after the go still matters. The poll stays open until its director closes it as launched or scrubbed.
 - **May a system change hands?** The brief doesn't say, but a launch attempt can outlast a shift. Here it may, in ways that don't let the director get round an answer.
 - **May the director own a system?** Here they may, since a small team has to double up.
+- **May a director start again without a system?** A poll never loses one, but a director chooses the systems and owners of each new poll. The old poll and its log stay for the team to see.
 
 ## Rules that must always hold
 ### Who may see and do what
@@ -32,7 +33,7 @@
 ### No way round an answer
 - No system is ever dropped from a poll.
 - The director can't take a system away from an owner whose answer is on the board.
-- A yes counts only while the person who gave it owns the system.
+- A yes counts only while the person who gave it owns the system, and ends if their account is disabled. A no outlasts both.
 
 ### The record
 - Every change to a poll is logged, with who made it and when. The log is never edited.
@@ -41,3 +42,13 @@
 ## Other rules
 - All times are in UTC, by the server's clock.
 - A yes holds from its start up to its end, but not at its end. So two that only touch share nothing.
+- A yes is in whole minutes, can't have ended already, and lies within 30 days of now. It may have begun already.
+- A typed time with no chosen day is the first such time since 8 hours ago, or for an end, since 8 hours before a start that's to come.
+- An owner's board warns them 10 minutes before their yes runs out. The app sends no mail about polls.
+- A go is refused if anything in the poll has changed since the director pressed the button, even if all are still ready.
+- A poll can be closed as launched once it has had any go, since a launch is entered after the fact.
+- An owner can hand their system to anyone on the team. The director can do so only while it has no answer, and can add a system at any time.
+- Any flight director can take over an open poll without its director's consent. A go that stands goes on standing.
+- A poll has 1 to 40 systems, with different names. A new one starts with the last one's systems and owners, and none of its answers.
+- No two people have the same name.
+- A screen that hasn't heard from the server for 15 seconds says that it isn't live.

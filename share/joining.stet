@@ -1,2 +1,3 @@
-// Whether people can create their own accounts. If not, staff have to invite each of them.
+// Whether people can create their own accounts. Every account can see every poll, so a director
+// has to invite each of them instead.
 pub const anyone_may_join = false

@@ -43,6 +43,11 @@ test "only staff can tell what a member's email address is" with scenarios {
   })
 }
 
+const only_for_the_team = """
+  /_calls/account/my_name /_calls/polls/* /_calls/poll_log/* /_calls/setup/* /_calls/answers/*
+  /_calls/handovers/* /_calls/decisions/* /_calls/closing/* /_calls/server_time/*
+  """
+
 // List what a lower role may use after `except`, so that a route that's added later is refused too.
 const only_for_admins = """
   /_calls/people/* except /_calls/people/list /_calls/people/invite /_calls/people/withdraw
@@ -65,7 +70,7 @@ fn set_up_users(name: Str) -> Customer {
       "/_calls/people/*", "/_calls/setup/open", "/_calls/decisions/*", "/_calls/closing/*",
       "/_calls/setup/add_system", "/_calls/handovers/take_over",
     ],
-    refused: [(signed_out, "/_calls/account/my_name"), (clerk, only_for_admins)],
+    refused: [(signed_out, only_for_the_team), (clerk, only_for_admins)],
     leavers: [(leaver, admin.new_call(Server.people.set_disabled(leaver_id, true)))],
   }
 }
