@@ -12,7 +12,8 @@ pub table Zoom | label: Str | length: Duration? {
 // It starts and ends on a tick, so it moves a tick at a time and not every second.
 pub type Axis { pub readonly span: Span, step: Duration } where @step > 0s
 
-const steps: [Duration; 11] = [10m, 15m, 30m, 1h, 2h, 3h, 6h, 12h, 24h, 72h, 240h]
+// Each is at most twice the last, so that a ruler is never left with only a tick or two.
+const steps: [Duration; 13] = [10m, 15m, 30m, 1h, 2h, 3h, 6h, 12h, 24h, 48h, 72h, 120h, 240h]
 
 pub fn Axis.new(given: [Span], now: Moment, zoom: Zoom) -> Axis {
   (from, until) = if zoom.length is some(length) { (now, now + length) } else { fitted(given, now) }

@@ -18,6 +18,10 @@ test "the ruler names the day as it passes midnight" {
     == ["23:30", "23:45", "Jan 2", "00:15", "00:30"]
 }
 
+test "a yes that lasts for weeks still has a ruler to read it by" {
+  expect Axis([between(32_162, 68_161)], at(33_600), :fit).ticks().size == 5
+}
+
 type Minute = Int where 0 <= it <= 40_000
 
 test "the fitted axis shows the present and the window" (
