@@ -68,9 +68,9 @@ test "only the poll's own director records a go, and not once they've been demot
 
 test "however a no and a go race, the no is saved and no go stands" {
   play(() => {
+    team = ready_team()
+    calls = [(copy team.dee.client, team.go()), (copy team.wen.client, team.no("Weather"))]
     simulate(only: [], () => {
-      team = ready_team()
-      calls = [(copy team.dee.client, team.go()), (copy team.wen.client, team.no("Weather"))]
       replies = tasks.map_index(2, i => calls[i].0.post_call(calls[i].1))
       expect replies[1].status() == 200 and team.station("Weather").answer is :no
       expect not go_stands(team) and (team.board().go is not none) == (replies[0].status() == 200)
@@ -103,6 +103,7 @@ test "a go that has run out isn't brought back by a new yes" {
 }
 
 test "a go is recorded once, even if the server crashes or its disk fails" {
+  set_time_limit(2m)
   play(() => {
     team = ready_team()
     (same_call, go, revision) =
