@@ -3,6 +3,7 @@
 ## Open questions
 - **Is a go the end of a poll?** The brief doesn't say. Here it isn't, since a no that comes a second after the go still matters. The poll stays open until its director closes it as launched or scrubbed.
 - **May a system change hands?** The brief doesn't say, but a launch attempt can outlast a shift. Here it may, in ways that don't let the director get round an answer.
+- **What becomes of a system whose owner answers, and is then disabled?** It stays theirs, since a director who could take it could get round any answer by disabling its owner. So if they've really left, that poll can't reach a go, and the director opens a new one.
 - **May the director own a system?** Here they may, since a small team has to double up.
 - **May a director start again without a system?** A poll never loses one, but a director chooses the systems and owners of each new poll. The old poll and its log stay for the team to see.
 
@@ -32,7 +33,7 @@
 
 ### No way round an answer
 - No system is ever dropped from a poll.
-- The director can't take a system away from an owner whose answer is on the board.
+- The director can't take a system away from an owner whose answer is on the board, by any run of changes. It stays that owner's even once their yes has been ended by disabling them.
 - A yes counts only while the person who gave it owns the system, and ends if their account is disabled. A no outlasts both.
 
 ### The record
@@ -47,7 +48,7 @@
 - An owner's board warns them 10 minutes before their yes runs out. The app sends no mail about polls.
 - A go is refused if anything in the poll has changed since the director pressed the button, even if all are still ready.
 - A poll can be closed as launched once it has had any go, since a launch is entered after the fact.
-- An owner can hand their system to anyone on the team. The director can do so only while it has no answer, and can add a system at any time.
+- An owner can hand their system to anyone on the team. The director can do so only while it has no answer and no yes that was ended by disabling its owner, and can add a system at any time.
 - Any flight director can take over an open poll without its director's consent. A go that stands goes on standing.
 - A poll has 1 to 40 systems, with different names. A new one starts with the last one's systems and owners, and none of its answers.
 - No two people have the same name.

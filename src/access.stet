@@ -72,10 +72,10 @@ pub fn poll_to_take_over(db: State, user: User, id: Str) -> Poll {
   open_poll(db, user, id)
 }
 
-// The director can replace an owner who is silent, but can't shop around for a better answer.
+// The director can replace an owner who is silent, but can't shop around for a better answer, even
+// by disabling the owner first.
 pub fn may_hand_over(user: User, within: Poll, system: System) -> Bool {
-  within.closing is none
-    and (owns(user, system) or (directs(user, within) and system.reply is none))
+  within.closing is none and (owns(user, system) or (directs(user, within) and system.is_silent()))
 }
 
 pub fn poll_to_hand_over(db: State, user: User, id: Str, name: Str) -> Poll {
@@ -83,6 +83,12 @@ pub fn poll_to_hand_over(db: State, user: User, id: Str, name: Str) -> Poll {
   system = found.system(name)
   if not may_hand_over(user, found, system) {
     owner = account.name_of(db, system.owner_id)
+    if system.is_struck {
+      fail calls.forbidden(
+        "Only {owner} can hand over {name}, because they had answered for it before their account was disabled."
+      )
+    }
+
     fail calls.forbidden(
       "Only {owner} can hand over {name}, or else the director while it has no answer."
     )

@@ -1,6 +1,7 @@
 import calls { ExportCall }
 import test_tabs { css }
 import server/scenarios
+import ./account { signed_in }
 import ./main { play }
 import ./outlook { outlook }
 import ./setup { Assignment }
@@ -26,6 +27,37 @@ test "the director can replace a silent owner, but can't get round an answer" {
       expect not team.station("Weather").may_hand_over
       expect team.dee.client.send(give(team, "Weather", team.dee)) fails e and e.kind is :forbidden
     }
+  })
+}
+
+test "disabling an owner doesn't let the director take a system that they've answered for" {
+  play(() => {
+    team = ready_team()
+    team.cy.client.send(team.yes("Cooling", "10:30", "12:00"))
+    for is_disabled in [true, false, true, false] {
+      team.dee.client.send(Server.people.set_disabled(team.cy.id, is_disabled))
+      expect team.station("Cooling").answer is :unanswered
+      expect not team.station("Cooling").may_hand_over
+      expect team.dee.client.send(give(team, "Cooling", team.dee)) fails e
+        and e.message
+          == "Only Cy can hand over Cooling, because they had answered for it before their account was disabled."
+    }
+
+    // Cy can still answer or hand over, and a new owner who is silent can be replaced.
+    cy = signed_in("Cy")
+    cy.send(team.yes("Pointing", "09:00", "10:00"))
+    cy.send(give(team, "Cooling", team.bo))
+    team.dee.client.send(give(team, "Cooling", team.wen))
+  })
+}
+
+test "the director can replace a disabled owner who never answered" {
+  play(() => {
+    team = Team()
+    team.cy.client.send(team.yes("Cooling", "09:00", "10:00"))
+    team.dee.client.send(Server.people.set_disabled(team.cy.id, true))
+    team.dee.client.send(give(team, "Pointing", team.bo))
+    expect team.station("Pointing").owner == "Bo"
   })
 }
 

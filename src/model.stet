@@ -20,9 +20,15 @@ pub data System {
   owner_id: Text,
   reply: Reply? = none,
   revision: Int = 0,  // the poll's revision when this last changed
+
+  // Whether its owner's yes ended because they were disabled, with no answer or handover since.
+  is_struck: Bool = false,
 }
 
 pub fn System.answer(self) -> Answer { @reply?.answer else :unanswered }
+
+// A struck yes is off the board, but its owner has still spoken.
+pub fn System.is_silent(self) -> Bool { @reply is none and not @is_struck }
 
 pub fn System.has_yes_from(self, person_id: Str) -> Bool {
   @owner_id == person_id and @answer() is :yes(_)
@@ -63,12 +69,12 @@ fn Poll.is_all_ready(self, now: Moment) -> Bool {
 // Adds a system, or changes one.
 pub fn Poll.put_system(edit self, name: Str, owner_id: Str, take reply: Reply?, now: Moment) {
   was_all_ready = @is_all_ready(now)
-  @systems[name] = System { owner_id, reply, revision: @revision + 1 }
+  @systems[name] = System { owner_id, reply, revision: @revision + 1, is_struck: false }
   if not (was_all_ready and @is_all_ready(now)) { @withdraw_go() }
 }
 
 pub fn Poll.strike_yeses(edit self, owner_id: Str) {
-  struck = System { owner_id, revision: @revision + 1 }
+  struck = System { owner_id, revision: @revision + 1, is_struck: true }
   @systems = without_yeses(@systems, struck)
   @withdraw_go()
 }

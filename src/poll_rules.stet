@@ -45,9 +45,20 @@ pub fn has_rightful_owners(previous: Poll?, next: Poll?, user_id: Str, may_direc
     earlier = system_in(previous, name) else return is_director
     system.owner_id == earlier.owner_id
       or (system.answer() is not :yes(_)
-        and (earlier.owner_id == user_id or (is_director and earlier.reply is none)))
+        and (earlier.owner_id == user_id or (is_director and not is_spoken_for(earlier))))
   })
 }
+
+// Otherwise one change could make an owner look silent, and the next could take their system.
+pub fn forgets_no_answer(previous: Poll?, next: Poll?, user_id: Str) -> Bool {
+  later = next else return true
+  later.systems.all((name, system) => {
+    earlier = system_in(previous, name) else return true
+    is_spoken_for(system) or not is_spoken_for(earlier) or earlier.owner_id == user_id
+  })
+}
+
+fn is_spoken_for(system: System) -> Bool { system.reply is not none or system.is_struck }
 
 pub fn has_rightful_go(
   previous: Poll?,

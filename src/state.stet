@@ -87,6 +87,13 @@ pub State is saved_state.Stored {
       tx.keeps_rule("only its owner hands over a system that has an answer", rightful_owners)
     proved require kept_owners
 
+    nothing_forgotten = polls.all_changes(before.polls, (_, previous, next) => {
+      poll_rules.forgets_no_answer(previous, next, user_id)
+    })
+
+    kept_memory = tx.keeps_rule("nobody else makes an owner look silent", nothing_forgotten)
+    proved require kept_memory
+
     rightful_go = polls.all_changes(before.polls, (_, previous, next) => {
       poll_rules.has_rightful_go(previous, next, user_id, may_direct, tx.now)
     })

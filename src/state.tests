@@ -207,3 +207,13 @@ test "only a disabled owner's yes is struck by someone else" {
   expect stopped_by("dee", start: start, poll => poll.strike_yeses("wen"))
     .contains("disabled owner")
 }
+
+test "a system whose yes was struck stays its owner's" {
+  var start = with_weather(this_hour)
+  start.strike_yeses("wen")
+  expect stopped_by("wen", start: start, poll => poll.put_system("Weather", "bo", none, nine)) == ""
+  expect stopped_by("dee", start: start, poll => poll.put_system("Weather", "dee", none, nine))
+    == "only its owner hands over a system that has an answer"
+  expect stopped_by("dee", start: start, poll => poll.put_system("Weather", "wen", none, nine))
+    == "nobody else makes an owner look silent"
+}

@@ -64,8 +64,7 @@ view PersonName(person: Person) {
 }
 
 fn disable(id: Text, name: Text) {
-  detail =
-    "They'll be signed out. Their yeses in open polls stop counting, which ends any go there."
+  detail = "They'll be signed out. Their yeses in open polls stop counting, which ends any go there. A system that they've answered for stays theirs, so they should hand it over first."
   if await dialog.confirm(
     "Disable {name}?",
     detail: detail,
