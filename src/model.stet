@@ -81,6 +81,7 @@ pub fn Poll.strike_yeses(edit self, owner_id: Str) {
 
 // Puts `struck` in place of each system that has a yes from its owner.
 fn without_yeses(systems: Map<Text, System>, struck: System) -> Map<Text, System> {
+  claim result.size == systems.size
   claim every name: Text {
     result.get(name)
       == if systems.get(name)?.has_yes_from(struck.owner_id) == true {
@@ -92,6 +93,7 @@ fn without_yeses(systems: Map<Text, System>, struck: System) -> Map<Text, System
 
   var kept = copy systems
   for name, system in systems {
+    invariant kept.size == systems.size
     invariant every other: Text {
       kept.get(other)
         == if not _rest.has(other) and systems.get(other)?.has_yes_from(struck.owner_id) == true {

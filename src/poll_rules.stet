@@ -11,6 +11,12 @@ pub fn drops_nothing(previous: Poll?, next: Poll?) -> Bool {
   earlier.systems.all((name, _) => later.systems.has(name))
 }
 
+// With no systems, "everyone is ready" would be true of nobody.
+pub fn has_systems(previous: Poll?, next: Poll?) -> Bool {
+  size = next?.systems.size else return true
+  1 <= size <= 40 or size == previous?.systems.size
+}
+
 pub fn has_rightful_director(previous: Poll?, next: Poll?, user_id: Str, may_direct: Bool) -> Bool {
   next?.director_id == previous?.director_id or (may_direct and next?.director_id == user_id)
 }
@@ -95,7 +101,7 @@ pub fn is_rightly_closed(previous: Poll?, next: Poll?, user_id: Str, may_direct:
 }
 
 fn is_inside_every_span(poll: Poll, now: Moment) -> Bool {
-  poll.systems.all((_, system) => {
+  poll.systems.size > 0 and poll.systems.all((_, system) => {
     system.reply is some(reply) and reply.answer is :yes(span) and span.from <= now < span.until
   })
 }

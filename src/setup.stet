@@ -37,6 +37,7 @@ export mutation open(
   var poll = Poll { title, briefing, director_id: user.id, opened_at: tx.now }
   for i, system in systems {
     invariant poll.go is none and poll.closing is none
+    invariant poll.systems.size == i <= max_systems
     invariant every _, added in poll.systems { added.reply is none }
 
     name = new_name(poll, system.name, field: "systems[{i}].name")

@@ -124,6 +124,11 @@ pub State is saved_state.Stored {
     kept_systems = tx.keeps_rule("no poll or system is ever dropped", nothing_dropped)
     proved require kept_systems
 
+    has_systems =
+      polls.all_changes(before.polls, (_, previous, next) => poll_rules.has_systems(previous, next))
+    kept_size = tx.keeps_rule("a poll has 1 to 40 systems", has_systems)
+    proved require kept_size
+
     is_logged = polls.all_changes(before.polls, (id, _, next) => {
       next is some(poll)
         and log.has((id, poll.revision))

@@ -59,6 +59,18 @@ test "no poll or system is ever dropped" {
   expect broken_by("dee", current => current.polls.remove("1")) != ""
 }
 
+// Returns the rule that stops Dee from opening a poll with this many systems.
+fn opening_with(count: Size) -> Text {
+  systems = Map.of(List.filled_by(count, i => i), i => ("System {i}", System { owner_id: "bo" }))
+  opened = Poll { ..sample_poll(), systems }
+  broken_by("dee", current => current.record(tx_for("dee"), "2", opened, :opened))
+}
+
+test "a poll has 1 to 40 systems" {
+  expect opening_with(each(1, 40)) == ""
+  expect opening_with(each(0, 41)) == "a poll has 1 to 40 systems"
+}
+
 test "every change to a poll is logged" {
   renamed = Poll { ..sample_poll(), title: "Attempt 2", revision: each(1, 2) }
   expect broken_by("dee", current => current.polls.put("1", renamed)).contains("is logged")
@@ -139,6 +151,9 @@ test "only the director records a go, and only while all are ready" {
   not_ready =
     each(Answer.unanswered, Answer.no, yes_for(nine - 1h, nine), yes_for(nine + 1ms, nine + 1h))
   expect stopped_by("dee", start: with_weather(not_ready), poll => record_go(edit poll)) == rule
+
+  empty = Poll { ..sample_poll(), systems: Map() }
+  expect stopped_by("dee", start: empty, poll => record_go(edit poll)) == rule
 }
 
 test "a go doesn't outlast a break in readiness" {
