@@ -62,12 +62,22 @@ pub fn overlap_so_far(answers: [Answer]) -> Span? {
   spans.shared(answers.filter_map(answer => answer.span()))
 }
 
+// These two say what the claims mean by being ready, and by the window. No code uses them.
+pub spec fn are_all_ready(answers: [Answer], moment: Moment) -> Bool {
+  answers.size > 0
+    and every answer in answers { answer is :yes(span) and span.from <= moment < span.until }
+}
+
+pub spec fn is_window_of(shown: Span, answers: [Answer]) -> Bool {
+  every moment: Moment {
+    (shown.from <= moment < shown.until) == are_all_ready(answers, moment)
+  }
+}
+
 // Returns the launch window, which takes a yes from every system.
 pub fn window(answers: [Answer]) -> Span? {
   claim every moment: Moment {
-    (result is some(open) and open.from <= moment < open.until)
-      == (answers.size > 0
-        and every answer in answers { answer is :yes(span) and span.from <= moment < span.until })
+    (result is some(open) and open.from <= moment < open.until) == are_all_ready(answers, moment)
   }
 
   if answers.all(answer => answer is :yes(_)) { overlap_so_far(answers) } else { none }
@@ -93,14 +103,34 @@ pub type Outlook = refused | no_overlap | ran_out | waiting | opens_later(Span) 
 
 pub fn outlook(answers: [Answer], now: Moment) -> Outlook {
   // The board says "all ready" exactly when every system is.
-  claim (result is :open(_))
-    == (answers.size > 0
-      and every answer in answers { answer is :yes(span) and span.from <= now < span.until })
-  claim (result is :refused) == answers.has(:no)
+  claim (result is :open(_)) == are_all_ready(answers, now)
+
+  // The span that's counted down, confirmed and logged is the window.
+  claim if result is :open(shown) { is_window_of(shown, answers) }
+  claim if result is :opens_later(shown) { is_window_of(shown, answers) and now < shown.from }
+
+  spec has_no = answers.has(:no)
+  spec has_clash = any clash: Clash { clash.is_among(answers) }
+  spec has_run_out = any answer in answers { answer is :yes(span) and span.until <= now }
+  claim (result is :refused) == has_no
+  claim (result is :no_overlap) == (has_clash and not has_no)
+  claim (result is :ran_out) == (has_run_out and not has_clash and not has_no)
+  claim (result is :waiting)
+    == ((answers.is_empty() or answers.has(:unanswered))
+      and not (has_run_out or has_clash or has_no))
+
+  // The team is never told that there's no window while one is still to come.
+  claim every moment: Moment {
+    if now <= moment and are_all_ready(answers, moment) { result is :open(_) | :opens_later(_) }
+  }
 
   if answers.has(:no) { return :refused }
   if not clashes(answers).is_empty() { return :no_overlap }
   if answers.any(answer => answer.standing_at(now) is :ran_out) { return :ran_out }
+  proof {
+    if answers.size > 0 and answers.all(answer => answer is :yes(_)) { window_or_clash(answers) }
+  }
+
   shared = window(answers) else return :waiting
   if shared.holds_at(now) { :open(shared) } else { :opens_later(shared) }
 }
