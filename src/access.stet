@@ -9,7 +9,9 @@ import ./state { State }
 
 // Everyone who has an account was invited to the team, so they may all see every poll.
 pub fn polls_newest_first(db: State, _user: User) -> List<(Text, Poll)> {
-  db.polls.all().reversed().map(row => (row.key(), row.value()))
+  claim every it in result { db.polls.row(it.0) is some(saved) and identical(saved, it.1) }
+
+  db.polls.all().reversed().to_list()
 }
 
 pub fn poll(db: State, _user: User, id: Str) -> Poll {

@@ -39,14 +39,31 @@ pub data Board {
 }
 
 export query list(user: User, db: State) -> List<Board> {
+  claim succeeds
+    and every it in result { db.polls.row(it.id) is some(poll) and it.is_true_to(poll) }
+
   access.polls_newest_first(db, user).map(((id, poll)) => shown(db, user, id, poll))
 }
 
 export query board(user: User, db: State, id: Text) -> Board {
+  claim if db.polls.row(id) is some(poll) { succeeds and result.is_true_to(poll) }
+
   shown(db, user, id, access.poll(db, user, id))
 }
 
+// Whether a board has all that a screen calls a go or a hold by, just as it's saved.
+spec fn Board.is_true_to(self, poll: Poll) -> Bool {
+  @stations.map(it => (it.name, it.answer, it.revision)) == poll.systems.map(
+    (name, it) => (name, it.reply?.answer else Answer.unanswered, it.revision)
+  )
+    and @go?.is_withdrawn == poll.go?.is_withdrawn
+    and @closing?.outcome == poll.closing?.outcome
+    and @revision == poll.revision
+}
+
 fn shown(db: State, user: User, id: Str, poll: Poll) -> Board {
+  claim result.id == id and result.is_true_to(poll)
+
   Board {
     id,
     title: poll.title,

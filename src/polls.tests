@@ -34,6 +34,23 @@ test "an open poll's card shows its outlook, and tells only an owner that they'r
   })
 }
 
+test "a card calls the go, and then a hold" with test_tabs {
+  play(() => {
+    team = ready_team()
+    team.dee.client.send(team.go())
+    tab = team.cy.client.open_tab("/")
+    wait(500ms)
+    expect tab.texts(css(".poll > p")) == ["Go for launch", "Go runs out in 24 min 59 s"]
+
+    team.wen.client.send(team.no("Weather"))
+    wait(2s)
+    expect tab.texts(css(".poll > p")) == [
+      "No from Weather",
+      "Hold. The go of 09:20:00 no longer stands, and a launch takes a new one.",
+    ]
+  })
+}
+
 test "a closed poll moves to the table, and its answers don't carry over to the next"
     with test_tabs {
   play(() => {

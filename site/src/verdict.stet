@@ -19,7 +19,33 @@ pub data Verdict {
 
 pub fn answers_of(stations: [Station]) -> List<Answer> { stations.map(station => station.answer) }
 
+spec fn are_all_ready(stations: [Station], moment: Moment) -> Bool {
+  stations.size > 0
+    and every it in stations { it.answer is :yes(span) and span.from <= moment < span.until }
+}
+
+// Whether everyone is ready from `now` right up to `end`, and no longer.
+spec fn are_ready_until(stations: [Station], now: Moment, end: Moment) -> Bool {
+  every moment: Moment {
+    if now <= moment { are_all_ready(stations, moment) == (moment < end) }
+  }
+}
+
 pub fn of_board(board: Board, now: Moment) -> Verdict {
+  spec had_go = board.closing is none and board.go is not none
+  spec go_stands = had_go and board.go?.is_withdrawn == false and are_all_ready(board.stations, now)
+
+  // The team launches on these words, and stops on the alarm.
+  claim (result.headline == "Go for launch") == go_stands
+  claim result.is_go == go_stands
+  claim (result.alarm is not none) == (had_go and not go_stands)
+  claim if result.alarm is some(alarm) { alarm.starts_with("Hold.") }
+
+  // The countdown never promises time that some system doesn't have.
+  claim if go_stands {
+    result.countdown is some(countdown) and are_ready_until(board.stations, now, countdown.until)
+  }
+
   if board.closing is some(closing) { return of_closing(board, closing) }
   plain = of_stations(board.stations, now)
   go = board.go else return plain
@@ -59,6 +85,10 @@ fn of_closing(board: Board, closing: Ending) -> Verdict {
 }
 
 pub fn of_stations(stations: [Station], now: Moment) -> Verdict {
+  // Only `of_board` calls a go or a hold, whatever the systems are named.
+  claim result.headline != "Go for launch" and not result.is_go and result.alarm is none
+  claim (result.tone is :success) == are_all_ready(stations, now)
+
   details = obstacles(stations, now)
   match readiness.outlook(answers_of(stations), now) {
     :refused => Verdict { tone: :danger, headline: "No from {names(stations, :no, now)}", details }

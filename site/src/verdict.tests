@@ -1,0 +1,69 @@
+// The claims say when a board calls a go or a hold. These test the words that go with that.
+import ../../src/polls { RecordedGo }
+
+const nine = Moment.epoch() + 9h
+
+// With so few times to choose from, spans often touch, tie and clash.
+type Tens = Int where 0 <= it <= 4
+type Said = nothing | no | yes(from: Tens, extra: Tens)
+type Few = List<Said> where it.size <= 5
+
+fn station(i: Int, said: Said) -> Station {
+  Station {
+    name: "S{i}",
+    owner: "P{i}",
+    owner_id: "",
+    is_mine: false,
+    may_hand_over: false,
+    answer: match said {
+      :nothing => :unanswered
+      :no => :no
+      :yes(from, extra) =>
+        :yes(Span { from: nine + 10m * from, until: nine + 10m * (from + extra + 1) })
+    },
+    left_by: none,
+    note: "",
+    revision: 0,
+  }
+}
+
+fn board_of(said: [Said], go: RecordedGo?) -> Board {
+  Board {
+    id: "1",
+    title: "Attempt 1",
+    briefing: "",
+    director: "Dee",
+    opened_at: nine,
+    revision: 1,
+    stations: List.filled_by(said.size, i => station(i, said[i])),
+    go,
+    closing: none,
+    is_mine: false,
+    may_direct: false,
+  }
+}
+
+test "a board names each no and each clash, and no others" (said: Few, tens: Tens, had_go: Bool) {
+  go = if had_go { RecordedGo { at: nine, director: "Dee", is_withdrawn: true } } else { none }
+  details = of_board(board_of(said, go), nine + 10m * tens).details
+  for i, one in said {
+    line = details.first_where(it => it.starts_with("S{i} (P{i}) ")) else ""
+    expect line.ends_with("says no.") == (one is :no)
+    for j, other in said {
+      clashes = one is :yes(from, extra) and other is :yes(start, _) and from + extra < start
+      expect line.contains("S{j} (P{j}) begins at") == clashes
+    }
+  }
+}
+
+test "a go is called up to the window's last moment, and a hold from then on" {
+  go = RecordedGo { at: nine + 10m, director: "Dee", is_withdrawn: false }
+  board = board_of([:yes(0, 4), :yes(1, 1)], go)
+  last = of_board(board, nine + 30m - 1ms)
+  expect last.headline == "Go for launch" and last.tone is :success and last.alarm is none
+  expect last.countdown == Countdown { label: "Go runs out in", until: nine + 30m }
+
+  after = of_board(board, nine + 30m)
+  expect after.headline == "S1 ran out" and after.tone is :warning and after.countdown is none
+  expect after.alarm == "Hold. The go of 09:10:00 no longer stands, and a launch takes a new one."
+}
