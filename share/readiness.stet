@@ -72,6 +72,11 @@ pub spec fn is_window_of(shown: Span, answers: [Answer]) -> Bool {
   every moment: Moment {
     (shown.from <= moment < shown.until) == are_all_ready(answers, moment)
   }
+    and every answer in answers {
+      answer is :yes(span) and span.from <= shown.from and shown.until <= span.until
+    }
+    and any answer in answers { answer is :yes(span) and span.from == shown.from }
+    and any answer in answers { answer is :yes(span) and span.until == shown.until }
 }
 
 // Returns the launch window, which takes a yes from every system.
@@ -79,6 +84,8 @@ pub fn window(answers: [Answer]) -> Span? {
   claim every moment: Moment {
     (result is some(open) and open.from <= moment < open.until) == are_all_ready(answers, moment)
   }
+
+  claim if result is some(open) { is_window_of(open, answers) }
 
   if answers.all(answer => answer is :yes(_)) { overlap_so_far(answers) } else { none }
 }

@@ -4,6 +4,7 @@ import server/backend { Tx, User }
 import ../share/readiness { Answer }
 import ../share/spans { Span }
 import ./access
+import ./log_rules
 import ./model { Note, Poll, Reply }
 import ./state { State }
 
@@ -85,6 +86,13 @@ pub fn strike_yeses(edit db: State, tx: Tx, owner_id: Str) {
 
     invariant every key: (Text, Int) {
       if log_before.row(key) is not none { db.log.row(key) is not none }
+    }
+
+    invariant every other: Text {
+      identical(db.polls.row(other), polls_before.row(other))
+        or (db.polls.row(other) is some(struck)
+          and db.log.row((other, struck.revision)) is some(entry)
+          and log_rules.describes(entry, polls_before.row(other), struck))
     }
 
     var poll = db.polls.get(id) else continue

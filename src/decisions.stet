@@ -5,6 +5,7 @@ import ../share/readiness
 import ../share/spans { Span }
 import ../share/wording
 import ./access
+import ./log_rules
 import ./model { Go, Poll, System }
 import ./state { State }
 
@@ -33,6 +34,8 @@ fn open_window(poll: Poll, now: Moment) -> Span {
     == (poll.systems.size > 0 and every _, system in poll.systems {
       system.reply is some(reply) and reply.answer is :yes(span) and span.from <= now < span.until
     })
+
+  claim if succeeds { log_rules.is_shared(result, poll) }
 
   if readiness.outlook(poll.answers(), now) is :open(window) { return window }
   reasons = poll.systems.map((name, system) => obstacle(name, system, now)).filter_map(it => it)

@@ -3,6 +3,7 @@
 import server/members
 import server/saved_state
 import server/store
+import ./log_rules
 import ./model { Entry, Event, Poll }
 import ./poll_rules
 import ./roles { Role }
@@ -144,5 +145,21 @@ pub State is saved_state.Stored {
 
     kept_log = tx.keeps_rule("the log says who and when, and is never edited", log_is_true)
     proved require kept_log
+
+    is_described = polls.all_changes(before.polls, (id, previous, next) => {
+      next is some(poll)
+        and log.get((id, poll.revision)) is some(entry)
+        and log_rules.describes(entry, previous, poll)
+    })
+
+    kept_account = tx.keeps_rule("a log entry says just what changed", is_described)
+    proved require kept_account
+
+    has_change = log.all_changes(before.log, ((id, number), _, _) => {
+      polls.get(id)?.revision == number and before.polls.get(id)?.revision != number
+    })
+
+    kept_changes = tx.keeps_rule("nothing is logged that wasn't saved", has_change)
+    proved require kept_changes
   }
 }

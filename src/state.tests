@@ -4,10 +4,10 @@ import ../share/readiness { Answer }
 import ../share/spans { Span }
 import ./model { Closing, Go, Reply, System }
 
-const nine = Moment.epoch() + 9h
+pub const nine = Moment.epoch() + 9h
 
 // Dee directs a poll in which Bo owns the batteries and Wen the weather.
-fn sample_poll() -> Poll {
+pub fn sample_poll() -> Poll {
   var poll = Poll { title: "Attempt 1", briefing: "", director_id: "dee", opened_at: nine }
   poll.systems["Batteries"] = System { owner_id: "bo" }
   poll.systems["Weather"] = System { owner_id: "wen" }
@@ -30,12 +30,18 @@ fn broken_by(user_id: Str, start: Poll = sample_poll(), make_edit: fn(edit State
   if tx.broken_rule is some(rule) { "{rule.text()}" } else { "" }
 }
 
-// The same, for an edit to the poll that's properly logged.
-fn stopped_by(user_id: Str, start: Poll = sample_poll(), make_edit: fn(edit Poll)) -> Text {
+// The same, for an edit to the poll that's logged as `event`. The rules about what an entry says
+// come last, so an edit that breaks another needs no event.
+pub fn stopped_by(
+  user_id: Str,
+  start: Poll = sample_poll(),
+  event: Event = :opened,
+  make_edit: fn(edit Poll),
+) -> Text {
   broken_by(user_id, start: start, current => {
     var poll = current.polls.get("1") else never
     make_edit(edit poll)
-    current.record(tx_for(user_id), "1", poll, :opened)
+    current.record(tx_for(user_id), "1", poll, event)
   })
 }
 
@@ -46,7 +52,7 @@ test "only a director can set someone else's name" {
 
 test "only a flight director takes charge of a poll" {
   rule = "only a flight director takes charge of a poll"
-  expect stopped_by("flo", poll => { poll.director_id = "flo" }) == ""
+  expect stopped_by("flo", event: :took_over, poll => { poll.director_id = "flo" }) == ""
   expect stopped_by(each("bo", "dee"), poll => { poll.director_id = "bo" }) == rule
 
   own_poll = Poll { ..sample_poll(), director_id: "bo" }
@@ -57,6 +63,7 @@ test "no poll or system is ever dropped" {
   rule = "no poll or system is ever dropped"
   expect stopped_by("dee", poll => { _ = poll.systems.swap_remove("Weather") }) == rule
   expect broken_by("dee", current => current.polls.remove("1")) != ""
+  expect not poll_rules.drops_nothing(sample_poll(), none)
 }
 
 // Returns the rule that stops Dee from opening a poll with this many systems.
@@ -79,7 +86,6 @@ test "every change to a poll is logged" {
 test "the log says who and when, and is never edited" {
   rule = "the log says who and when, and is never edited"
   entry = Entry { at: nine, author_id: "bo", event: :opened }
-  expect broken_by("bo", current => current.log.put(("1", 2), entry)) == ""
   expect broken_by("dee", current => current.log.put(("1", 2), entry)) == rule
   expect broken_by("bo", current => current.log.put(("1", 2), Entry { ..entry, at: nine - 1m }))
     == rule
@@ -87,14 +93,21 @@ test "the log says who and when, and is never edited" {
   expect broken_by("dee", current => current.log.remove(("1", 1))) == rule
 }
 
-const this_hour = Answer.yes(Span { from: nine, until: nine + 1h })
+test "nothing is logged that wasn't saved" {
+  entry = Entry { at: nine, author_id: "wen", event: :answered("Weather", :no, "") }
+  key = each(("1", 0), ("1", 2), ("2", 1))
+  expect broken_by("wen", current => current.log.put(key, entry))
+    == "nothing is logged that wasn't saved"
+}
 
-fn reply_by(author_id: Str, answer: Answer) -> Reply {
+pub const this_hour = Answer.yes(Span { from: nine, until: nine + 1h })
+
+pub fn reply_by(author_id: Str, answer: Answer) -> Reply {
   Reply { answer, note: "", author_id, at: nine }
 }
 
 // Returns the sample poll, in which Bo has said yes for this hour and Wen has given this answer.
-fn with_weather(answer: Answer) -> Poll {
+pub fn with_weather(answer: Answer) -> Poll {
   var poll = sample_poll()
   poll.put_system("Batteries", "bo", reply_by("bo", this_hour), nine)
   if answer is not :unanswered {
@@ -108,8 +121,12 @@ test "only a system's owner answers for it" {
   rule = "only a system's owner answers for it"
   start = with_weather(each(Answer.unanswered, Answer.no))
   wens_yes = reply_by("wen", this_hour)
-  expect stopped_by("wen", start: start, poll => poll.put_system("Weather", "wen", wens_yes, nine))
-    == ""
+  expect stopped_by(
+    "wen",
+    start: start,
+    event: :answered("Weather", this_hour, ""),
+    poll => poll.put_system("Weather", "wen", wens_yes, nine),
+  ) == ""
   expect stopped_by(
     each("bo", "dee"),
     start: start,
@@ -127,7 +144,7 @@ test "only a system's owner answers for it" {
   ) == rule
 }
 
-fn yes_for(from: Moment, until: Moment) -> Answer { :yes(Span { from, until }) }
+pub fn yes_for(from: Moment, until: Moment) -> Answer { :yes(Span { from, until }) }
 
 fn record_go(edit poll: Poll, director_id: Str = "dee", at: Moment = nine) {
   poll.go = Go { at, director_id }
@@ -136,7 +153,8 @@ fn record_go(edit poll: Poll, director_id: Str = "dee", at: Moment = nine) {
 test "only the director records a go, and only while all are ready" {
   rule = "only the director records a go, and only while all are ready"
   ready = with_weather(this_hour)
-  expect stopped_by("dee", start: ready, poll => record_go(edit poll)) == ""
+  window = Span { from: nine, until: nine + 1h }
+  expect stopped_by("dee", start: ready, event: :go(window), poll => record_go(edit poll)) == ""
   for other in ["wen", "flo"] {
     expect stopped_by(other, start: ready, poll => record_go(edit poll, other)) == rule
   }
@@ -161,8 +179,12 @@ test "a go doesn't outlast a break in readiness" {
   (was, becomes) = each((this_hour, Answer.no), (yes_for(nine - 1h, nine), this_hour))
   start = Poll { ..with_weather(was), go }
   reply = reply_by("wen", becomes)
-  expect stopped_by("wen", start: start, poll => poll.put_system("Weather", "wen", reply, nine))
-    == ""
+  expect stopped_by(
+    "wen",
+    start: start,
+    event: :answered("Weather", becomes, ""),
+    poll => poll.put_system("Weather", "wen", reply, nine),
+  ) == ""
   expect stopped_by("wen", start: start, poll => {
     poll.systems["Weather"] = System { owner_id: "wen", reply }
   }) == "a go doesn't outlast a break in readiness"
@@ -171,7 +193,7 @@ test "a go doesn't outlast a break in readiness" {
 test "only the director closes a poll, and it then never changes" {
   rule = "only the director closes a poll, and it then never changes"
   closing = Closing { outcome: :scrubbed, note: "", at: nine }
-  expect stopped_by("dee", poll => { poll.closing = closing }) == ""
+  expect stopped_by("dee", event: :closed(:scrubbed, ""), poll => { poll.closing = closing }) == ""
   expect stopped_by(each("bo", "flo"), poll => { poll.closing = closing }) == rule
   expect stopped_by("dee", poll => { poll.closing = Closing { ..closing, outcome: :launched } })
     == rule
@@ -187,7 +209,12 @@ test "only the director closes a poll, and it then never changes" {
 
 test "only its owner hands over a system that has an answer" {
   rule = "only its owner hands over a system that has an answer"
-  expect stopped_by(each("wen", "dee"), poll => poll.put_system("Weather", "bo", none, nine)) == ""
+  to_bo = Event.handed_over("Weather", "bo")
+  expect stopped_by(
+    each("wen", "dee"),
+    event: to_bo,
+    poll => poll.put_system("Weather", "bo", none, nine),
+  ) == ""
   expect stopped_by(
     each("bo", "flo"),
     poll => poll.put_system(each("Weather", "New"), "bo", none, nine),
@@ -197,6 +224,7 @@ test "only its owner hands over a system that has an answer" {
   expect stopped_by(
     "wen",
     start: with_weather(:no),
+    event: to_bo,
     poll => poll.put_system("Weather", "bo", no, nine),
   ) == ""
   expect stopped_by(
@@ -207,8 +235,9 @@ test "only its owner hands over a system that has an answer" {
   expect stopped_by(
     "wen",
     start: with_weather(:no),
+    event: to_bo,
     poll => poll.put_system("Weather", "bo", none, nine),
-  ) != ""
+  ) == "only a system's owner answers for it"
   expect stopped_by(
     "wen",
     start: with_weather(this_hour),
@@ -218,7 +247,8 @@ test "only its owner hands over a system that has an answer" {
 
 test "only a disabled owner's yes is struck by someone else" {
   start = with_weather(this_hour)
-  expect stopped_by("wen", start: start, poll => poll.strike_yeses("wen")) == ""
+  expect stopped_by("wen", start: start, event: :disabled("wen"), poll => poll.strike_yeses("wen"))
+    == ""
   expect stopped_by("dee", start: start, poll => poll.strike_yeses("wen"))
     .contains("disabled owner")
 }
@@ -226,7 +256,12 @@ test "only a disabled owner's yes is struck by someone else" {
 test "a system whose yes was struck stays its owner's" {
   var start = with_weather(this_hour)
   start.strike_yeses("wen")
-  expect stopped_by("wen", start: start, poll => poll.put_system("Weather", "bo", none, nine)) == ""
+  expect stopped_by(
+    "wen",
+    start: start,
+    event: :handed_over("Weather", "bo"),
+    poll => poll.put_system("Weather", "bo", none, nine),
+  ) == ""
   expect stopped_by("dee", start: start, poll => poll.put_system("Weather", "dee", none, nine))
     == "only its owner hands over a system that has an answer"
   expect stopped_by("dee", start: start, poll => poll.put_system("Weather", "wen", none, nine))

@@ -1,0 +1,93 @@
+// What each kind of log entry says has happened to its poll. `State.rules` holds every change to
+// this, so a poll can't change in a way that its log doesn't tell, nor the log tell of what wasn't
+// saved. Who may make the change is in poll_rules.stet.
+import ../share/spans { Span }
+import ./model { Closing, Entry, Go, Poll, System }
+
+// `previous` is none for a poll that's being opened.
+pub fn describes(entry: Entry, previous: Poll?, later: Poll) -> Bool {
+  earlier = previous
+    else return entry.event is :opened
+      and not entry.withdrew_go
+      and later.revision == 1
+      and later.opened_at == entry.at
+
+  earlier.revision.checked_add(1) == later.revision
+    and (later.title, later.briefing, later.opened_at)
+      == (earlier.title, earlier.briefing, earlier.opened_at)
+    and tells_of_director(entry, earlier, later)
+    and tells_of_systems(entry, earlier, later)
+    and tells_of_go(entry, earlier, later)
+    and tells_of_closing(entry, earlier, later)
+}
+
+fn tells_of_director(entry: Entry, earlier: Poll, later: Poll) -> Bool {
+  if entry.event is not :took_over { return later.director_id == earlier.director_id }
+  later.director_id == entry.author_id and earlier.director_id != entry.author_id
+}
+
+// A system that changes takes the entry's number as its revision, by which an old screen is known.
+fn tells_of_systems(entry: Entry, earlier: Poll, later: Poll) -> Bool {
+  revision = later.revision
+  match entry.event {
+    :opened => false
+    :answered(name, answer, note) => {
+      system = later.systems.get(name) else return false
+      reply = system.reply else return false
+      (reply.answer, reply.note, reply.author_id, reply.at)
+          == (answer, note, entry.author_id, entry.at)
+        and system == System { owner_id: entry.author_id, reply, revision }
+        and keeps_others(earlier, later, name)
+    }
+    :added(name, owner_id) => not earlier.systems.has(name)
+      and later.systems.get(name) == System { owner_id, revision }
+      and keeps_others(earlier, later, name)
+    :handed_over(name, owner_id) => {
+      given = earlier.systems.get(name) else return false
+      reply = if given.reply?.answer is some(:no) { given.reply } else { none }
+      given.owner_id != owner_id
+        and later.systems.get(name) == System { owner_id, reply, revision }
+        and keeps_others(earlier, later, name)
+    }
+    :disabled(owner_id) => later.systems.all((name, system) => {
+      was = earlier.systems.get(name) else return false
+      is_ended = was.owner_id == owner_id and was.reply?.answer is some(:yes(_))
+      system == if is_ended { System { owner_id, revision, is_struck: true } } else { was }
+    })
+    :took_over | :go(_) | :closed(_, _) =>
+      later.systems.all((name, system) => earlier.systems.get(name) == system)
+  }
+}
+
+fn keeps_others(earlier: Poll, later: Poll, changed: Str) -> Bool {
+  later.systems.all((name, system) => name == changed or earlier.systems.get(name) == system)
+}
+
+fn tells_of_go(entry: Entry, earlier: Poll, later: Poll) -> Bool {
+  if entry.event is :go(window) {
+    return later.go == Go { at: entry.at, director_id: entry.author_id }
+      and not entry.withdrew_go
+      and is_shared(window, later)
+  }
+
+  if not entry.withdrew_go { return later.go == earlier.go }
+  earlier.go is some(go) and not go.is_withdrawn and later.go == Go { ..go, is_withdrawn: true }
+}
+
+// Whether the window runs from the last of the poll's starts to the first of its ends.
+pub fn is_shared(window: Span, poll: Poll) -> Bool {
+  poll.systems.all((_, system) => {
+    span_of(system) is some(span) and span.from <= window.from and window.until <= span.until
+  })
+    and poll.systems.any((_, system) => span_of(system)?.from == window.from)
+    and poll.systems.any((_, system) => span_of(system)?.until == window.until)
+}
+
+fn span_of(system: System) -> Span? {
+  if system.reply?.answer is some(:yes(span)) { span } else { none }
+}
+
+fn tells_of_closing(entry: Entry, earlier: Poll, later: Poll) -> Bool {
+  :closed(outcome, note) = entry.event else return later.closing == earlier.closing
+  later.closing == Closing { outcome, note, at: entry.at }
+}

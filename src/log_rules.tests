@@ -1,0 +1,114 @@
+// Each of these changes is one that its user may make, and is logged as something else.
+import ./model { Event, Reply }
+import ./state { nine, reply_by, sample_poll, stopped_by, this_hour, with_weather, yes_for }
+
+const rule = "a log entry says just what changed"
+
+fn answer_weather(edit poll: Poll, reply: Reply = reply_by("wen", :no)) {
+  poll.put_system("Weather", "wen", reply, nine)
+}
+
+test "no event can be logged for a poll that stays as it was" {
+  event = each(
+    Event.opened,
+    Event.answered("Weather", :no, ""),
+    Event.added("Weather", "wen"),
+    Event.handed_over("Weather", "bo"),
+    Event.took_over,
+    Event.go(Span { from: nine, until: nine + 1h }),
+    Event.closed(:scrubbed, ""),
+  )
+
+  expect stopped_by(each("wen", "dee"), start: with_weather(this_hour), event: event, _ => {})
+    == rule
+}
+
+test "an answer is logged just as it's saved" {
+  no = Event.answered("Weather", :no, "")
+  expect stopped_by("wen", event: no, poll => answer_weather(edit poll)) == ""
+  for reply in [
+    reply_by("wen", this_hour),
+    Reply { ..reply_by("wen", :no), note: "Gusts" },
+    Reply { ..reply_by("wen", :no), at: nine - 1m },
+  ] {
+    expect stopped_by("wen", event: no, poll => answer_weather(edit poll, reply)) == rule
+  }
+
+  for event in [Event.answered("Batteries", :no, ""), Event.disabled("wen")] {
+    expect stopped_by("wen", event: event, poll => answer_weather(edit poll)) == rule
+  }
+}
+
+test "an answer can't keep its system's old revision, which an old screen would match" {
+  expect stopped_by("wen", event: :answered("Weather", :no, ""), poll => {
+    poll.systems["Weather"] = System { owner_id: "wen", reply: reply_by("wen", :no) }
+  }) == rule
+}
+
+type Extra = title | briefing | revision | owner | system
+
+test "a change can't bring along another that isn't logged" {
+  extra = each(Extra.title, Extra.briefing, Extra.revision, Extra.owner, Extra.system)
+  expect stopped_by("flo", event: :took_over, poll => {
+    poll.director_id = "flo"
+    match extra {
+      :title => poll.title = "Attempt 2"
+      :briefing => poll.briefing = "Hurry"
+      :revision => poll.revision += 1
+      :owner => poll.put_system("Weather", "bo", none, nine)
+      :system => poll.put_system("New", "bo", none, nine)
+    }
+  }) == rule
+}
+
+test "an entry for one system can't hide a change to another, to the director or to the closing" {
+  added = Event.added("New", "bo")
+  expect stopped_by("dee", event: added, poll => poll.put_system("New", "bo", none, nine)) == ""
+  expect stopped_by("dee", event: added, poll => poll.put_system("New", "wen", none, nine)) == rule
+  expect stopped_by("dee", event: added, poll => {
+    poll.put_system("New", "bo", none, nine)
+    poll.put_system("Weather", "bo", none, nine)
+  }) == rule
+
+  expect stopped_by("flo", event: added, poll => {
+    poll.put_system("New", "bo", none, nine)
+    poll.director_id = "flo"
+  }) == rule
+
+  expect stopped_by("dee", event: added, poll => {
+    poll.put_system("New", "bo", none, nine)
+    poll.closing = Closing { outcome: :scrubbed, note: "", at: nine }
+  }) == rule
+}
+
+test "a go is logged with the window that it was given in" {
+  start = with_weather(yes_for(nine - 1h, nine + 30m))
+  for (from, until, broken) in [
+    (0m, 30m, ""),
+    (-1h, 30m, rule),
+    (0m, 1h, rule),
+    (1m, 30m, rule),
+    (0m, 29m, rule),
+  ] {
+    event = Event.go(Span { from: nine + from, until: nine + until })
+    expect stopped_by("dee", start: start, event: event, poll => {
+      poll.go = Go { at: nine, director_id: "dee" }
+    }) == broken
+  }
+}
+
+test "an entry says whether it withdrew the go" {
+  earlier = Poll { ..with_weather(this_hour), go: Go { at: nine, director_id: "dee" } }
+  var later = copy earlier
+  answer_weather(edit later)
+  later.revision += 1
+  withdrew_go = each(true, false)
+  entry = Entry { at: nine, author_id: "wen", event: :answered("Weather", :no, ""), withdrew_go }
+  expect describes(entry, earlier, later) == withdrew_go
+}
+
+test "a closing is logged with its outcome and its note" {
+  closing = Closing { outcome: :scrubbed, note: "Winds", at: nine }
+  event = each(Event.closed(:launched, "Winds"), Event.closed(:scrubbed, ""))
+  expect stopped_by("dee", event: event, poll => { poll.closing = closing }) == rule
+}
