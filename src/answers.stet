@@ -5,11 +5,32 @@ import ../share/readiness { Answer }
 import ../share/spans { Span }
 import ./access
 import ./log_rules
-import ./model { Note, Poll, Reply }
+import ./model { Note, Poll, Reply, System }
 import ./state { State }
 
 // A time that's further off than this has a mistyped date, and would make a yes last for good.
 const max_days_away = 30
+
+spec fn system_in(db: State, id: Str, name: Str) -> System? {
+  (try db.polls.row(id)).systems.get(name)
+}
+
+spec fn may_answer(db: State, user: User, id: Str, name: Str) -> Bool {
+  db.polls.row(id)?.closing is none and system_in(db, id, name)?.owner_id == user.id
+}
+
+spec fn is_saved(db: State, id: Str, name: Str, answer: Answer, note: Str) -> Bool {
+  system_in(db, id, name)?.reply is some(reply) and reply.answer == answer and reply.note == note
+}
+
+spec fn is_sensible(from: Moment, until: Moment, now: Moment) -> Bool {
+  from < until
+    and now < until
+    and until - now <= 720h
+    and now - from <= 720h
+    and from == from.round_down(1m)
+    and until == until.round_down(1m)
+}
 
 // A no can only stop a launch, so it's taken however old its sender's screen is.
 export mutation say_no(
@@ -20,6 +41,10 @@ export mutation say_no(
   system: Text,
   note: Note,
 ) {
+  claim succeeds == may_answer(old db, user, id, system)
+  claim if succeeds { is_saved(db, id, system, :no, note) }
+  claim if succeeds { db.polls.row(id)?.go?.is_withdrawn != false }
+
   poll = access.poll_to_answer(db, user, id, system)
   save(edit db, tx, id, poll, system, :no, note)
 }
@@ -37,6 +62,12 @@ export mutation say_yes(
   until: Moment,
   note: Note,
 ) {
+  claim succeeds
+    == (may_answer(old db, user, id, system)
+      and system_in(old db, id, system)?.revision == seen.value
+      and is_sensible(from, until, tx.now))
+  claim if succeeds { is_saved(db, id, system, :yes(Span { from, until }), note) }
+
   poll = access.poll_to_answer(db, user, id, system)
   seen.check_unchanged(
     poll.system(system).revision,
