@@ -73,7 +73,7 @@ export mutation say_yes(
     poll.system(system).revision,
     message: "{system} changed while your yes was on its way, so the yes wasn't saved. Check the board, and send it again if it's still true.",
   )
-  save(edit db, tx, id, poll, system, :yes(checked_span(from, until, tx.now)), note)
+  save(edit db, tx, id, poll, system, :yes(checked_span(from, until, tx.now)), note, seen: seen)
 }
 
 fn checked_span(from: Moment, until: Moment, now: Moment) -> Span {
@@ -98,12 +98,24 @@ fn checked_span(from: Moment, until: Moment, now: Moment) -> Span {
   Span { from, until }
 }
 
-fn save(edit db: State, tx: Tx, id: Str, take poll: Poll, name: Str, answer: Answer, note: Note) {
+fn save(
+  edit db: State,
+  tx: Tx,
+  id: Str,
+  take poll: Poll,
+  name: Str,
+  answer: Answer,
+  note: Note,
+  seen: Seen<Int>? = none,
+) {
   require answer is not :unanswered
+  proved require if answer is :yes(_) {
+    seen is some(shown) and system_in(db, id, name)?.revision == shown.value
+  }
 
   reply = Reply { answer, note, author_id: tx.user_id, at: tx.now }
   poll.put_system(name, tx.user_id, reply, tx.now)
-  db.record(tx, id, poll, :answered(name, answer, note))
+  db.record(tx, id, poll, :answered(name, answer, note), seen: seen)
 }
 
 // Someone whose account is disabled can no longer say no, so their yeses mustn't go on counting.

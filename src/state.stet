@@ -1,5 +1,6 @@
 // What the server saves, and the rules that it follows. Rows are held in memory, and each change is
 // synced to a log on disk before the reply is sent.
+import calls { Seen }
 import server/members
 import server/saved_state
 import server/store
@@ -16,14 +17,28 @@ pub type UserName = Text
 pub type State {
   // By user id. Show these to others, and not email addresses.
   pub names: store.Table<Text, UserName> = store.Table(),
-  pub polls: store.Table<Text, Poll> = store.Table(),        // by id, and so oldest first
-  pub log: store.Table<(Text, Int), Entry> = store.Table(),  // by poll and revision
+  pub polls: store.Table<Text, Poll> = store.Table(),  // by id, and so oldest first
+
+  // Only `record` adds to this, and the rules let no poll change without it.
+  pub readonly log: store.Table<(Text, Int), Entry> = store.Table(),  // by poll and revision
 }
 
 pub State is store.Tables
 
-// Saves a poll, and logs what has happened to it.
-pub fn State.record(edit self, tx: saved_state.Tx, id: Str, take poll: Poll, take event: Event) {
+// Saves a poll, and logs what has happened to it. A yes has to come with `seen`, the revision of
+// its system that was on the sender's screen. package.stet stops the server from making one up.
+pub fn State.record(
+  edit self,
+  tx: saved_state.Tx,
+  id: Str,
+  take poll: Poll,
+  take event: Event,
+  seen: Seen<Int>? = none,
+) {
+  proved require if event is :answered(name, :yes(_), _) {
+    seen is some(shown) and @polls.row(id)?.systems.get(name)?.revision == shown.value
+  }
+
   poll.revision += 1
   withdrew_go = @polls.get(id)?.has_go() == true and not poll.has_go()
   @log.insert((id, poll.revision), Entry { at: tx.now, author_id: tx.user_id, event, withdrew_go })
