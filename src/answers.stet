@@ -118,11 +118,28 @@ fn save(
   db.record(tx, id, poll, :answered(name, answer, note), seen: seen)
 }
 
+// A closed poll is a record, so its yeses stay.
+pub spec fn has_no_yes_from(poll: Poll?, owner_id: Str) -> Bool {
+  if poll is some(open) and open.closing is none {
+    every _, system in open.systems {
+      not (system.owner_id == owner_id and system.reply?.answer is some(:yes(_)))
+    }
+  } else {
+    true
+  }
+}
+
 // Someone whose account is disabled can no longer say no, so their yeses mustn't go on counting.
 pub fn strike_yeses(edit db: State, tx: Tx, owner_id: Str) {
+  claim every id: Text { has_no_yes_from(db.polls.row(id), owner_id) }
+
   ids = db.polls.all().keys()
   spec (polls_before, log_before) = (db.polls, db.log)
   for done, id in ids {
+    invariant every other: Text {
+      ids[done..].has(other) or has_no_yes_from(db.polls.row(other), owner_id)
+    }
+
     invariant every i in done..ids.size {
       identical(db.polls.row(ids[i]), polls_before.row(ids[i]))
     }

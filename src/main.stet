@@ -10,10 +10,17 @@ import server/compression
 import server/config
 import server/earlier_pages
 import server/http
+import server/members
 import server/saved_state
 import ./people
 import ./routes
 import ./state { database }
+
+// Nobody is shut out without their yeses being struck. Only someone who never accepted their
+// invitation, and so never answered, can be removed.
+claim never uses members.disable except [people.disable]
+claim never uses members.remove_account except [members.withdraw_invitation]
+claim never uses members.delete_account
 
 fn main() {
   system.private_file_modes()  // so that this machine's other users can't read what it saves

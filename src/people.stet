@@ -112,9 +112,18 @@ export mutation set_disabled(
   is_disabled: Bool,
 ) {
   if is_disabled {
-    members.disable(edit tx, id, members.as_staff(staff), database)
-    answers.strike_yeses(edit db, tx, id)
+    disable(staff, edit db, edit tx, id)
   } else {
     members.enable(edit tx, id, members.as_staff(staff), database)
   }
+}
+
+// A claim in main.stet makes this the only way to disable anyone.
+fn disable(staff: Staff, edit db: State, edit tx: Tx, id: Str) {
+  claim if succeeds {
+    every poll_id: Text { answers.has_no_yes_from(db.polls.row(poll_id), id) }
+  }
+
+  members.disable(edit tx, id, members.as_staff(staff), database)
+  answers.strike_yeses(edit db, tx, id)
 }
