@@ -6,6 +6,7 @@ import ../share/spans { Span }
 import ./access
 import ./log_rules
 import ./model { Note, Poll, Reply, System }
+import ./poll_rules
 import ./state { State }
 
 // A time that's further off than this has a mistyped date, and would make a yes last for good.
@@ -133,6 +134,11 @@ pub spec fn has_no_yes_from(poll: Poll?, owner_id: Str) -> Bool {
 pub fn strike_yeses(edit db: State, tx: Tx, owner_id: Str) {
   claim every id: Text { has_no_yes_from(db.polls.row(id), owner_id) }
 
+  // A proof can't see that `members.disable` has done its job, so this is checked on every call.
+  if tx.members.get(owner_id)?.disabled != true {
+    panic("only a disabled owner's yeses are struck")
+  }
+
   ids = db.polls.all().keys()
   spec (polls_before, log_before) = (db.polls, db.log)
   for done, id in ids {
@@ -153,6 +159,11 @@ pub fn strike_yeses(edit db: State, tx: Tx, owner_id: Str) {
         or (db.polls.row(other) is some(struck)
           and db.log.row((other, struck.revision)) is some(entry)
           and log_rules.describes(entry, polls_before.row(other), struck))
+    }
+
+    invariant every other: Text {
+      identical(db.polls.row(other), polls_before.row(other))
+        or poll_rules.strikes_rightly(polls_before.row(other), db.polls.row(other), tx)
     }
 
     var poll = db.polls.get(id) else continue

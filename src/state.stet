@@ -88,12 +88,13 @@ pub State is saved_state.Stored {
     kept_answers = tx.keeps_rule("only a system's owner answers for it", only_owners)
     proved require kept_answers
 
-    // This one reads the accounts. No proof of it was found, so it's only checked as it runs.
     rightly_struck = polls.all_changes(
       before.polls,
       (_, previous, next) => poll_rules.strikes_rightly(previous, next, tx),
     )
-    tx.guard_rule("only a disabled owner's yes is struck by someone else", rightly_struck)
+    kept_yeses =
+      tx.keeps_rule("only a disabled owner's yes is struck by someone else", rightly_struck)
+    proved require kept_yeses
 
     rightful_owners = polls.all_changes(before.polls, (_, previous, next) => {
       poll_rules.has_rightful_owners(previous, next, user_id, may_direct)
