@@ -7,6 +7,7 @@ import server/store
 import ./log_rules
 import ./model { Entry, Event, Poll }
 import ./poll_rules
+import ./poll_runs  // so that its claims are proved
 import ./roles { Role }
 
 // A form shows the message that follows each `where`.
