@@ -1,0 +1,234 @@
+// Plays runs of actions on the real server, and on a plain model that's written from NOTES.md.
+import calls { ExportCall, Seen }
+import server/scenarios { kill, move_clock, start }
+import ../share/readiness { Answer }
+import ../share/spans { Span }
+import ./account { signed_in }
+import ./main { play }
+import ./team { Person, Team, at, between, person, ready_team }
+import ./answers
+import ./handovers
+import ./people
+import ./poll_log
+
+with scenarios
+
+// In the order of `people` below, and of the board.
+type Name = dee | flo | bo | cy | wen
+type Post = batteries | cooling | pointing | weather
+
+// Picking among five people at random would mostly be refused, so an action names a part.
+type Actor = owner | director | other(Name)
+
+// Times are in steps of ten minutes from now.
+type Start = Int where -1 <= it <= 1
+type End = Int where 1 <= it <= 3
+
+type Action =
+  | yes(Actor, Post, Start, End)
+  | no(Actor, Post)
+  | hand_over(Actor, Post, to: Name)
+  | go(Actor)
+  | take_over(Name)
+  | disable_owner(Post)
+  | enable_owner(Post)
+  | pass_ten_minutes
+  | restart
+
+type Actions = List<Action> where it.size <= 24
+
+data Seat { owner: Name, answer: Answer, has_spoken: Bool = true }
+
+data Model {
+  seats: List<Seat>,
+  director: Name = :dee,
+  disabled: Set<Name> = Set(),
+  now: Moment = at("09:20"),
+  go_stands: Bool = false,
+  log_size: Int = 5,
+}
+
+fn Model.is_ready(self) -> Bool {
+  @seats.all(seat => seat.answer is :yes(span) and span.from <= @now < span.until)
+}
+
+fn Model.who(self, actor: Actor, post: Post = :weather) -> Name {
+  match actor {
+    :owner => @seats[Int(post)].owner
+    :director => @director
+    :other(name) => name
+  }
+}
+
+// Returns whether the action is allowed.
+fn Model.apply(edit self, action: Action) -> Bool {
+  match action {
+    :yes(actor, post, from, until) => {
+      if until <= from { return false }
+      @answer(actor, post, :yes(Span { from: @now + 10m * from, until: @now + 10m * until }))
+    }
+    :no(actor, post) => @answer(actor, post, :no)
+    :hand_over(actor, post, to) => {
+      (name, seat) = (@who(actor, post), copy @seats[Int(post)])
+      may = name == seat.owner or (name == @director and not seat.has_spoken)
+      if not may or to == seat.owner or @disabled.has(name) or @disabled.has(to) { return false }
+      is_no = seat.answer is :no
+      @seats[Int(post)] = Seat {
+        owner: to,
+        answer: if is_no { :no } else { :unanswered },
+        has_spoken: is_no,
+      }
+
+      @log_size += 1
+      true
+    }
+    :go(actor) => {
+      if @who(actor) != @director or @go_stands or not @is_ready() { return false }
+      @go_stands = true
+      @log_size += 1
+      true
+    }
+    :take_over(name) => {
+      if name is not :dee | :flo { return false }
+      if name != @director { @log_size += 1 }
+      @director = name
+      true
+    }
+    :disable_owner(post) => {
+      name = @who(:owner, post)
+      if name is :dee | :flo { return false }
+      @disabled.add(name)
+      if @seats.any(seat => seat.owner == name and seat.answer is :yes(_)) { @log_size += 1 }
+      for edit seat in @seats {
+        if seat.owner == name and seat.answer is :yes(_) { seat.answer = :unanswered }
+      }
+
+      true
+    }
+    :enable_owner(post) => {
+      name = @who(:owner, post)
+      _ = @disabled.swap_remove(name)
+      name is not :dee | :flo
+    }
+    :pass_ten_minutes => {
+      @now += 10m
+      true
+    }
+    :restart => true
+  }
+}
+
+fn Model.answer(edit self, actor: Actor, post: Post, answer: Answer) -> Bool {
+  owner = @who(actor, post)
+  if owner != @seats[Int(post)].owner or @disabled.has(owner) { return false }
+  @seats[Int(post)] = Seat { owner, answer }
+  @log_size += 1
+  true
+}
+
+// Takes the action on the server, and returns whether it was accepted.
+fn perform(team: Team, edit people: List<Person>, model: Model, action: Action) -> Bool {
+  id = team.poll_id
+  stations = team.board().stations
+  match action {
+    :yes(actor, post, from, until) => {
+      it = stations[Int(post)]
+      is_accepted(
+        people[Int(model.who(actor, post))],
+        Server.answers.say_yes(
+          id,
+          it.name,
+          Seen.of(it.revision),
+          model.now + 10m * from,
+          model.now + 10m * until,
+          "",
+        ),
+      )
+    }
+    :no(actor, post) =>
+      is_accepted(people[Int(model.who(actor, post))], team.no(stations[Int(post)].name))
+    :hand_over(actor, post, to) => {
+      it = stations[Int(post)]
+      is_accepted(
+        people[Int(model.who(actor, post))],
+        Server.handovers.hand_over(id, it.name, Seen.of(it.revision), people[Int(to)].id),
+      )
+    }
+    :go(actor) => is_accepted(people[Int(model.who(actor))], team.go())
+    :take_over(name) => is_accepted(people[Int(name)], Server.handovers.take_over(id))
+    :disable_owner(post) =>
+      is_accepted(team.dee, Server.people.set_disabled(stations[Int(post)].owner_id, true))
+    :enable_owner(post) => {
+      name = model.who(:owner, post)
+      is_enabled = is_accepted(team.dee, Server.people.set_disabled(people[Int(name)].id, false))
+      if model.disabled.has(name) { people[Int(name)].client = signed_in(name.name) }
+      is_enabled
+    }
+    :pass_ten_minutes => {
+      move_clock(10m)
+      true
+    }
+    :restart => {
+      kill()
+      start([])
+      true
+    }
+  }
+}
+
+// A refusal has to be the mutation's own, and not a broken rule's.
+fn is_accepted(sender: Person, call: ExportCall<()>) -> Bool {
+  status = sender.client.post_call(call).status()
+  expect status < 500
+  status == 200
+}
+
+fn check_against_model(actions: [Action]) {
+  play(() => {
+    flo = person("Flo", is_director: true)
+    team = ready_team()
+    var people: List<Person> = [copy team.dee, flo, copy team.bo, copy team.cy, copy team.wen]
+    var model = Model {
+      seats: [
+        Seat { owner: :bo, answer: between("09:00", "09:45") },
+        Seat { owner: :cy, answer: between("09:10", "11:00") },
+        Seat { owner: :cy, answer: between("09:05", "10:30") },
+        Seat { owner: :wen, answer: between("08:30", "10:00") },
+      ],
+    }
+
+    for action in actions {
+      was_accepted = perform(team, edit people, model, action)
+      expect was_accepted == model.apply(action)
+      if not model.is_ready() { model.go_stands = false }
+
+      board = team.board()
+      expect board.stations.map(it => (it.owner_id, it.answer))
+        == model.seats.map(seat => (people[Int(seat.owner)].id, seat.answer))
+      expect board.director.lower_ascii() == model.director.name
+      expect (board.go?.is_withdrawn == false and model.is_ready()) == model.go_stands
+    }
+
+    expect team.dee.client.send(Server.poll_log.lines(team.poll_id)).size == model.log_size
+  })
+}
+
+test "the server agrees with a plain model, whoever does what" (actions: Actions, has_go: Bool) {
+  set_time_limit(5m)
+  first: List<Action> = if has_go { [:go(:director)] } else { [] }
+  check_against_model(first + actions)
+}
+
+test "a director can't get a go by disabling an owner who isn't ready yet" {
+  check_against_model([
+    :yes(:owner, :cooling, 1, 3),
+    :go(:director),
+    :hand_over(:director, :cooling, :dee),
+    :disable_owner(:cooling),
+    :enable_owner(:cooling),
+    :hand_over(:director, :cooling, :dee),
+    :yes(:director, :cooling, 0, 3),
+    :yes(:owner, :pointing, 0, 3),
+    :go(:director),
+  ])
+}
