@@ -1,4 +1,3 @@
-import tasks
 import test_tabs { BrowserTab, css }
 import server/scenarios { anonymous, kill, start, wait }
 import ./account { signed_in }
@@ -63,18 +62,6 @@ test "only the poll's own director records a go, and not once they've been demot
     admin.send(Server.people.set_role(team.dee.id, :crew))
     expect team.dee.client.send(team.go()) fails e and e.kind is :forbidden
     expect team.board().go is none
-  })
-}
-
-test "however a no and a go race, the no is saved and no go stands" {
-  play(() => {
-    team = ready_team()
-    calls = [(copy team.dee.client, team.go()), (copy team.wen.client, team.no("Weather"))]
-    simulate(only: [], () => {
-      replies = tasks.map_index(2, i => calls[i].0.post_call(calls[i].1))
-      expect replies[1].status() == 200 and team.station("Weather").answer is :no
-      expect not go_stands(team) and (team.board().go is not none) == (replies[0].status() == 200)
-    })
   })
 }
 

@@ -1,0 +1,110 @@
+// Calls that arrive together. A long scene is tried in few orders, so these have the smallest team.
+import calls { ExportCall, Seen }
+import tasks
+import server/scenarios { TestClient, wait }
+import ./account { signed_in }
+import ./main { play }
+import ./polls { Board }
+import ./setup { Assignment }
+import ./team { Person, at, person }
+import ./answers
+import ./decisions
+import ./handovers
+import ./people
+
+with scenarios
+
+// The admin directs a poll whose only system is Wen's weather.
+data Pair { director: TestClient, wen: Person, id: Text }
+
+fn Pair.new() -> Pair {
+  (director, wen) = (signed_in("admin"), person("Wen"))
+  systems = [Assignment { name: "Weather", owner_id: wen.id }]
+  id = director.send(Server.setup.open("Attempt 1", "", systems))
+  Pair { director, wen, id }
+}
+
+fn Pair.board(self) -> Board { @director.send(Server.polls.board(@id)) }
+
+data Call { sender: TestClient, call: ExportCall<()> }
+
+// Sends both calls, with each given a head start or neither, and in many orders. Returns their
+// statuses.
+fn race(first: Call, second: Call) -> (Int, Int) {
+  lead = each(-2..=2)
+  starts = [(copy first, max(0, -lead)), (copy second, max(0, lead))]
+  statuses = simulate(only: [], () => tasks.map_index(2, i => {
+    (racer, delay) = starts[i]
+    if delay > 0 { wait(1ms * delay) }
+    Int(racer.sender.post_call(racer.call).status())
+  }))
+
+  (statuses[0], statuses[1])
+}
+
+// This is from a screen that shows the poll as it was opened.
+fn Pair.first_yes(self) -> Call {
+  yes = Server.answers.say_yes(@id, "Weather", Seen.of(1), at("09:00"), at("23:00"), "")
+  Call { sender: @wen.client, call: yes }
+}
+
+fn Pair.no(self) -> Call {
+  Call { sender: @wen.client, call: Server.answers.say_no(@id, "Weather", "") }
+}
+
+fn Pair.directing(self, call: ExportCall<()>) -> Call { Call { sender: @director, call } }
+
+test "however a no and a go race, the no is saved and no go stands" {
+  play(() => {
+    pair = Pair()
+    pair.wen.client.send(pair.first_yes().call)
+    (go, no) = race(pair.directing(Server.decisions.record_go(pair.id, Seen.of(2))), pair.no())
+    board = pair.board()
+    expect no == 200 and board.stations[0].answer is :no
+    if go == 200 {
+      expect board.go?.is_withdrawn == true and board.revision == 4
+    } else {
+      expect go == 400 and board.go is none and board.revision == 3
+    }
+  })
+}
+
+test "a yes that races its owner's no never outlasts it" {
+  play(() => {
+    pair = Pair()
+    (yes, no) = race(pair.first_yes(), pair.no())
+    board = pair.board()
+    expect no == 200 and board.stations[0].answer is :no
+    if yes == 200 { expect board.revision == 3 } else { expect yes == 400 and board.revision == 2 }
+  })
+}
+
+test "a yes that races its owner's being disabled is either refused, or struck" {
+  play(() => {
+    pair = Pair()
+    (yes, disabling) =
+      race(pair.first_yes(), pair.directing(Server.people.set_disabled(pair.wen.id, true)))
+    board = pair.board()
+    expect disabling == 200 and board.stations[0].answer is :unanswered
+    if yes == 200 { expect board.revision == 3 } else { expect yes == 401 and board.revision == 1 }
+  })
+}
+
+test "of a no and the director's taking its system, just one is saved" {
+  play(() => {
+    pair = Pair()
+    admin_id = copy pair.director.send(Server.setup.teammates())[0].id
+    (no, taking) = race(
+      pair.no(),
+      pair.directing(Server.handovers.hand_over(pair.id, "Weather", Seen.of(1), admin_id)),
+    )
+    station = copy pair.board().stations[0]
+    if no == 200 {
+      expect taking == 403 and station.owner == "Wen" and station.answer is :no
+    } else {
+      expect (no, taking) == (403, 200)
+        and station.owner == "Admin"
+        and station.answer is :unanswered
+    }
+  })
+}
