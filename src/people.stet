@@ -31,8 +31,21 @@ pub fn add_first_admin() {
     "ADMIN_PASSWORD",
     database,
     Role.admin.rank(),
-    (draft, admin) => { draft.state.names.insert(admin.id, name) },
+    (draft, admin) => {
+      draft.state.names.insert(admin.id, free_name(draft.state, name, admin.id))
+    },
   )
+}
+
+// A name that's taken gets a number, since refusing it could leave the team with no admin.
+fn free_name(db: State, wanted: UserName, member_id: Str) -> UserName {
+  var name = copy wanted, number = 1
+  while is_name_taken(db, name, member_id) {
+    number += 1
+    name = UserName.of("{wanted.first_bytes(80)} {number}") else panic("that's short enough")
+  }
+
+  name
 }
 
 pub data Person {
@@ -75,21 +88,26 @@ Invitation is backend.Change {
     if @role is not :crew { roles.check_at_least(staff.role, :admin) }
     member = password_reset.invite(edit tx, @email, members.as_staff(staff), database)
     members.set_role(edit tx, member.id, @role.rank(), members.as_staff(staff), database)
-    check_name_is_free(db, @name, member.id)
-    db.names.put(member.id, @name)
-  }
-}
-
-// Owners are chosen by name, and the log goes by name, so no two people may look alike.
-fn check_name_is_free(db: State, name: Str, member_id: Str) {
-  for row in db.names.all() {
-    if row.key() != member_id and unicode.name_key(row.value()) == unicode.name_key(name) {
+    if is_name_taken(db, @name, member.id) {
       fail calls.invalid(
         "Someone on the team has that name. Add a surname or an initial.",
         field: "name",
       )
     }
+
+    db.names.put(member.id, @name)
   }
+}
+
+// Owners are chosen by name, and the log goes by name, so no two people may look alike.
+fn is_name_taken(db: State, name: Str, member_id: Str) -> Bool {
+  for row in db.names.all() {
+    if row.key() != member_id and unicode.name_key(row.value()) == unicode.name_key(name) {
+      return true
+    }
+  }
+
+  false
 }
 
 // Removes someone who hasn't accepted, which ends their link and frees their address.

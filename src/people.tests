@@ -1,5 +1,5 @@
 import test_tabs { open_tab }
-import server/scenarios { TestClient, anonymous, checkpoint }
+import server/scenarios { TestClient, anonymous, checkpoint, kill, start }
 import ./account { mailed_code, signed_in }
 import ./main { play }
 import ./people
@@ -73,5 +73,17 @@ test "two people can't have the same name, but one can be invited again" with sc
     expect admin.send(Server.people.invite("sam", "other@example.com", :crew)) fails e
       and e.message.contains("has that name")
     expect admin.send(Server.people.list()).size == 2
+  })
+}
+
+test "an admin who's added at a later start doesn't take someone's name" with scenarios {
+  play(() => {
+    for name in ["second", "third"] {
+      kill()
+      start(["ADMIN_EMAIL={name}@example.com"])
+    }
+
+    expect signed_in("third").send(Server.people.list()).map(it => it.name)
+      == ["Admin", "Admin 2", "Admin 3"]
   })
 }

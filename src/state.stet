@@ -1,6 +1,7 @@
 // What the server saves, and the rules that it follows. Rows are held in memory, and each change is
 // synced to a log on disk before the reply is sent.
 import calls { Seen }
+import unicode
 import server/members
 import server/saved_state
 import server/store
@@ -73,6 +74,16 @@ pub State is saved_state.Stored {
 
     only_own_name = names.all_changes(before.names, (member_id, _, _) => member_id == user_id)
     tx.guard_rule("only a director can set someone else's name", only_own_name or may_direct)
+
+    names_differ = names.all_new_values(
+      before.names,
+      name => unicode.name_key(name),
+      key => {
+        names.all().values().count(other => unicode.name_key(other) == key) == 1
+      },
+    )
+
+    tx.guard_rule("no two people have the same name", names_differ)
 
     rightful_director = polls.all_changes(before.polls, (_, previous, next) => {
       poll_rules.has_rightful_director(previous, next, user_id, may_direct)

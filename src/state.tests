@@ -50,6 +50,14 @@ test "only a director can set someone else's name" {
   expect broken_by("bo", current => current.names.put("ann", "Ann")).contains("name")
 }
 
+test "no two people have the same name" {
+  (name, rule) = each(("Anne", ""), ("ann", "no two people have the same name"))
+  expect broken_by("dee", current => {
+    current.names.put("1", "Ann")
+    current.names.put("2", UserName.of(name) else never)
+  }) == rule
+}
+
 test "only a flight director takes charge of a poll" {
   rule = "only a flight director takes charge of a poll"
   expect stopped_by("flo", event: :took_over, poll => { poll.director_id = "flo" }) == ""
