@@ -1,14 +1,16 @@
 import calls { Seen }
 import server/access_test { Customer }
-import server/scenarios { TestClient, anonymous }
+import server/scenarios { Reply, TestClient, anonymous, as_user, checkpoint }
 import server/two_worlds
-import ./account { joined, signed_in }
+import ./account { joined, mailed_code, signed_in }
 import ./main { play }
 import ./people { invited }
 import ./setup { Assignment }
 import ./team { at }
 import ./answers
 import ./decisions
+import ./handovers
+import ./reset
 
 // This fails if a user can see or change what's another's, or use what's only for staff. It finds
 // each export by itself. What the whole team is meant to see is listed here.
@@ -43,12 +45,64 @@ test "only staff can tell what a member's email address is" with scenarios {
   })
 }
 
+// Ann joins at this address, and signs in.
+fn admit_ann(admin: TestClient, mailbox: Str) -> Reply {
+  (email, since) = (Text("{mailbox}@example.com"), checkpoint())
+  admin.send(Server.people.invite("Ann", email, :director))
+  anonymous().send(Server.reset.set_password(mailed_code(mailbox, since), "a-password"))
+  anonymous().post_call(Server.account.sign_in(email, "a-password"))
+}
+
+// Boards, logs and refusals all name people, so here Ann is given every part that they name.
+test "nor can crew tell it of someone who directs, answers and is disabled" with scenarios {
+  set_time_limit(5m)
+  two_worlds.run(
+    play,
+    worlds => {
+      (admin, (bo, bo_id)) = (signed_in("admin"), invited("bo"))
+      ann = as_user("ann").with_login(
+        worlds.secretly_either(
+          owner: admin,
+          outsiders: [copy bo, anonymous()],
+          () => admit_ann(admin, "ann"),
+          () => admit_ann(admin, "amy"),
+        )
+      )
+
+      ann_id = copy admin.send(Server.setup.teammates())[1].id
+      id = ann.send(Server.setup.open("Attempt", "", [
+        Assignment { name: "Weather", owner_id: ann_id },
+        Assignment { name: "Cooling", owner_id: bo_id },
+      ]))
+
+      ann.send(Server.answers.say_yes(id, "Weather", Seen.of(1), at("09:00"), at("23:00"), ""))
+      bo.send(Server.answers.say_yes(id, "Cooling", Seen.of(1), at("09:00"), at("23:00"), ""))
+      ann.send(Server.decisions.record_go(id, Seen.of(3)))
+      expect bo.send(Server.handovers.hand_over(id, "Weather", Seen.of(2), bo_id)) fails _
+      admin.send(Server.people.set_disabled(ann_id, true))
+      for call in [
+        Server.answers.say_no(id, "Weather", ""),
+        Server.answers.say_yes(id, "Weather", Seen.of(5), at("09:00"), at("23:00"), ""),
+        Server.handovers.hand_over(id, "Weather", Seen.of(5), bo_id),
+        Server.handovers.hand_over(id, "Cooling", Seen.of(3), ann_id),
+      ] {
+        expect bo.send(call) fails _
+      }
+
+      // Outsiders would replay Ann's own sign-in, with her password. So they try a wrong one
+      // instead.
+      expect anonymous().send(Server.account.sign_in("ann@example.com", "a-wrong-guess")) fails _
+    },
+    except: ["POST /_calls/account/sign_in"],
+  )
+}
+
+// List what a visitor may use after `except`, so that a route that's added later is refused too.
 const only_for_the_team = """
-  /_calls/account/my_name /_calls/polls/* /_calls/poll_log/* /_calls/setup/* /_calls/answers/*
-  /_calls/handovers/* /_calls/decisions/* /_calls/closing/* /_calls/server_time/*
+  /_calls/* except /_calls/account/join /_calls/account/sign_in /_calls/reset/*
   """
 
-// List what a lower role may use after `except`, so that a route that's added later is refused too.
+// The same for what a flight director may use.
 const only_for_admins = """
   /_calls/people/* except /_calls/people/list /_calls/people/invite /_calls/people/withdraw
   /_calls/people/set_disabled
