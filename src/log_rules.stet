@@ -11,6 +11,7 @@ pub fn describes(entry: Entry, previous: Poll?, later: Poll) -> Bool {
       and not entry.withdrew_go
       and later.revision == 1
       and later.opened_at == entry.at
+      and later.systems.all((_, it) => it == System { owner_id: it.owner_id, revision: 1 })
 
   earlier.revision.checked_add(1) == later.revision
     and (later.title, later.briefing, later.opened_at)

@@ -4,7 +4,7 @@ import unicode
 import server/backend { Tx, User }
 import ./access
 import ./account
-import ./model { Note, Poll, SystemName, Title }
+import ./model { Note, Poll, System, SystemName, Title }
 import ./state { database, State }
 
 // This is far more than a director can call by voice, and keeps a board quick to draw.
@@ -38,7 +38,9 @@ export mutation open(
   for i, system in systems {
     invariant poll.go is none and poll.closing is none
     invariant poll.systems.size == i <= max_systems
-    invariant every _, added in poll.systems { added.reply is none }
+    invariant every _, added in poll.systems {
+      added == System { owner_id: added.owner_id, revision: 1 }
+    }
 
     name = new_name(poll, system.name, field: "systems[{i}].name")
     check_on_team(tx, system.owner_id, field: "systems[{i}].owner_id")

@@ -75,8 +75,9 @@ test "no poll or system is ever dropped" {
 }
 
 // Returns the rule that stops Dee from opening a poll with this many systems.
-fn opening_with(count: Size) -> Text {
-  systems = Map.of(List.filled_by(count, i => i), i => ("System {i}", System { owner_id: "bo" }))
+fn opening_with(count: Size, revision: Int = 1) -> Text {
+  systems =
+    Map.of(List.filled_by(count, i => i), i => ("System {i}", System { owner_id: "bo", revision }))
   opened = Poll { ..sample_poll(), systems }
   broken_by("dee", current => current.record(tx_for("dee"), "2", opened, :opened))
 }
@@ -84,6 +85,10 @@ fn opening_with(count: Size) -> Text {
 test "a poll has 1 to 40 systems" {
   expect opening_with(each(1, 40)) == ""
   expect opening_with(each(0, 41)) == "a poll has 1 to 40 systems"
+}
+
+test "a new poll's systems can't have a revision that a later answer would get too" {
+  expect opening_with(1, revision: 2) == "a log entry says just what changed"
 }
 
 test "every change to a poll is logged" {
