@@ -37,6 +37,7 @@ pub fn clashes(answers: [Answer]) -> List<Clash> {
 
   var found = List<Clash>()
   for early, answer in answers {
+    // So far, it has just the clashes in which an earlier answer is the one that runs out.
     invariant every clash: Clash {
       found.has(clash) == (clash.is_among(answers) and clash.early < early)
     }

@@ -93,7 +93,6 @@ fn without_yeses(systems: Map<Text, System>, struck: System) -> Map<Text, System
 
   var kept = copy systems
   for name, system in systems {
-    invariant kept.size == systems.size
     invariant every other: Text {
       kept.get(other)
         == if not _rest.has(other) and systems.get(other)?.has_yes_from(struck.owner_id) == true {
