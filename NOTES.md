@@ -29,6 +29,7 @@
 ### The go
 - Only a poll's director records a go, and only while the server's time lies inside every system's latest span.
 - A no that was saved a moment earlier blocks the go, whatever the director's screen shows.
+- A screen says "Go for launch" only while a go stands. Otherwise, an open poll that has had one says "Hold".
 - A go stands only for as long as every system stays ready. After any break, it takes a new go.
 
 ### No way round an answer
@@ -37,7 +38,7 @@
 - A yes counts only while the person who gave it owns the system, and ends if their account is disabled. A no outlasts both.
 
 ### The record
-- Every change to a poll is logged, with who made it and when. The log is never edited.
+- Every change to a poll is logged, with who made it, when, and what it was. Nothing is logged that wasn't saved, and the log is never edited.
 - A closed poll never changes.
 
 ## Other rules

@@ -15,31 +15,47 @@ To work on it, use `stet run --watch`, `stet test` and `stet prove`. The first t
 
 ## What's proved
 These hold for every mutation, including any that's added later:
-- Only a system's owner gives an answer for it, and only their next answer lifts a no.
-- Only a poll's director records a go, and only while the server's time lies inside every system's latest saved span.
+- Only a system's owner gives an answer for it, and only its owner's answer lifts a no.
+- A yes is only saved if its sender's screen had that system's latest revision.
+- Nobody is disabled without their yeses in open polls being struck.
+- Only a poll's director records a go, and only while the server's time lies inside every system's latest saved span. A poll has 1 to 40 systems.
 - A change to the systems withdraws a go, unless all of them were ready just before it and still are.
-- No system is dropped. Only its owner hands over one that has an answer, and a yes doesn't go with it.
+- No system is dropped. Only its owner hands over one that has an answer or a struck yes, and a yes doesn't go with it.
+- Once an owner has answered, no run of other people's changes takes their system, lifts their no, or gets a go at a time for which they didn't say yes.
 - Only a flight director takes charge of a poll. Only its director closes it, and it then never changes.
-- Each change to a poll adds a log entry that says who and when, and no entry is ever edited.
+- Each change to a poll adds one log entry, which says who, when and just what changed. Nothing else is logged, and no entry is ever edited.
 
-These hold for any answers:
-- The window is exactly the moments at which every system's yes holds.
+These hold for today's calls:
+- An owner's no in an open poll is never refused, and leaves no go standing. Their yes is accepted exactly when its times are allowed and it's for the system's latest revision. Either is saved with the answer and the note that were sent.
+- A go is accepted and saved exactly when it's from the director of an open poll, all are ready, no go stands, and it's for the poll's latest revision.
+- Each board that's sent to a page has its poll's saved answers and revisions, and says whether its go is withdrawn and whether it's closed.
+
+These hold for any board and any time:
+- The headline is "Go for launch" exactly when the poll is open, has a go that isn't withdrawn, and every system is ready. Any other open poll that has had a go gets a "Hold". A go's countdown ends just when the first yes does.
+- The window is exactly the moments at which every system's yes holds. That's the span which the outlook gives, and which a go logs.
 - The clashes are exactly the pairs in which one yes runs out by the time that another begins. If everyone has said yes, there's either a window or a clash.
-- The test for "all ready", which the board and the go both use, passes exactly when every system is.
+- The outlook is a no, a clash, a yes that has run out or a wait, exactly when that's the first of those to apply. Otherwise it's the window.
 
-The proofs trust Stet's own store and sign-in.
+### Where the proofs stop
+- They trust Stet's own store and sign-in, including that a disabled account can't call. A call can still fail for a full disk or a crash.
+- They're about the changes that this build makes. Rows that an earlier one saved aren't checked again.
+- A screen's words are right for the board and the time that it has. Keeping those fresh, drawing the words, and sending back the revision that was shown are only tested.
+
+## What's checked as it runs
+- Only a disabled owner's yes is struck by someone else. No mutation can get round that check, but that's proved only because `strike_yeses` looks at the account on every call.
+- No two people have the same name, and only a director can set someone else's.
 
 ## What's only tested
-- That an answer is saved as it was sent, that a log entry describes its change, and that a rightful go is then saved.
-- Refusing a yes, a go, a handover or a close from an old screen that has missed some other change.
-- Striking a disabled owner's yeses. That nobody else's is struck is also checked on every change.
-- That a visitor sees nothing, and that crew can't learn email addresses. No table is private, since the whole team may see every row.
-- Races, lost replies, crashes and restarts.
-- All that the page shows: its words, its drawing, which is measured against its own ruler, and its clock.
+- That a rightful opening, handover, takeover, added system or closing is accepted, and saved as it was sent. That a go survives any change that leaves everyone ready.
+- Refusing a handover or a close from an old screen, and a second system with the same name.
+- Who may invite, disable and give roles.
+- That a visitor sees nothing, and that crew can't learn email addresses, even from a refusal. No table is private, since the whole team may see every row.
+- Races, lost replies, crashes and restarts. Generated runs of answers, handovers, goes and disablings are also compared with a plain model.
+- The rest of what the page shows: its other words, the log's words, its drawing, which is measured against its own ruler, and its clock.
 
 ## The code
 - share/ has the arithmetic of spans and answers, which both sides use.
-- src/ is the server. Start with model.stet for the data, poll_rules.stet and state.stet for the rules, and access.stet for who may do what.
+- src/ is the server. Start with model.stet for the data, poll_rules.stet, log_rules.stet and state.stet for the rules, and access.stet for who may do what.
 - site/src/ is the page. Start with poll_screen.stet.
 
 Some of Stet's parts nearly fit, and were left out:
