@@ -142,6 +142,7 @@ pub fn strike_yeses(edit db: State, tx: Tx, owner_id: Str) {
   ids = db.polls.all().keys()
   spec (polls_before, log_before) = (db.polls, db.log)
   for done, id in ids {
+    // The polls that are done have no yes of theirs, and the rest are as they were.
     invariant every other: Text {
       ids[done..].has(other) or has_no_yes_from(db.polls.row(other), owner_id)
     }
@@ -150,6 +151,8 @@ pub fn strike_yeses(edit db: State, tx: Tx, owner_id: Str) {
       identical(db.polls.row(ids[i]), polls_before.row(ids[i]))
     }
 
+    // These three are for `State.rules`: no entry is lost, each strike is logged, and each is
+    // allowed.
     invariant every key: (Text, Int) {
       if log_before.row(key) is not none { db.log.row(key) is not none }
     }
