@@ -165,3 +165,24 @@ test "every screen calls a hold when a go runs out or is withdrawn" with test_ta
     expect outlook(tab)[0] == "All ready now" and tab.texts(css(".alarm")) == hold
   })
 }
+
+test "a screen that's cut off stops calling the go, and calls the hold once it's back"
+    with test_tabs {
+  play(() => {
+    team = ready_team()
+    team.dee.client.send(team.go())
+    tab = team.bo.client.open_tab(each(Text("/"), Text("/polls/{team.poll_id}")))
+    wait(30s)
+    expect tab.is_visible("Go for launch")
+
+    tab.set_network(:offline)
+    team.wen.client.send(team.no("Weather"))
+    wait(17s)
+    expect not tab.is_visible("Go for launch")
+    expect tab.is_visible("Go not confirmed")
+
+    tab.set_network(:ok)
+    wait(10s)
+    expect tab.has_text(css("main"), "Hold.")
+  })
+}
