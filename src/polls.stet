@@ -1,5 +1,5 @@
 // What the page is told about the polls.
-import server/backend { User }
+import server/backend { Now, User }
 import ../share/readiness { Answer }
 import ./access
 import ./account
@@ -30,6 +30,7 @@ pub data Board {
   briefing: Text,
   director: Text,
   opened_at: Moment,
+  as_of: Moment,  // when the server read it, or for a closed poll, when that last changed
   revision: Int,
   stations: List<Station>,
   go: RecordedGo?,
@@ -38,31 +39,33 @@ pub data Board {
   may_direct: Bool,
 }
 
-export query list(user: User, db: State) -> List<Board> {
-  claim succeeds
-    and every it in result { db.polls.row(it.id) is some(poll) and it.is_true_to(poll) }
+export query list(user: User, db: State, now: Now) -> List<Board> {
+  claim succeeds and every it in result {
+    db.polls.row(it.id) is some(poll) and it.is_true_to(poll, now)
+  }
 
-  access.polls_newest_first(db, user).map(((id, poll)) => shown(db, user, id, poll))
+  access.polls_newest_first(db, user).map(((id, poll)) => shown(db, user, id, poll, now))
 }
 
-export query board(user: User, db: State, id: Text) -> Board {
-  claim if db.polls.row(id) is some(poll) { succeeds and result.is_true_to(poll) }
+export query board(user: User, db: State, now: Now, id: Text) -> Board {
+  claim if db.polls.row(id) is some(poll) { succeeds and result.is_true_to(poll, now) }
 
-  shown(db, user, id, access.poll(db, user, id))
+  shown(db, user, id, access.poll(db, user, id), now)
 }
 
 // Whether a board has all that a screen calls a go or a hold by, just as it's saved.
-spec fn Board.is_true_to(self, poll: Poll) -> Bool {
+spec fn Board.is_true_to(self, poll: Poll, now: Moment) -> Bool {
   @stations.map(it => (it.name, it.answer, it.revision)) == poll.systems.map(
     (name, it) => (name, it.reply?.answer else Answer.unanswered, it.revision)
   )
     and @go?.is_withdrawn == poll.go?.is_withdrawn
     and @closing?.outcome == poll.closing?.outcome
     and @revision == poll.revision
+    and (poll.closing is not none or @as_of == now)
 }
 
-fn shown(db: State, user: User, id: Str, poll: Poll) -> Board {
-  claim result.id == id and result.is_true_to(poll)
+fn shown(db: State, user: User, id: Str, poll: Poll, now: Moment) -> Board {
+  claim result.id == id and result.is_true_to(poll, now)
 
   Board {
     id,
@@ -70,6 +73,7 @@ fn shown(db: State, user: User, id: Str, poll: Poll) -> Board {
     briefing: poll.briefing,
     director: account.name_of(db, poll.director_id),
     opened_at: poll.opened_at,
+    as_of: poll.closing?.at else now,
     revision: poll.revision,
     stations: poll.systems.map((name, system) => station(db, user, poll, name, system)),
     go: poll.go.map(go => RecordedGo {

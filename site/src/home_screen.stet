@@ -53,7 +53,7 @@ fn owed_answers(board: Board, now: Moment) -> List<Text> {
 }
 
 view PollCard(board: Board) {
-  live outcome = verdict.of_board(board, clock.now)
+  live outcome = verdict.of_board(board, clock.now, clock.is_live)
   live owed = owed_answers(board, clock.now)
 
   <article class="poll tone-{@outcome.tone.name}" class.stale={not clock.is_live}>

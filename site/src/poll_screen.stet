@@ -21,7 +21,7 @@ view PollScreen(id: Text) at "/polls/{id}" in Shell {
   <div class="board">
     <Heading board={@board}/>
     if @board.closing is some(closing) {
-      <VerdictPanel verdict={verdict.of_board(@board, closing.at)}/>
+      <VerdictPanel verdict={verdict.of_board(@board, closing.at, clock.is_live)}/>
       <Timeline stations={@board.stations} now={closing.at} now_label="Closed"/>
     } else {
       <OpenBoard board={@board}/>
@@ -43,7 +43,7 @@ view Heading(board: Board) {
 
 view OpenBoard(board: Board) {
   var handing_over: Text? = none
-  live outcome = verdict.of_board(board, clock.now)
+  live outcome = verdict.of_board(board, clock.now, clock.is_live)
   live mine = board.stations.filter(station => station.is_mine)
 
   <VerdictPanel verdict={@outcome}>

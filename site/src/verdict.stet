@@ -31,20 +31,24 @@ spec fn are_ready_until(stations: [Station], now: Moment, end: Moment) -> Bool {
   }
 }
 
-pub fn of_board(board: Board, now: Moment) -> Verdict {
+// `is_live` says whether the server has lately confirmed `now`.
+pub fn of_board(board: Board, now: Moment, is_live: Bool) -> Verdict {
   spec had_go = board.closing is none and board.go is not none
   spec go_stands = had_go and board.go?.is_withdrawn == false and are_all_ready(board.stations, now)
+  spec is_confirmed = go_stands and is_live and now - board.as_of <= 15s
 
-  // The team launches on these words, and stops on the alarm.
-  claim (result.headline == "Go for launch") == go_stands
-  claim result.is_go == go_stands
+  // The team launches on these words, and stops on the alarm. An old board may have missed a no.
+  claim (result.headline == "Go for launch") == is_confirmed
+  claim result.is_go == is_confirmed
   claim (result.alarm is not none) == (had_go and not go_stands)
   claim if result.alarm is some(alarm) { alarm.starts_with("Hold.") }
 
   // The countdown never promises time that some system doesn't have.
-  claim if go_stands {
+  claim if is_confirmed {
     result.countdown is some(countdown) and are_ready_until(board.stations, now, countdown.until)
   }
+
+  claim if go_stands and not is_confirmed { result.countdown is none and result.tone is :warning }
 
   if board.closing is some(closing) { return of_closing(board, closing) }
   plain = of_stations(board.stations, now)

@@ -34,6 +34,7 @@ fn board_of(said: [Said], go: RecordedGo?) -> Board {
     briefing: "",
     director: "Dee",
     opened_at: nine,
+    as_of: nine,
     revision: 1,
     stations: List.filled_by(said.size, i => station(i, said[i])),
     go,
@@ -43,9 +44,13 @@ fn board_of(said: [Said], go: RecordedGo?) -> Board {
   }
 }
 
+fn live_verdict(board: Board, now: Moment) -> Verdict {
+  of_board(Board { ..board, as_of: now }, now, true)
+}
+
 test "a board names each no and each clash, and no others" (said: Few, tens: Tens, had_go: Bool) {
   go = if had_go { RecordedGo { at: nine, director: "Dee", is_withdrawn: true } } else { none }
-  details = of_board(board_of(said, go), nine + 10m * tens).details
+  details = live_verdict(board_of(said, go), nine + 10m * tens).details
   for i, one in said {
     line = details.first_where(it => it.starts_with("S{i} (P{i}) ")) else ""
     expect line.ends_with("says no.") == (one is :no)
@@ -59,11 +64,11 @@ test "a board names each no and each clash, and no others" (said: Few, tens: Ten
 test "a go is called up to the window's last moment, and a hold from then on" {
   go = RecordedGo { at: nine + 10m, director: "Dee", is_withdrawn: false }
   board = board_of([:yes(0, 4), :yes(1, 1)], go)
-  last = of_board(board, nine + 30m - 1ms)
+  last = live_verdict(board, nine + 30m - 1ms)
   expect last.headline == "Go for launch" and last.tone is :success and last.alarm is none
   expect last.countdown == Countdown { label: "Go runs out in", until: nine + 30m }
 
-  after = of_board(board, nine + 30m)
+  after = live_verdict(board, nine + 30m)
   expect after.headline == "S1 ran out" and after.tone is :warning and after.countdown is none
   expect after.alarm == "Hold. The go of 09:10:00 no longer stands, and a launch takes a new one."
 }
