@@ -29,7 +29,7 @@
 ### The go
 - Only a poll's director records a go, and only while the server's time lies inside every system's latest span.
 - A no that was saved a moment earlier blocks the go, whatever the director's screen shows.
-- A screen says "Go for launch" only while a go stands. Otherwise, an open poll that has had one says "Hold".
+- A screen says "Go for launch" only while a go stands, by a board that the server read in the last 15 seconds. If it can't tell, it says "Go not confirmed". Otherwise, an open poll that has had a go says "Hold".
 - A go stands only for as long as every system stays ready. After any break, it takes a new go.
 
 ### No way round an answer

@@ -4,6 +4,9 @@ import ../../share/spans { Span }
 import ../../share/wording { clock, listed }
 import ../../src/polls { Board, Ending, Station }
 
+// A screen asks for its board every 5 seconds, so this lets it miss two.
+const max_age = 15s
+
 pub type Tone = neutral | primary | success | warning | danger
 
 pub data Countdown { label: Text, until: Moment }
@@ -55,6 +58,16 @@ pub fn of_board(board: Board, now: Moment, is_live: Bool) -> Verdict {
   go = board.go else return plain
   when = wording.to_the_second(go.at)
   if not go.is_withdrawn and readiness.outlook(answers_of(board.stations), now) is :open(window) {
+    if not is_live or now - board.as_of > max_age {
+      return Verdict {
+        tone: :warning,
+        headline: "Go not confirmed",
+        details: [
+          "{go.director} recorded a go at {when}, but this screen can't tell whether it still stands.",
+        ],
+      }
+    }
+
     return Verdict {
       tone: :success,
       headline: "Go for launch",
