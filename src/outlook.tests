@@ -1,6 +1,6 @@
 // What the panel at the top of a board says.
 import test_tabs { BrowserTab, css }
-import server/scenarios { becomes_true, wait }
+import server/scenarios { becomes_true, move_clock, wait }
 import ./main { play }
 import ./team { Team, ready_team }
 
@@ -82,6 +82,29 @@ test "a screen that has lost the server says so, until it's back" {
     expect tab.has_text(css("main"), "isn't live") and tab.count(css(".stale")) == 1
     tab.set_network(:ok)
     expect becomes_true(10s, () => not tab.has_text(css("main"), "isn't live"))
+  })
+}
+
+test "it says so even if the device's clock is then set back" {
+  play(() => {
+    team = ready_team()
+    tab = team.open_board(team.dee)
+    tab.set_network(:offline)
+    move_clock(-5m)
+    wait(17s)
+    expect tab.has_text(css("main"), "isn't live")
+  })
+}
+
+test "it says so even if it never got the server's time" {
+  play(() => {
+    team = Team()
+    tab = team.open_board(team.dee)
+    tab.set_network(:lost_request(1_000), only: "server_time")
+    tab.reload()
+    tab.set_network(:offline)
+    wait(17s)
+    expect tab.has_text(css("main"), "isn't live")
   })
 }
 
