@@ -1,8 +1,10 @@
 // What the panel at the top of a board says.
 import test_tabs { BrowserTab, css }
 import server/scenarios { becomes_true, move_clock, wait }
+import ../share/wording
+import ./account { signed_in }
 import ./main { play }
-import ./team { Team, ready_team }
+import ./team { Team, at, ready_team }
 
 with scenarios, test_tabs
 
@@ -105,6 +107,29 @@ test "it says so even if it never got the server's time" {
     tab.set_network(:offline)
     wait(17s)
     expect tab.has_text(css("main"), "isn't live")
+  })
+}
+
+type Seconds = Int where 0 <= it <= 30
+type Setbacks = List<(u16, Seconds)> where it.size <= 4
+
+test "a screen that's cut off counts all the time that passes" (setbacks: Setbacks) {
+  set_time_limit(3m)
+  play(() => {
+    tab = signed_in("admin").open_tab("/account")
+    wait(500ms)
+    tab.set_network(:offline)
+    var passed = 0s
+    for (back, seconds) in setbacks {
+      move_clock(-1s * back)
+      wait(1s * seconds)
+      passed += 1s * seconds
+      expect tab.texts(css(".mission-clock"))
+        == ["{wording.to_the_second(at("09:00") + passed)} UTC"]
+      if passed != 15s {
+        expect tab.has_text(css("main"), "isn't live") == (passed > 15s)
+      }
+    }
   })
 }
 
