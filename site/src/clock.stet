@@ -11,17 +11,18 @@ pub var now = Clock.now()
 
 // What to add to the device's time to get the server's.
 var correction = 0s
-var heard_at: Moment? = none
+var is_corrected = false
+
+// When the server was last heard from, by both kinds of clock. At first that's when it sent the
+// page.
+var heard_at = Clock.now()
+var heard_monotonic = Clock.monotonic()
 
 // When the server last answered, if it has missed more than two beats since.
-pub live silent_since: Moment? = if @heard_at is some(at) and @now - at > beat * 3 {
-  at
-} else {
-  none
-}
+pub live silent_since: Moment? = if @now - @heard_at > beat * 3 { @heard_at } else { none }
 
 // Whether the screen can be trusted to show the present.
-pub live is_live = @heard_at is not none and @silent_since is none
+pub live is_live = @is_corrected and @silent_since is none
 
 // The server read its clock at some point in the round trip, so its time is now within that much of
 // the reading. An estimate that's already in that range is left alone, and so doesn't jitter.
@@ -35,7 +36,15 @@ fn ask_server() {
   device_time = Clock.now()
   @now = corrected(device_time + @correction, reading, Clock.monotonic() - asked)
   @correction = @now - device_time
+  @is_corrected = true
   @heard_at = @now
+  @heard_monotonic = Clock.monotonic()
+}
+
+// A device's own clock can be set back, and its monotonic one may stop while it sleeps. So this
+// goes by whichever has counted more.
+fn estimated_time() -> Moment {
+  max(Clock.now() + @correction, @heard_at + (Clock.monotonic() - @heard_monotonic))
 }
 
 // Shows the time, and keeps it for the other views.
@@ -44,7 +53,7 @@ pub view MissionClock() {
     run while tab.visible
 
     loop {
-      @now = Clock.now() + @correction
+      @now = estimated_time()
       await sleep(@now.round_down(1s) + 1s - @now)
     }
   }
