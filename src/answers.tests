@@ -213,3 +213,17 @@ test "a long-standing yes keeps its day while its form is open" with test_tabs {
       and team.board().revision == 3
   })
 }
+
+test "a screen that still shows an old no can send a new one" with test_tabs {
+  play(() => {
+    team = ready_team()
+    team.wen.client.send(team.no("Weather"))
+    laptop = team.open_board(team.wen)
+    laptop.set_network(:offline)
+    team.wen.client.send(team.yes("Weather", "09:00", "10:00"))
+    laptop.click("No for Weather")
+    laptop.set_network(:ok)
+    wait(10s)
+    expect team.station("Weather").answer is :no
+  })
+}
