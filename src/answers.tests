@@ -3,6 +3,7 @@ import server/scenarios { anonymous, power_loss, start, wait }
 import ./account { sign_in_by_form, signed_in }
 import ./main { play }
 import ./team { Team, at, between, ready_team }
+import ./handovers
 import ./people
 
 with scenarios
@@ -225,5 +226,34 @@ test "a screen that still shows an old no can send a new one" with test_tabs {
     laptop.set_network(:ok)
     wait(10s)
     expect team.station("Weather").answer is :no
+  })
+}
+
+test "one press saves a no, whatever the card shows, and keeps only the owner's own reason"
+    with test_tabs {
+  play(() => {
+    team = Team()
+    wen = team.wen.client
+    var owner = copy team.wen, reason = ""
+    match each("unanswered", "not yet", "ready", "ran out", "no", "another's no") {
+      "not yet" => wen.send(team.yes("Weather", "10:00", "11:00", "Until dusk"))
+      "ready" => wen.send(team.yes("Weather", "09:00", "11:00", "Until dusk"))
+      "ran out" => wen.send(team.yes("Weather", "09:00", "09:10", "Until dusk"))
+      "no" => {
+        reason = "Gusts"
+        wen.send(team.no("Weather", reason))
+      }
+      "another's no" => {
+        owner = team.bo
+        wen.send(team.no("Weather", "Gusts"))
+        wen.send(Server.handovers.hand_over(team.poll_id, "Weather", Seen.of(2), owner.id))
+      }
+      else => {}
+    }
+
+    team.skip_to("09:20")
+    team.open_board(owner).click("No for Weather")
+    saved = team.station("Weather")
+    expect saved.answer is :no and saved.note == reason and saved.left_by is none
   })
 }
