@@ -28,6 +28,7 @@ pub view AnswerCard(board: Board, station: Station) {
   var is_saying_yes = false
   live asked = prompt(board, station, clock.now)
   live yes_label = if station.answer is :yes(_) { "Change times" } else { "Yes" }
+  live own_reason: Text = if station.answer is :no and station.left_by is none { station.note } else { "" }
 
   <article class="card answer tone-{@asked.1.name}">
     <div class="question">
@@ -39,12 +40,12 @@ pub view AnswerCard(board: Board, station: Station) {
         <Icon name={icons.check}/>"{@yes_label}…"
       </button>
 
-      // A no can't wait for a form, so it's sent at once, and its reason can follow.
+      // A no can't wait for a form, so it's sent at once, and its reason can follow. This is
+      // never disabled, since a no that's shown may have been lifted from another device.
       <button
         class="no tone-danger"
         aria-label="No for {station.name}"
-        disabled={station.answer is :no}
-        on.click={await Server.answers.say_no(board.id, station.name, "")}
+        on.click={await Server.answers.say_no(board.id, station.name, @own_reason)}
       >
         <Icon name={icons.octagon_x}/>"No"
       </button>
