@@ -45,3 +45,19 @@ test "the log tells the whole story, newest first" {
     expect anonymous().send(Server.poll_log.lines(id)) fails e and e.kind is :signed_out
   })
 }
+
+test "a longer log doesn't make a board any heavier to open" {
+  set_time_limit(2m)
+  play(() => {
+    team = Team()
+    var sizes = List<Int>()
+    for _ in 0..2 {
+      for _ in 0..500 { team.wen.client.send(team.no("Weather", "Gusts")) }
+      tab = team.open_board(team.bo)
+      sizes.push(tab.received_text().size)
+      tab.close()
+    }
+
+    expect sizes[1] < sizes[0] * 11 / 10
+  })
+}
