@@ -12,6 +12,9 @@ pub data Line { key number: Int, at: Moment, author: Text, system: Text, what: T
 pub Line is fields.Fields
 
 export query lines(user: User, db: State, id: Text) -> List<Line> {
+  // A board waits for this, so it mustn't grow with the log.
+  claim if succeeds { result.size <= 500 }
+
   access.log_newest_first(db, user, id).map(((number, entry)) => Line {
     number,
     at: entry.at,
