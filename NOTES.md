@@ -53,4 +53,5 @@
 - Any flight director can take over an open poll without its director's consent. A go that stands goes on standing.
 - A poll has 1 to 40 systems, with different names. A new one starts with the last one's systems and owners, and none of its answers.
 - No two people have the same name. If ADMIN_NAME is taken, the new admin gets a number after it, as in "Admin 2".
+- The log is shown, searched and sorted 500 entries at a time.
 - A screen that hasn't heard from the server for 15 seconds says that it isn't live.

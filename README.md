@@ -29,6 +29,7 @@ These hold for today's calls:
 - An owner's no in an open poll is never refused, and leaves no go standing. Their yes is accepted exactly when its times are allowed and it's for the system's latest revision. Either is saved with the answer and the note that were sent.
 - A go is accepted and saved exactly when it's from the director of an open poll, all are ready, no go stands, and it's for the poll's latest revision.
 - Each board that's sent to a page has its poll's saved answers and revisions, and says whether its go is withdrawn and whether it's closed. An open one says when it was read.
+- A page is sent at most 500 lines of a log at a time.
 
 These hold for any board and any time:
 - The headline is "Go for launch" exactly when the poll is open, has a go that isn't withdrawn, every system is ready, the screen is live and its board is at most 15 seconds old. Without those last two, it calls no go and has no countdown. Any other open poll that has had a go gets a "Hold". A go's countdown ends just when the first yes does.

@@ -19,9 +19,22 @@ pub fn poll(db: State, _user: User, id: Str) -> Poll {
 }
 
 // Each entry comes with its number.
-pub fn log_newest_first(db: State, user: User, id: Str) -> List<(Int, Entry)> {
+pub fn log_newest_first(
+  db: State,
+  user: User,
+  id: Str,
+  before: Int?,
+  limit: Size,
+) -> List<(Int, Entry)> {
   _ = poll(db, user, id)
-  db.log.all().under(id).reversed().map(row => (row.key().1, row.value()))
+  end = (id, before else Int.max_value())
+  db.log.all()
+    .under(id)
+    .before(end)
+    .reversed()
+    .limit(limit)
+    .to_list()
+    .map(((key, entry)) => (key.1, entry))
 }
 
 fn open_poll(db: State, user: User, id: Str) -> Poll {

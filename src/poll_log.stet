@@ -11,11 +11,15 @@ pub data Line { key number: Int, at: Moment, author: Text, system: Text, what: T
 
 pub Line is fields.Fields
 
-export query lines(user: User, db: State, id: Text) -> List<Line> {
+// This is far more than a launch attempt usually logs.
+const max_lines = 500
+
+// Returns the latest lines, or those that come just before the one numbered `before`.
+export query lines(user: User, db: State, id: Text, before: Int? = none) -> List<Line> {
   // A board waits for this, so it mustn't grow with the log.
   claim if succeeds { result.size <= 500 }
 
-  access.log_newest_first(db, user, id).map(((number, entry)) => Line {
+  access.log_newest_first(db, user, id, before, max_lines).map(((number, entry)) => Line {
     number,
     at: entry.at,
     author: name_of(db, entry.author_id),

@@ -51,13 +51,28 @@ test "a longer log doesn't make a board any heavier to open" {
   play(() => {
     team = Team()
     var sizes = List<Int>()
-    for _ in 0..2 {
+    for viewer in [copy team.bo, copy team.cy] {
       for _ in 0..500 { team.wen.client.send(team.no("Weather", "Gusts")) }
-      tab = team.open_board(team.bo)
+      tab = team.open_board(viewer)
       sizes.push(tab.received_text().size)
       tab.close()
     }
 
     expect sizes[1] < sizes[0] * 11 / 10
+  })
+}
+
+test "all of a long log can be reached, a part at a time" {
+  set_time_limit(2m)
+  play(() => {
+    team = Team()
+    for _ in 0..500 { team.wen.client.send(team.no("Weather")) }
+    tab = team.open_board(team.bo)
+    expect tab.is_visible("This table has entries 2 to 501.")
+    tab.click("Earlier entries")
+    expect tab.is_visible("This table has entries 1 to 1.") and tab.is_visible("Opened the poll.")
+    expect tab.is_disabled("Earlier entries")
+    tab.click("Latest entries")
+    expect tab.is_visible("This table has entries 2 to 501.")
   })
 }

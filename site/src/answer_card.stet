@@ -28,7 +28,11 @@ pub view AnswerCard(board: Board, station: Station) {
   var is_saying_yes = false
   live asked = prompt(board, station, clock.now)
   live yes_label = if station.answer is :yes(_) { "Change times" } else { "Yes" }
-  live own_reason: Text = if station.answer is :no and station.left_by is none { station.note } else { "" }
+  live own_reason: Text = if station.answer is :no and station.left_by is none {
+    station.note
+  } else {
+    ""
+  }
 
   <article class="card answer tone-{@asked.1.name}">
     <div class="question">

@@ -3,7 +3,9 @@ import extra/data_table { DataTable }
 import ../../share/wording
 import ../../src/poll_log { Line }
 
-pub view LogTable(lines: List<Line>) {
+// A long log comes a part at a time, and `before` is the number of the entry that follows this
+// part.
+pub view LogTable(lines: List<Line>, edit before: Int?) {
   live columns = [
     data_table.column("at", "Time (UTC)", searchable: false),
     data_table.column("author", "Who", filter: true, cell_class: "card-top"),
@@ -15,6 +17,19 @@ pub view LogTable(lines: List<Line>) {
 
   <section class="log">
     <h2>"Log"</h2>
+    if lines.first() is some(newest)
+        and lines.last() is some(oldest)
+        and (oldest.number > 1 or @before is not none) {
+      <div class="row">
+        <p class="muted">"This table has entries {oldest.number} to {newest.number}."</p>
+        <button class="small" disabled={oldest.number == 1} on.click={@before = oldest.number}>
+          "Earlier entries"
+        </button>
+        <button class="small" disabled={@before is none} on.click={@before = none}>
+          "Latest entries"
+        </button>
+      </div>
+    }
     <DataTable table={@table} label="Log">
       view cell(line, field) {
         match field {

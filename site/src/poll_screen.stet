@@ -13,9 +13,9 @@ import ./verdict
 import ./verdict_panel { VerdictPanel }
 import ../../src/poll_log
 
-view PollScreen(id: Text) at "/polls/{id}" in Shell {
+view PollScreen(id: Text, edit log_before: Int? = none) at "/polls/{id}" in Shell {
   live board = await Server.polls.board(id)
-  live lines = await Server.poll_log.lines(id)
+  live lines = await Server.poll_log.lines(id, before: @log_before)
 
   <title>{@board.title}</title>
   <div class="board">
@@ -27,7 +27,7 @@ view PollScreen(id: Text) at "/polls/{id}" in Shell {
       <OpenBoard board={@board}/>
     }
   </div>
-  <LogTable lines={@lines}/>
+  <LogTable lines={@lines} before={edit @log_before}/>
 }
 
 view Heading(board: Board) {
