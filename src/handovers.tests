@@ -6,7 +6,7 @@ import ./main { play }
 import ./outlook { outlook }
 import ./setup { Assignment }
 import ./team { Person, Team, person, ready_team }
-import ./people
+import ./people { invitee }
 
 with scenarios
 
@@ -91,6 +91,18 @@ test "no system goes to someone who has left" {
       expect team.dee.client.send(call) fails e
         and e.message == "Choose an owner who is on the team."
     }
+  })
+}
+
+test "a no isn't left with someone who may never join, but a system with no answer can be" {
+  play(() => {
+    (team, sam_id) = (Team(), invitee("Sam"))
+    team.cy.client.send(team.no("Cooling"))
+    giving = Server.handovers.hand_over(team.poll_id, "Cooling", Seen.of(2), sam_id)
+    expect team.cy.client.send(giving) fails e and e.message.contains("accepted their invitation")
+
+    team.cy.client.send(Server.handovers.hand_over(team.poll_id, "Pointing", Seen.of(1), sam_id))
+    expect team.board().stations.map(it => it.owner) == ["Bo", "Cy", "Sam", "Wen"]
   })
 }
 

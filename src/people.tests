@@ -14,6 +14,13 @@ pub fn invited(name: Str, role: Role = :crew) -> (TestClient, Text) {
   (signed_in(name), id_of(admin, name))
 }
 
+// Returns the id of someone who has been invited, and hasn't accepted.
+pub fn invitee(name: Str) -> Text {
+  admin = signed_in("admin")
+  admin.send(Server.people.invite(name, "{name.lower_ascii()}@example.com", :crew))
+  id_of(admin, name)
+}
+
 fn id_of(staff: TestClient, name: Str) -> Text {
   everyone = staff.send(Server.people.list())
   copy (everyone.first_where(it => it.email == "{name.lower_ascii()}@example.com")
