@@ -166,7 +166,8 @@ pub fn strike_yeses(edit db: State, tx: Tx, owner_id: Str) {
 
     invariant every other: Text {
       identical(db.polls.row(other), polls_before.row(other))
-        or poll_rules.strikes_rightly(polls_before.row(other), db.polls.row(other), tx)
+        or (poll_rules.strikes_rightly(polls_before.row(other), db.polls.row(other), tx)
+          and poll_rules.strands_no_answer(polls_before.row(other), db.polls.row(other), tx))
     }
 
     var poll = db.polls.get(id) else continue

@@ -55,6 +55,16 @@ pub fn has_rightful_owners(previous: Poll?, next: Poll?, user_id: Str, may_direc
   })
 }
 
+// Nobody else can move a system that has an answer, so it mustn't go to someone who may never join.
+pub fn strands_no_answer(previous: Poll?, next: Poll?, tx: Tx) -> Bool {
+  later = next else return true
+  later.systems.all((name, system) => {
+    not is_spoken_for(system)
+      or system_in(previous, name)?.owner_id == system.owner_id
+      or tx.members.get(system.owner_id)?.invited != true
+  })
+}
+
 // Otherwise one change could make an owner look silent, and the next could take their system.
 pub fn forgets_no_answer(previous: Poll?, next: Poll?, user_id: Str) -> Bool {
   later = next else return true

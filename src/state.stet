@@ -116,6 +116,14 @@ pub State is saved_state.Stored {
       tx.keeps_rule("only its owner hands over a system that has an answer", rightful_owners)
     proved require kept_owners
 
+    nothing_stranded = polls.all_changes(before.polls, (_, previous, next) => {
+      poll_rules.strands_no_answer(previous, next, tx)
+    })
+
+    kept_in_reach =
+      tx.keeps_rule("an answer only passes to someone who has joined", nothing_stranded)
+    proved require kept_in_reach
+
     nothing_forgotten = polls.all_changes(before.polls, (_, previous, next) => {
       poll_rules.forgets_no_answer(previous, next, user_id)
     })
