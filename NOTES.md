@@ -49,7 +49,7 @@
 - An owner's board warns them 10 minutes before their yes runs out. The app sends no mail about polls.
 - A go is refused if anything in the poll has changed since the director pressed the button, even if all are still ready.
 - A poll can be closed as launched once it has had any go, since a launch is entered after the fact.
-- An owner can hand their system to anyone on the team. The director can do so only while it has no answer and no yes that was ended by disabling its owner, and can add a system at any time.
+- An owner can hand their system to anyone on the team, but one that has a no only to someone who has accepted their invitation. The director can do so only while it has no answer and no yes that was ended by disabling its owner, and can add a system at any time.
 - Any flight director can take over an open poll without its director's consent. A go that stands goes on standing.
 - A poll has 1 to 40 systems, with different names. A new one starts with the last one's systems and owners, and none of its answers.
 - No two people have the same name. If ADMIN_NAME is taken, the new admin gets a number after it, as in "Admin 2".

@@ -20,7 +20,7 @@ These hold for every mutation, including any that's added later:
 - Nobody is disabled without their yeses in open polls being struck.
 - Only a poll's director records a go, and only while the server's time lies inside every system's latest saved span. A poll has 1 to 40 systems.
 - A change to the systems withdraws a go, unless all of them were ready just before it and still are.
-- No system is dropped. Only its owner hands over one that has an answer or a struck yes, and a yes doesn't go with it.
+- No system is dropped. Only its owner hands over one that has an answer or a struck yes, and a yes doesn't go with it. A no never goes to someone who has only been invited.
 - Once an owner has answered, no run of other people's changes takes their system, lifts their no, or gets a go at a time for which they didn't say yes.
 - Only a flight director takes charge of a poll. Only its director closes it, and it then never changes.
 - Each change to a poll adds one log entry, which says who, when and just what changed. Nothing else is logged, and no entry is ever edited.

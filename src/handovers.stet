@@ -24,6 +24,13 @@ export mutation hand_over(
     fail calls.invalid("They already own {name}.", field: "owner_id")
   }
 
+  if system.answer() is :no and tx.members.get(owner_id)?.invited == true {
+    fail calls.invalid(
+      "They haven't accepted their invitation yet, so they couldn't lift the no.",
+      field: "owner_id",
+    )
+  }
+
   poll.put_system(name, owner_id, if system.answer() is :no { system.reply } else { none }, tx.now)
   db.record(tx, id, poll, :handed_over(name, owner_id))
 }
