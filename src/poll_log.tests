@@ -5,7 +5,7 @@ import ./main { play }
 import ./setup { Assignment }
 import ./team { Team, person, ready_team }
 import ./handovers
-import ./people
+import ./people { invitee }
 
 with scenarios, test_tabs
 
@@ -43,6 +43,26 @@ test "the log tells the whole story, newest first" {
     ]
     expect cells[0] == "Mar 1 09:20:00" and cells[55] == "Mar 1 09:00:00"
     expect anonymous().send(Server.poll_log.lines(id)) fails e and e.kind is :signed_out
+  })
+}
+
+test "a closed poll keeps an invitee's name, whatever becomes of their invitation" {
+  play(() => {
+    (team, sam_id) = (Team(), invitee("Sam"))
+    (dee, id) = (team.dee.client, team.poll_id)
+    dee.send(Server.handovers.hand_over(id, "Weather", Seen.of(1), sam_id))
+    dee.send(team.close(:scrubbed))
+    dee.send(Server.people.invite("Sam", "sam@example.com", :crew))
+    if each(false, true) {
+      expect dee.send(Server.people.invite("Max", "sam@example.com", :crew)) fails e
+        and e.message == "A poll already has them as Sam, so invite them by that name."
+    }
+
+    dee.send(Server.people.withdraw(sam_id))
+    expect team.station("Weather").owner == "Sam"
+    expect dee.send(Server.poll_log.lines(id))[1].what == "Handed it to Sam."
+    expect dee.send(Server.people.invite("Sam", "other@example.com", :crew)) fails e
+      and e.message.contains("has that name")
   })
 }
 
