@@ -47,6 +47,19 @@ pub fn State.record(
   @polls.put(id, poll)
 }
 
+// Whether any board or log shows this person's name.
+pub fn State.is_on_record(self, person_id: Str) -> Bool {
+  for row in @polls.all() {
+    if row.value().systems.any((_, system) => system.owner_id == person_id) { return true }
+  }
+
+  for row in @log.all() {
+    if row.value().mentions(person_id) { return true }
+  }
+
+  false
+}
+
 pub const database = saved_state.Database<State>.new()
 
 // Users sign in with an email address that they've shown is theirs. Their session is in a cookie.
@@ -84,6 +97,13 @@ pub State is saved_state.Stored {
     )
 
     tx.guard_rule("no two people have the same name", names_differ)
+
+    // Polls and logs save ids, so a new name would change what they say.
+    record_stands = names.all_changes(before.names, (member_id, previous, next) => {
+      previous is none or previous == next or not after.is_on_record(member_id)
+    })
+
+    tx.guard_rule("a name that's on record never changes", record_stands)
 
     rightful_director = polls.all_changes(before.polls, (_, previous, next) => {
       poll_rules.has_rightful_director(previous, next, user_id, may_direct)

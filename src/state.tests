@@ -58,6 +58,18 @@ test "no two people have the same name" {
   }) == rule
 }
 
+test "a name that's on record never changes" {
+  var before = State {}
+  before.record(tx_for("dee"), "1", sample_poll(), :handed_over("Weather", "sam"))
+  (id, is_refused) = each(("dee", true), ("wen", true), ("sam", true), ("ann", false))
+  before.names.put(id, "Old")
+
+  var after = copy before, tx = tx_for("flo")
+  if each(false, true) { after.names.remove(id) } else { after.names.put(id, "New") }
+  saved_state.run_rules(before, after, edit tx)
+  expect (tx.broken_rule is not none) == is_refused
+}
+
 test "only a flight director takes charge of a poll" {
   rule = "only a flight director takes charge of a poll"
   expect stopped_by("flo", event: :took_over, poll => { poll.director_id = "flo" }) == ""
