@@ -40,6 +40,7 @@
 ### The record
 - Every change to a poll is logged, with who made it, when, and what it was. Nothing is logged that wasn't saved, and the log is never edited.
 - A closed poll never changes.
+- A name that a board or a log shows never changes, and stays taken, even if its invitation is withdrawn.
 
 ## Other rules
 - All times are in UTC, by the server's clock.

@@ -45,6 +45,7 @@ These hold for any board and any time:
 ## What's checked as it runs
 - Only a disabled owner's yes is struck by someone else. No mutation can get round that check, but that's proved only because `strike_yeses` looks at the account on every call.
 - No two people have the same name, and only a director can set someone else's.
+- A name that a board or a log shows never changes. Finding which those are is only tested.
 
 ## What's only tested
 - That a rightful opening, handover, takeover, added system or closing is accepted, and saved as it was sent. That a go survives any change that leaves everyone ready.

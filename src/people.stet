@@ -90,7 +90,16 @@ Invitation is backend.Change {
     members.set_role(edit tx, member.id, @role.rank(), members.as_staff(staff), database)
     if is_name_taken(db, @name, member.id) {
       fail calls.invalid(
-        "Someone on the team has that name. Add a surname or an initial.",
+        "Someone on the team, or in a poll's record, has that name. Add a surname or an initial.",
+        field: "name",
+      )
+    }
+
+    if db.names.get(member.id) is some(earlier)
+        and earlier != @name
+        and db.is_on_record(member.id) {
+      fail calls.invalid(
+        "A poll already has them as {earlier}, so invite them by that name.",
         field: "name",
       )
     }
@@ -113,7 +122,7 @@ fn is_name_taken(db: State, name: Str, member_id: Str) -> Bool {
 // Removes someone who hasn't accepted, which ends their link and frees their address.
 export mutation withdraw(staff: Staff, edit db: State, edit tx: Tx, id: Text) {
   members.withdraw_invitation(edit tx, id, members.as_staff(staff), database)
-  db.names.remove(id)
+  if not db.is_on_record(id) { db.names.remove(id) }
 }
 
 export mutation set_role(staff: Staff, edit _db: State, edit tx: Tx, id: Text, role: Role) {
