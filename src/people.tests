@@ -94,3 +94,14 @@ test "an admin who's added at a later start doesn't take someone's name" with sc
       == ["Admin", "Admin 2", "Admin 3"]
   })
 }
+
+test "two people's names can't differ only in what a screen doesn't show" with scenarios {
+  play(() => {
+    admin = signed_in("admin")
+    admin.send(Server.people.invite("Wen Li", "wen@example.com", :crew))
+    for name in ["Wen  Li", "Wen Li\u{200b}", "W\u{ad}en\u{a0}Li"] {
+      inviting = Server.people.invite(UserName.of(name) else never, "other@example.com", :crew)
+      expect admin.send(inviting) fails e and e.message.contains("has that name")
+    }
+  })
+}

@@ -39,6 +39,10 @@ test "a poll needs systems that have different names, and owners who are on the 
         [weather, Assignment { ..weather, name: " weather" }],
         "This poll already has a system called weather.",
       ),
+      (
+        [weather, Assignment { ..weather, name: "Weather\u{200b}" }],
+        "This poll already has a system called Weather\u{200b}.",
+      ),
       ([Assignment { ..weather, owner_id: left.id }], "Choose an owner who is on the team."),
       ([Assignment { ..weather, owner_id: "nobody" }], "Choose an owner who is on the team."),
       (
