@@ -7,7 +7,6 @@
 import calls
 import fields
 import settings
-import unicode
 import server/backend { After, Staff, Tx }
 import server/config
 import server/members
@@ -16,6 +15,7 @@ import ./account
 import ./account { UserName }
 import ./account_mail
 import ./answers
+import ./lookalikes
 import ./roles
 import ./roles { Role }
 import ./state { database, State }
@@ -111,7 +111,7 @@ Invitation is backend.Change {
 // Owners are chosen by name, and the log goes by name, so no two people may look alike.
 fn is_name_taken(db: State, name: Str, member_id: Str) -> Bool {
   for row in db.names.all() {
-    if row.key() != member_id and unicode.name_key(row.value()) == unicode.name_key(name) {
+    if row.key() != member_id and lookalikes.key(row.value()) == lookalikes.key(name) {
       return true
     }
   }

@@ -4,6 +4,7 @@ import unicode
 import server/backend { Tx, User }
 import ./access
 import ./account
+import ./lookalikes
 import ./model { Note, Poll, System, SystemName, Title }
 import ./state { database, State }
 
@@ -66,7 +67,7 @@ fn new_name(poll: Poll, typed: Str, field: Str = "name") -> Text {
   claim if succeeds { not poll.systems.has(result) }
 
   name = Text(unicode.trim(typed))
-  looks_taken = poll.systems.any((other, _) => unicode.name_key(other) == unicode.name_key(name))
+  looks_taken = poll.systems.any((other, _) => lookalikes.key(other) == lookalikes.key(name))
   if poll.systems.has(name) or looks_taken {
     fail calls.invalid("This poll already has a system called {name}.", field: field)
   }

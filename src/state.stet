@@ -1,11 +1,11 @@
 // What the server saves, and the rules that it follows. Rows are held in memory, and each change is
 // synced to a log on disk before the reply is sent.
 import calls { Seen }
-import unicode
 import server/members
 import server/saved_state
 import server/store
 import ./log_rules
+import ./lookalikes
 import ./model { Entry, Event, Poll }
 import ./poll_rules
 import ./poll_runs  // so that its claims are proved
@@ -90,9 +90,9 @@ pub State is saved_state.Stored {
 
     names_differ = names.all_new_values(
       before.names,
-      name => unicode.name_key(name),
+      name => lookalikes.key(name),
       key => {
-        names.all().values().count(other => unicode.name_key(other) == key) == 1
+        names.all().values().count(other => lookalikes.key(other) == key) == 1
       },
     )
 
