@@ -53,6 +53,7 @@
 - An owner can hand their system to anyone on the team, but one that has a no only to someone who has accepted their invitation. The director can do so only while it has no answer and no yes that was ended by disabling its owner, and can add a system at any time.
 - Any flight director can take over an open poll without its director's consent. A go that stands goes on standing.
 - A poll has 1 to 40 systems, with different names. A new one starts with the last one's systems and owners, and none of its answers.
+- Names of people, and of systems, are the same if they differ only in case, in the size of their spaces or in invisible characters. A name has to show something.
 - No two people have the same name. If ADMIN_NAME is taken, the new admin gets a number after it, as in "Admin 2".
 - The log is shown, searched and sorted 500 entries at a time.
 - A screen that hasn't heard from the server for 15 seconds says that it isn't live.

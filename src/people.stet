@@ -86,6 +86,7 @@ data Invitation { name: UserName, email: Text, role: Role }
 Invitation is backend.Change {
   fn save(self, staff: Staff, edit db: State, edit tx: Tx) {
     if @role is not :crew { roles.check_at_least(staff.role, :admin) }
+    if lookalikes.key(@name).is_empty() { fail calls.invalid("Enter their name.", field: "name") }
     member = password_reset.invite(edit tx, @email, members.as_staff(staff), database)
     members.set_role(edit tx, member.id, @role.rank(), members.as_staff(staff), database)
     if is_name_taken(db, @name, member.id) {

@@ -103,5 +103,8 @@ test "two people's names can't differ only in what a screen doesn't show" with s
       inviting = Server.people.invite(UserName.of(name) else never, "other@example.com", :crew)
       expect admin.send(inviting) fails e and e.message.contains("has that name")
     }
+
+    expect admin.send(Server.people.invite("\u{ad}", "other@example.com", :crew)) fails e
+      and e.message == "Enter their name."
   })
 }

@@ -72,7 +72,7 @@ fn new_name(poll: Poll, typed: Str, field: Str = "name") -> Text {
     fail calls.invalid("This poll already has a system called {name}.", field: field)
   }
 
-  if name.is_empty() { fail calls.invalid("Name the system.", field: field) }
+  if lookalikes.key(name).is_empty() { fail calls.invalid("Name the system.", field: field) }
   if poll.systems.size >= max_systems {
     fail calls.invalid("A poll can have at most {max_systems} systems.")
   }

@@ -43,6 +43,7 @@ test "a poll needs systems that have different names, and owners who are on the 
         [weather, Assignment { ..weather, name: "Weather\u{200b}" }],
         "This poll already has a system called Weather\u{200b}.",
       ),
+      ([Assignment { ..weather, name: "\u{ad}" }], "Name the system."),
       ([Assignment { ..weather, owner_id: left.id }], "Choose an owner who is on the team."),
       ([Assignment { ..weather, owner_id: "nobody" }], "Choose an owner who is on the team."),
       (
