@@ -20,11 +20,18 @@ pub fn day(moment: Moment) -> Text {
 // Gives the day too, unless that's today.
 pub fn clock(moment: Moment, now: Moment) -> Text {
   if time.date(moment) == time.date(now) { return hour_and_minute(moment) }
-  "{day(moment)} {hour_and_minute(moment)}"
+  day_and_time(moment)
 }
 
+fn day_and_time(moment: Moment) -> Text { "{day(moment)} {hour_and_minute(moment)}" }
+
+// If the start has a day then so does the end, which would otherwise be read as on the same one.
 pub fn from_to(span: Span, now: Moment) -> Text {
-  "{clock(span.from, now)} to {clock(span.until, now)}"
+  if time.date(span.from) != time.date(now) {
+    return "{day_and_time(span.from)} to {day_and_time(span.until)}"
+  }
+
+  "{hour_and_minute(span.from)} to {clock(span.until, now)}"
 }
 
 // This rounds down, so that nobody thinks they have longer than they do.
