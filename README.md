@@ -17,6 +17,7 @@ To work on it, use `stet run --watch`, `stet test` and `stet prove`. The first t
 These hold for every mutation, including any that's added later:
 - Only a system's owner gives an answer for it, and only its owner's answer lifts a no.
 - A yes is only saved if its sender's screen had that system's latest revision.
+- No mutation uses the calls by which staff could set someone's password or address.
 - Nobody is disabled without their yeses in open polls being struck.
 - Only a poll's director records a go, and only while the server's time lies inside every system's latest saved span. A poll has 1 to 40 systems.
 - A change to the systems withdraws a go, unless all of them were ready just before it and still are.
@@ -28,6 +29,7 @@ These hold for every mutation, including any that's added later:
 These hold for today's calls:
 - An owner's no in an open poll is never refused, and leaves no go standing. Their yes is accepted exactly when its times are allowed and it's for the system's latest revision. Either is saved with the answer and the note that were sent.
 - A go is accepted and saved exactly when it's from the director of an open poll, all are ready, no go stands, and it's for the poll's latest revision.
+- The list of polls has every open one. A board marks as the user's own exactly the systems that they own.
 - Each board that's sent to a page has its poll's saved answers and revisions, and says whether its go is withdrawn and whether it's closed. An open one says when it was read.
 - A page is sent at most 500 lines of a log at a time.
 

@@ -10,6 +10,11 @@ import ./state { State }
 // Everyone who has an account was invited to the team, so they may all see every poll.
 pub fn polls_newest_first(db: State, _user: User) -> List<(Text, Poll)> {
   claim every it in result { db.polls.row(it.0) is some(saved) and identical(saved, it.1) }
+  claim every id: Text {
+    if db.polls.row(id) is not none {
+      any it in result { it.0 == id }
+    }
+  }
 
   db.polls.all().reversed().to_list()
 }

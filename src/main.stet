@@ -22,6 +22,10 @@ claim never uses members.disable except [people.disable]
 claim never uses members.remove_account except [members.withdraw_invitation]
 claim never uses members.delete_account
 
+// Whoever could set an owner's password or address could sign in and answer for them.
+claim never uses members.set_password
+claim never uses members.set_name
+
 fn main() {
   system.private_file_modes()  // so that this machine's other users can't read what it saves
   host = settings.host("HOST") else "127.0.0.1"

@@ -41,22 +41,37 @@ pub data Board {
 
 export query list(user: User, db: State, now: Now) -> List<Board> {
   claim succeeds and every it in result {
-    db.polls.row(it.id) is some(poll) and it.is_true_to(poll, now)
+    db.polls.row(it.id) is some(poll) and it.is_true_to(poll, user, now)
+  }
+
+  // This is how an owner finds a poll, so one that was left out would never hear their no.
+  claim succeeds and every id: Text {
+    if db.polls.row(id) is some(poll) and poll.closing is none {
+      any it in result { it.id == id }
+    }
   }
 
   access.polls_newest_first(db, user).map(((id, poll)) => shown(db, user, id, poll, now))
 }
 
 export query board(user: User, db: State, now: Now, id: Text) -> Board {
-  claim if db.polls.row(id) is some(poll) { succeeds and result.is_true_to(poll, now) }
+  claim if db.polls.row(id) is some(poll) {
+    succeeds and result.id == id and result.is_true_to(poll, user, now)
+  }
 
   shown(db, user, id, access.poll(db, user, id), now)
 }
 
-// Whether a board has all that a screen calls a go or a hold by, just as it's saved.
-spec fn Board.is_true_to(self, poll: Poll, now: Moment) -> Bool {
-  @stations.map(it => (it.name, it.answer, it.revision)) == poll.systems.map(
-    (name, it) => (name, it.reply?.answer else Answer.unanswered, it.revision)
+// Whether a board has, just as it's saved, all that a screen needs to call a go or a hold, and to
+// give each owner their buttons.
+spec fn Board.is_true_to(self, poll: Poll, user: User, now: Moment) -> Bool {
+  @stations.map(it => (it.name, it.answer, it.revision, it.is_mine)) == poll.systems.map(
+    (name, it) => (
+      name,
+      it.reply?.answer else Answer.unanswered,
+      it.revision,
+      it.owner_id == user.id,
+    )
   )
     and @go?.is_withdrawn == poll.go?.is_withdrawn
     and @closing?.outcome == poll.closing?.outcome
@@ -65,7 +80,7 @@ spec fn Board.is_true_to(self, poll: Poll, now: Moment) -> Bool {
 }
 
 fn shown(db: State, user: User, id: Str, poll: Poll, now: Moment) -> Board {
-  claim result.id == id and result.is_true_to(poll, now)
+  claim result.id == id and result.is_true_to(poll, user, now)
 
   Board {
     id,
