@@ -1,11 +1,19 @@
 # Notes
 
 ## Open questions
+These three let a director record a go or a launch that an owner would have stopped. Settle them before a real launch.
+- **May the director take a system whose owner hasn't answered yet?** Here they may, at once, and can then say yes for it themselves. The first owner's no is refused from then on, and the log doesn't say whom the poll opened with. The alternative is to need a second director, or to let an earlier owner still say no.
+- **May a director start again without a system, or with another owner for it?** Here they may, since they choose the systems and owners of each new poll. So one poll can have a go while a no stands in another that's still open. The alternative is one open poll at a time, with its noes carried into the next.
+- **May a poll be closed as launched when its go no longer stands?** Here it may, since a launch is entered after the fact. Nothing shows whether the launch came before the no, or before the go ran out. The alternative is to ask for the launch's time, and check that.
+
+The rest:
+- **Does a go grow when its yeses are lengthened?** Here it does, so it can stand long after the window that the director confirmed. The alternative is to end it with that window.
+- **Is a typed start that has just passed today's?** Here it is. So at 09:00, "02:00 to 10:00" means ready now, even if the owner meant tomorrow, though the form shows the day and says "starting now". The alternative is to make them choose the day.
+- **Should an owner's buttons come above the outlook?** Here they're below it, so that a Hold is always at the top. But they move when it changes size, and a press on No at that moment can miss, with no warning.
 - **Is a go the end of a poll?** The brief doesn't say. Here it isn't, since a no that comes a second after the go still matters. The poll stays open until its director closes it as launched or scrubbed.
 - **May a system change hands?** The brief doesn't say, but a launch attempt can outlast a shift. Here it may, in ways that don't let the director get round an answer.
 - **What becomes of a system whose owner answers, and is then disabled?** It stays theirs, since a director who could take it could get round any answer by disabling its owner. So if they've really left, that poll can't reach a go, and the director opens a new one.
 - **May the director own a system?** Here they may, since a small team has to double up.
-- **May a director start again without a system?** A poll never loses one, but a director chooses the systems and owners of each new poll. The old poll and its log stay for the team to see.
 
 ## Rules that must always hold
 ### Who may see and do what

@@ -41,7 +41,8 @@ These hold for any board and any time:
 
 ### Where the proofs stop
 - They trust Stet's own store and sign-in, including that a disabled account can't call. A call can still fail for a full disk or a crash.
-- They're about the changes that this build makes. Rows that an earlier one saved aren't checked again.
+- They're about the changes that this build makes. Rows that an earlier one saved aren't checked again. So close any open poll before you upgrade: its director could still take a system whose yes was struck before `is_struck` was saved.
+- They're about one poll at a time, and don't protect an owner who hasn't answered yet. The first questions in NOTES.md say what that allows.
 - A screen's words are right for the board and the time that it has. Keeping those fresh, drawing the words, and sending back the revision that was shown are only tested.
 
 ## What's checked as it runs
@@ -52,6 +53,7 @@ These hold for any board and any time:
 ## What's only tested
 - That a rightful opening, handover, takeover, added system or closing is accepted, and saved as it was sent. That a go survives any change that leaves everyone ready.
 - Refusing a handover or a close from an old screen, and a second system with the same name.
+- Which names look the same. Letters from different alphabets never do, so a Cyrillic "е" still makes a second "Wen".
 - Who may invite, disable and give roles.
 - That a visitor sees nothing, and that crew can't learn email addresses, even from a refusal. No table is private, since the whole team may see every row.
 - Races, lost replies, crashes and restarts. Generated runs of answers, handovers, goes and disablings are also compared with a plain model.
