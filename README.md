@@ -34,7 +34,7 @@ These hold for today's calls:
 - A page is sent at most 500 lines of a log at a time.
 
 These hold for any board and any time:
-- The headline is "Go for launch" exactly when the poll is open, has a go that isn't withdrawn, every system is ready, the screen is live and its board is at most 15 seconds old. Without those last two, it calls no go and has no countdown. Any other open poll that has had a go gets a "Hold". A go's countdown ends just when the first yes does.
+- The headline is "Go for launch" exactly when the poll is open, has a go that isn't withdrawn, every system is ready, the screen is live and its board is at most 15 seconds old. If it lacks only one or both of those last two, it calls no go and has no countdown. Any other open poll that has had a go gets a "Hold". A go's countdown ends just when the first yes does.
 - The window is exactly the moments at which every system's yes holds. That's the span which the outlook gives, and which a go logs.
 - The clashes are exactly the pairs in which one yes runs out by the time that another begins. If everyone has said yes, there's either a window or a clash.
 - The outlook is a no, a clash, a yes that has run out or a wait, exactly when that's the first of those to apply. Otherwise it's the window.

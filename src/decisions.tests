@@ -171,7 +171,7 @@ test "a screen that's cut off stops calling the go, and calls the hold once it's
   play(() => {
     team = ready_team()
     team.dee.client.send(team.go())
-    tab = team.bo.client.open_tab(each(Text("/"), Text("/polls/{team.poll_id}")))
+    tab = team.dee.client.open_tab(each(Text("/"), Text("/polls/{team.poll_id}")))
     wait(30s)
     expect tab.is_visible("Go for launch")
 
@@ -179,7 +179,7 @@ test "a screen that's cut off stops calling the go, and calls the hold once it's
     team.wen.client.send(team.no("Weather"))
     wait(17s)
     expect not tab.is_visible("Go for launch")
-    expect tab.is_visible("Go not confirmed")
+    expect tab.is_visible("Go not confirmed") and not tab.is_visible("Record go")
 
     tab.set_network(:ok)
     wait(10s)

@@ -44,10 +44,11 @@ view Heading(board: Board) {
 view OpenBoard(board: Board) {
   var handing_over: Text? = none
   live outcome = verdict.of_board(board, clock.now, clock.is_live)
+  live needs_go = board.go is none or @outcome.alarm is not none
   live mine = board.stations.filter(station => station.is_mine)
 
   <VerdictPanel verdict={@outcome}>
-    if board.is_mine and not @outcome.is_go { <GoButton board={board}/> }
+    if board.is_mine and @needs_go { <GoButton board={board}/> }
   </VerdictPanel>
   if not @mine.is_empty() {
     <div class="cards">
