@@ -270,6 +270,18 @@ test "only its owner hands over a system that has an answer" {
   ) == rule
 }
 
+test "an answer only passes to someone who has joined" {
+  var before = State {}, tx = tx_for("wen")
+  before.record(tx_for("dee"), "1", with_weather(:no), :opened)
+  sam = members.add_account(edit tx, "sam", members.no_password(), database)
+
+  var after = copy before, poll = before.polls.get("1") else never
+  poll.put_system("Weather", sam.id, reply_by("wen", :no), nine)
+  after.record(tx, "1", poll, :handed_over("Weather", sam.id))
+  saved_state.run_rules(before, after, edit tx)
+  expect tx.broken_rule is some(rule) and "{rule.text()}".contains("someone who has joined")
+}
+
 test "only a disabled owner's yes is struck by someone else" {
   start = with_weather(this_hour)
   expect stopped_by("wen", start: start, event: :disabled("wen"), poll => poll.strike_yeses("wen"))
