@@ -1,0 +1,68 @@
+// Scenes on data that an earlier build saved, with the layout in saved/0002. This build couldn't
+// make it, so old_store/ has its files. Dee recorded a go in each of four polls at 09:20:
+// - Attempt 1 was closed as launched at 09:50, after its go had run out.
+// - Attempt 2 was closed as launched at 09:20, after Wen's no.
+// - Attempt 3 is open. Wen said no, and handed Weather to Bo.
+// - Attempt 4 is open, with the answers of `Team.say_yes`.
+import gzip
+import test_tabs
+import server/scenarios { kill, move_clock, start, write_file }
+import ./account { signed_in }
+import ./main { play }
+import ./outlook { outlook }
+import ./poll_log
+import ./polls
+import ./setup
+import ./team { Person, Team }
+
+with scenarios, test_tabs
+
+const empty_journal: [u8] = embed "old_store/state.0"
+const journal: [u8] = embed "old_store/state.1.gz"
+const journal_end: [u8] = embed "old_store/state.end"
+const repeats: [u8] = embed "old_store/state.repeats"
+
+// Restarts the server on that data at 09:50, and returns the team of each poll, oldest first.
+fn old_polls() -> List<Team> {
+  kill()
+  write_file("data/state.0", empty_journal)
+  write_file("data/state.1", gzip.decompress(journal, max_output: 100_000))
+  write_file("data/state.end", journal_end)
+  write_file("data/state.repeats", repeats)
+  move_clock(50m)
+  start([])
+
+  (dee, bo, cy, wen) = (returning("Dee"), returning("Bo"), returning("Cy"), returning("Wen"))
+  dee.client.send(Server.polls.list())
+    .reversed()
+    .map(it => Team { dee, bo, cy, wen, poll_id: it.id })
+}
+
+fn returning(name: Str) -> Person {
+  client = signed_in(name)
+  teammate = client.send(Server.setup.teammates()).first_where(it => it.name == name) else never
+  Person { client, id: teammate.id }
+}
+
+test "a poll that was already closed keeps its words" {
+  play(() => {
+    teams = old_polls()
+    expect outlook(teams[0].open_board(teams[0].cy)) == [
+      "Launched",
+      "Dee closed the poll on Mar 1 at 09:50:00.",
+      "The last go was recorded on Mar 1 at 09:20:00.",
+    ]
+    expect outlook(teams[1].open_board(teams[1].cy)) == [
+      "Launched",
+      "Dee closed the poll on Mar 1 at 09:20:00.",
+      "The last go was recorded on Mar 1 at 09:20:00, and was later withdrawn.",
+    ]
+  })
+}
+
+test "a handover that was already logged keeps its words" {
+  play(() => {
+    team = copy old_polls()[2]
+    expect team.cy.client.send(Server.poll_log.lines(team.poll_id))[0].what == "Handed it to Bo."
+  })
+}

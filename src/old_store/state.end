@@ -1,0 +1,2 @@
+
+126360502 46900 59 2 4699
