@@ -39,7 +39,8 @@ fn old_polls() -> List<Team> {
 }
 
 fn returning(name: Str) -> Person {
-  client = signed_in(name)
+  // A client of the same name would send the idempotency keys that the store has already seen.
+  client = signed_in(name.lower_ascii())
   teammate = client.send(Server.setup.teammates()).first_where(it => it.name == name) else never
   Person { client, id: teammate.id }
 }
@@ -64,5 +65,22 @@ test "a handover that was already logged keeps its words" {
   play(() => {
     team = copy old_polls()[2]
     expect team.cy.client.send(Server.poll_log.lines(team.poll_id))[0].what == "Handed it to Bo."
+  })
+}
+
+test "polls that were open together keep working, and none is opened until all are closed" {
+  play(() => {
+    teams = old_polls()
+    (third, fourth, dee) = (copy teams[2], copy teams[3], copy teams[3].dee.client)
+    expect dee.send(third.open_next()) fails e
+      and e.message.ends_with("close “Attempt 4” and “Attempt 3” first.")
+
+    third.cy.client.send(third.no("Cooling"))
+    fourth.bo.client.send(fourth.yes("Batteries", "09:00", "11:00"))
+    dee.send(fourth.go())
+    dee.send(fourth.close(:launched))
+    expect dee.send(third.open_next()) fails e and e.message.ends_with("close “Attempt 3” first.")
+    dee.send(third.close(:scrubbed))
+    _ = dee.send(third.open_next())
   })
 }

@@ -8,6 +8,7 @@ import ./polls { Board }
 import ./setup { Assignment }
 import ./team { Person, at, person }
 import ./answers
+import ./closing
 import ./decisions
 import ./handovers
 import ./people
@@ -26,11 +27,11 @@ fn Pair.new() -> Pair {
 
 fn Pair.board(self) -> Board { @director.send(Server.polls.board(@id)) }
 
-data Call { sender: TestClient, call: ExportCall<()> }
+data Call<T: Owned> { sender: TestClient, call: ExportCall<T> }
 
 // Sends both calls, with each given a head start or neither, and in many orders. Returns their
 // statuses.
-fn race(first: Call, second: Call) -> (Int, Int) {
+fn race<T: Owned + Copy>(first: Call<T>, second: Call<T>) -> (Int, Int) {
   lead = each(-2..=2)
   starts = [(copy first, max(0, -lead)), (copy second, max(0, lead))]
   statuses = simulate(only: [], () => tasks.map_index(2, i => {
@@ -43,16 +44,16 @@ fn race(first: Call, second: Call) -> (Int, Int) {
 }
 
 // This is from a screen that shows the poll as it was opened.
-fn Pair.first_yes(self) -> Call {
+fn Pair.first_yes(self) -> Call<()> {
   yes = Server.answers.say_yes(@id, "Weather", Seen.of(1), at("09:00"), at("23:00"), "")
   Call { sender: @wen.client, call: yes }
 }
 
-fn Pair.no(self) -> Call {
+fn Pair.no(self) -> Call<()> {
   Call { sender: @wen.client, call: Server.answers.say_no(@id, "Weather", "") }
 }
 
-fn Pair.directing(self, call: ExportCall<()>) -> Call { Call { sender: @director, call } }
+fn Pair.directing(self, call: ExportCall<()>) -> Call<()> { Call { sender: @director, call } }
 
 test "however a no and a go race, the no is saved and no go stands" {
   play(() => {
@@ -106,5 +107,21 @@ test "of a no and the director's taking its system, just one is saved" {
         and station.owner == "Admin"
         and station.answer is :unanswered
     }
+  })
+}
+
+test "of two directors who open a poll at once, just one does" {
+  play(() => {
+    (pair, flo) = (Pair(), person("Flo", is_director: true))
+    pair.wen.client.send(pair.no().call)
+    pair.director.send(Server.closing.close(pair.id, Seen.of(2), :scrubbed, ""))
+    call =
+      Server.setup.open("Attempt 2", "", [Assignment { name: "Weather", owner_id: pair.wen.id }])
+    statuses = race(Call { sender: pair.director, call }, Call { sender: flo.client, call })
+    expect statuses is (200, 400) | (400, 200)
+
+    open = pair.director.send(Server.polls.list()).filter(it => it.closing is none)
+    expect open.size == 1 and open[0].stations[0].answer is :unanswered
+    expect open[0].director == if statuses.0 == 200 { "Admin" } else { "Flo" }
   })
 }

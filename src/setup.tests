@@ -1,7 +1,7 @@
-import test_tabs
-import server/scenarios { anonymous, wait }
+import test_tabs { css }
+import server/scenarios { anonymous, stored_rows, wait }
 import ./main { play }
-import ./team { Team, person }
+import ./team { Team, person, ready_team }
 import ./polls
 import ./people
 
@@ -98,5 +98,38 @@ test "the next poll starts with the last one's systems, and is opened once" with
     expect boards.map(it => it.title) == ["Attempt 2", "Attempt 1"]
     expect boards[0].stations.map(it => it.owner) == ["Bo", "Cy", "Cy", "Wen"]
     expect not team.bo.client.open_tab("/").is_visible("Open a poll")
+  })
+}
+
+test "no poll is opened beside one that has a no, and the next has none of its answers" {
+  play(() => {
+    (team, flo) = (ready_team(), person("Flo", is_director: true))
+    team.wen.client.send(team.no("Weather"))
+    saved = (stored_rows("polls"), stored_rows("log"))
+    for director in [copy team.dee, copy flo] {
+      expect director.client.send(team.open_next()) fails e
+        and e.message == "Only one poll can be open at a time, so close “Attempt 1” first."
+    }
+
+    expect (stored_rows("polls"), stored_rows("log")) == saved
+    team.dee.client.send(team.close(:scrubbed))
+    id = flo.client.send(team.open_next())
+    expect flo.client.send(Server.polls.board(id)).stations.map(it => it.answer is :unanswered)
+      == [true]
+  })
+}
+
+test "while a poll is open, its name is shown in place of the form" with test_tabs {
+  play(() => {
+    team = Team()
+    tab = team.dee.client.open_tab("/")
+    tab.click("Open a poll")
+    expect tab.texts(css("main .alert"))
+      == ["Only one poll can be open at a time, so close “Attempt 1” first."]
+    expect not tab.is_visible("Title")
+
+    team.dee.client.send(team.close(:scrubbed))
+    wait(2s)
+    expect tab.is_visible("Title") and tab.count(css("main .alert")) == 0
   })
 }

@@ -68,6 +68,10 @@ pub fn Team.close(self, outcome: Outcome, note: Str = "") -> ExportCall<()> {
   Server.closing.close(@poll_id, Seen.of(@board().revision), outcome, note)
 }
 
+pub fn Team.open_next(self) -> ExportCall<Text> {
+  Server.setup.open("Attempt 2", "", [Assignment { name: "Weather", owner_id: @wen.id }])
+}
+
 // Has every owner say yes. The window is then 09:10 to 09:45, between Cooling and Batteries.
 pub fn Team.say_yes(self) {
   @bo.client.send(@yes("Batteries", "09:00", "09:45"))
