@@ -151,8 +151,12 @@ pub fn strike_yeses(edit db: State, tx: Tx, owner_id: Str) {
       identical(db.polls.row(ids[i]), polls_before.row(ids[i]))
     }
 
-    // These three are for `State.rules`: no entry is lost, each strike is logged, and each is
-    // allowed.
+    // These four are for `State.rules`: no poll is opened, no entry is lost, each strike is logged,
+    // and each is allowed.
+    invariant every other: Text {
+      if polls_before.row(other) is none { db.polls.row(other) is none }
+    }
+
     invariant every key: (Text, Int) {
       if log_before.row(key) is not none { db.log.row(key) is not none }
     }

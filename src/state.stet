@@ -113,6 +113,17 @@ pub State is saved_state.Stored {
       tx.keeps_rule("only a flight director takes charge of a poll", rightful_director)
     proved require kept_director
 
+    // An earlier build may have left several open, so this only tests a poll as it's opened.
+    opened_alone = polls.all_changes(before.polls, (id, previous, _) => {
+      previous is not none
+        or polls.all()
+          .to_list()
+          .all(((other_id, other)) => other_id == id or other.closing is not none)
+    })
+
+    kept_alone = tx.keeps_rule("no poll is opened while another is open", opened_alone)
+    proved require kept_alone
+
     only_owners = polls.all_changes(before.polls, (_, previous, next) => {
       poll_rules.only_owners_answer(previous, next, user_id)
     })

@@ -86,12 +86,24 @@ test "no poll or system is ever dropped" {
   expect not poll_rules.drops_nothing(sample_poll(), none)
 }
 
-// Returns the rule that stops Dee from opening a poll with this many systems.
-fn opening_with(count: Size, revision: Int = 1) -> Text {
+fn scrubbed_poll() -> Poll {
+  Poll { ..sample_poll(), closing: Closing { outcome: :scrubbed, note: "", at: nine } }
+}
+
+// Returns the rule that stops Dee from opening a poll with this many systems, after `last`.
+fn opening_with(count: Size, revision: Int = 1, last: Poll = scrubbed_poll()) -> Text {
   systems =
     Map.of(List.filled_by(count, i => i), i => ("System {i}", System { owner_id: "bo", revision }))
   opened = Poll { ..sample_poll(), systems }
-  broken_by("dee", current => current.record(tx_for("dee"), "2", opened, :opened))
+  broken_by("dee", start: last, current => current.record(tx_for("dee"), "2", opened, :opened))
+}
+
+test "no poll is opened while another is open" {
+  rule = "no poll is opened while another is open"
+  expect opening_with(1, last: sample_poll()) == rule
+  expect broken_by("dee", start: scrubbed_poll(), current => {
+    for id in ["2", "3"] { current.record(tx_for("dee"), id, sample_poll(), :opened) }
+  }) == rule
 }
 
 test "a poll has 1 to 40 systems" {
