@@ -1,9 +1,8 @@
 # Notes
 
 ## Open questions
-These three let a director record a go or a launch that an owner would have stopped. Settle them before a real launch.
+These let a director record a go or a launch that an owner would have stopped. Settle them before a real launch.
 - **May the director take a system whose owner hasn't answered yet?** Here they may, at once, and can then say yes for it themselves. The first owner's no is refused from then on, and the log doesn't say whom the poll opened with. The alternative is to need a second director, or to let an earlier owner still say no.
-- **May a director start again without a system, or with another owner for it?** Here they may, since they choose the systems and owners of each new poll. So one poll can have a go while a no stands in another that's still open. The alternative is one open poll at a time, with its noes carried into the next.
 - **May a poll be closed as launched when its go no longer stands?** Here it may, since a launch is entered after the fact. Nothing shows whether the launch came before the no, or before the go ran out. The alternative is to ask for the launch's time, and check that.
 
 The rest:
@@ -41,6 +40,7 @@ The rest:
 - A go stands only for as long as every system stays ready. After any break, it takes a new go.
 
 ### No way round an answer
+- No poll is opened while another is open, even by two directors at once.
 - No system is ever dropped from a poll.
 - The director can't take a system away from an owner whose answer is on the board, by any run of changes. It stays that owner's even once their yes has been ended by disabling them.
 - A yes counts only while the person who gave it owns the system, and ends if their account is disabled. A no outlasts both.
@@ -60,6 +60,7 @@ The rest:
 - A poll can be closed as launched once it has had any go, since a launch is entered after the fact.
 - An owner can hand their system to anyone on the team, but one that has a no only to someone who has accepted their invitation. The director can do so only while it has no answer and no yes that was ended by disabling its owner, and can add a system at any time.
 - Any flight director can take over an open poll without its director's consent. A go that stands goes on standing.
+- The refusal to open a poll names the open one, and the page says so in place of the form. If saved data has several open, they keep working, and none is opened until all are closed.
 - A poll has 1 to 40 systems, with different names. A new one starts with the last one's systems and owners, and none of its answers.
 - Names of people, and of systems, are the same if they differ only in case, in the size of their spaces or in invisible characters. A name has to show something.
 - No two people have the same name. If ADMIN_NAME is taken, the new admin gets a number after it, as in "Admin 2".

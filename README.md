@@ -23,6 +23,7 @@ These hold for every mutation, including any that's added later:
 - A change to the systems withdraws a go, unless all of them were ready just before it and still are.
 - No system is dropped. Only its owner hands over one that has an answer or a struck yes, and a yes doesn't go with it. A no never goes to someone who has only been invited.
 - Once an owner has answered, no run of other people's changes takes their system, lifts their no, or gets a go at a time for which they didn't say yes.
+- No poll is opened while another is open.
 - Only a flight director takes charge of a poll. Only its director closes it, and it then never changes.
 - Each change to a poll adds one log entry, which says who, when and just what changed. Nothing else is logged, and no entry is ever edited.
 
@@ -42,7 +43,7 @@ These hold for any board and any time:
 ### Where the proofs stop
 - They trust Stet's own store and sign-in, including that a disabled account can't call. A call can still fail for a full disk or a crash.
 - They're about the changes that this build makes. Rows that an earlier one saved aren't checked again. So close any open poll before you upgrade: its director could still take a system whose yes was struck before `is_struck` was saved.
-- They're about one poll at a time, and don't protect an owner who hasn't answered yet. The first questions in NOTES.md say what that allows.
+- They don't protect an owner who hasn't answered yet. The first questions in NOTES.md say what that allows.
 - A screen's words are right for the board and the time that it has. Keeping those fresh, drawing the words, and sending back the revision that was shown are only tested.
 
 ## What's checked as it runs

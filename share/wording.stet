@@ -51,6 +51,11 @@ pub fn listed(names: [Text]) -> Text {
   if names.size == 1 { last } else { "{names[..names.size - 1].join(", ")} and {last}" }
 }
 
+// Says why no poll can be opened, given the titles of those that are open.
+pub fn close_first(titles: [Text]) -> Text {
+  "Only one poll can be open at a time, so close {listed(titles.map(title => "“{title}”"))} first."
+}
+
 expect clock(Moment.epoch() + 9h + 5m, Moment.epoch()) == "09:05"
 expect clock(Moment.epoch() + 24h, Moment.epoch() + 23h) == "Jan 2 00:00"
 expect [59s, 119s, 1h, 26h + 5m].map(length) == ["under 1 min", "1 min", "1 h", "26 h 5 min"]

@@ -6,8 +6,9 @@ import ./account { joined, mailed_code, signed_in }
 import ./main { play }
 import ./people { invited }
 import ./setup { Assignment }
-import ./team { at }
+import ./team { at, ready_team }
 import ./answers
+import ./closing
 import ./decisions
 import ./handovers
 import ./reset
@@ -42,6 +43,28 @@ test "only staff can tell what a member's email address is" with scenarios {
       () => admin.post_call(Server.people.invite("Ann", "ann@example.com", :crew)),
       () => admin.post_call(Server.people.invite("Ann", "amy@example.com", :crew)),
     )
+  })
+}
+
+// The first test can't leave a poll open for each user, and so can't try this.
+test "someone who has left can do nothing in the poll that they direct and answer in"
+    with scenarios {
+  play(() => {
+    team = ready_team()
+    (dee, id) = (team.dee.client, team.poll_id)
+    dee.send(Server.setup.add_system(id, Assignment { name: "Range", owner_id: team.dee.id }))
+    signed_in("admin").send(Server.people.set_disabled(team.dee.id, true))
+    for call in [
+      Server.answers.say_yes(id, "Range", Seen.of(6), at("09:00"), at("23:00"), ""),
+      Server.answers.say_no(id, "Range", ""),
+      Server.handovers.hand_over(id, "Range", Seen.of(6), team.bo.id),
+      Server.handovers.take_over(id),
+      Server.setup.add_system(id, Assignment { name: "Telemetry", owner_id: team.bo.id }),
+      Server.decisions.record_go(id, Seen.of(6)),
+      Server.closing.close(id, Seen.of(6), :scrubbed, ""),
+    ] {
+      expect dee.send(call) fails e and e.kind is :signed_out
+    }
   })
 }
 
@@ -115,8 +138,7 @@ fn set_up_users(name: Str) -> Customer {
   expect signed_out.post("/_calls/sign_out", "").status() == 204
   ((clerk, _), (leaver, leaver_id)) =
     (invited("clerk-{name}", :director), invited("left-{name}", :director))
-  give_a_system(clerk, user, user_id)
-  give_a_system(clerk, leaver, leaver_id)
+  give_a_system(clerk, user, user_id, leaver_id)
   Customer {
     people: [user],
     staff: [copy admin, copy clerk],  // They may see every user's data.
@@ -129,10 +151,13 @@ fn set_up_users(name: Str) -> Customer {
   }
 }
 
-// The test learns from these calls how to make each export work.
-fn give_a_system(director: TestClient, owner: TestClient, owner_id: Str) {
+// The test learns from these calls how to make each export work. The poll is closed at the end, so
+// that the next can be opened.
+fn give_a_system(director: TestClient, owner: TestClient, owner_id: Str, relief_id: Str) {
   id = director.send(Server.setup.open("Attempt", "", [Assignment { name: "Weather", owner_id }]))
   owner.send(Server.answers.say_yes(id, "Weather", Seen.of(1), at("09:00"), at("23:00"), ""))
   director.send(Server.decisions.record_go(id, Seen.of(2)))
   owner.send(Server.answers.say_no(id, "Weather", ""))
+  owner.send(Server.handovers.hand_over(id, "Weather", Seen.of(4), relief_id))
+  director.send(Server.closing.close(id, Seen.of(5), :scrubbed, ""))
 }

@@ -2,6 +2,7 @@
 import calls
 import unicode
 import server/backend { Tx, User }
+import ../share/wording
 import ./access
 import ./account
 import ./lookalikes
@@ -33,6 +34,7 @@ export mutation open(
   systems: List<Assignment>,
 ) -> Text {
   access.check_may_direct(user)
+  check_none_open(db, user)
   if systems.is_empty() { fail calls.invalid("A poll needs at least one system.") }
 
   var poll = Poll { title, briefing, director_id: user.id, opened_at: tx.now }
@@ -52,6 +54,18 @@ export mutation open(
   if db.polls.has(id) { panic("a new id is never in use") }
   db.record(tx, id, poll, :opened)
   id
+}
+
+// There's one balloon, so a go in a second poll would get round a no in the first.
+fn check_none_open(db: State, user: User) {
+  claim succeeds == (every id: Text {
+    if db.polls.row(id) is some(poll) { poll.closing is not none }
+  })
+
+  still_open = access.polls_newest_first(db, user).filter(it => it.1.closing is none)
+  if not still_open.is_empty() {
+    fail calls.invalid(wording.close_first(still_open.map(it => Text(it.1.title))))
+  }
 }
 
 export mutation add_system(user: User, edit db: State, edit tx: Tx, id: Text, system: Assignment) {

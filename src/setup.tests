@@ -89,6 +89,7 @@ test "a director opens a poll from the form, and is told of a mistake" with test
 test "the next poll starts with the last one's systems, and is opened once" with test_tabs {
   play(() => {
     team = Team()
+    team.dee.client.send(team.close(:scrubbed))
     tab = team.dee.client.open_tab("/new-poll")
     tab.type("Title", "Attempt 2")
     tab.set_network(:lost_reply(1))
@@ -97,6 +98,7 @@ test "the next poll starts with the last one's systems, and is opened once" with
     boards = team.dee.client.send(Server.polls.list())
     expect boards.map(it => it.title) == ["Attempt 2", "Attempt 1"]
     expect boards[0].stations.map(it => it.owner) == ["Bo", "Cy", "Cy", "Wen"]
+    expect tab.address() == "/polls/{boards[0].id}"
     expect not team.bo.client.open_tab("/").is_visible("Open a poll")
   })
 }

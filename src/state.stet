@@ -116,9 +116,7 @@ pub State is saved_state.Stored {
     // An earlier build may have left several open, so this only tests a poll as it's opened.
     opened_alone = polls.all_changes(before.polls, (id, previous, _) => {
       previous is not none
-        or polls.all()
-          .to_list()
-          .all(((other_id, other)) => other_id == id or other.closing is not none)
+        or polls.all().keys().all(other => other == id or polls.get(other)?.closing is not none)
     })
 
     kept_alone = tx.keeps_rule("no poll is opened while another is open", opened_alone)

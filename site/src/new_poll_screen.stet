@@ -1,6 +1,7 @@
 // The form with which a flight director opens a poll.
 import icons { Icon }
 import router
+import ../../share/wording
 import ../../src/polls { Board }
 import ../../src/setup { Teammate }
 import ./layout { Field, Shell }
@@ -24,16 +25,20 @@ view NewPollScreen() at "/new-poll" in Shell {
   live teammates = await Server.setup.teammates()
   live boards = await Server.polls.list()
   live is_staff = await Server.account.is_staff()
+  live open_titles = @boards.filter(board => board.closing is none).map(board => board.title)
 
   <title>"Open a poll"</title>
   <hgroup>
     <h1>"Open a poll"</h1>
     <p>"Each owner will be asked when their system will be ready, and for how long."</p>
   </hgroup>
-  if @is_staff {
-    <NewPollForm start={first_rows(@boards.first())} teammates={@teammates}/>
-  } else {
+  if not @is_staff {
     <p class="alert">"Only a flight director can open a poll."</p>
+  } else if not @open_titles.is_empty() {
+    <p class="alert">{wording.close_first(@open_titles)}</p>
+    <p><a href="/">"Go to the polls"</a></p>
+  } else {
+    <NewPollForm start={first_rows(@boards.first())} teammates={@teammates}/>
   }
 }
 
