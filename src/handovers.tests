@@ -1,9 +1,10 @@
 import calls { ExportCall }
 import test_tabs { css }
-import server/scenarios
+import server/scenarios { kill, start, wait }
 import ./account { signed_in }
 import ./main { play }
 import ./outlook { outlook }
+import ./poll_log
 import ./setup { Assignment }
 import ./team { Person, Team, person, ready_team }
 import ./people { invitee }
@@ -153,5 +154,79 @@ test "another director takes over, and adds a system that ends the go" with test
     tab.type("Owner", "Cy")
     tab.click("Add it")
     expect outlook(tab)[0] == "Waiting for Telemetry" and tab.count(css(".alarm")) == 1
+  })
+}
+
+test "no director takes a silent owner's system, but its owner can give it to one" {
+  play(() => {
+    (team, flo) = (Team(), person("Flo", is_director: true))
+    refusal = "You can't take Weather yourself. Choose someone else, or ask Wen to hand it to you."
+    expect team.dee.client.send(give(team, "Weather", team.dee)) fails e and e.message == refusal
+    flo.client.send(Server.handovers.take_over(team.poll_id))
+    expect flo.client.send(give(team, "Weather", flo)) fails e and e.message == refusal
+    expect team.station("Weather").owner == "Wen"
+
+    team.wen.client.send(give(team, "Weather", flo))
+    expect team.station("Weather").owner == "Flo"
+  })
+}
+
+test "the form offers a system to the director only in its owner's hands" with test_tabs {
+  play(() => {
+    team = Team()
+    for (giver, offered) in [(copy team.dee, "Admin Bo Cy"), (copy team.wen, "Admin Bo Cy Dee")] {
+      tab = team.open_board(giver)
+      tab.click("Hand over Weather")
+      expect tab.texts(css("dialog option"))[1..].join(" ") == offered
+    }
+  })
+}
+
+test "a replaced owner is named in the log, and told on their board" with test_tabs {
+  play(() => {
+    team = Team()
+    team.dee.client.send(give(team, "Weather", team.bo))
+    kill()
+    start([])
+    line = copy team.cy.client.send(Server.poll_log.lines(team.poll_id))[0]
+    expect (line.author, line.system, line.what) == ("Dee", "Weather", "Handed it from Wen to Bo.")
+    tab = team.open_board(team.wen)
+    expect tab.texts(css(".moved")) == ["Dee moved Weather from you, and Bo has it now."]
+    expect team.open_board(team.cy).count(css(".moved")) == 0
+
+    team.bo.client.send(give(team, "Weather", team.cy))
+    wait(2s)
+    expect tab.texts(css(".moved")) == ["Dee moved Weather from you, and Cy has it now."]
+    team.dee.client.send(team.close(:scrubbed))
+    wait(2s)
+    expect tab.count(css(".moved")) == 0
+  })
+}
+
+test "a replaced owner isn't told once they've had the system back" with test_tabs {
+  play(() => {
+    team = Team()
+    tab = team.open_board(team.wen)
+    for (giver, to, told) in [
+      (copy team.dee, copy team.bo, 1),
+      (copy team.bo, copy team.wen, 0),
+      (copy team.wen, copy team.cy, 0),
+    ] {
+      giver.client.send(give(team, "Weather", to))
+      wait(2s)
+      expect tab.count(css(".moved")) == told
+    }
+  })
+}
+
+test "the log goes on naming a replaced invitee whose invitation is withdrawn" {
+  play(() => {
+    (dee, sam_id) = (person("Dee", is_director: true).client, invitee("Sam"))
+    id = dee.send(Server.setup.open("Attempt 1", "", [
+      Assignment { name: "Weather", owner_id: sam_id },
+    ]))
+    dee.send(Server.handovers.hand_over(id, "Weather", Seen.of(1), person("Bo").id))
+    dee.send(Server.people.withdraw(sam_id))
+    expect dee.send(Server.poll_log.lines(id))[0].what == "Handed it from Sam to Bo."
   })
 }
