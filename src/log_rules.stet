@@ -46,7 +46,8 @@ fn tells_of_systems(entry: Entry, earlier: Poll, later: Poll) -> Bool {
     :handed_over(name, owner_id) => {
       given = earlier.systems.get(name) else return false
       reply = if given.reply?.answer is some(:no) { given.reply } else { none }
-      given.owner_id != owner_id
+      entry.from_id == given.owner_id
+        and given.owner_id != owner_id
         and later.systems.get(name) == System { owner_id, reply, revision }
         and keeps_others(earlier, later, name)
     }

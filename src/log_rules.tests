@@ -45,6 +45,17 @@ test "an answer can't keep its system's old revision, which an old screen would 
   }) == rule
 }
 
+test "a handover is logged with both of its owners" {
+  var later = sample_poll()
+  later.put_system("Weather", "bo", none, nine)
+  later.revision += 1
+  entry = Entry { at: nine, author_id: "dee", event: :handed_over("Weather", "bo") }
+  expect describes(Entry { ..entry, from_id: "wen" }, sample_poll(), later)
+  for untrue in [copy entry, Entry { ..entry, from_id: "dee" }] {
+    expect not describes(untrue, sample_poll(), later)
+  }
+}
+
 type Extra = title | briefing | revision | owner | system
 
 test "a change can't bring along another that isn't logged" {

@@ -123,10 +123,16 @@ pub type Event =
   | closed(outcome: Outcome, note: Note)
 
 // One line of a poll's log.
-pub data Entry { at: Moment, author_id: Text, event: Event, withdrew_go: Bool = false }
+pub data Entry {
+  at: Moment,
+  author_id: Text,
+  event: Event,
+  withdrew_go: Bool = false,
+  from_id: Text? = none,  // who had the system, in a handover. An earlier build didn't save this.
+}
 
 pub fn Entry.mentions(self, person_id: Str) -> Bool {
-  @author_id == person_id or match @event {
+  @author_id == person_id or @from_id == person_id or match @event {
     :added(_, owner_id) | :handed_over(_, owner_id) | :disabled(owner_id) => owner_id == person_id
     :opened | :answered(_, _, _) | :took_over | :go(_) | :closed(_, _) => false
   }

@@ -55,6 +55,15 @@ pub fn has_rightful_owners(previous: Poll?, next: Poll?, user_id: Str, may_direc
   })
 }
 
+// Otherwise a director could give the answer that they want in a silent owner's place.
+pub fn takes_no_system(previous: Poll?, next: Poll?, user_id: Str) -> Bool {
+  later = next else return true
+  later.systems.all((name, system) => {
+    earlier = system_in(previous, name) else return true
+    system.owner_id != user_id or earlier.owner_id == user_id
+  })
+}
+
 // Nobody else can move a system that has an answer, so it mustn't go to someone who may never join.
 pub fn strands_no_answer(previous: Poll?, next: Poll?, tx: Tx) -> Bool {
   later = next else return true

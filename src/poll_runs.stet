@@ -11,6 +11,7 @@ spec fn Change.is_allowed(self, earlier: Poll) -> Bool {
   poll_rules.drops_nothing(earlier, @poll)
     and poll_rules.only_owners_answer(earlier, @poll, @user_id)
     and poll_rules.has_rightful_owners(earlier, @poll, @user_id, @may_direct)
+    and poll_rules.takes_no_system(earlier, @poll, @user_id)
     and poll_rules.forgets_no_answer(earlier, @poll, @user_id)
     and poll_rules.has_rightful_go(earlier, @poll, @user_id, @may_direct, @now)
 }
@@ -37,4 +38,20 @@ pub proof fn no_way_round(start: Poll, name: Str, answered: System, run: [Change
   }
 
   if count > 0 { no_way_round(start, name, answered, run, count - 1) }
+}
+
+// Whatever one person does by themselves, as director or not, they never get to answer for a system
+// that was someone else's, even if its owner is silent.
+pub proof fn nobody_stands_in(start: Poll, name: Str, user_id: Str, run: [Change], count: Size) {
+  require start.systems.get(name) is some(first) and first.owner_id != user_id
+  require count <= run.size
+  require every i, change in run {
+    change.user_id == user_id and change.is_allowed(poll_after(start, run, i))
+  }
+
+  claim poll_after(start, run, count).systems.get(name) is some(system)
+    and system.owner_id != user_id
+    and (system.reply is none or system.reply == start.systems.get(name)?.reply)
+
+  if count > 0 { nobody_stands_in(start, name, user_id, run, count - 1) }
 }

@@ -70,7 +70,7 @@ fn Model.apply(edit self, action: Action) -> Bool {
     :no(actor, post) => @answer(actor, post, :no)
     :hand_over(actor, post, to) => {
       (name, seat) = (@who(actor, post), copy @seats[Int(post)])
-      may = name == seat.owner or (name == @director and not seat.has_spoken)
+      may = name == seat.owner or (name == @director and not seat.has_spoken and to != name)
       if not may or to == seat.owner or @disabled.has(name) or @disabled.has(to) { return false }
       is_no = seat.answer is :no
       @seats[Int(post)] = Seat {

@@ -145,6 +145,13 @@ pub State is saved_state.Stored {
       tx.keeps_rule("only its owner hands over a system that has an answer", rightful_owners)
     proved require kept_owners
 
+    nothing_taken = polls.all_changes(before.polls, (_, previous, next) => {
+      poll_rules.takes_no_system(previous, next, user_id)
+    })
+
+    kept_apart = tx.keeps_rule("nobody makes someone else's system their own", nothing_taken)
+    proved require kept_apart
+
     nothing_stranded = polls.all_changes(before.polls, (_, previous, next) => {
       poll_rules.strands_no_answer(previous, next, tx)
     })

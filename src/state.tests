@@ -282,6 +282,23 @@ test "only its owner hands over a system that has an answer" {
   ) == rule
 }
 
+test "nobody makes someone else's system their own" {
+  to_dee = Event.handed_over("Weather", "dee")
+  expect stopped_by("wen", event: to_dee, poll => poll.put_system("Weather", "dee", none, nine))
+    == ""
+  expect stopped_by(
+    "dee",
+    event: :added("New", "dee"),
+    poll => poll.put_system("New", "dee", none, nine),
+  ) == ""
+
+  director = each("dee", "flo")
+  expect stopped_by(director, poll => {
+    poll.director_id = director
+    poll.put_system("Weather", director, none, nine)
+  }) == "nobody makes someone else's system their own"
+}
+
 test "an answer only passes to someone who has joined" {
   var before = State {}, tx = tx_for("wen")
   before.record(tx_for("dee"), "1", with_weather(:no), :opened)
