@@ -2,7 +2,7 @@
 
 ## Open questions
 These let a director record a go or a launch that an owner would have stopped. Settle them before a real launch.
-- **May the director take a system whose owner hasn't answered yet?** Here they may, at once, and can then say yes for it themselves. The first owner's no is refused from then on, and the log doesn't say whom the poll opened with. The alternative is to need a second director, or to let an earlier owner still say no.
+- **May a silent owner's system reach the director by way of someone else?** Here it may. Dee can hand Weather to Bo, who as its owner can hand it to Dee, and a director can invite a Bo of their own. Or Flo can take over, hand it to Dee, and let Dee take over again. Each step is logged, and Wen's board tells her. The alternative is to let a replaced owner still say no.
 - **May a poll be closed as launched when its go no longer stands?** Here it may, since a launch is entered after the fact. Nothing shows whether the launch came before the no, or before the go ran out. The alternative is to ask for the launch's time, and check that.
 
 The rest:
@@ -12,7 +12,6 @@ The rest:
 - **Is a go the end of a poll?** The brief doesn't say. Here it isn't, since a no that comes a second after the go still matters. The poll stays open until its director closes it as launched or scrubbed.
 - **May a system change hands?** The brief doesn't say, but a launch attempt can outlast a shift. Here it may, in ways that don't let the director get round an answer.
 - **What becomes of a system whose owner answers, and is then disabled?** It stays theirs, since a director who could take it could get round any answer by disabling its owner. So if they've really left, that poll can't reach a go, and the director opens a new one.
-- **May the director own a system?** Here they may, since a small team has to double up.
 
 ## Rules that must always hold
 ### Who may see and do what
@@ -43,6 +42,7 @@ The rest:
 - No poll is opened while another is open, even by two directors at once.
 - No system is ever dropped from a poll.
 - The director can't take a system away from an owner whose answer is on the board, by any run of changes. It stays that owner's even once their yes has been ended by disabling them.
+- A poll's director never makes someone else's system their own by a handover.
 - A yes counts only while the person who gave it owns the system, and ends if their account is disabled. A no outlasts both.
 
 ### The record
@@ -59,6 +59,9 @@ The rest:
 - A go is refused if anything in the poll has changed since the director pressed the button, even if all are still ready.
 - A poll can be closed as launched once it has had any go, since a launch is entered after the fact.
 - An owner can hand their system to anyone on the team, but one that has a no only to someone who has accepted their invitation. The director can do so only while it has no answer and no yes that was ended by disabling its owner, and can add a system at any time.
+- A director may own a system from its start, or be handed one by its owner. The handover form never offers them to themselves.
+- A handover's log line names both owners, unless it was saved before that was logged.
+- While the poll is open and the system is someone else's, an owner whom a director replaced is told on their board who moved it and who has it now. That goes by the log's latest line in which the system left them.
 - Any flight director can take over an open poll without its director's consent. A go that stands goes on standing.
 - The refusal to open a poll names the open one, and the page says so in place of the form. If saved data has several open, they keep working, and none is opened until all are closed.
 - A poll has 1 to 40 systems, with different names. A new one starts with the last one's systems and owners, and none of its answers.

@@ -22,10 +22,11 @@ These hold for every mutation, including any that's added later:
 - Only a poll's director records a go, and only while the server's time lies inside every system's latest saved span. A poll has 1 to 40 systems.
 - A change to the systems withdraws a go, unless all of them were ready just before it and still are.
 - No system is dropped. Only its owner hands over one that has an answer or a struck yes, and a yes doesn't go with it. A no never goes to someone who has only been invited.
+- Nobody makes someone else's system their own, so no run of one person's changes lets them answer for it.
 - Once an owner has answered, no run of other people's changes takes their system, lifts their no, or gets a go at a time for which they didn't say yes.
 - No poll is opened while another is open.
 - Only a flight director takes charge of a poll. Only its director closes it, and it then never changes.
-- Each change to a poll adds one log entry, which says who, when and just what changed. Nothing else is logged, and no entry is ever edited.
+- Each change to a poll adds one log entry, which says who, when and just what changed, with both owners of a handover. Nothing else is logged, and no entry is ever edited.
 
 These hold for today's calls:
 - An owner's no in an open poll is never refused, and leaves no go standing. Their yes is accepted exactly when its times are allowed and it's for the system's latest revision. Either is saved with the answer and the note that were sent.
@@ -43,7 +44,7 @@ These hold for any board and any time:
 ### Where the proofs stop
 - They trust Stet's own store and sign-in, including that a disabled account can't call. A call can still fail for a full disk or a crash.
 - They're about the changes that this build makes. Rows that an earlier one saved aren't checked again. So close any open poll before you upgrade: its director could still take a system whose yes was struck before `is_struck` was saved.
-- They don't protect an owner who hasn't answered yet. The first questions in NOTES.md say what that allows.
+- An owner who hasn't answered yet can still be replaced, and two accounts can then get their system to the director. The first question in NOTES.md says how.
 - A screen's words are right for the board and the time that it has. Keeping those fresh, drawing the words, and sending back the revision that was shown are only tested.
 
 ## What's checked as it runs
@@ -53,6 +54,7 @@ These hold for any board and any time:
 
 ## What's only tested
 - That a rightful opening, handover, takeover, added system or closing is accepted, and saved as it was sent. That a go survives any change that leaves everyone ready.
+- Telling a replaced owner who moved their system, and whom the handover form offers.
 - Refusing a handover or a close from an old screen, and a second system with the same name.
 - Which names look the same. Letters from different alphabets never do, so a Cyrillic "е" still makes a second "Wen".
 - Who may invite, disable and give roles.

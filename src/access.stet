@@ -59,6 +59,8 @@ pub fn check_may_direct(user: User) {
   if not may_direct(user) { fail calls.forbidden("Only a flight director can do that.") }
 }
 
+pub fn is_self(user: User, person_id: Str) -> Bool { person_id == user.id }
+
 pub fn owns(user: User, system: System) -> Bool { system.owner_id == user.id }
 
 pub fn poll_to_answer(db: State, user: User, id: Str, name: Str) -> Poll {
@@ -98,7 +100,7 @@ pub fn may_hand_over(user: User, within: Poll, system: System) -> Bool {
   within.closing is none and (owns(user, system) or (directs(user, within) and system.is_silent()))
 }
 
-pub fn poll_to_hand_over(db: State, user: User, id: Str, name: Str) -> Poll {
+pub fn poll_to_hand_over(db: State, user: User, id: Str, name: Str, to_id: Str) -> Poll {
   found = open_poll(db, user, id)
   system = found.system(name)
   if not may_hand_over(user, found, system) {
@@ -114,5 +116,19 @@ pub fn poll_to_hand_over(db: State, user: User, id: Str, name: Str) -> Poll {
     )
   }
 
+  if is_self(user, to_id) and not owns(user, system) {
+    fail calls.forbidden(
+      "You can't take {name} yourself. Choose someone else, or ask {account.name_of(db, system.owner_id)} to hand it to you."
+    )
+  }
+
   found
+}
+
+// Returns the id of whoever moved this system from the user, unless they last gave it up
+// themselves.
+pub fn replaced_by(db: State, user: User, id: Str, name: Str) -> Text? {
+  handovers = db.log.all_with_key(it => it.handovers, (id, name, user.id))
+  author_id = copy (try handovers.reversed().limit(1).values().first()).author_id
+  if is_self(user, author_id) { none } else { author_id }
 }

@@ -16,7 +16,7 @@ export mutation hand_over(
   seen: Seen<Int>,
   owner_id: Text,
 ) {
-  var poll = access.poll_to_hand_over(db, user, id, name)
+  var poll = access.poll_to_hand_over(db, user, id, name, owner_id)
   system = poll.system(name)
   seen.check_unchanged(system.revision)
   setup.check_on_team(tx, owner_id)

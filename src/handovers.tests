@@ -26,7 +26,7 @@ test "the director can replace a silent owner, but can't get round an answer" {
     for answer in [team.yes("Weather", "11:00", "12:00"), team.no("Weather")] {
       team.bo.client.send(answer)
       expect not team.station("Weather").may_hand_over
-      expect team.dee.client.send(give(team, "Weather", team.dee)) fails e and e.kind is :forbidden
+      expect team.dee.client.send(give(team, "Weather", team.cy)) fails e and e.kind is :forbidden
     }
   })
 }
@@ -129,7 +129,7 @@ test "a no outlasts a change of shift, until the new owner answers" with test_ta
     expect outlook(arriving) == ["No from Weather", "Weather (Wen) says no."]
     expect arriving.is_visible("Wen said no. That stands until you answer.")
     expect not leaving.is_visible("Yes for Weather")
-    expect team.dee.client.send(give(team, "Weather", team.dee)) fails e and e.kind is :forbidden
+    expect team.dee.client.send(give(team, "Weather", team.cy)) fails e and e.kind is :forbidden
 
     team.bo.client.send(team.yes("Weather", "09:00", "10:00"))
     expect outlook(arriving)[0] == "All ready now"

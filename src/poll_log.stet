@@ -45,6 +45,8 @@ fn describe(db: State, entry: Entry) -> Text {
     :answered(_, :yes(span), _) => "Yes, {wording.from_to(span, entry.at)}."
     :answered(_, _, _) => "No."
     :added(_, owner_id) => "Added it, with {name_of(db, owner_id)} as its owner."
+    :handed_over(_, owner_id) if entry.from_id is some(from_id) =>
+      "Handed it from {name_of(db, from_id)} to {name_of(db, owner_id)}."
     :handed_over(_, owner_id) => "Handed it to {name_of(db, owner_id)}."
     :took_over => "Took over as director."
     :disabled(owner_id) => "Disabled {name_of(db, owner_id)}'s account, which ends their yeses."

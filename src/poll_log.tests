@@ -32,7 +32,7 @@ test "the log tells the whole story, newest first" {
       "Flo |  | Disabled Cy's account, which ends their yeses. | ",
       "Flo | Telemetry | Added it, with Dee as its owner. | ",
       "Flo |  | Took over as director. | ",
-      "Wen | Weather | Handed it to Bo. | ",
+      "Wen | Weather | Handed it from Wen to Bo. | ",
       "Wen | Weather | No. The earlier go is withdrawn. | Gusts",
       "Dee |  | Recorded a go, in the window 09:10 to 09:45. | ",
       "Wen | Weather | Yes, 08:30 to 10:00. | ",
@@ -60,7 +60,7 @@ test "a closed poll keeps an invitee's name, whatever becomes of their invitatio
 
     dee.send(Server.people.withdraw(sam_id))
     expect team.station("Weather").owner == "Sam"
-    expect dee.send(Server.poll_log.lines(id))[1].what == "Handed it to Sam."
+    expect dee.send(Server.poll_log.lines(id))[1].what == "Handed it from Wen to Sam."
     expect dee.send(Server.people.invite("Sam", "other@example.com", :crew)) fails e
       and e.message.contains("has that name")
   })

@@ -10,6 +10,7 @@ import ./answers
 import ./handovers
 import ./people
 import ./poll_log
+import ./polls
 
 with scenarios
 
@@ -46,6 +47,7 @@ data Model {
   now: Moment = at("09:20"),
   go_stands: Bool = false,
   log_size: Int = 5,
+  replaced: Map<(Name, Post), Name> = Map(),  // who replaced each owner, until they get it back
 }
 
 fn Model.is_ready(self) -> Bool {
@@ -72,6 +74,8 @@ fn Model.apply(edit self, action: Action) -> Bool {
       (name, seat) = (@who(actor, post), copy @seats[Int(post)])
       may = name == seat.owner or (name == @director and not seat.has_spoken and to != name)
       if not may or to == seat.owner or @disabled.has(name) or @disabled.has(to) { return false }
+      if name != seat.owner { @replaced[(seat.owner, post)] = name }
+      _ = @replaced.swap_remove((to, post))
       is_no = seat.answer is :no
       @seats[Int(post)] = Seat {
         owner: to,
@@ -210,6 +214,12 @@ fn check_against_model(actions: [Action]) {
     }
 
     expect team.dee.client.send(Server.poll_log.lines(team.poll_id)).size == model.log_size
+    for name in Name.all {
+      if model.disabled.has(name) { continue }
+      stations = people[Int(name)].client.send(Server.polls.board(team.poll_id)).stations
+      expect stations.map(it => it.moved_by?.lower_ascii() else "")
+        == Post.all.map(post => Text(model.replaced.get((name, post))?.name else ""))
+    }
   })
 }
 
@@ -227,6 +237,7 @@ test "a director can't get a go by disabling an owner who isn't ready yet" {
     :disable_owner(:cooling),
     :enable_owner(:cooling),
     :hand_over(:director, :cooling, :dee),
+    :hand_over(:director, :cooling, :flo),
     :yes(:director, :cooling, 0, 3),
     :yes(:owner, :pointing, 0, 3),
     :go(:director),

@@ -14,7 +14,8 @@ pub data Station {
   is_mine: Bool,
   may_hand_over: Bool,
   answer: Answer,
-  left_by: Text?,  // who gave the answer, if that was an earlier owner
+  left_by: Text?,   // who gave the answer, if that was an earlier owner
+  moved_by: Text?,  // who moved it from the user, while it's someone else's and the poll is open
   note: Text,
   revision: Int,
 }
@@ -90,7 +91,7 @@ fn shown(db: State, user: User, id: Str, poll: Poll, now: Moment) -> Board {
     opened_at: poll.opened_at,
     as_of: poll.closing?.at else now,
     revision: poll.revision,
-    stations: poll.systems.map((name, system) => station(db, user, poll, name, system)),
+    stations: poll.systems.map((name, system) => station(db, user, id, poll, name, system)),
     go: poll.go.map(go => RecordedGo {
       at: go.at,
       director: account.name_of(db, go.director_id),
@@ -102,16 +103,24 @@ fn shown(db: State, user: User, id: Str, poll: Poll, now: Moment) -> Board {
   }
 }
 
-fn station(db: State, user: User, poll: Poll, name: Str, system: System) -> Station {
+fn station(db: State, user: User, id: Str, poll: Poll, name: Str, system: System) -> Station {
   author_id = system.reply?.author_id else system.owner_id
+  is_mine = access.owns(user, system)
+  mover_id = if is_mine or poll.closing is not none {
+    none
+  } else {
+    access.replaced_by(db, user, id, name)
+  }
+
   Station {
     name,
     owner: account.name_of(db, system.owner_id),
     owner_id: system.owner_id,
-    is_mine: access.owns(user, system),
+    is_mine,
     may_hand_over: access.may_hand_over(user, poll, system),
     answer: system.answer(),
     left_by: if author_id != system.owner_id { account.name_of(db, author_id) } else { none },
+    moved_by: mover_id.map(it => account.name_of(db, it)),
     note: system.reply?.note else "",
     revision: system.revision,
   }

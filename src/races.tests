@@ -91,21 +91,19 @@ test "a yes that races its owner's being disabled is either refused, or struck" 
   })
 }
 
-test "of a no and the director's taking its system, just one is saved" {
+test "of a no and the director's moving its system, just one is saved" {
   play(() => {
     pair = Pair()
-    admin_id = copy pair.director.send(Server.setup.teammates())[0].id
-    (no, taking) = race(
+    bo = person("Bo")
+    (no, moving) = race(
       pair.no(),
-      pair.directing(Server.handovers.hand_over(pair.id, "Weather", Seen.of(1), admin_id)),
+      pair.directing(Server.handovers.hand_over(pair.id, "Weather", Seen.of(1), bo.id)),
     )
     station = copy pair.board().stations[0]
     if no == 200 {
-      expect taking == 403 and station.owner == "Wen" and station.answer is :no
+      expect moving == 403 and station.owner == "Wen" and station.answer is :no
     } else {
-      expect (no, taking) == (403, 200)
-        and station.owner == "Admin"
-        and station.answer is :unanswered
+      expect (no, moving) == (403, 200) and station.owner == "Bo" and station.answer is :unanswered
     }
   })
 }

@@ -12,13 +12,17 @@ import ./state { database, State }
 // This is far more than a director can call by voice, and keeps a board quick to draw.
 const max_systems = 40
 
-pub data Teammate { key id: Text, name: Text }
+pub data Teammate { key id: Text, name: Text, is_me: Bool }
 
 // The people who can be given a system, by name.
-export query teammates(_user: User) -> List<Teammate> {
+export query teammates(user: User) -> List<Teammate> {
   active = database.members().list().items.filter(member => not member.disabled)
   active
-    .map(member => Teammate { id: member.id, name: account.name_of(database.state(), member.id) })
+    .map(member => Teammate {
+      id: member.id,
+      name: account.name_of(database.state(), member.id),
+      is_me: access.is_self(user, member.id),
+    })
     .sorted_by(teammate => unicode.name_key(teammate.name))
 }
 

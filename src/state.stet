@@ -21,11 +21,22 @@ pub type State {
   pub names: store.Table<Text, UserName> = store.Table(),
   pub polls: store.Table<Text, Poll> = store.Table(),  // by id, and so oldest first
 
-  // Only `record` adds to this, and the rules let no poll change without it.
-  pub readonly log: store.Table<(Text, Int), Entry> = store.Table(),  // by poll and revision
+  // By poll and revision. Only `record` adds to this, and the rules let no poll change without it.
+  pub readonly log: store.Table<(Text, Int), Entry, store.InMemory, LogIndexes> = store.Table(),
 }
 
 pub State is store.Tables
+
+// Handovers, by poll, system and the owner whom it left.
+pub data LogIndexes { handovers: store.Index<(Text, Text, Text)> }
+
+pub LogIndexes is store.Indexes<(Text, Int), Entry> {
+  fn add_keys(edit self, key: (Text, Int), entry: Entry) {
+    if entry.event is :handed_over(name, _) and entry.from_id is some(from_id) {
+      @handovers.add((key.0, name, from_id))
+    }
+  }
+}
 
 // Saves a poll, and logs what has happened to it. A yes has to come with `seen`, the revision of
 // its system that was on the sender's screen. package.stet stops the server from making one up.
@@ -43,7 +54,14 @@ pub fn State.record(
 
   poll.revision += 1
   withdrew_go = @polls.get(id)?.has_go() == true and not poll.has_go()
-  @log.insert((id, poll.revision), Entry { at: tx.now, author_id: tx.user_id, event, withdrew_go })
+  from_id: Text? = if event is :handed_over(name, _) {
+    @polls.get(id)?.systems.get(name)?.owner_id
+  } else {
+    none
+  }
+
+  entry = Entry { at: tx.now, author_id: tx.user_id, event, withdrew_go, from_id }
+  @log.insert((id, poll.revision), entry)
   @polls.put(id, poll)
 }
 

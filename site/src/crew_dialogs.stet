@@ -25,7 +25,7 @@ pub view HandOverDialog(id: Str, station: Station, on.close) {
           :yes(_) => "Your yes ends with this, and so does any go. The new owner gives their own."
         }
       </p>
-      <OwnerField label="New owner" except={station.owner_id}/>
+      <OwnerField label="New owner" except={station.owner_id} except_me={true}/>
       <footer>
         <button type="button" on.click={on.close()}>"Cancel"</button>
         <button class="primary">"Hand over"</button>
@@ -56,14 +56,15 @@ pub view AddSystemDialog(id: Str, on.close) {
   </dialog.Dialog>
 }
 
-view OwnerField(label: Str, except: Str = "") {
+view OwnerField(label: Str, except: Str = "", except_me: Bool = false) {
   live teammates = Server.setup.teammates()
+  live offered = (@teammates else []).filter(it => it.id != except and not (except_me and it.is_me))
 
   <div>
     <label>
       {label}
       <select name="owner_id" required>
-        <TeammateOptions teammates={(@teammates else []).filter(it => it.id != except)}/>
+        <TeammateOptions teammates={@offered}/>
       </select>
     </label>
   </div>

@@ -55,6 +55,11 @@ view OpenBoard(board: Board) {
       for station in @mine { <AnswerCard board={board} station={station}/> }
     </div>
   }
+  for station in board.stations if station.moved_by is some(mover) {
+    <p class="alert warning moved" role="status">
+      "{mover} moved {station.name} from you, and {station.owner} has it now."
+    </p>
+  }
   <Timeline stations={board.stations} now={clock.now} on.hand_over={@handing_over = value}/>
   if board.stations.first_where(it => it.name == @handing_over) is some(station) {
     <HandOverDialog

@@ -22,6 +22,7 @@ fn station(i: Int, said: Said) -> Station {
         :yes(Span { from: nine + 10m * from, until: nine + 10m * (from + extra + 1) })
     },
     left_by: none,
+    moved_by: none,
     note: "",
     revision: 0,
   }
