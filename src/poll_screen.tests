@@ -1,8 +1,10 @@
 // Where things are on a board. These measure it in a real browser.
 import test_tabs { BrowserTab, css }
-import server/scenarios { wait }
+import server/scenarios { move_clock, wait }
 import ./main { play }
-import ./team { ready_team }
+import ./model { Note, SystemName, Title }
+import ./setup { Assignment }
+import ./team { Team, person, ready_team }
 
 with scenarios, test_tabs
 
@@ -44,4 +46,77 @@ test "a No button stays put through a go, a hold, a clash and a lost connection"
       expect headline == "Go for launch" or is_in_view(tab, ".alarm", height)
     }
   })
+}
+
+table Device  | width: Int | height: Int {
+  small_phone | 360        | 740
+  phone       | 390        | 800
+  tablet      | 820        | 1000
+  desk        | 1280       | 720
+}
+
+type Owned = Int where 1 <= it <= 5
+type Turn = own_no | other_no | clash | nearly_out | run_out | cut_off
+type Turns = List<Turn> where it.size <= 4
+
+// Dee directs, and so has the most above her cards. She owns `count` systems, and Bo one more.
+fn wordy_team(count: Int) -> Team {
+  (dee, bo) = (person("Dee", is_director: true), person("Bo"))
+  systems = List.filled_by(count + 1, i => Assignment {
+    name: SystemName.of("Telemetry and command link {i}") else never,
+    owner_id: if i < count { dee.id } else { bo.id },
+  })
+
+  title = Title.of("Flight 742 from the north pad, second attempt") else never
+  briefing = Note.of("Aim for the dawn lull.\n".repeat(13)) else never
+  poll_id = dee.client.send(Server.setup.open(title, briefing, systems))
+  Team { dee, bo, cy: bo, wen: bo, poll_id }
+}
+
+fn check_layout(device: Device, count: Int, turns: [Turn]) {
+  play(() => {
+    team = wordy_team(count)
+    names = team.board().stations.map(it => it.name)
+    tab = team.open_board(team.dee)
+    tab.resize(device.width, device.height)
+    wait(1s)
+    places = tab.bounding_boxes(css(".answer .no"))
+    expect places.size == count and is_in_view(tab, ".answer:first-child .no", device.height)
+
+    for i, name in names {
+      owner = if i < count { team.dee } else { team.bo }
+      owner.client.send(team.yes(name, "09:00", "10:00"))
+    }
+
+    team.dee.client.send(team.go())
+    for turn in turns {
+      match turn {
+        :own_no => team.dee.client.send(team.no(names[0]))
+        :other_no => team.bo.client.send(team.no(names[count], "Pack B is cold. ".repeat(18)))
+        :clash => team.bo.client.send(team.yes(names[count], "20:00", "21:00"))
+        :nearly_out => move_clock(51m)
+        :run_out => move_clock(1h)
+        :cut_off => tab.set_network(:offline)
+      }
+
+      wait(if turn is :cut_off { 17s } else { 6s })
+      expect tab.bounding_boxes(css(".answer .no")) == places
+      expect is_in_view(tab, ".verdict h2", device.height)
+      expect tab.count(css(".alarm")) == 0 or is_in_view(tab, ".alarm", device.height)
+    }
+  })
+}
+
+test "no turn of events moves any No button, or hides the headline or a hold" (
+  device: Device,
+  count: Owned,
+  turns: Turns,
+) {
+  set_time_limit(5m)
+  check_layout(device, count, turns)
+}
+
+test "nor for someone who owns all but one of forty systems" {
+  set_time_limit(5m)
+  check_layout(each(Device.all), 39, [:own_no, :other_no, :cut_off])
 }
