@@ -8,7 +8,6 @@ These let a director record a go or a launch that an owner would have stopped. S
 The rest:
 - **Does a go grow when its yeses are lengthened?** Here it does, so it can stand long after the window that the director confirmed. The alternative is to end it with that window.
 - **Is a typed start that has just passed today's?** Here it is. So at 09:00, "02:00 to 10:00" means ready now, even if the owner meant tomorrow, though the form shows the day and says "starting now". The alternative is to make them choose the day.
-- **Should an owner's buttons come above the outlook?** Here they're below it, so that a Hold is always at the top. But they move when it changes size, and a press on No at that moment can miss, with no warning.
 - **Is a go the end of a poll?** The brief doesn't say. Here it isn't, since a no that comes a second after the go still matters. The poll stays open until its director closes it as launched or scrubbed.
 - **May a system change hands?** The brief doesn't say, but a launch attempt can outlast a shift. Here it may, in ways that don't let the director get round an answer.
 - **What becomes of a system whose owner answers, and is then disabled?** It stays theirs, since a director who could take it could get round any answer by disabling its owner. So if they've really left, that poll can't reach a go, and the director opens a new one.
@@ -56,6 +55,8 @@ The rest:
 - A yes is in whole minutes, can't have ended already, and lies within 30 days of now. It may have begun already.
 - A typed time with no chosen day is the first such time since 8 hours ago, or for an end, since 8 hours before a start that's to come.
 - An owner's board warns them 10 minutes before their yes runs out. The app sends no mail about polls.
+- No answer, go, Hold or warning that the screen isn't live moves a No button. So an owner's cards come first, and the outlook, the form for a no's reason and the briefing follow them.
+- The headline and any Hold show without scrolling. An owner with more cards than that leaves room for, which on a phone is about two, scrolls the cards by themselves.
 - A go is refused if anything in the poll has changed since the director pressed the button, even if all are still ready.
 - A poll can be closed as launched once it has had any go, since a launch is entered after the fact.
 - An owner can hand their system to anyone on the team, but one that has a no only to someone who has accepted their invitation. The director can do so only while it has no answer and no yes that was ended by disabling its owner, and can add a system at any time.

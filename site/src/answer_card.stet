@@ -1,4 +1,4 @@
-// What an owner sees above the timeline, for each of their systems.
+// What an owner sees above the outlook, for each of their systems.
 import icons { Icon }
 import ../../share/wording
 import ../../src/answers
@@ -54,7 +54,6 @@ pub view AnswerCard(board: Board, station: Station) {
         <Icon name={icons.octagon_x}/>"No"
       </button>
     </div>
-    if station.answer is :no { <ReasonForm id={board.id} station={station}/> }
     if @is_saying_yes {
       <YesDialog
         key={station.name}
@@ -66,7 +65,8 @@ pub view AnswerCard(board: Board, station: Station) {
   </article>
 }
 
-view ReasonForm(id: Str, station: Station) {
+// This is drawn apart from its card, which would otherwise grow and move the next one's buttons.
+pub view ReasonForm(id: Str, station: Station) {
   <form
     class="reason"
     on.submit={
@@ -78,7 +78,7 @@ view ReasonForm(id: Str, station: Station) {
       <input
         name="note"
         aria-label="Reason for {station.name}"
-        placeholder="Tell the team why"
+        placeholder="Tell the team why {station.name} is a no"
         required
       />
     </div>

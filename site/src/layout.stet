@@ -61,7 +61,8 @@ pub view Shell(children: view()) in Layout {
       </div>
     </header>
     <main class="flow">
-      <ConnectionWarning/>
+      // A board draws this itself, where it can't move an owner's buttons.
+      if router.segments().first() != "polls" { <ConnectionWarning/> }
       children()
     </main>
   </div>

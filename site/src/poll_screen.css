@@ -3,4 +3,14 @@
 header { display: flex; flex-wrap: wrap; gap: 0.5rem 1rem; align-items: start }
 hgroup { display: flex; flex: 1 1 24rem; flex-flow: row wrap; gap: 0.15rem 0.75rem; align-items: baseline; min-width: 0; overflow-wrap: anywhere }
 .board > :global(*), hgroup > * { margin: 0 }
-.briefing { flex-basis: 100%; max-width: none; color: var(--foreground); white-space: pre-line }
+.briefing { max-width: none; overflow-wrap: anywhere; white-space: pre-line }
+
+/* This leaves room below for the connection's warning, a Hold and the headline. An owner with more
+   cards than fit scrolls them by themselves. */
+.top { --room: 16rem; display: flex; flex-direction: column; gap: 0.75rem }
+.top:has(.cards) { max-height: max(15rem, 100svh - var(--look-bars) - var(--room)) }
+.cards { grid-auto-rows: max-content; overflow-y: auto }
+@media (max-width: 44rem) { .top { --room: 21rem } }
+
+/* Otherwise a longer outlook could bring a scrollbar, which would move everything sideways. */
+@media (width > 44rem) { :global(html):has(.cards) { scrollbar-gutter: stable } }

@@ -1,8 +1,8 @@
 // One poll's board.
 import ../../share/wording
 import ../../src/polls { Board }
-import ./answer_card { AnswerCard }
-import ./clock
+import ./answer_card { AnswerCard, ReasonForm }
+import ./clock { ConnectionWarning }
 import ./crew_dialogs { HandOverDialog }
 import ./director_tools { DirectorTools }
 import ./go_button { GoButton }
@@ -16,12 +16,23 @@ import ../../src/poll_log
 view PollScreen(id: Text, edit log_before: Int? = none) at "/polls/{id}" in Shell {
   live board = await Server.polls.board(id)
   live lines = await Server.poll_log.lines(id, before: @log_before)
+  live mine = @board.stations.filter(station => station.is_mine)
 
   <title>{@board.title}</title>
   <div class="board">
-    <Heading board={@board}/>
+    // Nothing in here changes size with the answers or the time, so a No button stays put.
+    <div class="top">
+      <Heading board={@board}/>
+      if @board.closing is none and not @mine.is_empty() {
+        <div class="cards">
+          for station in @mine { <AnswerCard board={@board} station={station}/> }
+        </div>
+      }
+    </div>
+    <ConnectionWarning/>
     if @board.closing is some(closing) {
       <VerdictPanel verdict={verdict.of_board(@board, closing.at, clock.is_live)}/>
+      <Briefing text={@board.briefing}/>
       <Timeline stations={@board.stations} now={closing.at} now_label="Closed"/>
     } else {
       <OpenBoard board={@board}/>
@@ -35,31 +46,32 @@ view Heading(board: Board) {
     <hgroup>
       <h1>{board.title}</h1>
       <p>"Directed by {board.director} · opened {wording.clock(board.opened_at, clock.now)}"</p>
-      if not board.briefing.is_blank() { <p class="briefing">{board.briefing}</p> }
     </hgroup>
     if board.may_direct and board.closing is none { <DirectorTools board={board}/> }
   </header>
+}
+
+view Briefing(text: Str) {
+  if not text.is_blank() { <p class="briefing">{text}</p> }
 }
 
 view OpenBoard(board: Board) {
   var handing_over: Text? = none
   live outcome = verdict.of_board(board, clock.now, clock.is_live)
   live needs_go = board.go is none or @outcome.alarm is not none
-  live mine = board.stations.filter(station => station.is_mine)
 
   <VerdictPanel verdict={@outcome}>
     if board.is_mine and @needs_go { <GoButton board={board}/> }
   </VerdictPanel>
-  if not @mine.is_empty() {
-    <div class="cards">
-      for station in @mine { <AnswerCard board={board} station={station}/> }
-    </div>
+  for station in board.stations if station.is_mine and station.answer is :no {
+    <ReasonForm id={board.id} station={station}/>
   }
   for station in board.stations if station.moved_by is some(mover) {
     <p class="alert warning moved" role="status">
       "{mover} moved {station.name} from you, and {station.owner} has it now."
     </p>
   }
+  <Briefing text={board.briefing}/>
   <Timeline stations={board.stations} now={clock.now} on.hand_over={@handing_over = value}/>
   if board.stations.first_where(it => it.name == @handing_over) is some(station) {
     <HandOverDialog
