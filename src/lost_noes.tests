@@ -99,3 +99,77 @@ test "a device that can store nothing still sends a no, and flags one that's los
     expect team.station("Weather").answer is :no and cards(tab)[0].starts_with("You said no.")
   })
 }
+
+type Fault = nothing | offline | lost_requests | lost_replies | late_request
+
+type Step =
+  | press_no(Fault)
+  | press_no_and_reload(Fault)
+  | leave_and_return
+  | yes_here
+  | yes_elsewhere
+  | no_elsewhere
+  | reason_here
+  | answer_by_someone_else
+  | dismiss
+
+type Steps = List<Step> where it.size <= 5
+
+fn press_no(tab: BrowserTab, fault: Fault) {
+  match fault {
+    :nothing => {}
+    :offline => tab.set_network(:offline)
+    :lost_requests => tab.set_network(:lost_request(1_000))
+    :lost_replies => tab.set_network(:lost_reply(1_000))
+    :late_request => tab.set_network(:late_request(45s))
+  }
+
+  tab.click("No for Weather")
+}
+
+test "whatever happens, a card warns of just the no that's neither saved, answered since nor dismissed" (
+  steps: Steps,
+) {
+  set_time_limit(5m)
+  play(() => {
+    team = Team()
+    tab = team.open_board(team.wen)
+    var is_lost = false
+    for step in steps {
+      revision = team.station("Weather").revision
+      match step {
+        :press_no(fault) | :press_no_and_reload(fault) => {
+          press_no(tab, fault)
+          is_lost = true
+          expect cards(tab) == [being_sent] or team.station("Weather").revision > revision
+          if step is :press_no(_) { wait(50s) } else { tab.reload() }
+          tab.set_network(:ok)
+        }
+        :leave_and_return => {
+          tab.click("Polls")
+          tab.click("Attempt 1")
+        }
+        :yes_here => {
+          tab.click(css(".choices button:first-child"))
+          tab.click("For 4 h")
+          tab.click("Send yes")
+        }
+        :yes_elsewhere => team.wen.client.send(team.yes("Weather", "09:00", "12:00"))
+        :no_elsewhere => team.wen.client.send(team.no("Weather"))
+        :reason_here => if tab.is_visible("Reason for Weather") {
+          tab.type("Reason for Weather", "Gusts")
+          tab.click("Send the reason for Weather")
+        }
+        :answer_by_someone_else => team.bo.client.send(team.no("Batteries"))
+        :dismiss => if is_lost {
+          tab.click("Dismiss the warning for Weather")
+          is_lost = false
+        }
+      }
+
+      wait(1m)
+      if team.station("Weather").revision > revision { is_lost = false }
+      expect (cards(tab) == [not_confirmed]) == is_lost and cards(tab) != [being_sent]
+    }
+  })
+}
