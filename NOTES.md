@@ -57,6 +57,7 @@ The rest:
 - An owner's board warns them 10 minutes before their yes runs out. The app sends no mail about polls.
 - No answer, go, Hold or warning that the screen isn't live moves a No button. So an owner's cards come first, and the outlook, the form for a no's reason and the briefing follow them.
 - The headline and any Hold show without scrolling. An owner with more cards than that leaves room for, which on a phone is about two, scrolls the cards by themselves.
+- From a press on No, its card says that the no is being sent, and then, unless the board shows it saved, that it isn't confirmed. That stays until the owner dismisses it, or the board shows an answer of theirs that was saved after the press, from any device. It's kept on the device that was pressed, through a reload, and shows by itself if the system has moved or the poll has closed.
 - A go is refused if anything in the poll has changed since the director pressed the button, even if all are still ready.
 - A poll can be closed as launched once it has had any go, since a launch is entered after the fact.
 - An owner can hand their system to anyone on the team, but one that has a no only to someone who has accepted their invitation. The director can do so only while it has no answer and no yes that was ended by disabling its owner, and can add a system at any time.

@@ -60,6 +60,7 @@ These hold for any board and any time:
 - Who may invite, disable and give roles.
 - That a visitor sees nothing, and that crew can't learn email addresses, even from a refusal. No table is private, since the whole team may see every row.
 - Races, lost replies, crashes and restarts. Generated runs of answers, handovers, goes and disablings are also compared with a plain model.
+- That a card says when its no is being sent or isn't confirmed, and for how long. It's proved only that the page notes each no before sending it.
 - That No buttons stay put, and that the headline and a Hold are in view, in four windows from 360 by 740 up.
 - The rest of what the page shows: its other words, the log's words, its drawing, which is measured against its own ruler, and its clock.
 

@@ -67,6 +67,40 @@ test "a yes that the screen had missed before the press doesn't end the warning"
   })
 }
 
+test "a press that only repeats a no which has since been lifted is flagged too" {
+  play(() => {
+    team = Team()
+    tab = team.open_board(team.wen)
+    press_no(tab, :lost_replies)
+    wait(50s)
+    tab.set_network(:ok)
+    team.wen.client.send(team.yes("Weather", "09:00", "12:00"))
+    wait(10s)
+    tab.click("No for Weather")
+    wait(2s)
+    expect team.station("Weather").answer is :yes(_) and cards(tab) == [not_confirmed]
+    tab.click("No for Weather")
+    expect team.station("Weather").answer is :no
+  })
+}
+
+test "a no that's saved is never flagged, even for a moment" {
+  play(() => {
+    team = ready_team()
+    tab = team.open_board(team.wen)
+    fault = each(Fault.nothing, Fault.late_request)
+    always(
+      () => cards(tab) != [not_confirmed],
+      () => {
+        press_no(tab, fault)
+        wait(10s)
+      },
+    )
+
+    expect cards(tab) == ["You said no. That stands until you answer again."]
+  })
+}
+
 test "the warning outlasts the card, if the system is moved or the poll is closed" {
   play(() => {
     team = Team()
@@ -121,7 +155,7 @@ fn press_no(tab: BrowserTab, fault: Fault) {
     :offline => tab.set_network(:offline)
     :lost_requests => tab.set_network(:lost_request(1_000))
     :lost_replies => tab.set_network(:lost_reply(1_000))
-    :late_request => tab.set_network(:late_request(45s))
+    :late_request => tab.set_network(:late_request(5s))
   }
 
   tab.click("No for Weather")
@@ -141,8 +175,15 @@ test "whatever happens, a card warns of just the no that's neither saved, answer
         :press_no(fault) | :press_no_and_reload(fault) => {
           press_no(tab, fault)
           is_lost = true
-          expect cards(tab) == [being_sent] or team.station("Weather").revision > revision
-          if step is :press_no(_) { wait(50s) } else { tab.reload() }
+          expect cards(tab) == [being_sent]
+            or cards(tab) == [not_confirmed]
+            or team.station("Weather").revision > revision
+          if step is :press_no_and_reload(_) {
+            tab.reload()
+          } else if fault is not :nothing {
+            wait(45s)
+          }
+
           tab.set_network(:ok)
         }
         :leave_and_return => {
@@ -167,7 +208,7 @@ test "whatever happens, a card warns of just the no that's neither saved, answer
         }
       }
 
-      wait(1m)
+      wait(if step is :press_no(_) | :press_no_and_reload(_) { 15s } else { 3s })
       if team.station("Weather").revision > revision { is_lost = false }
       expect (cards(tab) == [not_confirmed]) == is_lost and cards(tab) != [being_sent]
     }

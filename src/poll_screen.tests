@@ -56,7 +56,7 @@ table Device  | width: Int | height: Int {
 }
 
 type Owned = Int where 1 <= it <= 5
-type Turn = own_no | other_no | clash | nearly_out | run_out | cut_off
+type Turn = own_no | other_no | clash | nearly_out | run_out | cut_off | lost_no
 type Turns = List<Turn> where it.size <= 4
 
 // Dee directs, and so has the most above her cards. She owns `count` systems, and Bo one more.
@@ -97,9 +97,13 @@ fn check_layout(device: Device, count: Int, turns: [Turn]) {
         :nearly_out => move_clock(51m)
         :run_out => move_clock(1h)
         :cut_off => tab.set_network(:offline)
+        :lost_no => {
+          tab.set_network(:offline)
+          tab.click("No for {names[0]}")
+        }
       }
 
-      wait(if turn is :cut_off { 17s } else { 6s })
+      wait(if turn is :cut_off | :lost_no { 32s } else { 6s })
       expect tab.bounding_boxes(css(".answer .no")) == places
       expect is_in_view(tab, ".verdict h2", device.height)
       expect tab.count(css(".alarm")) == 0 or is_in_view(tab, ".alarm", device.height)

@@ -1,13 +1,15 @@
 /* A card's size doesn't depend on its prompt or its buttons' words, so no change moves a No. */
 .answer { display: flex; flex-flow: row wrap; gap: 0.25rem 1rem; align-items: center; align-content: start; padding: 0.75rem 1.25rem }
 .answer > * { margin-block: 0 }
-.question { flex: 1 1 15rem; min-width: 0 }
-h2 { margin: 0; font-size: 1.0625rem; overflow-wrap: anywhere }
+.question { position: relative; flex: 1 1 15rem; min-width: 0 }
+h2 { margin: 0; padding-inline-end: 4.5rem; font-size: 1.0625rem; overflow-wrap: anywhere }
 h2 small { color: var(--muted-foreground); font-size: inherit; font-weight: 400 }
 .question p { height: 2lh; margin: 0; overflow-y: auto; color: var(--tone); font-variant-numeric: tabular-nums }
 .choices { display: grid; flex: 0 0 16rem; grid-template-columns: 1fr 6rem; gap: 0.5rem }
 .choices button { min-width: 0; min-height: 2.75rem; white-space: nowrap }
 .no { border-color: var(--tone); color: var(--tone) }
+.failed { border-color: #b01c2b; background: color-mix(in srgb, #b01c2b 8%, var(--card)) }
+.question .dismiss { position: absolute; inset-block-start: -0.5rem; inset-inline-end: 0 }
 .reason { display: grid; grid-template-columns: 1fr auto; gap: 0.5rem; align-items: start }
 .reason input { width: 100% }
 

@@ -1,9 +1,9 @@
 // What an owner sees above the outlook, for each of their systems.
 import icons { Icon }
 import ../../share/wording
-import ../../src/answers
 import ../../src/polls { Board, Station }
 import ./clock
+import ./noes
 import ./verdict { Tone }
 import ./yes_dialog { YesDialog }
 
@@ -27,6 +27,7 @@ fn prompt(board: Board, station: Station, now: Moment) -> (Text, Tone) {
 pub view AnswerCard(board: Board, station: Station) {
   var is_saying_yes = false
   live asked = prompt(board, station, clock.now)
+  live has_failed = noes.has_failed(board.id, station.name)
   live yes_label = if station.answer is :yes(_) { "Change times" } else { "Yes" }
   live own_reason: Text = if station.answer is :no and station.left_by is none {
     station.note
@@ -34,10 +35,21 @@ pub view AnswerCard(board: Board, station: Station) {
     ""
   }
 
-  <article class="card answer tone-{@asked.1.name}">
+  <article class="card answer tone-{@asked.1.name}" class.failed={@has_failed}>
     <div class="question">
       <h2>{station.name} <small>" is yours"</small></h2>
-      <p>{@asked.0}</p>
+      if noes.is_being_sent(board.id, station.name) {
+        <p class="tone-warning" role="status">
+          "Your no is being sent. If this lasts, tell the director."
+        </p>
+      } else if @has_failed {
+        <p class="tone-danger" role="alert">
+          <strong>"Your no isn't confirmed."</strong> " Press No again, or tell the director."
+        </p>
+        <DismissButton id={board.id} system={station.name}/>
+      } else {
+        <p>{@asked.0}</p>
+      }
     </div>
     <div class="choices">
       <button aria-label="{@yes_label} for {station.name}" on.click={@is_saying_yes = true}>
@@ -49,7 +61,7 @@ pub view AnswerCard(board: Board, station: Station) {
       <button
         class="no tone-danger"
         aria-label="No for {station.name}"
-        on.click={await Server.answers.say_no(board.id, station.name, @own_reason)}
+        on.click={await noes.send(board.id, station, @own_reason)}
       >
         <Icon name={icons.octagon_x}/>"No"
       </button>
@@ -65,12 +77,30 @@ pub view AnswerCard(board: Board, station: Station) {
   </article>
 }
 
+// For a system that has no card now, since it has been moved or the poll has been closed.
+pub view LostNo(id: Str, system: Str) {
+  <div class="alert danger row lost" role="alert">
+    <span>"Your no for {system} isn't confirmed. Tell the director."</span>
+    <DismissButton id={id} system={system}/>
+  </div>
+}
+
+view DismissButton(id: Str, system: Str) {
+  <button
+    class="ghost small dismiss"
+    aria-label="Dismiss the warning for {system}"
+    on.click={noes.forget(id, system)}
+  >
+    "Dismiss"
+  </button>
+}
+
 // This is drawn apart from its card, which would otherwise grow and move the next one's buttons.
 pub view ReasonForm(id: Str, station: Station) {
   <form
     class="reason"
     on.submit={
-      await Server.answers.say_no(id, station.name, form)
+      await noes.send(id, station, form)
       form.reset()
     }
   >

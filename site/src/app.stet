@@ -2,15 +2,20 @@
 // import that file here.
 import calls { CallError }
 import site
+import ../../src/answers
 import ./entrance { Entrance }
 import ./layout { Layout }
 import ./account_screen
 import ./home_screen
 import ./new_poll_screen
+import ./noes
 import ./people_screen
 import ./poll_screen
 import ./reset_screens
 import ./sign_in { SignInForm }
+
+// Otherwise a no could be lost with no warning on its card.
+claim before Server.answers.say_no(id, system, _) { noes.remember(id, system, _) called }
 
 // Nearly all that the screens show depends on the second, so the server doesn't draw them ahead.
 const config = site.Config { render: :in_browser }

@@ -43,7 +43,7 @@ fn ask_server() {
 
 // A device's own clock can be set back, and its monotonic one may stop while it sleeps. So this
 // goes by whichever has counted more.
-fn estimated_time() -> Moment {
+pub fn estimated_time() -> Moment {
   max(Clock.now() + @correction, @heard_at + (Clock.monotonic() - @heard_monotonic))
 }
 

@@ -1,13 +1,14 @@
 // One poll's board.
 import ../../share/wording
 import ../../src/polls { Board }
-import ./answer_card { AnswerCard, ReasonForm }
+import ./answer_card { AnswerCard, LostNo, ReasonForm }
 import ./clock { ConnectionWarning }
 import ./crew_dialogs { HandOverDialog }
 import ./director_tools { DirectorTools }
 import ./go_button { GoButton }
 import ./layout { Shell }
 import ./log_table { LogTable }
+import ./noes
 import ./timeline { Timeline }
 import ./verdict
 import ./verdict_panel { VerdictPanel }
@@ -16,20 +17,29 @@ import ../../src/poll_log
 view PollScreen(id: Text, edit log_before: Int? = none) at "/polls/{id}" in Shell {
   live board = await Server.polls.board(id)
   live lines = await Server.poll_log.lines(id, before: @log_before)
-  live mine = @board.stations.filter(station => station.is_mine)
+  live mine = @board.stations.filter(station => station.is_mine and @board.closing is none)
+
+  task watch_answers {
+    restart on @board
+
+    noes.forget_answered(@board)
+  }
 
   <title>{@board.title}</title>
   <div class="board">
     // Nothing in here changes size with the answers or the time, so a No button stays put.
     <div class="top">
       <Heading board={@board}/>
-      if @board.closing is none and not @mine.is_empty() {
+      if not @mine.is_empty() {
         <div class="cards">
           for station in @mine { <AnswerCard board={@board} station={station}/> }
         </div>
       }
     </div>
     <ConnectionWarning/>
+    for station in @board.stations if noes.has_failed(id, station.name) and not @mine.has(station) {
+      <LostNo id={id} system={station.name}/>
+    }
     if @board.closing is some(closing) {
       <VerdictPanel verdict={verdict.of_board(@board, closing.at, clock.is_live)}/>
       <Briefing text={@board.briefing}/>
