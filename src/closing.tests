@@ -67,3 +67,53 @@ test "a launch is recorded, and its board stays as it was at the close" with tes
     expect not crew.is_visible("No for Batteries") and not director.is_visible("Close the poll…")
   })
 }
+
+// Closes the poll as launched by its form. Returns what that said of the go, and what the summary
+// says of it at 15:00.
+pub fn close_by_form(team: Team, clock: Str) -> (List<Text>, Text) {
+  team.skip_to(clock)
+  tab = team.open_board(team.dee)
+  tab.click("Close the poll…")
+  warnings = tab.texts(css("dialog .alert"))
+  tab.click("Launched")
+  tab.click("Close it")
+  team.skip_to("15:00")
+  (warnings, copy outlook(tab)[2])
+}
+
+test "closing says when a go ran out, even if a yes has come since" with test_tabs {
+  play(() => {
+    team = ready_team()
+    team.dee.client.send(team.go())
+    if each(true, false) {
+      team.skip_to("09:50")
+      team.bo.client.send(team.yes("Batteries", "09:00", "11:00"))
+    }
+
+    words = "The last go was recorded on Mar 1 at 09:20:00, and ran out at 09:45."
+    expect close_by_form(team, "09:55") == ([words], words)
+  })
+}
+
+test "closing doesn't say that a go which was lengthened in time had ended" with test_tabs {
+  play(() => {
+    team = ready_team()
+    team.dee.client.send(team.go())
+    team.skip_to("09:40")
+    team.bo.client.send(team.yes("Batteries", "09:00", "11:00"))
+    expect close_by_form(team, "09:55") == ([], "The last go was recorded on Mar 1 at 09:20:00.")
+  })
+}
+
+test "closing says when a go was first withdrawn" with test_tabs {
+  play(() => {
+    team = ready_team()
+    team.dee.client.send(team.go())
+    team.skip_to("09:30")
+    team.wen.client.send(team.no("Weather"))
+    team.skip_to("09:35")
+    team.cy.client.send(team.no("Cooling"))
+    words = "The last go was recorded on Mar 1 at 09:20:00, and was withdrawn at 09:30:00."
+    expect close_by_form(team, "10:00") == ([words], words)
+  })
+}

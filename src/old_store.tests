@@ -8,6 +8,7 @@ import gzip
 import test_tabs
 import server/scenarios { kill, move_clock, start, write_file }
 import ./account { signed_in }
+import ./closing { close_by_form }
 import ./main { play }
 import ./outlook { outlook }
 import ./poll_log
@@ -82,5 +83,13 @@ test "polls that were open together keep working, and none is opened until all a
     expect dee.send(third.open_next()) fails e and e.message.ends_with("close “Attempt 3” first.")
     dee.send(third.close(:scrubbed))
     _ = dee.send(third.open_next())
+  })
+}
+
+test "a poll that's closed now says that its old go had ended, and when if that's known" {
+  (index, fate) = each((2, "was later withdrawn"), (3, "ran out at 09:45"))
+  play(() => {
+    words: Text = "The last go was recorded on Mar 1 at 09:20:00, and {fate}."
+    expect close_by_form(old_polls()[index], "09:55") == ([words], words)
   })
 }
