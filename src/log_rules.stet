@@ -73,7 +73,9 @@ fn tells_of_go(entry: Entry, earlier: Poll, later: Poll) -> Bool {
   }
 
   if not entry.withdrew_go { return later.go == earlier.go }
-  earlier.go is some(go) and not go.is_withdrawn and later.go == Go { ..go, is_withdrawn: true }
+  earlier.go is some(go)
+    and not go.is_withdrawn
+    and later.go == Go { ..go, is_withdrawn: true, end: later.go?.end }
 }
 
 // Whether the window runs from the last of the poll's starts to the first of its ends.
@@ -91,5 +93,5 @@ fn span_of(system: System) -> Span? {
 
 fn tells_of_closing(entry: Entry, earlier: Poll, later: Poll) -> Bool {
   :closed(outcome, note) = entry.event else return later.closing == earlier.closing
-  later.closing == Closing { outcome, note, at: entry.at }
+  later.closing == Closing { outcome, note, at: entry.at, go_end: later.closing?.go_end }
 }

@@ -1,5 +1,6 @@
 // What a poll is made of, as it's saved.
 import calls
+import ../share/go_ends { GoEnd }
 import ../share/readiness { Answer }
 import ../share/spans { Span }
 
@@ -36,11 +37,17 @@ pub fn System.has_yes_from(self, person_id: Str) -> Bool {
 
 // A go is withdrawn by the first change that finds or leaves a system not ready. So it stands at a
 // given moment if it isn't withdrawn and every system is ready.
-pub data Go { at: Moment, director_id: Text, is_withdrawn: Bool = false }
+pub data Go {
+  at: Moment,
+  director_id: Text,
+  is_withdrawn: Bool = false,
+  end: GoEnd? = none,  // saved as it's withdrawn, by when it may already have run out
+}
 
 pub type Outcome = launched | scrubbed
 
-pub data Closing { outcome: Outcome, note: Note, at: Moment }
+// `go_end` is none if the last go still stood, or there was none, or an earlier build closed it.
+pub data Closing { outcome: Outcome, note: Note, at: Moment, go_end: GoEnd? = none }
 
 // One launch attempt.
 pub data Poll {

@@ -1,6 +1,7 @@
 // How a poll may change. `State.rules` holds every change to these. They're written apart from the
 // mutations, so that one slip can't change both.
 import server/saved_state { Tx }
+import ../share/go_ends { GoEnd }
 import ./model { Go, Poll, System }
 
 // In each rule, `previous` is none for a poll that's being opened, and `next` for one that's being
@@ -95,7 +96,12 @@ pub fn has_rightful_go(
   later = next else return true
   earlier = previous else return later.go is none
   if later.go == earlier.go { return true }
-  if earlier.go is some(go) and later.go == Go { ..go, is_withdrawn: true } { return true }
+  if earlier.go is some(go)
+      and not go.is_withdrawn
+      and later.go == Go { ..go, is_withdrawn: true, end: later.go?.end } {
+    return true
+  }
+
   later.go == Go { at: now, director_id: user_id }
     and may_direct
     and earlier.director_id == user_id
@@ -109,6 +115,40 @@ pub fn go_ends_at_a_break(previous: Poll?, next: Poll?, now: Moment) -> Bool {
   later.go?.is_withdrawn != false
     or later.systems.all((name, system) => earlier.systems.get(name) == system)
     or (is_inside_every_span(earlier, now) and is_inside_every_span(later, now))
+}
+
+// A go that a change withdraws has either run out already, or ends with that change.
+pub fn saves_end_of_go(previous: Poll?, next: Poll?, now: Moment) -> Bool {
+  (some(earlier), some(later)) = (previous, next) else return true
+  if earlier.go?.is_withdrawn != false or later.go?.is_withdrawn != true { return true }
+  if has_run_out(earlier, now) { return is_first_end(later.go?.end, earlier) }
+  later.go?.end == GoEnd.withdrawn(now)
+}
+
+pub fn closes_with_end_of_go(previous: Poll?, next: Poll?, now: Moment) -> Bool {
+  (some(earlier), some(closing)) = (previous, next?.closing) else return true
+  go = earlier.go else return closing.go_end is none
+  if go.is_withdrawn { return closing.go_end == (go.end else GoEnd.withdrawn(none)) }
+  if has_run_out(earlier, now) {
+    is_first_end(closing.go_end, earlier)
+  } else {
+    closing.go_end is none
+  }
+}
+
+fn has_run_out(poll: Poll, now: Moment) -> Bool {
+  poll.systems.any((_, system) => end_of_yes(system) is some(until) and until <= now)
+}
+
+// Whether `end` says that the go ran out just when the first of the poll's yeses did.
+fn is_first_end(end: GoEnd?, poll: Poll) -> Bool {
+  some(:ran_out(at)) = end else return false
+  poll.systems.any((_, system) => end_of_yes(system) == at)
+    and not poll.systems.any((_, system) => end_of_yes(system) is some(until) and until < at)
+}
+
+fn end_of_yes(system: System) -> Moment? {
+  if system.reply?.answer is some(:yes(span)) { span.until } else { none }
 }
 
 pub fn is_rightly_closed(previous: Poll?, next: Poll?, user_id: Str, may_direct: Bool) -> Bool {

@@ -1,6 +1,7 @@
 // Plays runs of actions on the real server, and on a plain model that's written from NOTES.md.
 import calls { ExportCall, Seen }
 import server/scenarios { kill, move_clock, start }
+import ../share/go_ends { GoEnd }
 import ../share/readiness { Answer }
 import ../share/spans { Span }
 import ./account { signed_in }
@@ -46,12 +47,20 @@ data Model {
   disabled: Set<Name> = Set(),
   now: Moment = at("09:20"),
   go_stands: Bool = false,
+  go_end: GoEnd? = none,
   log_size: Int = 5,
   replaced: Map<(Name, Post), Name> = Map(),  // who replaced each owner, until they get it back
 }
 
 fn Model.is_ready(self) -> Bool {
   @seats.all(seat => seat.answer is :yes(span) and span.from <= @now < span.until)
+}
+
+fn Model.end_go_unless_ready(edit self, end: GoEnd) {
+  if @go_stands and not @is_ready() {
+    @go_stands = false
+    @go_end = end
+  }
 }
 
 fn Model.who(self, actor: Actor, post: Post = :weather) -> Name {
@@ -89,6 +98,7 @@ fn Model.apply(edit self, action: Action) -> Bool {
     :go(actor) => {
       if @who(actor) != @director or @go_stands or not @is_ready() { return false }
       @go_stands = true
+      @go_end = none
       @log_size += 1
       true
     }
@@ -115,7 +125,11 @@ fn Model.apply(edit self, action: Action) -> Bool {
       name is not :dee | :flo
     }
     :pass_ten_minutes => {
-      @now += 10m
+      for _ in 0..10 {
+        @now += 1m
+        @end_go_unless_ready(:ran_out(@now))
+      }
+
       true
     }
     :restart => true
@@ -187,6 +201,11 @@ fn is_accepted(sender: Person, call: ExportCall<()>) -> Bool {
   status == 200
 }
 
+// The model's actions take no time, and the server's take a moment.
+fn to_the_minute(end: GoEnd) -> GoEnd {
+  if end is :withdrawn(some(at)) { :withdrawn(at.round_down(1m)) } else { end }
+}
+
 fn check_against_model(actions: [Action]) {
   play(() => {
     flo = person("Flo", is_director: true)
@@ -204,7 +223,7 @@ fn check_against_model(actions: [Action]) {
     for action in actions {
       was_accepted = perform(team, edit people, model, action)
       expect was_accepted == model.apply(action)
-      if not model.is_ready() { model.go_stands = false }
+      model.end_go_unless_ready(:withdrawn(model.now))
 
       board = team.board()
       expect board.stations.map(it => (it.owner_id, it.answer))
@@ -220,6 +239,9 @@ fn check_against_model(actions: [Action]) {
       expect stations.map(it => it.moved_by?.lower_ascii() else "")
         == Post.all.map(post => Text(model.replaced.get((name, post))?.name else ""))
     }
+
+    people[Int(model.director)].client.send(team.close(:scrubbed))
+    expect team.board().closing?.go_end.map(to_the_minute) == model.go_end
   })
 }
 

@@ -1,5 +1,6 @@
 // What the page is told about the polls.
 import server/backend { Now, User }
+import ../share/go_ends { GoEnd }
 import ../share/readiness { Answer }
 import ./access
 import ./account
@@ -23,7 +24,7 @@ pub data Station {
 
 pub data RecordedGo { at: Moment, director: Text, is_withdrawn: Bool }
 
-pub data Ending { outcome: Outcome, note: Text, at: Moment }
+pub data Ending { outcome: Outcome, note: Text, at: Moment, go_end: GoEnd? }
 
 // A poll, as one user sees it.
 pub data Board {
@@ -77,6 +78,7 @@ spec fn Board.is_true_to(self, poll: Poll, user: User, now: Moment) -> Bool {
   )
     and @go?.is_withdrawn == poll.go?.is_withdrawn
     and @closing?.outcome == poll.closing?.outcome
+    and @closing?.go_end == poll.closing?.go_end
     and @revision == poll.revision
     and (poll.closing is not none or @as_of == now)
 }
@@ -98,7 +100,12 @@ fn shown(db: State, user: User, id: Str, poll: Poll, now: Moment) -> Board {
       director: account.name_of(db, go.director_id),
       is_withdrawn: go.is_withdrawn,
     }),
-    closing: poll.closing.map(it => Ending { outcome: it.outcome, note: it.note, at: it.at }),
+    closing: poll.closing.map(it => Ending {
+      outcome: it.outcome,
+      note: it.note,
+      at: it.at,
+      go_end: it.go_end,
+    }),
     is_mine: access.directs(user, poll),
     may_direct: access.may_direct(user),
   }

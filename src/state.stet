@@ -200,6 +200,13 @@ pub State is saved_state.Stored {
     kept_unbroken = tx.keeps_rule("a go doesn't outlast a break in readiness", unbroken_go)
     proved require kept_unbroken
 
+    end_is_saved = polls.all_changes(before.polls, (_, previous, next) => {
+      poll_rules.saves_end_of_go(previous, next, tx.now)
+    })
+
+    kept_end = tx.keeps_rule("a withdrawn go says when and how it ended", end_is_saved)
+    proved require kept_end
+
     rightly_closed = polls.all_changes(before.polls, (_, previous, next) => {
       poll_rules.is_rightly_closed(previous, next, user_id, may_direct)
     })
@@ -207,6 +214,14 @@ pub State is saved_state.Stored {
     kept_closing =
       tx.keeps_rule("only the director closes a poll, and it then never changes", rightly_closed)
     proved require kept_closing
+
+    end_is_told = polls.all_changes(before.polls, (_, previous, next) => {
+      poll_rules.closes_with_end_of_go(previous, next, tx.now)
+    })
+
+    kept_telling =
+      tx.keeps_rule("a closing says that the last go had ended, just if it had", end_is_told)
+    proved require kept_telling
 
     nothing_dropped = polls.all_changes(
       before.polls,

@@ -1,5 +1,6 @@
 // These tests break each rule in `State.rules` on purpose. The mutations never do, so nothing else
 // would notice if a rule were weakened or removed.
+import ../share/go_ends { GoEnd }
 import ../share/readiness { Answer }
 import ../share/spans { Span }
 import ./model { Closing, Go, Reply, System }
@@ -225,6 +226,71 @@ test "a go doesn't outlast a break in readiness" {
   expect stopped_by("wen", start: start, poll => {
     poll.systems["Weather"] = System { owner_id: "wen", reply }
   }) == "a go doesn't outlast a break in readiness"
+}
+
+// Returns a poll with a go, in which Wen's yes lasts until this time and Bo's for another hour.
+fn with_go_until(until: Moment) -> Poll {
+  Poll { ..with_weather(yes_for(nine - 1h, until)), go: Go { at: nine - 30m, director_id: "dee" } }
+}
+
+const ends: List<GoEnd?> = [
+  none,
+  GoEnd.withdrawn(none),
+  GoEnd.withdrawn(nine),
+  GoEnd.withdrawn(nine - 5m),
+  GoEnd.ran_out(nine),
+  GoEnd.ran_out(nine - 5m),
+  GoEnd.ran_out(nine + 1h),
+]
+
+test "a withdrawn go says when and how it ended" {
+  (until, truth) = each(
+    (nine + 1ms, GoEnd.withdrawn(nine)),
+    (nine, GoEnd.ran_out(nine)),
+    (nine - 5m, GoEnd.ran_out(nine - 5m)),
+  )
+
+  end = each(ends)
+  broken = stopped_by(
+    "wen",
+    start: with_go_until(until),
+    event: :answered("Weather", :no, ""),
+    poll => {
+      poll.put_system("Weather", "wen", reply_by("wen", :no), nine)
+      poll.go = poll.go.map(go => Go { ..go, end })
+    },
+  )
+
+  expect broken == if end == truth { "" } else { "a withdrawn go says when and how it ended" }
+}
+
+test "a go's end is never rewritten" {
+  go = Go { at: nine - 30m, director_id: "dee", is_withdrawn: true, end: GoEnd.ran_out(nine - 5m) }
+  expect stopped_by("dee", start: Poll { ..sample_poll(), go }, poll => {
+    poll.go = Go { ..go, end: GoEnd.withdrawn(nine) }
+  }).contains("only the director records a go")
+}
+
+test "a closing says that the last go had ended, just if it had" {
+  withdrawn = Go { at: nine - 30m, director_id: "dee", is_withdrawn: true }
+  cases: List<(Poll, GoEnd?)> = [
+    (with_weather(yes_for(nine - 1h, nine)), none),
+    (with_go_until(nine + 1ms), none),
+    (with_go_until(nine), GoEnd.ran_out(nine)),
+    (with_go_until(nine - 5m), GoEnd.ran_out(nine - 5m)),
+    (Poll { ..with_go_until(nine), go: withdrawn }, GoEnd.withdrawn(none)),
+    (
+      Poll { ..with_go_until(nine), go: Go { ..withdrawn, end: GoEnd.withdrawn(nine - 5m) } },
+      GoEnd.withdrawn(nine - 5m),
+    ),
+  ]
+
+  ((start, truth), go_end) = (each(cases), each(ends))
+  broken = stopped_by("dee", start: start, event: :closed(:scrubbed, ""), poll => {
+    poll.closing = Closing { outcome: :scrubbed, note: "", at: nine, go_end }
+  })
+
+  expect if go_end == truth { broken == "" } else { broken.starts_with("a closing says") }
 }
 
 test "only the director closes a poll, and it then never changes" {
