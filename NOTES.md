@@ -3,7 +3,6 @@
 ## Open questions
 These let a director record a go or a launch that an owner would have stopped. Settle them before a real launch.
 - **May a silent owner's system reach the director by way of someone else?** Here it may. Dee can hand Weather to Bo, who as its owner can hand it to Dee, and a director can invite a Bo of their own. Or Flo can take over, hand it to Dee, and let Dee take over again. Each step is logged, and Wen's board tells her. The alternative is to let a replaced owner still say no.
-- **May a poll be closed as launched when its go no longer stands?** Here it may, since a launch is entered after the fact. Nothing shows whether the launch came before the no, or before the go ran out. The alternative is to ask for the launch's time, and check that.
 
 The rest:
 - **Does a go grow when its yeses are lengthened?** Here it does, so it can stand long after the window that the director confirmed. The alternative is to end it with that window.
@@ -47,6 +46,7 @@ The rest:
 ### The record
 - Every change to a poll is logged, with who made it, when, and what it was. Nothing is logged that wasn't saved, and the log is never edited.
 - A closed poll never changes.
+- A poll that's closed says that its last go had ended exactly when it had. One that an earlier build closed keeps its words.
 - A name that a board or a log shows never changes, and stays taken, even if its invitation is withdrawn.
 
 ## Other rules
@@ -60,6 +60,7 @@ The rest:
 - From a press on No, its card says that the no is being sent, and then, unless the board shows it saved, that it isn't confirmed. That stays until the owner dismisses it, or the board shows an answer of theirs that was saved after the press, from any device. It's kept on the device that was pressed, through a reload, and shows by itself if the system has moved or the poll has closed.
 - A go is refused if anything in the poll has changed since the director pressed the button, even if all are still ready.
 - A poll can be closed as launched once it has had any go, since a launch is entered after the fact.
+- If the last go no longer stands, the closing form and the summary, of a scrub too, say when it first stopped, and whether it ran out or was withdrawn. For one that an earlier build withdrew, they say only that it "was later withdrawn".
 - An owner can hand their system to anyone on the team, but one that has a no only to someone who has accepted their invitation. The director can do so only while it has no answer and no yes that was ended by disabling its owner, and can add a system at any time.
 - A director may own a system from its start, or be handed one by its owner. The handover form never offers them to themselves.
 - A handover's log line names both owners, unless it was saved before that was logged.

@@ -26,13 +26,14 @@ These hold for every mutation, including any that's added later:
 - Once an owner has answered, no run of other people's changes takes their system, lifts their no, or gets a go at a time for which they didn't say yes.
 - No poll is opened while another is open.
 - Only a flight director takes charge of a poll. Only its director closes it, and it then never changes.
+- A go that's withdrawn is saved with when it ended, and whether it had run out first. That's never rewritten. A closing is saved with that end, or with the first yes's end if that has passed, and otherwise with none.
 - Each change to a poll adds one log entry, which says who, when and just what changed, with both owners of a handover. Nothing else is logged, and no entry is ever edited.
 
 These hold for today's calls:
 - An owner's no in an open poll is never refused, and leaves no go standing. Their yes is accepted exactly when its times are allowed and it's for the system's latest revision. Either is saved with the answer and the note that were sent.
 - A go is accepted and saved exactly when it's from the director of an open poll, all are ready, no go stands, and it's for the poll's latest revision.
 - The list of polls has every open one. A board marks as the user's own exactly the systems that they own.
-- Each board that's sent to a page has its poll's saved answers and revisions, and says whether its go is withdrawn and whether it's closed. An open one says when it was read.
+- Each board that's sent to a page has its poll's saved answers and revisions, and says whether its go is withdrawn, whether it's closed, and what was saved of the go's end. An open one says when it was read.
 - A page is sent at most 500 lines of a log at a time.
 
 These hold for any board and any time:
@@ -59,7 +60,8 @@ These hold for any board and any time:
 - Which names look the same. Letters from different alphabets never do, so a Cyrillic "е" still makes a second "Wen".
 - Who may invite, disable and give roles.
 - That a visitor sees nothing, and that crew can't learn email addresses, even from a refusal. No table is private, since the whole team may see every row.
-- Races, lost replies, crashes and restarts. Generated runs of answers, handovers, goes and disablings are also compared with a plain model.
+- Races, lost replies, crashes, restarts, and starting on an earlier build's data. Generated runs of answers, handovers, goes and disablings are also compared with a plain model.
+- The words in which the closing form and a summary give a go's end.
 - That a card says when its no is being sent or isn't confirmed, and for how long. It's proved only that the page notes each no before sending it.
 - That No buttons stay put, and that the headline and a Hold are in view, in four windows from 360 by 740 up.
 - The rest of what the page shows: its other words, the log's words, its drawing, which is measured against its own ruler, and its clock.

@@ -171,12 +171,14 @@ pub fn strike_yeses(edit db: State, tx: Tx, owner_id: Str) {
     invariant every other: Text {
       identical(db.polls.row(other), polls_before.row(other))
         or (poll_rules.strikes_rightly(polls_before.row(other), db.polls.row(other), tx)
-          and poll_rules.strands_no_answer(polls_before.row(other), db.polls.row(other), tx))
+          and poll_rules.strands_no_answer(polls_before.row(other), db.polls.row(other), tx)
+          and poll_rules.saves_end_of_go(polls_before.row(other), db.polls.row(other), tx.now))
     }
 
     var poll = db.polls.get(id) else continue
     if poll.closing is none and poll.systems.any((_, system) => system.has_yes_from(owner_id)) {
-      poll.strike_yeses(owner_id)
+      poll.strike_yeses(owner_id, tx.now)
+      prove poll_rules.saves_end_of_go(db.polls.row(id), poll, tx.now)
       db.record(tx, id, poll, :disabled(owner_id))
     }
   }

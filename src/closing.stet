@@ -25,6 +25,6 @@ export mutation close(
     poll.revision,
     message: "The poll has just changed, so it's still open. Check the board, and press again.",
   )
-  poll.closing = Closing { outcome, note, at: tx.now }
+  poll.closing = Closing { outcome, note, at: tx.now, go_end: poll.go_end(tx.now) }
   db.record(tx, id, poll, :closed(outcome, note))
 }

@@ -44,6 +44,10 @@ pub data Go {
   end: GoEnd? = none,  // saved as it's withdrawn, by when it may already have run out
 }
 
+pub fn Go.saved_end(self) -> GoEnd? {
+  if @is_withdrawn { @end else GoEnd.withdrawn(none) } else { none }
+}
+
 pub type Outcome = launched | scrubbed
 
 // `go_end` is none if the last go still stood, or there was none, or an earlier build closed it.
@@ -69,21 +73,25 @@ pub fn Poll.answers(self) -> List<Answer> { @systems.values().map(system => syst
 
 pub fn Poll.has_go(self) -> Bool { @go is some(go) and not go.is_withdrawn }
 
+pub fn Poll.go_end(self, now: Moment) -> GoEnd? {
+  go_ends.find((try @go).saved_end(), @answers(), now)
+}
+
 fn Poll.is_all_ready(self, now: Moment) -> Bool {
   @systems.all((_, system) => system.answer().standing_at(now) is :ready)
 }
 
 // Adds a system, or changes one.
 pub fn Poll.put_system(edit self, name: Str, owner_id: Str, take reply: Reply?, now: Moment) {
-  was_all_ready = @is_all_ready(now)
+  (was_all_ready, ended) = (@is_all_ready(now), @go_end(now))
   @systems[name] = System { owner_id, reply, revision: @revision + 1, is_struck: false }
-  if not (was_all_ready and @is_all_ready(now)) { @withdraw_go() }
+  if not (was_all_ready and @is_all_ready(now)) { @withdraw_go(ended, now) }
 }
 
-pub fn Poll.strike_yeses(edit self, owner_id: Str) {
+pub fn Poll.strike_yeses(edit self, owner_id: Str, now: Moment) {
+  @withdraw_go(@go_end(now), now)
   struck = System { owner_id, revision: @revision + 1, is_struck: true }
   @systems = without_yeses(@systems, struck)
-  @withdraw_go()
 }
 
 // Puts `struck` in place of each system that has a yes from its owner.
@@ -115,8 +123,11 @@ fn without_yeses(systems: Map<Text, System>, struck: System) -> Map<Text, System
   kept
 }
 
-fn Poll.withdraw_go(edit self) {
-  if @go is some(go) { @go = Go { ..go, is_withdrawn: true } }
+// `ended` says how the go had ended before this change, if it had.
+fn Poll.withdraw_go(edit self, take ended: GoEnd?, now: Moment) {
+  if @go is some(go) and not go.is_withdrawn {
+    @go = Go { ..go, is_withdrawn: true, end: ended else GoEnd.withdrawn(now) }
+  }
 }
 
 pub type Event =

@@ -25,7 +25,9 @@ test "the log tells the whole story, newest first" {
     ]))
 
     tab = team.open_board(team.bo)
-    expect tab.is_visible("The last go was recorded on Mar 1 at 09:20:00, and was later withdrawn.")
+    expect tab.is_visible(
+      "The last go was recorded on Mar 1 at 09:20:00, and was withdrawn at 09:20:00."
+    )
     cells = tab.texts(css(".log tbody :is(th, td)"))
     expect cells.chunks(5).map(row => row[1..].join(" | ")) == [
       "Flo |  | Closed the poll as scrubbed. | Try tomorrow",

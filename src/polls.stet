@@ -22,7 +22,7 @@ pub data Station {
   revision: Int,
 }
 
-pub data RecordedGo { at: Moment, director: Text, is_withdrawn: Bool }
+pub data RecordedGo { at: Moment, director: Text, is_withdrawn: Bool, saved_end: GoEnd? = none }
 
 pub data Ending { outcome: Outcome, note: Text, at: Moment, go_end: GoEnd? }
 
@@ -77,6 +77,12 @@ spec fn Board.is_true_to(self, poll: Poll, user: User, now: Moment) -> Bool {
     )
   )
     and @go?.is_withdrawn == poll.go?.is_withdrawn
+    and @go?.saved_end
+      == if poll.go is some(go) and go.is_withdrawn {
+        some(go.end else GoEnd.withdrawn(none))
+      } else {
+        none
+      }
     and @closing?.outcome == poll.closing?.outcome
     and @closing?.go_end == poll.closing?.go_end
     and @revision == poll.revision
@@ -99,6 +105,7 @@ fn shown(db: State, user: User, id: Str, poll: Poll, now: Moment) -> Board {
       at: go.at,
       director: account.name_of(db, go.director_id),
       is_withdrawn: go.is_withdrawn,
+      saved_end: go.saved_end(),
     }),
     closing: poll.closing.map(it => Ending {
       outcome: it.outcome,

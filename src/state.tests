@@ -379,15 +379,19 @@ test "an answer only passes to someone who has joined" {
 
 test "only a disabled owner's yes is struck by someone else" {
   start = with_weather(this_hour)
-  expect stopped_by("wen", start: start, event: :disabled("wen"), poll => poll.strike_yeses("wen"))
-    == ""
-  expect stopped_by("dee", start: start, poll => poll.strike_yeses("wen"))
+  expect stopped_by(
+    "wen",
+    start: start,
+    event: :disabled("wen"),
+    poll => poll.strike_yeses("wen", nine),
+  ) == ""
+  expect stopped_by("dee", start: start, poll => poll.strike_yeses("wen", nine))
     .contains("disabled owner")
 }
 
 test "a system whose yes was struck stays its owner's" {
   var start = with_weather(this_hour)
-  start.strike_yeses("wen")
+  start.strike_yeses("wen", nine)
   expect stopped_by(
     "wen",
     start: start,

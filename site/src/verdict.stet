@@ -1,8 +1,10 @@
 // Puts a board's outlook into words.
+import time
+import ../../share/go_ends { GoEnd }
 import ../../share/readiness { Answer, Outlook, Standing }
 import ../../share/spans { Span }
 import ../../share/wording { clock, listed }
-import ../../src/polls { Board, Ending, Station }
+import ../../src/polls { Board, Ending, RecordedGo, Station }
 
 // A screen asks for its board every 5 seconds, so this lets it miss two.
 const max_age = 15s
@@ -88,10 +90,8 @@ fn of_closing(board: Board, closing: Ending) -> Verdict {
     "{board.director} closed the poll on {wording.day(closing.at)} at {wording.to_the_second(closing.at)}.",
   ]
   if board.go is some(go) {
-    fate = if go.is_withdrawn { ", and was later withdrawn" } else { "" }
-    details.push(
-      "The last go was recorded on {wording.day(go.at)} at {wording.to_the_second(go.at)}{fate}."
-    )
+    // A poll that an earlier build closed has no `go_end`, even if its go was withdrawn.
+    details.push(describe_go(go, if go.is_withdrawn { go.saved_end } else { closing.go_end }))
   }
 
   if not closing.note.is_blank() { details.push("“{closing.note}”") }
@@ -99,6 +99,23 @@ fn of_closing(board: Board, closing: Ending) -> Verdict {
     :launched => Verdict { tone: :primary, headline: "Launched", details }
     :scrubbed => Verdict { tone: :neutral, headline: "Scrubbed", details }
   }
+}
+
+pub fn describe_go(go: RecordedGo, end: GoEnd?) -> Text {
+  fate: Text = match end {
+    none => ""
+    some(:ran_out(at)) =>
+      ", and ran out{day_unless_same(at, go.at)} at {wording.hour_and_minute(at)}"
+    some(:withdrawn(some(at))) =>
+      ", and was withdrawn{day_unless_same(at, go.at)} at {wording.to_the_second(at)}"
+    some(:withdrawn(none)) => ", and was later withdrawn"
+  }
+
+  "The last go was recorded on {wording.day(go.at)} at {wording.to_the_second(go.at)}{fate}."
+}
+
+fn day_unless_same(moment: Moment, other: Moment) -> Text {
+  if time.date(moment) == time.date(other) { "" } else { " on {wording.day(moment)}" }
 }
 
 pub fn of_stations(stations: [Station], now: Moment) -> Verdict {

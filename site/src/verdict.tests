@@ -1,5 +1,4 @@
 // The claims say when a board calls a go or a hold. These test the words that go with that.
-import ../../src/polls { RecordedGo }
 
 const nine = Moment.epoch() + 9h
 
@@ -73,4 +72,12 @@ test "a go is called up to the window's last moment, and a hold from then on" {
   after = live_verdict(board, nine + 30m)
   expect after.headline == "S1 ran out" and after.tone is :warning and after.countdown is none
   expect after.alarm == "Hold. The go of 09:10:00 no longer stands, and a launch takes a new one."
+}
+
+test "a go's end has its day, if that isn't the go's" {
+  go = RecordedGo { at: nine, director: "Dee", is_withdrawn: true }
+  expect describe_go(go, :ran_out(nine + 24h))
+    == "The last go was recorded on Jan 1 at 09:00:00, and ran out on Jan 2 at 09:00."
+  expect describe_go(go, :withdrawn(nine + 15h + 5s))
+    == "The last go was recorded on Jan 1 at 09:00:00, and was withdrawn on Jan 2 at 00:00:05."
 }
