@@ -1,5 +1,7 @@
+import calls { Seen }
 import test_tabs { css }
 import server/scenarios { anonymous, wait }
+import ./handovers
 import ./main { play }
 import ./people { invited }
 import ./setup { Assignment }
@@ -64,5 +66,23 @@ test "a closed poll moves to the table, and its answers don't carry over to the 
     expect tab.is_visible("Your answer is needed for Weather.")
     expect tab.texts(css("tbody :is(th, td)"))
       == ["Attempt 1", "Scrubbed", "2027-03-01 09:20", "Dee", "Surface winds"]
+  })
+}
+
+test "someone who is handed another's no is told that they're needed, until they answer"
+    with test_tabs {
+  play(() => {
+    team = ready_team()
+    team.wen.client.send(team.no("Weather"))
+    team.wen.client.send(
+      Server.handovers.hand_over(team.poll_id, "Weather", Seen.of(6), team.bo.id)
+    )
+    (bo, wen) = (team.bo.client.open_tab("/"), team.wen.client.open_tab("/"))
+    expect bo.texts(css(".poll > p")) == ["No from Weather", "Your answer is needed for Weather."]
+    expect wen.texts(css(".poll > p")) == ["No from Weather"]
+
+    team.bo.client.send(team.no("Weather"))
+    wait(2s)
+    expect bo.texts(css(".poll > p")) == ["No from Weather"]
   })
 }
