@@ -68,14 +68,16 @@ export query board(user: User, db: State, now: Now, id: Text) -> Board {
 // Whether a board has, just as it's saved, all that a screen needs to call a go or a hold, and to
 // give each owner their buttons.
 spec fn Board.is_true_to(self, poll: Poll, user: User, now: Moment) -> Bool {
-  @stations.map(it => (it.name, it.answer, it.revision, it.is_mine)) == poll.systems.map(
-    (name, it) => (
-      name,
-      it.reply?.answer else Answer.unanswered,
-      it.revision,
-      it.owner_id == user.id,
-    )
-  )
+  @stations.map(it => (it.name, it.answer, it.revision, it.is_mine, it.left_by is not none))
+      == poll.systems.map(
+        (name, it) => (
+          name,
+          it.reply?.answer else Answer.unanswered,
+          it.revision,
+          it.owner_id == user.id,
+          it.reply is some(reply) and reply.author_id != it.owner_id,
+        )
+      )
     and @go?.is_withdrawn == poll.go?.is_withdrawn
     and @go?.saved_end
       == if poll.go is some(go) and go.is_withdrawn {

@@ -47,6 +47,16 @@ view HomeScreen() at "/" in Shell {
 
 // The user's own systems that have no answer, or one that has run out.
 fn owed_answers(board: Board, now: Moment) -> List<Text> {
+  // An owner is left alone only while an answer that they gave themselves is in force.
+  claim every name: Text {
+    result.has(name) == (any it in board.stations {
+      it.name == name
+        and it.is_mine
+        and not (it.left_by is none
+          and (it.answer is :no or (it.answer is :yes(span) and now < span.until)))
+    })
+  }
+
   board.stations
     .filter(it => it.is_mine and it.answer.standing_at(now) is :unanswered | :ran_out)
     .map(it => it.name)
