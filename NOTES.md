@@ -54,6 +54,7 @@ The rest:
 - A yes holds from its start up to its end, but not at its end. So two that only touch share nothing.
 - A yes is in whole minutes, can't have ended already, and lies within 30 days of now. It may have begun already.
 - A typed time with no chosen day is the first such time since 8 hours ago, or for an end, since 8 hours before a start that's to come.
+- The home screen says that an owner's answer is needed for each of their systems that has no answer, a yes that has run out, or someone else's no.
 - An owner's board warns them 10 minutes before their yes runs out. The app sends no mail about polls.
 - No answer, go, Hold or warning that the screen isn't live moves a No button. So an owner's cards come first, and the outlook, the form for a no's reason and the briefing follow them.
 - The headline and any Hold show without scrolling. An owner with more cards than that leaves room for, which on a phone is about two, scrolls the cards by themselves.

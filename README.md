@@ -32,12 +32,13 @@ These hold for every mutation, including any that's added later:
 These hold for today's calls:
 - An owner's no in an open poll is never refused, and leaves no go standing. Their yes is accepted exactly when its times are allowed and it's for the system's latest revision. Either is saved with the answer and the note that were sent.
 - A go is accepted and saved exactly when it's from the director of an open poll, all are ready, no go stands, and it's for the poll's latest revision.
-- The list of polls has every open one. A board marks as the user's own exactly the systems that they own.
+- The list of polls has every open one. A board marks as the user's own exactly the systems that they own, and as left by someone else exactly the answers that their owner didn't give.
 - Each board that's sent to a page has its poll's saved answers and revisions, and says whether its go is withdrawn, whether it's closed, and what was saved of the go's end. An open one says when it was read.
 - A page is sent at most 500 lines of a log at a time.
 
 These hold for any board and any time:
 - The headline is "Go for launch" exactly when the poll is open, has a go that isn't withdrawn, every system is ready, the screen is live and its board is at most 15 seconds old. If it lacks only one or both of those last two, it calls no go and has no countdown. Any other open poll that has had a go gets a "Hold". A go's countdown ends just when the first yes does.
+- The home screen asks for an answer for exactly those of the user's systems that have no answer of their own in force, as after they're handed another's no.
 - The window is exactly the moments at which every system's yes holds. That's the span which the outlook gives, and which a go logs.
 - The clashes are exactly the pairs in which one yes runs out by the time that another begins. If everyone has said yes, there's either a window or a clash.
 - The outlook is a no, a clash, a yes that has run out or a wait, exactly when that's the first of those to apply. Otherwise it's the window.

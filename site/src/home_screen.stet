@@ -45,7 +45,7 @@ view HomeScreen() at "/" in Shell {
   if @open.size < @boards.size { <PastPolls boards={@boards}/> }
 }
 
-// The user's own systems that have no answer, or one that has run out.
+// The user's own systems that have no answer, one that has run out, or someone else's.
 fn owed_answers(board: Board, now: Moment) -> List<Text> {
   // An owner is left alone only while an answer that they gave themselves is in force.
   claim every name: Text {
@@ -58,7 +58,10 @@ fn owed_answers(board: Board, now: Moment) -> List<Text> {
   }
 
   board.stations
-    .filter(it => it.is_mine and it.answer.standing_at(now) is :unanswered | :ran_out)
+    .filter(
+      it => it.is_mine
+        and (it.left_by is not none or it.answer.standing_at(now) is :unanswered | :ran_out)
+    )
     .map(it => it.name)
 }
 
