@@ -1,15 +1,8 @@
 # Notes
 
 ## Open questions
-These let a director record a go or a launch that an owner would have stopped. Settle them before a real launch.
 - **May a silent owner's system reach the director by way of someone else?** Here it may. Dee can hand Weather to Bo, who as its owner can hand it to Dee, and a director can invite a Bo of their own. Or Flo can take over, hand it to Dee, and let Dee take over again. Each step is logged, and Wen's board tells her. The alternative is to let a replaced owner still say no.
-
-The rest:
-- **Does a go grow when its yeses are lengthened?** Here it does, so it can stand long after the window that the director confirmed. The alternative is to end it with that window.
-- **Is a typed start that has just passed today's?** Here it is. So at 09:00, "02:00 to 10:00" means ready now, even if the owner meant tomorrow, though the form shows the day and says "starting now". The alternative is to make them choose the day.
-- **Is a go the end of a poll?** The brief doesn't say. Here it isn't, since a no that comes a second after the go still matters. The poll stays open until its director closes it as launched or scrubbed.
-- **May a system change hands?** The brief doesn't say, but a launch attempt can outlast a shift. Here it may, in ways that don't let the director get round an answer.
-- **What becomes of a system whose owner answers, and is then disabled?** It stays theirs, since a director who could take it could get round any answer by disabling its owner. So if they've really left, that poll can't reach a go, and the director opens a new one.
+- **Should the log say that a go ran out?** Here it doesn't. The first change after that is logged with "The earlier go is withdrawn", though the summary says that the go had run out. The alternative is to word that line as the summary does.
 
 ## Rules that must always hold
 ### Who may see and do what
@@ -53,23 +46,26 @@ The rest:
 - All times are in UTC, by the server's clock.
 - A yes holds from its start up to its end, but not at its end. So two that only touch share nothing.
 - A yes is in whole minutes, can't have ended already, and lies within 30 days of now. It may have begun already.
-- A typed time with no chosen day is the first such time since 8 hours ago, or for an end, since 8 hours before a start that's to come.
+- A typed time with no chosen day is the first such time since 8 hours ago, or for an end, since 8 hours before a start that's to come. So a start that has just passed is today's.
 - The home screen says that an owner's answer is needed for each of their systems that has no answer, a yes that has run out, or someone else's no.
 - An owner's board warns them 10 minutes before their yes runs out. The app sends no mail about polls.
 - No answer, go, Hold or warning that the screen isn't live moves a No button. So an owner's cards come first, and the outlook, the form for a no's reason and the briefing follow them.
 - The headline and any Hold show without scrolling. An owner with more cards than that leaves room for, which on a phone is about two, scrolls the cards by themselves.
 - From a press on No, its card says that the no is being sent, and then, unless the board shows it saved, that it isn't confirmed. That stays until the owner dismisses it, or the board shows an answer of theirs that was saved after the press, from any device. It's kept on the device that was pressed, through a reload, and shows by itself if the system has moved or the poll has closed.
+- A go grows when its yeses are lengthened in time, so it can stand long after the window that the director confirmed.
+- A go doesn't end the poll, which stays open until its director closes it as launched or scrubbed.
 - A go is refused if anything in the poll has changed since the director pressed the button, even if all are still ready.
 - A poll can be closed as launched once it has had any go, since a launch is entered after the fact.
 - If the last go no longer stands, the closing form and the summary, of a scrub too, say when it first stopped, and whether it ran out or was withdrawn. For one that an earlier build withdrew, they say only that it "was later withdrawn".
-- An owner can hand their system to anyone on the team, but one that has a no only to someone who has accepted their invitation. The director can do so only while it has no answer and no yes that was ended by disabling its owner, and can add a system at any time.
+- Systems may change hands. An owner can hand their system to anyone on the team, but one that has a no only to someone who has accepted their invitation. The director can do so only while it has no answer and no yes that was ended by disabling its owner, and can add a system at any time.
+- A disabled owner who had answered keeps the system. If they've really left, the director scrubs and opens a new poll, choosing its systems and owners freely.
 - A director may own a system from its start, or be handed one by its owner. The handover form never offers them to themselves.
 - A handover's log line names both owners, unless it was saved before that was logged.
 - While the poll is open and the system is someone else's, an owner whom a director replaced is told on their board who moved it and who has it now. That goes by the log's latest line in which the system left them.
 - Any flight director can take over an open poll without its director's consent. A go that stands goes on standing.
 - The refusal to open a poll names the open one, and the page says so in place of the form. If saved data has several open, they keep working, and none is opened until all are closed.
 - A poll has 1 to 40 systems, with different names. A new one starts with the last one's systems and owners, and none of its answers.
-- Names of people, and of systems, are the same if they differ only in case, in the size of their spaces or in invisible characters. A name has to show something.
+- Names of people, and of systems, are the same if they differ only in case, in the size of their spaces or in invisible characters. Lookalike letters from other alphabets count as different. A name has to show something.
 - No two people have the same name. If ADMIN_NAME is taken, the new admin gets a number after it, as in "Admin 2".
 - The log is shown, searched and sorted 500 entries at a time.
 - A screen that hasn't heard from the server for 15 seconds says that it isn't live.
