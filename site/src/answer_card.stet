@@ -77,12 +77,15 @@ pub view AnswerCard(board: Board, station: Station) {
   </article>
 }
 
-// For a system that has no card now, since it has been moved or the poll has been closed.
-pub view LostNo(id: Str, system: Str) {
-  <div class="alert danger row lost" role="alert">
-    <span>"Your no for {system} isn't confirmed. Tell the director."</span>
-    <DismissButton id={id} system={system}/>
-  </div>
+// The warnings for systems that have no card now, since they've moved or the poll has closed.
+pub view LostNoes(board: Board) {
+  for station in board.stations if noes.has_failed(board.id, station.name) {
+    if station.is_mine and board.closing is none { continue }
+    <div class="alert danger row" role="alert">
+      <span>"Your no for {station.name} isn't confirmed. Tell the director."</span>
+      <DismissButton id={board.id} system={station.name}/>
+    </div>
+  }
 }
 
 view DismissButton(id: Str, system: Str) {

@@ -7,10 +7,10 @@ hgroup { display: flex; flex: 1 1 24rem; flex-flow: row wrap; gap: 0.15rem 0.75r
 
 /* This leaves room below for the connection's warning, a Hold and the headline. An owner with more
    cards than fit scrolls them by themselves. */
-.top { --room: 16rem; display: flex; flex-direction: column; gap: 0.75rem }
-.top:has(.cards) { max-height: max(15rem, 100svh - var(--look-bars) - var(--room)) }
+.top { --least: 11rem; --room: 16rem; display: flex; flex-direction: column; gap: 0.75rem }
+.top:has(.cards) { max-height: max(var(--least), 100svh - var(--look-bars) - var(--room)) }
 .cards { grid-auto-rows: max-content; overflow-y: auto }
-@media (max-width: 44rem) { .top { --room: 21rem } }
+@media (max-width: 44rem) { .top { --least: 15rem; --room: 21rem } }
 
 /* Otherwise a longer outlook could bring a scrollbar, which would move everything sideways. */
 @media (width > 44rem) { :global(html):has(.cards) { scrollbar-gutter: stable } }

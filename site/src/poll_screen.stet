@@ -1,7 +1,7 @@
 // One poll's board.
 import ../../share/wording
 import ../../src/polls { Board }
-import ./answer_card { AnswerCard, LostNo, ReasonForm }
+import ./answer_card { AnswerCard, LostNoes, ReasonForm }
 import ./clock { ConnectionWarning }
 import ./crew_dialogs { HandOverDialog }
 import ./director_tools { DirectorTools }
@@ -37,11 +37,9 @@ view PollScreen(id: Text, edit log_before: Int? = none) at "/polls/{id}" in Shel
       }
     </div>
     <ConnectionWarning/>
-    for station in @board.stations if noes.has_failed(id, station.name) and not @mine.has(station) {
-      <LostNo id={id} system={station.name}/>
-    }
     if @board.closing is some(closing) {
       <VerdictPanel verdict={verdict.of_board(@board, closing.at, clock.is_live)}/>
+      <LostNoes board={@board}/>
       <Briefing text={@board.briefing}/>
       <Timeline stations={@board.stations} now={closing.at} now_label="Closed"/>
     } else {
@@ -73,6 +71,7 @@ view OpenBoard(board: Board) {
   <VerdictPanel verdict={@outcome}>
     if board.is_mine and @needs_go { <GoButton board={board}/> }
   </VerdictPanel>
+  <LostNoes board={board}/>
   for station in board.stations if station.is_mine and station.answer is :no {
     <ReasonForm id={board.id} station={station}/>
   }
