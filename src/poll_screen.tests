@@ -1,6 +1,7 @@
 // Where things are on a board. These measure it in a real browser.
 import test_tabs { BrowserTab, css }
 import server/scenarios { move_clock, wait }
+import ./handovers
 import ./main { play }
 import ./model { Note, SystemName, Title }
 import ./setup { Assignment }
@@ -45,6 +46,20 @@ test "a No button stays put through a go, a hold, a clash and a lost connection"
       expect is_in_view(tab, ".verdict h2", height)
       expect headline == "Go for launch" or is_in_view(tab, ".alarm", height)
     }
+  })
+}
+
+test "nor does it move when the heading's words change, at midnight or with a new director" {
+  play(() => {
+    team = ready_team()
+    tab = team.open_board(team.wen)
+    tab.resize(390, 800)
+    place = tab.bounding_box("No for Weather")
+    person("Florentina", is_director: true).client.send(Server.handovers.take_over(team.poll_id))
+    move_clock(15h)
+    wait(6s)
+    expect tab.is_visible("Directed by Florentina · opened Mar 1 09:00")
+    expect tab.bounding_box("No for Weather") == place
   })
 }
 

@@ -9,6 +9,7 @@ hgroup { display: flex; flex: 1 1 24rem; flex-flow: row wrap; gap: 0.15rem 0.75r
    cards than fit scrolls them by themselves. */
 .top { --least: 11rem; --room: 16rem; display: flex; flex-direction: column; gap: 0.75rem }
 .top:has(.cards) { max-height: max(var(--least), 100svh - var(--look-bars) - var(--room)) }
+.top:has(.cards) hgroup p { flex: 1 1 14rem; min-width: 0; overflow: hidden; text-overflow: ellipsis; white-space: nowrap }
 .cards { grid-auto-rows: max-content; overflow-y: auto }
 @media (max-width: 44rem) { .top { --least: 15rem; --room: 21rem } }
 
