@@ -1,8 +1,7 @@
 # Notes
 
 ## Open questions
-- **May a silent owner's system reach the director by way of someone else?** Here it may. Dee can hand Weather to Bo, who as its owner can hand it to Dee, and a director can invite a Bo of their own. Or Flo can take over, hand it to Dee, and let Dee take over again. Each step is logged, and Wen's board tells her. The alternative is to let a replaced owner still say no.
-- **Should the log say that a go ran out?** Here it doesn't. The first change after that is logged with "The earlier go is withdrawn", though the summary says that the go had run out. The alternative is to word that line as the summary does.
+- **Should a new length move the due end of a go that no longer stands?** Here it doesn't, so that planning the next try can't redraw the last launch. A length that withdraws a go is the last to move its due end, even if that's then undone. The alternative is for the timeline always to draw the poll's present length.
 
 ## Rules that must always hold
 ### Who may see and do what
@@ -21,13 +20,16 @@
 
 ### The shared window
 - The window is exactly the moments at which every system's yes holds.
-- If the yeses share no moment, the board names each one that runs out before another begins.
+- If the yeses share no moment, the board names each one that runs out before another begins, once, against only the latest start.
 
 ### The go
 - Only a poll's director records a go, and only while the server's time lies inside every system's latest span.
 - A no that was saved a moment earlier blocks the go, whatever the director's screen shows.
 - A screen says "Go for launch" only while a go stands, by a board that the server read in the last 15 seconds. If it can't tell, it says "Go not confirmed". Otherwise, an open poll that has had a go says "Hold".
 - A go stands only for as long as every system stays ready. After any break, it takes a new go.
+- No go is recorded, or stands, unless every system's yes lasts beyond its launch's due end, which is one launch length after the go.
+- The board offers a go exactly when the answers, length and time allow one.
+- Only the director of an open poll changes its launch length.
 
 ### No way round an answer
 - No poll is opened while another is open, even by two directors at once.
@@ -48,17 +50,32 @@
 - A yes is in whole minutes, can't have ended already, and lies within 30 days of now. It may have begun already.
 - A typed time with no chosen day is the first such time since 8 hours ago, or for an end, since 8 hours before a start that's to come. So a start that has just passed is today's.
 - The home screen says that an owner's answer is needed for each of their systems that has no answer, a yes that has run out, or someone else's no.
+- A poll's launch length is in whole minutes from 0 to 720, and is shown on its board. A new poll's form offers the last one's, or 0, and polls from before there were lengths have 0.
+- A change of length is refused if the poll has changed since its form opened. The log gives the old and new lengths. Saving the same length changes nothing.
+- A refused go names each system that falls short. With a length above 0, the confirmation, the go's log line and "Go for launch" give the due end, to the second.
+- While no go stands and one is possible, now or later, it has to be recorded before the deadline, which is the window's end less the length. The timeline marks that and gives its time. With a length above 0 the outlook gives it too, and counts down to it once the window is open.
+- The earliest start is now, or the yeses' latest start if that's later. A yes is short if it ends at or before the earliest start plus the length, and the end that it needs is the first whole minute after that.
+- While no go stands, a short yes makes the headline "Window too short", on the board, the home screen and the yes form's preview. That ranks after a no, a clash and a yes that has run out, and before waiting.
+- With a length above 0 and no go standing, the board names each short yes with its owner and the end needed, whatever the headline. So does its card, unless it has run out.
+- A yes gets one line in the outlook: clashes first, then those that have run out, then the other short ones. Past five such lines, the rest are folded behind a control that counts them. If more than three systems share the latest start, a clash counts them in place of naming them.
+- While a go stands, the yes form's preview says whether the yes would leave it standing or withdraw it.
 - An owner's board warns them 10 minutes before their yes runs out. The app sends no mail about polls.
 - No answer, go, Hold or warning that the screen isn't live moves a No button. So an owner's cards come first, and the outlook, the form for a no's reason and the briefing follow them.
 - The headline and any Hold show without scrolling. An owner with more cards than that leaves room for, which on a phone is about two, scrolls the cards by themselves.
 - From a press on No, its card says that the no is being sent, and then, unless the board shows it saved, that it isn't confirmed. That stays until the owner dismisses it, or the board shows an answer of theirs that was saved after the press, from any device. It's kept on the device that was pressed, through a reload, and shows by itself if the system has moved or the poll has closed.
 - A go grows when its yeses are lengthened in time, so it can stand long after the window that the director confirmed.
+- Passing the deadline or the due end doesn't end a go, which runs out with the first yes. While it stands, a new length moves its due end, still counted from the go.
+- A new yes or length that leaves any yes ending at or before the due end is saved, and withdraws the go. Undoing it doesn't bring the go back.
+- Once a go has run out, the next change to a system or to the length is logged with when it ran out, and not as withdrawing it. Older lines keep their words.
+- The timeline marks the last go and its launch, up to the due end. On a closed poll, Fit takes them in.
 - A go doesn't end the poll, which stays open until its director closes it as launched or scrubbed.
 - A go is refused if anything in the poll has changed since the director pressed the button, even if all are still ready.
 - A poll can be closed as launched once it has had any go, since a launch is entered after the fact.
 - If the last go no longer stands, the closing form and the summary, of a scrub too, say when it first stopped, and whether it ran out or was withdrawn. For one that an earlier build withdrew, they say only that it "was later withdrawn".
 - Systems may change hands. An owner can hand their system to anyone on the team, but one that has a no only to someone who has accepted their invitation. The director can do so only while it has no answer and no yes that was ended by disabling its owner, and can add a system at any time.
 - A disabled owner who had answered keeps the system. If they've really left, the director scrubs and opens a new poll, choosing its systems and owners freely.
+- A yes that was ended by disabling its owner is shown as that, and not as no answer, until the system is answered for or handed over.
+- A silent owner's system may reach the director by way of someone else, which is a stated limit. Dee can hand Weather to Bo, who can hand it to Dee, or Flo can take over and hand it to Dee. Each step is logged, and Wen's board tells her.
 - A director may own a system from its start, or be handed one by its owner. The handover form never offers them to themselves.
 - A handover's log line names both owners, unless it was saved before that was logged.
 - While the poll is open and the system is someone else's, an owner whom a director replaced is told on their board who moved it and who has it now. That goes by the log's latest line in which the system left them.
@@ -68,4 +85,4 @@
 - Names of people, and of systems, are the same if they differ only in case, in the size of their spaces or in invisible characters. Lookalike letters from other alphabets count as different. A name has to show something.
 - No two people have the same name. If ADMIN_NAME is taken, the new admin gets a number after it, as in "Admin 2".
 - The log is shown, searched and sorted 500 entries at a time.
-- A screen that hasn't heard from the server for 15 seconds says that it isn't live.
+- A screen that hasn't heard from the server for 15 seconds says that it isn't live. Its outlook turns grey, but a Hold stays red.

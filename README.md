@@ -46,7 +46,7 @@ These hold for any board and any time:
 ### Where the proofs stop
 - They trust Stet's own store and sign-in, including that a disabled account can't call. A call can still fail for a full disk or a crash.
 - They're about the changes that this build makes. Rows that an earlier one saved aren't checked again. So close any open poll before you upgrade: its director could still take a system whose yes was struck before `is_struck` was saved.
-- An owner who hasn't answered yet can still be replaced, and two accounts can then get their system to the director. The first question in NOTES.md says how.
+- An owner who hasn't answered yet can still be replaced, and two accounts can then get their system to the director. NOTES.md says how.
 - A no binds only its own poll. Once that's closed, the next has whichever systems and owners its director chooses.
 - A screen's words are right for the board and the time that it has. Keeping those fresh, drawing the words, and sending back the revision that was shown are only tested.
 
