@@ -1,9 +1,4 @@
-// Scenes on data that an earlier build saved, with the layout in saved/0002. This build couldn't
-// make it, so old_store/ has its files. Dee recorded a go in each of four polls at 09:20:
-// - Attempt 1 was closed as launched at 09:50, after its go had run out.
-// - Attempt 2 was closed as launched at 09:20, after Wen's no.
-// - Attempt 3 is open. Wen said no, and handed Weather to Bo.
-// - Attempt 4 is open, with the answers of `Team.say_yes`.
+// Scenes on data that earlier builds saved. This build couldn't make it, so its files are kept.
 import gzip
 import test_tabs
 import server/scenarios { kill, move_clock, start, write_file }
@@ -18,18 +13,41 @@ import ./team { Person, Team }
 
 with scenarios, test_tabs
 
+type OldStore = four_polls | second_go
+
+// `four_polls` has the layout in saved/0002. Dee recorded a go in each poll at 09:20:
+// - Attempt 1 was closed as launched at 09:50, after its go had run out.
+// - Attempt 2 was closed as launched at 09:20, after Wen's no.
+// - Attempt 3 is open. Wen said no, and handed Weather to Bo.
+// - Attempt 4 is open, with the answers of `Team.say_yes`.
 const empty_journal: [u8] = embed "old_store/state.0"
 const journal: [u8] = embed "old_store/state.1.gz"
 const journal_end: [u8] = embed "old_store/state.end"
 const repeats: [u8] = embed "old_store/state.repeats"
 
+// `second_go` has the layout in saved/0004, and one open poll. Its first go ran out at 09:45. At
+// 09:46 Bo said yes until 11:00, and Dee recorded another, which runs out with Weather at 10:00.
+const later_empty_journal: [u8] = embed "old_store_0004/state.0"
+const later_journal: [u8] = embed "old_store_0004/state.1.gz"
+const later_repeats: [u8] = embed "old_store_0004/state.repeats"
+
 // Restarts the server on that data at 09:50, and returns the team of each poll, oldest first.
-fn old_polls() -> List<Team> {
+fn old_polls(store: OldStore = :four_polls) -> List<Team> {
   kill()
-  write_file("data/state.0", empty_journal)
-  write_file("data/state.1", gzip.decompress(journal, max_output: 100_000))
-  write_file("data/state.end", journal_end)
-  write_file("data/state.repeats", repeats)
+  match store {
+    :four_polls => {
+      write_file("data/state.0", empty_journal)
+      write_file("data/state.1", gzip.decompress(journal, max_output: 100_000))
+      write_file("data/state.end", journal_end)
+      write_file("data/state.repeats", repeats)
+    }
+    :second_go => {
+      write_file("data/state.0", later_empty_journal)
+      write_file("data/state.1", gzip.decompress(later_journal, max_output: 100_000))
+      write_file("data/state.repeats", later_repeats)
+    }
+  }
+
   move_clock(50m)
   start([])
 
@@ -91,5 +109,18 @@ test "a poll that's closed now says that its old go had ended, and when if that'
   play(() => {
     words: Text = "The last go was recorded on Mar 1 at 09:20:00, and {fate}."
     expect close_by_form(old_polls()[index], "09:55") == ([words], words)
+  })
+}
+
+test "a go from before there were launch lengths still stands, and its log keeps its words" {
+  play(() => {
+    team = copy old_polls(store: :second_go)[0]
+    expect outlook(team.open_board(team.cy))
+      == ["Go for launch", "Dee recorded the go at 09:46:00.", "First to run out: Weather."]
+    expect team.cy.client.send(Server.poll_log.lines(team.poll_id))[..3].map(it => it.what) == [
+      "Recorded a go, in the window 09:10 to 10:00.",
+      "Yes, 09:00 to 11:00. The earlier go is withdrawn.",
+      "Recorded a go, in the window 09:10 to 09:45.",
+    ]
   })
 }
