@@ -9,6 +9,7 @@ pub fn describes(entry: Entry, previous: Poll?, later: Poll) -> Bool {
   earlier = previous
     else return entry.event is :opened
       and not entry.withdrew_go
+      and entry.ran_out_at is none
       and later.revision == 1
       and later.opened_at == entry.at
       and later.systems.all((_, it) => it == System { owner_id: it.owner_id, revision: 1 })
@@ -19,6 +20,7 @@ pub fn describes(entry: Entry, previous: Poll?, later: Poll) -> Bool {
     and tells_of_director(entry, earlier, later)
     and tells_of_systems(entry, earlier, later)
     and tells_of_go(entry, earlier, later)
+    and tells_of_running_out(entry, later)
     and tells_of_closing(entry, earlier, later)
 }
 
@@ -76,6 +78,11 @@ fn tells_of_go(entry: Entry, earlier: Poll, later: Poll) -> Bool {
   earlier.go is some(go)
     and not go.is_withdrawn
     and later.go == Go { ..go, is_withdrawn: true, end: later.go?.end }
+}
+
+fn tells_of_running_out(entry: Entry, later: Poll) -> Bool {
+  if entry.withdrew_go and later.go?.end is some(:ran_out(at)) { return entry.ran_out_at == at }
+  entry.ran_out_at is none
 }
 
 // Whether the window runs from the last of the poll's starts to the first of its ends.

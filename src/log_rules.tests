@@ -118,6 +118,18 @@ test "an entry says whether it withdrew the go" {
   expect describes(entry, earlier, later) == withdrew_go
 }
 
+test "an entry says when the go had run out, just if it had" {
+  (until, truth) = each<(Moment, Moment?)>((nine + 1m, none), (nine - 5m, nine - 5m))
+  go = Go { at: nine - 30m, director_id: "dee" }
+  earlier = Poll { ..with_weather(yes_for(nine - 1h, until)), go }
+  var later = copy earlier
+  answer_weather(edit later)
+  later.revision += 1
+  ran_out_at = each<Moment?>(none, nine - 5m, nine)
+  entry = Entry { at: nine, author_id: "wen", event: :answered("Weather", :no, ""), ran_out_at }
+  expect describes(Entry { ..entry, withdrew_go: true }, earlier, later) == (ran_out_at == truth)
+}
+
 test "a closing is logged with its outcome and its note" {
   closing = Closing { outcome: :scrubbed, note: "Winds", at: nine }
   event = each(Event.closed(:launched, "Winds"), Event.closed(:scrubbed, ""))

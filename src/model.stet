@@ -147,6 +147,9 @@ pub data Entry {
   event: Event,
   withdrew_go: Bool = false,
   from_id: Text? = none,  // who had the system, in a handover. An earlier build didn't save this.
+
+  // When the go that this withdrew had run out, if it had. Nor did an earlier build save this.
+  ran_out_at: Moment? = none,
 }
 
 pub fn Entry.mentions(self, person_id: Str) -> Bool {

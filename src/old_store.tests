@@ -117,7 +117,7 @@ test "a go from before there were launch lengths still stands, and its log keeps
     team = copy old_polls(store: :second_go)[0]
     expect outlook(team.open_board(team.cy))
       == ["Go for launch", "Dee recorded the go at 09:46:00.", "First to run out: Weather."]
-    expect team.cy.client.send(Server.poll_log.lines(team.poll_id))[..3].map(it => it.what) == [
+    expect team.log()[..3] == [
       "Recorded a go, in the window 09:10 to 10:00.",
       "Yes, 09:00 to 11:00. The earlier go is withdrawn.",
       "Recorded a go, in the window 09:10 to 09:45.",

@@ -27,16 +27,20 @@ export query lines(user: User, db: State, id: Text, before: Int? = none) -> List
       :answered(system, _, _) | :added(system, _) | :handed_over(system, _) => system
       else => ""
     },
-    what: if entry.withdrew_go {
-      "{describe(db, entry)} The earlier go is withdrawn."
-    } else {
-      describe(db, entry)
-    },
+    what: describe(db, entry) + fate_of_go(entry),
     note: match entry.event {
       :answered(_, _, note) | :closed(_, note) => note
       else => ""
     },
   })
+}
+
+fn fate_of_go(entry: Entry) -> Text {
+  if entry.ran_out_at is some(at) {
+    return " The earlier go had run out at {wording.clock(at, entry.at)}."
+  }
+
+  if entry.withdrew_go { " The earlier go is withdrawn." } else { "" }
 }
 
 fn describe(db: State, entry: Entry) -> Text {

@@ -48,6 +48,17 @@ test "the log tells the whole story, newest first" {
   })
 }
 
+test "the first change after a go has run out says when it did" {
+  play(() => {
+    team = ready_team()
+    team.dee.client.send(team.go())
+    team.skip_to("09:50")
+    team.bo.client.send(team.yes("Batteries", "09:00", "11:00"))
+    team.wen.client.send(team.no("Weather"))
+    expect team.log()[..2] == ["No.", "Yes, 09:00 to 11:00. The earlier go had run out at 09:45."]
+  })
+}
+
 test "a closed poll keeps an invitee's name, whatever becomes of their invitation" {
   play(() => {
     (team, sam_id) = (Team(), invitee("Sam"))

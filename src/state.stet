@@ -54,13 +54,14 @@ pub fn State.record(
 
   poll.revision += 1
   withdrew_go = @polls.get(id)?.has_go() == true and not poll.has_go()
+  ran_out_at: Moment? = if withdrew_go and poll.go?.end is some(:ran_out(at)) { at } else { none }
   from_id: Text? = if event is :handed_over(name, _) {
     @polls.get(id)?.systems.get(name)?.owner_id
   } else {
     none
   }
 
-  entry = Entry { at: tx.now, author_id: tx.user_id, event, withdrew_go, from_id }
+  entry = Entry { at: tx.now, author_id: tx.user_id, event, withdrew_go, from_id, ran_out_at }
   @log.insert((id, poll.revision), entry)
   @polls.put(id, poll)
 }

@@ -13,6 +13,7 @@ import ./answers
 import ./server_time
 import ./decisions
 import ./closing
+import ./poll_log
 
 pub data Person { client: TestClient, id: Text }
 
@@ -38,6 +39,11 @@ pub fn Team.new() -> Team {
 }
 
 pub fn Team.board(self) -> Board { @dee.client.send(Server.polls.board(@poll_id)) }
+
+// What each of the log's lines says, newest first.
+pub fn Team.log(self) -> List<Text> {
+  @dee.client.send(Server.poll_log.lines(@poll_id)).map(line => line.what)
+}
 
 pub fn Team.station(self, system: Str) -> Station {
   @board().stations.first_where(it => it.name == system) else panic("there's no such system")
