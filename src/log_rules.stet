@@ -6,6 +6,7 @@ import ./model { Closing, Entry, Go, Poll, System }
 
 // `previous` is none for a poll that's being opened.
 pub fn describes(entry: Entry, previous: Poll?, later: Poll) -> Bool {
+  if entry.launch_minutes != later.launch_minutes { return false }
   earlier = previous
     else return entry.event is :opened
       and not entry.withdrew_go
@@ -18,6 +19,7 @@ pub fn describes(entry: Entry, previous: Poll?, later: Poll) -> Bool {
     and (later.title, later.briefing, later.opened_at)
       == (earlier.title, earlier.briefing, earlier.opened_at)
     and tells_of_director(entry, earlier, later)
+    and later.launch_minutes == earlier.launch_minutes
     and tells_of_systems(entry, earlier, later)
     and tells_of_go(entry, earlier, later)
     and tells_of_running_out(entry, later)

@@ -1,6 +1,7 @@
 // What a poll is made of, as it's saved.
 import calls
 import ../share/go_ends { GoEnd }
+import ../share/launches { LaunchMinutes }
 import ../share/readiness { Answer }
 import ../share/spans { Span }
 
@@ -63,6 +64,7 @@ pub data Poll {
   go: Go? = none,                      // the latest
   closing: Closing? = none,
   revision: Int = 0,  // the number of its latest log entry
+  launch_minutes: LaunchMinutes = 0,
 }
 
 pub fn Poll.system(self, name: Str) -> System {
@@ -150,6 +152,7 @@ pub data Entry {
 
   // When the go that this withdrew had run out, if it had. Nor did an earlier build save this.
   ran_out_at: Moment? = none,
+  launch_minutes: LaunchMinutes = 0,  // the poll's, after this change
 }
 
 pub fn Entry.mentions(self, person_id: Str) -> Bool {

@@ -115,6 +115,7 @@ test "a poll that's closed now says that its old go had ended, and when if that'
 test "a go from before there were launch lengths still stands, and its log keeps its words" {
   play(() => {
     team = copy old_polls(store: :second_go)[0]
+    expect team.board().launch_minutes == 0
     expect outlook(team.open_board(team.cy))
       == ["Go for launch", "Dee recorded the go at 09:46:00.", "First to run out: Weather."]
     expect team.log()[..3] == [

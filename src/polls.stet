@@ -1,6 +1,7 @@
 // What the page is told about the polls.
 import server/backend { Now, User }
 import ../share/go_ends { GoEnd }
+import ../share/launches { LaunchMinutes }
 import ../share/readiness { Answer }
 import ./access
 import ./account
@@ -35,6 +36,7 @@ pub data Board {
   opened_at: Moment,
   as_of: Moment,  // when the server read it, or for a closed poll, when that last changed
   revision: Int,
+  launch_minutes: LaunchMinutes,
   stations: List<Station>,
   go: RecordedGo?,
   closing: Ending?,
@@ -88,6 +90,7 @@ spec fn Board.is_true_to(self, poll: Poll, user: User, now: Moment) -> Bool {
     and @closing?.outcome == poll.closing?.outcome
     and @closing?.go_end == poll.closing?.go_end
     and @revision == poll.revision
+    and @launch_minutes == poll.launch_minutes
     and (poll.closing is not none or @as_of == now)
 }
 
@@ -102,6 +105,7 @@ fn shown(db: State, user: User, id: Str, poll: Poll, now: Moment) -> Board {
     opened_at: poll.opened_at,
     as_of: poll.closing?.at else now,
     revision: poll.revision,
+    launch_minutes: poll.launch_minutes,
     stations: poll.systems.map((name, system) => station(db, user, id, poll, name, system)),
     go: poll.go.map(go => RecordedGo {
       at: go.at,

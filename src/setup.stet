@@ -2,6 +2,7 @@
 import calls
 import unicode
 import server/backend { Tx, User }
+import ../share/launches { LaunchMinutes }
 import ../share/wording
 import ./access
 import ./account
@@ -36,12 +37,13 @@ export mutation open(
   title: Title,
   briefing: Note,
   systems: List<Assignment>,
+  launch_minutes: LaunchMinutes = 0,
 ) -> Text {
   access.check_may_direct(user)
   check_none_open(db, user)
   if systems.is_empty() { fail calls.invalid("A poll needs at least one system.") }
 
-  var poll = Poll { title, briefing, director_id: user.id, opened_at: tx.now }
+  var poll = Poll { title, briefing, director_id: user.id, opened_at: tx.now, launch_minutes }
   for i, system in systems {
     invariant poll.go is none and poll.closing is none
     invariant poll.systems.size == i <= max_systems

@@ -61,7 +61,16 @@ pub fn State.record(
     none
   }
 
-  entry = Entry { at: tx.now, author_id: tx.user_id, event, withdrew_go, from_id, ran_out_at }
+  entry = Entry {
+    at: tx.now,
+    author_id: tx.user_id,
+    event,
+    withdrew_go,
+    from_id,
+    ran_out_at,
+    launch_minutes: poll.launch_minutes,
+  }
+
   @log.insert((id, poll.revision), entry)
   @polls.put(id, poll)
 }

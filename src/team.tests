@@ -3,6 +3,7 @@ import calls { ExportCall, Seen }
 import test_tabs { BrowserTab }
 import time
 import server/scenarios { TestClient, move_clock }
+import ../share/launches { LaunchMinutes }
 import ../share/readiness { Answer }
 import ../share/spans { Span }
 import ./model { Outcome }
@@ -25,7 +26,7 @@ pub fn person(name: Str, is_director: Bool = false) -> Person {
 // Dee directs. Bo owns Batteries, Cy owns Cooling and Pointing, and Wen owns Weather.
 pub data Team { dee: Person, bo: Person, cy: Person, wen: Person, poll_id: Text }
 
-pub fn Team.new() -> Team {
+pub fn Team.new(launch_minutes: LaunchMinutes = 0) -> Team {
   (dee, bo, cy, wen) = (person("Dee", is_director: true), person("Bo"), person("Cy"), person("Wen"))
   systems = [
     Assignment { name: "Batteries", owner_id: bo.id },
@@ -34,7 +35,14 @@ pub fn Team.new() -> Team {
     Assignment { name: "Weather", owner_id: wen.id },
   ]
 
-  poll_id = dee.client.send(Server.setup.open("Attempt 1", "Aim for the dawn lull.", systems))
+  poll_id = dee.client.send(
+    Server.setup.open(
+      "Attempt 1",
+      "Aim for the dawn lull.",
+      systems,
+      launch_minutes: launch_minutes,
+    )
+  )
   Team { dee, bo, cy, wen, poll_id }
 }
 
@@ -96,8 +104,8 @@ pub fn Team.skip_to(self, clock: Str) {
 }
 
 // Returns a team for whom it's 09:20, and all are ready until 09:45.
-pub fn ready_team() -> Team {
-  team = Team()
+pub fn ready_team(launch_minutes: LaunchMinutes = 0) -> Team {
+  team = Team(launch_minutes: launch_minutes)
   team.say_yes()
   team.skip_to("09:20")
   team

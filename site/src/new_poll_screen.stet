@@ -1,9 +1,11 @@
 // The form with which a flight director opens a poll.
 import icons { Icon }
 import router
+import ../../share/launches { LaunchMinutes }
 import ../../share/wording
 import ../../src/polls { Board }
 import ../../src/setup { Teammate }
+import ./launch_length { LengthField }
 import ./layout { Field, Shell }
 import ../../src/account
 
@@ -38,11 +40,15 @@ view NewPollScreen() at "/new-poll" in Shell {
     <p class="alert">{wording.close_first(@open_titles)}</p>
     <p><a href="/">"Go to the polls"</a></p>
   } else {
-    <NewPollForm start={first_rows(@boards.first())} teammates={@teammates}/>
+    <NewPollForm
+      start={first_rows(@boards.first())}
+      launch_minutes={@boards.first()?.launch_minutes else 0}
+      teammates={@teammates}
+    />
   }
 }
 
-view NewPollForm(start: List<Row>, teammates: List<Teammate>) {
+view NewPollForm(start: List<Row>, launch_minutes: LaunchMinutes, teammates: List<Teammate>) {
   var rows = start
   var next_id: Int = start.size
 
@@ -68,6 +74,7 @@ view NewPollForm(start: List<Row>, teammates: List<Teammate>) {
         placeholder="What the team should know before they answer"
       ></textarea>
     </label>
+    <LengthField offered={launch_minutes}/>
     <fieldset name="systems">
       <legend>"Systems"</legend>
       for i, row in @rows {

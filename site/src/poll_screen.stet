@@ -6,6 +6,7 @@ import ./clock { ConnectionWarning }
 import ./crew_dialogs { HandOverDialog }
 import ./director_tools { DirectorTools }
 import ./go_button { GoButton }
+import ./launch_length { LaunchLength }
 import ./layout { Shell }
 import ./log_table { LogTable }
 import ./noes
@@ -41,6 +42,7 @@ view PollScreen(id: Text, edit log_before: Int? = none) at "/polls/{id}" in Shel
       <VerdictPanel verdict={verdict.of_board(@board, closing.at, clock.is_live)}/>
       <LostNoes board={@board}/>
       <Briefing text={@board.briefing}/>
+      <LaunchLength board={@board}/>
       <Timeline stations={@board.stations} now={closing.at} now_label="Closed"/>
     } else {
       <OpenBoard board={@board}/>
@@ -81,6 +83,7 @@ view OpenBoard(board: Board) {
     </p>
   }
   <Briefing text={board.briefing}/>
+  <LaunchLength board={board}/>
   <Timeline stations={board.stations} now={clock.now} on.hand_over={@handing_over = value}/>
   if board.stations.first_where(it => it.name == @handing_over) is some(station) {
     <HandOverDialog

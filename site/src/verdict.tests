@@ -37,6 +37,7 @@ fn board_of(said: [Said], go: RecordedGo?) -> Board {
     opened_at: nine,
     as_of: nine,
     revision: 1,
+    launch_minutes: 0,
     stations: List.filled_by(said.size, i => station(i, said[i])),
     go,
     closing: none,

@@ -1,0 +1,4 @@
+// The time that a launch takes, and which yeses leave room for it.
+
+// A form shows the message that follows the `where`.
+pub type LaunchMinutes = Int where 0 <= it <= 720, "Enter whole minutes, from 0 to 720."
