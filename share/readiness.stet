@@ -8,6 +8,10 @@ pub fn Answer.span(self) -> Span? {
   if self is :yes(span) { span } else { none }
 }
 
+pub fn Answer.lasts_beyond(self, moment: Moment) -> Bool {
+  self is :yes(span) and moment < span.until
+}
+
 // What an answer means at one moment.
 pub type Standing = unanswered | no | not_yet | ready | ran_out
 

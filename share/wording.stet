@@ -23,6 +23,10 @@ pub fn clock(moment: Moment, now: Moment) -> Text {
   day_and_time(moment)
 }
 
+pub fn clock_to_the_second(moment: Moment, now: Moment) -> Text {
+  "{clock(moment, now)}:{time.time_of_day(moment).second.zero_pad(2)}"
+}
+
 fn day_and_time(moment: Moment) -> Text { "{day(moment)} {hour_and_minute(moment)}" }
 
 // If the start has a day then so does the end, which would otherwise be read as on the same one.
@@ -58,6 +62,7 @@ pub fn close_first(titles: [Text]) -> Text {
 
 expect clock(Moment.epoch() + 9h + 5m, Moment.epoch()) == "09:05"
 expect clock(Moment.epoch() + 24h, Moment.epoch() + 23h) == "Jan 2 00:00"
+expect clock_to_the_second(Moment.epoch() + 24h + 5s, Moment.epoch()) == "Jan 2 00:00:05"
 expect [59s, 119s, 1h, 26h + 5m].map(length) == ["under 1 min", "1 min", "1 h", "26 h 5 min"]
 expect [5s, 59m + 59s, 61m].map(countdown) == ["0 min 05 s", "59 min 59 s", "1 h 1 min"]
 expect listed(["A"]) == "A" and listed(["A", "B", "C"]) == "A, B and C"

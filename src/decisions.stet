@@ -1,6 +1,7 @@
 // What a poll's director decides.
 import calls { Seen }
 import server/backend { Tx, User }
+import ../share/launches
 import ../share/readiness
 import ../share/spans { Span }
 import ../share/wording
@@ -10,9 +11,13 @@ import ./model { Go, Poll, System }
 import ./roles { Role }
 import ./state { State }
 
-spec fn is_all_ready(poll: Poll, now: Moment) -> Bool {
+// Whether every system is ready now, and will still be at the end of a launch that starts now.
+spec fn allows_launch(poll: Poll, now: Moment) -> Bool {
   poll.systems.size > 0 and every _, system in poll.systems {
-    system.reply is some(reply) and reply.answer is :yes(span) and span.from <= now < span.until
+    system.reply is some(reply)
+      and reply.answer is :yes(span)
+      and span.from <= now
+      and now + 1m * poll.launch_minutes < span.until
   }
 }
 
@@ -25,7 +30,7 @@ export mutation record_go(user: User, edit db: State, edit tx: Tx, id: Text, see
       and saved.closing is none
       and saved.director_id == user.id
       and user.role >= Role.director.rank()
-      and is_all_ready(saved, tx.now)
+      and allows_launch(saved, tx.now)
       and saved.go?.is_withdrawn != false
       and saved.revision == seen.value)
   claim if succeeds {
@@ -33,11 +38,11 @@ export mutation record_go(user: User, edit db: State, edit tx: Tx, id: Text, see
   }
 
   var poll = access.poll_to_direct(db, user, id)
-  window = open_window(poll, tx.now)
-  if poll.has_go() {
+  if poll.has_go() and poll.is_all_ready(tx.now) {
     fail calls.invalid("The go has already been recorded, and it still stands.")
   }
 
+  window = open_window(poll, tx.now)
   seen.check_unchanged(
     poll.revision,
     message: "The go wasn't recorded, because the poll has just changed. Everyone is still ready, so check the board and press again.",
@@ -47,22 +52,33 @@ export mutation record_go(user: User, edit db: State, edit tx: Tx, id: Text, see
   db.record(tx, id, poll, :go(window))
 }
 
-// Returns the window that `now` is in, or else says who isn't ready.
+// Returns the window that a launch from `now` fits in, or else says who is in the way.
 fn open_window(poll: Poll, now: Moment) -> Span {
-  claim succeeds == is_all_ready(poll, now)
+  claim succeeds == allows_launch(poll, now)
   claim if succeeds { log_rules.is_shared(result, poll) }
 
-  if readiness.outlook(poll.answers(), now) is :open(window) { return window }
-  reasons = poll.systems.map((name, system) => obstacle(name, system, now)).filter_map(it => it)
-  fail calls.invalid("The go wasn't recorded: {wording.listed(reasons)}.")
+  (answers, due_end) = (poll.answers(), launches.due_end(now, poll.launch_minutes))
+  if readiness.window(answers) is some(window) and window.from <= now and due_end < window.until {
+    return window
+  }
+
+  reasons = poll.systems.map((name, system) => obstacle(name, system, now, due_end))
+  var message: Text = "The go wasn't recorded: {wording.listed(reasons.filter_map(it => it))}."
+  if answers.any(answer => answer.lasts_beyond(now) and not answer.lasts_beyond(due_end)) {
+    message += " The launch would be due to end at {wording.clock_to_the_second(due_end, now)}."
+  }
+
+  fail calls.invalid(message)
 }
 
-fn obstacle(name: Str, system: System, now: Moment) -> Text? {
+fn obstacle(name: Str, system: System, now: Moment, due_end: Moment) -> Text? {
   match system.answer() {
     :unanswered => "{name} hasn't answered"
     :no => "{name} has said no"
     :yes(span) if now < span.from => "{name} isn't ready until {wording.clock(span.from, now)}"
     :yes(span) if span.until <= now => "{name} ran out at {wording.clock(span.until, now)}"
+    :yes(span) if span.until <= due_end =>
+      "{name} runs out too soon ({wording.clock(span.until, now)})"
     :yes(_) => none
   }
 }

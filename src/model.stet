@@ -36,8 +36,9 @@ pub fn System.has_yes_from(self, person_id: Str) -> Bool {
   @owner_id == person_id and @answer() is :yes(_)
 }
 
-// A go is withdrawn by the first change that finds or leaves a system not ready. So it stands at a
-// given moment if it isn't withdrawn and every system is ready.
+// A go is withdrawn by the first change that finds or leaves a system not ready, or leaves a yes
+// that doesn't outlast the launch. So it stands at a given moment if it isn't withdrawn and every
+// system is ready.
 pub data Go {
   at: Moment,
   director_id: Text,
@@ -79,15 +80,22 @@ pub fn Poll.go_end(self, now: Moment) -> GoEnd? {
   go_ends.find((try @go).saved_end(), @answers(), now)
 }
 
-fn Poll.is_all_ready(self, now: Moment) -> Bool {
+pub fn Poll.is_all_ready(self, now: Moment) -> Bool {
   @systems.all((_, system) => system.answer().standing_at(now) is :ready)
+}
+
+// Whether everyone is ready now, and will still be at the due end of the last go's launch.
+fn Poll.bears_out_go(self, now: Moment) -> Bool {
+  go = @go else return false
+  due_end = launches.due_end(go.at, @launch_minutes)
+  @is_all_ready(now) and @systems.all((_, system) => system.answer().lasts_beyond(due_end))
 }
 
 // Adds a system, or changes one.
 pub fn Poll.put_system(edit self, name: Str, owner_id: Str, take reply: Reply?, now: Moment) {
   (was_all_ready, ended) = (@is_all_ready(now), @go_end(now))
   @systems[name] = System { owner_id, reply, revision: @revision + 1, is_struck: false }
-  if not (was_all_ready and @is_all_ready(now)) { @withdraw_go(ended, now) }
+  if not (was_all_ready and @bears_out_go(now)) { @withdraw_go(ended, now) }
 }
 
 pub fn Poll.strike_yeses(edit self, owner_id: Str, now: Moment) {

@@ -1,6 +1,7 @@
 // A poll's log, in words.
 import fields
 import server/backend { User }
+import ../share/launches
 import ../share/wording
 import ./access
 import ./account { name_of }
@@ -35,6 +36,12 @@ export query lines(user: User, db: State, id: Text, before: Int? = none) -> List
   })
 }
 
+fn launch_of(go: Entry) -> Text {
+  if go.launch_minutes == 0 { return "" }
+  due_end = launches.due_end(go.at, go.launch_minutes)
+  " The launch is due to end at {wording.clock_to_the_second(due_end, go.at)}."
+}
+
 fn fate_of_go(entry: Entry) -> Text {
   if entry.ran_out_at is some(at) {
     return " The earlier go had run out at {wording.clock(at, entry.at)}."
@@ -54,7 +61,8 @@ fn describe(db: State, entry: Entry) -> Text {
     :handed_over(_, owner_id) => "Handed it to {name_of(db, owner_id)}."
     :took_over => "Took over as director."
     :disabled(owner_id) => "Disabled {name_of(db, owner_id)}'s account, which ends their yeses."
-    :go(window) => "Recorded a go, in the window {wording.from_to(window, entry.at)}."
+    :go(window) =>
+      "Recorded a go, in the window {wording.from_to(window, entry.at)}.{launch_of(entry)}"
     :closed(outcome, _) => "Closed the poll as {outcome.name}."
   }
 }

@@ -117,6 +117,23 @@ pub fn go_ends_at_a_break(previous: Poll?, next: Poll?, now: Moment) -> Bool {
     or (is_inside_every_span(earlier, now) and is_inside_every_span(later, now))
 }
 
+// A change that touches the go, the systems or the length leaves no go without time for its launch.
+pub fn leaves_time_for_launch(previous: Poll?, next: Poll?) -> Bool {
+  later = next else return true
+  has_time_for_launch(later)
+    or (previous is some(earlier)
+      and (later.go, later.launch_minutes) == (earlier.go, earlier.launch_minutes)
+      and later.systems.all((name, system) => earlier.systems.get(name) == system))
+}
+
+// Whether every system's yes lasts beyond the due end of any go that isn't withdrawn.
+pub fn has_time_for_launch(poll: Poll) -> Bool {
+  go = poll.go else return true
+  go.is_withdrawn or poll.systems.all((_, system) => {
+    end_of_yes(system) is some(until) and go.at + 1m * poll.launch_minutes < until
+  })
+}
+
 // A go that a change withdraws has either run out already, or ends with that change.
 pub fn saves_end_of_go(previous: Poll?, next: Poll?, now: Moment) -> Bool {
   (some(earlier), some(later)) = (previous, next) else return true

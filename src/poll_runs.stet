@@ -14,6 +14,7 @@ spec fn Change.is_allowed(self, earlier: Poll) -> Bool {
     and poll_rules.takes_no_system(earlier, @poll, @user_id)
     and poll_rules.forgets_no_answer(earlier, @poll, @user_id)
     and poll_rules.has_rightful_go(earlier, @poll, @user_id, @may_direct, @now)
+    and poll_rules.leaves_time_for_launch(earlier, @poll)
 }
 
 spec fn poll_after(start: Poll, run: [Change], count: Int) -> Poll {
@@ -54,4 +55,20 @@ pub proof fn nobody_stands_in(start: Poll, name: Str, user_id: Str, run: [Change
     and (system.reply is none or system.reply == start.systems.get(name)?.reply)
 
   if count > 0 { nobody_stands_in(start, name, user_id, run, count - 1) }
+}
+
+// A poll starts with no go. Whatever anyone then does, no go stands with a yes that runs out during
+// its launch.
+pub proof fn no_launch_is_cut_short(start: Poll, run: [Change], count: Size) {
+  require poll_rules.has_time_for_launch(start) and count <= run.size
+  require every i, change in run { change.is_allowed(poll_after(start, run, i)) }
+
+  spec end = poll_after(start, run, count)
+  claim if end.go is some(go) and not go.is_withdrawn {
+    every _, system in end.systems {
+      system.answer() is :yes(span) and go.at + 1m * end.launch_minutes < span.until
+    }
+  }
+
+  if count > 0 { no_launch_is_cut_short(start, run, count - 1) }
 }

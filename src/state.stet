@@ -210,6 +210,13 @@ pub State is saved_state.Stored {
     kept_unbroken = tx.keeps_rule("a go doesn't outlast a break in readiness", unbroken_go)
     proved require kept_unbroken
 
+    has_time = polls.all_changes(before.polls, (_, previous, next) => {
+      poll_rules.leaves_time_for_launch(previous, next)
+    })
+
+    kept_time = tx.keeps_rule("every yes outlasts the launch of a go that stands", has_time)
+    proved require kept_time
+
     end_is_saved = polls.all_changes(before.polls, (_, previous, next) => {
       poll_rules.saves_end_of_go(previous, next, tx.now)
     })

@@ -228,6 +228,25 @@ test "a go doesn't outlast a break in readiness" {
   }) == "a go doesn't outlast a break in readiness"
 }
 
+const time_rule = "every yes outlasts the launch of a go that stands"
+
+test "no go is recorded unless every yes outlasts its launch" {
+  (until, rule) = each((nine + 20m + 1ms, ""), (nine + 20m, time_rule))
+  start = Poll { ..with_weather(yes_for(nine, until)), launch_minutes: 20 }
+  event = Event.go(Span { from: nine, until })
+  expect stopped_by("dee", start: start, event: event, poll => record_go(edit poll)) == rule
+}
+
+test "no go is left standing by a yes that doesn't outlast its launch" {
+  start = Poll { ..with_go_until(nine + 1h), launch_minutes: 40 }
+  (until, rule) = each((nine + 10m + 1ms, ""), (nine + 10m, time_rule))
+  answer = yes_for(nine, until)
+  expect stopped_by("wen", start: start, event: :answered("Weather", answer, ""), poll => {
+    poll.put_system("Weather", "wen", reply_by("wen", answer), nine)
+    poll.go = start.go
+  }) == rule
+}
+
 // Returns a poll with a go, in which Wen's yes lasts until this time and Bo's for another hour.
 fn with_go_until(until: Moment) -> Poll {
   Poll { ..with_weather(yes_for(nine - 1h, until)), go: Go { at: nine - 30m, director_id: "dee" } }
