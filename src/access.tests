@@ -61,6 +61,7 @@ test "someone who has left can do nothing in the poll that they direct and answe
       Server.handovers.take_over(id),
       Server.setup.add_system(id, Assignment { name: "Telemetry", owner_id: team.bo.id }),
       Server.decisions.record_go(id, Seen.of(6)),
+      Server.decisions.set_launch_length(id, Seen.of(6), 20),
       Server.closing.close(id, Seen.of(6), :scrubbed, ""),
     ] {
       expect dee.send(call) fails e and e.kind is :signed_out
@@ -159,5 +160,6 @@ fn give_a_system(director: TestClient, owner: TestClient, owner_id: Str, relief_
   director.send(Server.decisions.record_go(id, Seen.of(2)))
   owner.send(Server.answers.say_no(id, "Weather", ""))
   owner.send(Server.handovers.hand_over(id, "Weather", Seen.of(4), relief_id))
-  director.send(Server.closing.close(id, Seen.of(5), :scrubbed, ""))
+  director.send(Server.decisions.set_launch_length(id, Seen.of(5), 20))
+  director.send(Server.closing.close(id, Seen.of(6), :scrubbed, ""))
 }

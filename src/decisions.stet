@@ -1,13 +1,13 @@
 // What a poll's director decides.
 import calls { Seen }
 import server/backend { Tx, User }
-import ../share/launches
+import ../share/launches { LaunchMinutes }
 import ../share/readiness
 import ../share/spans { Span }
 import ../share/wording
 import ./access
 import ./log_rules
-import ./model { Go, Poll, System }
+import ./model { Event, Go, Poll, System }
 import ./roles { Role }
 import ./state { State }
 
@@ -81,4 +81,36 @@ fn obstacle(name: Str, system: System, now: Moment, due_end: Moment) -> Text? {
       "{name} runs out too soon ({wording.clock(span.until, now)})"
     :yes(_) => none
   }
+}
+
+// `seen` is the poll's revision, since whether this withdraws a go depends on every answer.
+export mutation set_launch_length(
+  user: User,
+  edit db: State,
+  edit tx: Tx,
+  id: Text,
+  seen: Seen<Int>,
+  launch_minutes: LaunchMinutes,
+) {
+  claim succeeds
+    == (old db.polls.row(id) is some(saved)
+      and saved.closing is none
+      and saved.director_id == user.id
+      and user.role >= Role.director.rank()
+      and saved.revision == seen.value)
+  claim if succeeds { db.polls.row(id)?.launch_minutes == launch_minutes }
+  claim if old db.polls.row(id)?.launch_minutes == launch_minutes {
+    identical(db.polls.row(id), old db.polls.row(id))
+  }
+
+  var poll = access.poll_to_direct(db, user, id)
+  seen.check_unchanged(
+    poll.revision,
+    message: "The poll has just changed, so the length wasn't saved. Check the board, and press again.",
+  )
+
+  if launch_minutes == poll.launch_minutes { return }
+  event = Event.changed_length(poll.launch_minutes, launch_minutes)
+  poll.set_launch_minutes(launch_minutes, tx.now)
+  db.record(tx, id, poll, event)
 }

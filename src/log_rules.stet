@@ -19,7 +19,7 @@ pub fn describes(entry: Entry, previous: Poll?, later: Poll) -> Bool {
     and (later.title, later.briefing, later.opened_at)
       == (earlier.title, earlier.briefing, earlier.opened_at)
     and tells_of_director(entry, earlier, later)
-    and later.launch_minutes == earlier.launch_minutes
+    and tells_of_length(entry, earlier, later)
     and tells_of_systems(entry, earlier, later)
     and tells_of_go(entry, earlier, later)
     and tells_of_running_out(entry, later)
@@ -29,6 +29,11 @@ pub fn describes(entry: Entry, previous: Poll?, later: Poll) -> Bool {
 fn tells_of_director(entry: Entry, earlier: Poll, later: Poll) -> Bool {
   if entry.event is not :took_over { return later.director_id == earlier.director_id }
   later.director_id == entry.author_id and earlier.director_id != entry.author_id
+}
+
+fn tells_of_length(entry: Entry, earlier: Poll, later: Poll) -> Bool {
+  :changed_length(from, to) = entry.event else return later.launch_minutes == earlier.launch_minutes
+  from != to and (from, to) == (earlier.launch_minutes, later.launch_minutes)
 }
 
 // A system that changes takes the entry's number as its revision, by which an old screen is known.
@@ -60,7 +65,7 @@ fn tells_of_systems(entry: Entry, earlier: Poll, later: Poll) -> Bool {
       is_ended = was.owner_id == owner_id and was.reply?.answer is some(:yes(_))
       system == if is_ended { System { owner_id, revision, is_struck: true } } else { was }
     })
-    :took_over | :go(_) | :closed(_, _) =>
+    :took_over | :go(_) | :closed(_, _) | :changed_length(_, _) =>
       later.systems.all((name, system) => earlier.systems.get(name) == system)
   }
 }
@@ -79,7 +84,9 @@ fn tells_of_go(entry: Entry, earlier: Poll, later: Poll) -> Bool {
   if not entry.withdrew_go { return later.go == earlier.go }
   earlier.go is some(go)
     and not go.is_withdrawn
-    and later.go == Go { ..go, is_withdrawn: true, end: later.go?.end }
+    and later.go is some(ended)
+    and ended
+      == Go { ..go, is_withdrawn: true, end: ended.end, launch_minutes: ended.launch_minutes }
 }
 
 fn tells_of_running_out(entry: Entry, later: Poll) -> Bool {

@@ -15,6 +15,8 @@ test "no event can be logged for a poll that stays as it was" {
     Event.added("Weather", "wen"),
     Event.handed_over("Weather", "bo"),
     Event.took_over,
+    Event.changed_length(0, 0),
+    Event.changed_length(0, 20),
     Event.go(Span { from: nine, until: nine + 1h }),
     Event.closed(:scrubbed, ""),
   )
@@ -54,6 +56,14 @@ test "a handover is logged with both of its owners" {
   for untrue in [copy entry, Entry { ..entry, from_id: "dee" }] {
     expect not describes(untrue, sample_poll(), later)
   }
+}
+
+test "a change of length is logged with the old one and the new" {
+  event = each(Event.changed_length(5, 20), Event.changed_length(0, 25), Event.added("New", "bo"))
+  expect stopped_by("dee", event: event, poll => {
+    if event is :added(_, _) { poll.put_system("New", "bo", none, nine) }
+    poll.set_launch_minutes(20, nine)
+  }) == rule
 }
 
 type Extra = title | briefing | revision | owner | system

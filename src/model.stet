@@ -44,6 +44,9 @@ pub data Go {
   director_id: Text,
   is_withdrawn: Bool = false,
   end: GoEnd? = none,  // saved as it's withdrawn, by when it may already have run out
+
+  // The length that its launch last had. That's the poll's until it's withdrawn, and is saved then.
+  launch_minutes: LaunchMinutes = 0,
 }
 
 pub fn Go.saved_end(self) -> GoEnd? {
@@ -98,6 +101,13 @@ pub fn Poll.put_system(edit self, name: Str, owner_id: Str, take reply: Reply?, 
   if not (was_all_ready and @bears_out_go(now)) { @withdraw_go(ended, now) }
 }
 
+// A go that has already run out keeps the due end that it had.
+pub fn Poll.set_launch_minutes(edit self, minutes: LaunchMinutes, now: Moment) {
+  if @go_end(now) is some(ended) { @withdraw_go(ended, now) }
+  @launch_minutes = minutes
+  if not @bears_out_go(now) { @withdraw_go(none, now) }
+}
+
 pub fn Poll.strike_yeses(edit self, owner_id: Str, now: Moment) {
   @withdraw_go(@go_end(now), now)
   struck = System { owner_id, revision: @revision + 1, is_struck: true }
@@ -136,7 +146,12 @@ fn without_yeses(systems: Map<Text, System>, struck: System) -> Map<Text, System
 // `ended` says how the go had ended before this change, if it had.
 fn Poll.withdraw_go(edit self, take ended: GoEnd?, now: Moment) {
   if @go is some(go) and not go.is_withdrawn {
-    @go = Go { ..go, is_withdrawn: true, end: ended else GoEnd.withdrawn(now) }
+    @go = Go {
+      ..go,
+      is_withdrawn: true,
+      end: ended else GoEnd.withdrawn(now),
+      launch_minutes: @launch_minutes,
+    }
   }
 }
 
@@ -149,6 +164,7 @@ pub type Event =
   | disabled(owner_id: Text)
   | go(window: Span)
   | closed(outcome: Outcome, note: Note)
+  | changed_length(from: LaunchMinutes, to: LaunchMinutes)
 
 // One line of a poll's log.
 pub data Entry {
@@ -166,6 +182,7 @@ pub data Entry {
 pub fn Entry.mentions(self, person_id: Str) -> Bool {
   @author_id == person_id or @from_id == person_id or match @event {
     :added(_, owner_id) | :handed_over(_, owner_id) | :disabled(owner_id) => owner_id == person_id
-    :opened | :answered(_, _, _) | :took_over | :go(_) | :closed(_, _) => false
+    :opened | :answered(_, _, _) | :took_over | :go(_) | :closed(_, _) | :changed_length(_, _) =>
+      false
   }
 }

@@ -64,5 +64,6 @@ fn describe(db: State, entry: Entry) -> Text {
     :go(window) =>
       "Recorded a go, in the window {wording.from_to(window, entry.at)}.{launch_of(entry)}"
     :closed(outcome, _) => "Closed the poll as {outcome.name}."
+    :changed_length(from, to) => "Changed the launch length from {from} to {to} min."
   }
 }

@@ -22,6 +22,11 @@ pub fn has_rightful_director(previous: Poll?, next: Poll?, user_id: Str, may_dir
   next?.director_id == previous?.director_id or (may_direct and next?.director_id == user_id)
 }
 
+pub fn has_rightful_length(previous: Poll?, next: Poll?, user_id: Str, may_direct: Bool) -> Bool {
+  (some(earlier), some(later)) = (previous, next) else return true
+  later.launch_minutes == earlier.launch_minutes or (may_direct and earlier.director_id == user_id)
+}
+
 // A reply that appears, or takes another's place, is from whoever owned the system beforehand. A no
 // can only be replaced, and the next rule says who may take a yes off the board.
 pub fn only_owners_answer(previous: Poll?, next: Poll?, user_id: Str) -> Bool {
@@ -98,7 +103,9 @@ pub fn has_rightful_go(
   if later.go == earlier.go { return true }
   if earlier.go is some(go)
       and not go.is_withdrawn
-      and later.go == Go { ..go, is_withdrawn: true, end: later.go?.end } {
+      and later.go is some(ended)
+      and ended
+        == Go { ..go, is_withdrawn: true, end: ended.end, launch_minutes: ended.launch_minutes } {
     return true
   }
 
@@ -134,12 +141,16 @@ pub fn has_time_for_launch(poll: Poll) -> Bool {
   })
 }
 
-// A go that a change withdraws has either run out already, or ends with that change.
+// A go that a change withdraws has either run out already, or ends with that change. It keeps the
+// length that its launch had then.
 pub fn saves_end_of_go(previous: Poll?, next: Poll?, now: Moment) -> Bool {
   (some(earlier), some(later)) = (previous, next) else return true
   if earlier.go?.is_withdrawn != false or later.go?.is_withdrawn != true { return true }
-  if has_run_out(earlier, now) { return is_first_end(later.go?.end, earlier) }
-  later.go?.end == GoEnd.withdrawn(now)
+  if has_run_out(earlier, now) {
+    is_first_end(later.go?.end, earlier) and later.go?.launch_minutes == earlier.launch_minutes
+  } else {
+    later.go?.end == GoEnd.withdrawn(now) and later.go?.launch_minutes == later.launch_minutes
+  }
 }
 
 pub fn closes_with_end_of_go(previous: Poll?, next: Poll?, now: Moment) -> Bool {

@@ -141,6 +141,13 @@ pub State is saved_state.Stored {
       tx.keeps_rule("only a flight director takes charge of a poll", rightful_director)
     proved require kept_director
 
+    rightful_length = polls.all_changes(before.polls, (_, previous, next) => {
+      poll_rules.has_rightful_length(previous, next, user_id, may_direct)
+    })
+
+    kept_length = tx.keeps_rule("only the director changes the launch length", rightful_length)
+    proved require kept_length
+
     // An earlier build may have left several open, so this only tests a poll as it's opened.
     opened_alone = polls.all_changes(before.polls, (id, previous, _) => {
       previous is not none

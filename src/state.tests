@@ -1,6 +1,7 @@
 // These tests break each rule in `State.rules` on purpose. The mutations never do, so nothing else
 // would notice if a rule were weakened or removed.
 import ../share/go_ends { GoEnd }
+import ../share/launches { LaunchMinutes }
 import ../share/readiness { Answer }
 import ../share/spans { Span }
 import ./model { Closing, Go, Reply, System }
@@ -78,6 +79,12 @@ test "only a flight director takes charge of a poll" {
 
   own_poll = Poll { ..sample_poll(), director_id: "bo" }
   expect broken_by("bo", current => current.record(tx_for("bo"), "2", own_poll, :opened)) == rule
+}
+
+test "only the director changes the launch length" {
+  (user_id, event) = (each("dee", "flo", "bo"), Event.changed_length(0, 20))
+  expect stopped_by(user_id, event: event, poll => poll.set_launch_minutes(20, nine))
+    == if user_id == "dee" { "" } else { "only the director changes the launch length" }
 }
 
 test "no poll or system is ever dropped" {
@@ -245,6 +252,26 @@ test "no go is left standing by a yes that doesn't outlast its launch" {
     poll.put_system("Weather", "wen", reply_by("wen", answer), nine)
     poll.go = start.go
   }) == rule
+}
+
+test "no go is left standing by a length that a yes doesn't outlast" {
+  (minutes, rule) = each<(LaunchMinutes, Str)>((39, ""), (40, time_rule))
+  start = with_go_until(nine + 10m)
+  expect stopped_by("dee", start: start, event: :changed_length(0, minutes), poll => {
+    poll.launch_minutes = minutes
+  }) == rule
+}
+
+test "a withdrawn go keeps the length that its launch had when it ended" {
+  (until, truth) = each((nine + 10m, 60), (nine - 5m, 20))
+  start = Poll { ..with_go_until(until), launch_minutes: 20 }
+  launch_minutes = each<LaunchMinutes>(0, 20, 60)
+  broken = stopped_by("dee", start: start, event: :changed_length(20, 60), poll => {
+    poll.set_launch_minutes(60, nine)
+    poll.go = poll.go.map(go => Go { ..go, launch_minutes })
+  })
+
+  expect if launch_minutes == truth { broken == "" } else { broken.starts_with("a withdrawn go") }
 }
 
 // Returns a poll with a go, in which Wen's yes lasts until this time and Bo's for another hour.

@@ -78,6 +78,10 @@ pub fn Team.go(self) -> ExportCall<()> {
   Server.decisions.record_go(@poll_id, Seen.of(@board().revision))
 }
 
+pub fn Team.set_length(self, minutes: LaunchMinutes) -> ExportCall<()> {
+  Server.decisions.set_launch_length(@poll_id, Seen.of(@board().revision), minutes)
+}
+
 pub fn Team.close(self, outcome: Outcome, note: Str = "") -> ExportCall<()> {
   Server.closing.close(@poll_id, Seen.of(@board().revision), outcome, note)
 }
