@@ -26,11 +26,15 @@ type Actor = owner | director | other(Name)
 type Start = Int where -1 <= it <= 1
 type End = Int where 1 <= it <= 3
 
+// A launch's length is in steps of five minutes, so that its end often ties with a yes's.
+type Fives = Int where 0 <= it <= 6
+
 type Action =
   | yes(Actor, Post, Start, End)
   | no(Actor, Post)
   | hand_over(Actor, Post, to: Name)
   | go(Actor)
+  | set_length(Actor, Fives)
   | take_over(Name)
   | disable_owner(Post)
   | enable_owner(Post)
@@ -46,6 +50,8 @@ data Model {
   director: Name = :dee,
   disabled: Set<Name> = Set(),
   now: Moment = at("09:20"),
+  length: Duration = 0s,
+  go_at: Moment = at("09:20"),
   go_stands: Bool = false,
   go_end: GoEnd? = none,
   log_size: Int = 5,
@@ -56,8 +62,12 @@ fn Model.is_ready(self) -> Bool {
   @seats.all(seat => seat.answer is :yes(span) and span.from <= @now < span.until)
 }
 
+fn Model.has_time_from(self, start: Moment) -> Bool {
+  @seats.all(seat => seat.answer is :yes(span) and span.until - start > @length)
+}
+
 fn Model.end_go_unless_ready(edit self, end: GoEnd) {
-  if @go_stands and not @is_ready() {
+  if @go_stands and not (@is_ready() and @has_time_from(@go_at)) {
     @go_stands = false
     @go_end = end
   }
@@ -97,9 +107,17 @@ fn Model.apply(edit self, action: Action) -> Bool {
     }
     :go(actor) => {
       if @who(actor) != @director or @go_stands or not @is_ready() { return false }
+      if not @has_time_from(@now) { return false }
+      @go_at = @now
       @go_stands = true
       @go_end = none
       @log_size += 1
+      true
+    }
+    :set_length(actor, fives) => {
+      if @who(actor) != @director { return false }
+      if @length != 5m * fives { @log_size += 1 }
+      @length = 5m * fives
       true
     }
     :take_over(name) => {
@@ -173,6 +191,8 @@ fn perform(team: Team, edit people: List<Person>, model: Model, action: Action) 
       )
     }
     :go(actor) => is_accepted(people[Int(model.who(actor))], team.go())
+    :set_length(actor, fives) =>
+      is_accepted(people[Int(model.who(actor))], team.set_length(5 * fives))
     :take_over(name) => is_accepted(people[Int(name)], Server.handovers.take_over(id))
     :disable_owner(post) =>
       is_accepted(team.dee, Server.people.set_disabled(stations[Int(post)].owner_id, true))
@@ -228,6 +248,7 @@ fn check_against_model(actions: [Action]) {
       board = team.board()
       expect board.stations.map(it => (it.owner_id, it.answer))
         == model.seats.map(seat => (people[Int(seat.owner)].id, seat.answer))
+      expect 1m * board.launch_minutes == model.length
       expect board.director.lower_ascii() == model.director.name
       expect (board.go?.is_withdrawn == false and model.is_ready()) == model.go_stands
     }
@@ -245,9 +266,14 @@ fn check_against_model(actions: [Action]) {
   })
 }
 
-test "the server agrees with a plain model, whoever does what" (actions: Actions, has_go: Bool) {
+test "the server agrees with a plain model, whoever does what" (
+  actions: Actions,
+  fives: Fives,
+  has_go: Bool,
+) {
   set_time_limit(5m)
-  first: List<Action> = if has_go { [:go(:director)] } else { [] }
+  var first: List<Action> = [:set_length(:director, fives)]
+  if has_go { first.push(:go(:director)) }
   check_against_model(first + actions)
 }
 

@@ -70,6 +70,22 @@ test "however a no and a go race, the no is saved and no go stands" {
   })
 }
 
+test "however a go and a length that leaves it no time race, just one is saved" {
+  play(() => {
+    pair = Pair()
+    pair.wen.client.send(
+      Server.answers.say_yes(pair.id, "Weather", Seen.of(1), at("09:00"), at("09:30"), "")
+    )
+    statuses = race(
+      pair.directing(Server.decisions.record_go(pair.id, Seen.of(2))),
+      pair.directing(Server.decisions.set_launch_length(pair.id, Seen.of(2), 30)),
+    )
+    board = pair.board()
+    expect (statuses, board.go is none, board.launch_minutes) is ((200, 400), false, 0)
+      | ((400, 200), true, 30)
+  })
+}
+
 test "a yes that races its owner's no never outlasts it" {
   play(() => {
     pair = Pair()
