@@ -1,5 +1,6 @@
 // What the systems' answers add up to. The server decides by these functions, and the page draws
 // from them.
+import ./launches { LaunchMinutes }
 import ./spans { Span }
 
 pub type Answer = unanswered | no | yes(Span)
@@ -67,10 +68,17 @@ pub fn overlap_so_far(answers: [Answer]) -> Span? {
   spans.shared(answers.filter_map(answer => answer.span()))
 }
 
-// These two say what the claims mean by being ready, and by the window. No code uses them.
+// These three say what the claims mean by being ready, by having time to launch, and by the window.
+// No code uses them.
 pub spec fn are_all_ready(answers: [Answer], moment: Moment) -> Bool {
   answers.size > 0
     and every answer in answers { answer is :yes(span) and span.from <= moment < span.until }
+}
+
+pub spec fn allows_go(answers: [Answer], minutes: LaunchMinutes, moment: Moment) -> Bool {
+  answers.size > 0 and every answer in answers {
+    answer is :yes(span) and span.from <= moment and moment + 1m * minutes < span.until
+  }
 }
 
 pub spec fn is_window_of(shown: Span, answers: [Answer]) -> Bool {
@@ -109,36 +117,90 @@ pub proof fn window_or_clash(answers: [Answer]) {
   }
 }
 
+// Whether `end` is too early for a launch that starts now, or as one of the yeses begins.
+pub spec fn is_too_soon(
+  end: Moment,
+  answers: [Answer],
+  minutes: LaunchMinutes,
+  now: Moment,
+) -> Bool {
+  end <= now + 1m * minutes
+    or any answer in answers { answer is :yes(span) and end <= span.from + 1m * minutes }
+}
+
+pub fn latest_start(answers: [Answer]) -> Moment? {
+  (try answers.filter_map(answer => answer.span()).max_by(span => span.from)).from
+}
+
+// Returns the end that this yes needs, if it's too short for the earliest launch there could be.
+pub fn end_needed(yes: Span, answers: [Answer], minutes: LaunchMinutes, now: Moment) -> Moment? {
+  claim (result is not none) == is_too_soon(yes.until, answers, minutes, now)
+
+  // An owner is asked for an end that will do, and not for a minute more.
+  claim if result is some(end) {
+    end == end.round_down(1m)
+      and not is_too_soon(end, answers, minutes, now)
+      and is_too_soon(end - 1m, answers, minutes, now)
+  }
+
+  earliest_start = max(now, latest_start(answers) else now)
+  due_end = launches.due_end(earliest_start, minutes)
+  if yes.until <= due_end { due_end.round_down(1m) + 1m } else { none }
+}
+
 // The one thing that the team most needs to know. A no comes first, and waiting for an answer comes
 // last, since that alone may need nobody to change anything.
-pub type Outlook = refused | no_overlap | ran_out | waiting | opens_later(Span) | open(Span)
+pub type Outlook =
+  | refused
+  | no_overlap
+  | ran_out
+  | too_short
+  | waiting
+  | opens_later(Span)
+  | open(Span)
 
-pub fn outlook(answers: [Answer], now: Moment) -> Outlook {
-  // The board says "all ready" exactly when every system is.
-  claim (result is :open(_)) == are_all_ready(answers, now)
+pub fn outlook(answers: [Answer], minutes: LaunchMinutes, now: Moment) -> Outlook {
+  // The board says "all ready" exactly when every system is, and will be throughout a launch.
+  claim (result is :open(_)) == allows_go(answers, minutes, now)
 
   // The span that's counted down, confirmed and logged is the window.
   claim if result is :open(shown) { is_window_of(shown, answers) }
-  claim if result is :opens_later(shown) { is_window_of(shown, answers) and now < shown.from }
+  claim if result is :opens_later(shown) {
+    is_window_of(shown, answers) and now < shown.from and allows_go(answers, minutes, shown.from)
+  }
 
   spec has_no = answers.has(:no)
   spec has_clash = any clash: Clash { clash.is_among(answers) }
   spec has_run_out = any answer in answers { answer is :yes(span) and span.until <= now }
+  spec has_short = any answer in answers {
+    answer is :yes(span) and is_too_soon(span.until, answers, minutes, now)
+  }
+
   claim (result is :refused) == has_no
   claim (result is :no_overlap) == (has_clash and not has_no)
   claim (result is :ran_out) == (has_run_out and not has_clash and not has_no)
+  claim (result is :too_short) == (has_short and not (has_run_out or has_clash or has_no))
+
+  // A poll with no launch length has the outlooks that it always had.
+  claim if minutes == 0 { result is not :too_short }
   claim (result is :waiting)
     == ((answers.is_empty() or answers.has(:unanswered))
-      and not (has_run_out or has_clash or has_no))
+      and not (has_short or has_run_out or has_clash or has_no))
 
-  // The team is never told that there's no window while one is still to come.
+  // The team is never told that there's no time to launch while some is still to come.
   claim every moment: Moment {
-    if now <= moment and are_all_ready(answers, moment) { result is :open(_) | :opens_later(_) }
+    if now <= moment and allows_go(answers, minutes, moment) {
+      result is :open(_) | :opens_later(_)
+    }
   }
 
   if answers.has(:no) { return :refused }
   if not clashes(answers).is_empty() { return :no_overlap }
   if answers.any(answer => answer.standing_at(now) is :ran_out) { return :ran_out }
+  if answers.any(it => it is :yes(span) and end_needed(span, answers, minutes, now) is not none) {
+    return :too_short
+  }
+
   proof {
     if answers.size > 0 and answers.all(answer => answer is :yes(_)) { window_or_clash(answers) }
   }

@@ -79,6 +79,10 @@ pub fn Poll.answers(self) -> List<Answer> { @systems.values().map(system => syst
 
 pub fn Poll.has_go(self) -> Bool { @go is some(go) and not go.is_withdrawn }
 
+pub fn Poll.due_end_of(self, go: Go) -> Moment {
+  launches.due_end(go.at, if go.is_withdrawn { go.launch_minutes } else { @launch_minutes })
+}
+
 pub fn Poll.go_end(self, now: Moment) -> GoEnd? {
   go_ends.find((try @go).saved_end(), @answers(), now)
 }
@@ -90,7 +94,7 @@ pub fn Poll.is_all_ready(self, now: Moment) -> Bool {
 // Whether everyone is ready now, and will still be at the due end of the last go's launch.
 fn Poll.bears_out_go(self, now: Moment) -> Bool {
   go = @go else return false
-  due_end = launches.due_end(go.at, @launch_minutes)
+  due_end = @due_end_of(go)
   @is_all_ready(now) and @systems.all((_, system) => system.answer().lasts_beyond(due_end))
 }
 

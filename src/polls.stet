@@ -23,7 +23,13 @@ pub data Station {
   revision: Int,
 }
 
-pub data RecordedGo { at: Moment, director: Text, is_withdrawn: Bool, saved_end: GoEnd? = none }
+pub data RecordedGo {
+  at: Moment,
+  due_end: Moment,
+  director: Text,
+  is_withdrawn: Bool,
+  saved_end: GoEnd? = none,
+}
 
 pub data Ending { outcome: Outcome, note: Text, at: Moment, go_end: GoEnd? }
 
@@ -81,6 +87,10 @@ spec fn Board.is_true_to(self, poll: Poll, user: User, now: Moment) -> Bool {
         )
       )
     and @go?.is_withdrawn == poll.go?.is_withdrawn
+    and (if poll.go is some(go) {
+      @go?.due_end
+        == go.at + 1m * (if go.is_withdrawn { go.launch_minutes } else { poll.launch_minutes })
+    })
     and @go?.saved_end
       == if poll.go is some(go) and go.is_withdrawn {
         some(go.end else GoEnd.withdrawn(none))
@@ -109,6 +119,7 @@ fn shown(db: State, user: User, id: Str, poll: Poll, now: Moment) -> Board {
     stations: poll.systems.map((name, system) => station(db, user, id, poll, name, system)),
     go: poll.go.map(go => RecordedGo {
       at: go.at,
+      due_end: poll.due_end_of(go),
       director: account.name_of(db, go.director_id),
       is_withdrawn: go.is_withdrawn,
       saved_end: go.saved_end(),

@@ -18,14 +18,25 @@ fn ask_and_record(id: Text, revision: Int, window: Span) {
   }
 }
 
+// Returns the window in which the director can record a go now, if they can.
+fn offered_window(board: Board, now: Moment) -> Span? {
+  claim (result is not none)
+    == (board.go?.is_withdrawn != false
+      and verdict.allows_go(board.stations, board.launch_minutes, now))
+
+  if verdict.window_of_go(board, now) is not none { return none }
+  outlook = readiness.outlook(verdict.answers_of(board.stations), board.launch_minutes, now)
+  if outlook is :open(window) { window } else { none }
+}
+
 pub view GoButton(board: Board) {
-  live outlook = readiness.outlook(verdict.answers_of(board.stations), clock.now)
+  live offered = offered_window(board, clock.now)
 
   <button
     class="primary go"
-    disabled={@outlook is not :open(_)}
+    disabled={@offered is none}
     on.click={
-      if @outlook is :open(window) { await ask_and_record(board.id, board.revision, window) }
+      if @offered is some(window) { await ask_and_record(board.id, board.revision, window) }
     }
   >
     <Icon name={icons.circle_check_big}/>"Record go"

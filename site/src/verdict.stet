@@ -1,6 +1,7 @@
 // Puts a board's outlook into words.
 import time
 import ../../share/go_ends { GoEnd }
+import ../../share/launches { LaunchMinutes }
 import ../../share/readiness { Answer, Outlook, Standing }
 import ../../share/spans { Span }
 import ../../share/wording { clock, listed }
@@ -29,11 +30,26 @@ spec fn are_all_ready(stations: [Station], moment: Moment) -> Bool {
     and every it in stations { it.answer is :yes(span) and span.from <= moment < span.until }
 }
 
+pub spec fn allows_go(stations: [Station], minutes: LaunchMinutes, moment: Moment) -> Bool {
+  stations.size > 0 and every it in stations {
+    it.answer is :yes(span) and span.from <= moment and moment + 1m * minutes < span.until
+  }
+}
+
 // Whether everyone is ready from `now` right up to `end`, and no longer.
 spec fn are_ready_until(stations: [Station], now: Moment, end: Moment) -> Bool {
   every moment: Moment {
     if now <= moment { are_all_ready(stations, moment) == (moment < end) }
   }
+}
+
+// Returns the window, while a go stands in it.
+pub fn window_of_go(board: Board, now: Moment) -> Span? {
+  claim (result is not none)
+    == (board.go?.is_withdrawn == false and are_all_ready(board.stations, now))
+
+  window = try readiness.window(answers_of(board.stations))
+  if board.go?.is_withdrawn == false and window.holds_at(now) { window } else { none }
 }
 
 // `is_live` says whether the server has lately confirmed `now`.
@@ -56,10 +72,10 @@ pub fn of_board(board: Board, now: Moment, is_live: Bool) -> Verdict {
   claim if go_stands and not is_confirmed { result.countdown is none and result.tone is :warning }
 
   if board.closing is some(closing) { return of_closing(board, closing) }
-  plain = of_stations(board.stations, now)
+  plain = of_stations(board.stations, board.launch_minutes, now)
   go = board.go else return plain
   when = wording.to_the_second(go.at)
-  if not go.is_withdrawn and readiness.outlook(answers_of(board.stations), now) is :open(window) {
+  if window_of_go(board, now) is some(window) {
     if not is_live or now - board.as_of > max_age {
       return Verdict {
         tone: :warning,
@@ -118,13 +134,13 @@ fn day_unless_same(moment: Moment, other: Moment) -> Text {
   if time.date(moment) == time.date(other) { "" } else { " on {wording.day(moment)}" }
 }
 
-pub fn of_stations(stations: [Station], now: Moment) -> Verdict {
+fn of_stations(stations: [Station], minutes: LaunchMinutes, now: Moment) -> Verdict {
   // Only `of_board` calls a go or a hold, whatever the systems are named.
   claim result.headline != "Go for launch" and not result.is_go and result.alarm is none
-  claim (result.tone is :success) == are_all_ready(stations, now)
+  claim (result.tone is :success) == allows_go(stations, minutes, now)
 
-  details = obstacles(stations, now)
-  match readiness.outlook(answers_of(stations), now) {
+  details = obstacles(stations, minutes, now)
+  match readiness.outlook(answers_of(stations), minutes, now) {
     :refused => Verdict { tone: :danger, headline: "No from {names(stations, :no, now)}", details }
     :no_overlap => Verdict { tone: :warning, headline: "No shared window", details }
     :ran_out => Verdict {
@@ -132,6 +148,7 @@ pub fn of_stations(stations: [Station], now: Moment) -> Verdict {
       headline: "{names(stations, :ran_out, now)} ran out",
       details,
     }
+    :too_short => Verdict { tone: :warning, headline: "Window too short", details }
     :waiting => Verdict {
       tone: :neutral,
       headline: "Waiting for {names(stations, :unanswered, now)}",
@@ -176,15 +193,18 @@ fn overlap_so_far(stations: [Station], now: Moment) -> List<Text> {
 }
 
 // Everything that's in the way, whichever of them makes the headline.
-fn obstacles(stations: [Station], now: Moment) -> List<Text> {
+fn obstacles(stations: [Station], minutes: LaunchMinutes, now: Moment) -> List<Text> {
   var found = stations.filter(it => it.answer is :no).map(describe_no)
-  clashes = readiness.clashes(answers_of(stations))
+  answers = answers_of(stations)
+  clashes = readiness.clashes(answers)
   for i, station in stations {
     span = station.answer.span() else continue
+
+    // A yes that clashes, or has run out, is short too.
+    needed = readiness.end_needed(span, answers, minutes, now) else continue
     later = clashes.filter(clash => clash.early == i).map(clash => stations[clash.late])
-    if not later.is_empty() or span.until <= now {
-      found.push(describe_end(station, span, later, now))
-    }
+    advice: Text = if minutes > 0 { " It needs to last until {clock(needed, now)}." } else { "" }
+    found.push(describe_end(station, span, later, now) + advice)
   }
 
   silent = stations.filter(it => it.answer is :unanswered).map(it => "{it.name} ({it.owner})")

@@ -51,7 +51,12 @@ fn live_verdict(board: Board, now: Moment) -> Verdict {
 }
 
 test "a board names each no and each clash, and no others" (said: Few, tens: Tens, had_go: Bool) {
-  go = if had_go { RecordedGo { at: nine, director: "Dee", is_withdrawn: true } } else { none }
+  go = if had_go {
+    RecordedGo { at: nine, due_end: nine, director: "Dee", is_withdrawn: true }
+  } else {
+    none
+  }
+
   details = live_verdict(board_of(said, go), nine + 10m * tens).details
   for i, one in said {
     line = details.first_where(it => it.starts_with("S{i} (P{i}) ")) else ""
@@ -64,7 +69,7 @@ test "a board names each no and each clash, and no others" (said: Few, tens: Ten
 }
 
 test "a go is called up to the window's last moment, and a hold from then on" {
-  go = RecordedGo { at: nine + 10m, director: "Dee", is_withdrawn: false }
+  go = RecordedGo { at: nine + 10m, due_end: nine + 10m, director: "Dee", is_withdrawn: false }
   board = board_of([:yes(0, 4), :yes(1, 1)], go)
   last = live_verdict(board, nine + 30m - 1ms)
   expect last.headline == "Go for launch" and last.tone is :success and last.alarm is none
@@ -76,7 +81,7 @@ test "a go is called up to the window's last moment, and a hold from then on" {
 }
 
 test "a go's end has its day, if that isn't the go's" {
-  go = RecordedGo { at: nine, director: "Dee", is_withdrawn: true }
+  go = RecordedGo { at: nine, due_end: nine, director: "Dee", is_withdrawn: true }
   expect describe_go(go, :ran_out(nine + 24h))
     == "The last go was recorded on Jan 1 at 09:00:00, and ran out on Jan 2 at 09:00."
   expect describe_go(go, :withdrawn(nine + 15h + 5s))

@@ -5,7 +5,7 @@ import widgets/dialog
 import ../../share/spans { Span }
 import ../../share/wording
 import ../../src/answers
-import ../../src/polls { Board, Station }
+import ../../src/polls { Board, RecordedGo, Station }
 import ./clock
 import ./typed_time { TypedTime }
 import ./verdict
@@ -74,11 +74,7 @@ pub view YesDialog(board: Board, station: Station, on.close) {
       </label>
       <div class="preview">
         if @from is some(start) and @until is some(end) and start < end {
-          <Preview
-            stations={board.stations}
-            name={station.name}
-            span={Span { from: start, until: end }}
-          />
+          <Preview board={board} name={station.name} span={Span { from: start, until: end }}/>
         } else {
           <p class="muted">"Give a start and a later end, to see how they fit with the others."</p>
         }
@@ -115,17 +111,29 @@ view TimeField(label: Str, edit typed: TypedTime, near: Moment, children: view()
   </fieldset>
 }
 
+// Returns the board as it would be, if this yes were saved now.
+fn with_yes(board: Board, name: Str, span: Span, now: Moment) -> Board {
+  stations = board.stations.map(it => if it.name == name {
+    Station { ..it, answer: :yes(span) }
+  } else {
+    it
+  })
+
+  go = board.go else return Board { ..board, stations }
+  is_kept =
+    verdict.window_of_go(board, now) is not none and span.holds_at(now) and go.due_end < span.until
+  Board { ..board, stations, go: RecordedGo { ..go, is_withdrawn: not is_kept } }
+}
+
 // Shows what the board would say with this yes.
-view Preview(stations: List<Station>, name: Str, span: Span) {
-  live proposed =
-    stations.map(it => if it.name == name { Station { ..it, answer: :yes(span) } } else { it })
+view Preview(board: Board, name: Str, span: Span) {
   live wait: Text = if span.from <= clock.now {
     "now"
   } else {
     "in {wording.length(span.from - clock.now)}"
   }
 
-  live outcome = verdict.of_stations(@proposed, clock.now)
+  live outcome = verdict.of_board(with_yes(board, name, span, clock.now), clock.now, clock.is_live)
 
   <p>
     "Your yes is for {wording.from_to(span, clock.now)} UTC ({wording.length(span.length())}), starting {@wait}."
@@ -134,5 +142,8 @@ view Preview(stations: List<Station>, name: Str, span: Span) {
     }
   </p>
   <p class="outcome tone-{@outcome.tone.name}">"The board will say: {@outcome.headline}"</p>
+  if @outcome.alarm is not none and verdict.window_of_go(board, clock.now) is not none {
+    <p class="outcome tone-danger">"This yes withdraws the go."</p>
+  }
   if not @outcome.details.is_empty() { <p class="muted">{@outcome.details.join(" ")}</p> }
 }
