@@ -1,6 +1,8 @@
 // A go needs time for its launch. Here that takes 20 minutes, and Batteries runs out at 09:45.
-import server/scenarios { move_clock, stored_rows }
+import test_tabs { css }
+import server/scenarios { move_clock, stored_rows, wait }
 import ./main { play }
+import ./outlook { outlook }
 import ./team { at, ready_team }
 
 with scenarios
@@ -61,5 +63,86 @@ test "a yes that ends at the due end withdraws the go for good, and a later one 
     team.wen.client.send(team.yes("Weather", "08:30", "10:00"))
     expect team.board().go?.saved_end is some(:withdrawn(some(when)))
       and when.round_down(1m) == at("09:30")
+  })
+}
+
+// ## Through the page
+
+test "the board gives the deadline, and counts down to it once the window is open" with test_tabs {
+  play(() => {
+    team = ready_team(launch_minutes: 20)
+    (tab, home) = (team.open_board(team.dee), team.bo.client.open_tab("/"))
+    wait(500ms)
+    expect tab.texts(css(".countdown > *")) == ["Record a go within", "4 min 59 s"]
+    expect home.texts(css(".poll > p")) == ["All ready now", "Record a go within 4 min 59 s"]
+    expect outlook(tab) == [
+      "All ready now",
+      "The window is 09:10 to 09:45 (35 min).",
+      "A go must be recorded before 09:25.",
+      "First to run out: Batteries.",
+    ]
+
+    team.cy.client.send(team.yes("Cooling", "09:25", "11:00"))
+    team.bo.client.send(team.yes("Batteries", "09:00", "09:46"))
+    expect outlook(tab) == [
+      "All ready at 09:25",
+      "The window is 09:25 to 09:46 (21 min).",
+      "A go must be recorded before 09:26.",
+      "Last to be ready: Cooling.",
+    ]
+    expect tab.texts(css(".countdown small")) == ["Window opens in"]
+      and tab.is_disabled("Record go")
+  })
+}
+
+test "the confirmation's due end follows the clock, and the deadline still applies" with test_tabs {
+  is_in_time = each(true, false)
+  play(() => {
+    team = ready_team(launch_minutes: 20)
+    team.skip_to("09:24")
+    tab = team.open_board(team.dee)
+    tab.click("Record go")
+    expect tab.has_text(css("dialog"), "A launch that starts now is due to end at 09:44:00.")
+    wait(59s + 100ms)
+    expect tab.has_text(css("dialog"), "A launch that starts now is due to end at 09:44:59.")
+    if not is_in_time { wait(1s) }
+    tab.click("Go for launch")
+    if is_in_time {
+      expect outlook(tab)[2] == "The launch is due to end at 09:44:59."
+    } else {
+      expect tab.has_text(
+        css("body"),
+        "The go wasn't recorded: Batteries runs out too soon (09:45).",
+      )
+      expect outlook(tab)
+        == ["Window too short", "Batteries (Bo) runs out at 09:45. It needs to last until 09:46."]
+      expect team.board().go is none and tab.is_disabled("Record go")
+    }
+  })
+}
+
+test "a go gives its due end, which moves with the length, and stands past it" with test_tabs {
+  play(() => {
+    team = ready_team(launch_minutes: 20)
+    team.dee.client.send(team.go())
+    team.skip_to("09:30")
+    (tab, home) = (team.open_board(team.dee), team.bo.client.open_tab("/"))
+    expect outlook(tab) == [
+      "Go for launch",
+      "Dee recorded the go at 09:20:00.",
+      "The launch is due to end at 09:40:00.",
+      "First to run out: Batteries.",
+    ]
+    expect home.is_visible("The launch is due to end at 09:40:00.")
+
+    team.skip_to("09:42")
+    expect outlook(tab)[0] == "Go for launch" and not tab.is_visible("Record go")
+    expect home.is_visible("The launch was due to end at 09:40:00.")
+    team.dee.client.send(team.set_length(24))
+    expect outlook(tab)[2] == "The launch is due to end at 09:44:00."
+    expect team.log()[1].ends_with("due to end at 09:40:00.")
+
+    team.skip_to("09:45")
+    expect outlook(tab)[0] == "Batteries ran out" and tab.has_text(css(".alarm"), "Hold.")
   })
 }

@@ -80,6 +80,11 @@ view PollCard(board: Board) {
         "{countdown.label} {wording.countdown(countdown.until - clock.now)}"
       </p>
     }
+    if @outcome.is_go and board.go is some(go) {
+      for words in verdict.describe_launch(go.at, go.due_end, clock.now) {
+        <p class="left number">{words}</p>
+      }
+    }
     if @outcome.alarm is some(alarm) { <p class="alert danger">{alarm}</p> }
     <ul>
       for station in board.stations {

@@ -89,7 +89,9 @@ pub fn of_board(board: Board, now: Moment, is_live: Bool) -> Verdict {
     return Verdict {
       tone: :success,
       headline: "Go for launch",
-      details: ["{go.director} recorded the go at {when}.", first_to_end(board.stations, window)],
+      details: [Text("{go.director} recorded the go at {when}.")]
+        + describe_launch(go.at, go.due_end, now)
+        + [first_to_end(board.stations, window)],
       countdown: Countdown { label: "Go runs out in", until: window.until },
       is_go: true,
     }
@@ -99,6 +101,13 @@ pub fn of_board(board: Board, now: Moment, is_live: Bool) -> Verdict {
     ..plain,
     alarm: "Hold. The go of {when} no longer stands, and a launch takes a new one.",
   }
+}
+
+// A launch that takes no time has no end to tell of.
+pub fn describe_launch(start: Moment, due_end: Moment, now: Moment) -> List<Text> {
+  if due_end == start { return [] }
+  verb = if now < due_end { "is" } else { "was" }
+  ["The launch {verb} due to end at {wording.clock_to_the_second(due_end, now)}."]
 }
 
 fn of_closing(board: Board, closing: Ending) -> Verdict {
@@ -139,6 +148,15 @@ fn of_stations(stations: [Station], minutes: LaunchMinutes, now: Moment) -> Verd
   claim result.headline != "Go for launch" and not result.is_go and result.alarm is none
   claim (result.tone is :success) == allows_go(stations, minutes, now)
 
+  // Once a go is allowed, the countdown ends just when it no longer is.
+  claim if allows_go(stations, minutes, now) {
+    result.countdown is some(countdown) and every moment: Moment {
+      if now <= moment {
+        allows_go(stations, minutes, moment) == (moment < countdown.until)
+      }
+    }
+  }
+
   details = obstacles(stations, minutes, now)
   match readiness.outlook(answers_of(stations), minutes, now) {
     :refused => Verdict { tone: :danger, headline: "No from {names(stations, :no, now)}", details }
@@ -157,14 +175,17 @@ fn of_stations(stations: [Station], minutes: LaunchMinutes, now: Moment) -> Verd
     :opens_later(window) => Verdict {
       tone: :primary,
       headline: "All ready at {clock(window.from, now)}",
-      details: [describe_window(window, now), last_to_begin(stations, window)],
+      details: describe_window(window, minutes, now) + [last_to_begin(stations, window)],
       countdown: Countdown { label: "Window opens in", until: window.from },
     }
     :open(window) => Verdict {
       tone: :success,
       headline: "All ready now",
-      details: [describe_window(window, now), first_to_end(stations, window)],
-      countdown: Countdown { label: "Window closes in", until: window.until },
+      details: describe_window(window, minutes, now) + [first_to_end(stations, window)],
+      countdown: Countdown {
+        label: if minutes == 0 { "Window closes in" } else { "Record a go within" },
+        until: launches.deadline(window, minutes),
+      },
     }
   }
 }
@@ -175,8 +196,10 @@ fn names(stations: [Station], standing: Standing, now: Moment) -> Text {
   if found.size > 3 { "{found.size} systems" } else { listed(found) }
 }
 
-fn describe_window(window: Span, now: Moment) -> Text {
-  "The window is {wording.from_to(window, now)} ({wording.length(window.length())})."
+fn describe_window(window: Span, minutes: LaunchMinutes, now: Moment) -> List<Text> {
+  times: Text = "The window is {wording.from_to(window, now)} ({wording.length(window.length())})."
+  if minutes == 0 { return [times] }
+  [times, "A go must be recorded before {clock(launches.deadline(window, minutes), now)}."]
 }
 
 fn last_to_begin(stations: [Station], window: Span) -> Text {
