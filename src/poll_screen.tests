@@ -49,6 +49,26 @@ test "a No button stays put through a go, a hold, a clash and a lost connection"
   })
 }
 
+test "nor does it move as its yes becomes too short, and is lengthened" {
+  set_time_limit(2m)
+  (width, height) = each((390, 800), (1280, 800))
+  play(() => {
+    team = ready_team(launch_minutes: 20)
+    tab = team.open_board(team.wen)
+    tab.resize(width, height)
+    wait(1s)
+    place = tab.bounding_box("No for Weather")
+    team.dee.client.send(team.set_length(45))
+    wait(2s)
+    expect tab.has_text(css(".answer"), "10:06") and tab.bounding_box("No for Weather") == place
+    team.bo.client.send(team.yes("Batteries", "09:00", "10:30"))
+    team.wen.client.send(team.yes("Weather", "08:30", "10:15"))
+    wait(2s)
+    expect tab.is_visible("A go must be recorded before 09:30.")
+    expect tab.bounding_box("No for Weather") == place
+  })
+}
+
 test "nor does it move when the heading's words change, at midnight or with a new director" {
   play(() => {
     team = ready_team()
@@ -71,7 +91,7 @@ table Device  | width: Int | height: Int {
 }
 
 type Owned = Int where 1 <= it <= 5
-type Turn = own_no | other_no | clash | nearly_out | run_out | cut_off | lost_no
+type Turn = own_no | other_no | clash | nearly_out | run_out | cut_off | lost_no | too_short
 type Turns = List<Turn> where it.size <= 4
 
 // Dee directs, and so has the most above her cards. She owns `count` systems, and Bo one more.
@@ -109,6 +129,7 @@ fn check_layout(device: Device, count: Int, turns: [Turn]) {
         :own_no => team.dee.client.send(team.no(names[0]))
         :other_no => team.bo.client.send(team.no(names[count], "Pack B is cold. ".repeat(18)))
         :clash => team.bo.client.send(team.yes(names[count], "20:00", "21:00"))
+        :too_short => team.dee.client.send(team.set_length(720))
         :nearly_out => move_clock(51m)
         :run_out => move_clock(1h)
         :cut_off => tab.set_network(:offline)
@@ -137,5 +158,5 @@ test "no turn of events moves any No button, or hides the headline or a hold" (
 
 test "nor for someone who owns all but one of forty systems" {
   set_time_limit(5m)
-  check_layout(each(Device.all), 39, [:own_no, :other_no, :cut_off])
+  check_layout(each(Device.all), 39, [:too_short, :own_no, :other_no, :cut_off])
 }

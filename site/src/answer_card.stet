@@ -1,5 +1,7 @@
 // What an owner sees above the outlook, for each of their systems.
 import icons { Icon }
+import ../../share/readiness
+import ../../share/spans { Span }
 import ../../share/wording
 import ../../src/polls { Board, Station }
 import ./clock
@@ -18,9 +20,24 @@ fn prompt(board: Board, station: Station, now: Moment) -> (Text, Tone) {
     :no => ("You said no. That stands until you answer again.", :danger)
     :yes(span) if span.until <= now =>
       ("Your yes ran out at {wording.clock(span.until, now)}. Answer again.", :warning)
-    :yes(span) if span.until - now <= warning_time =>
-      ("Your yes runs out in {wording.countdown(span.until - now)}.", :warning)
-    :yes(span) => ("You said yes for {wording.from_to(span, now)}.", :neutral)
+    :yes(span) => prompt_for_yes(board, span, now)
+  }
+}
+
+fn prompt_for_yes(board: Board, span: Span, now: Moment) -> (Text, Tone) {
+  needed = if verdict.window_of_go(board, now) is none {
+    readiness.end_needed(span, verdict.answers_of(board.stations), board.launch_minutes, now)
+  } else {
+    none
+  }
+
+  advice = verdict.advice(needed, board.launch_minutes, now)
+  if span.until - now <= warning_time {
+    ("Your yes runs out in {wording.countdown(span.until - now)}.{advice}", :warning)
+  } else if not advice.is_empty() {
+    ("Your yes is too short.{advice}", :warning)
+  } else {
+    ("You said yes for {wording.from_to(span, now)}.", :neutral)
   }
 }
 

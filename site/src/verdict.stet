@@ -226,13 +226,17 @@ fn obstacles(stations: [Station], minutes: LaunchMinutes, now: Moment) -> List<T
     // A yes that clashes, or has run out, is short too.
     needed = readiness.end_needed(span, answers, minutes, now) else continue
     later = clashes.filter(clash => clash.early == i).map(clash => stations[clash.late])
-    advice: Text = if minutes > 0 { " It needs to last until {clock(needed, now)}." } else { "" }
-    found.push(describe_end(station, span, later, now) + advice)
+    found.push(describe_end(station, span, later, now) + advice(needed, minutes, now))
   }
 
   silent = stations.filter(it => it.answer is :unanswered).map(it => "{it.name} ({it.owner})")
   if not silent.is_empty() { found.push("No answer yet for {listed(silent)}.") }
   found
+}
+
+// What to add to a sentence about a yes that needs this end. A poll with no length asks for none.
+pub fn advice(needed: Moment?, minutes: LaunchMinutes, now: Moment) -> Text {
+  if minutes > 0 and needed is some(end) { " It needs to last until {clock(end, now)}." } else { "" }
 }
 
 fn describe_no(station: Station) -> Text {
