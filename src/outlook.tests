@@ -67,7 +67,7 @@ test "with no shared window, the board says who runs out before whom" {
     team.cy.client.send(team.yes("Pointing", "09:45", "10:30"))
     expect outlook(team.open_board(team.wen)) == [
       "No shared window",
-      "Batteries (Bo) runs out at 09:45, before Cooling (Cy) begins at 10:15 and Pointing (Cy) begins at 09:45.",
+      "Batteries (Bo) runs out at 09:45, before Cooling (Cy) begins at 10:15.",
       "Weather (Wen) runs out at 10:00, before Cooling (Cy) begins at 10:15.",
     ]
   })

@@ -1,11 +1,12 @@
 // Where things are on a board. These measure it in a real browser.
 import test_tabs { BrowserTab, css }
 import server/scenarios { move_clock, wait }
+import ../share/wording
 import ./handovers
 import ./main { play }
 import ./model { Note, SystemName, Title }
 import ./setup { Assignment }
-import ./team { Team, person, ready_team }
+import ./team { Team, at, person, ready_team }
 
 with scenarios, test_tabs
 
@@ -159,4 +160,50 @@ test "no turn of events moves any No button, or hides the headline or a hold" (
 test "nor for someone who owns all but one of forty systems" {
   set_time_limit(5m)
   check_layout(each(Device.all), 39, [:too_short, :own_no, :other_no, :cut_off])
+}
+
+// Forty yeses of ten minutes each, end to end from 09:00. The last is Wen's, and the rest are Bo's.
+pub fn staggered_team() -> Team {
+  (dee, bo, wen) = (person("Dee", is_director: true), person("Bo"), person("Wen"))
+  systems = List.filled_by(40, i => Assignment {
+    name: SystemName.of("System {i + 1}") else never,
+    owner_id: if i < 39 { bo.id } else { wen.id },
+  })
+
+  poll_id = dee.client.send(Server.setup.open("Attempt 1", "Aim for the dawn lull.", systems))
+  team = Team { dee, bo, cy: bo, wen, poll_id }
+  for i, system in systems {
+    owner = if i < 39 { team.bo } else { team.wen }
+    owner.client.send(team.yes(system.name, tens_after_nine(i), tens_after_nine(i + 1)))
+  }
+
+  team.skip_to("09:01")
+  team
+}
+
+fn tens_after_nine(count: Int) -> Text { wording.hour_and_minute(at("09:00") + 10m * count) }
+
+test "39 clashes take five lines and a control, which leaves the timeline on the screen" {
+  set_time_limit(2m)
+  play(() => {
+    team = staggered_team()
+    tab = team.open_board(team.dee)
+    tab.resize(1280, 800)
+    lines = List.filled_by(
+      39,
+      i => Text(
+        "System {i + 1} (Bo) runs out at {tens_after_nine(i + 1)}, before System 40 (Wen) begins at 15:30."
+      ),
+    )
+
+    expect tab.is_visible("No shared window") and tab.texts(css(".verdict li")) == lines[..5]
+    expect is_in_view(tab, ".station:first-child", 800)
+    tab.click("34 more yeses end too early")
+    wait(6s)
+    expect tab.texts(css(".verdict li")) == lines
+
+    wen = team.open_board(team.wen)
+    wen.click("Change times for System 40")
+    expect wen.texts(css(".preview summary")) == ["34 more yeses end too early"]
+  })
 }

@@ -10,6 +10,9 @@ import ../../src/polls { Board, Ending, RecordedGo, Station }
 // A screen asks for its board every 5 seconds, so this lets it miss two.
 const max_age = 15s
 
+// More lines than this about yeses that end too early would push the timeline off the screen.
+const max_early_ends = 5
+
 pub type Tone = neutral | primary | success | warning | danger
 
 pub data Countdown { label: Text, until: Moment }
@@ -18,6 +21,7 @@ pub data Verdict {
   tone: Tone,
   headline: Text,
   details: List<Text>,
+  folded: List<Text> = [],  // more yeses that end too early
   countdown: Countdown? = none,
   is_go: Bool = false,
   alarm: Text? = none,
@@ -157,16 +161,22 @@ fn of_stations(stations: [Station], minutes: LaunchMinutes, now: Moment) -> Verd
     }
   }
 
-  details = obstacles(stations, minutes, now)
+  (details, folded) = obstacles(stations, minutes, now)
   match readiness.outlook(answers_of(stations), minutes, now) {
-    :refused => Verdict { tone: :danger, headline: "No from {names(stations, :no, now)}", details }
-    :no_overlap => Verdict { tone: :warning, headline: "No shared window", details }
+    :refused => Verdict {
+      tone: :danger,
+      headline: "No from {names(stations, :no, now)}",
+      details,
+      folded,
+    }
+    :no_overlap => Verdict { tone: :warning, headline: "No shared window", details, folded }
     :ran_out => Verdict {
       tone: :warning,
       headline: "{names(stations, :ran_out, now)} ran out",
       details,
+      folded,
     }
-    :too_short => Verdict { tone: :warning, headline: "Window too short", details }
+    :too_short => Verdict { tone: :warning, headline: "Window too short", details, folded }
     :waiting => Verdict {
       tone: :neutral,
       headline: "Waiting for {names(stations, :unanswered, now)}",
@@ -190,10 +200,13 @@ fn of_stations(stations: [Station], minutes: LaunchMinutes, now: Moment) -> Verd
   }
 }
 
-// Names the systems for a headline, or counts them if that would be too long.
 fn names(stations: [Station], standing: Standing, now: Moment) -> Text {
-  found = stations.filter(it => it.answer.standing_at(now) == standing).map(it => it.name)
-  if found.size > 3 { "{found.size} systems" } else { listed(found) }
+  in_brief(stations.filter(it => it.answer.standing_at(now) == standing).map(it => it.name))
+}
+
+// Names the systems, or counts them if that would be too long.
+fn in_brief(systems: [Text]) -> Text {
+  if systems.size > 3 { "{systems.size} systems" } else { listed(systems) }
 }
 
 fn describe_window(window: Span, minutes: LaunchMinutes, now: Moment) -> List<Text> {
@@ -215,28 +228,51 @@ fn overlap_so_far(stations: [Station], now: Moment) -> List<Text> {
   ["So far, the yeses share {wording.from_to(overlap, now)}."]
 }
 
-// Everything that's in the way, whichever of them makes the headline.
-fn obstacles(stations: [Station], minutes: LaunchMinutes, now: Moment) -> List<Text> {
+// Everything that's in the way, whichever of them makes the headline. Returns the lines to show,
+// and those to fold away.
+fn obstacles(stations: [Station], minutes: LaunchMinutes, now: Moment) -> (List<Text>, List<Text>) {
+  ends = early_ends(stations, minutes, now)
+  shown = min(ends.size, max_early_ends)
   var found = stations.filter(it => it.answer is :no).map(describe_no)
-  answers = answers_of(stations)
-  clashes = readiness.clashes(answers)
-  for i, station in stations {
-    span = station.answer.span() else continue
-
-    // A yes that clashes, or has run out, is short too.
-    needed = readiness.end_needed(span, answers, minutes, now) else continue
-    later = clashes.filter(clash => clash.early == i).map(clash => stations[clash.late])
-    found.push(describe_end(station, span, later, now) + advice(needed, minutes, now))
-  }
+  found.extend(ends[..shown])
 
   silent = stations.filter(it => it.answer is :unanswered).map(it => "{it.name} ({it.owner})")
   if not silent.is_empty() { found.push("No answer yet for {listed(silent)}.") }
-  found
+  (found, ends[shown..])
+}
+
+// A line for each yes that clashes, has run out or is short. They're in that order, as the
+// headlines are, so that what makes the headline isn't folded away.
+fn early_ends(stations: [Station], minutes: LaunchMinutes, now: Moment) -> List<Text> {
+  answers = answers_of(stations)
+  last_start = readiness.latest_start(answers) else return []
+  var clashing = List<Text>(), ran_out = List<Text>(), short = List<Text>()
+  for station in stations {
+    span = station.answer.span() else continue
+
+    // A yes that clashes, or has run out, is short too.
+    needed = advice(readiness.end_needed(span, answers, minutes, now) else continue, minutes, now)
+    verb = if span.until <= now { "ran" } else { "runs" }
+    ending: Text = "{station.name} ({station.owner}) {verb} out at {clock(span.until, now)}"
+    if span.until <= last_start {
+      clashing.push("{ending}, before {describe_start(stations, last_start, now)}.{needed}")
+    } else if span.until <= now {
+      ran_out.push("{ending}.{needed}")
+    } else {
+      short.push("{ending}.{needed}")
+    }
+  }
+
+  clashing + ran_out + short
 }
 
 // What to add to a sentence about a yes that needs this end. A poll with no length asks for none.
 pub fn advice(needed: Moment?, minutes: LaunchMinutes, now: Moment) -> Text {
-  if minutes > 0 and needed is some(end) { " It needs to last until {clock(end, now)}." } else { "" }
+  if minutes > 0 and needed is some(end) {
+    " It needs to last until {clock(end, now)}."
+  } else {
+    ""
+  }
 }
 
 fn describe_no(station: Station) -> Text {
@@ -244,14 +280,7 @@ fn describe_no(station: Station) -> Text {
   "{station.name} ({station.left_by else station.owner}) says no{reason}"
 }
 
-// `later` has the systems that don't begin until this one has run out.
-fn describe_end(station: Station, span: Span, later: [Station], now: Moment) -> Text {
-  verb = if span.until <= now { "ran" } else { "runs" }
-  ending: Text = "{station.name} ({station.owner}) {verb} out at {clock(span.until, now)}"
-  starts = later.filter_map(other => {
-    start = (try other.answer.span()).from
-    some("{other.name} ({other.owner}) begins at {clock(start, now)}")
-  })
-
-  if starts.is_empty() { "{ending}." } else { "{ending}, before {listed(starts)}." }
+fn describe_start(stations: [Station], start: Moment, now: Moment) -> Text {
+  found = stations.filter(it => it.answer.span()?.from == start).map(it => "{it.name} ({it.owner})")
+  "{in_brief(found)} {if found.size == 1 { "begins" } else { "begin" }} at {clock(start, now)}"
 }

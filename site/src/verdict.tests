@@ -50,7 +50,11 @@ fn live_verdict(board: Board, now: Moment) -> Verdict {
   of_board(Board { ..board, as_of: now }, now, true)
 }
 
-test "a board names each no and each clash, and no others" (said: Few, tens: Tens, had_go: Bool) {
+test "a board names each no, and each clash once against the latest start, and no others" (
+  said: Few,
+  tens: Tens,
+  had_go: Bool,
+) {
   go = if had_go {
     RecordedGo { at: nine, due_end: nine, director: "Dee", is_withdrawn: true }
   } else {
@@ -58,14 +62,57 @@ test "a board names each no and each clash, and no others" (said: Few, tens: Ten
   }
 
   details = live_verdict(board_of(said, go), nine + 10m * tens).details
+  latest = said.map(start_of).max() else 0
+  last_count = said.count(it => start_of(it) == latest)
   for i, one in said {
-    line = details.first_where(it => it.starts_with("S{i} (P{i}) ")) else ""
-    expect line.ends_with("says no.") == (one is :no)
+    lines = details.filter(it => it.starts_with("S{i} (P{i}) "))
+    line = lines.first() else ""
+    expect lines.size <= 1 and line.ends_with("says no.") == (one is :no)
+
+    clashes = one is :yes(from, extra) and from + extra < latest
+    against = line.cut_text(", before ").1 else ""
+    expect against.ends_with(" at 09:{latest}0.") == clashes
+    expect against.starts_with("4 systems begin") == (clashes and last_count == 4)
     for j, other in said {
-      clashes = one is :yes(from, extra) and other is :yes(start, _) and from + extra < start
-      expect line.contains("S{j} (P{j}) begins at") == clashes
+      expect against.contains("S{j} (P{j})")
+        == (clashes and last_count < 4 and start_of(other) == latest)
     }
   }
+}
+
+fn start_of(said: Said) -> Int {
+  if said is :yes(from, _) { from } else { -1 }
+}
+
+type Many = List<Said> where it.size <= 12
+
+test "each short yes has one line, with the end that it needs, and five of those show" (
+  said: Many,
+  tens: Tens,
+  length: Tens,
+) {
+  board = Board { ..board_of(said, none), launch_minutes: 10 * length }
+  shown = live_verdict(board, nine + 10m * tens)
+  due_end = max(tens, said.map(start_of).max() else 0) + length
+  advice: Text = "It needs to last until {wording.hour_and_minute(nine + 10m * due_end + 1m)}."
+  var count = 0
+  for i, one in said {
+    :yes(from, extra) = one else continue
+    lines = (shown.details + shown.folded).filter(it => it.starts_with("S{i} (P{i}) "))
+    expect lines.size == if from + extra + 1 <= due_end { 1 } else { 0 }
+    expect lines.all(line => line.ends_with(advice) == (length > 0))
+    count += lines.size
+  }
+
+  expect shown.folded.size == max(0, count - 5)
+}
+
+test "the clash that makes the headline isn't folded away behind short yeses" {
+  said = List.filled(6, Said.yes(4, 0)) + [Said.yes(0, 0)]
+  shown = live_verdict(Board { ..board_of(said, none), launch_minutes: 10 }, nine)
+  expect shown.headline == "No shared window" and shown.folded.size == 2
+  expect shown.details[0]
+    == "S6 (P6) runs out at 09:10, before 6 systems begin at 09:40. It needs to last until 09:51."
 }
 
 test "a go is called up to the window's last moment, and a hold from then on" {

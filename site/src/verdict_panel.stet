@@ -20,6 +20,7 @@ pub view VerdictPanel(verdict: Verdict, children: view()) {
       <ul>
         for detail in verdict.details { <li>{detail}</li> }
       </ul>
+      <FoldedLines lines={verdict.folded}/>
     </div>
     if verdict.countdown is some(countdown) {
       <p class="countdown" role="timer">
@@ -29,4 +30,15 @@ pub view VerdictPanel(verdict: Verdict, children: view()) {
     }
     children()
   </section>
+}
+
+pub view FoldedLines(lines: List<Text>) {
+  if not lines.is_empty() {
+    <details class="folded">
+      <summary>"{lines.size.with_noun("more yes ends", "more yeses end")} too early"</summary>
+      <ul>
+        for line in lines { <li>{line}</li> }
+      </ul>
+    </details>
+  }
 }

@@ -9,6 +9,7 @@ import ../../src/polls { Board, RecordedGo, Station }
 import ./clock
 import ./typed_time { TypedTime }
 import ./verdict
+import ./verdict_panel { FoldedLines }
 
 const waits: [Duration; 4] = [0s, 15m, 30m, 1h]
 const lengths: [Duration; 4] = [30m, 1h, 2h, 4h]
@@ -146,4 +147,5 @@ view Preview(board: Board, name: Str, span: Span) {
     <p class="outcome tone-danger">"This yes withdraws the go."</p>
   }
   if not @outcome.details.is_empty() { <p class="muted">{@outcome.details.join(" ")}</p> }
+  <FoldedLines lines={@outcome.folded}/>
 }
