@@ -2,15 +2,16 @@
 import test_tabs { BrowserTab, css }
 import server/scenarios { wait }
 import ./main { play }
-import ./team { Team }
+import ./team { Team, ready_team }
 
 with scenarios, test_tabs
 
 // Reads each match against the ruler, as a person would. It returns the minutes after 09:00 at
-// which it starts and ends.
-fn read_off(tab: BrowserTab, selector: Str) -> List<(Int, Int)> {
-  nine = middle_of_tick(tab, "09:00")
-  minute = (middle_of_tick(tab, "10:00") - nine) / 60.0
+// which it starts and ends. It goes by the ticks at 10:00 and at `tick` minutes after 09:00.
+fn read_off(tab: BrowserTab, selector: Str, tick: Int = 0) -> List<(Int, Int)> {
+  ten = middle_of_tick(tab, "10:00")
+  minute = (ten - middle_of_tick(tab, "09:{tick.zero_pad(2)}")) / F64(60 - tick)
+  nine = ten - minute * 60.0
   tab.bounding_boxes(css(selector)).map(box => {
     (nearest((box.x - nine) / minute), nearest((box.x + box.width - nine) / minute))
   })
@@ -44,6 +45,7 @@ test "each span is drawn at its times, with the window across them" {
       "Cy · 09:05 to 10:30",
       "Wen · 08:30 to 10:00",
       "09:10 to 09:45 · 35 min",
+      "Record a go before 09:45",
     ]
 
     tab.click("8 h")
@@ -96,5 +98,57 @@ test "spans that only touch are marked, and one that's off the axis points its w
     wait(6s)
     tab.click("2 h")
     expect tab.texts(css(".off-axis")) == ["Earlier", "Later"]
+  })
+}
+
+test "the deadline is marked while no go stands and one is possible, and the window is unchanged" {
+  play(() => {
+    team = Team(launch_minutes: 20)
+    team.say_yes()
+    tab = team.open_board(team.bo)
+    expect read_off(tab, ".deadline-mark") == [(25, 25)] and read_off(tab, ".band") == [(10, 45)]
+    expect tab.texts(css(".deadline p")) == ["Record a go before 09:25"]
+
+    team.skip_to("09:10")
+    wait(6s)
+    expect tab.count(css(".deadline, .deadline-mark")) == 2
+    if each(true, false) { team.dee.client.send(team.go()) } else { team.skip_to("09:25") }
+    wait(6s)
+    expect tab.count(css(".deadline, .deadline-mark")) == 0
+  })
+}
+
+test "the last go's launch is drawn up to its due end, which moves only while the go stands" {
+  play(() => {
+    team = ready_team(launch_minutes: 20)
+    team.dee.client.send(team.go())
+    tab = team.open_board(team.bo)
+    expect read_off(tab, ".go-mark, .launch .bar", tick: 30) == [(20, 20), (20, 40)]
+    expect tab.texts(css(".launch p")) == ["At 09:20:00 · launch up to 09:40:00"]
+    for (minutes, end) in [(24, 44), (25, 45), (10, 45)] {
+      team.dee.client.send(team.set_length(minutes))
+      wait(2s)
+      expect read_off(tab, ".launch .bar", tick: 30) == [(20, end)]
+    }
+
+    expect read_off(tab, ".deadline-mark", tick: 30) == [(35, 35)]
+  })
+}
+
+test "a closed poll's Fit takes in its go and its launch" {
+  play(() => {
+    team = ready_team(launch_minutes: 20)
+    team.dee.client.send(team.go())
+    team.skip_to("09:50")
+    team.bo.client.send(team.yes("Batteries", "09:00", "11:00"))
+    team.skip_to("09:55")
+    team.dee.client.send(team.close(:launched))
+    team.skip_to("15:00")
+    tab = team.open_board(team.bo)
+    expect read_off(tab, ".go-mark, .launch .bar", tick: 30) == [(20, 20), (20, 40)]
+    expect tab.count(css(".deadline")) == 0
+
+    tab.click("2 h")
+    expect tab.count(css(".go-mark")) == 0 and tab.texts(css(".launch .off-axis")) == ["Earlier"]
   })
 }

@@ -15,8 +15,14 @@ pub type Axis { pub readonly span: Span, step: Duration } where @step > 0s
 // Each is at most twice the last, so that a ruler is never left with only a tick or two.
 const steps: [Duration; 13] = [10m, 15m, 30m, 1h, 2h, 3h, 6h, 12h, 24h, 48h, 72h, 120h, 240h]
 
-pub fn Axis.new(given: [Span], now: Moment, zoom: Zoom) -> Axis {
-  (from, until) = if zoom.length is some(length) { (now, now + length) } else { fitted(given, now) }
+// Fit also takes in each of the `marks`.
+pub fn Axis.new(given: [Span], now: Moment, zoom: Zoom, marks: [Moment] = []) -> Axis {
+  (from, until) = if zoom.length is some(length) {
+    (now, now + length)
+  } else {
+    fitted(given, now, marks)
+  }
+
   step = steps.first_where(step => until - from <= step * 8) else 240h
   span = Span { from: (from - step / 3).round_down(step), until: until.round_up(step) }
   Axis { span, step }
@@ -24,12 +30,12 @@ pub fn Axis.new(given: [Span], now: Moment, zoom: Zoom) -> Axis {
 
 // Takes in the present, every start that's to come, and the first end, since those decide the
 // window. One very long yes runs off the edge, and doesn't squeeze the rest.
-fn fitted(given: [Span], now: Moment) -> (Moment, Moment) {
+fn fitted(given: [Span], now: Moment, marks: [Moment]) -> (Moment, Moment) {
   ends = given.map(span => span.until)
   from = min(now, ends.min() else now)
   decisive = max(max(now, ends.min() else now), given.map(span => span.from).max() else now)
   until = min(ends.max() else now, decisive + (decisive - from) * 2)
-  (from, max(until, now + 1h))
+  (min(from, marks.min() else now), max(max(until, now + 1h), marks.max() else now))
 }
 
 // The ticks between the two ends.

@@ -35,3 +35,12 @@ test "the fitted axis shows the present and the window" (
     expect axis.shows(window) and window.until <= axis.span.until
   }
 }
+
+test "the fitted axis takes in a launch, however long before or after the present" (
+  now: Minute,
+  go: Minute,
+  length: Minute,
+) {
+  axis = Axis([between(go, go + length + 1)], at(now), :fit, marks: [at(go), at(go + length)])
+  expect axis.span.from < min(at(now), at(go)) and max(at(now), at(go + length)) <= axis.span.until
+}

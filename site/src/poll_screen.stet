@@ -43,7 +43,7 @@ view PollScreen(id: Text, edit log_before: Int? = none) at "/polls/{id}" in Shel
       <LostNoes board={@board}/>
       <Briefing text={@board.briefing}/>
       <LaunchLength board={@board}/>
-      <Timeline stations={@board.stations} now={closing.at} now_label="Closed"/>
+      <Timeline board={@board} now={closing.at} now_label="Closed"/>
     } else {
       <OpenBoard board={@board}/>
     }
@@ -84,7 +84,7 @@ view OpenBoard(board: Board) {
   }
   <Briefing text={board.briefing}/>
   <LaunchLength board={board}/>
-  <Timeline stations={board.stations} now={clock.now} on.hand_over={@handing_over = value}/>
+  <Timeline board={board} now={clock.now} on.hand_over={@handing_over = value}/>
   if board.stations.first_where(it => it.name == @handing_over) is some(station) {
     <HandOverDialog
       key={station.name}

@@ -15,15 +15,20 @@ ul { margin: 0; padding: 0; list-style: none }
 .rule { border-left: 1px solid color-mix(in srgb, var(--border) 70%, transparent) }
 .band { border-inline: 1px solid var(--tone); background: color-mix(in srgb, var(--tone) 13%, transparent) }
 .gap { background: repeating-linear-gradient(135deg, color-mix(in srgb, var(--tone) 20%, transparent) 0 5px, transparent 5px 11px) }
+.mark { z-index: 1; width: 0; outline: 1px dashed var(--tone) }
+.go-mark { outline-style: solid }
 .past { z-index: 1; border-right: 2px solid var(--foreground); background: color-mix(in srgb, var(--card) 45%, transparent) }
 
-.station, .shared { min-height: 3.5rem; padding-block: 0.375rem; border-top: 1px solid var(--border) }
+.station, .shared, .timing { min-height: 3.5rem; padding-block: 0.375rem; border-top: 1px solid var(--border) }
 .shared { border-top: 2px solid var(--muted-foreground) }
 .who { position: relative; z-index: 2; display: flex; flex-wrap: wrap; gap: 0 0.5rem; align-items: center; padding-right: 1rem; overflow-wrap: anywhere }
 .who h3 { margin: 0; font-size: 1.0625rem }
 .who p { flex-basis: 100%; margin: 0; color: var(--muted-foreground); font-size: 0.875rem; font-variant-numeric: tabular-nums }
 .who q { flex-basis: 100%; font-size: 0.8125rem; font-style: italic }
 .hand-over { min-height: 1.5rem; margin-left: auto; padding: 0 0.375rem; color: var(--muted-foreground); font-size: 0.75rem }
+
+.timing .track { height: 1.625rem }
+.pin { position: absolute; top: 50%; z-index: 2; width: 0.75rem; height: 0.75rem; translate: -50% -50%; rotate: 45deg; background: var(--tone); outline: 2px solid var(--card) }
 
 .bar { position: relative; display: flex; gap: 0.4rem; align-items: center; justify-content: center; height: 1.625rem; border-radius: 0.35rem; font-size: 0.8125rem; font-weight: 500 }
 .span { min-width: 2px; background: var(--tone) }
@@ -44,6 +49,6 @@ ul { margin: 0; padding: 0; list-style: none }
   .timeline { --labels: 0rem; padding-inline: 0.75rem }
   .line { grid-template-columns: minmax(0, 1fr); gap: 0.35rem }
   .who { padding: 0.375rem 0 0.125rem; background: color-mix(in srgb, var(--card) 92%, transparent) }
-  .station, .shared { padding-block: 0 0.625rem }
+  .station, .shared, .timing { padding-block: 0 0.625rem }
   .tick:nth-of-type(even) { display: none }
 }

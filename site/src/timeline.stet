@@ -3,7 +3,7 @@ import icons { Icon }
 import ../../share/readiness { Standing }
 import ../../share/spans { Span }
 import ../../share/wording
-import ../../src/polls { Station }
+import ../../src/polls { Board, RecordedGo, Station }
 import ./axis { Axis, Zoom, tick_label }
 import ./verdict { Tone, answers_of }
 
@@ -28,15 +28,21 @@ fn band_of(stations: [Station]) -> Band {
   :gap(first_end, last_start)
 }
 
-pub view Timeline(
-  stations: List<Station>,
-  now: Moment,
-  now_label: Str = "Now",
-  on.hand_over: Text,
-) {
+// A closed poll is a record of its launch. An open one has to leave room for what's to come.
+fn marks_to_fit(board: Board) -> List<Moment> {
+  if board.closing is not none and board.go is some(go) { [go.at, go.due_end] } else { [] }
+}
+
+pub view Timeline(board: Board, now: Moment, now_label: Str = "Now", on.hand_over: Text) {
   var zoom = Zoom.fit
-  live axis = Axis(stations.filter_map(station => station.answer.span()), now, @zoom)
-  live band = band_of(stations)
+  live axis = Axis(
+    board.stations.filter_map(station => station.answer.span()),
+    now,
+    @zoom,
+    marks: marks_to_fit(board),
+  )
+  live band = band_of(board.stations)
+  live deadline = verdict.deadline(board, now)
 
   <section class="card timeline" aria-label="Timeline">
     <div class="line ruler">
@@ -50,9 +56,16 @@ pub view Timeline(
       <Ruler axis={@axis} now={now} now_label={now_label}/>
     </div>
     <div class="lines">
-      <Backdrop axis={@axis} band={@band} now={now}/>
+      <Backdrop axis={@axis} band={@band} now={now}>
+        if @deadline is some(deadline) {
+          <Mark class="mark deadline-mark tone-warning" axis={@axis} at={deadline}/>
+        }
+        if board.go is some(go) {
+          <Mark class="mark go-mark tone-primary" axis={@axis} at={go.at}/>
+        }
+      </Backdrop>
       <ul>
-        for station in stations {
+        for station in board.stations {
           <StationLine
             station={station}
             axis={@axis}
@@ -63,6 +76,10 @@ pub view Timeline(
         }
       </ul>
       <SharedLine axis={@axis} band={@band} now={now}/>
+      if @deadline is some(deadline) {
+        <DeadlineLine deadline={deadline} axis={@axis} now={now}/>
+      }
+      if board.go is some(go) { <LaunchLine go={go} axis={@axis} now={now}/> }
     </div>
   </section>
 }
@@ -76,7 +93,8 @@ view Ruler(axis: Axis, now: Moment, now_label: Str) {
   </div>
 }
 
-view Backdrop(axis: Axis, band: Band, now: Moment) {
+// `children` are the marks.
+view Backdrop(axis: Axis, band: Band, now: Moment, children: view()) {
   <div class="backdrop" aria-hidden="true">
     for tick in axis.ticks() key tick {
       <div class="rule" style.left="{axis.percent(tick)}%"></div>
@@ -96,6 +114,7 @@ view Backdrop(axis: Axis, band: Band, now: Moment) {
       />
       else => {}
     }
+    children()
     <div class="past" style.width="{axis.percent(now)}%"></div>
   </div>
 }
@@ -144,7 +163,13 @@ view Bar(span: Span, axis: Axis, band: Band) {
       from={span.from}
       until={span.until}
     />
-  } else if span.until <= axis.span.from {
+  } else {
+    <OffAxis is_earlier={span.until <= axis.span.from}/>
+  }
+}
+
+view OffAxis(is_earlier: Bool) {
+  if is_earlier {
     <div class="bar off-axis"><Icon name={icons.arrow_left}/>"Earlier"</div>
   } else {
     <div class="bar off-axis later">"Later" <Icon name={icons.arrow_right}/></div>
@@ -189,6 +214,57 @@ view SharedLine(axis: Axis, band: Band, now: Moment) {
       }
     </div>
   </div>
+}
+
+view DeadlineLine(deadline: Moment, axis: Axis, now: Moment) {
+  <div class="line timing deadline">
+    <div class="who">
+      <h3>"Deadline"</h3>
+      <p>"Record a go before {wording.clock(deadline, now)}"</p>
+    </div>
+    <div class="track">
+      if deadline <= axis.span.until {
+        <Mark class="pin tone-warning" axis={axis} at={deadline}/>
+      } else {
+        <OffAxis is_earlier={false}/>
+      }
+    </div>
+  </div>
+}
+
+view LaunchLine(go: RecordedGo, axis: Axis, now: Moment) {
+  <div class="line timing launch tone-primary">
+    <div class="who">
+      <h3>"Last go"</h3>
+      <p>
+        "At {wording.clock_to_the_second(go.at, now)}"
+        if go.due_end > go.at {
+          " · launch up to {wording.clock_to_the_second(go.due_end, now)}"
+        }
+      </p>
+    </div>
+    <div class="track">
+      if go.due_end <= axis.span.from {
+        <OffAxis is_earlier={true}/>
+      } else {
+        if go.due_end > go.at {
+          <Stretch
+            class="bar span"
+            class.cut-start={go.at < axis.span.from}
+            class.cut-end={go.due_end > axis.span.until}
+            axis={axis}
+            from={go.at}
+            until={go.due_end}
+          />
+        }
+        <Mark class="pin" axis={axis} at={go.at}/>
+      }
+    </div>
+  </div>
+}
+
+view Mark(axis: Axis, at: Moment, ...div) {
+  if axis.span.from <= at <= axis.span.until { <div style.left="{axis.percent(at)}%" ...></div> }
 }
 
 view Stretch(axis: Axis, from: Moment, until: Moment, ...div) {

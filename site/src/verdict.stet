@@ -56,6 +56,28 @@ pub fn window_of_go(board: Board, now: Moment) -> Span? {
   if board.go?.is_withdrawn == false and window.holds_at(now) { window } else { none }
 }
 
+// Returns the time before which a go has to be recorded, while none stands and one is possible.
+pub fn deadline(board: Board, now: Moment) -> Moment? {
+  spec stations = board.stations
+  spec minutes = board.launch_minutes
+  spec go_stands = board.go?.is_withdrawn == false and are_all_ready(stations, now)
+  claim (result is not none)
+    == (board.closing is none
+      and not go_stands
+      and any moment: Moment { now <= moment and allows_go(stations, minutes, moment) })
+  claim if result is some(limit) {
+    every moment: Moment {
+      allows_go(stations, minutes, moment) == (are_all_ready(stations, moment) and moment < limit)
+    }
+  }
+
+  if board.closing is not none or window_of_go(board, now) is not none { return none }
+  match readiness.outlook(answers_of(board.stations), board.launch_minutes, now) {
+    :opens_later(window) | :open(window) => launches.deadline(window, board.launch_minutes)
+    else => none
+  }
+}
+
 // `is_live` says whether the server has lately confirmed `now`.
 pub fn of_board(board: Board, now: Moment, is_live: Bool) -> Verdict {
   spec had_go = board.closing is none and board.go is not none
