@@ -73,6 +73,7 @@ fn open_window(poll: Poll, now: Moment) -> Span {
 
 fn obstacle(name: Str, system: System, now: Moment, due_end: Moment) -> Text? {
   match system.answer() {
+    :unanswered if system.is_struck => "the yes for {name} ended when its owner was disabled"
     :unanswered => "{name} hasn't answered"
     :no => "{name} has said no"
     :yes(span) if now < span.from => "{name} isn't ready until {wording.clock(span.from, now)}"

@@ -4,6 +4,7 @@ import server/scenarios { becomes_true, move_clock, wait }
 import ../share/wording
 import ./account { signed_in }
 import ./main { play }
+import ./people
 import ./team { Team, at, ready_team }
 
 with scenarios, test_tabs
@@ -70,6 +71,39 @@ test "with no shared window, the board says who runs out before whom" {
       "Batteries (Bo) runs out at 09:45, before Cooling (Cy) begins at 10:15.",
       "Weather (Wen) runs out at 10:00, before Cooling (Cy) begins at 10:15.",
     ]
+  })
+}
+
+test "a yes that was ended by disabling its owner is told apart from no answer" {
+  play(() => {
+    team = Team()
+    team.cy.client.send(team.yes("Cooling", "09:00", "11:00"))
+    team.dee.client.send(Server.people.set_disabled(team.cy.id, true))
+    tab = team.open_board(team.bo)
+    expect outlook(tab) == [
+      "Waiting for 4 systems",
+      "The yes for Cooling (Cy) ended when its owner was disabled.",
+      "No answer yet for Batteries (Bo), Pointing (Cy) and Weather (Wen).",
+    ]
+    expect tab.texts(css(".standing")) == ["No answer", "Yes ended", "No answer", "No answer"]
+    expect tab.texts(css(".station .bar"))[1..3]
+      == ["Yes ended when its owner was disabled", "Waiting for Cy"]
+    expect team.bo.client.open_tab("/").texts(css(".poll li"))[1..3]
+      == ["Cooling: Yes ended when its owner was disabled", "Pointing: No answer"]
+    expect team.dee.client.send(team.go()) fails e
+      and e.message.contains(
+        "the yes for Cooling ended when its owner was disabled, Pointing hasn't"
+      )
+
+    team.dee.client.send(Server.people.set_disabled(team.cy.id, false))
+    cy = signed_in("Cy")
+    expect cy.open_tab("/polls/{team.poll_id}").texts(css(".answer p")) == [
+      "Your yes ended when your account was disabled. Answer again.",
+      "Dee is asking whether you're ready.",
+    ]
+    cy.send(team.yes("Cooling", "09:00", "11:00"))
+    wait(2s)
+    expect not tab.has_text(css(".board"), "disabled")
   })
 }
 

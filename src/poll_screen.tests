@@ -5,6 +5,7 @@ import ../share/wording
 import ./handovers
 import ./main { play }
 import ./model { Note, SystemName, Title }
+import ./people
 import ./setup { Assignment }
 import ./team { Team, at, person, ready_team }
 
@@ -163,7 +164,7 @@ test "nor for someone who owns all but one of forty systems" {
 }
 
 // Forty yeses of ten minutes each, end to end from 09:00. The last is Wen's, and the rest are Bo's.
-pub fn staggered_team() -> Team {
+fn staggered_team() -> Team {
   (dee, bo, wen) = (person("Dee", is_director: true), person("Bo"), person("Wen"))
   systems = List.filled_by(40, i => Assignment {
     name: SystemName.of("System {i + 1}") else never,
@@ -205,5 +206,10 @@ test "39 clashes take five lines and a control, which leaves the timeline on the
     wen = team.open_board(team.wen)
     wen.click("Change times for System 40")
     expect wen.texts(css(".preview summary")) == ["34 more yeses end too early"]
+
+    team.dee.client.send(Server.people.set_disabled(team.wen.id, true))
+    wait(2s)
+    expect tab.texts(css(".station:last-child :is(.standing, .bar)"))
+      == ["Yes ended", "Yes ended when its owner was disabled"]
   })
 }

@@ -16,6 +16,7 @@ pub data Station {
   is_mine: Bool,
   may_hand_over: Bool,
   answer: Answer,
+  is_struck: Bool,  // whether it has none because its owner was disabled, which ended their yes
   my_answer_at: Moment?,  // when that was saved, if the user gave it
   left_by: Text?,  // who gave the answer, if that was an earlier owner
   moved_by: Text?,  // who moved it from the user, while it's someone else's and the poll is open
@@ -151,6 +152,7 @@ fn station(db: State, user: User, id: Str, poll: Poll, name: Str, system: System
     is_mine,
     may_hand_over: access.may_hand_over(user, poll, system),
     answer: system.answer(),
+    is_struck: system.is_struck,
     my_answer_at: if access.is_self(user, author_id) { system.reply?.at } else { none },
     left_by: if author_id != system.owner_id { account.name_of(db, author_id) } else { none },
     moved_by: mover_id.map(it => account.name_of(db, it)),

@@ -14,6 +14,8 @@ const warning_time = 10m
 
 fn prompt(board: Board, station: Station, now: Moment) -> (Text, Tone) {
   match station.answer {
+    :unanswered if station.is_struck =>
+      ("Your yes ended when your account was disabled. Answer again.", :warning)
     :unanswered => ("{board.director} is asking whether you're ready.", :primary)
     :no if station.left_by is some(earlier) =>
       ("{earlier} said no. That stands until you answer.", :danger)

@@ -88,8 +88,11 @@ view PollCard(board: Board) {
     if @outcome.alarm is some(alarm) { <p class="alert danger">{alarm}</p> }
     <ul>
       for station in board.stations {
-        (label, tone) = look_of(station.answer.standing_at(clock.now))
-        <li class="pill tone-{tone.name}">"{station.name}: {label}"</li>
+        (label, tone) = look_of(station.answer.standing_at(clock.now), station.is_struck)
+        <li class="pill tone-{tone.name}">
+          "{station.name}: {label}"
+          if station.is_struck { " when its owner was disabled" }
+        </li>
       }
     </ul>
     if not @owed.is_empty() {

@@ -7,12 +7,13 @@ import ../../src/polls { Board, RecordedGo, Station }
 import ./axis { Axis, Zoom, tick_label }
 import ./verdict { Tone, answers_of }
 
-pub table look_of(standing: Standing) -> (Str, Tone) {
-  :unanswered => ("No answer", :neutral)
-  :no         => ("No", :danger)
-  :not_yet    => ("Not yet", :primary)
-  :ready      => ("Ready", :success)
-  :ran_out    => ("Ran out", :warning)
+pub table look_of(standing: Standing, is_struck: Bool) -> (Str, Tone) {
+  :unanswered | true  => ("Yes ended", :warning)
+  :unanswered | false => ("No answer", :neutral)
+  :no         | _     => ("No", :danger)
+  :not_yet    | _     => ("Not yet", :primary)
+  :ready      | _     => ("Ready", :success)
+  :ran_out    | _     => ("Ran out", :warning)
 }
 
 // What's drawn down through all of the rows.
@@ -120,7 +121,7 @@ view Backdrop(axis: Axis, band: Band, now: Moment, children: view()) {
 }
 
 view StationLine(station: Station, axis: Axis, band: Band, now: Moment, on.hand_over) {
-  live look = look_of(station.answer.standing_at(now))
+  live look = look_of(station.answer.standing_at(now), station.is_struck)
 
   <li class="line station tone-{@look.1.name}">
     <div class="who">
@@ -145,6 +146,9 @@ view StationLine(station: Station, axis: Axis, band: Band, now: Moment, on.hand_
       match station.answer {
         :yes(span) => <Bar span={span} axis={axis} band={band}/>
         :no => <div class="bar refusal"><Icon name={icons.octagon_x}/>"Not ready"</div>
+        :unanswered if station.is_struck => <div class="bar blank">
+          "Yes ended when its owner was disabled"
+        </div>
         :unanswered => <div class="bar blank">"Waiting for {station.owner}"</div>
       }
     </div>

@@ -258,7 +258,14 @@ fn obstacles(stations: [Station], minutes: LaunchMinutes, now: Moment) -> (List<
   var found = stations.filter(it => it.answer is :no).map(describe_no)
   found.extend(ends[..shown])
 
-  silent = stations.filter(it => it.answer is :unanswered).map(it => "{it.name} ({it.owner})")
+  struck = stations.filter(it => it.answer is :unanswered and it.is_struck).map(with_owner)
+  if struck.size == 1 {
+    found.push("The yes for {listed(struck)} ended when its owner was disabled.")
+  } else if struck.size > 1 {
+    found.push("The yeses for {listed(struck)} each ended when its owner was disabled.")
+  }
+
+  silent = stations.filter(it => it.answer is :unanswered and not it.is_struck).map(with_owner)
   if not silent.is_empty() { found.push("No answer yet for {listed(silent)}.") }
   (found, ends[shown..])
 }
@@ -275,7 +282,7 @@ fn early_ends(stations: [Station], minutes: LaunchMinutes, now: Moment) -> List<
     // A yes that clashes, or has run out, is short too.
     needed = advice(readiness.end_needed(span, answers, minutes, now) else continue, minutes, now)
     verb = if span.until <= now { "ran" } else { "runs" }
-    ending: Text = "{station.name} ({station.owner}) {verb} out at {clock(span.until, now)}"
+    ending: Text = "{with_owner(station)} {verb} out at {clock(span.until, now)}"
     if span.until <= last_start {
       clashing.push("{ending}, before {describe_start(stations, last_start, now)}.{needed}")
     } else if span.until <= now {
@@ -297,12 +304,14 @@ pub fn advice(needed: Moment?, minutes: LaunchMinutes, now: Moment) -> Text {
   }
 }
 
+fn with_owner(station: Station) -> Text { "{station.name} ({station.owner})" }
+
 fn describe_no(station: Station) -> Text {
   reason: Text = if station.note.is_blank() { "." } else { ": “{station.note}”" }
   "{station.name} ({station.left_by else station.owner}) says no{reason}"
 }
 
 fn describe_start(stations: [Station], start: Moment, now: Moment) -> Text {
-  found = stations.filter(it => it.answer.span()?.from == start).map(it => "{it.name} ({it.owner})")
+  found = stations.filter(it => it.answer.span()?.from == start).map(with_owner)
   "{in_brief(found)} {if found.size == 1 { "begins" } else { "begin" }} at {clock(start, now)}"
 }

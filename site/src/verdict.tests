@@ -20,6 +20,7 @@ fn station(i: Int, said: Said) -> Station {
       :yes(from, extra) =>
         :yes(Span { from: nine + 10m * from, until: nine + 10m * (from + extra + 1) })
     },
+    is_struck: false,
     my_answer_at: none,
     left_by: none,
     moved_by: none,
