@@ -12,7 +12,7 @@
 
 .pill { padding: 0.05rem 0.55rem; border-radius: 1rem; background: color-mix(in srgb, var(--tone) 13%, transparent); color: var(--tone); font-size: 0.8125rem; font-weight: 600 }
 
-/* For a verdict on a screen that has lost touch with the server. */
+/* For a verdict on a screen that has lost touch with the server. A Hold is never inside this. */
 .stale { filter: grayscale(1); opacity: 0.7 }
 
 .mission-clock { font-size: 1.125rem; font-weight: 650; white-space: nowrap }

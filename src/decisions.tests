@@ -186,3 +186,17 @@ test "a screen that's cut off stops calling the go, and calls the hold once it's
     expect tab.has_text(css("main"), "Hold.")
   })
 }
+
+test "a Hold isn't grayed with the rest of a screen that's cut off" with test_tabs {
+  play(() => {
+    team = ready_team(launch_minutes: 20)
+    team.dee.client.send(team.go())
+    team.skip_to("09:45")
+    tab = team.cy.client.open_tab(each(Text("/"), Text("/polls/{team.poll_id}")))
+    tab.set_network(:offline)
+    wait(17s)
+    expect tab.has_text(css("main"), "Hold.")
+    grayed = tab.texts(css(".stale")).join(" ")
+    expect grayed.contains("Batteries ran out") and not grayed.contains("Hold.")
+  })
+}

@@ -69,14 +69,14 @@ view PollCard(board: Board) {
   live outcome = verdict.of_board(board, clock.now, clock.is_live)
   live owed = owed_answers(board, clock.now)
 
-  <article class="poll tone-{@outcome.tone.name}" class.stale={not clock.is_live}>
+  <article class="poll tone-{@outcome.tone_when(clock.is_live).name}">
     <hgroup>
       <h2><a href="/polls/{board.id}">{board.title}</a></h2>
       <p>"Directed by {board.director}"</p>
     </hgroup>
-    <p class="headline">{@outcome.headline}</p>
+    <p class="headline" class.stale={not clock.is_live}>{@outcome.headline}</p>
     if @outcome.countdown is some(countdown) {
-      <p class="left number">
+      <p class="left number" class.stale={not clock.is_live}>
         "{countdown.label} {wording.countdown(countdown.until - clock.now)}"
       </p>
     }
@@ -86,7 +86,7 @@ view PollCard(board: Board) {
       }
     }
     if @outcome.alarm is some(alarm) { <p class="alert danger">{alarm}</p> }
-    <ul>
+    <ul class.stale={not clock.is_live}>
       for station in board.stations {
         (label, tone) = look_of(station.answer.standing_at(clock.now), station.is_struck)
         <li class="pill tone-{tone.name}">

@@ -27,6 +27,10 @@ pub data Verdict {
   alarm: Text? = none,
 }
 
+pub fn Verdict.tone_when(self, is_live: Bool) -> Tone {
+  if is_live { @tone } else { :neutral }
+}
+
 pub fn answers_of(stations: [Station]) -> List<Answer> { stations.map(station => station.answer) }
 
 spec fn are_all_ready(stations: [Station], moment: Moment) -> Bool {

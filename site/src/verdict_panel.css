@@ -1,8 +1,6 @@
+.verdict, .body { display: flex; flex-flow: row wrap; gap: 1rem 2.5rem; align-items: center }
+
 .verdict {
-  display: flex;
-  flex-flow: row wrap;
-  gap: 1rem 2.5rem;
-  align-items: center;
   min-height: 7.5rem;
   padding: 1rem 1.5rem;
   border: 1px solid color-mix(in srgb, var(--tone) 40%, var(--background));
@@ -11,7 +9,8 @@
   background: color-mix(in srgb, var(--tone) 8%, var(--card));
 }
 
-.verdict > :global(*) { margin: 0 }
+.verdict > *, .body > :global(*) { margin: 0 }
+.body { flex-basis: 100%; min-width: 0 }
 .words { flex: 1 1 20rem; min-width: 0; overflow-wrap: anywhere }
 h2 { margin: 0 0 0.35rem; color: var(--tone); font-size: clamp(1.5rem, 3vw, 2.125rem); font-weight: 700; line-height: 1.15 }
 ul { display: grid; gap: 0.15rem; margin: 0; padding: 0; list-style: none }
