@@ -13,7 +13,7 @@ pub view LaunchLength(board: Board) {
     <span>"Launch length: " <strong>"{board.launch_minutes} min"</strong></span>
     if board.is_mine and board.closing is none {
       <button
-        class="ghost small"
+        class="small"
         aria-label="Change the launch length"
         on.click={@is_changing = true}
       >

@@ -266,7 +266,7 @@ fn obstacles(stations: [Station], minutes: LaunchMinutes, now: Moment) -> (List<
   if struck.size == 1 {
     found.push("The yes for {listed(struck)} ended when its owner was disabled.")
   } else if struck.size > 1 {
-    found.push("The yeses for {listed(struck)} each ended when its owner was disabled.")
+    found.push("The yeses for {listed(struck)} ended when their owners were disabled.")
   }
 
   silent = stations.filter(it => it.answer is :unanswered and not it.is_struck).map(with_owner)

@@ -15,7 +15,7 @@
 h2 { margin: 0 0 0.35rem; color: var(--tone); font-size: clamp(1.5rem, 3vw, 2.125rem); font-weight: 700; line-height: 1.15 }
 ul { display: grid; gap: 0.15rem; margin: 0; padding: 0; list-style: none }
 .folded { margin: 0.15rem 0 0; padding: 0; border: 0 }
-.folded summary { padding-block: 0.15rem; font-weight: 600 }
+.folded summary { width: fit-content; gap: 0.75rem; padding-block: 0.15rem; font-weight: 600 }
 .countdown { display: grid; margin: 0 }
 .countdown small { color: var(--muted-foreground) }
 .countdown strong { font-size: clamp(1.5rem, 3vw, 2.125rem); line-height: 1.15; white-space: nowrap }
