@@ -136,8 +136,12 @@ pub fn latest_start(answers: [Answer]) -> Moment? {
 pub fn end_needed(yes: Span, answers: [Answer], minutes: LaunchMinutes, now: Moment) -> Moment? {
   claim (result is not none) == is_too_soon(yes.until, answers, minutes, now)
 
-  // An owner is asked for an end that will do, and not for a minute more.
-  claim if result is some(end) {
+  // An owner is asked for an end that will do, and not for a minute more. Sums are clamped at
+  // the ends of time, so this is for launches between 1970 and about the year 10,000.
+  spec far_off = Moment.epoch() + 24h * 3_000_000
+  claim if result is some(end)
+      and Moment.epoch() <= now
+      and not is_too_soon(far_off, answers, minutes, now) {
     end == end.round_down(1m)
       and not is_too_soon(end, answers, minutes, now)
       and is_too_soon(end - 1m, answers, minutes, now)
@@ -146,6 +150,22 @@ pub fn end_needed(yes: Span, answers: [Answer], minutes: LaunchMinutes, now: Mom
   earliest_start = max(now, latest_start(answers) else now)
   due_end = launches.due_end(earliest_start, minutes)
   if yes.until <= due_end { due_end.round_down(1m) + 1m } else { none }
+}
+
+// With no launch to allow for, a yes is only short if it has run out or is in a clash.
+proof fn short_only_for_a_launch(answers: [Answer], now: Moment) {
+  require any it in answers {
+    it is :yes(span) and is_too_soon(span.until, answers, 0, now)
+  }
+
+  claim (any it in answers { it is :yes(span) and span.until <= now })
+    or any clash: Clash { clash.is_among(answers) }
+
+  given = answers.filter_map(answer => answer.span())
+  early = answers.find_where(answer => answer.span() == given.min_by(span => span.until)) else never
+  late = answers.find_where(answer => answer.span() == given.max_by(span => span.from)) else never
+  prove Clash { early, late }.is_among(answers)
+    or (answers[early] is :yes(first) and first.until <= now)
 }
 
 // The one thing that the team most needs to know. A no comes first, and waiting for an answer comes
@@ -198,6 +218,10 @@ pub fn outlook(answers: [Answer], minutes: LaunchMinutes, now: Moment) -> Outloo
   if not clashes(answers).is_empty() { return :no_overlap }
   if answers.any(answer => answer.standing_at(now) is :ran_out) { return :ran_out }
   if answers.any(it => it is :yes(span) and end_needed(span, answers, minutes, now) is not none) {
+    proof {
+      if minutes == 0 { short_only_for_a_launch(answers, now) }
+    }
+
     return :too_short
   }
 

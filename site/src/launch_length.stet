@@ -12,11 +12,7 @@ pub view LaunchLength(board: Board) {
   <div class="row launch-length">
     <span>"Launch length: " <strong>"{board.launch_minutes} min"</strong></span>
     if board.is_mine and board.closing is none {
-      <button
-        class="small"
-        aria-label="Change the launch length"
-        on.click={@is_changing = true}
-      >
+      <button class="small" aria-label="Change the launch length" on.click={@is_changing = true}>
         "Change…"
       </button>
       if @is_changing {
