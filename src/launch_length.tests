@@ -64,6 +64,19 @@ test "only the director of an open poll changes it, and not from an old screen" 
   })
 }
 
+test "the server refuses a length that isn't whole minutes from 0 to 720, whatever the page does" {
+  play(() => {
+    team = Team(launch_minutes: 20)
+    for (minutes, status) in [("-1", 400), ("2.5", 400), ("721", 400), ("720", 200)] {
+      var call = team.set_length(555)
+      call.body = call.body.replace(":555", ":{minutes}")
+      expect team.dee.client.post_call(call).status() == status
+    }
+
+    expect team.log() == ["Changed the launch length from 20 to 720 min.", "Opened the poll."]
+  })
+}
+
 fn save_length(tab: BrowserTab, typed: Str) {
   tab.type("Launch length (minutes)", typed)
   tab.click("Save")
