@@ -1,6 +1,6 @@
 # All Ready at Once
 
-A launch readiness poll for a balloon telescope, in which every yes expires. A flight director asks the owner of each system whether they're ready. Each says no, or from when until when. The board draws those spans with the window that they share, or else shows whose yes runs out before whose begins. The director can record a go only inside the window, and every screen calls a hold if the go then stops being true.
+A launch readiness poll for a balloon telescope, in which every yes expires. A flight director asks the owner of each system whether they're ready. Each says no, or from when until when. The board draws those spans with the window that they share, or else shows whose yes runs out before whose begins. A launch takes time, so each poll has a launch length. The director can record a go only if every yes will outlast the launch, and every screen calls a hold if the go then stops being true.
 
 SPEC.md is the brief, and NOTES.md has the rules in full.
 
@@ -21,27 +21,33 @@ These hold for every mutation, including any that's added later:
 - Nobody is disabled without their yeses in open polls being struck.
 - Only a poll's director records a go, and only while the server's time lies inside every system's latest saved span. A poll has 1 to 40 systems.
 - A change to the systems withdraws a go, unless all of them were ready just before it and still are.
+- No go is recorded, or is left standing by any run of changes, unless every system's yes lasts beyond its launch's due end. That's the go's time plus the poll's launch length.
+- Only the director of an open poll changes its launch length.
 - No system is dropped. Only its owner hands over one that has an answer or a struck yes, and a yes doesn't go with it. A no never goes to someone who has only been invited.
 - Nobody makes someone else's system their own, so no run of one person's changes lets them answer for it.
 - Once an owner has answered, no run of other people's changes takes their system, lifts their no, or gets a go at a time for which they didn't say yes.
 - No poll is opened while another is open.
 - Only a flight director takes charge of a poll. Only its director closes it, and it then never changes.
-- A go that's withdrawn is saved with when it ended, and whether it had run out first. That's never rewritten. A closing is saved with that end, or with the first yes's end if that has passed, and otherwise with none.
-- Each change to a poll adds one log entry, which says who, when and just what changed, with both owners of a handover. Nothing else is logged, and no entry is ever edited.
+- A go that's withdrawn is saved with when it ended, whether it had run out first, and the length that its launch had then. That's never rewritten. A closing is saved with that end, or with the first yes's end if that has passed, and otherwise with none.
+- Each change to a poll adds one log entry, which says who, when and just what changed, with both owners of a handover, both lengths of a change of length, and when any go that it withdraws had run out. Nothing else is logged, and no entry is ever edited.
 
 These hold for today's calls:
 - An owner's no in an open poll is never refused, and leaves no go standing. Their yes is accepted exactly when its times are allowed and it's for the system's latest revision. Either is saved with the answer and the note that were sent.
-- A go is accepted and saved exactly when it's from the director of an open poll, all are ready, no go stands, and it's for the poll's latest revision.
+- A go is accepted and saved exactly when it's from the director of an open poll, all are ready and will still be at the launch's due end, no go stands, and it's for the poll's latest revision.
+- A launch length from 0 to 720 is accepted and saved exactly when it's from the director of an open poll, and for the poll's latest revision. Saving the same length leaves the poll as it was.
 - The list of polls has every open one. A board marks as the user's own exactly the systems that they own, and as left by someone else exactly the answers that their owner didn't give.
-- Each board that's sent to a page has its poll's saved answers and revisions, and says whether its go is withdrawn, whether it's closed, and what was saved of the go's end. An open one says when it was read.
+- Each board that's sent to a page has its poll's saved answers, revisions and launch length, and says when its go's launch is due to end, whether the go is withdrawn, whether the poll is closed, and what was saved of the go's end. An open one says when it was read.
 - A page is sent at most 500 lines of a log at a time.
 
 These hold for any board and any time:
 - The headline is "Go for launch" exactly when the poll is open, has a go that isn't withdrawn, every system is ready, the screen is live and its board is at most 15 seconds old. If it lacks only one or both of those last two, it calls no go and has no countdown. Any other open poll that has had a go gets a "Hold". A go's countdown ends just when the first yes does.
 - The home screen asks for an answer for exactly those of the user's systems that have no answer of their own in force, as after they're handed another's no.
 - The window is exactly the moments at which every system's yes holds. That's the span which the outlook gives, and which a go logs.
-- The clashes are exactly the pairs in which one yes runs out by the time that another begins. If everyone has said yes, there's either a window or a clash.
-- The outlook is a no, a clash, a yes that has run out or a wait, exactly when that's the first of those to apply. Otherwise it's the window.
+- There's a clash exactly when one yes runs out by the time that another begins. If everyone has said yes, there's either a window or a clash.
+- The outlook is a no, a clash, a yes that has run out, a window that's too short or a wait, exactly when that's the first of those to apply. Otherwise it's the window, and a go is possible now or as that opens. With a length of 0, no window is too short.
+- A yes is short exactly when it ends by the due end of a launch that starts now, or as some yes begins. The end that it needs is the first whole minute that isn't, for any launch from 1970 to about the year 10,000.
+- Record go can be pressed exactly when no go stands, every system is ready, and every yes will outlast a launch from now. The countdown then ends just when that stops being so. Showing the button to the director, and to nobody else, is only tested.
+- The timeline is given a deadline exactly when the poll is open, no go stands, and one is possible now or later. A go is possible at just those moments of the window that are before it.
 
 ### Where the proofs stop
 - They trust Stet's own store and sign-in, including that a disabled account can't call. A call can still fail for a full disk or a crash.
@@ -56,26 +62,30 @@ These hold for any board and any time:
 - A name that a board or a log shows never changes. Finding which those are is only tested.
 
 ## What's only tested
-- That a rightful opening, handover, takeover, added system or closing is accepted, and saved as it was sent. That a go survives any change that leaves everyone ready.
+- That a rightful opening, handover, takeover, added system or closing is accepted, and saved as it was sent. That a go survives any change that leaves everyone ready beyond its due end.
+- That a poll opens with the length that was sent, and that a length outside 0 to 720 is refused.
+- Which yeses the board, a card and a refusal name as clashing or short, and the fold. The yes form's preview, including whether a yes would withdraw the go.
+- That a yes ended by disabling its owner says so, and that a Hold is left out of what's grayed. Its color was only checked in pictures.
 - Telling a replaced owner who moved their system, and whom the handover form offers.
 - Refusing a handover or a close from an old screen, and a second system with the same name.
 - Which names look the same. Letters from different alphabets never do, so a Cyrillic "е" still makes a second "Wen".
 - Who may invite, disable and give roles.
 - That a visitor sees nothing, and that crew can't learn email addresses, even from a refusal. No table is private, since the whole team may see every row.
-- Races, lost replies, crashes, restarts, and starting on an earlier build's data. Generated runs of answers, handovers, goes and disablings are also compared with a plain model.
+- Races, lost replies, crashes, restarts, and starting on an earlier build's data. Generated runs of answers, handovers, goes, launch lengths and disablings are also compared with a plain model.
 - The words in which the closing form and a summary give a go's end.
 - That a card says when its no is being sent or isn't confirmed, and for how long. It's proved only that the page notes each no before sending it.
 - That No buttons stay put, and that the headline and a Hold are in view, in four windows from 360 by 740 up.
 - The rest of what the page shows: its other words, the log's words, its drawing, which is measured against its own ruler, and its clock.
 
 ## The code
-- share/ has the arithmetic of spans and answers, which both sides use.
+- share/ has the arithmetic of spans, answers and launches, which both sides use.
 - src/ is the server. Start with model.stet for the data, poll_rules.stet, log_rules.stet and state.stet for the rules, and access.stet for who may do what.
 - site/src/ is the page. Start with poll_screen.stet.
 
 Some of Stet's parts nearly fit, and were left out:
 - widgets/range_slider, since owners have exact times to give, which may be days apart.
 - extra/zoomable, since it would magnify the timeline's labels where the axis needs new ticks.
+- widgets/dialog's `confirm` for a go, since its words are fixed and the due end moves with the clock. That uses its `AlertDialog`.
 - widgets/relative_time, since it goes by the device's clock and doesn't count seconds.
 - widgets/combobox, since a team fits in a plain select, and extra/sortable, since the order of the systems decides nothing.
 
