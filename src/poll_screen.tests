@@ -158,6 +158,11 @@ test "no turn of events moves any No button, or hides the headline or a hold" (
   check_layout(device, count, turns)
 }
 
+test "nor when a headline has two or three long names, below a hold on a screen that's cut off" {
+  set_time_limit(5m)
+  check_layout(each(Device.all), each(1, 2), [:too_short, :cut_off, :run_out])
+}
+
 test "nor for someone who owns all but one of forty systems" {
   set_time_limit(5m)
   check_layout(each(Device.all), 39, [:too_short, :own_no, :other_no, :cut_off])

@@ -13,6 +13,10 @@
 .body { flex-basis: 100%; min-width: 0 }
 .words { flex: 1 1 20rem; min-width: 0; overflow-wrap: anywhere }
 h2 { margin: 0 0 0.35rem; color: var(--tone); font-size: clamp(1.5rem, 3vw, 2.125rem); font-weight: 700; line-height: 1.15 }
+
+/* Otherwise a few long names would push it off a phone's screen. */
+@media (max-width: 44rem) { h2.long { font-size: 1.0625rem } }
+
 ul { display: grid; gap: 0.15rem; margin: 0; padding: 0; list-style: none }
 .folded { margin: 0.15rem 0 0; padding: 0; border: 0 }
 .folded summary { width: fit-content; gap: 0.75rem; padding-block: 0.15rem; font-weight: 600 }

@@ -16,7 +16,7 @@ pub view VerdictPanel(verdict: Verdict, children: view()) {
     }
     <div class="body" class.stale={not clock.is_live}>
       <div class="words">
-        <h2 role="status">{verdict.headline}</h2>
+        <h2 role="status" class.long={verdict.headline.char_count() > 45}>{verdict.headline}</h2>
         <ul>
           for detail in verdict.details { <li>{detail}</li> }
         </ul>
