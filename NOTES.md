@@ -1,7 +1,8 @@
 # Notes
 
 ## Open questions
-- **Should a new length move the due end of a go that no longer stands?** Here it doesn't, so that planning the next try can't redraw the last launch. A length that withdraws a go is the last to move its due end, even if that's then undone. The alternative is for the timeline always to draw the poll's present length.
+- **Should Undo outlast a handover, or its owner's being disabled?** Here it doesn't, even if the system comes back or the account is enabled within the five minutes, since either would have ended the yes itself. The owner has to type a new one.
+- **Should Undo bring back a go that the no withdrew?** Here it doesn't, since any break takes a new go, and the team has been told to hold.
 
 ## Rules that must always hold
 ### Who may see and do what
@@ -14,9 +15,11 @@
 - Only a system's owner answers for it. Neither the director nor an admin can.
 - An answer is a no, or a yes with a start and a later end. Every yes expires.
 - Only a system's latest answer counts.
-- A no stands until the system's owner answers again.
+- A no stands until the system's owner answers again, or undoes it.
 - While a poll is open, an owner's no is never turned away for coming from an old screen.
-- A yes from an old screen never replaces an answer that its sender hasn't seen.
+- A yes from an old screen never replaces an answer that its sender hasn't seen. Nor does an Undo.
+- Undo puts back exactly the yes that the no replaced, and never a longer one.
+- No Undo is accepted after its five minutes.
 
 ### The shared window
 - The window is exactly the moments at which every system's yes holds.
@@ -63,11 +66,17 @@
 - No answer, go, Hold or warning that the screen isn't live moves a No button. So an owner's cards come first, and the outlook, the form for a no's reason and the briefing follow them.
 - The headline and any Hold show without scrolling. An owner with more cards than that leaves room for, which on a phone is about two, scrolls the cards by themselves.
 - From a press on No, its card says that the no is being sent, and then, unless the board shows it saved, that it isn't confirmed. That stays until the owner dismisses it, or the board shows an answer of theirs that was saved after the press, from any device. It's kept on the device that was pressed, through a reload, and shows by itself if the system has moved or the poll has closed.
+- For five minutes after a no replaces a yes, its owner's card offers Undo on any device, and shows the times that it would put back. One press puts back that yes, with its note. A no that an earlier build saved has none.
+- The five minutes run from when the no was saved, and at exactly five it's too late. Another no, or a reason, doesn't restart them or change which yes comes back. Once the yes is back, a new no has five minutes of its own.
+- There's no Undo once that yes has run out, the system has been handed over, or its owner has been disabled. Disabling someone who could still undo a no is logged as ending their yeses.
+- A refused Undo says why, and saves nothing. One that's saved is logged as "Undid the no. Yes, 08:30 to 10:00.", with the yes's note. It doesn't bring back a go.
+- Undo sits at the other side of the card from No, and moves no button. It stays while the card warns that a later no is being sent or isn't confirmed.
 - A go grows when its yeses are lengthened in time, so it can stand long after the window that the director confirmed.
-- Passing the deadline or the due end doesn't end a go, which runs out with the first yes. While it stands, a new length moves its due end, still counted from the go.
+- Passing the deadline or the due end doesn't end a go, which runs out with the first yes. While it stands, a new length moves its due end, still counted from the go. Once it no longer stands, none does.
 - A new yes or length that leaves any yes ending at or before the due end is saved, and withdraws the go. Undoing it doesn't bring the go back.
 - Once a go has run out, the next change to a system or to the length is logged with when it ran out, and not as withdrawing it. Older lines keep their words.
 - The timeline marks the last go and its launch, up to the due end. On a closed poll, Fit takes them in.
+- A go that no longer stands is drawn grey, and its row says when it was withdrawn or ran out, as the closing form does. A closed poll draws it as it was at the closing. If an earlier build closed it, the row says only what the summary does.
 - A go doesn't end the poll, which stays open until its director closes it as launched or scrubbed.
 - A go is refused if anything in the poll has changed since the director pressed the button, even if all are still ready.
 - A poll can be closed as launched once it has had any go, since a launch is entered after the fact.
