@@ -43,6 +43,9 @@ test "only staff can tell what a member's email address is" with scenarios {
       () => admin.post_call(Server.people.invite("Ann", "ann@example.com", :crew)),
       () => admin.post_call(Server.people.invite("Ann", "amy@example.com", :crew)),
     )
+
+    // The test can't make up this call's arguments by itself.
+    expect bo.send(Server.answers.undo_no("1", "Weather", Seen.of(1))) fails _
   })
 }
 
@@ -57,6 +60,7 @@ test "someone who has left can do nothing in the poll that they direct and answe
     for call in [
       Server.answers.say_yes(id, "Range", Seen.of(6), at("09:00"), at("23:00"), ""),
       Server.answers.say_no(id, "Range", ""),
+      Server.answers.undo_no(id, "Range", Seen.of(6)),
       Server.handovers.hand_over(id, "Range", Seen.of(6), team.bo.id),
       Server.handovers.take_over(id),
       Server.setup.add_system(id, Assignment { name: "Telemetry", owner_id: team.bo.id }),
@@ -106,6 +110,7 @@ test "nor can crew tell it of someone who directs, answers and is disabled" with
       admin.send(Server.people.set_disabled(ann_id, true))
       for call in [
         Server.answers.say_no(id, "Weather", ""),
+        Server.answers.undo_no(id, "Weather", Seen.of(5)),
         Server.answers.say_yes(id, "Weather", Seen.of(5), at("09:00"), at("23:00"), ""),
         Server.handovers.hand_over(id, "Weather", Seen.of(5), bo_id),
         Server.handovers.hand_over(id, "Cooling", Seen.of(3), ann_id),
@@ -159,7 +164,9 @@ fn give_a_system(director: TestClient, owner: TestClient, owner_id: Str, relief_
   owner.send(Server.answers.say_yes(id, "Weather", Seen.of(1), at("09:00"), at("23:00"), ""))
   director.send(Server.decisions.record_go(id, Seen.of(2)))
   owner.send(Server.answers.say_no(id, "Weather", ""))
-  owner.send(Server.handovers.hand_over(id, "Weather", Seen.of(4), relief_id))
-  director.send(Server.decisions.set_launch_length(id, Seen.of(5), 20))
-  director.send(Server.closing.close(id, Seen.of(6), :scrubbed, ""))
+  owner.send(Server.answers.undo_no(id, "Weather", Seen.of(4)))
+  owner.send(Server.answers.say_no(id, "Weather", ""))
+  owner.send(Server.handovers.hand_over(id, "Weather", Seen.of(6), relief_id))
+  director.send(Server.decisions.set_launch_length(id, Seen.of(7), 20))
+  director.send(Server.closing.close(id, Seen.of(8), :scrubbed, ""))
 }

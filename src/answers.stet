@@ -1,11 +1,12 @@
-// An owner's yes or no for their system.
+// An owner's yes or no for their system, and the Undo for a no.
 import calls { Seen }
 import server/backend { Tx, User }
 import ../share/readiness { Answer }
 import ../share/spans { Span }
+import ../share/wording
 import ./access
 import ./log_rules
-import ./model { Note, Poll, Reply, System }
+import ./model { Note, Poll, ReplacedYes, Reply, System }
 import ./poll_rules
 import ./state { State }
 
@@ -117,6 +118,47 @@ fn save(
   reply = Reply { answer, note, author_id: tx.user_id, at: tx.now }
   poll.put_system(name, tx.user_id, reply, tx.now)
   db.record(tx, id, poll, :answered(name, answer, note), seen: seen)
+}
+
+// Takes back a no that was pressed by mistake. This saves a yes, so it takes `seen` as that does.
+export mutation undo_no(
+  user: User,
+  edit db: State,
+  edit tx: Tx,
+  id: Text,
+  system: Text,
+  seen: Seen<Int>,
+) {
+  var poll = access.poll_to_answer(db, user, id, system)
+  ReplacedYes { span, note, .. } = yes_to_put_back(system, poll.system(system), tx.now)
+  seen.check_unchanged(
+    poll.system(system).revision,
+    message: "{system} changed while your Undo was on its way, so the no stands. Check the board, and press again if the yes is still true.",
+  )
+
+  reply = Reply { answer: :yes(span), note, author_id: tx.user_id, at: tx.now }
+  poll.put_system(system, tx.user_id, reply, tx.now)
+  db.record(tx, id, poll, :undid_no(system, span, note), seen: seen)
+}
+
+fn yes_to_put_back(name: Str, system: System, now: Moment) -> ReplacedYes {
+  if system.answer() is not :no {
+    fail calls.invalid("There's nothing to undo, because the answer for {name} isn't a no.")
+  }
+
+  replaced = system.replaced
+    else fail calls.invalid("The no stands, because Undo has no yes of yours to put back.")
+
+  if now < replaced.undo_ends() { return replaced }
+  if replaced.span.until <= now {
+    fail calls.invalid(
+      "The no stands, because the yes that it replaced ran out at {wording.clock(replaced.span.until, now)}."
+    )
+  }
+
+  fail calls.invalid(
+    "The no stands, because the five minutes for undoing it ended at {wording.clock_to_the_second(replaced.undo_ends(), now)}."
+  )
 }
 
 // A closed poll is a record, so its yeses stay.

@@ -92,6 +92,15 @@ test "a yes needs times that make sense" {
   expect checked_span(now, now + 90s, now) fails e and e.message.contains("whole minutes")
 }
 
+test "it's too late for Undo at exactly five minutes, or just as the yes ends" {
+  (no_at, end) = each((at("09:20") + 400ms, at("09:25") + 400ms), (at("09:43"), at("09:45")))
+  replaced = ReplacedYes { span: Span { from: at("09:00"), until: at("09:45") }, note: "", no_at }
+  reply = Reply { answer: :no, note: "", author_id: "bo", at: no_at + 1m }
+  system = System { owner_id: "bo", reply, replaced }
+  expect yes_to_put_back("Batteries", system, end - 1ms) == replaced
+  expect yes_to_put_back("Batteries", system, end) fails _
+}
+
 // ## Through the page
 
 test "an owner says yes in UTC, having seen how it fits and what that is in their own zone"

@@ -2,7 +2,7 @@
 // this, so a poll can't change in a way that its log doesn't tell, nor the log tell of what wasn't
 // saved. Who may make the change is in poll_rules.stet.
 import ../share/spans { Span }
-import ./model { Closing, Entry, Go, Poll, System }
+import ./model { Closing, Entry, Go, Poll, ReplacedYes, Reply, System }
 
 // `previous` is none for a poll that's being opened.
 pub fn describes(entry: Entry, previous: Poll?, later: Poll) -> Bool {
@@ -13,7 +13,7 @@ pub fn describes(entry: Entry, previous: Poll?, later: Poll) -> Bool {
       and entry.ran_out_at is none
       and later.revision == 1
       and later.opened_at == entry.at
-      and later.systems.all((_, it) => it == System { owner_id: it.owner_id, revision: 1 })
+      and later.systems.all((_, it) => it == System { owner_id: it.owner_id, revision: 1, replaced: none })
 
   earlier.revision.checked_add(1) == later.revision
     and (later.title, later.briefing, later.opened_at)
@@ -44,9 +44,15 @@ fn tells_of_systems(entry: Entry, earlier: Poll, later: Poll) -> Bool {
     :answered(name, answer, note) => {
       system = later.systems.get(name) else return false
       reply = system.reply else return false
+      replaced = if answer is :no { yes_behind_no(earlier, name, entry.at) } else { none }
       (reply.answer, reply.note, reply.author_id, reply.at)
           == (answer, note, entry.author_id, entry.at)
-        and system == System { owner_id: entry.author_id, reply, revision }
+        and system == System { owner_id: entry.author_id, reply, revision, replaced }
+        and keeps_others(earlier, later, name)
+    }
+    :undid_no(name, span, note) => {
+      reply = Reply { answer: :yes(span), note, author_id: entry.author_id, at: entry.at }
+      later.systems.get(name) == System { owner_id: entry.author_id, reply, revision }
         and keeps_others(earlier, later, name)
     }
     :added(name, owner_id) => not earlier.systems.has(name)
@@ -67,6 +73,17 @@ fn tells_of_systems(entry: Entry, earlier: Poll, later: Poll) -> Bool {
     })
     :took_over | :go(_) | :closed(_, _) | :changed_length(_, _) =>
       later.systems.all((name, system) => earlier.systems.get(name) == system)
+  }
+}
+
+// A no that's saved `at` this time remembers the yes that it replaces, or else what the last no
+// did.
+fn yes_behind_no(earlier: Poll, name: Str, at: Moment) -> ReplacedYes? {
+  system = try earlier.systems.get(name)
+  reply = try system.reply
+  match reply.answer {
+    :yes(span) => ReplacedYes { span, note: reply.note, no_at: at }
+    else => system.replaced
   }
 }
 

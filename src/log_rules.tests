@@ -1,6 +1,8 @@
 // Each of these changes is one that its user may make, and is logged as something else.
 import ./model { Event, Reply }
-import ./state { nine, reply_by, sample_poll, stopped_by, this_hour, with_weather, yes_for }
+import ./state {
+  nine, reply_by, sample_poll, stopped_by, this_hour, with_slip, with_weather, yes_for,
+}
 
 const rule = "a log entry says just what changed"
 
@@ -12,6 +14,7 @@ test "no event can be logged for a poll that stays as it was" {
   event = each(
     Event.opened,
     Event.answered("Weather", :no, ""),
+    Event.undid_no("Weather", Span { from: nine, until: nine + 1h }, ""),
     Event.added("Weather", "wen"),
     Event.handed_over("Weather", "bo"),
     Event.took_over,
@@ -45,6 +48,40 @@ test "an answer can't keep its system's old revision, which an old screen would 
   expect stopped_by("wen", event: :answered("Weather", :no, ""), poll => {
     poll.systems["Weather"] = System { owner_id: "wen", reply: reply_by("wen", :no) }
   }) == rule
+}
+
+const hour = Span { from: nine, until: nine + 1h }
+
+test "a no remembers just the yes that it replaced, and a second no changes nothing of that" {
+  (start, truth) = each<(Poll, ReplacedYes?)>(
+    (with_weather(this_hour), ReplacedYes { span: hour, note: "", no_at: nine }),
+    (with_slip(hour, nine - 1m), ReplacedYes { span: hour, note: "", no_at: nine - 1m }),
+    (with_weather(:no), none),
+    (with_weather(:unanswered), none),
+  )
+
+  replaced = each<ReplacedYes?>(
+    none,
+    ReplacedYes { span: hour, note: "", no_at: nine },
+    ReplacedYes { span: hour, note: "", no_at: nine - 1m },
+    ReplacedYes { span: hour, note: "Calm", no_at: nine },
+    ReplacedYes { span: Span { from: nine, until: nine + 2h }, note: "", no_at: nine },
+  )
+
+  broken = stopped_by("wen", start: start, event: :answered("Weather", :no, ""), poll => {
+    answer_weather(edit poll)
+    poll.systems["Weather"] = System { ..poll.system("Weather"), replaced }
+  })
+
+  expect broken == if replaced == truth { "" } else { rule }
+}
+
+test "an Undo can't save another yes than it logs" {
+  (until, broken) = each((nine + 1h, ""), (nine + 2h, rule))
+  event = Event.undid_no("Weather", hour, "")
+  expect stopped_by("wen", start: with_slip(hour, nine), event: event, poll => {
+    answer_weather(edit poll, reply_by("wen", yes_for(nine, until)))
+  }) == broken
 }
 
 test "a handover is logged with both of its owners" {

@@ -17,6 +17,12 @@ pub type Note = Text where it.char_count() <= 300, "Keep this to 300 characters.
 pub data Reply { answer: Answer, note: Note, author_id: Text, at: Moment }
   where @answer is not :unanswered
 
+// A yes that a no has replaced, and when that no was saved.
+pub data ReplacedYes { span: Span, note: Note, no_at: Moment }
+
+// Undo can put it back before this moment.
+pub fn ReplacedYes.undo_ends(self) -> Moment { min(@no_at + 5m, @span.until) }
+
 // Only a system's latest reply is kept here. The earlier ones are in the log.
 pub data System {
   owner_id: Text,
@@ -25,6 +31,9 @@ pub data System {
 
   // Whether its owner's yes ended because they were disabled, with no answer or handover since.
   is_struck: Bool = false,
+
+  // Kept while its answer is a no, until it's handed over. An earlier build didn't save this.
+  replaced: ReplacedYes? = none,
 }
 
 pub fn System.answer(self) -> Answer { @reply?.answer else :unanswered }
@@ -34,6 +43,13 @@ pub fn System.is_silent(self) -> Bool { @reply is none and not @is_struck }
 
 pub fn System.has_yes_from(self, person_id: Str) -> Bool {
   @owner_id == person_id and @answer() is :yes(_)
+}
+
+// What Undo would put back if its owner said no now. A second no leaves that as the first did.
+fn System.replaced_by_no(self, now: Moment) -> ReplacedYes? {
+  reply = try @reply
+  :yes(span) = reply.answer else return @replaced
+  ReplacedYes { span, note: reply.note, no_at: now }
 }
 
 // A go is withdrawn by the first change that finds or leaves a system not ready, or leaves a yes
@@ -101,7 +117,13 @@ fn Poll.bears_out_go(self, now: Moment) -> Bool {
 // Adds a system, or changes one.
 pub fn Poll.put_system(edit self, name: Str, owner_id: Str, take reply: Reply?, now: Moment) {
   (was_all_ready, ended) = (@is_all_ready(now), @go_end(now))
-  @systems[name] = System { owner_id, reply, revision: @revision + 1, is_struck: false }
+  replaced = if reply?.answer is some(:no) and @systems.get(name)?.owner_id == owner_id {
+    @systems.get(name)?.replaced_by_no(now)
+  } else {
+    none
+  }
+
+  @systems[name] = System { owner_id, reply, revision: @revision + 1, is_struck: false, replaced }
   if not (was_all_ready and @bears_out_go(now)) { @withdraw_go(ended, now) }
 }
 
@@ -169,6 +191,7 @@ pub type Event =
   | go(window: Span)
   | closed(outcome: Outcome, note: Note)
   | changed_length(from: LaunchMinutes, to: LaunchMinutes)
+  | undid_no(system: Text, span: Span, note: Note)
 
 // One line of a poll's log.
 pub data Entry {
@@ -186,7 +209,7 @@ pub data Entry {
 pub fn Entry.mentions(self, person_id: Str) -> Bool {
   @author_id == person_id or @from_id == person_id or match @event {
     :added(_, owner_id) | :handed_over(_, owner_id) | :disabled(owner_id) => owner_id == person_id
-    :opened | :answered(_, _, _) | :took_over | :go(_) | :closed(_, _) | :changed_length(_, _) =>
-      false
+    :answered(_, _, _) | :undid_no(_, _, _) => false
+    :opened | :took_over | :go(_) | :closed(_, _) | :changed_length(_, _) => false
   }
 }

@@ -25,12 +25,13 @@ export query lines(user: User, db: State, id: Text, before: Int? = none) -> List
     at: entry.at,
     author: name_of(db, entry.author_id),
     system: match entry.event {
-      :answered(system, _, _) | :added(system, _) | :handed_over(system, _) => system
+      :answered(system, _, _) | :undid_no(system, _, _) => system
+      :added(system, _) | :handed_over(system, _) => system
       else => ""
     },
     what: describe(db, entry) + fate_of_go(entry),
     note: match entry.event {
-      :answered(_, _, note) | :closed(_, note) => note
+      :answered(_, _, note) | :undid_no(_, _, note) | :closed(_, note) => note
       else => ""
     },
   })
@@ -55,6 +56,7 @@ fn describe(db: State, entry: Entry) -> Text {
     :opened => "Opened the poll."
     :answered(_, :yes(span), _) => "Yes, {wording.from_to(span, entry.at)}."
     :answered(_, _, _) => "No."
+    :undid_no(_, span, _) => "Undid the no. Yes, {wording.from_to(span, entry.at)}."
     :added(_, owner_id) => "Added it, with {name_of(db, owner_id)} as its owner."
     :handed_over(_, owner_id) if entry.from_id is some(from_id) =>
       "Handed it from {name_of(db, from_id)} to {name_of(db, owner_id)}."

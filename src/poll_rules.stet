@@ -2,7 +2,7 @@
 // mutations, so that one slip can't change both.
 import server/saved_state { Tx }
 import ../share/go_ends { GoEnd }
-import ./model { Go, Poll, System }
+import ./model { Entry, Go, Poll, System }
 
 // In each rule, `previous` is none for a poll that's being opened, and `next` for one that's being
 // removed.
@@ -37,6 +37,18 @@ pub fn only_owners_answer(previous: Poll?, next: Poll?, user_id: Str) -> Bool {
     reply = system.reply else return earlier.answer() is :yes(_)
     earlier.owner_id == user_id and reply.author_id == user_id
   })
+}
+
+// Only its log entry tells an Undo from a new yes. log_rules.stet says which yes a no remembers, and
+// that the entry's yes is the one that's saved.
+pub fn undoes_rightly(entry: Entry, previous: Poll?) -> Bool {
+  :undid_no(name, span, note) = entry.event else return true
+  system = system_in(previous, name) else return false
+  replaced = system.replaced else return false
+  system.answer() is :no
+    and (span, note) == (replaced.span, replaced.note)
+    and entry.at < replaced.no_at + 5m
+    and entry.at < span.until
 }
 
 pub fn strikes_rightly(previous: Poll?, next: Poll?, tx: Tx) -> Bool {

@@ -38,8 +38,9 @@ pub LogIndexes is store.Indexes<(Text, Int), Entry> {
   }
 }
 
-// Saves a poll, and logs what has happened to it. A yes has to come with `seen`, the revision of
-// its system that was on the sender's screen. package.stet stops the server from making one up.
+// Saves a poll, and logs what has happened to it. A yes or an Undo has to come with `seen`, the
+// revision of its system that was on the sender's screen. package.stet stops the server from making
+// one up.
 pub fn State.record(
   edit self,
   tx: saved_state.Tx,
@@ -48,7 +49,7 @@ pub fn State.record(
   take event: Event,
   seen: Seen<Int>? = none,
 ) {
-  proved require if event is :answered(name, :yes(_), _) {
+  proved require if event is :answered(name, :yes(_), _) | :undid_no(name, _, _) {
     seen is some(shown) and @polls.row(id)?.systems.get(name)?.revision == shown.value
   }
 
@@ -283,6 +284,14 @@ pub State is saved_state.Stored {
 
     kept_account = tx.keeps_rule("a log entry says just what changed", is_described)
     proved require kept_account
+
+    rightly_undone = log.all_changes(before.log, ((id, _), _, next) => {
+      next is some(entry) and poll_rules.undoes_rightly(entry, before.polls.get(id))
+    })
+
+    kept_undo =
+      tx.keeps_rule("Undo puts back the yes that was replaced, within five minutes", rightly_undone)
+    proved require kept_undo
 
     has_change = log.all_changes(before.log, ((id, number), _, _) => {
       polls.get(id)?.revision == number and before.polls.get(id)?.revision != number

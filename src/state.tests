@@ -4,7 +4,7 @@ import ../share/go_ends { GoEnd }
 import ../share/launches { LaunchMinutes }
 import ../share/readiness { Answer }
 import ../share/spans { Span }
-import ./model { Closing, Go, Reply, System }
+import ./model { Closing, Go, Note, Reply, System }
 
 pub const nine = Moment.epoch() + 9h
 
@@ -190,6 +190,37 @@ test "only a system's owner answers for it" {
 }
 
 pub fn yes_for(from: Moment, until: Moment) -> Answer { :yes(Span { from, until }) }
+
+// Returns the rule that stops Wen from undoing her no, with this yes.
+fn undoing(start: Poll, span: Span, note: Note = "") -> Text {
+  stopped_by("wen", start: start, event: :undid_no("Weather", span, note), poll => {
+    poll.put_system("Weather", "wen", Reply { ..reply_by("wen", :yes(span)), note }, nine)
+  })
+}
+
+// Returns a poll in which Wen's no replaced this yes at `no_at`.
+pub fn with_slip(span: Span, no_at: Moment) -> Poll {
+  var poll = with_weather(:yes(span))
+  poll.put_system("Weather", "wen", reply_by("wen", :no), no_at)
+  poll
+}
+
+test "Undo puts back the yes that was replaced, within five minutes" {
+  rule = "Undo puts back the yes that was replaced, within five minutes"
+  span = Span { from: nine - 1h, until: nine + 1h }
+  expect undoing(with_slip(span, nine - 5m + 1ms), span) == ""
+  expect undoing(with_slip(span, nine - 5m), span) == rule
+  expect undoing(with_slip(span, nine), span, note: "Calm") == rule
+  for (from, until) in [(-1h, 61m), (-1h, 59m), (-61m, 1h)] {
+    expect undoing(with_slip(span, nine), Span { from: nine + from, until: nine + until }) == rule
+  }
+
+  ended = Span { from: nine - 1h, until: nine }
+  expect undoing(with_slip(ended, nine - 1m), ended) == rule
+  for answer in [Answer.unanswered, Answer.no, Answer.yes(span)] {
+    expect undoing(with_weather(answer), span) == rule
+  }
+}
 
 fn record_go(edit poll: Poll, director_id: Str = "dee", at: Moment = nine) {
   poll.go = Go { at, director_id }

@@ -64,7 +64,7 @@ pub fn at(clock: Str) -> Moment {
 
 pub fn between(from: Str, until: Str) -> Answer { :yes(Span { from: at(from), until: at(until) }) }
 
-// These two make the calls that a page would, if it were up to date.
+// These make the calls that a page would, if it were up to date.
 pub fn Team.yes(self, system: Str, from: Str, until: Str, note: Str = "") -> ExportCall<()> {
   seen = Seen.of(@station(system).revision)
   Server.answers.say_yes(@poll_id, system, seen, at(from), at(until), note)
@@ -72,6 +72,10 @@ pub fn Team.yes(self, system: Str, from: Str, until: Str, note: Str = "") -> Exp
 
 pub fn Team.no(self, system: Str, note: Str = "") -> ExportCall<()> {
   Server.answers.say_no(@poll_id, system, note)
+}
+
+pub fn Team.undo(self, system: Str) -> ExportCall<()> {
+  Server.answers.undo_no(@poll_id, system, Seen.of(@station(system).revision))
 }
 
 pub fn Team.go(self) -> ExportCall<()> {

@@ -1,0 +1,152 @@
+// Taking back a no that was pressed by mistake.
+import calls { ExportCall, Seen }
+import server/scenarios { move_clock, power_loss, start }
+import ./account { signed_in }
+import ./main { play }
+import ./team { Person, Team, between }
+import ./handovers
+import ./poll_log
+
+with scenarios
+
+pub const front = "Front due at ten"
+const has_no_yes = "The no stands, because Undo has no yes of yours to put back."
+
+// It's 09:20, a launch takes 20 minutes, everyone is ready, and Wen's yes has a note.
+pub fn noted_team() -> Team {
+  team = Team(launch_minutes: 20)
+  team.bo.client.send(team.yes("Batteries", "09:00", "09:45"))
+  team.cy.client.send(team.yes("Cooling", "09:10", "11:00"))
+  team.cy.client.send(team.yes("Pointing", "09:05", "10:30"))
+  team.wen.client.send(team.yes("Weather", "08:30", "10:00", front))
+  team.skip_to("09:20")
+  team
+}
+
+// Returns why the call is refused, having checked that it saved and logged nothing.
+pub fn refusal(team: Team, sender: Person, call: ExportCall<()>) -> Text {
+  (stations, log) = (team.board().stations, team.log())
+  sender.client.send(call) catch e {
+    expect team.board().stations == stations and team.log() == log
+    return e.message
+  }
+
+  panic("it was accepted")
+}
+
+fn hand_over(team: Team, from: Person, to: Person) {
+  seen = Seen.of(team.station("Weather").revision)
+  from.client.send(Server.handovers.hand_over(team.poll_id, "Weather", seen, to.id))
+}
+
+test "Undo puts back the yes and its note, even after a power cut, and is logged" {
+  play(() => {
+    team = noted_team()
+    team.wen.client.send(team.no("Weather", "Oops"))
+    power_loss()
+    start([])
+    team.skip_to("09:21")
+    team.wen.client.send(team.undo("Weather"))
+    station = team.station("Weather")
+    expect station.answer == between("08:30", "10:00") and station.note == front
+
+    line = copy team.bo.client.send(Server.poll_log.lines(team.poll_id))[0]
+    expect [line.author, line.system, line.what, line.note]
+      == ["Wen", "Weather", "Undid the no. Yes, 08:30 to 10:00.", front]
+    expect refusal(team, team.wen, team.undo("Weather"))
+      == "There's nothing to undo, because the answer for Weather isn't a no."
+  })
+}
+
+test "a no that replaced no yes has no Undo, and each that does has five minutes of its own" {
+  play(() => {
+    team = Team(launch_minutes: 20)
+    wen = team.wen.client
+    team.skip_to("09:20")
+    wen.send(team.no("Weather"))
+    expect refusal(team, team.wen, team.undo("Weather")) == has_no_yes
+
+    team.skip_to("09:21")
+    wen.send(team.yes("Weather", "09:00", "09:50"))
+    wen.send(team.no("Weather"))
+    wen.send(team.undo("Weather"))
+    expect team.station("Weather").answer == between("09:00", "09:50")
+
+    team.skip_to("09:24")
+    wen.send(team.no("Weather"))
+    move_clock(4m + 59s)
+    wen.send(team.undo("Weather"))
+    expect team.station("Weather").answer == between("09:00", "09:50")
+  })
+}
+
+test "it's the latest yes that comes back, even if it's shorter, or hasn't begun" {
+  play(() => {
+    team = noted_team()
+    team.wen.client.send(team.no("Weather"))
+    team.wen.client.send(team.yes("Weather", "09:30", "09:40"))
+    team.wen.client.send(team.no("Weather"))
+    team.wen.client.send(team.undo("Weather"))
+    station = team.station("Weather")
+    expect station.answer == between("09:30", "09:40") and station.note == ""
+  })
+}
+
+test "a yes that had run out before the no doesn't come back" {
+  play(() => {
+    team = noted_team()
+    team.skip_to("09:50")
+    team.bo.client.send(team.no("Batteries"))
+    expect refusal(team, team.bo, team.undo("Batteries"))
+      == "The no stands, because the yes that it replaced ran out at 09:45."
+  })
+}
+
+test "only its owner undoes a no, and only while the poll is open" {
+  play(() => {
+    team = noted_team()
+    team.wen.client.send(team.no("Weather"))
+    for client in [copy team.bo.client, copy team.dee.client, signed_in("admin")] {
+      expect client.send(team.undo("Weather")) fails e
+        and e.message == "Only Wen can answer for Weather."
+    }
+
+    team.dee.client.send(team.close(:scrubbed))
+    expect refusal(team, team.wen, team.undo("Weather")).ends_with("closed as scrubbed.")
+  })
+}
+
+test "an Undo that was held up can't lift a no that its sender hadn't seen" {
+  play(() => {
+    team = noted_team()
+    team.wen.client.send(team.no("Weather"))
+    late_undo = team.undo("Weather")
+    if each(false, true) { team.wen.client.send(team.undo("Weather")) }
+    team.wen.client.send(team.no("Weather", "Gusts, for real"))
+    expect refusal(team, team.wen, late_undo).starts_with("Weather changed while your Undo")
+  })
+}
+
+test "Undo doesn't bring back the go that the no withdrew" {
+  play(() => {
+    team = noted_team()
+    team.dee.client.send(team.go())
+    team.wen.client.send(team.no("Weather"))
+    team.wen.client.send(team.undo("Weather"))
+    expect team.board().go?.is_withdrawn == true
+    team.dee.client.send(team.go())
+    expect team.board().go?.is_withdrawn == false
+  })
+}
+
+test "a handover ends the Undo, even if the system comes back" {
+  play(() => {
+    team = noted_team()
+    team.wen.client.send(team.no("Weather"))
+    hand_over(team, team.wen, team.bo)
+    if each(false, true) { team.bo.client.send(team.no("Weather")) }
+    expect refusal(team, team.bo, team.undo("Weather")) == has_no_yes
+    hand_over(team, team.bo, team.wen)
+    expect refusal(team, team.wen, team.undo("Weather")) == has_no_yes
+  })
+}
