@@ -161,11 +161,14 @@ fn yes_to_put_back(name: Str, system: System, now: Moment) -> ReplacedYes {
   )
 }
 
-// A closed poll is a record, so its yeses stay.
-pub spec fn has_no_yes_from(poll: Poll?, owner_id: Str) -> Bool {
+// That includes one that Undo could put back. A closed poll is a record, so its yeses stay.
+pub spec fn has_no_yes_from(poll: Poll?, owner_id: Str, now: Moment) -> Bool {
   if poll is some(open) and open.closing is none {
     every _, system in open.systems {
-      not (system.owner_id == owner_id and system.reply?.answer is some(:yes(_)))
+      if system.owner_id == owner_id {
+        system.reply?.answer is not some(:yes(_))
+          and not (system.replaced is some(it) and now < it.no_at + 5m and now < it.span.until)
+      }
     }
   } else {
     true
@@ -174,7 +177,7 @@ pub spec fn has_no_yes_from(poll: Poll?, owner_id: Str) -> Bool {
 
 // Someone whose account is disabled can no longer say no, so their yeses mustn't go on counting.
 pub fn strike_yeses(edit db: State, tx: Tx, owner_id: Str) {
-  claim every id: Text { has_no_yes_from(db.polls.row(id), owner_id) }
+  claim every id: Text { has_no_yes_from(db.polls.row(id), owner_id, tx.now) }
 
   // A proof can't see that `members.disable` has done its job, so this is checked on every call.
   if tx.members.get(owner_id)?.disabled != true {
@@ -186,7 +189,7 @@ pub fn strike_yeses(edit db: State, tx: Tx, owner_id: Str) {
   for done, id in ids {
     // The polls that are done have no yes of theirs, and the rest are as they were.
     invariant every other: Text {
-      ids[done..].has(other) or has_no_yes_from(db.polls.row(other), owner_id)
+      ids[done..].has(other) or has_no_yes_from(db.polls.row(other), owner_id, tx.now)
     }
 
     invariant every i in done..ids.size {
@@ -218,7 +221,10 @@ pub fn strike_yeses(edit db: State, tx: Tx, owner_id: Str) {
     }
 
     var poll = db.polls.get(id) else continue
-    if poll.closing is none and poll.systems.any((_, system) => system.has_yes_from(owner_id)) {
+    if poll.closing is none
+        and poll.systems.any(
+          (_, it) => it.has_yes_from(owner_id) or it.has_undo_for(owner_id, tx.now)
+        ) {
       poll.strike_yeses(owner_id, tx.now)
       prove poll_rules.saves_end_of_go(db.polls.row(id), poll, tx.now)
       db.record(tx, id, poll, :disabled(owner_id))

@@ -68,8 +68,13 @@ fn tells_of_systems(entry: Entry, earlier: Poll, later: Poll) -> Bool {
     }
     :disabled(owner_id) => later.systems.all((name, system) => {
       was = earlier.systems.get(name) else return false
-      is_ended = was.owner_id == owner_id and was.reply?.answer is some(:yes(_))
-      system == if is_ended { System { owner_id, revision, is_struck: true } } else { was }
+      if was.owner_id != owner_id { return system == was }
+      if was.reply?.answer is some(:yes(_)) {
+        return system == System { owner_id, revision, is_struck: true }
+      }
+
+      had_undo = was.replaced is some(it) and entry.at < it.no_at + 5m and entry.at < it.span.until
+      system == if had_undo { System { ..was, revision, replaced: none } } else { was }
     })
     :took_over | :go(_) | :closed(_, _) | :changed_length(_, _) =>
       later.systems.all((name, system) => earlier.systems.get(name) == system)

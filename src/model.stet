@@ -32,7 +32,7 @@ pub data System {
   // Whether its owner's yes ended because they were disabled, with no answer or handover since.
   is_struck: Bool = false,
 
-  // Kept while its answer is a no, until it's handed over. An earlier build didn't save this.
+  // Kept while its answer is a no, until it's handed over or its owner is disabled.
   replaced: ReplacedYes? = none,
 }
 
@@ -43,6 +43,10 @@ pub fn System.is_silent(self) -> Bool { @reply is none and not @is_struck }
 
 pub fn System.has_yes_from(self, person_id: Str) -> Bool {
   @owner_id == person_id and @answer() is :yes(_)
+}
+
+pub fn System.has_undo_for(self, person_id: Str, now: Moment) -> Bool {
+  @owner_id == person_id and @replaced is some(replaced) and now < replaced.undo_ends()
 }
 
 // What Undo would put back if its owner said no now. A second no leaves that as the first did.
@@ -137,33 +141,33 @@ pub fn Poll.set_launch_minutes(edit self, minutes: LaunchMinutes, now: Moment) {
 pub fn Poll.strike_yeses(edit self, owner_id: Str, now: Moment) {
   @withdraw_go(@go_end(now), now)
   struck = System { owner_id, revision: @revision + 1, is_struck: true }
-  @systems = without_yeses(@systems, struck)
+  @systems = without_yeses(@systems, struck, now)
 }
 
-// Puts `struck` in place of each system that has a yes from its owner.
-fn without_yeses(systems: Map<Text, System>, struck: System) -> Map<Text, System> {
+// `struck` takes the place of a system that has a yes from its owner. Their no stands, but can no
+// longer be undone.
+fn System.without_yes(self, struck: System, now: Moment) -> System {
+  if @has_yes_from(struck.owner_id) { return struck }
+  if not @has_undo_for(struck.owner_id, now) { return self }
+  System { ..self, revision: struck.revision, replaced: none }
+}
+
+fn without_yeses(systems: Map<Text, System>, struck: System, now: Moment) -> Map<Text, System> {
   claim result.size == systems.size
-  claim every name: Text {
-    result.get(name)
-      == if systems.get(name)?.has_yes_from(struck.owner_id) == true {
-        some(struck)
-      } else {
-        systems.get(name)
-      }
-  }
+  claim every name: Text { result.get(name) == systems.get(name)?.without_yes(struck, now) }
 
   var kept = copy systems
   for name, system in systems {
     invariant every other: Text {
       kept.get(other)
-        == if not _rest.has(other) and systems.get(other)?.has_yes_from(struck.owner_id) == true {
-          some(struck)
-        } else {
+        == if _rest.has(other) {
           systems.get(other)
+        } else {
+          systems.get(other)?.without_yes(struck, now)
         }
     }
 
-    if system.has_yes_from(struck.owner_id) { kept[name] = struck }
+    kept[name] = system.without_yes(struck, now)
   }
 
   kept

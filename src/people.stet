@@ -149,7 +149,7 @@ export mutation set_disabled(
 // A claim in main.stet makes this the only way to disable anyone.
 fn disable(staff: Staff, edit db: State, edit tx: Tx, id: Str) {
   claim if succeeds {
-    every poll_id: Text { answers.has_no_yes_from(db.polls.row(poll_id), id) }
+    every poll_id: Text { answers.has_no_yes_from(db.polls.row(poll_id), id, tx.now) }
   }
 
   members.disable(edit tx, id, members.as_staff(staff), database)

@@ -5,6 +5,7 @@ import ./account { signed_in }
 import ./main { play }
 import ./team { Person, Team, between }
 import ./handovers
+import ./people
 import ./poll_log
 
 with scenarios
@@ -148,5 +149,33 @@ test "a handover ends the Undo, even if the system comes back" {
     expect refusal(team, team.bo, team.undo("Weather")) == has_no_yes
     hand_over(team, team.bo, team.wen)
     expect refusal(team, team.wen, team.undo("Weather")) == has_no_yes
+  })
+}
+
+test "disabling an owner ends the yes behind their no too, which is logged if it could be undone" {
+  (clock, newest) =
+    each(("09:24", "Disabled Wen's account, which ends their yeses."), ("09:26", "No."))
+  play(() => {
+    team = noted_team()
+    team.wen.client.send(team.no("Weather", "Gusts"))
+    team.skip_to(clock)
+    for is_disabled in [true, false] {
+      team.dee.client.send(Server.people.set_disabled(team.wen.id, is_disabled))
+    }
+
+    station = team.station("Weather")
+    expect station.answer is :no and station.note == "Gusts" and team.log()[0] == newest
+    wen = Person { ..team.wen, client: signed_in("wen") }
+    expect refusal(team, wen, team.undo("Weather")).starts_with("The no stands")
+  })
+}
+
+test "disabling someone else leaves an Undo as it was" {
+  play(() => {
+    team = noted_team()
+    team.wen.client.send(team.no("Weather"))
+    undo = team.undo("Weather")
+    team.dee.client.send(Server.people.set_disabled(team.bo.id, true))
+    team.wen.client.send(undo)
   })
 }
