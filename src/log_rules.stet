@@ -13,7 +13,9 @@ pub fn describes(entry: Entry, previous: Poll?, later: Poll) -> Bool {
       and entry.ran_out_at is none
       and later.revision == 1
       and later.opened_at == entry.at
-      and later.systems.all((_, it) => it == System { owner_id: it.owner_id, revision: 1, replaced: none })
+      and later.systems.all(
+        (_, it) => it == System { owner_id: it.owner_id, revision: 1, replaced: none }
+      )
 
   earlier.revision.checked_add(1) == later.revision
     and (later.title, later.briefing, later.opened_at)

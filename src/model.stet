@@ -154,7 +154,9 @@ fn System.without_yes(self, struck: System, now: Moment) -> System {
 
 fn without_yeses(systems: Map<Text, System>, struck: System, now: Moment) -> Map<Text, System> {
   claim result.size == systems.size
-  claim every name: Text { result.get(name) == systems.get(name)?.without_yes(struck, now) }
+  claim every name: Text {
+    result.get(name) == systems.get(name)?.without_yes(struck, now)
+  }
 
   var kept = copy systems
   for name, system in systems {

@@ -39,8 +39,8 @@ pub fn only_owners_answer(previous: Poll?, next: Poll?, user_id: Str) -> Bool {
   })
 }
 
-// Only its log entry tells an Undo from a new yes. log_rules.stet says which yes a no remembers, and
-// that the entry's yes is the one that's saved.
+// Only its log entry tells an Undo from a new yes. log_rules.stet says which yes a no remembers,
+// and that the entry's yes is the one that's saved.
 pub fn undoes_rightly(entry: Entry, previous: Poll?) -> Bool {
   :undid_no(name, span, note) = entry.event else return true
   system = system_in(previous, name) else return false

@@ -1,13 +1,14 @@
 // Where things are on a board. These measure it in a real browser.
-import test_tabs { BrowserTab, css }
-import server/scenarios { move_clock, wait }
+import test_tabs { BoundingBox, BrowserTab, css, open_tab }
+import server/scenarios { kill, move_clock, start, wait }
 import ../share/wording
+import ./account { sign_in_by_form }
 import ./handovers
 import ./main { play }
 import ./model { Note, SystemName, Title }
 import ./people
 import ./setup { Assignment }
-import ./team { Team, at, person, ready_team }
+import ./team { Team, at, between, person, ready_team }
 
 with scenarios, test_tabs
 
@@ -90,6 +91,38 @@ table Device  | width: Int | height: Int {
   phone       | 390        | 800
   tablet      | 820        | 1000
   desk        | 1280       | 720
+}
+
+// Whether there's a gloved thumb's width between them, sideways.
+fn are_apart(one: BoundingBox, other: BoundingBox) -> Bool {
+  max(one.x - other.x - other.width, other.x - one.x - one.width) >= 40.0
+}
+
+test "after a restart, each card on another device offers Undo, clear of every No and moving none" {
+  set_time_limit(2m)
+  device = each(Device.all)
+  play(() => {
+    team = ready_team(launch_minutes: 20)
+    first = team.open_board(team.cy)
+    first.resize(device.width, device.height)
+    places = first.bounding_boxes(css(".answer .no"))
+    for system in ["Cooling", "Pointing"] { first.click("No for {system}") }
+    kill()
+    start([])
+
+    team.skip_to("09:22")
+    tab = open_tab("/polls/{team.poll_id}", browser: "other")
+    sign_in_by_form(tab, "cy", "a-password")
+    tab.resize(device.width, device.height)
+    expect tab.texts(css(".undo span")) == ["09:10 to 11:00", "09:05 to 10:30"]
+    expect tab.bounding_boxes(css(".answer .no")) == places
+    expect tab.bounding_boxes(css(".undo")).all(undo => places.all(no => are_apart(undo, no)))
+
+    tab.click("Undo the no for Pointing, and put back 09:05 to 10:30")
+    expect team.station("Pointing").answer == between("09:05", "10:30")
+    expect tab.is_visible("No from Cooling") and tab.texts(css(".undo span")) == ["09:10 to 11:00"]
+    expect tab.bounding_boxes(css(".answer .no")) == places
+  })
 }
 
 type Owned = Int where 1 <= it <= 5

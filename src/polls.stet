@@ -3,10 +3,14 @@ import server/backend { Now, User }
 import ../share/go_ends { GoEnd }
 import ../share/launches { LaunchMinutes }
 import ../share/readiness { Answer }
+import ../share/spans { Span }
 import ./access
 import ./account
 import ./model { Outcome, Poll, System }
 import ./state { State }
+
+// The yes that Undo would put back, if it's pressed before `until`.
+pub data UndoOffer { yes: Span, until: Moment }
 
 // One system's line on a board.
 pub data Station {
@@ -20,6 +24,7 @@ pub data Station {
   my_answer_at: Moment?,  // when that was saved, if the user gave it
   left_by: Text?,  // who gave the answer, if that was an earlier owner
   moved_by: Text?,  // who moved it from the user, while it's someone else's and the poll is open
+  undo: UndoOffer?,  // only for its owner, while the poll is open
   note: Text,
   revision: Int,
 }
@@ -156,6 +161,11 @@ fn station(db: State, user: User, id: Str, poll: Poll, name: Str, system: System
     my_answer_at: if access.is_self(user, author_id) { system.reply?.at } else { none },
     left_by: if author_id != system.owner_id { account.name_of(db, author_id) } else { none },
     moved_by: mover_id.map(it => account.name_of(db, it)),
+    undo: if is_mine and poll.closing is none and system.replaced is some(replaced) {
+      UndoOffer { yes: replaced.span, until: replaced.undo_ends() }
+    } else {
+      none
+    },
     note: system.reply?.note else "",
     revision: system.revision,
   }

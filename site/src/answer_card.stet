@@ -1,8 +1,10 @@
 // What an owner sees above the outlook, for each of their systems.
+import calls { Seen }
 import icons { Icon }
 import ../../share/readiness
 import ../../share/spans { Span }
 import ../../share/wording
+import ../../src/answers
 import ../../src/polls { Board, Station }
 import ./clock
 import ./noes
@@ -43,6 +45,13 @@ fn prompt_for_yes(board: Board, span: Span, now: Moment) -> (Text, Tone) {
   }
 }
 
+// Returns the yes that Undo would put back, while there's time. `now` only moves once a second, so
+// this stops short of a second in which the server might refuse.
+fn undoable_yes(station: Station, now: Moment) -> Span? {
+  offer = try station.undo
+  if now < offer.until.round_down(1s) { offer.yes } else { none }
+}
+
 pub view AnswerCard(board: Board, station: Station) {
   var is_saying_yes = false
   live asked = prompt(board, station, clock.now)
@@ -57,18 +66,23 @@ pub view AnswerCard(board: Board, station: Station) {
   <article class="card answer tone-{@asked.1.name}" class.failed={@has_failed}>
     <div class="question">
       <h2>{station.name} <small>" is yours"</small></h2>
-      if noes.is_being_sent(board.id, station.name) {
-        <p class="tone-warning" role="status">
-          "Your no is being sent. If this lasts, tell the director."
-        </p>
-      } else if @has_failed {
-        <p class="tone-danger" role="alert">
-          <strong>"Your no isn't confirmed."</strong> " Press No again, or tell the director."
-        </p>
-        <DismissButton id={board.id} system={station.name}/>
-      } else {
-        <p>{@asked.0}</p>
-      }
+      <div class="prompt">
+        if undoable_yes(station, clock.now) is some(span) {
+          <UndoButton id={board.id} station={station} times={wording.from_to(span, clock.now)}/>
+        }
+        if noes.is_being_sent(board.id, station.name) {
+          <p class="tone-warning" role="status">
+            "Your no is being sent. If this lasts, tell the director."
+          </p>
+        } else if @has_failed {
+          <p class="tone-danger" role="alert">
+            <strong>"Your no isn't confirmed."</strong> " Press No again, or tell the director."
+          </p>
+          <DismissButton id={board.id} system={station.name}/>
+        } else {
+          <p>{@asked.0}</p>
+        }
+      </div>
     </div>
     <div class="choices">
       <button aria-label="{@yes_label} for {station.name}" on.click={@is_saying_yes = true}>
@@ -94,6 +108,22 @@ pub view AnswerCard(board: Board, station: Station) {
       />
     }
   </article>
+}
+
+view UndoButton(id: Str, station: Station, times: Str) {
+  fn undo() {
+    // allow(unchecked-edit): It takes one press, and the button itself shows what it puts back.
+    await Server.answers.undo_no(id, station.name, Seen.of(station.revision))
+  }
+
+  <button
+    class="undo tone-primary"
+    aria-label="Undo the no for {station.name}, and put back {times}"
+    on.click={await undo()}
+  >
+    <strong>"Undo"</strong>
+    <span class="number">{times}</span>
+  </button>
 }
 
 // The warnings for systems that have no card now, since they've moved or the poll has closed.

@@ -24,6 +24,7 @@ fn station(i: Int, said: Said) -> Station {
     my_answer_at: none,
     left_by: none,
     moved_by: none,
+    undo: none,
     note: "",
     revision: 0,
   }
