@@ -125,3 +125,14 @@ test "a go from before there were launch lengths still stands, and its log keeps
     ]
   })
 }
+
+test "a no from before there was Undo has none, but a yes from then can be put back" {
+  play(() => {
+    team = copy old_polls()[2]
+    team.bo.client.send(team.no("Weather"))
+    expect team.bo.client.send(team.undo("Weather")) fails e and e.message.contains("has no yes")
+    team.cy.client.send(team.no("Cooling"))
+    team.cy.client.send(team.undo("Cooling"))
+    expect team.log()[0] == "Undid the no. Yes, 09:10 to 11:00."
+  })
+}

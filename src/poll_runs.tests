@@ -32,18 +32,26 @@ type Fives = Int where 0 <= it <= 6
 type Action =
   | yes(Actor, Post, Start, End)
   | no(Actor, Post)
+  | undo(Actor, Post)
   | hand_over(Actor, Post, to: Name)
   | go(Actor)
   | set_length(Actor, Fives)
   | take_over(Name)
   | disable_owner(Post)
   | enable_owner(Post)
+  | pass_two_minutes
   | pass_ten_minutes
   | restart
 
 type Actions = List<Action> where it.size <= 24
 
-data Seat { owner: Name, answer: Answer, has_spoken: Bool = true }
+// `slip` is the yes that its no replaced, and when.
+data Seat { owner: Name, answer: Answer, has_spoken: Bool = true, slip: (Span, Moment)? = none }
+
+fn Seat.yes_to_undo(self, now: Moment) -> Span? {
+  (span, no_at) = try @slip
+  if now - no_at >= 5m or span.until <= now { none } else { span }
+}
 
 data Model {
   seats: List<Seat>,
@@ -88,7 +96,16 @@ fn Model.apply(edit self, action: Action) -> Bool {
       if until <= from { return false }
       @answer(actor, post, :yes(Span { from: @now + 10m * from, until: @now + 10m * until }))
     }
-    :no(actor, post) => @answer(actor, post, :no)
+    :no(actor, post) => {
+      seat = copy @seats[Int(post)]
+      if not @answer(actor, post, :no) { return false }
+      @seats[Int(post)].slip = if seat.answer is :yes(span) { (span, @now) } else { seat.slip }
+      true
+    }
+    :undo(actor, post) => {
+      span = @seats[Int(post)].yes_to_undo(@now) else return false
+      @answer(actor, post, :yes(span))
+    }
     :hand_over(actor, post, to) => {
       (name, seat) = (@who(actor, post), copy @seats[Int(post)])
       may = name == seat.owner or (name == @director and not seat.has_spoken and to != name)
@@ -130,8 +147,13 @@ fn Model.apply(edit self, action: Action) -> Bool {
       name = @who(:owner, post)
       if name is :dee | :flo { return false }
       @disabled.add(name)
-      if @seats.any(seat => seat.owner == name and seat.answer is :yes(_)) { @log_size += 1 }
+      theirs = @seats.filter(seat => seat.owner == name)
+      if theirs.any(seat => seat.answer is :yes(_) or seat.yes_to_undo(@now) is not none) {
+        @log_size += 1
+      }
+
       for edit seat in @seats {
+        if seat.owner == name { seat.slip = none }
         if seat.owner == name and seat.answer is :yes(_) { seat.answer = :unanswered }
       }
 
@@ -142,16 +164,19 @@ fn Model.apply(edit self, action: Action) -> Bool {
       _ = @disabled.swap_remove(name)
       name is not :dee | :flo
     }
-    :pass_ten_minutes => {
-      for _ in 0..10 {
-        @now += 1m
-        @end_go_unless_ready(:ran_out(@now))
-      }
-
-      true
-    }
+    :pass_two_minutes => @pass(2)
+    :pass_ten_minutes => @pass(10)
     :restart => true
   }
+}
+
+fn Model.pass(edit self, minutes: Int) -> Bool {
+  for _ in 0..minutes {
+    @now += 1m
+    @end_go_unless_ready(:ran_out(@now))
+  }
+
+  true
 }
 
 fn Model.answer(edit self, actor: Actor, post: Post, answer: Answer) -> Bool {
@@ -183,6 +208,8 @@ fn perform(team: Team, edit people: List<Person>, model: Model, action: Action) 
     }
     :no(actor, post) =>
       is_accepted(people[Int(model.who(actor, post))], team.no(stations[Int(post)].name))
+    :undo(actor, post) =>
+      is_accepted(people[Int(model.who(actor, post))], team.undo(stations[Int(post)].name))
     :hand_over(actor, post, to) => {
       it = stations[Int(post)]
       is_accepted(
@@ -202,8 +229,8 @@ fn perform(team: Team, edit people: List<Person>, model: Model, action: Action) 
       if model.disabled.has(name) { people[Int(name)].client = signed_in(name.name) }
       is_enabled
     }
-    :pass_ten_minutes => {
-      move_clock(10m)
+    :pass_two_minutes | :pass_ten_minutes => {
+      move_clock(if action is :pass_two_minutes { 2m } else { 10m })
       true
     }
     :restart => {
@@ -275,6 +302,32 @@ test "the server agrees with a plain model, whoever does what" (
   var first: List<Action> = [:set_length(:director, fives)]
   if has_go { first.push(:go(:director)) }
   check_against_model(first + actions)
+}
+
+// Random runs seldom come back to one system, so these keep to it, and start with a slip.
+const around_a_slip: [Action; 11] = [
+  :no(:owner, :weather),
+  :undo(:owner, :weather),
+  :undo(:director, :weather),
+  :yes(:owner, :weather, 0, 1),
+  :hand_over(:owner, :weather, :bo),
+  :hand_over(:owner, :weather, :wen),
+  :disable_owner(:weather),
+  :enable_owner(:weather),
+  :pass_two_minutes,
+  :go(:director),
+  :restart,
+]
+
+type Pick = Int where 0 <= it < 11
+type Picks = List<Pick> where it.size <= 8
+
+test "and on whatever comes between a no and its Undo" (picks: Picks) {
+  set_time_limit(5m)
+  var actions: List<Action> = [:go(:director), :no(:owner, :weather)]
+  actions.extend(picks.map(i => around_a_slip[i]))
+  actions.push(:undo(:owner, :weather))
+  check_against_model(actions)
 }
 
 test "a director can't get a go by disabling an owner who isn't ready yet" {

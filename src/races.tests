@@ -96,6 +96,32 @@ test "a yes that races its owner's no never outlasts it" {
   })
 }
 
+// Has Wen say yes and then no, and returns the Undo for that.
+fn Pair.slip(self) -> Call<()> {
+  for it in [@first_yes(), @no()] { it.sender.send(it.call) }
+  Call { sender: @wen.client, call: Server.answers.undo_no(@id, "Weather", Seen.of(3)) }
+}
+
+test "nor does an Undo" {
+  play(() => {
+    pair = Pair()
+    (undo, no) = race(pair.slip(), pair.no())
+    board = pair.board()
+    expect no == 200 and board.stations[0].answer is :no
+    expect (undo, board.revision) is (200, 5) | (400, 4)
+  })
+}
+
+test "an Undo that races its owner's being disabled leaves no yes" {
+  play(() => {
+    pair = Pair()
+    (undo, disabling) =
+      race(pair.slip(), pair.directing(Server.people.set_disabled(pair.wen.id, true)))
+    expect disabling == 200
+    expect (undo, pair.board().stations[0].answer) is (200, :unanswered) | (401, :no)
+  })
+}
+
 test "a yes that races its owner's being disabled is either refused, or struck" {
   play(() => {
     pair = Pair()
