@@ -10,6 +10,7 @@ import ./poll_log
 import ./polls
 import ./setup
 import ./team { Person, Team }
+import ./timeline { last_go }
 
 with scenarios, test_tabs
 
@@ -77,6 +78,15 @@ test "a poll that was already closed keeps its words" {
       "Dee closed the poll on Mar 1 at 09:20:00.",
       "The last go was recorded on Mar 1 at 09:20:00, and was later withdrawn.",
     ]
+  })
+}
+
+test "its timeline draws a go that had ended grey, and says no more of it than its summary" {
+  play(() => {
+    teams = old_polls()
+    expect last_go(teams[0].open_board(teams[0].cy)) == ("neutral", ["At 09:20:00"])
+    expect last_go(teams[1].open_board(teams[1].cy))
+      == ("neutral", ["At 09:20:00", "It was later withdrawn"])
   })
 }
 

@@ -135,6 +135,71 @@ test "the last go's launch is drawn up to its due end, which moves only while th
   })
 }
 
+// Returns the tone in which both the go's mark and its row are drawn, and what the row says.
+pub fn last_go(tab: BrowserTab) -> (Str, List<Text>) {
+  wait(6s)
+  tone = ["primary", "neutral"].first_where(it => {
+    tab.count(css(":is(.go-mark, .launch).tone-{it}")) == 2
+  })
+
+  (tone else "mixed", tab.texts(css(".launch p")))
+}
+
+const as_recorded = "At 09:20:00 · launch up to 09:40:00"
+
+test "a go that's withdrawn is drawn grey, and says when, until there's a new one" {
+  play(() => {
+    team = ready_team(launch_minutes: 20)
+    team.dee.client.send(team.go())
+    tab = team.open_board(team.bo)
+    expect last_go(tab) == ("primary", [as_recorded])
+
+    team.skip_to("09:22")
+    team.dee.client.send(team.set_length(250))
+    team.dee.client.send(team.set_length(10))
+    expect last_go(tab)
+      == ("neutral", ["At 09:20:00 · launch up to 13:30:00", "It was withdrawn at 09:22:00"])
+
+    team.skip_to("09:23")
+    team.dee.client.send(team.go())
+    expect last_go(tab) == ("primary", ["At 09:23:00 · launch up to 09:33:00"])
+  })
+}
+
+test "a go turns grey as it runs out, and not at its due end, and a later change leaves it so" {
+  play(() => {
+    team = ready_team(launch_minutes: 20)
+    team.dee.client.send(team.go())
+    team.skip_to("09:44")
+    tab = team.open_board(team.bo)
+    tab.click("24 h")  // Fit no longer reaches back to the go's mark.
+    wait(53s)
+    expect last_go(tab) == ("primary", [as_recorded])
+    wait(1100ms)
+    expect tab.count(css(".launch.tone-neutral")) == 1
+    expect last_go(tab) == ("neutral", [as_recorded, "It ran out at 09:45"])
+    team.bo.client.send(team.yes("Batteries", "09:00", "11:00"))
+    expect last_go(tab) == ("neutral", [as_recorded, "It ran out at 09:45"])
+  })
+}
+
+test "a closed poll draws its go as it was at the closing" {
+  clock = each("09:41", "09:50")
+  play(() => {
+    team = ready_team(launch_minutes: 20)
+    team.dee.client.send(team.go())
+    team.skip_to(clock)
+    team.dee.client.send(team.close(:launched))
+    team.skip_to("15:00")
+    (tone, words) = last_go(team.open_board(team.bo))
+    if clock == "09:41" {
+      expect tone == "primary" and words == [as_recorded]
+    } else {
+      expect tone == "neutral" and words == [as_recorded, "It ran out at 09:45"]
+    }
+  })
+}
+
 test "a closed poll's Fit takes in its go and its launch" {
   play(() => {
     team = ready_team(launch_minutes: 20)

@@ -28,6 +28,9 @@ ul { margin: 0; padding: 0; list-style: none }
 .hand-over { min-height: 1.5rem; margin-left: auto; padding: 0 0.375rem; color: var(--muted-foreground); font-size: 0.75rem }
 
 .timing .track { height: 1.625rem }
+
+/* The usual neutral is too near the blue of a go that stands. */
+:is(.go-mark, .launch).tone-neutral { --tone: light-dark(#8c8c8c, #808080) }
 .pin { position: absolute; top: 50%; z-index: 2; width: 0.75rem; height: 0.75rem; translate: -50% -50%; rotate: 45deg; background: var(--tone); outline: 2px solid var(--card) }
 
 .bar { position: relative; display: flex; gap: 0.4rem; align-items: center; justify-content: center; height: 1.625rem; border-radius: 0.35rem; font-size: 0.8125rem; font-weight: 500 }

@@ -1,5 +1,6 @@
 // Draws each system's span on one axis, with the stretch that they share or the gap between them.
 import icons { Icon }
+import ../../share/go_ends { GoEnd }
 import ../../share/readiness { Standing }
 import ../../share/spans { Span }
 import ../../share/wording
@@ -34,6 +35,12 @@ fn marks_to_fit(board: Board) -> List<Moment> {
   if board.closing is not none and board.go is some(go) { [go.at, go.due_end] } else { [] }
 }
 
+// How the last go has ended, in the words of the closing form or of a closed poll's summary.
+fn end_to_tell(board: Board, go: RecordedGo, now: Moment) -> GoEnd? {
+  if board.closing is some(closing) { return verdict.end_told_by(closing, go) }
+  go_ends.find(go.saved_end, answers_of(board.stations), now)
+}
+
 pub view Timeline(board: Board, now: Moment, now_label: Str = "Now", on.hand_over: Text) {
   var zoom = Zoom.fit
   live axis = Axis(
@@ -44,6 +51,7 @@ pub view Timeline(board: Board, now: Moment, now_label: Str = "Now", on.hand_ove
   )
   live band = band_of(board.stations)
   live deadline = verdict.deadline(board, now)
+  live go_tone: Tone = if verdict.window_of_go(board, now) is none { :neutral } else { :primary }
 
   <section class="card timeline" aria-label="Timeline">
     <div class="line ruler">
@@ -62,7 +70,7 @@ pub view Timeline(board: Board, now: Moment, now_label: Str = "Now", on.hand_ove
           <Mark class="mark deadline-mark tone-warning" axis={@axis} at={deadline}/>
         }
         if board.go is some(go) {
-          <Mark class="mark go-mark tone-primary" axis={@axis} at={go.at}/>
+          <Mark class="mark go-mark tone-{@go_tone.name}" axis={@axis} at={go.at}/>
         }
       </Backdrop>
       <ul>
@@ -80,7 +88,9 @@ pub view Timeline(board: Board, now: Moment, now_label: Str = "Now", on.hand_ove
       if @deadline is some(deadline) {
         <DeadlineLine deadline={deadline} axis={@axis} now={now}/>
       }
-      if board.go is some(go) { <LaunchLine go={go} axis={@axis} now={now}/> }
+      if board.go is some(go) {
+        <LaunchLine go={go} end={end_to_tell(board, go, now)} tone={@go_tone} axis={@axis} now={now}/>
+      }
     </div>
   </section>
 }
@@ -236,8 +246,8 @@ view DeadlineLine(deadline: Moment, axis: Axis, now: Moment) {
   </div>
 }
 
-view LaunchLine(go: RecordedGo, axis: Axis, now: Moment) {
-  <div class="line timing launch tone-primary">
+view LaunchLine(go: RecordedGo, end: GoEnd?, tone: Tone, axis: Axis, now: Moment) {
+  <div class="line timing launch tone-{tone.name}">
     <div class="who">
       <h3>"Last go"</h3>
       <p>
@@ -246,6 +256,7 @@ view LaunchLine(go: RecordedGo, axis: Axis, now: Moment) {
           " · launch up to {wording.clock_to_the_second(go.due_end, now)}"
         }
       </p>
+      if end is some(known) { <p>"It {verdict.describe_end(go, known)}"</p> }
     </div>
     <div class="track">
       if go.due_end <= axis.span.from {

@@ -144,11 +144,7 @@ fn of_closing(board: Board, closing: Ending) -> Verdict {
   var details: List<Text> = [
     "{board.director} closed the poll on {wording.day(closing.at)} at {wording.to_the_second(closing.at)}.",
   ]
-  if board.go is some(go) {
-    // A poll that an earlier build closed has no `go_end`, even if its go was withdrawn.
-    details.push(describe_go(go, if go.is_withdrawn { go.saved_end } else { closing.go_end }))
-  }
-
+  if board.go is some(go) { details.push(describe_go(go, end_told_by(closing, go))) }
   if not closing.note.is_blank() { details.push("“{closing.note}”") }
   match closing.outcome {
     :launched => Verdict { tone: :primary, headline: "Launched", details }
@@ -156,17 +152,23 @@ fn of_closing(board: Board, closing: Ending) -> Verdict {
   }
 }
 
-pub fn describe_go(go: RecordedGo, end: GoEnd?) -> Text {
-  fate: Text = match end {
-    none => ""
-    some(:ran_out(at)) =>
-      ", and ran out{day_unless_same(at, go.at)} at {wording.hour_and_minute(at)}"
-    some(:withdrawn(some(at))) =>
-      ", and was withdrawn{day_unless_same(at, go.at)} at {wording.to_the_second(at)}"
-    some(:withdrawn(none)) => ", and was later withdrawn"
-  }
+// A poll that an earlier build closed has no `go_end`, even if its go was withdrawn.
+pub fn end_told_by(closing: Ending, go: RecordedGo) -> GoEnd? {
+  if go.is_withdrawn { go.saved_end } else { closing.go_end }
+}
 
+pub fn describe_go(go: RecordedGo, end: GoEnd?) -> Text {
+  fate: Text = if end is some(known) { ", and {describe_end(go, known)}" } else { "" }
   "The last go was recorded on {wording.day(go.at)} at {wording.to_the_second(go.at)}{fate}."
+}
+
+pub fn describe_end(go: RecordedGo, end: GoEnd) -> Text {
+  match end {
+    :ran_out(at) => "ran out{day_unless_same(at, go.at)} at {wording.hour_and_minute(at)}"
+    :withdrawn(some(at)) =>
+      "was withdrawn{day_unless_same(at, go.at)} at {wording.to_the_second(at)}"
+    :withdrawn(none) => "was later withdrawn"
+  }
 }
 
 fn day_unless_same(moment: Moment, other: Moment) -> Text {
