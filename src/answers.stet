@@ -129,6 +129,21 @@ export mutation undo_no(
   system: Text,
   seen: Seen<Int>,
 ) {
+  spec earlier = system_in(old db, id, system)
+  claim succeeds
+    == (may_answer(old db, user, id, system)
+      and earlier?.revision == seen.value
+      and earlier?.reply?.answer is some(:no)
+      and earlier?.replaced is some(it)
+      and tx.now < it.no_at + 5m
+      and tx.now < it.span.until)
+  claim if succeeds {
+    earlier?.replaced is some(it) and is_saved(db, id, system, :yes(it.span), it.note)
+  }
+
+  // The team has been told to hold, so nobody may launch again without the director's word.
+  claim if succeeds { db.polls.row(id)?.go?.is_withdrawn != false }
+
   var poll = access.poll_to_answer(db, user, id, system)
   ReplacedYes { span, note, .. } = yes_to_put_back(system, poll.system(system), tx.now)
   seen.check_unchanged(

@@ -1,10 +1,11 @@
 // What the rules add up to over many changes. Each rule is about a single change, and a run of
 // changes that were all allowed could still get round an owner.
-import ./model { Poll, System }
+import ./log_rules
+import ./model { Entry, Poll, ReplacedYes, Reply, System }
 import ./poll_rules
 
-// Someone changes a poll, and leaves it as `poll`.
-pub data Change { user_id: Text, may_direct: Bool, now: Moment, poll: Poll }
+// Someone changes a poll, and leaves it as `poll`, with `entry` in its log.
+pub data Change { user_id: Text, may_direct: Bool, now: Moment, poll: Poll, entry: Entry }
 
 // `State.rules` holds every change to each of these.
 spec fn Change.is_allowed(self, earlier: Poll) -> Bool {
@@ -15,6 +16,13 @@ spec fn Change.is_allowed(self, earlier: Poll) -> Bool {
     and poll_rules.forgets_no_answer(earlier, @poll, @user_id)
     and poll_rules.has_rightful_go(earlier, @poll, @user_id, @may_direct, @now)
     and poll_rules.leaves_time_for_launch(earlier, @poll)
+}
+
+// And to these.
+spec fn Change.is_logged(self, earlier: Poll) -> Bool {
+  @entry.at == @now
+    and log_rules.describes(@entry, earlier, @poll)
+    and poll_rules.undoes_rightly(@entry, earlier)
 }
 
 spec fn poll_after(start: Poll, run: [Change], count: Int) -> Poll {
@@ -71,4 +79,27 @@ pub proof fn no_launch_is_cut_short(start: Poll, run: [Change], count: Size) {
   }
 
   if count > 0 { no_launch_is_cut_short(start, run, count - 1) }
+}
+
+// The run's first change replaces a yes with a no, which still stands after `count` changes.
+// Whatever those were, an Undo then gives the owner just what they had said, and comes within five
+// minutes of that first change.
+pub proof fn undo_gives_no_more(start: Poll, name: Str, yes: Reply, run: [Change], count: Size) {
+  require start.systems.get(name)?.reply == yes and yes.answer is :yes(_) and 0 < count <= run.size
+  require every i, change in run { change.is_logged(poll_after(start, run, i)) }
+  require every i in 0..count { run[i].poll.systems.get(name)?.reply?.answer is some(:no) }
+
+  claim if run[count - 1].poll.systems.get(name)?.replaced is some(kept) {
+    yes.answer is :yes(span) and kept == ReplacedYes { span, note: yes.note, no_at: run[0].now }
+  }
+
+  claim if count < run.size
+      and run[count].entry.event is :undid_no(system, _, _)
+      and system == name {
+    run[count].poll.systems.get(name)?.reply is some(reply)
+      and (reply.answer, reply.note) == (yes.answer, yes.note)
+      and run[count].now < run[0].now + 5m
+  }
+
+  if count > 1 { undo_gives_no_more(start, name, yes, run, count - 1) }
 }

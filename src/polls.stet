@@ -92,6 +92,7 @@ spec fn Board.is_true_to(self, poll: Poll, user: User, now: Moment) -> Bool {
           it.reply is some(reply) and reply.author_id != it.owner_id,
         )
       )
+    and @stations.map(it => it.undo) == poll.systems.map((_, it) => undo_for(user, poll, it))
     and @go?.is_withdrawn == poll.go?.is_withdrawn
     and (if poll.go is some(go) {
       @go?.due_end
@@ -108,6 +109,12 @@ spec fn Board.is_true_to(self, poll: Poll, user: User, now: Moment) -> Bool {
     and @revision == poll.revision
     and @launch_minutes == poll.launch_minutes
     and (poll.closing is not none or @as_of == now)
+}
+
+spec fn undo_for(user: User, poll: Poll, system: System) -> UndoOffer? {
+  if system.owner_id != user.id or poll.closing is not none { return none }
+  replaced = try system.replaced
+  UndoOffer { yes: replaced.span, until: min(replaced.no_at + 5m, replaced.span.until) }
 }
 
 fn shown(db: State, user: User, id: Str, poll: Poll, now: Moment) -> Board {

@@ -89,7 +89,13 @@ pub view Timeline(board: Board, now: Moment, now_label: Str = "Now", on.hand_ove
         <DeadlineLine deadline={deadline} axis={@axis} now={now}/>
       }
       if board.go is some(go) {
-        <LaunchLine go={go} end={end_to_tell(board, go, now)} tone={@go_tone} axis={@axis} now={now}/>
+        <LaunchLine
+          go={go}
+          end={end_to_tell(board, go, now)}
+          tone={@go_tone}
+          axis={@axis}
+          now={now}
+        />
       }
     </div>
   </section>
