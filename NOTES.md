@@ -76,7 +76,7 @@
 - A new yes or length that leaves any yes ending at or before the due end is saved, and withdraws the go. Undoing it doesn't bring the go back.
 - Once a go has run out, the next change to a system or to the length is logged with when it ran out, and not as withdrawing it. Older lines keep their words.
 - The timeline marks the last go and its launch, up to the due end. On a closed poll, Fit takes them in.
-- A go that no longer stands is drawn grey, and its row says when it was withdrawn or ran out, as the closing form does. A closed poll draws it as it was at the closing. If an earlier build closed it, the row says only what the summary does.
+- A go that no longer stands is drawn grey, and its row says when it was withdrawn or ran out, as the closing form does. A closed poll draws it as it was at the closing, and its row says no more of that than its summary does.
 - A go doesn't end the poll, which stays open until its director closes it as launched or scrubbed.
 - A go is refused if anything in the poll has changed since the director pressed the button, even if all are still ready.
 - A poll can be closed as launched once it has had any go, since a launch is entered after the fact.

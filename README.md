@@ -1,6 +1,6 @@
 # All Ready at Once
 
-A launch readiness poll for a balloon telescope, in which every yes expires. A flight director asks the owner of each system whether they're ready. Each says no, or from when until when. The board draws those spans with the window that they share, or else shows whose yes runs out before whose begins. A launch takes time, so each poll has a launch length. The director can record a go only if every yes will outlast the launch, and every screen calls a hold if the go then stops being true.
+A launch readiness poll for a balloon telescope, in which every yes expires. A flight director asks the owner of each system whether they're ready. Each says no, or from when until when. The board draws those spans with the window that they share, or else shows whose yes runs out before whose begins. A launch takes time, so each poll has a launch length. The director can record a go only if every yes will outlast the launch, and every screen calls a hold if the go then stops being true. A No that's pressed by mistake can be undone for five minutes.
 
 SPEC.md is the brief, and NOTES.md has the rules in full.
 
@@ -16,9 +16,10 @@ To work on it, use `stet run --watch`, `stet test` and `stet prove`. The first t
 ## What's proved
 These hold for every mutation, including any that's added later:
 - Only a system's owner gives an answer for it, and only its owner's answer lifts a no.
-- A yes is only saved if its sender's screen had that system's latest revision.
+- A yes or an Undo is only saved if its sender's screen had that system's latest revision.
+- An Undo puts back exactly the yes that the no replaced, with its note. It's only saved less than five minutes after that no, and before that yes runs out. No run of later noes or other changes restarts the five minutes, or changes which yes comes back. A handover ends the Undo.
 - No mutation uses the calls by which staff could set someone's password or address.
-- Nobody is disabled without their yeses in open polls being struck.
+- Nobody is disabled without their yeses in open polls being struck, including any that Undo could still put back.
 - Only a poll's director records a go, and only while the server's time lies inside every system's latest saved span. A poll has 1 to 40 systems.
 - A change to the systems withdraws a go, unless all of them were ready just before it and still are.
 - No go is recorded, or is left standing by any run of changes, unless every system's yes lasts beyond its launch's due end. That's the go's time plus the poll's launch length.
@@ -33,10 +34,12 @@ These hold for every mutation, including any that's added later:
 
 These hold for today's calls:
 - An owner's no in an open poll is never refused, and leaves no go standing. Their yes is accepted exactly when its times are allowed and it's for the system's latest revision. Either is saved with the answer and the note that were sent.
+- An Undo is accepted exactly when it's from the owner, in an open poll, for the latest revision of a no that still has a yes behind it, and in time. It leaves no go standing.
 - A go is accepted and saved exactly when it's from the director of an open poll, all are ready and will still be at the launch's due end, no go stands, and it's for the poll's latest revision.
 - A launch length from 0 to 720 is accepted and saved exactly when it's from the director of an open poll, and for the poll's latest revision. Saving the same length leaves the poll as it was.
 - The list of polls has every open one. A board marks as the user's own exactly the systems that they own, and as left by someone else exactly the answers that their owner didn't give.
 - Each board that's sent to a page has its poll's saved answers, revisions and launch length, and says when its go's launch is due to end, whether the go is withdrawn, whether the poll is closed, and what was saved of the go's end. An open one says when it was read.
+- A board has the times that Undo would put back, and when it ends, for just the user's own noes in an open poll that have a yes behind them. Showing the button until then is only tested.
 - A page is sent at most 500 lines of a log at a time.
 
 These hold for any board and any time:
@@ -71,10 +74,11 @@ These hold for any board and any time:
 - Which names look the same. Letters from different alphabets never do, so a Cyrillic "е" still makes a second "Wen".
 - Who may invite, disable and give roles.
 - That a visitor sees nothing, and that crew can't learn email addresses, even from a refusal. No table is private, since the whole team may see every row.
-- Races, lost replies, crashes, restarts, and starting on an earlier build's data. Generated runs of answers, handovers, goes, launch lengths and disablings are also compared with a plain model.
-- The words in which the closing form and a summary give a go's end.
+- Races, lost replies, crashes, restarts, and starting on an earlier build's data. Generated runs of answers, Undos, handovers, goes, launch lengths and disablings are also compared with a plain model.
+- The words in which the closing form, a summary and the timeline give a go's end, and when the timeline draws a go grey. The grey itself was only checked in pictures.
+- The reason that a refused Undo gives.
 - That a card says when its no is being sent or isn't confirmed, and for how long. It's proved only that the page notes each no before sending it.
-- That No buttons stay put, and that the headline and a Hold are in view, in four windows from 360 by 740 up.
+- That No buttons stay put, that Undo is clear of them, and that the headline and a Hold are in view, in four windows from 360 by 740 up.
 - The rest of what the page shows: its other words, the log's words, its drawing, which is measured against its own ruler, and its clock.
 
 ## The code
@@ -86,6 +90,7 @@ Some of Stet's parts nearly fit, and were left out:
 - widgets/range_slider, since owners have exact times to give, which may be days apart.
 - extra/zoomable, since it would magnify the timeline's labels where the axis needs new ticks.
 - widgets/dialog's `confirm` for a go, since its words are fixed and the due end moves with the clock. That uses its `AlertDialog`.
+- widgets/toasts for Undo, since that has to be on the card, on every device and after a reload.
 - widgets/relative_time, since it goes by the device's clock and doesn't count seconds.
 - widgets/combobox, since a team fits in a plain select, and extra/sortable, since the order of the systems decides nothing.
 
