@@ -14,50 +14,55 @@ Sign in at http://127.0.0.1:8080, invite the owners on the Team screen, and open
 To work on it, use `stet run --watch`, `stet test` and `stet prove`. The first two need Node 22.15 or later, and some tests need Chromium.
 
 ## What's proved
-These hold for every mutation, including any that's added later:
+A launch's *due end* is its go's time plus the poll's launch length. A yes is *struck* when it's taken off the board because its owner was disabled. A screen is *up to date* if it has the latest change to the system or poll that it acts on.
+
+These hold for every change that the server saves, including any kind that's added later:
 - Only a system's owner gives an answer for it, and only its owner's answer lifts a no.
-- A yes or an Undo is only saved if its sender's screen had that system's latest revision.
-- An Undo puts back exactly the yes that the no replaced, with its note. It's only saved less than five minutes after that no, and before that yes runs out. No run of later noes or other changes restarts the five minutes, or changes which yes comes back. A handover ends the Undo.
-- No mutation uses the calls by which staff could set someone's password or address.
+- A yes or an Undo is only saved if its sender's screen was up to date.
+- An Undo puts back exactly the yes that the no replaced, with its note. It's only saved less than five minutes after that no, and before that yes runs out. No later no or other change restarts the five minutes, or changes which yes comes back. A handover ends the Undo.
+- The server never uses the calls by which staff could set someone's password or address.
 - Nobody is disabled without their yeses in open polls being struck, including any that Undo could still put back.
-- Only a poll's director records a go, and only while the server's time lies inside every system's latest saved span. A poll has 1 to 40 systems.
+- Only a poll's director records a go, and only while the server's time lies inside every system's latest saved span.
 - A change to the systems withdraws a go, unless all of them were ready just before it and still are.
-- No go is recorded, or is left standing by any run of changes, unless every system's yes lasts beyond its launch's due end. That's the go's time plus the poll's launch length.
+- No go is recorded, or is left standing, unless every system's yes lasts beyond its due end.
 - Only the director of an open poll changes its launch length.
-- No system is dropped. Only its owner hands over one that has an answer or a struck yes, and a yes doesn't go with it. A no never goes to someone who has only been invited.
-- Nobody makes someone else's system their own, so no run of one person's changes lets them answer for it.
-- Once an owner has answered, no run of other people's changes takes their system, lifts their no, or gets a go at a time for which they didn't say yes.
+- A poll has 1 to 40 systems, and none is ever dropped.
+- Only its owner hands over a system that has an answer or a struck yes. A yes doesn't go with it, and a no never goes to someone who has only been invited.
+- No account can make someone else's system its own, or get to answer for it without another account's help.
+- Once an owner has answered, nothing that others do in that poll takes their system, lifts their no, or gets a go at a time for which they didn't say yes.
 - No poll is opened while another is open.
 - Only a flight director takes charge of a poll. Only its director closes it, and it then never changes.
-- A go that's withdrawn is saved with when it ended, whether it had run out first, and the length that its launch had then. That's never rewritten. A closing is saved with that end, or with the first yes's end if that has passed, and otherwise with none.
-- Each change to a poll adds one log entry, which says who, when and just what changed, with both owners of a handover, both lengths of a change of length, and when any go that it withdraws had run out. Nothing else is logged, and no entry is ever edited.
+- A withdrawn go records when it ended, whether it had run out first, and its launch length at the time. That's never rewritten. A closed poll records how its last go ended, or nothing if that still stood.
+- Each change to a poll adds one log entry, which says who, when and just what changed. That includes both owners in a handover, the old and new launch lengths, and when a go that it withdraws had run out. Nothing else is logged, and no entry is ever edited.
 
-These hold for today's calls:
-- An owner's no in an open poll is never refused, and leaves no go standing. Their yes is accepted exactly when its times are allowed and it's for the system's latest revision. Either is saved with the answer and the note that were sent.
-- An Undo is accepted exactly when it's from the owner, in an open poll, for the latest revision of a no that still has a yes behind it, and in time. It leaves no go standing.
-- A go is accepted and saved exactly when it's from the director of an open poll, all are ready and will still be at the launch's due end, no go stands, and it's for the poll's latest revision.
-- A launch length from 0 to 720 is accepted and saved exactly when it's from the director of an open poll, and for the poll's latest revision. Saving the same length leaves the poll as it was.
-- The list of polls has every open one. A board marks as the user's own exactly the systems that they own, and as left by someone else exactly the answers that their owner didn't give.
-- Each board that's sent to a page has its poll's saved answers, revisions and launch length, and says when its go's launch is due to end, whether the go is withdrawn, whether the poll is closed, and what was saved of the go's end. An open one says when it was read.
-- A board has the times that Undo would put back, and when it ends, for just the user's own noes in an open poll that have a yes behind them. Showing the button until then is only tested.
+These hold for the calls that the server has today, once it carries one out:
+- An owner's no in an open poll is never refused, and leaves no go standing. Their yes is accepted exactly when its times are allowed and their screen is up to date. Either is saved with the answer and the note that were sent.
+- An Undo is accepted exactly when it's from the owner's up-to-date screen, in an open poll, for a no that still has a yes behind it, and in time. It leaves no go standing.
+- A go is accepted and saved exactly when it's from the director's up-to-date screen, the poll is open, no go stands, and all are ready and will still be at the due end.
+- A launch length from 0 to 720 is accepted and saved exactly when it's from the director's up-to-date screen, and the poll is open. Saving the same length leaves the poll as it was.
+- The list of polls has every open one.
+- A board that's sent to a page has its poll's answers and launch length as they're saved, its go's due end and how that go ended, and whether the poll is closed. An open one says when it was read. Its names and notes are only tested.
+- A board marks as the user's own exactly the systems that they own, and as left by someone else exactly the answers that their owner didn't give.
+- A board has the times that Undo would put back, and when the offer ends, for just the user's own noes in an open poll that have a yes behind them.
 - A page is sent at most 500 lines of a log at a time.
 
-These hold for any board and any time:
-- The headline is "Go for launch" exactly when the poll is open, has a go that isn't withdrawn, every system is ready, the screen is live and its board is at most 15 seconds old. If it lacks only one or both of those last two, it calls no go and has no countdown. Any other open poll that has had a go gets a "Hold". A go's countdown ends just when the first yes does.
+These hold for what a page works out, from any board at any time:
+- The headline is "Go for launch" exactly when a go stands in an open poll, the screen is live, and its board is at most 15 seconds old. Its countdown ends just when the first yes does. If the go stands but the screen isn't live or the board is older, it calls no go and has no countdown. An open poll whose go no longer stands gets a "Hold".
 - The home screen asks for an answer for exactly those of the user's systems that have no answer of their own in force, as after they're handed another's no.
 - The window is exactly the moments at which every system's yes holds. That's the span which the outlook gives, and which a go logs.
 - There's a clash exactly when one yes runs out by the time that another begins. If everyone has said yes, there's either a window or a clash.
-- The outlook is a no, a clash, a yes that has run out, a window that's too short or a wait, exactly when that's the first of those to apply. Otherwise it's the window, and a go is possible now or as that opens. With a length of 0, no window is too short.
-- A yes is short exactly when it ends by the due end of a launch that starts now, or as some yes begins. The end that it needs is the first whole minute that isn't, for any launch from 1970 to about the year 10,000.
-- Record go can be pressed exactly when no go stands, every system is ready, and every yes will outlast a launch from now. The countdown then ends just when that stops being so. Showing the button to the director, and to nobody else, is only tested.
+- The outlook is the first of these to apply: a no, a clash, a yes that has run out, a window that's too short, or a wait for an answer. If none does, a go is possible now or as the window opens. With a length of 0, no window is too short.
+- A yes is short exactly when it wouldn't outlast the earliest launch, which starts now, or at the yeses' latest start if that's later. The end that it needs is the first whole minute that would, for any launch from 1970 to about the year 10,000.
+- A go is offered exactly when none stands, every system is ready, and every yes will outlast a launch from now. The countdown then ends just when that stops being so.
 - The timeline is given a deadline exactly when the poll is open, no go stands, and one is possible now or later. A go is possible at just those moments of the window that are before it.
 
 ### Where the proofs stop
-- They trust Stet's own store and sign-in, including that a disabled account can't call. A call can still fail for a full disk or a crash.
-- They're about the changes that this build makes. Rows that an earlier one saved aren't checked again. So close any open poll before you upgrade: its director could still take a system whose yes was struck before `is_struck` was saved.
-- An owner who hasn't answered yet can still be replaced, and two accounts can then get their system to the director. NOTES.md says how.
+- **It isn't proved that a press on No is saved, or that its owner is warned if it isn't.** On a bad connection one can be lost with no warning, as REVIEWS.md shows. A no counts only once the board shows it.
+- Of a screen's words, only "Go for launch" and "Hold" are proved to be the right ones. The other headlines, and showing and enabling Record go and Undo, are only tested. So are keeping a screen's board and clock fresh, and telling the server truly which change it last showed.
+- They're about accounts, and not people. An owner who hasn't answered yet can be replaced, so a director can invite a second account of their own, hand it the system and answer from it. NOTES.md has two other ways, which need a teammate.
 - A no binds only its own poll. Once that's closed, the next has whichever systems and owners its director chooses.
-- A screen's words are right for the board and the time that it has. Keeping those fresh, drawing the words, and sending back the revision that was shown are only tested.
+- They trust Stet's own store and sign-in, including that a disabled account can't call. A call can still fail for a full disk or a crash.
+- They're about the changes that this build makes. Rows that an earlier one saved aren't checked again. So close any open poll before you upgrade: if an early build struck a yes there, its director could still move that system.
 
 ## What's checked as it runs
 - Only a disabled owner's yes is struck by someone else. No mutation can get round that check, but that's proved only because `strike_yeses` looks at the account on every call.
@@ -77,7 +82,7 @@ These hold for any board and any time:
 - Races, lost replies, crashes, restarts, and starting on an earlier build's data. Generated runs of answers, Undos, handovers, goes, launch lengths and disablings are also compared with a plain model.
 - The words in which the closing form, a summary and the timeline give a go's end, and when the timeline draws a go grey. The grey itself was only checked in pictures.
 - The reason that a refused Undo gives.
-- That a card says when its no is being sent or isn't confirmed, and for how long. It's proved only that the page notes each no before sending it.
+- That a card says when its no is being sent or isn't confirmed, and for how long. It's proved only that the page notes each no that it sends, and not each press.
 - That No buttons stay put, that Undo is clear of them, and that the headline and a Hold are in view, in four windows from 360 by 740 up.
 - The rest of what the page shows: its other words, the log's words, its drawing, which is measured against its own ruler, and its clock.
 
