@@ -1,7 +1,8 @@
 // What an owner is told of a no that hasn't been saved.
 import calls { Seen }
-import test_tabs { BrowserTab, css }
+import test_tabs { BrowserTab, css, open_tab }
 import server/scenarios { wait }
+import ./account { sign_in_by_form }
 import ./main { play }
 import ./team { Team, ready_team }
 import ./handovers
@@ -84,6 +85,59 @@ test "a press that only repeats a no which has since been lifted is flagged too"
   })
 }
 
+// Whether each screen calls a hold for Wen's no, and her card says just that she said it.
+fn expect_hold(wen: BrowserTab, others: [BrowserTab]) {
+  expect cards(wen) == ["You said no. That stands until you answer again."]
+  for screen in [wen] + others {
+    expect screen.has_text(css(".alarm"), "Hold.") and screen.is_visible("No from Weather")
+  }
+}
+
+// The first word of each line that has been logged since everyone said yes, oldest first.
+fn story(team: Team) -> List<Text> {
+  team.log().reversed()[5..].map(line => Text(line.cut(' ').0))
+}
+
+test "a press while an undone no is still being sent saves another" {
+  play(() => {
+    team = ready_team(launch_minutes: 20)
+    (phone, director) = (team.open_board(team.wen), team.open_board(team.dee))
+    laptop = open_tab("/polls/{team.poll_id}", browser: "laptop")
+    sign_in_by_form(laptop, "wen", "a-password")
+    press_no(phone, :lost_replies)
+    wait(3s)
+    laptop.click(css(".undo"))
+    wait(2s)
+    team.dee.client.send(team.go())
+    wait(1s)
+    phone.set_network(:ok)
+    expect cards(phone) == [being_sent]
+    phone.click("No for Weather")
+    wait(1m)
+    expect story(team) == ["No.", "Undid", "Recorded", "No."]
+    expect_hold(phone, [laptop, director])
+  })
+}
+
+test "so does one press after an outage, once the same device has lifted the first no" {
+  is_undone = each(true, false)
+  play(() => {
+    team = ready_team(launch_minutes: 20)
+    (tab, director) = (team.open_board(team.wen), team.open_board(team.dee))
+    press_no(tab, :lost_replies)
+    wait(45s)
+    tab.set_network(:ok)
+    wait(10s)
+    if is_undone { tab.click(css(".undo")) } else { say_yes(tab) }
+    team.dee.client.send(team.go())
+    wait(2s)
+    tab.click("No for Weather")
+    wait(2s)
+    expect story(team) == ["No.", if is_undone { "Undid" } else { "Yes," }, "Recorded", "No."]
+    expect_hold(tab, [director])
+  })
+}
+
 test "a no that's saved is never flagged, even for a moment" {
   play(() => {
     team = ready_team()
@@ -161,6 +215,12 @@ fn press_no(tab: BrowserTab, fault: Fault) {
   tab.click("No for Weather")
 }
 
+fn say_yes(tab: BrowserTab) {
+  tab.click(css(".choices button:first-child"))
+  tab.click("For 4 h")
+  tab.click("Send yes")
+}
+
 test "whatever happens, a card warns of just the no that's neither saved, answered since nor dismissed" (
   steps: Steps,
 ) {
@@ -190,11 +250,7 @@ test "whatever happens, a card warns of just the no that's neither saved, answer
           tab.click("Polls")
           tab.click("Attempt 1")
         }
-        :yes_here => {
-          tab.click(css(".choices button:first-child"))
-          tab.click("For 4 h")
-          tab.click("Send yes")
-        }
+        :yes_here => say_yes(tab)
         :yes_elsewhere => team.wen.client.send(team.yes("Weather", "09:00", "12:00"))
         :no_elsewhere => team.wen.client.send(team.no("Weather"))
         :reason_here => if tab.is_visible("Reason for Weather") {
