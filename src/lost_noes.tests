@@ -203,7 +203,7 @@ type Step =
 
 type Steps = List<Step> where it.size <= 5
 
-fn press_no(tab: BrowserTab, fault: Fault) {
+fn break_network(tab: BrowserTab, fault: Fault) {
   match fault {
     :nothing => {}
     :offline => tab.set_network(:offline)
@@ -211,7 +211,10 @@ fn press_no(tab: BrowserTab, fault: Fault) {
     :lost_replies => tab.set_network(:lost_reply(1_000))
     :late_request => tab.set_network(:late_request(5s))
   }
+}
 
+fn press_no(tab: BrowserTab, fault: Fault) {
+  break_network(tab, fault)
   tab.click("No for Weather")
 }
 
@@ -219,6 +222,11 @@ fn say_yes(tab: BrowserTab) {
   tab.click(css(".choices button:first-child"))
   tab.click("For 4 h")
   tab.click("Send yes")
+}
+
+fn send_reason(tab: BrowserTab) {
+  tab.type("Reason for Weather", "Gusts")
+  tab.click("Send the reason for Weather")
 }
 
 test "whatever happens, a card warns of just the no that's neither saved, answered since nor dismissed" (
@@ -253,10 +261,7 @@ test "whatever happens, a card warns of just the no that's neither saved, answer
         :yes_here => say_yes(tab)
         :yes_elsewhere => team.wen.client.send(team.yes("Weather", "09:00", "12:00"))
         :no_elsewhere => team.wen.client.send(team.no("Weather"))
-        :reason_here => if tab.is_visible("Reason for Weather") {
-          tab.type("Reason for Weather", "Gusts")
-          tab.click("Send the reason for Weather")
-        }
+        :reason_here => if tab.is_visible("Reason for Weather") { send_reason(tab) }
         :answer_by_someone_else => team.bo.client.send(team.no("Batteries"))
         :dismiss => if is_lost {
           tab.click("Dismiss the warning for Weather")
@@ -269,4 +274,67 @@ test "whatever happens, a card warns of just the no that's neither saved, answer
       expect (cards(tab) == [not_confirmed]) == is_lost and cards(tab) != [being_sent]
     }
   })
+}
+
+// ## Every press saves a no
+
+type Control = no | reason | undo
+type Seconds = Int where 1 <= it <= 70
+
+// Wen uses a control during an outage, and says yes from elsewhere. `pause` after the network is
+// back, she says no here, by her reason if she wants to and its form is still showing.
+data Round { first: Control, fault: Fault, outage: Seconds, pause: Seconds?, is_by_reason: Bool }
+
+type Rounds = List<Round> where 1 <= it.size <= 3
+
+fn noes_logged(team: Team) -> Int { team.log().count(line => line.starts_with("No.")) }
+
+fn check_presses(rounds: [Round]) {
+  play(() => {
+    team = ready_team()
+    tab = team.open_board(team.wen)
+    tab.click("No for Weather")
+    wait(1s)
+    for round in rounds {
+      before = noes_logged(team)
+      break_network(tab, round.fault)
+      match round.first {
+        :no => tab.click("No for Weather")
+        :reason => send_reason(tab)
+        :undo => tab.click(css(".undo"))
+      }
+
+      wait(1s * round.outage)
+      team.wen.client.send(team.yes("Weather", "09:00", "12:00"))
+      tab.set_network(:ok)
+      wait(1s * (round.pause else 0))
+
+      so_far = noes_logged(team)
+      if round.is_by_reason and tab.is_visible("Reason for Weather") {
+        send_reason(tab)
+      } else {
+        tab.click("No for Weather")
+      }
+
+      wait(30s)
+      presses = if round.first is :undo { 1 } else { 2 }
+      expect so_far < noes_logged(team) <= before + presses
+      expect team.station("Weather").answer is :no and cards(tab)[0].starts_with("You said no.")
+    }
+  })
+}
+
+test "on a working connection each press saves one no, whatever became of earlier calls" (
+  rounds: Rounds,
+) {
+  set_time_limit(5m)
+  check_presses(rounds)
+}
+
+// The page retries a call for 30 seconds, and then tries to cancel it.
+test "and at each stage of the page's giving up on one" {
+  set_time_limit(5m)
+  (first, outage) = (each(Control.all), each<Seconds>(3, 29, 33, 45))
+  fault = each(Fault.offline, Fault.lost_replies)
+  check_presses([Round { first, fault, outage, pause: none, is_by_reason: first is :reason }])
 }
