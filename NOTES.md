@@ -17,6 +17,7 @@
 - Only a system's latest answer counts.
 - A no stands until the system's owner answers again, or undoes it.
 - While a poll is open, an owner's no is never turned away for coming from an old screen.
+- On a working connection, an owner's one press on No always saves a no in an open poll, whatever became of earlier presses. One press is never saved twice.
 - A yes from an old screen never replaces an answer that its sender hasn't seen. Nor does an Undo.
 - Undo puts back exactly the yes that the no replaced, and never a longer one.
 - No Undo is accepted after its five minutes.
@@ -65,6 +66,7 @@
 - An owner's board warns them 10 minutes before their yes runs out. The app sends no mail about polls.
 - No answer, go, Hold or warning that the screen isn't live moves a No button. So an owner's cards come first, and the outlook, the form for a no's reason and the briefing follow them.
 - The headline and any Hold show without scrolling. An owner with more cards than that leaves room for, which on a phone is about two, scrolls the cards by themselves.
+- Sending a reason saves a no too, and the reason stays in its field until the board shows it. A double click is two presses, and logs two noes.
 - From a press on No, its card says that the no is being sent, and then, unless the board shows it saved, that it isn't confirmed. That stays until the owner dismisses it, or the board shows an answer of theirs that was saved after the press, from any device. It's kept on the device that was pressed, through a reload, and shows by itself if the system has moved or the poll has closed.
 - For five minutes after a no replaces a yes, its owner's card offers Undo on any device, and shows the times that it would put back. One press puts back that yes, with its note. A no that an earlier build saved has none.
 - The five minutes run from when the no was saved, and at exactly five it's too late. Another no, or a reason, doesn't restart them or change which yes comes back. Once the yes is back, a new no has five minutes of its own.

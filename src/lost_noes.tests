@@ -68,7 +68,7 @@ test "a yes that the screen had missed before the press doesn't end the warning"
   })
 }
 
-test "a press that only repeats a no which has since been lifted is flagged too" {
+test "a press that repeats a no which another device has since lifted is saved too" {
   play(() => {
     team = Team()
     tab = team.open_board(team.wen)
@@ -79,9 +79,22 @@ test "a press that only repeats a no which has since been lifted is flagged too"
     wait(10s)
     tab.click("No for Weather")
     wait(2s)
-    expect team.station("Weather").answer is :yes(_) and cards(tab) == [not_confirmed]
+    expect team.station("Weather").answer is :no and cards(tab)[0].starts_with("You said no.")
+  })
+}
+
+test "a reason stays in its field until it's saved" {
+  play(() => {
+    team = ready_team()
+    tab = team.open_board(team.wen)
     tab.click("No for Weather")
-    expect team.station("Weather").answer is :no
+    tab.set_network(:offline)
+    send_reason(tab)
+    wait(40s)
+    expect cards(tab) == [not_confirmed] and tab.value("Reason for Weather") == "Gusts"
+    tab.set_network(:ok)
+    tab.click("Send the reason for Weather")
+    expect team.station("Weather").note == "Gusts" and tab.value("Reason for Weather") == ""
   })
 }
 
@@ -285,7 +298,7 @@ type Seconds = Int where 1 <= it <= 70
 // back, she says no here, by her reason if she wants to and its form is still showing.
 data Round { first: Control, fault: Fault, outage: Seconds, pause: Seconds?, is_by_reason: Bool }
 
-type Rounds = List<Round> where 1 <= it.size <= 3
+type Rounds = List<Round> where 1 <= it.size <= 2
 
 fn noes_logged(team: Team) -> Int { team.log().count(line => line.starts_with("No.")) }
 

@@ -94,7 +94,7 @@ pub view AnswerCard(board: Board, station: Station) {
       <button
         class="no tone-danger"
         aria-label="No for {station.name}"
-        on.click={await noes.send(board.id, station, @own_reason)}
+        on.click={noes.send(board.id, station, @own_reason)}
       >
         <Icon name={icons.octagon_x}/>"No"
       </button>
@@ -149,16 +149,19 @@ view DismissButton(id: Str, system: Str) {
 
 // This is drawn apart from its card, which would otherwise grow and move the next one's buttons.
 pub view ReasonForm(id: Str, station: Station) {
-  <form
-    class="reason"
-    on.submit={
-      await noes.send(id, station, form)
-      form.reset()
-    }
-  >
+  var typed = ""
+
+  task clear_once_saved {
+    restart on station.revision
+
+    if station.note == @typed { @typed = "" }
+  }
+
+  <form class="reason" on.submit={noes.send(id, station, form)}>
     <div>
       <input
         name="note"
+        value={edit @typed}
         aria-label="Reason for {station.name}"
         placeholder="Tell the team why {station.name} is a no"
         required

@@ -16,11 +16,12 @@ Unconfirmed is Json
 // This is kept on the device, since someone whose no doesn't go through may well reload.
 live unconfirmed = storage.slot("unconfirmed-noes", Unconfirmed {}, area: :unsent)
 
-// Only the board confirms a no. After a lost reply, the page sends the next press as another try of
-// that call, which succeeds and saves nothing, even if the first no has been lifted since.
+// Each press is a call of its own, and only the board confirms it. If this were awaited, the page
+// would drop a press while the last was unanswered, and then take the next for another try of that
+// one, even if its no had been lifted since.
 pub fn send(poll_id: Text, station: Station, note: Note) {
   remember(poll_id, station.name, station.revision)
-  await Server.answers.say_no(poll_id, station.name, note)
+  Server.answers.say_no(poll_id, station.name, note)
 }
 
 fn remember(poll_id: Text, system: Text, revision: Int) {
