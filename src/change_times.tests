@@ -1,0 +1,117 @@
+// Which day a time is saved on, when an owner changes a yes.
+import calls { Seen }
+import test_tabs { BrowserTab, css }
+import server/scenarios { wait }
+import ../share/spans { Span }
+import ./main { play }
+import ./team { Team, at, between, ready_team }
+import ./answers
+
+with scenarios, test_tabs
+
+const has_passed = "The end has passed, so this yes can't be saved. Check its time and its day."
+
+// Gives Bo this yes, and opens his form for changing it.
+fn change_times(team: Team, yes: Span, has_go: Bool = true) -> BrowserTab {
+  seen = Seen.of(team.station("Batteries").revision)
+  team.bo.client.send(
+    Server.answers.say_yes(team.poll_id, "Batteries", seen, yes.from, yes.until, "")
+  )
+  if has_go { team.dee.client.send(team.go()) }
+  tab = team.open_board(team.bo)
+  tab.click("Change times for Batteries")
+  tab
+}
+
+fn overnight() -> Span { Span { from: at("22:00") - 24h, until: at("12:00") } }
+
+fn until_tomorrow() -> Span { Span { from: at("09:00"), until: at("06:00") + 24h } }
+
+fn expect_hold(team: Team, headline: Str) {
+  for viewer in [copy team.dee, copy team.bo, copy team.wen] {
+    screen = team.open_board(viewer)
+    expect screen.has_text(css(".alarm"), "Hold.") and screen.is_visible(headline)
+  }
+}
+
+test "a start that's typed over yesterday's is today's, and withdraws the go" {
+  play(() => {
+    team = ready_team(launch_minutes: 20)
+    tab = change_times(team, overnight())
+    expect tab.value("Ready from, day") == "2027-02-28"
+    tab.type("Ready from", "10:30")
+    expect tab.value("Ready from, day") == "2027-03-01"
+    expect tab.is_visible("This yes withdraws the go.")
+    tab.click("Send yes")
+    expect team.station("Batteries").answer == between("10:30", "12:00")
+    expect_hold(team, "No shared window")
+  })
+}
+
+test "a form that's sent untouched keeps both its days" {
+  yes = each(overnight(), until_tomorrow())
+  play(() => {
+    team = ready_team(launch_minutes: 20)
+    change_times(team, yes).click("Send yes")
+    expect team.station("Batteries").answer == :yes(yes) and team.log()[0].starts_with("Yes")
+  })
+}
+
+test "a start that's typed over tomorrow's stays tomorrow's, unless a button sets it" {
+  play(() => {
+    team = ready_team(launch_minutes: 20)
+    tab = change_times(
+      team,
+      Span { from: at("05:00") + 24h, until: at("11:00") + 24h },
+      has_go: false,
+    )
+    tab.type("Ready from", "05:30")
+    tab.click("Send yes")
+    expect team.log()[0] == "Yes, Mar 2 05:30 to Mar 2 11:00."
+
+    wait(1s)
+    tab.click("Change times for Batteries")
+    tab.type("Ready from", "06:00")
+    tab.click("Now")
+    tab.click("For 1 h")
+    tab.click("Send yes")
+    expect team.log()[0] == "Yes, 09:20 to 10:20."
+  })
+}
+
+test "an end that's typed over tomorrow's is today's, and withdraws the go" {
+  play(() => {
+    team = ready_team(launch_minutes: 20)
+    tab = change_times(team, until_tomorrow())
+    tab.type("Good until", "09:30")
+    tab.click("Send yes")
+    expect team.station("Batteries").answer == between("09:00", "09:30")
+    expect_hold(team, "Window too short")
+  })
+}
+
+test "a day that's picked is kept, and the go stands" {
+  play(() => {
+    team = ready_team(launch_minutes: 20)
+    tab = change_times(team, until_tomorrow())
+    tab.type("Good until", "09:30")
+    tab.type("Good until, day", "2027-03-02")
+    tab.click("Send yes")
+    expect team.log()[0] == "Yes, 09:00 to Mar 2 09:30." and tab.is_visible("Go for launch")
+  })
+}
+
+test "an end that has passed is previewed as that, and refused" {
+  (from, until) = each(("09:00", "09:15"), ("08:00", "08:30"), ("09:00", "09:20"))
+  play(() => {
+    team = ready_team(launch_minutes: 20)
+    tab = change_times(team, until_tomorrow())
+    revision = team.board().revision
+    tab.type("Ready from", from)
+    tab.type("Good until", until)
+    expect tab.texts(css(".preview p")) == [has_passed]
+    tab.click("Send yes")
+    expect tab.is_visible("That end time has already passed. Times are in UTC.")
+    expect team.board().revision == revision
+  })
+}
