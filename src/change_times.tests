@@ -1,7 +1,8 @@
 // Which day a time is saved on, when an owner changes a yes.
 import calls { Seen }
 import test_tabs { BrowserTab, css }
-import server/scenarios { wait }
+import time
+import server/scenarios { move_clock, wait }
 import ../share/spans { Span }
 import ./main { play }
 import ./team { Team, at, between, ready_team }
@@ -113,5 +114,92 @@ test "an end that has passed is previewed as that, and refused" {
     tab.click("Send yes")
     expect tab.is_visible("That end time has already passed. Times are in UTC.")
     expect team.board().revision == revision
+  })
+}
+
+// ## Any changes to any yes
+
+type Hour = Int where 0 <= it <= 23
+type HoursOff = Int where -40 <= it <= 40
+type Hours = Int where 1 <= it <= 40
+type DaysOff = Int where -1 <= it <= 2
+type Side = start | end
+type Step = retype(Side, Hour) | pick(Side, DaysOff)
+type Steps = List<Step> where it.size <= 4
+
+// What the owner has done to one end of the yes.
+data Entry { hour: Hour, is_retyped: Bool = false, picked: time.Date? = none }
+
+fn at_hour(day: time.Date, hour: Int) -> Moment { day.at(time.TimeOfDay.of(hour, 0, 0) else never) }
+
+fn by_eight_hour_rule(hour: Int, near: Moment) -> Moment {
+  tries = [near - 24h, near, near + 24h].map(it => at_hour(time.date(it), hour))
+  tries.first_where(it => it >= near - 8h) else never
+}
+
+// The times that the ticket's rule gives, for a form that was opened on `yes`.
+fn meant(yes: Span, now: Moment, start: Entry, end: Entry) -> (Moment, Moment) {
+  from = if start.picked is some(day) {
+    at_hour(day, start.hour)
+  } else if start.is_retyped {
+    max(at_hour(time.date(yes.from), start.hour), by_eight_hour_rule(start.hour, now))
+  } else {
+    yes.from
+  }
+
+  usual = by_eight_hour_rule(end.hour, max(from, now))
+  until = if end.picked is some(day) {
+    at_hour(day, end.hour)
+  } else if end.is_retyped {
+    min(at_hour(time.date(yes.until), end.hour), usual)
+  } else if by_eight_hour_rule(end.hour, max(yes.from, now)) == yes.until {
+    usual  // An end that needed no day of its own moves with the start.
+  } else {
+    yes.until
+  }
+
+  (from, until)
+}
+
+test "whatever is typed and picked, the form shows, previews and saves the days that were meant" (
+  hours_later: Hour,
+  begins_in: HoursOff,
+  lasts: Hours,
+  steps: Steps,
+) {
+  set_time_limit(5m)
+  play(() => {
+    team = ready_team()
+    move_clock(1h * hours_later)
+    (hour, now) = (at("09:00") + 1h * hours_later, at("09:20") + 1h * hours_later)
+    yes = Span { from: hour + 1h * begins_in, until: hour + 1h * (max(begins_in, 0) + lasts) }
+    tab = change_times(team, yes, has_go: false)
+    var entries = [yes.from, yes.until].map(it => Entry { hour: time.time_of_day(it).hour })
+    labels = ["Ready from", "Good until"]
+    for step in steps {
+      match step {
+        :retype(side, typed) => {
+          tab.type(labels[Int(side)], "{typed}:00")
+          entries[Int(side)] = Entry { ..entries[Int(side)], hour: typed, is_retyped: true }
+        }
+        :pick(side, days) => {
+          day = time.date(now + 24h * days)
+
+          // A browser says nothing.
+          if tab.value("{labels[Int(side)]}, day") == "{day}" { continue }
+          tab.type("{labels[Int(side)]}, day", "{day}")
+          entries[Int(side)].picked = day
+        }
+      }
+    }
+
+    (from, until) = meant(yes, now, entries[0], entries[1])
+    is_allowed = from < until and now < until
+    expect labels.map(it => tab.value("{it}, day")) == [from, until].map(it => "{time.date(it)}")
+    expect tab.has_text(css(".preview"), "The board will say") == is_allowed
+    expect tab.is_visible(has_passed) == (from < until <= now)
+    tab.click("Send yes")
+    expect team.station("Batteries").answer
+      == :yes(if is_allowed { Span { from, until } } else { yes })
   })
 }
