@@ -53,6 +53,8 @@
 - A yes holds from its start up to its end, but not at its end. So two that only touch share nothing.
 - A yes is in whole minutes, can't have ended already, and lies within 30 days of now. It may have begun already.
 - A typed time with no chosen day is the first such time since 8 hours ago, or for an end, since 8 hours before a start that's to come. So a start that has just passed is today's.
+- In a form that opened on a yes that hadn't run out, a retyped time with no chosen day goes by README.md's rule, which weighs that day against the one that the form opened with. That holds even if it's retyped as it was, or after a button such as Now has set it. An end that's left alone moves with the start, unless the form had to give it a day of its own.
+- The yes form's preview says that an end has passed, in place of what the board will say.
 - The home screen says that an owner's answer is needed for each of their systems that has no answer, a yes that has run out, or someone else's no.
 - A poll's launch length is in whole minutes from 0 to 720, and is shown on its board. A new poll's form offers the last one's, or 0, and polls from before there were lengths have 0.
 - A change of length is refused if the poll has changed since its form opened. The log gives the old and new lengths. Saving the same length changes nothing.

@@ -13,6 +13,10 @@ Sign in at http://127.0.0.1:8080, invite the owners on the Team screen, and open
 
 To work on it, use `stet run --watch`, `stet test` and `stet prove`. The first two need Node 22.15 or later, and some tests need Chromium.
 
+## Limits that could surprise you
+- **Check a typed time's day.** With no day picked, it's the first such time since 8 hours ago, or for an end, since 8 hours before a start that's to come. So at 09:20, "05:00 to 11:00" is today's and counts as ready now, even if tomorrow's was meant.
+- **In Change times, a retyped time errs towards a shorter yes.** It has two candidates: the day that the form opened with, and the one that the 8-hour rule gives. A start takes the later and an end the earlier, even if the yes is then refused. So to bring a start forward to an earlier day, or to stretch an end past midnight, pick the day. A day that's picked is always kept, though a browser doesn't report picking the one that's already shown.
+
 ## What's proved
 A launch's *due end* is its go's time plus the poll's launch length. A yes is *struck* when it's taken off the board because its owner was disabled. A screen is *up to date* if it has the latest change to the system or poll that it acts on.
 

@@ -1,13 +1,14 @@
 // The form in which an owner says from when they'll be ready, and until when.
 import calls
 import locale
+import time
 import widgets/dialog
 import ../../share/spans { Span }
 import ../../share/wording
 import ../../src/answers
 import ../../src/polls { Board, RecordedGo, Station }
 import ./clock
-import ./typed_time { TypedTime }
+import ./typed_time { Day, TypedTime }
 import ./verdict
 import ./verdict_panel { FoldedLines }
 
@@ -15,22 +16,32 @@ const waits: [Duration; 4] = [0s, 15m, 30m, 1h]
 const lengths: [Duration; 4] = [30m, 1h, 2h, 4h]
 
 // An owner usually moves one end of a yes that hasn't run out, so the form starts from that.
-fn first_times(station: Station, now: Moment) -> (TypedTime, TypedTime) {
-  if station.answer is :yes(span) and now < span.until {
-    return (TypedTime.of(span.from, now), TypedTime.of(span.until, max(span.from, now)))
-  }
+fn yes_to_change(station: Station, now: Moment) -> Span? {
+  if station.answer is :yes(span) and now < span.until { span } else { none }
+}
 
-  (TypedTime.of(now.round_down(1m), now), TypedTime {})
+fn first_times(yes: Span?, now: Moment) -> (TypedTime, TypedTime) {
+  span = yes else return (TypedTime.of(now.round_down(1m), now), TypedTime {})
+  (TypedTime.of(span.from, now), TypedTime.of(span.until, max(span.from, now)))
+}
+
+// A time that's typed over a yes's may be meant for the same day, or for the usual one. Each end
+// takes whichever promises less, since the other could leave a go standing.
+fn days_once_retyped(yes: Span?) -> (Day, Day) {
+  span = yes else return (:usual, :usual)
+  (:no_earlier_than(time.date(span.from)), :no_later_than(time.date(span.until)))
 }
 
 pub view YesDialog(board: Board, station: Station, on.close) {
-  // Days are worked out from this, so that they don't shift while the form is open.
+  // Days are worked out from these, so that they don't shift while the form is open.
   var opened = clock.now
-  var typed_from = first_times(station, @opened).0
-  var typed_until = first_times(station, @opened).1
+  var first_yes = yes_to_change(station, @opened)
+  var typed_from = first_times(@first_yes, @opened).0
+  var typed_until = first_times(@first_yes, @opened).1
   var note: Text = if station.answer is :yes(_) { station.note } else { "" }
   live decision = calls.deciding_on(station.revision)
   live minute = clock.now.round_down(1m)
+  live retyped = days_once_retyped(@first_yes)
   live from = @typed_from.moment(@opened)
   live after = max(@from else @opened, @opened)
   live until = @typed_until.moment(@after)
@@ -45,7 +56,7 @@ pub view YesDialog(board: Board, station: Station, on.close) {
   <dialog.Dialog aria-label="Say yes for {station.name}" class="yes-dialog" on.close={on.close()}>
     <form on.submit={await send()}>
       <h2>"When will {station.name} be ready?"</h2>
-      <TimeField label="Ready from" typed={edit @typed_from} near={@opened}>
+      <TimeField label="Ready from" typed={edit @typed_from} near={@opened} retyped={@retyped.0}>
         for wait in waits key wait {
           <button
             type="button"
@@ -56,7 +67,7 @@ pub view YesDialog(board: Board, station: Station, on.close) {
           </button>
         }
       </TimeField>
-      <TimeField label="Good until" typed={edit @typed_until} near={@after}>
+      <TimeField label="Good until" typed={edit @typed_until} near={@after} retyped={@retyped.1}>
         for length in lengths key length {
           <button
             type="button"
@@ -75,7 +86,13 @@ pub view YesDialog(board: Board, station: Station, on.close) {
       </label>
       <div class="preview">
         if @from is some(start) and @until is some(end) and start < end {
-          <Preview board={board} name={station.name} span={Span { from: start, until: end }}/>
+          if clock.now < end {
+            <Preview board={board} name={station.name} span={Span { from: start, until: end }}/>
+          } else {
+            <p class="outcome tone-danger">
+              "The end has passed, so this yes can't be saved. Check its time and its day."
+            </p>
+          }
         } else {
           <p class="muted">"Give a start and a later end, to see how they fit with the others."</p>
         }
@@ -89,7 +106,7 @@ pub view YesDialog(board: Board, station: Station, on.close) {
 }
 
 // `children` are the buttons that fill it in.
-view TimeField(label: Str, edit typed: TypedTime, near: Moment, children: view()) {
+view TimeField(label: Str, edit typed: TypedTime, near: Moment, retyped: Day, children: view()) {
   <fieldset>
     <legend>"{label} (UTC)"</legend>
     <div class="when">
@@ -99,13 +116,14 @@ view TimeField(label: Str, edit typed: TypedTime, near: Moment, children: view()
         inputmode="numeric"
         placeholder="HH:MM"
         autocomplete="off"
-        value={edit @typed.clock}
+        value={@typed.clock}
+        on.input={@typed.retype(value, retyped)}
       />
       <input
         type="date"
         aria-label="{label}, day"
         value={@typed.shown_day(near)}
-        on.change={@typed.day = value}
+        on.change={@typed.day = :picked(value)}
       />
     </div>
     <div class="shortcuts-row">children()</div>
