@@ -12,11 +12,50 @@ import ./team { Team, at, between, person, ready_team }
 
 with scenarios, test_tabs
 
-// Whether all of it shows without scrolling, above any bar that's along the foot of the window.
+// This is above any bar that's along it.
+fn foot_of_window(tab: BrowserTab, window_height: Int) -> F64 {
+  nav = tab.bounding_box(css(".shell > header nav"))
+  if nav.y > 100.0 { nav.y } else { F64(window_height) }
+}
+
+// Whether all of it shows without scrolling.
 fn is_in_view(tab: BrowserTab, selector: Str, window_height: Int) -> Bool {
-  (box, nav) = (tab.bounding_box(css(selector)), tab.bounding_box(css(".shell > header nav")))
-  foot = if nav.y > 100.0 { nav.y } else { F64(window_height) }
-  box.y >= 0.0 and box.y + box.height <= foot
+  box = tab.bounding_box(css(selector))
+  box.y >= 0.0 and box.y + box.height <= foot_of_window(tab, window_height)
+}
+
+// How many No buttons show whole, with no scrolling of the window or of the cards.
+fn noes_in_view(tab: BrowserTab, window_height: Int) -> Int {
+  frames = tab.bounding_boxes(css(".top, .top .cards"))
+  foot =
+    min(foot_of_window(tab, window_height), frames.map(it => it.y + it.height).min() else never)
+  tab.bounding_boxes(css(".answer .no")).count(no => no.y >= 0.0 and no.y + no.height <= foot)
+}
+
+test "on a phone that's held either way, an owner sees the Hold, the headline and No" {
+  set_time_limit(2m)
+  (width, height) = each((667, 331), (667, 375), (740, 360), (360, 740))
+  play(() => {
+    team = ready_team(launch_minutes: 20)
+    (cy, wen) = (team.open_board(team.cy), team.open_board(team.wen))
+    for tab in [cy, wen] { tab.resize(width, height) }
+    places = [cy, wen].map(tab => tab.bounding_boxes(css(".answer .no")))
+    team.dee.client.send(team.go())
+    team.bo.client.send(team.no("Batteries"))
+    wait(2s)
+    expect height < width or noes_in_view(cy, height) == 2
+    for i, tab in [cy, wen] {
+      expect tab.is_visible("No from Batteries") and is_in_view(tab, ".verdict h2", height)
+      expect is_in_view(tab, ".alarm", height) and noes_in_view(tab, height) >= 1
+      expect tab.bounding_boxes(css(".answer .no")) == places[i]
+
+      // This fails if anything is over them.
+      for part in [".alarm", ".verdict h2", ".answer:first-child .no"] {
+        box = tab.bounding_box(css(part))
+        tab.point_at(css(part), box.width / 2.0, box.height - 2.0)
+      }
+    }
+  })
 }
 
 test "a No button stays put through a go, a hold, a clash and a lost connection" {
