@@ -126,6 +126,8 @@ test "nor does it move when the heading's words change, at midnight or with a ne
 }
 
 table Device  | width: Int | height: Int {
+  sideways    | 667        | 331
+  short_phone | 360        | 550
   small_phone | 360        | 740
   phone       | 390        | 800
   tablet      | 820        | 1000
@@ -164,6 +166,18 @@ test "after a restart, each card on another device offers Undo, clear of every N
   })
 }
 
+// Any window that's at least as large as one of README.md's two least sizes.
+type Extra = Int where 0 <= it <= 60
+type Window = of(Device) | wide(Extra, Extra) | tall(Extra, Extra)
+
+fn Window.size(self) -> (Int, Int) {
+  match self {
+    :of(device) => (device.width, device.height)
+    :wide(wider, taller) => (667 + 10 * wider, 331 + 7 * taller)
+    :tall(wider, taller) => (360 + 7 * wider, 550 + 7 * taller)
+  }
+}
+
 type Owned = Int where 1 <= it <= 5
 type Turn = own_no | other_no | clash | nearly_out | run_out | cut_off | lost_no | too_short
 type Turns = List<Turn> where it.size <= 4
@@ -176,21 +190,24 @@ fn wordy_team(count: Int) -> Team {
     owner_id: if i < count { dee.id } else { bo.id },
   })
 
-  title = Title.of("Flight 742 from the north pad, second attempt") else never
+  title = Title.of(
+    "Flight 742 from the north pad at Long Duration Field, second attempt of the week"
+  ) else never
   briefing = Note.of("Aim for the dawn lull.\n".repeat(13)) else never
   poll_id = dee.client.send(Server.setup.open(title, briefing, systems))
   Team { dee, bo, cy: bo, wen: bo, poll_id }
 }
 
-fn check_layout(device: Device, count: Int, turns: [Turn]) {
+fn check_layout(window: Window, count: Int, turns: [Turn]) {
+  (width, height) = window.size()
   play(() => {
     team = wordy_team(count)
     names = team.board().stations.map(it => it.name)
-    tab = team.open_board(team.dee)
-    tab.resize(device.width, device.height)
+    (tab, home) = (team.open_board(team.dee), team.dee.client.open_tab("/"))
+    for screen in [tab, home] { screen.resize(width, height) }
     wait(1s)
     places = tab.bounding_boxes(css(".answer .no"))
-    expect places.size == count and is_in_view(tab, ".answer:first-child .no", device.height)
+    expect places.size == count and noes_in_view(tab, height) >= 1
 
     for i, name in names {
       owner = if i < count { team.dee } else { team.bo }
@@ -215,29 +232,31 @@ fn check_layout(device: Device, count: Int, turns: [Turn]) {
 
       wait(if turn is :cut_off | :lost_no { 32s } else { 6s })
       expect tab.bounding_boxes(css(".answer .no")) == places
-      expect is_in_view(tab, ".verdict h2", device.height)
-      expect tab.count(css(".alarm")) == 0 or is_in_view(tab, ".alarm", device.height)
+      expect is_in_view(tab, ".verdict h2", height)
+      expect tab.count(css(".alarm")) == 0 or is_in_view(tab, ".alarm", height)
+      expect is_in_view(home, ".headline", height)
+      expect home.count(css(".poll .danger")) == 0 or is_in_view(home, ".poll .danger", height)
     }
   })
 }
 
 test "no turn of events moves any No button, or hides the headline or a hold" (
-  device: Device,
+  window: Window,
   count: Owned,
   turns: Turns,
 ) {
   set_time_limit(5m)
-  check_layout(device, count, turns)
+  check_layout(window, count, turns)
 }
 
 test "nor when a headline has two or three long names, below a hold on a screen that's cut off" {
   set_time_limit(5m)
-  check_layout(each(Device.all), each(1, 2), [:too_short, :cut_off, :run_out])
+  check_layout(:of(each(Device.all)), each(1, 2), [:too_short, :cut_off, :run_out])
 }
 
 test "nor for someone who owns all but one of forty systems" {
   set_time_limit(5m)
-  check_layout(each(Device.all), 39, [:too_short, :own_no, :other_no, :cut_off])
+  check_layout(:of(each(Device.all)), 39, [:too_short, :own_no, :other_no, :cut_off])
 }
 
 // Forty yeses of ten minutes each, end to end from 09:00. The last is Wen's, and the rest are Bo's.
