@@ -30,6 +30,7 @@
 - Only a poll's director records a go, and only while the server's time lies inside every system's latest span.
 - A no that was saved a moment earlier blocks the go, whatever the director's screen shows.
 - A screen says "Go for launch" only while a go stands, by a board that the server read in the last 15 seconds. If it can't tell, it says "Go not confirmed". Otherwise, an open poll that has had a go says "Hold".
+- The headline and any Hold show without scrolling, whichever way a phone is held. README.md gives the least sizes.
 - A go stands only for as long as every system stays ready. After any break, it takes a new go.
 - No go is recorded, or stands, unless every system's yes lasts beyond its launch's due end, which is one launch length after the go.
 - The board offers a go exactly when the answers, length and time allow one.
@@ -67,7 +68,8 @@
 - While a go stands, the yes form's preview says whether the yes would leave it standing or withdraw it.
 - An owner's board warns them 10 minutes before their yes runs out. The app sends no mail about polls.
 - No answer, go, Hold or warning that the screen isn't live moves a No button. So an owner's cards come first, and the outlook, the form for a no's reason and the briefing follow them.
-- The headline and any Hold show without scrolling. An owner with more cards than that leaves room for, which on a phone is about two, scrolls the cards by themselves.
+- An owner with more cards than the headline and a Hold leave room for scrolls the cards by themselves. On a phone that's about two upright, and one sideways, where the outlook is beside the cards and a director's buttons follow them.
+- In a short window, a poll's title is cut to one line, and the home screen starts with the open poll.
 - Sending a reason saves a no too, and the reason stays in its field until the board shows it. A double click is two presses, and logs two noes.
 - From a press on No, its card says that the no is being sent, and then, unless the board shows it saved, that it isn't confirmed. That stays until the owner dismisses it, or the board shows an answer of theirs that was saved after the press, from any device. It's kept on the device that was pressed, through a reload, and shows by itself if the system has moved or the poll has closed.
 - For five minutes after a no replaces a yes, its owner's card offers Undo on any device, and shows the times that it would put back. One press puts back that yes, with its note. A no that an earlier build saved has none.

@@ -16,6 +16,7 @@ To work on it, use `stet run --watch`, `stet test` and `stet prove`. The first t
 ## Limits that could surprise you
 - **Check a typed time's day.** With no day picked, it's the first such time since 8 hours ago, or for an end, since 8 hours before a start that's to come. So at 09:20, "05:00 to 11:00" is today's and counts as ready now, even if tomorrow's was meant.
 - **In Change times, a retyped time errs towards a shorter yes.** It has two candidates: the day that the form opened with, and the one that the 8-hour rule gives. A start takes the later and an end the earlier, even if the yes is then refused. So to bring a start forward to an earlier day, or to stretch an end past midnight, pick the day. A day that's picked is always kept, though a browser doesn't report picking the one that's already shown.
+- **A window has to be at least 667 by 331, or 360 by 550 upright,** for the headline, any Hold and an owner's first No button to show without scrolling. At 360 by 740 an owner sees two No buttons. Larger text needs more room.
 
 ## What's proved
 A launch's *due end* is its go's time plus the poll's launch length. A yes is *struck* when it's taken off the board because its owner was disabled. A screen is *up to date* if it has the latest change to the system or poll that it acts on.
@@ -87,7 +88,7 @@ These hold for what a page works out, from any board at any time:
 - The words in which the closing form, a summary and the timeline give a go's end, and when the timeline draws a go grey. The grey itself was only checked in pictures.
 - The reason that a refused Undo gives.
 - That a card says when its no is being sent or isn't confirmed, and for how long. It's proved only that the page notes each no that it sends, and not each press.
-- That No buttons stay put, that Undo is clear of them, and that the headline and a Hold are in view, in four windows from 360 by 740 up.
+- That No buttons stay put, that Undo is clear of them, and that the headline, a Hold and the first No are in view. That's measured in Chromium, in windows from the least sizes up, with and without a touch screen.
 - The rest of what the page shows: its other words, the log's words, its drawing, which is measured against its own ruler, and its clock.
 
 ## The code

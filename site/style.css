@@ -15,6 +15,12 @@
 /* For a verdict on a screen that has lost touch with the server. A Hold is never inside this. */
 .stale { filter: grayscale(1); opacity: 0.7 }
 
+/* On a small screen, these have to leave room for a Hold, the headline and a No button. */
+@media (max-width: 44rem), (max-height: 40rem) {
+  .not-live { padding: 0.25rem 0.5rem; font-size: 0.8125rem; line-height: 1.2 }
+  #notices { inset-block-end: 0; max-width: calc(100% - 2rem); max-height: min(17svh, 5.5rem); margin-block: 0; padding-block: 0.25rem; overflow-y: auto; font-size: 0.8125rem; line-height: 1.2 }
+}
+
 .mission-clock { font-size: 1.125rem; font-weight: 650; white-space: nowrap }
 @media (max-width: 24rem) { .mission-clock { font-size: 0.875rem } }
 .mission-clock small { display: inline; color: var(--muted-foreground); font-weight: 500 }

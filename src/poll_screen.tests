@@ -1,5 +1,5 @@
 // Where things are on a board. These measure it in a real browser.
-import test_tabs { BoundingBox, BrowserTab, css, open_tab }
+import test_tabs { BoundingBox, BrowserTab, css, open_tab, open_blank_tab }
 import server/scenarios { kill, move_clock, start, wait }
 import ../share/wording
 import ./account { sign_in_by_form }
@@ -24,6 +24,16 @@ fn is_in_view(tab: BrowserTab, selector: Str, window_height: Int) -> Bool {
   box.y >= 0.0 and box.y + box.height <= foot_of_window(tab, window_height)
 }
 
+// Signs in on a device of their own. A touch screen has larger text and buttons.
+fn open_window(name: Str, address: Str, width: Int, height: Int, is_touch: Bool) -> BrowserTab {
+  tab = open_blank_tab(browser: "{name}'s device")
+  if is_touch { tab.add_touch_screen() }
+  tab.visit(address)
+  if tab.is_visible("Password") { sign_in_by_form(tab, name, "a-password") }
+  tab.resize(width, height)
+  tab
+}
+
 // How many No buttons show whole, with no scrolling of the window or of the cards.
 fn noes_in_view(tab: BrowserTab, window_height: Int) -> Int {
   frames = tab.bounding_boxes(css(".top, .top .cards"))
@@ -35,10 +45,11 @@ fn noes_in_view(tab: BrowserTab, window_height: Int) -> Int {
 test "on a phone that's held either way, an owner sees the Hold, the headline and No" {
   set_time_limit(2m)
   (width, height) = each((667, 331), (667, 375), (740, 360), (360, 740))
+  is_touch = each(false, true)
   play(() => {
     team = ready_team(launch_minutes: 20)
-    (cy, wen) = (team.open_board(team.cy), team.open_board(team.wen))
-    for tab in [cy, wen] { tab.resize(width, height) }
+    cy = open_window("cy", "/polls/{team.poll_id}", width, height, is_touch)
+    wen = open_window("wen", "/polls/{team.poll_id}", width, height, is_touch)
     places = [cy, wen].map(tab => tab.bounding_boxes(css(".answer .no")))
     team.dee.client.send(team.go())
     team.bo.client.send(team.no("Batteries"))
@@ -159,10 +170,14 @@ test "after a restart, each card on another device offers Undo, clear of every N
     expect tab.bounding_boxes(css(".answer .no")) == places
     expect tab.bounding_boxes(css(".undo")).all(undo => places.all(no => are_apart(undo, no)))
 
-    tab.click("Undo the no for Pointing, and put back 09:05 to 10:30")
+    // In a short window, he has to scroll his cards to reach it.
+    undo = "Undo the no for Pointing, and put back 09:05 to 10:30"
+    tab.hover(undo)
+    scrolled = if device.height < 700 { tab.bounding_boxes(css(".answer .no")) } else { places }
+    tab.click(undo)
     expect team.station("Pointing").answer == between("09:05", "10:30")
     expect tab.is_visible("No from Cooling") and tab.texts(css(".undo span")) == ["09:10 to 11:00"]
-    expect tab.bounding_boxes(css(".answer .no")) == places
+    expect tab.bounding_boxes(css(".answer .no")) == scrolled
   })
 }
 
@@ -198,13 +213,13 @@ fn wordy_team(count: Int) -> Team {
   Team { dee, bo, cy: bo, wen: bo, poll_id }
 }
 
-fn check_layout(window: Window, count: Int, turns: [Turn]) {
+fn check_layout(window: Window, is_touch: Bool, count: Int, turns: [Turn]) {
   (width, height) = window.size()
   play(() => {
     team = wordy_team(count)
     names = team.board().stations.map(it => it.name)
-    (tab, home) = (team.open_board(team.dee), team.dee.client.open_tab("/"))
-    for screen in [tab, home] { screen.resize(width, height) }
+    tab = open_window("dee", "/polls/{team.poll_id}", width, height, is_touch)
+    home = open_window("dee", "/", width, height, is_touch)
     wait(1s)
     places = tab.bounding_boxes(css(".answer .no"))
     expect places.size == count and noes_in_view(tab, height) >= 1
@@ -242,21 +257,24 @@ fn check_layout(window: Window, count: Int, turns: [Turn]) {
 
 test "no turn of events moves any No button, or hides the headline or a hold" (
   window: Window,
+  is_touch: Bool,
   count: Owned,
   turns: Turns,
 ) {
   set_time_limit(5m)
-  check_layout(window, count, turns)
+  check_layout(window, is_touch, count, turns)
 }
 
 test "nor when a headline has two or three long names, below a hold on a screen that's cut off" {
   set_time_limit(5m)
-  check_layout(:of(each(Device.all)), each(1, 2), [:too_short, :cut_off, :run_out])
+  check_layout(:of(each(Device.all)), each(false, true), each(1, 2), [
+    :too_short, :cut_off, :run_out,
+  ])
 }
 
 test "nor for someone who owns all but one of forty systems" {
   set_time_limit(5m)
-  check_layout(:of(each(Device.all)), 39, [:too_short, :own_no, :other_no, :cut_off])
+  check_layout(:of(each(Device.all)), false, 39, [:too_short, :own_no, :other_no, :cut_off])
 }
 
 // Forty yeses of ten minutes each, end to end from 09:00. The last is Wen's, and the rest are Bo's.

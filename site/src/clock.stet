@@ -74,7 +74,7 @@ pub view MissionClock() {
 
 pub view ConnectionWarning() {
   if @silent_since is some(at) {
-    <p class="alert danger" role="alert">
+    <p class="alert danger not-live" role="alert">
       "This screen isn't live. It last heard from the server at {wording.to_the_second(at)}, and an answer may have changed since."
     </p>
   }

@@ -14,9 +14,6 @@
 .words { flex: 1 1 20rem; min-width: 0; overflow-wrap: anywhere }
 h2 { margin: 0 0 0.35rem; color: var(--tone); font-size: clamp(1.5rem, 3vw, 2.125rem); font-weight: 700; line-height: 1.15 }
 
-/* Otherwise a few long names would push it off a phone's screen. */
-@media (max-width: 44rem) { h2.long { font-size: 1.0625rem } }
-
 ul { display: grid; gap: 0.15rem; margin: 0; padding: 0; list-style: none }
 .folded { margin: 0.15rem 0 0; padding: 0; border: 0 }
 .folded summary { width: fit-content; gap: 0.75rem; padding-block: 0.15rem; font-weight: 600 }
@@ -30,3 +27,18 @@ ul { display: grid; gap: 0.15rem; margin: 0; padding: 0; list-style: none }
 /* Only a go that stands is filled in, so that "all ready" can't be taken for one. */
 .is-go { border-color: #0f7343; background: #0f7343; color: white }
 .is-go :is(h2, .countdown small) { color: inherit }
+
+/* Otherwise a Hold and a few long names would push the headline off a small screen. */
+@media (max-width: 64rem) { h2.long { font-size: 1.0625rem } }
+
+@media (max-width: 44rem), (max-height: 40rem) {
+  .verdict { gap: 0.5rem; align-content: start; min-height: 0; padding: 0.5rem 0.75rem }
+  .alarm { padding: 0.25rem 0.5rem; font-size: 0.875rem; line-height: 1.25 }
+  h2 { font-size: 1.5rem }
+  h2.long { font-size: 1rem }
+}
+
+@media (max-height: 34rem) {
+  .alarm { font-size: 0.8125rem }
+  h2 { font-size: 1.25rem }
+}
