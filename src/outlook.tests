@@ -1,8 +1,10 @@
 // What the panel at the top of a board says.
+import calls { Seen }
 import test_tabs { BrowserTab, css }
 import server/scenarios { becomes_true, move_clock, wait }
 import ../share/wording
 import ./account { signed_in }
+import ./handovers
 import ./main { play }
 import ./people
 import ./team { Team, at, ready_team }
@@ -104,6 +106,46 @@ test "a yes that was ended by disabling its owner is told apart from no answer" 
     cy.send(team.yes("Cooling", "09:00", "11:00"))
     wait(2s)
     expect not tab.has_text(css(".board"), "disabled")
+  })
+}
+
+test "a yes that had run out goes on saying so when its owner is disabled, and stays theirs" {
+  play(() => {
+    team = ready_team(launch_minutes: 20)
+    team.skip_to("09:50")
+    dee = team.dee.client
+    dee.send(Server.people.set_disabled(team.bo.id, true))
+    tab = team.open_board(team.dee)
+    expect outlook(tab)[..2]
+      == ["Batteries ran out", "Batteries (Bo) ran out at 09:45. It needs to last until 10:11."]
+    expect dee.send(team.go()) fails e
+      and e.message.starts_with("The go wasn't recorded: Batteries ran out at 09:45 and Weather")
+
+    seen = Seen.of(team.station("Batteries").revision)
+    expect dee.send(Server.handovers.hand_over(team.poll_id, "Batteries", seen, team.cy.id)) fails e
+      and e.kind is :forbidden
+
+    for is_closed in [false, true] {
+      if is_closed { dee.send(team.close(:scrubbed)) }
+      wait(2s)
+      expect tab.texts(css(".station:first-child :is(.standing, p)"))
+        == ["Ran out", "Bo · 09:00 to 09:45"]
+      expect not tab.has_text(css("main"), "isabled")
+    }
+  })
+}
+
+test "a disabling ends only the yeses that have time left" {
+  play(() => {
+    team = ready_team()
+    team.skip_to("10:30")
+    team.dee.client.send(Server.people.set_disabled(team.cy.id, true))
+    expect outlook(team.open_board(team.dee))[1..] == [
+      "Batteries (Bo) ran out at 09:45.",
+      "Pointing (Cy) ran out at 10:30.",
+      "Weather (Wen) ran out at 10:00.",
+      "The yes for Cooling (Cy) ended when its owner was disabled.",
+    ]
   })
 }
 
