@@ -61,6 +61,15 @@ pub fn strikes_rightly(previous: Poll?, next: Poll?, tx: Tx) -> Bool {
   })
 }
 
+// A yes that has run out ended by itself, and the board mustn't come to give another reason.
+pub fn keeps_spent_yeses(previous: Poll?, next: Poll?, user_id: Str, now: Moment) -> Bool {
+  earlier = previous else return true
+  earlier.systems.all((name, system) => {
+    until = end_of_yes(system) else return true
+    now < until or system.owner_id == user_id or system_in(next, name) == system
+  })
+}
+
 // A system that gets a new owner doesn't bring a yes along.
 pub fn has_rightful_owners(previous: Poll?, next: Poll?, user_id: Str, may_direct: Bool) -> Bool {
   later = next else return true

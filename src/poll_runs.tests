@@ -53,6 +53,8 @@ fn Seat.yes_to_undo(self, now: Moment) -> Span? {
   if now - no_at >= 5m or span.until <= now { none } else { span }
 }
 
+fn Seat.has_time_left(self, now: Moment) -> Bool { @answer is :yes(span) and span.until > now }
+
 data Model {
   seats: List<Seat>,
   director: Name = :dee,
@@ -148,13 +150,13 @@ fn Model.apply(edit self, action: Action) -> Bool {
       if name is :dee | :flo { return false }
       @disabled.add(name)
       theirs = @seats.filter(seat => seat.owner == name)
-      if theirs.any(seat => seat.answer is :yes(_) or seat.yes_to_undo(@now) is not none) {
+      if theirs.any(seat => seat.has_time_left(@now) or seat.yes_to_undo(@now) is not none) {
         @log_size += 1
       }
 
       for edit seat in @seats {
         if seat.owner == name { seat.slip = none }
-        if seat.owner == name and seat.answer is :yes(_) { seat.answer = :unanswered }
+        if seat.owner == name and seat.has_time_left(@now) { seat.answer = :unanswered }
       }
 
       true
@@ -343,4 +345,16 @@ test "a director can't get a go by disabling an owner who isn't ready yet" {
     :yes(:owner, :pointing, 0, 3),
     :go(:director),
   ])
+}
+
+test "nor by disabling one whose yes has run out, just then or earlier" {
+  post = each(Post.batteries, Post.weather)
+  check_against_model(
+    List.filled(4, Action.pass_ten_minutes) + [
+      :disable_owner(post),
+      :hand_over(:director, post, :flo),
+      :enable_owner(post),
+      :go(:director),
+    ]
+  )
 }

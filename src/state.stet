@@ -203,6 +203,13 @@ pub State is saved_state.Stored {
     kept_memory = tx.keeps_rule("nobody else makes an owner look silent", nothing_forgotten)
     proved require kept_memory
 
+    spent_yeses_stay = polls.all_changes(before.polls, (_, previous, next) => {
+      poll_rules.keeps_spent_yeses(previous, next, user_id, tx.now)
+    })
+
+    kept_spent = tx.keeps_rule("only its owner replaces a yes that has run out", spent_yeses_stay)
+    proved require kept_spent
+
     rightful_go = polls.all_changes(before.polls, (_, previous, next) => {
       poll_rules.has_rightful_go(previous, next, user_id, may_direct, tx.now)
     })

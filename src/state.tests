@@ -480,3 +480,12 @@ test "a system whose yes was struck stays its owner's" {
   expect stopped_by("dee", start: start, poll => poll.put_system("Weather", "wen", none, nine))
     == "nobody else makes an owner look silent"
 }
+
+test "only its owner replaces a yes that has run out" {
+  (until, is_kept) = each((nine - 1m, false), (nine, false), (nine + 1m, true))
+  start = with_weather(yes_for(nine - 1h, until))
+  var struck = copy start
+  struck.systems["Weather"] = System { owner_id: "wen", is_struck: true }
+  expect poll_rules.keeps_spent_yeses(start, struck, "dee", nine) == is_kept
+  expect poll_rules.keeps_spent_yeses(start, struck, "wen", nine)
+}
