@@ -90,6 +90,7 @@
 - Systems may change hands. An owner can hand their system to anyone on the team, but one that has a no only to someone who has accepted their invitation. The director can do so only while it has no answer and no yes that was ended by disabling its owner, and can add a system at any time.
 - A disabled owner who had answered keeps the system. If they've really left, the director scrubs and opens a new poll, choosing its systems and owners freely.
 - A yes that was ended by disabling its owner is shown as that, and not as no answer, until the system is answered for or handed over.
+- A disabling leaves a yes that has run out, even at that very moment, as it is, and isn't logged if it ends nothing. One that an earlier build struck keeps its words.
 - A silent owner's system may reach the director by way of someone else, which is a stated limit. Dee can hand Weather to Bo, who can hand it to Dee, or Flo can take over and hand it to Dee. Each step is logged, and Wen's board tells her.
 - A director may own a system from its start, or be handed one by its owner. The handover form never offers them to themselves.
 - A handover's log line names both owners, unless it was saved before that was logged.

@@ -26,7 +26,8 @@ These hold for every change that the server saves, including any kind that's add
 - A yes or an Undo is only saved if its sender's screen was up to date.
 - An Undo puts back exactly the yes that the no replaced, with its note. It's only saved less than five minutes after that no, and before that yes runs out. No later no or other change restarts the five minutes, or changes which yes comes back. A handover ends the Undo.
 - The server never uses the calls by which staff could set someone's password or address.
-- Nobody is disabled without their yeses in open polls being struck, including any that Undo could still put back.
+- Nobody is disabled without their yeses that have time left being struck from open polls, including any that Undo could still put back.
+- A yes that has run out stays on the board as it is, until its owner answers again or hands the system over.
 - Only a poll's director records a go, and only while the server's time lies inside every system's latest saved span.
 - A change to the systems withdraws a go, unless all of them were ready just before it and still are.
 - No go is recorded, or is left standing, unless every system's yes lasts beyond its due end.

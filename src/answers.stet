@@ -176,12 +176,13 @@ fn yes_to_put_back(name: Str, system: System, now: Moment) -> ReplacedYes {
   )
 }
 
-// That includes one that Undo could put back. A closed poll is a record, so its yeses stay.
+// This is about yeses that have time left, including one that Undo could put back. A closed poll is
+// a record, so its yeses stay.
 pub spec fn has_no_yes_from(poll: Poll?, owner_id: Str, now: Moment) -> Bool {
   if poll is some(open) and open.closing is none {
     every _, system in open.systems {
       if system.owner_id == owner_id {
-        system.reply?.answer is not some(:yes(_))
+        not (system.reply?.answer is some(:yes(span)) and now < span.until)
           and not (system.replaced is some(it) and now < it.no_at + 5m and now < it.span.until)
       }
     }
@@ -211,7 +212,7 @@ pub fn strike_yeses(edit db: State, tx: Tx, owner_id: Str) {
       identical(db.polls.row(ids[i]), polls_before.row(ids[i]))
     }
 
-    // These four are for `State.rules`: no poll is opened, no entry is lost, each strike is logged,
+    // These five are for `State.rules`: no poll is opened, no entry is lost, each strike is logged,
     // and each is allowed.
     invariant every other: Text {
       if polls_before.row(other) is none { db.polls.row(other) is none }
@@ -235,10 +236,20 @@ pub fn strike_yeses(edit db: State, tx: Tx, owner_id: Str) {
           and poll_rules.saves_end_of_go(polls_before.row(other), db.polls.row(other), tx.now))
     }
 
+    invariant every other: Text {
+      identical(db.polls.row(other), polls_before.row(other))
+        or poll_rules.keeps_spent_yeses(
+          polls_before.row(other),
+          db.polls.row(other),
+          tx.user_id,
+          tx.now,
+        )
+    }
+
     var poll = db.polls.get(id) else continue
     if poll.closing is none
         and poll.systems.any(
-          (_, it) => it.has_yes_from(owner_id) or it.has_undo_for(owner_id, tx.now)
+          (_, it) => it.has_yes_from(owner_id, tx.now) or it.has_undo_for(owner_id, tx.now)
         ) {
       poll.strike_yeses(owner_id, tx.now)
       prove poll_rules.saves_end_of_go(db.polls.row(id), poll, tx.now)

@@ -71,7 +71,7 @@ fn tells_of_systems(entry: Entry, earlier: Poll, later: Poll) -> Bool {
     :disabled(owner_id) => later.systems.all((name, system) => {
       was = earlier.systems.get(name) else return false
       if was.owner_id != owner_id { return system == was }
-      if was.reply?.answer is some(:yes(_)) {
+      if span_of(was) is some(span) and entry.at < span.until {
         return system == System { owner_id, revision, is_struck: true }
       }
 

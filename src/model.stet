@@ -41,8 +41,9 @@ pub fn System.answer(self) -> Answer { @reply?.answer else :unanswered }
 // A struck yes is off the board, but its owner has still spoken.
 pub fn System.is_silent(self) -> Bool { @reply is none and not @is_struck }
 
-pub fn System.has_yes_from(self, person_id: Str) -> Bool {
-  @owner_id == person_id and @answer() is :yes(_)
+// A yes that has run out doesn't count.
+pub fn System.has_yes_from(self, person_id: Str, now: Moment) -> Bool {
+  @owner_id == person_id and @answer().lasts_beyond(now)
 }
 
 pub fn System.has_undo_for(self, person_id: Str, now: Moment) -> Bool {
@@ -147,7 +148,7 @@ pub fn Poll.strike_yeses(edit self, owner_id: Str, now: Moment) {
 // `struck` takes the place of a system that has a yes from its owner. Their no stands, but can no
 // longer be undone.
 fn System.without_yes(self, struck: System, now: Moment) -> System {
-  if @has_yes_from(struck.owner_id) { return struck }
+  if @has_yes_from(struck.owner_id, now) { return struck }
   if not @has_undo_for(struck.owner_id, now) { return self }
   System { ..self, revision: struck.revision, replaced: none }
 }

@@ -66,7 +66,11 @@ pub fn keeps_spent_yeses(previous: Poll?, next: Poll?, user_id: Str, now: Moment
   earlier = previous else return true
   earlier.systems.all((name, system) => {
     until = end_of_yes(system) else return true
-    now < until or system.owner_id == user_id or system_in(next, name) == system
+    now < until
+      or system.owner_id == user_id
+      or (system_in(next, name) is some(kept)
+        and kept.reply == system.reply
+        and kept.is_struck == system.is_struck)
   })
 }
 
