@@ -1,20 +1,21 @@
 // Scenes on data that earlier builds saved. This build couldn't make it, so its files are kept.
 import gzip
-import test_tabs
+import test_tabs { css }
 import server/scenarios { kill, move_clock, start, write_file }
 import ./account { signed_in }
 import ./closing { close_by_form }
 import ./main { play }
 import ./outlook { outlook }
+import ./people
 import ./poll_log
 import ./polls
-import ./setup
+import ./setup { Assignment }
 import ./team { Person, Team }
 import ./timeline { last_go }
 
 with scenarios, test_tabs
 
-type OldStore = four_polls | second_go
+type OldStore = four_polls | second_go | odd_names
 
 // `four_polls` has the layout in saved/0002. Dee recorded a go in each poll at 09:20:
 // - Attempt 1 was closed as launched at 09:50, after its go had run out.
@@ -32,6 +33,13 @@ const later_empty_journal: [u8] = embed "old_store_0004/state.0"
 const later_journal: [u8] = embed "old_store_0004/state.1.gz"
 const later_repeats: [u8] = embed "old_store_0004/state.repeats"
 
+// `odd_names` has the layout in saved/0006, from before names were checked for odd characters:
+// - Attempt 1 was scrubbed after Bo's disabling had struck his yes, which had already run out.
+// - Attempt 2 is open. Wen owns its first two systems, and an invitee with an odd name the third.
+const odd_empty_journal: [u8] = embed "old_store_0006/state.0"
+const odd_journal: [u8] = embed "old_store_0006/state.1.gz"
+const odd_repeats: [u8] = embed "old_store_0006/state.repeats"
+
 // Restarts the server on that data at 09:50, and returns the team of each poll, oldest first.
 fn old_polls(store: OldStore = :four_polls) -> List<Team> {
   kill()
@@ -46,6 +54,11 @@ fn old_polls(store: OldStore = :four_polls) -> List<Team> {
       write_file("data/state.0", later_empty_journal)
       write_file("data/state.1", gzip.decompress(later_journal, max_output: 100_000))
       write_file("data/state.repeats", later_repeats)
+    }
+    :odd_names => {
+      write_file("data/state.0", odd_empty_journal)
+      write_file("data/state.1", gzip.decompress(odd_journal, max_output: 100_000))
+      write_file("data/state.repeats", odd_repeats)
     }
   }
 
@@ -144,5 +157,28 @@ test "a no from before there was Undo has none, but a yes from then can be put b
     team.cy.client.send(team.no("Cooling"))
     team.cy.client.send(team.undo("Cooling"))
     expect team.log()[0] == "Undid the no. Yes, 09:10 to 11:00."
+  })
+}
+
+test "a closed poll in which a spent yes was struck keeps its words" {
+  play(() => {
+    team = copy old_polls(store: :odd_names)[0]
+    expect team.open_board(team.cy).texts(css(".station:first-child .bar"))
+      == ["Yes ended when its owner was disabled"]
+  })
+}
+
+test "names that would be refused today keep working" {
+  play(() => {
+    team = copy old_polls(store: :odd_names)[1]
+    team.open_board(team.wen).click(css(".answer:first-child .no"))
+    team.wen.client.send(team.yes("Sun\nshade", "09:00", "11:00"))
+    expect team.station("Weather\u{2800}").answer is :no and team.log()[0] == "Yes, 09:00 to 11:00."
+
+    team.dee.client.send(Server.people.invite("\u{202e}neW", "new@example.com", :crew))
+    team.dee.client.send(Server.setup.add_system(team.poll_id, Assignment {
+      name: "Cooling",
+      owner_id: team.cy.id,
+    }))
   })
 }
