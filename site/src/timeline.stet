@@ -153,8 +153,10 @@ view StationLine(station: Station, axis: Axis, band: Band, now: Moment, on.hand_
         </button>
       }
       <p>
-        {station.owner}
-        if station.answer is :yes(span) { " · {wording.from_to(span, now)}" }
+        <span class="owner">{station.owner}</span>
+        if station.answer is :yes(span) {
+          " · " <span class="times">{wording.from_to(span, now)}</span>
+        }
       </p>
       if not station.note.is_blank() { <q>{station.note}</q> }
     </div>
