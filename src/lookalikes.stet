@@ -10,3 +10,25 @@ pub fn key(name: Str) -> Text {
 
   unicode.name_key(unicode.words(visible).join(" "))
 }
+
+// Returns why a new name is refused, if it has a character that could blank or disguise it. Names
+// that an earlier build saved may have any of these.
+pub fn fault(name: Str) -> Str? {
+  for char in name.chars {
+    if fault_of(char) is some(reason) { return reason }
+  }
+
+  none
+}
+
+fn fault_of(char: Char) -> Str? {
+  match char {
+    '\u{2800}' => "A name can't have a blank Braille character (U+2800)."
+    '\n'..='\r' | '\u{85}' | '\u{2028}' | '\u{2029}' => "A name can't have a line break."
+    '\u{0}'..='\u{1f}' | '\u{7f}'..='\u{9f}' =>
+      "A name can't have a tab or another control character."
+    '\u{202a}'..='\u{202e}' | '\u{2066}'..='\u{2069}' =>
+      "A name can't have a character that changes the direction of text."
+    else => none
+  }
+}

@@ -24,3 +24,17 @@ test "a name's key is just its words, however they're spaced or padded" (
 }
 
 expect key("Zoe\u{308}") == key("Zoë") and key("Zoë") != key("Zoe")
+
+test "a name is at fault for just the characters that the ticket lists, wherever they are" {
+  for code in 0..0x11_0000 {
+    char = Char.of(code) else continue
+    is_listed = unicode.category(char) is :control | :line_separator | :paragraph_separator
+      or code == 0x2800
+      or 0x202a <= code <= 0x202e
+      or 0x2066 <= code <= 0x2069
+    expect (fault("W{char}n") is not none) == is_listed
+    if is_listed {
+      expect fault("{char}W") is not none and fault("W{char}") is not none
+    }
+  }
+}

@@ -127,6 +127,19 @@ pub State is saved_state.Stored {
 
     tx.guard_rule("no two people have the same name", names_differ)
 
+    plain_people = names.all_changes(before.names, (_, previous, next) => {
+      previous == next or lookalikes.fault(next else "") is none
+    })
+
+    plain_systems = polls.all_changes(before.polls, (_, previous, next) => {
+      poll = next else return true
+      poll.systems.all(
+        (name, _) => previous?.systems.has(name) == true or lookalikes.fault(name) is none
+      )
+    })
+
+    tx.guard_rule("no new name has a misleading character", plain_people and plain_systems)
+
     // Polls and logs save ids, so a new name would change what they say.
     record_stands = names.all_changes(before.names, (member_id, previous, next) => {
       previous is none or previous == next or not after.is_on_record(member_id)

@@ -60,6 +60,12 @@ test "no two people have the same name" {
   }) == rule
 }
 
+test "no new name has a misleading character" {
+  rule = "no new name has a misleading character"
+  expect broken_by("dee", current => current.names.put("1", "Ann\u{2800}")) == rule
+  expect stopped_by("dee", poll => poll.put_system("Sun\nshade", "bo", none, nine)) == rule
+}
+
 test "a name that's on record never changes" {
   var before = State {}
   before.record(tx_for("dee"), "1", sample_poll(), :handed_over("Weather", "sam"))
