@@ -99,6 +99,7 @@
 - The refusal to open a poll names the open one, and the page says so in place of the form. If saved data has several open, they keep working, and none is opened until all are closed.
 - A poll has 1 to 40 systems, with different names. A new one starts with the last one's systems and owners, and none of its answers.
 - Names of people, and of systems, are the same if they differ only in case, in the size of their spaces or in invisible characters. Lookalike letters from other alphabets count as different. A name has to show something.
+- A new name, of a person or a system, is refused with its reason if it holds U+2800, a line break, another control character such as a tab, or a direction control from U+202A to U+202E or U+2066 to U+2069. A saved one keeps working, and its invitee can be invited again by it, but a new poll can't take it over. With such an ADMIN_NAME, no admin is added, and the server's log says why.
 - No two people have the same name. If ADMIN_NAME is taken, the new admin gets a number after it, as in "Admin 2".
 - The log is shown, searched and sorted 500 entries at a time.
 - A screen that hasn't heard from the server for 15 seconds says that it isn't live. Its outlook turns grey, but a Hold stays red.

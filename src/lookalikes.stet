@@ -1,4 +1,5 @@
 // Boards and logs go by name, so two names that look the same have to count as one.
+import calls
 import unicode
 
 // This is empty if the name shows nothing. Letters from different alphabets always differ.
@@ -9,6 +10,10 @@ pub fn key(name: Str) -> Text {
   }
 
   unicode.name_key(unicode.words(visible).join(" "))
+}
+
+pub fn check_new(name: Str, field: Str = "name") {
+  if fault(name) is some(reason) { fail calls.invalid(reason, field: field) }
 }
 
 // Returns why a new name is refused, if it has a character that could blank or disguise it. Names

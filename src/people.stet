@@ -32,6 +32,11 @@ pub fn add_first_admin() {
     database,
     Role.admin.rank(),
     (draft, admin) => {
+      // This is only checked here, since an admin who was added earlier may still have such a name.
+      if lookalikes.fault(name) is not none {
+        fail config.invalid("ADMIN_NAME", "leave out line breaks, U+2800 and control characters")
+      }
+
       draft.state.names.insert(admin.id, free_name(draft.state, name, admin.id))
     },
   )
@@ -88,6 +93,7 @@ Invitation is backend.Change {
     if @role is not :crew { roles.check_at_least(staff.role, :admin) }
     if lookalikes.key(@name).is_empty() { fail calls.invalid("Enter their name.", field: "name") }
     member = password_reset.invite(edit tx, @email, members.as_staff(staff), database)
+    if db.names.get(member.id) != @name { lookalikes.check_new(@name) }
     members.set_role(edit tx, member.id, @role.rank(), members.as_staff(staff), database)
     if is_name_taken(db, @name, member.id) {
       fail calls.invalid(

@@ -95,6 +95,16 @@ test "an admin who's added at a later start doesn't take someone's name" with sc
   })
 }
 
+test "no admin is added with a misleading name, and the log says why" with scenarios {
+  play(() => {
+    kill()
+    since = checkpoint()
+    start(["ADMIN_EMAIL=second@example.com", "ADMIN_NAME=Admin\u{2800}"])
+    expect since.was_logged("ADMIN_NAME")
+    expect signed_in("admin").send(Server.people.list()).map(it => it.name) == ["Admin"]
+  })
+}
+
 test "two people's names can't differ only in what a screen doesn't show" with scenarios {
   play(() => {
     admin = signed_in("admin")

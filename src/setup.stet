@@ -86,6 +86,7 @@ export mutation add_system(user: User, edit db: State, edit tx: Tx, id: Text, sy
 fn new_name(poll: Poll, typed: Str, field: Str = "name") -> Text {
   claim if succeeds { not poll.systems.has(result) }
 
+  lookalikes.check_new(typed, field: field)
   name = Text(unicode.trim(typed))
   looks_taken = poll.systems.any((other, _) => lookalikes.key(other) == lookalikes.key(name))
   if poll.systems.has(name) or looks_taken {
