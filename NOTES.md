@@ -48,6 +48,7 @@
 - A closed poll never changes.
 - A poll that's closed says that its last go had ended exactly when it had. One that an earlier build closed keeps its words.
 - A name that a board or a log shows never changes, and stays taken, even if its invitation is withdrawn.
+- No name reorders the text around it, even one that an earlier build saved.
 
 ## Other rules
 - All times are in UTC, by the server's clock.

@@ -1,6 +1,7 @@
 // How times and lists are written. The team reads times aloud to each other, so they're the same
 // on every screen: in UTC, on a 24-hour clock.
 import time
+import ./direction { isolated }
 import ./spans { Span }
 
 pub fn hour_and_minute(moment: Moment) -> Text {
@@ -57,7 +58,7 @@ pub fn listed(names: [Text]) -> Text {
 
 // Says why no poll can be opened, given the titles of those that are open.
 pub fn close_first(titles: [Text]) -> Text {
-  "Only one poll can be open at a time, so close {listed(titles.map(title => "“{title}”"))} first."
+  "Only one poll can be open at a time, so close {listed(titles.map(title => "“{isolated(title)}”"))} first."
 }
 
 expect clock(Moment.epoch() + 9h + 5m, Moment.epoch()) == "09:05"

@@ -2,6 +2,7 @@
 // test the user themselves.
 import calls
 import server/backend { User }
+import ../share/direction { isolated }
 import ./account
 import ./model { Entry, Poll, System }
 import ./roles { Role }
@@ -67,7 +68,7 @@ pub fn poll_to_answer(db: State, user: User, id: Str, name: Str) -> Poll {
   found = open_poll(db, user, id)
   system = found.system(name)
   if not owns(user, system) {
-    fail calls.forbidden("Only {account.name_of(db, system.owner_id)} can answer for {name}.")
+    fail calls.forbidden("Only {isolated(account.name_of(db, system.owner_id))} can answer for {isolated(name)}.")
   }
 
   found
@@ -82,7 +83,7 @@ pub fn poll_to_direct(db: State, user: User, id: Str) -> Poll {
   found = open_poll(db, user, id)
   if not directs(user, found) {
     fail calls.forbidden(
-      "{account.name_of(db, found.director_id)} is directing this poll, so only they can do that."
+      "{isolated(account.name_of(db, found.director_id))} is directing this poll, so only they can do that."
     )
   }
 
@@ -107,18 +108,18 @@ pub fn poll_to_hand_over(db: State, user: User, id: Str, name: Str, to_id: Str) 
     owner = account.name_of(db, system.owner_id)
     if system.is_struck {
       fail calls.forbidden(
-        "Only {owner} can hand over {name}, because they had answered for it before their account was disabled."
+        "Only {isolated(owner)} can hand over {isolated(name)}, because they had answered for it before their account was disabled."
       )
     }
 
     fail calls.forbidden(
-      "Only {owner} can hand over {name}, or else the director while it has no answer."
+      "Only {isolated(owner)} can hand over {isolated(name)}, or else the director while it has no answer."
     )
   }
 
   if is_self(user, to_id) and not owns(user, system) {
     fail calls.forbidden(
-      "You can't take {name} yourself. Choose someone else, or ask {account.name_of(db, system.owner_id)} to hand it to you."
+      "You can't take {isolated(name)} yourself. Choose someone else, or ask {isolated(account.name_of(db, system.owner_id))} to hand it to you."
     )
   }
 

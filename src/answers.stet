@@ -1,6 +1,7 @@
 // An owner's yes or no for their system, and the Undo for a no.
 import calls { Seen }
 import server/backend { Tx, User }
+import ../share/direction { isolated }
 import ../share/readiness { Answer }
 import ../share/spans { Span }
 import ../share/wording
@@ -73,7 +74,7 @@ export mutation say_yes(
   poll = access.poll_to_answer(db, user, id, system)
   seen.check_unchanged(
     poll.system(system).revision,
-    message: "{system} changed while your yes was on its way, so the yes wasn't saved. Check the board, and send it again if it's still true.",
+    message: "{isolated(system)} changed while your yes was on its way, so the yes wasn't saved. Check the board, and send it again if it's still true.",
   )
   save(edit db, tx, id, poll, system, :yes(checked_span(from, until, tx.now)), note, seen: seen)
 }
@@ -148,7 +149,7 @@ export mutation undo_no(
   ReplacedYes { span, note, .. } = yes_to_put_back(system, poll.system(system), tx.now)
   seen.check_unchanged(
     poll.system(system).revision,
-    message: "{system} changed while your Undo was on its way, so the no stands. Check the board, and press again if the yes is still true.",
+    message: "{isolated(system)} changed while your Undo was on its way, so the no stands. Check the board, and press again if the yes is still true.",
   )
 
   reply = Reply { answer: :yes(span), note, author_id: tx.user_id, at: tx.now }
@@ -158,7 +159,7 @@ export mutation undo_no(
 
 fn yes_to_put_back(name: Str, system: System, now: Moment) -> ReplacedYes {
   if system.answer() is not :no {
-    fail calls.invalid("There's nothing to undo, because the answer for {name} isn't a no.")
+    fail calls.invalid("There's nothing to undo, because the answer for {isolated(name)} isn't a no.")
   }
 
   replaced = system.replaced

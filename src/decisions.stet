@@ -1,6 +1,7 @@
 // What a poll's director decides.
 import calls { Seen }
 import server/backend { Tx, User }
+import ../share/direction { isolated }
 import ../share/launches { LaunchMinutes }
 import ../share/readiness
 import ../share/spans { Span }
@@ -62,7 +63,7 @@ fn open_window(poll: Poll, now: Moment) -> Span {
     return window
   }
 
-  reasons = poll.systems.map((name, system) => obstacle(name, system, now, due_end))
+  reasons = poll.systems.map((name, system) => obstacle(isolated(name), system, now, due_end))
   var message: Text = "The go wasn't recorded: {wording.listed(reasons.filter_map(it => it))}."
   if answers.any(answer => answer.lasts_beyond(now) and not answer.lasts_beyond(due_end)) {
     message += " The launch would be due to end at {wording.clock_to_the_second(due_end, now)}."

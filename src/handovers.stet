@@ -1,6 +1,7 @@
 // Changes of shift: a system gets a new owner, or a poll a new director.
 import calls { Seen }
 import server/backend { Tx, User }
+import ../share/direction { isolated }
 import ./access
 import ./setup
 import ./state { State }
@@ -21,7 +22,7 @@ export mutation hand_over(
   seen.check_unchanged(system.revision)
   setup.check_on_team(tx, owner_id)
   if owner_id == system.owner_id {
-    fail calls.invalid("They already own {name}.", field: "owner_id")
+    fail calls.invalid("They already own {isolated(name)}.", field: "owner_id")
   }
 
   if system.answer() is :no and tx.members.get(owner_id)?.invited == true {

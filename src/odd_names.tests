@@ -190,6 +190,7 @@ test "on every screen and in every refusal, a right-to-left name is kept apart f
       Server.handovers.hand_over(id, wind, Seen.of(team.station(wind).revision), bo.id)
     )
     dee.client.send(Server.setup.add_system(id, Assignment { name: cooling, owner_id: wen.id }))
+    wait(2s)
     owner.set_network(:offline)
     dee.client.send(
       Server.handovers.hand_over(id, cooling, Seen.of(team.station(cooling).revision), bo.id)

@@ -175,6 +175,12 @@ test "names that would be refused today keep working" {
     team.wen.client.send(team.yes("Sun\nshade", "09:00", "11:00"))
     expect team.station("Weather\u{2800}").answer is :no and team.log()[0] == "Yes, 09:00 to 11:00."
 
+    tab = team.open_board(team.dee)
+    expect tab.has_text(
+      css(".verdict"),
+      "for \u{2068}Range\u{202e}\u{2069} (\u{2068}\u{202e}neW\u{2069}).",
+    )
+
     team.dee.client.send(Server.people.invite("\u{202e}neW", "new@example.com", :crew))
     team.dee.client.send(Server.setup.add_system(team.poll_id, Assignment {
       name: "Cooling",

@@ -11,6 +11,7 @@ import server/backend { After, Staff, Tx }
 import server/config
 import server/members
 import server/password_reset
+import ../share/direction { isolated }
 import ./account
 import ./account { UserName }
 import ./account_mail
@@ -106,7 +107,7 @@ Invitation is backend.Change {
         and earlier != @name
         and db.is_on_record(member.id) {
       fail calls.invalid(
-        "A poll already has them as {earlier}, so invite them by that name.",
+        "A poll already has them as {isolated(earlier)}, so invite them by that name.",
         field: "name",
       )
     }

@@ -1,6 +1,7 @@
 // A poll's log, in words.
 import fields
 import server/backend { User }
+import ../share/direction { isolated }
 import ../share/launches
 import ../share/wording
 import ./access
@@ -57,12 +58,12 @@ fn describe(db: State, entry: Entry) -> Text {
     :answered(_, :yes(span), _) => "Yes, {wording.from_to(span, entry.at)}."
     :answered(_, _, _) => "No."
     :undid_no(_, span, _) => "Undid the no. Yes, {wording.from_to(span, entry.at)}."
-    :added(_, owner_id) => "Added it, with {name_of(db, owner_id)} as its owner."
+    :added(_, owner_id) => "Added it, with {isolated(name_of(db, owner_id))} as its owner."
     :handed_over(_, owner_id) if entry.from_id is some(from_id) =>
-      "Handed it from {name_of(db, from_id)} to {name_of(db, owner_id)}."
-    :handed_over(_, owner_id) => "Handed it to {name_of(db, owner_id)}."
+      "Handed it from {isolated(name_of(db, from_id))} to {isolated(name_of(db, owner_id))}."
+    :handed_over(_, owner_id) => "Handed it to {isolated(name_of(db, owner_id))}."
     :took_over => "Took over as director."
-    :disabled(owner_id) => "Disabled {name_of(db, owner_id)}'s account, which ends their yeses."
+    :disabled(owner_id) => "Disabled {isolated(name_of(db, owner_id))}'s account, which ends their yeses."
     :go(window) =>
       "Recorded a go, in the window {wording.from_to(window, entry.at)}.{launch_of(entry)}"
     :closed(outcome, _) => "Closed the poll as {outcome.name}."

@@ -2,6 +2,7 @@
 import calls
 import unicode
 import server/backend { Tx, User }
+import ../share/direction { isolated }
 import ../share/launches { LaunchMinutes }
 import ../share/wording
 import ./access
@@ -90,7 +91,7 @@ fn new_name(poll: Poll, typed: Str, field: Str = "name") -> Text {
   name = Text(unicode.trim(typed))
   looks_taken = poll.systems.any((other, _) => lookalikes.key(other) == lookalikes.key(name))
   if poll.systems.has(name) or looks_taken {
-    fail calls.invalid("This poll already has a system called {name}.", field: field)
+    fail calls.invalid("This poll already has a system called {isolated(name)}.", field: field)
   }
 
   if lookalikes.key(name).is_empty() { fail calls.invalid("Name the system.", field: field) }

@@ -1,6 +1,7 @@
 // What an owner sees above the outlook, for each of their systems.
 import calls { Seen }
 import icons { Icon }
+import ../../share/direction { isolated }
 import ../../share/readiness
 import ../../share/spans { Span }
 import ../../share/wording
@@ -18,9 +19,9 @@ fn prompt(board: Board, station: Station, now: Moment) -> (Text, Tone) {
   match station.answer {
     :unanswered if station.is_struck =>
       ("Your yes ended when your account was disabled. Answer again.", :warning)
-    :unanswered => ("{board.director} is asking whether you're ready.", :primary)
+    :unanswered => ("{isolated(board.director)} is asking whether you're ready.", :primary)
     :no if station.left_by is some(earlier) =>
-      ("{earlier} said no. That stands until you answer.", :danger)
+      ("{isolated(earlier)} said no. That stands until you answer.", :danger)
     :no => ("You said no. That stands until you answer again.", :danger)
     :yes(span) if span.until <= now =>
       ("Your yes ran out at {wording.clock(span.until, now)}. Answer again.", :warning)
@@ -65,7 +66,7 @@ pub view AnswerCard(board: Board, station: Station) {
 
   <article class="card answer tone-{@asked.1.name}" class.failed={@has_failed}>
     <div class="question">
-      <h2>{station.name} <small>" is yours"</small></h2>
+      <h2>{isolated(station.name)} <small>" is yours"</small></h2>
       <div class="prompt">
         if undoable_yes(station, clock.now) is some(span) {
           <UndoButton id={board.id} station={station} times={wording.from_to(span, clock.now)}/>
@@ -131,7 +132,7 @@ pub view LostNoes(board: Board) {
   for station in board.stations if noes.has_failed(board.id, station.name) {
     if station.is_mine and board.closing is none { continue }
     <div class="alert danger row" role="alert">
-      <span>"Your no for {station.name} isn't confirmed. Tell the director."</span>
+      <span>"Your no for {isolated(station.name)} isn't confirmed. Tell the director."</span>
       <DismissButton id={board.id} system={station.name}/>
     </div>
   }
@@ -163,7 +164,7 @@ pub view ReasonForm(id: Str, station: Station) {
         name="note"
         value={edit @typed}
         aria-label="Reason for {station.name}"
-        placeholder="Tell the team why {station.name} is a no"
+        placeholder="Tell the team why {isolated(station.name)} is a no"
         required
       />
     </div>

@@ -1,6 +1,7 @@
 // The forms that give someone a system in a poll that's open.
 import calls
 import widgets/dialog
+import ../../share/direction { isolated }
 import ../../src/handovers
 import ../../src/polls { Station }
 import ../../src/setup
@@ -17,10 +18,10 @@ pub view HandOverDialog(id: Str, station: Station, on.close) {
         await on.close()
       }
     >
-      <h2>"Hand over {station.name}"</h2>
+      <h2>"Hand over {isolated(station.name)}"</h2>
       <p class="muted">
         match station.answer {
-          :unanswered => "The new owner will be asked in {station.owner}'s place."
+          :unanswered => "The new owner will be asked in {isolated(station.owner)}'s place."
           :no => "The no stands until the new owner answers."
           :yes(_) => "Your yes ends with this, and so does any go. The new owner gives their own."
         }

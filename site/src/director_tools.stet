@@ -1,5 +1,6 @@
 // A flight director's buttons, at the top of an open poll.
 import widgets/dialog
+import ../../share/direction { isolated }
 import ../../src/handovers
 import ../../src/polls { Board }
 import ./close_dialog { CloseDialog }
@@ -10,7 +11,7 @@ pub view DirectorTools(board: Board) {
   var is_closing = false
 
   fn take_over() {
-    detail: Text = "You'll be the one who records the go, and {board.director} won't be able to."
+    detail: Text = "You'll be the one who records the go, and {isolated(board.director)} won't be able to."
     if await dialog.confirm("Direct this poll?", detail: detail, accept: "Take over") {
       await Server.handovers.take_over(board.id)
     }

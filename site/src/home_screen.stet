@@ -1,5 +1,6 @@
 // The first screen, which has the open polls and then the closed ones.
 import icons { Icon }
+import ../../share/direction { isolated }
 import ../../share/wording
 import ../../src/account
 import ../../src/polls { Board }
@@ -72,7 +73,7 @@ view PollCard(board: Board) {
   <article class="poll tone-{@outcome.tone_when(clock.is_live).name}">
     <hgroup>
       <h2><a href="/polls/{board.id}">{board.title}</a></h2>
-      <p>"Directed by {board.director}"</p>
+      <p>"Directed by {isolated(board.director)}"</p>
     </hgroup>
     <p class="headline" class.stale={not clock.is_live}>{@outcome.headline}</p>
     if @outcome.countdown is some(countdown) {
@@ -90,13 +91,13 @@ view PollCard(board: Board) {
       for station in board.stations {
         (label, tone) = look_of(station.answer.standing_at(clock.now), station.is_struck)
         <li class="pill tone-{tone.name}">
-          "{station.name}: {label}"
+          "{isolated(station.name)}: {label}"
           if station.is_struck { " when its owner was disabled" }
         </li>
       }
     </ul>
     if not @owed.is_empty() {
-      <p class="alert primary">"Your answer is needed for {wording.listed(@owed)}."</p>
+      <p class="alert primary">"Your answer is needed for {wording.listed(@owed.map(isolated))}."</p>
     }
   </article>
 }

@@ -4,6 +4,7 @@ import extra/data_table
 import widgets/dialog
 import widgets/menus
 import widgets/toasts
+import ../../share/direction { isolated }
 import ../../src/account
 import ../../src/people { Person }
 import ../../src/roles { Role }
@@ -55,7 +56,7 @@ view PeopleTable(everyone: List<Person>, is_admin: Bool) {
 }
 
 view PersonName(person: Person) {
-  "{person.name} "
+  "{isolated(person.name)} "
   if person.is_disabled {
     <span class="badge danger">"Disabled"</span>
   } else if person.is_invited {
@@ -66,7 +67,7 @@ view PersonName(person: Person) {
 fn disable(id: Text, name: Text) {
   detail = "They'll be signed out. Their yeses in open polls stop counting, which ends any go there. A system that they've answered for stays theirs, so they should hand it over first."
   if await dialog.confirm(
-    "Disable {name}?",
+    "Disable {isolated(name)}?",
     detail: detail,
     accept: "Disable them",
     is_destructive: true,

@@ -1,4 +1,5 @@
 // One poll's board.
+import ../../share/direction { isolated }
 import ../../share/wording
 import ../../src/polls { Board }
 import ./answer_card { AnswerCard, LostNoes, ReasonForm }
@@ -55,7 +56,7 @@ view Heading(board: Board) {
   <header>
     <hgroup>
       <h1>{board.title}</h1>
-      <p>"Directed by {board.director} · opened {wording.clock(board.opened_at, clock.now)}"</p>
+      <p>"Directed by {isolated(board.director)} · opened {wording.clock(board.opened_at, clock.now)}"</p>
     </hgroup>
     if board.may_direct and board.closing is none { <DirectorTools board={board}/> }
   </header>
@@ -79,7 +80,7 @@ view OpenBoard(board: Board) {
   }
   for station in board.stations if station.moved_by is some(mover) {
     <p class="alert warning moved" role="status">
-      "{mover} moved {station.name} from you, and {station.owner} has it now."
+      "{isolated(mover)} moved {isolated(station.name)} from you, and {isolated(station.owner)} has it now."
     </p>
   }
   <Briefing text={board.briefing}/>

@@ -24,6 +24,7 @@ ul { margin: 0; padding: 0; list-style: none }
 .who { position: relative; z-index: 2; display: flex; flex-wrap: wrap; gap: 0 0.5rem; align-items: center; padding-right: 1rem; overflow-wrap: anywhere }
 .who h3 { margin: 0; font-size: 1.0625rem }
 .who p { flex-basis: 100%; margin: 0; color: var(--muted-foreground); font-size: 0.875rem; font-variant-numeric: tabular-nums }
+.times { white-space: nowrap }
 .who q { flex-basis: 100%; font-size: 0.8125rem; font-style: italic }
 .hand-over { min-height: 1.5rem; margin-left: auto; padding: 0 0.375rem; color: var(--muted-foreground); font-size: 0.75rem }
 

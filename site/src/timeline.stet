@@ -1,5 +1,6 @@
 // Draws each system's span on one axis, with the stretch that they share or the gap between them.
 import icons { Icon }
+import ../../share/direction { isolated }
 import ../../share/go_ends { GoEnd }
 import ../../share/readiness { Standing }
 import ../../share/spans { Span }
@@ -153,7 +154,7 @@ view StationLine(station: Station, axis: Axis, band: Band, now: Moment, on.hand_
         </button>
       }
       <p>
-        <span class="owner">{station.owner}</span>
+        <span class="owner">{isolated(station.owner)}</span>
         if station.answer is :yes(span) {
           " · " <span class="times">{wording.from_to(span, now)}</span>
         }
@@ -167,7 +168,7 @@ view StationLine(station: Station, axis: Axis, band: Band, now: Moment, on.hand_
         :unanswered if station.is_struck => <div class="bar blank">
           "Yes ended when its owner was disabled"
         </div>
-        :unanswered => <div class="bar blank">"Waiting for {station.owner}"</div>
+        :unanswered => <div class="bar blank">"Waiting for {isolated(station.owner)}"</div>
       }
     </div>
   </li>

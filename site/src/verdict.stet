@@ -1,5 +1,6 @@
 // Puts a board's outlook into words.
 import time
+import ../../share/direction { isolated }
 import ../../share/go_ends { GoEnd }
 import ../../share/launches { LaunchMinutes }
 import ../../share/readiness { Answer, Outlook, Standing }
@@ -111,7 +112,7 @@ pub fn of_board(board: Board, now: Moment, is_live: Bool) -> Verdict {
         tone: :warning,
         headline: "Go not confirmed",
         details: [
-          "{go.director} recorded a go at {when}, but this screen can't tell whether it still stands.",
+          "{isolated(go.director)} recorded a go at {when}, but this screen can't tell whether it still stands.",
         ],
       }
     }
@@ -119,7 +120,7 @@ pub fn of_board(board: Board, now: Moment, is_live: Bool) -> Verdict {
     return Verdict {
       tone: :success,
       headline: "Go for launch",
-      details: [Text("{go.director} recorded the go at {when}.")]
+      details: [Text("{isolated(go.director)} recorded the go at {when}.")]
         + describe_launch(go.at, go.due_end, now)
         + [first_to_end(board.stations, window)],
       countdown: Countdown { label: "Go runs out in", until: window.until },
@@ -142,10 +143,10 @@ pub fn describe_launch(start: Moment, due_end: Moment, now: Moment) -> List<Text
 
 fn of_closing(board: Board, closing: Ending) -> Verdict {
   var details: List<Text> = [
-    "{board.director} closed the poll on {wording.day(closing.at)} at {wording.to_the_second(closing.at)}.",
+    "{isolated(board.director)} closed the poll on {wording.day(closing.at)} at {wording.to_the_second(closing.at)}.",
   ]
   if board.go is some(go) { details.push(describe_go(go, end_told_by(closing, go))) }
-  if not closing.note.is_blank() { details.push("“{closing.note}”") }
+  if not closing.note.is_blank() { details.push("“{isolated(closing.note)}”") }
   match closing.outcome {
     :launched => Verdict { tone: :primary, headline: "Launched", details }
     :scrubbed => Verdict { tone: :neutral, headline: "Scrubbed", details }
@@ -229,7 +230,7 @@ fn of_stations(stations: [Station], minutes: LaunchMinutes, now: Moment) -> Verd
 }
 
 fn names(stations: [Station], standing: Standing, now: Moment) -> Text {
-  in_brief(stations.filter(it => it.answer.standing_at(now) == standing).map(it => it.name))
+  in_brief(stations.filter(it => it.answer.standing_at(now) == standing).map(it => isolated(it.name)))
 }
 
 // Names the systems, or counts them if that would be too long.
@@ -244,11 +245,11 @@ fn describe_window(window: Span, minutes: LaunchMinutes, now: Moment) -> List<Te
 }
 
 fn last_to_begin(stations: [Station], window: Span) -> Text {
-  "Last to be ready: {listed(stations.filter(it => it.answer.span()?.from == window.from).map(it => it.name))}."
+  "Last to be ready: {listed(stations.filter(it => it.answer.span()?.from == window.from).map(it => isolated(it.name)))}."
 }
 
 fn first_to_end(stations: [Station], window: Span) -> Text {
-  "First to run out: {listed(stations.filter(it => it.answer.span()?.until == window.until).map(it => it.name))}."
+  "First to run out: {listed(stations.filter(it => it.answer.span()?.until == window.until).map(it => isolated(it.name)))}."
 }
 
 fn overlap_so_far(stations: [Station], now: Moment) -> List<Text> {
@@ -310,11 +311,11 @@ pub fn advice(needed: Moment?, minutes: LaunchMinutes, now: Moment) -> Text {
   }
 }
 
-fn with_owner(station: Station) -> Text { "{station.name} ({station.owner})" }
+fn with_owner(station: Station) -> Text { "{isolated(station.name)} ({isolated(station.owner)})" }
 
 fn describe_no(station: Station) -> Text {
-  reason: Text = if station.note.is_blank() { "." } else { ": “{station.note}”" }
-  "{station.name} ({station.left_by else station.owner}) says no{reason}"
+  reason: Text = if station.note.is_blank() { "." } else { ": “{isolated(station.note)}”" }
+  "{isolated(station.name)} ({isolated(station.left_by else station.owner)}) says no{reason}"
 }
 
 fn describe_start(stations: [Station], start: Moment, now: Moment) -> Text {

@@ -3,6 +3,7 @@ import calls
 import locale
 import time
 import widgets/dialog
+import ../../share/direction { isolated }
 import ../../share/spans { Span }
 import ../../share/wording
 import ../../src/answers
@@ -55,7 +56,7 @@ pub view YesDialog(board: Board, station: Station, on.close) {
 
   <dialog.Dialog aria-label="Say yes for {station.name}" class="yes-dialog" on.close={on.close()}>
     <form on.submit={await send()}>
-      <h2>"When will {station.name} be ready?"</h2>
+      <h2>"When will {isolated(station.name)} be ready?"</h2>
       <TimeField label="Ready from" typed={edit @typed_from} near={@opened} retyped={@retyped.0}>
         for wait in waits key wait {
           <button
