@@ -1,8 +1,7 @@
 # Notes
 
 ## Open questions
-- **Should Undo outlast a handover, or its owner's being disabled?** Here it doesn't, even if the system comes back or the account is enabled within the five minutes, since either would have ended the yes itself. The owner has to type a new one.
-- **Should Undo bring back a go that the no withdrew?** Here it doesn't, since any break takes a new go, and the team has been told to hold.
+None.
 
 ## Rules that must always hold
 ### Who may see and do what
@@ -75,7 +74,7 @@
 - From a press on No, its card says that the no is being sent, and then, unless the board shows it saved, that it isn't confirmed. That stays until the owner dismisses it, or the board shows an answer of theirs that was saved after the press, from any device. It's kept on the device that was pressed, through a reload, and shows by itself if the system has moved or the poll has closed.
 - For five minutes after a no replaces a yes, its owner's card offers Undo on any device, and shows the times that it would put back. One press puts back that yes, with its note. A no that an earlier build saved has none.
 - The five minutes run from when the no was saved, and at exactly five it's too late. Another no, or a reason, doesn't restart them or change which yes comes back. Once the yes is back, a new no has five minutes of its own.
-- There's no Undo once that yes has run out, the system has been handed over, or its owner has been disabled. Disabling someone who could still undo a no is logged as ending their yeses.
+- There's no Undo once that yes has run out, the system has been handed over, or its owner has been disabled, even if the system comes back or the account is enabled in time. Disabling someone who could still undo a no is logged as ending their yeses.
 - A refused Undo says why, and saves nothing. One that's saved is logged as "Undid the no. Yes, 08:30 to 10:00.", with the yes's note. It doesn't bring back a go.
 - Undo sits at the other side of the card from No, and moves no button. It stays while the card warns that a later no is being sent or isn't confirmed.
 - A go grows when its yeses are lengthened in time, so it can stand long after the window that the director confirmed.

@@ -17,6 +17,15 @@ To work on it, use `stet run --watch`, `stet test` and `stet prove`. The first t
 - **Check a typed time's day.** With no day picked, it's the first such time since 8 hours ago, or for an end, since 8 hours before a start that's to come. So at 09:20, "05:00 to 11:00" is today's and counts as ready now, even if tomorrow's was meant.
 - **In Change times, a retyped time errs towards a shorter yes.** It has two candidates: the day that the form opened with, and the one that the 8-hour rule gives. A start takes the later and an end the earlier, even if the yes is then refused. So to bring a start forward to an earlier day, or to stretch an end past midnight, pick the day. A day that's picked is always kept, though a browser doesn't report picking the one that's already shown.
 - **A window has to be at least 667 by 331, or 360 by 550 upright,** for the headline, any Hold and an owner's first No button to show without scrolling. At 360 by 740 an owner sees two No buttons. Larger text needs more room.
+- **Changing only a start can move the end.** Put 08:30 to 10:00 back to 19:00, and it ends at 10:00 tomorrow. The preview shows that.
+- **A no counts only once the board shows it.** One that's lost is flagged only on that board, on the device that was pressed, and not on the home screen. An Undo that was pressed earlier but lands later clears the flag.
+- **Undo doesn't bring back a go,** and ends with a handover or its owner's being disabled.
+- **A go can outlast its launch.** It stands for as long as every yes does, even past the due end.
+- **Scrubbing raises no Hold,** and a board that's left on a closed poll doesn't say when the next opens.
+- **A no doesn't carry over to the next poll,** whose director chooses its systems and owners freely.
+- **A director can stand in for a silent owner,** by inviting a second account of their own. With a Cyrillic "е", it can even look like "Wen".
+- **A handover can move a No button,** since it adds or removes a card. A no that's handed over is drawn under its new owner's name, and the log says who gave it.
+- **Apart from No, a press that's repeated after a lost reply can be taken for the first.** So a second Disable may save nothing, though the page says so.
 
 ## What's proved
 A launch's *due end* is its go's time plus the poll's launch length. A yes is *struck* when it's taken off the board because its owner was disabled. A screen is *up to date* if it has the latest change to the system or poll that it acts on.
@@ -63,31 +72,35 @@ These hold for what a page works out, from any board at any time:
 - The timeline is given a deadline exactly when the poll is open, no go stands, and one is possible now or later. A go is possible at just those moments of the window that are before it.
 
 ### Where the proofs stop
-- **It isn't proved that a press on No is saved, or that its owner is warned if it isn't.** On a bad connection one can be lost with no warning, as REVIEWS.md shows. A no counts only once the board shows it.
+- **It isn't proved that a press on No reaches the server, or that its owner is warned if it doesn't.** Both are only tested.
 - Of a screen's words, only "Go for launch" and "Hold" are proved to be the right ones. The other headlines, and showing and enabling Record go and Undo, are only tested. So are keeping a screen's board and clock fresh, and telling the server truly which change it last showed.
 - They're about accounts, and not people. An owner who hasn't answered yet can be replaced, so a director can invite a second account of their own, hand it the system and answer from it. NOTES.md has two other ways, which need a teammate.
-- A no binds only its own poll. Once that's closed, the next has whichever systems and owners its director chooses.
+- A no binds only its own poll.
 - They trust Stet's own store and sign-in, including that a disabled account can't call. A call can still fail for a full disk or a crash.
 - They're about the changes that this build makes. Rows that an earlier one saved aren't checked again. So close any open poll before you upgrade: if an early build struck a yes there, its director could still move that system.
 
 ## What's checked as it runs
 - Only a disabled owner's yes is struck by someone else. No mutation can get round that check, but that's proved only because `strike_yeses` looks at the account on every call.
 - No two people have the same name, and only a director can set someone else's.
+- No new name, of a person or a system, has U+2800, a line break, a control character, or a direction control that embeds, overrides or isolates.
 - A name that a board or a log shows never changes. Finding which those are is only tested.
 
 ## What's only tested
 - That a rightful opening, handover, takeover, added system or closing is accepted, and saved as it was sent. That a go survives any change that leaves everyone ready beyond its due end.
 - That a poll opens with the length that was sent, and that a length outside 0 to 720 is refused.
 - Which yeses the board, a card and a refusal name as clashing or short, and the fold. The yes form's preview, including whether a yes would withdraw the go.
-- That a yes ended by disabling its owner says so, and that a Hold is left out of what's grayed. Its color was only checked in pictures.
+- That a yes ended by disabling its owner says so, that one which had run out still says that, and that a Hold is left out of what's grayed. Its color was only checked in pictures.
 - Telling a replaced owner who moved their system, and whom the handover form offers.
 - Refusing a handover or a close from an old screen, and a second system with the same name.
-- Which names look the same. Letters from different alphabets never do, so a Cyrillic "е" still makes a second "Wen".
+- Which names look the same. Letters from different alphabets never do.
 - Who may invite, disable and give roles.
 - That a visitor sees nothing, and that crew can't learn email addresses, even from a refusal. No table is private, since the whole team may see every row.
 - Races, lost replies, crashes, restarts, and starting on an earlier build's data. Generated runs of answers, Undos, handovers, goes, launch lengths and disablings are also compared with a plain model.
 - The words in which the closing form, a summary and the timeline give a go's end, and when the timeline draws a go grey. The grey itself was only checked in pictures.
 - The reason that a refused Undo gives.
+- That each press on No saves one no on a working connection, after drawn faults and outages.
+- Which day a typed time gets, which is compared with a plain model, and the preview of an end that has passed.
+- That a right-to-left name is isolated on each screen and in refusals. How that's drawn is measured for a timeline's row, and was otherwise only checked in pictures.
 - That a card says when its no is being sent or isn't confirmed, and for how long. It's proved only that the page notes each no that it sends, and not each press.
 - That No buttons stay put, that Undo is clear of them, and that the headline, a Hold and the first No are in view. That's measured in Chromium, in windows from the least sizes up, with and without a touch screen.
 - The rest of what the page shows: its other words, the log's words, its drawing, which is measured against its own ruler, and its clock.

@@ -1,5 +1,7 @@
 # Reviews
 
+The five bugs below have since been fixed, and the owner has settled the other questions as built.
+
 ## 2027-01-09, of 60986e0
 The cases start as the ticket's do: it's 09:20, Dee directs, the launch takes 20 minutes, and all four systems are ready. Wen's Weather has 08:30 to 10:00, and Bo's Batteries 09:00 to 09:45. That's `ready_team(launch_minutes: 20)` in src/team.tests.
 
