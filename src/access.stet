@@ -68,7 +68,9 @@ pub fn poll_to_answer(db: State, user: User, id: Str, name: Str) -> Poll {
   found = open_poll(db, user, id)
   system = found.system(name)
   if not owns(user, system) {
-    fail calls.forbidden("Only {isolated(account.name_of(db, system.owner_id))} can answer for {isolated(name)}.")
+    fail calls.forbidden(
+      "Only {isolated(account.name_of(db, system.owner_id))} can answer for {isolated(name)}."
+    )
   }
 
   found

@@ -159,7 +159,9 @@ export mutation undo_no(
 
 fn yes_to_put_back(name: Str, system: System, now: Moment) -> ReplacedYes {
   if system.answer() is not :no {
-    fail calls.invalid("There's nothing to undo, because the answer for {isolated(name)} isn't a no.")
+    fail calls.invalid(
+      "There's nothing to undo, because the answer for {isolated(name)} isn't a no."
+    )
   }
 
   replaced = system.replaced

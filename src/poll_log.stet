@@ -63,7 +63,8 @@ fn describe(db: State, entry: Entry) -> Text {
       "Handed it from {isolated(name_of(db, from_id))} to {isolated(name_of(db, owner_id))}."
     :handed_over(_, owner_id) => "Handed it to {isolated(name_of(db, owner_id))}."
     :took_over => "Took over as director."
-    :disabled(owner_id) => "Disabled {isolated(name_of(db, owner_id))}'s account, which ends their yeses."
+    :disabled(owner_id) =>
+      "Disabled {isolated(name_of(db, owner_id))}'s account, which ends their yeses."
     :go(window) =>
       "Recorded a go, in the window {wording.from_to(window, entry.at)}.{launch_of(entry)}"
     :closed(outcome, _) => "Closed the poll as {outcome.name}."

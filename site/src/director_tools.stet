@@ -11,7 +11,8 @@ pub view DirectorTools(board: Board) {
   var is_closing = false
 
   fn take_over() {
-    detail: Text = "You'll be the one who records the go, and {isolated(board.director)} won't be able to."
+    detail: Text =
+      "You'll be the one who records the go, and {isolated(board.director)} won't be able to."
     if await dialog.confirm("Direct this poll?", detail: detail, accept: "Take over") {
       await Server.handovers.take_over(board.id)
     }

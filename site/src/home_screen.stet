@@ -97,7 +97,9 @@ view PollCard(board: Board) {
       }
     </ul>
     if not @owed.is_empty() {
-      <p class="alert primary">"Your answer is needed for {wording.listed(@owed.map(isolated))}."</p>
+      <p class="alert primary">
+        "Your answer is needed for {wording.listed(@owed.map(isolated))}."
+      </p>
     }
   </article>
 }

@@ -56,7 +56,9 @@ view Heading(board: Board) {
   <header>
     <hgroup>
       <h1>{board.title}</h1>
-      <p>"Directed by {isolated(board.director)} · opened {wording.clock(board.opened_at, clock.now)}"</p>
+      <p>
+        "Directed by {isolated(board.director)} · opened {wording.clock(board.opened_at, clock.now)}"
+      </p>
     </hgroup>
     if board.may_direct and board.closing is none { <DirectorTools board={board}/> }
   </header>

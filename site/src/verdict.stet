@@ -230,7 +230,9 @@ fn of_stations(stations: [Station], minutes: LaunchMinutes, now: Moment) -> Verd
 }
 
 fn names(stations: [Station], standing: Standing, now: Moment) -> Text {
-  in_brief(stations.filter(it => it.answer.standing_at(now) == standing).map(it => isolated(it.name)))
+  in_brief(
+    stations.filter(it => it.answer.standing_at(now) == standing).map(it => isolated(it.name))
+  )
 }
 
 // Names the systems, or counts them if that would be too long.
