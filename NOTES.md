@@ -69,7 +69,7 @@ None.
 - An owner's board warns them 10 minutes before their yes runs out. The app sends no mail about polls.
 - No answer, go, Hold or warning that the screen isn't live moves a No button. So an owner's cards come first, and the outlook, the form for a no's reason and the briefing follow them.
 - An owner with more cards than the headline and a Hold leave room for scrolls the cards by themselves. On a phone that's about two upright, and one sideways, where the outlook is beside the cards and a director's buttons follow them.
-- In a short window, a poll's title is cut to one line, and the home screen starts with the open poll.
+- In a short window, a poll's title is cut to one line. On a phone that's on its side, the home screen starts with the open poll.
 - Sending a reason saves a no too, and the reason stays in its field until the board shows it. A double click is two presses, and logs two noes.
 - From a press on No, its card says that the no is being sent, and then, unless the board shows it saved, that it isn't confirmed. That stays until the owner dismisses it, or the board shows an answer of theirs that was saved after the press, from any device. It's kept on the device that was pressed, through a reload, and shows by itself if the system has moved or the poll has closed.
 - For five minutes after a no replaces a yes, its owner's card offers Undo on any device, and shows the times that it would put back. One press puts back that yes, with its note. A no that an earlier build saved has none.

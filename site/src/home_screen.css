@@ -22,12 +22,15 @@
 .poll > .left { margin-top: -0.5rem; text-align: start }
 ul { display: flex; flex-wrap: wrap; gap: 0.375rem; padding: 0; list-style: none }
 
-/* In a short window, an open poll's headline and any Hold come before all else. */
+/* In a short window, an open poll's headline and any Hold have to stay in view. */
 @media (max-height: 40rem), (max-width: 44rem) and (max-height: 48rem) {
   :global(main):has(.poll) { display: flex; flex-direction: column; gap: 0.5rem; padding-top: 0.5rem }
-  :global(main):has(.poll) > :global(.not-live), .cards { order: -1; margin-block: 0 }
+  :global(main):has(.poll) > :global(.not-live), header, .cards { margin-block: 0 }
   .poll { gap: 0.5rem; padding: 0.5rem 0.75rem }
-  .poll h2 { overflow: hidden; text-overflow: ellipsis; white-space: nowrap }
+  .poll hgroup > * { overflow: hidden; text-overflow: ellipsis; white-space: nowrap }
   .headline { font-size: 1.125rem }
   .poll > .danger { padding: 0.25rem 0.5rem }
 }
+
+/* On a phone that's on its side, that puts the poll before the heading. */
+@media (max-height: 34rem) { :global(main):has(.poll) > :global(.not-live), .cards { order: -1 } }
