@@ -6,7 +6,7 @@ import ./account { joined, mailed_code, signed_in }
 import ./main { play }
 import ./people { invited }
 import ./setup { Assignment }
-import ./team { at, ready_team }
+import ./team { Person, Team, at, ready_team }
 import ./answers
 import ./closing
 import ./decisions
@@ -56,20 +56,20 @@ test "someone who has left can do nothing in the poll that they direct and answe
     team = ready_team()
     (dee, id) = (team.dee.client, team.poll_id)
     dee.send(Server.setup.add_system(id, Assignment { name: "Range", owner_id: team.dee.id }))
-    signed_in("admin").send(Server.people.set_disabled(team.dee.id, true))
-    for call in [
-      Server.answers.say_yes(id, "Range", Seen.of(6), at("09:00"), at("23:00"), ""),
-      Server.answers.say_no(id, "Range", ""),
-      Server.answers.undo_no(id, "Range", Seen.of(6)),
-      Server.handovers.hand_over(id, "Range", Seen.of(6), team.bo.id),
+    attempts = [
+      team.yes("Range", "09:00", "23:00"),
+      team.no("Range"),
+      team.undo("Range"),
+      team.hand_over("Range", team.bo.id),
       Server.handovers.take_over(id),
       Server.setup.add_system(id, Assignment { name: "Telemetry", owner_id: team.bo.id }),
-      Server.decisions.record_go(id, Seen.of(6)),
-      Server.decisions.set_launch_length(id, Seen.of(6), 20),
-      Server.closing.close(id, Seen.of(6), :scrubbed, ""),
-    ] {
-      expect dee.send(call) fails e and e.kind is :signed_out
-    }
+      team.go(),
+      team.set_length(20),
+      team.close(:scrubbed),
+    ]
+
+    signed_in("admin").send(Server.people.set_disabled(team.dee.id, true))
+    for call in attempts { expect dee.send(call) fails e and e.kind is :signed_out }
   })
 }
 
@@ -103,17 +103,18 @@ test "nor can crew tell it of someone who directs, answers and is disabled" with
         Assignment { name: "Cooling", owner_id: bo_id },
       ]))
 
-      ann.send(Server.answers.say_yes(id, "Weather", Seen.of(1), at("09:00"), at("23:00"), ""))
-      bo.send(Server.answers.say_yes(id, "Cooling", Seen.of(1), at("09:00"), at("23:00"), ""))
-      ann.send(Server.decisions.record_go(id, Seen.of(3)))
-      expect bo.send(Server.handovers.hand_over(id, "Weather", Seen.of(2), bo_id)) fails _
+      team = Team.seen_by(Person { client: bo, id: bo_id }, id)
+      ann.send(team.yes("Weather", "09:00", "23:00"))
+      bo.send(team.yes("Cooling", "09:00", "23:00"))
+      ann.send(team.go())
+      expect bo.send(team.hand_over("Weather", bo_id)) fails _
       admin.send(Server.people.set_disabled(ann_id, true))
       for call in [
-        Server.answers.say_no(id, "Weather", ""),
-        Server.answers.undo_no(id, "Weather", Seen.of(5)),
-        Server.answers.say_yes(id, "Weather", Seen.of(5), at("09:00"), at("23:00"), ""),
-        Server.handovers.hand_over(id, "Weather", Seen.of(5), bo_id),
-        Server.handovers.hand_over(id, "Cooling", Seen.of(3), ann_id),
+        team.no("Weather"),
+        team.undo("Weather"),
+        team.yes("Weather", "09:00", "23:00"),
+        team.hand_over("Weather", bo_id),
+        team.hand_over("Cooling", ann_id),
       ] {
         expect bo.send(call) fails _
       }
@@ -159,6 +160,9 @@ fn set_up_users(name: Str) -> Customer {
 
 // The test learns from these calls how to make each export work. The poll is closed at the end, so
 // that the next can be opened.
+//
+// These count their revisions, and don't use `Team`. If the set-up read the board, as that does,
+// the test could no longer try `open` and `record_go` as someone else.
 fn give_a_system(director: TestClient, owner: TestClient, owner_id: Str, relief_id: Str) {
   id = director.send(Server.setup.open("Attempt", "", [Assignment { name: "Weather", owner_id }]))
   owner.send(Server.answers.say_yes(id, "Weather", Seen.of(1), at("09:00"), at("23:00"), ""))

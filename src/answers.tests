@@ -3,7 +3,6 @@ import server/scenarios { anonymous, power_loss, start, wait }
 import ./account { sign_in_by_form, signed_in }
 import ./main { play }
 import ./team { Team, at, between, ready_team }
-import ./handovers
 import ./people
 
 with scenarios
@@ -255,7 +254,7 @@ test "one press saves a no, whatever the card shows, and keeps only the owner's 
       "another's no" => {
         owner = team.bo
         wen.send(team.no("Weather", "Gusts"))
-        wen.send(Server.handovers.hand_over(team.poll_id, "Weather", Seen.of(2), owner.id))
+        wen.send(team.hand_over("Weather", owner.id))
       }
       else => {}
     }

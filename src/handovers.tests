@@ -1,4 +1,3 @@
-import calls { ExportCall }
 import test_tabs { css }
 import server/scenarios { kill, start, wait }
 import ./account { signed_in }
@@ -6,27 +5,25 @@ import ./main { play }
 import ./outlook { outlook }
 import ./poll_log
 import ./setup { Assignment }
-import ./team { Person, Team, person, ready_team }
+import ./team { Team, person, ready_team }
 import ./people { invitee }
 
 with scenarios
 
-fn give(team: Team, system: Str, to: Person) -> ExportCall<()> {
-  Server.handovers.hand_over(team.poll_id, system, Seen.of(team.station(system).revision), to.id)
-}
-
 test "the director can replace a silent owner, but can't get round an answer" {
   play(() => {
     team = Team()
-    expect team.bo.client.send(give(team, "Weather", team.bo)) fails e and e.kind is :forbidden
-    team.dee.client.send(give(team, "Weather", team.bo))
+    expect team.bo.client.send(team.hand_over("Weather", team.bo.id)) fails e
+      and e.kind is :forbidden
+    team.dee.client.send(team.hand_over("Weather", team.bo.id))
     expect team.wen.client.send(team.no("Weather")) fails e
       and e.message == "Only Bo can answer for Weather."
 
     for answer in [team.yes("Weather", "11:00", "12:00"), team.no("Weather")] {
       team.bo.client.send(answer)
       expect not team.station("Weather").may_hand_over
-      expect team.dee.client.send(give(team, "Weather", team.cy)) fails e and e.kind is :forbidden
+      expect team.dee.client.send(team.hand_over("Weather", team.cy.id)) fails e
+        and e.kind is :forbidden
     }
   })
 }
@@ -39,7 +36,7 @@ test "disabling an owner doesn't let the director take a system that they've ans
       team.dee.client.send(Server.people.set_disabled(team.cy.id, is_disabled))
       expect team.station("Cooling").answer is :unanswered
       expect not team.station("Cooling").may_hand_over
-      expect team.dee.client.send(give(team, "Cooling", team.dee)) fails e
+      expect team.dee.client.send(team.hand_over("Cooling", team.dee.id)) fails e
         and e.message
           == "Only Cy can hand over Cooling, because they had answered for it before their account was disabled."
     }
@@ -47,8 +44,8 @@ test "disabling an owner doesn't let the director take a system that they've ans
     // Cy can still answer or hand over, and a new owner who is silent can be replaced.
     cy = signed_in("Cy")
     cy.send(team.yes("Pointing", "09:00", "10:00"))
-    cy.send(give(team, "Cooling", team.bo))
-    team.dee.client.send(give(team, "Cooling", team.wen))
+    cy.send(team.hand_over("Cooling", team.bo.id))
+    team.dee.client.send(team.hand_over("Cooling", team.wen.id))
   })
 }
 
@@ -57,7 +54,7 @@ test "the director can replace a disabled owner who never answered" {
     team = Team()
     team.cy.client.send(team.yes("Cooling", "09:00", "10:00"))
     team.dee.client.send(Server.people.set_disabled(team.cy.id, true))
-    team.dee.client.send(give(team, "Pointing", team.bo))
+    team.dee.client.send(team.hand_over("Pointing", team.bo.id))
     expect team.station("Pointing").owner == "Bo"
   })
 }
@@ -66,9 +63,9 @@ test "a yes ends when its owner hands over, and takes the go with it" {
   play(() => {
     team = ready_team()
     team.dee.client.send(team.go())
-    expect team.wen.client.send(give(team, "Weather", team.wen)) fails e
+    expect team.wen.client.send(team.hand_over("Weather", team.wen.id)) fails e
       and e.message == "They already own Weather."
-    team.wen.client.send(give(team, "Weather", team.bo))
+    team.wen.client.send(team.hand_over("Weather", team.bo.id))
     expect team.station("Weather").answer is :unanswered and team.board().go?.is_withdrawn == true
   })
 }
@@ -76,7 +73,7 @@ test "a yes ends when its owner hands over, and takes the go with it" {
 test "a handover from an old screen can't throw away a newer yes" {
   play(() => {
     team = Team()
-    old_handover = give(team, "Weather", team.bo)
+    old_handover = team.hand_over("Weather", team.bo.id)
     team.wen.client.send(team.yes("Weather", "09:00", "10:00"))
     expect team.wen.client.send(old_handover) fails e and e.code == "changed_elsewhere"
   })
@@ -88,7 +85,7 @@ test "no system goes to someone who has left" {
     team.dee.client.send(Server.people.set_disabled(left.id, true))
     adding =
       Server.setup.add_system(team.poll_id, Assignment { name: "Telemetry", owner_id: left.id })
-    for call in [give(team, "Weather", left), adding] {
+    for call in [team.hand_over("Weather", left.id), adding] {
       expect team.dee.client.send(call) fails e
         and e.message == "Choose an owner who is on the team."
     }
@@ -99,10 +96,10 @@ test "a no isn't left with someone who may never join, but a system with no answ
   play(() => {
     (team, sam_id) = (Team(), invitee("Sam"))
     team.cy.client.send(team.no("Cooling"))
-    giving = Server.handovers.hand_over(team.poll_id, "Cooling", Seen.of(2), sam_id)
+    giving = team.hand_over("Cooling", sam_id)
     expect team.cy.client.send(giving) fails e and e.message.contains("accepted their invitation")
 
-    team.cy.client.send(Server.handovers.hand_over(team.poll_id, "Pointing", Seen.of(1), sam_id))
+    team.cy.client.send(team.hand_over("Pointing", sam_id))
     expect team.board().stations.map(it => it.owner) == ["Bo", "Cy", "Sam", "Wen"]
   })
 }
@@ -129,7 +126,8 @@ test "a no outlasts a change of shift, until the new owner answers" with test_ta
     expect outlook(arriving) == ["No from Weather", "Weather (Wen) says no."]
     expect arriving.is_visible("Wen said no. That stands until you answer.")
     expect not leaving.is_visible("Yes for Weather")
-    expect team.dee.client.send(give(team, "Weather", team.cy)) fails e and e.kind is :forbidden
+    expect team.dee.client.send(team.hand_over("Weather", team.cy.id)) fails e
+      and e.kind is :forbidden
 
     team.bo.client.send(team.yes("Weather", "09:00", "10:00"))
     expect outlook(arriving)[0] == "All ready now"
@@ -161,12 +159,13 @@ test "no director takes a silent owner's system, but its owner can give it to on
   play(() => {
     (team, flo) = (Team(), person("Flo", is_director: true))
     refusal = "You can't take Weather yourself. Choose someone else, or ask Wen to hand it to you."
-    expect team.dee.client.send(give(team, "Weather", team.dee)) fails e and e.message == refusal
+    expect team.dee.client.send(team.hand_over("Weather", team.dee.id)) fails e
+      and e.message == refusal
     flo.client.send(Server.handovers.take_over(team.poll_id))
-    expect flo.client.send(give(team, "Weather", flo)) fails e and e.message == refusal
+    expect flo.client.send(team.hand_over("Weather", flo.id)) fails e and e.message == refusal
     expect team.station("Weather").owner == "Wen"
 
-    team.wen.client.send(give(team, "Weather", flo))
+    team.wen.client.send(team.hand_over("Weather", flo.id))
     expect team.station("Weather").owner == "Flo"
   })
 }
@@ -185,7 +184,7 @@ test "the form offers a system to the director only in its owner's hands" with t
 test "a replaced owner is named in the log, and told on their board" with test_tabs {
   play(() => {
     team = Team()
-    team.dee.client.send(give(team, "Weather", team.bo))
+    team.dee.client.send(team.hand_over("Weather", team.bo.id))
     kill()
     start([])
     line = copy team.cy.client.send(Server.poll_log.lines(team.poll_id))[0]
@@ -194,7 +193,7 @@ test "a replaced owner is named in the log, and told on their board" with test_t
     expect tab.texts(css(".moved")) == ["Dee moved Weather from you, and Bo has it now."]
     expect team.open_board(team.cy).count(css(".moved")) == 0
 
-    team.bo.client.send(give(team, "Weather", team.cy))
+    team.bo.client.send(team.hand_over("Weather", team.cy.id))
     wait(2s)
     expect tab.texts(css(".moved")) == ["Dee moved Weather from you, and Cy has it now."]
     team.dee.client.send(team.close(:scrubbed))
@@ -212,7 +211,7 @@ test "a replaced owner isn't told once they've had the system back" with test_ta
       (copy team.bo, copy team.wen, 0),
       (copy team.wen, copy team.cy, 0),
     ] {
-      giver.client.send(give(team, "Weather", to))
+      giver.client.send(team.hand_over("Weather", to.id))
       wait(2s)
       expect tab.count(css(".moved")) == told
     }
@@ -225,7 +224,8 @@ test "the log goes on naming a replaced invitee whose invitation is withdrawn" {
     id = dee.send(Server.setup.open("Attempt 1", "", [
       Assignment { name: "Weather", owner_id: sam_id },
     ]))
-    dee.send(Server.handovers.hand_over(id, "Weather", Seen.of(1), person("Bo").id))
+    bo = person("Bo")
+    dee.send(Team.seen_by(bo, id).hand_over("Weather", bo.id))
     dee.send(Server.people.withdraw(sam_id))
     expect dee.send(Server.poll_log.lines(id))[0].what == "Handed it from Sam to Bo."
   })

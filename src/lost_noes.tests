@@ -1,11 +1,9 @@
 // What an owner is told of a no that hasn't been saved.
-import calls { Seen }
 import test_tabs { BrowserTab, css, open_tab }
 import server/scenarios { wait }
 import ./account { sign_in_by_form }
 import ./main { play }
 import ./team { Team, ready_team }
-import ./handovers
 
 with scenarios, test_tabs
 
@@ -174,12 +172,7 @@ test "the warning outlasts the card, if the system is moved or the poll is close
     tab = team.open_board(team.wen)
     tab.set_network(:offline)
     tab.click("No for Weather")
-    team.dee.client.send(
-      each(
-        Server.handovers.hand_over(team.poll_id, "Weather", Seen.of(1), team.bo.id),
-        team.close(:scrubbed),
-      )
-    )
+    team.dee.client.send(each(team.hand_over("Weather", team.bo.id), team.close(:scrubbed)))
     tab.set_network(:ok)
     wait(40s)
     warning = "Your no for Weather isn't confirmed. Tell the director."

@@ -1,5 +1,5 @@
 // Names that could be blank, pass for another, or reorder the text around them.
-import calls { ExportCall, Seen }
+import calls { ExportCall }
 import test_tabs { BrowserTab, css }
 import server/scenarios { StoredRow, anonymous, checkpoint, stored_rows, wait }
 import ./account { mailed_code, signed_in }
@@ -8,7 +8,6 @@ import ./model { SystemName }
 import ./setup { Assignment }
 import ./state { UserName }
 import ./team { Person, Team, ready_team }
-import ./handovers
 import ./people
 import ./reset
 
@@ -73,7 +72,7 @@ fn joined_as(name: UserName, mailbox: Str, is_director: Bool = false) -> Person 
 test "a Hebrew name is welcome, and is drawn to the left of its yes's times" {
   play(() => {
     (team, dana) = (ready_team(launch_minutes: 20), joined_as("דנה", "dana"))
-    team.wen.client.send(Server.handovers.hand_over(team.poll_id, "Weather", Seen.of(5), dana.id))
+    team.wen.client.send(team.hand_over("Weather", dana.id))
     dana.client.send(team.yes("Weather", "08:30", "10:00"))
     tab = team.open_board(team.dee)
     expect tab.texts(css(".station:last-child .times")) == ["08:30 to 10:00"]
@@ -156,8 +155,8 @@ test "on every screen and in every refusal, a right-to-left name is kept apart f
     for call in [
       team.no(wind),
       team.go(),
-      Server.handovers.hand_over(id, wind, Seen.of(1), dee.id),
-      Server.handovers.hand_over(id, wind, Seen.of(1), wen.id),
+      team.hand_over(wind, dee.id),
+      team.hand_over(wind, wen.id),
       Server.setup.add_system(id, Assignment { name: wind, owner_id: bo.id }),
     ] {
       read_refusal(dee, call)
@@ -185,16 +184,12 @@ test "on every screen and in every refusal, a right-to-left name is kept apart f
     // A no that's handed over, and a system that's moved from a silent owner.
     wen.client.send(team.no(wind, "משבים"))
     for call in [stale_yes, stale_undo] { read_refusal(wen, call) }
-    read_refusal(dee, Server.handovers.hand_over(id, wind, Seen.of(1), bo.id))
-    wen.client.send(
-      Server.handovers.hand_over(id, wind, Seen.of(team.station(wind).revision), bo.id)
-    )
+    read_refusal(dee, team.hand_over(wind, bo.id))
+    wen.client.send(team.hand_over(wind, bo.id))
     dee.client.send(Server.setup.add_system(id, Assignment { name: cooling, owner_id: wen.id }))
     wait(2s)
     owner.set_network(:offline)
-    dee.client.send(
-      Server.handovers.hand_over(id, cooling, Seen.of(team.station(cooling).revision), bo.id)
-    )
+    dee.client.send(team.hand_over(cooling, bo.id))
     owner.click("No for {cooling}")
     owner.set_network(:ok)
     wait(10s)
@@ -205,7 +200,7 @@ test "on every screen and in every refusal, a right-to-left name is kept apart f
     office = dee.client.open_tab("/people")
     office.click("Change bo@example.com")
     read_dialog(office, "Disable", close: "Disable them")
-    read_refusal(dee, Server.handovers.hand_over(id, cooling, Seen.of(1), wen.id))
+    read_refusal(dee, team.hand_over(cooling, wen.id))
     read_screens(tabs + [office])
     dee.client.send(team.close(:scrubbed, "מחר"))
     read_screens(tabs)

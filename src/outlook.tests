@@ -1,10 +1,8 @@
 // What the panel at the top of a board says.
-import calls { Seen }
 import test_tabs { BrowserTab, css }
 import server/scenarios { becomes_true, move_clock, wait }
 import ../share/wording
 import ./account { signed_in }
-import ./handovers
 import ./main { play }
 import ./people
 import ./team { Team, at, ready_team }
@@ -121,9 +119,7 @@ test "a yes that had run out goes on saying so when its owner is disabled, and s
     expect dee.send(team.go()) fails e
       and e.message.starts_with("The go wasn't recorded: Batteries ran out at 09:45 and Weather")
 
-    seen = Seen.of(team.station("Batteries").revision)
-    expect dee.send(Server.handovers.hand_over(team.poll_id, "Batteries", seen, team.cy.id)) fails e
-      and e.kind is :forbidden
+    expect dee.send(team.hand_over("Batteries", team.cy.id)) fails e and e.kind is :forbidden
 
     for is_closed in [false, true] {
       if is_closed { dee.send(team.close(:scrubbed)) }

@@ -1,4 +1,3 @@
-import calls { Seen }
 import test_tabs { css }
 import server/scenarios { anonymous }
 import ./main { play }
@@ -15,7 +14,7 @@ test "the log tells the whole story, newest first" {
     (id, flo) = (team.poll_id, person("Flo", is_director: true).client)
     team.dee.client.send(team.go())
     team.wen.client.send(team.no("Weather", "Gusts"))
-    team.wen.client.send(Server.handovers.hand_over(id, "Weather", Seen.of(7), team.bo.id))
+    team.wen.client.send(team.hand_over("Weather", team.bo.id))
     flo.send(Server.handovers.take_over(id))
     flo.send(Server.setup.add_system(id, Assignment { name: "Telemetry", owner_id: team.dee.id }))
     flo.send(Server.people.set_disabled(team.cy.id, true))
@@ -63,7 +62,7 @@ test "a closed poll keeps an invitee's name, whatever becomes of their invitatio
   play(() => {
     (team, sam_id) = (Team(), invitee("Sam"))
     (dee, id) = (team.dee.client, team.poll_id)
-    dee.send(Server.handovers.hand_over(id, "Weather", Seen.of(1), sam_id))
+    dee.send(team.hand_over("Weather", sam_id))
     dee.send(team.close(:scrubbed))
     dee.send(Server.people.invite("Sam", "sam@example.com", :crew))
     if each(false, true) {

@@ -212,13 +212,10 @@ fn perform(team: Team, edit people: List<Person>, model: Model, action: Action) 
       is_accepted(people[Int(model.who(actor, post))], team.no(stations[Int(post)].name))
     :undo(actor, post) =>
       is_accepted(people[Int(model.who(actor, post))], team.undo(stations[Int(post)].name))
-    :hand_over(actor, post, to) => {
-      it = stations[Int(post)]
-      is_accepted(
-        people[Int(model.who(actor, post))],
-        Server.handovers.hand_over(id, it.name, Seen.of(it.revision), people[Int(to)].id),
-      )
-    }
+    :hand_over(actor, post, to) => is_accepted(
+      people[Int(model.who(actor, post))],
+      team.hand_over(stations[Int(post)].name, people[Int(to)].id),
+    )
     :go(actor) => is_accepted(people[Int(model.who(actor))], team.go())
     :set_length(actor, fives) =>
       is_accepted(people[Int(model.who(actor))], team.set_length(5 * fives))

@@ -1,7 +1,5 @@
-import calls { Seen }
 import test_tabs { css }
 import server/scenarios { anonymous, wait }
-import ./handovers
 import ./main { play }
 import ./people { invited }
 import ./setup { Assignment }
@@ -74,9 +72,7 @@ test "someone who is handed another's no is told that they're needed, until they
   play(() => {
     team = ready_team()
     team.wen.client.send(team.no("Weather"))
-    team.wen.client.send(
-      Server.handovers.hand_over(team.poll_id, "Weather", Seen.of(6), team.bo.id)
-    )
+    team.wen.client.send(team.hand_over("Weather", team.bo.id))
     (bo, wen) = (team.bo.client.open_tab("/"), team.wen.client.open_tab("/"))
     expect bo.texts(css(".poll > p")) == ["No from Weather", "Your answer is needed for Weather."]
     expect wen.texts(css(".poll > p")) == ["No from Weather"]

@@ -6,11 +6,10 @@ import ./account { signed_in }
 import ./main { play }
 import ./polls { Board }
 import ./setup { Assignment }
-import ./team { Person, at, person }
+import ./team { Person, Team, at, person }
 import ./answers
 import ./closing
 import ./decisions
-import ./handovers
 import ./people
 
 with scenarios
@@ -137,10 +136,8 @@ test "of a no and the director's moving its system, just one is saved" {
   play(() => {
     pair = Pair()
     bo = person("Bo")
-    (no, moving) = race(
-      pair.no(),
-      pair.directing(Server.handovers.hand_over(pair.id, "Weather", Seen.of(1), bo.id)),
-    )
+    handover = Team.seen_by(bo, pair.id).hand_over("Weather", bo.id)
+    (no, moving) = race(pair.no(), pair.directing(handover))
     station = copy pair.board().stations[0]
     if no == 200 {
       expect moving == 403 and station.owner == "Wen" and station.answer is :no

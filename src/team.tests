@@ -14,6 +14,7 @@ import ./answers
 import ./server_time
 import ./decisions
 import ./closing
+import ./handovers
 import ./poll_log
 
 pub data Person { client: TestClient, id: Text }
@@ -46,6 +47,12 @@ pub fn Team.new(launch_minutes: LaunchMinutes = 0) -> Team {
   Team { dee, bo, cy, wen, poll_id }
 }
 
+// For a scene that has its own people and poll, and only needs the calls below. `viewer` reads the
+// board for them.
+pub fn Team.seen_by(viewer: Person, poll_id: Str) -> Team {
+  Team { dee: viewer, bo: viewer, cy: viewer, wen: viewer, poll_id }
+}
+
 pub fn Team.board(self) -> Board { @dee.client.send(Server.polls.board(@poll_id)) }
 
 // What each of the log's lines says, newest first.
@@ -76,6 +83,10 @@ pub fn Team.no(self, system: Str, note: Str = "") -> ExportCall<()> {
 
 pub fn Team.undo(self, system: Str) -> ExportCall<()> {
   Server.answers.undo_no(@poll_id, system, Seen.of(@station(system).revision))
+}
+
+pub fn Team.hand_over(self, system: Str, to_id: Str) -> ExportCall<()> {
+  Server.handovers.hand_over(@poll_id, system, Seen.of(@station(system).revision), to_id)
 }
 
 pub fn Team.go(self) -> ExportCall<()> {

@@ -1,10 +1,9 @@
 // Taking back a no that was pressed by mistake.
-import calls { ExportCall, Seen }
+import calls { ExportCall }
 import server/scenarios { move_clock, power_loss, start }
 import ./account { signed_in }
 import ./main { play }
 import ./team { Person, Team, between }
-import ./handovers
 import ./people
 import ./poll_log
 
@@ -33,11 +32,6 @@ pub fn refusal(team: Team, sender: Person, call: ExportCall<()>) -> Text {
   }
 
   panic("it was accepted")
-}
-
-fn hand_over(team: Team, from: Person, to: Person) {
-  seen = Seen.of(team.station("Weather").revision)
-  from.client.send(Server.handovers.hand_over(team.poll_id, "Weather", seen, to.id))
 }
 
 test "Undo puts back the yes and its note, even after a power cut, and is logged" {
@@ -144,10 +138,10 @@ test "a handover ends the Undo, even if the system comes back" {
   play(() => {
     team = noted_team()
     team.wen.client.send(team.no("Weather"))
-    hand_over(team, team.wen, team.bo)
+    team.wen.client.send(team.hand_over("Weather", team.bo.id))
     if each(false, true) { team.bo.client.send(team.no("Weather")) }
     expect refusal(team, team.bo, team.undo("Weather")) == has_no_yes
-    hand_over(team, team.bo, team.wen)
+    team.bo.client.send(team.hand_over("Weather", team.wen.id))
     expect refusal(team, team.wen, team.undo("Weather")) == has_no_yes
   })
 }

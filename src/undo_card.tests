@@ -1,12 +1,10 @@
 // When an owner's card offers Undo, and what a press on it does.
-import calls { Seen }
 import test_tabs { BrowserTab, css }
 import server/scenarios { move_clock, wait }
 import ./main { play }
 import ./outlook { outlook }
 import ./team { Team, between }
 import ./undo { front, noted_team, refusal }
-import ./handovers
 
 with scenarios, test_tabs
 
@@ -105,9 +103,7 @@ test "there's none for a no that replaced no yes, or that was handed over" {
     wen.click("No for Weather")
     wen.reload()
     expect offers(wen) == ["09:00 to 09:50"]
-    team.wen.client.send(
-      Server.handovers.hand_over(team.poll_id, "Weather", Seen.of(4), team.bo.id)
-    )
+    team.wen.client.send(team.hand_over("Weather", team.bo.id))
     wait(2s)
     expect offers(wen).is_empty() and offers(bo).is_empty()
   })
