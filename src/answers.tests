@@ -2,6 +2,7 @@ import test_tabs { css, open_blank_tab }
 import server/scenarios { anonymous, power_loss, start, wait }
 import ./account { sign_in_by_form, signed_in }
 import ./main { play }
+import ./screens { cards }
 import ./team { Team, at, between, ready_team }
 import ./people
 
@@ -111,7 +112,7 @@ test "an owner says yes in UTC, having seen how it fits and what that is in thei
     tab.set_time_zone("Asia/Tokyo")
     tab.visit("/polls/{team.poll_id}")
     sign_in_by_form(tab, "wen", "a-password")
-    expect tab.texts(css(".answer p")) == ["Dee is asking whether you're ready."]
+    expect cards(tab) == ["Dee is asking whether you're ready."]
     tab.click("Yes for Weather")
     tab.click("In 1 h")
     tab.click("For 2 h")
@@ -125,7 +126,7 @@ test "an owner says yes in UTC, having seen how it fits and what that is in thei
     tab.click("Send yes")
     expect team.station("Weather").answer == between("09:30", "12:00")
     expect team.station("Weather").note == "Until the sea breeze"
-    expect tab.texts(css(".answer p")) == ["You said yes for 09:30 to 12:00."]
+    expect cards(tab) == ["You said yes for 09:30 to 12:00."]
   })
 }
 
@@ -203,10 +204,10 @@ test "an owner is warned before their yes runs out, and told when it has" with t
     team.skip_to("09:40")
     tab = team.open_board(team.bo)
     wait(500ms)
-    expect tab.texts(css(".answer p")) == ["Your yes runs out in 4 min 59 s."]
+    expect cards(tab) == ["Your yes runs out in 4 min 59 s."]
     team.skip_to("09:45")
     wait(6s)
-    expect tab.texts(css(".answer p")) == ["Your yes ran out at 09:45. Answer again."]
+    expect cards(tab) == ["Your yes ran out at 09:45. Answer again."]
   })
 }
 

@@ -5,6 +5,7 @@ import time
 import server/scenarios { move_clock, wait }
 import ../share/spans { Span }
 import ./main { play }
+import ./screens { expect_hold }
 import ./team { Team, at, between, ready_team }
 import ./answers
 
@@ -28,11 +29,8 @@ fn overnight() -> Span { Span { from: at("22:00") - 24h, until: at("12:00") } }
 
 fn until_tomorrow() -> Span { Span { from: at("09:00"), until: at("06:00") + 24h } }
 
-fn expect_hold(team: Team, headline: Str) {
-  for viewer in [copy team.dee, copy team.bo, copy team.wen] {
-    screen = team.open_board(viewer)
-    expect screen.has_text(css(".alarm"), "Hold.") and screen.is_visible(headline)
-  }
+fn boards_of(team: Team) -> List<BrowserTab> {
+  [team.open_board(team.dee), team.open_board(team.bo), team.open_board(team.wen)]
 }
 
 test "a start that's typed over yesterday's is today's, and withdraws the go" {
@@ -45,7 +43,7 @@ test "a start that's typed over yesterday's is today's, and withdraws the go" {
     expect tab.is_visible("This yes withdraws the go.")
     tab.click("Send yes")
     expect team.station("Batteries").answer == between("10:30", "12:00")
-    expect_hold(team, "No shared window")
+    expect_hold(boards_of(team), "No shared window")
   })
 }
 
@@ -87,7 +85,7 @@ test "an end that's typed over tomorrow's is today's, and withdraws the go" {
     tab.type("Good until", "09:30")
     tab.click("Send yes")
     expect team.station("Batteries").answer == between("09:00", "09:30")
-    expect_hold(team, "Window too short")
+    expect_hold(boards_of(team), "Window too short")
   })
 }
 

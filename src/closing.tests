@@ -1,7 +1,7 @@
 import test_tabs { css }
 import server/scenarios
 import ./main { play }
-import ./outlook { outlook }
+import ./screens { close_by_form, outlook }
 import ./team { Team, person, ready_team }
 
 with scenarios
@@ -66,19 +66,6 @@ test "a launch is recorded, and its board stays as it was at the close" with tes
     expect crew.texts(css(".standing")) == ["Ready", "Ready", "Ready", "Ready"]
     expect not crew.is_visible("No for Batteries") and not director.is_visible("Close the poll…")
   })
-}
-
-// Closes the poll as launched by its form. Returns what that said of the go, and what the summary
-// says of it at 15:00.
-pub fn close_by_form(team: Team, clock: Str) -> (List<Text>, Text) {
-  team.skip_to(clock)
-  tab = team.open_board(team.dee)
-  tab.click("Close the poll…")
-  warnings = tab.texts(css("dialog .alert"))
-  tab.click("Launched")
-  tab.click("Close it")
-  team.skip_to("15:00")
-  (warnings, copy outlook(tab)[2])
 }
 
 test "closing says when a go ran out, even if a yes has come since" with test_tabs {

@@ -2,7 +2,7 @@ import test_tabs { BrowserTab, css }
 import server/scenarios { anonymous, kill, start, wait }
 import ./account { signed_in }
 import ./main { play }
-import ./outlook { outlook }
+import ./screens { outlook }
 import ./team { Team, person, ready_team }
 import ./people
 

@@ -2,8 +2,8 @@ import test_tabs { css }
 import server/scenarios { kill, start, wait }
 import ./account { signed_in }
 import ./main { play }
-import ./outlook { outlook }
 import ./poll_log
+import ./screens { outlook }
 import ./setup { Assignment }
 import ./team { Team, person, ready_team }
 import ./people { invitee }

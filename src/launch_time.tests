@@ -2,7 +2,7 @@
 import test_tabs { css }
 import server/scenarios { move_clock, stored_rows, wait }
 import ./main { play }
-import ./outlook { outlook }
+import ./screens { outlook }
 import ./team { at, ready_team }
 
 with scenarios

@@ -3,14 +3,14 @@ import test_tabs { BrowserTab, css, open_tab }
 import server/scenarios { wait }
 import ./account { sign_in_by_form }
 import ./main { play }
+import ./screens { cards, expect_hold }
 import ./team { Team, ready_team }
 
 with scenarios, test_tabs
 
 const being_sent = "Your no is being sent. If this lasts, tell the director."
 const not_confirmed = "Your no isn't confirmed. Press No again, or tell the director."
-
-fn cards(tab: BrowserTab) -> List<Text> { tab.texts(css(".answer p")) }
+const said_no = "You said no. That stands until you answer again."
 
 // Presses No while offline, and comes back online once the page has given up.
 fn lose_no(tab: BrowserTab, system: Str) {
@@ -37,7 +37,7 @@ test "a no that's lost is flagged on its card, until it's sent again" {
 
     tab.click("No for Weather")
     wait(2s)
-    expect cards(tab) == ["You said no. That stands until you answer again."]
+    expect cards(tab) == [said_no]
     expect tab.has_text(css(".alarm"), "Hold.") and director.has_text(css(".alarm"), "Hold.")
   })
 }
@@ -96,14 +96,6 @@ test "a reason stays in its field until it's saved" {
   })
 }
 
-// Whether each screen calls a hold for Wen's no, and her card says just that she said it.
-fn expect_hold(wen: BrowserTab, others: [BrowserTab]) {
-  expect cards(wen) == ["You said no. That stands until you answer again."]
-  for screen in [wen] + others {
-    expect screen.has_text(css(".alarm"), "Hold.") and screen.is_visible("No from Weather")
-  }
-}
-
 // The first word of each line that has been logged since everyone said yes, oldest first.
 fn story(team: Team) -> List<Text> {
   team.log().reversed()[5..].map(line => Text(line.cut(' ').0))
@@ -126,7 +118,8 @@ test "a press while an undone no is still being sent saves another" {
     phone.click("No for Weather")
     wait(1m)
     expect story(team) == ["No.", "Undid", "Recorded", "No."]
-    expect_hold(phone, [laptop, director])
+    expect cards(phone) == [said_no]
+    expect_hold([phone, laptop, director], "No from Weather")
   })
 }
 
@@ -145,7 +138,8 @@ test "so does one press after an outage, once the same device has lifted the fir
     tab.click("No for Weather")
     wait(2s)
     expect story(team) == ["No.", if is_undone { "Undid" } else { "Yes," }, "Recorded", "No."]
-    expect_hold(tab, [director])
+    expect cards(tab) == [said_no]
+    expect_hold([tab, director], "No from Weather")
   })
 }
 
@@ -162,7 +156,7 @@ test "a no that's saved is never flagged, even for a moment" {
       },
     )
 
-    expect cards(tab) == ["You said no. That stands until you answer again."]
+    expect cards(tab) == [said_no]
   })
 }
 

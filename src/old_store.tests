@@ -3,15 +3,13 @@ import gzip
 import test_tabs { css }
 import server/scenarios { kill, move_clock, start, write_file }
 import ./account { signed_in }
-import ./closing { close_by_form }
 import ./main { play }
-import ./outlook { outlook }
 import ./people
 import ./poll_log
 import ./polls
+import ./screens { close_by_form, last_go, outlook }
 import ./setup { Assignment }
 import ./team { Person, Team }
-import ./timeline { last_go }
 
 with scenarios, test_tabs
 

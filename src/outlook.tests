@@ -5,15 +5,10 @@ import ../share/wording
 import ./account { signed_in }
 import ./main { play }
 import ./people
+import ./screens { cards, outlook }
 import ./team { Team, at, ready_team }
 
 with scenarios, test_tabs
-
-// Returns the headline, and then the details, once the page has caught up.
-pub fn outlook(tab: BrowserTab) -> List<Text> {
-  wait(6s)
-  tab.texts(css(".verdict h2, .verdict li"))
-}
 
 test "the board follows the answers as they come in" {
   play(() => {
@@ -97,7 +92,7 @@ test "a yes that was ended by disabling its owner is told apart from no answer" 
 
     team.dee.client.send(Server.people.set_disabled(team.cy.id, false))
     cy = signed_in("Cy")
-    expect cy.open_tab("/polls/{team.poll_id}").texts(css(".answer p")) == [
+    expect cards(cy.open_tab("/polls/{team.poll_id}")) == [
       "Your yes ended when your account was disabled. Answer again.",
       "Dee is asking whether you're ready.",
     ]

@@ -2,8 +2,8 @@
 import test_tabs { BrowserTab, css }
 import server/scenarios { move_clock, wait }
 import ./main { play }
-import ./outlook { outlook }
-import ./team { Person, Team, ready_team }
+import ./screens { cards, outlook }
+import ./team { Team, ready_team }
 
 with scenarios, test_tabs
 
@@ -94,24 +94,23 @@ test "no yes is short while a go stands, until one is cut back to its due end" {
   })
 }
 
-fn cards(team: Team, owner: Person) -> List<Text> { team.open_board(owner).texts(css(".answer p")) }
-
 test "the card of each short yes gives the end needed, and no other does" {
   play(() => {
     team = ready_team(launch_minutes: 45)
     move_clock(30s)
     for owner in [copy team.bo, copy team.wen] {
-      expect cards(team, owner) == ["Your yes is too short. It needs to last until 10:06."]
+      expect cards(team.open_board(owner))
+        == ["Your yes is too short. It needs to last until 10:06."]
     }
 
-    expect cards(team, team.cy)
+    expect cards(team.open_board(team.cy))
       == ["You said yes for 09:10 to 11:00.", "You said yes for 09:05 to 10:30."]
     team.skip_to("09:40")
     move_clock(500ms)
-    expect cards(team, team.bo)
+    expect cards(team.open_board(team.bo))
       == ["Your yes runs out in 4 min 59 s. It needs to last until 10:26."]
     team.skip_to("09:45")
-    expect cards(team, team.bo) == ["Your yes ran out at 09:45. Answer again."]
+    expect cards(team.open_board(team.bo)) == ["Your yes ran out at 09:45. Answer again."]
   })
 }
 
@@ -119,11 +118,13 @@ test "a card gives the end needed whatever the headline, unless the length is 0"
   play(() => {
     team = late_team()
     team.wen.client.send(team.no("Weather"))
-    expect cards(team, team.bo) == ["Your yes is too short. It needs to last until 09:46."]
+    expect cards(team.open_board(team.bo))
+      == ["Your yes is too short. It needs to last until 09:46."]
     team.wen.client.send(team.yes("Weather", "10:00", "11:00"))
-    expect cards(team, team.bo) == ["Your yes is too short. It needs to last until 10:21."]
+    expect cards(team.open_board(team.bo))
+      == ["Your yes is too short. It needs to last until 10:21."]
     team.dee.client.send(team.set_length(0))
-    expect cards(team, team.bo) == ["You said yes for 09:00 to 09:45."]
+    expect cards(team.open_board(team.bo)) == ["You said yes for 09:00 to 09:45."]
   })
 }
 
@@ -132,8 +133,9 @@ test "no card says that its yes is short while a go stands" {
     team = ready_team(launch_minutes: 20)
     team.dee.client.send(team.go())
     team.skip_to("09:30")
-    expect cards(team, team.bo) == ["You said yes for 09:00 to 09:45."]
+    expect cards(team.open_board(team.bo)) == ["You said yes for 09:00 to 09:45."]
     team.wen.client.send(team.no("Weather"))
-    expect cards(team, team.bo) == ["Your yes is too short. It needs to last until 09:51."]
+    expect cards(team.open_board(team.bo))
+      == ["Your yes is too short. It needs to last until 09:51."]
   })
 }

@@ -105,12 +105,23 @@ pub fn Team.open_next(self) -> ExportCall<Text> {
   Server.setup.open("Attempt 2", "", [Assignment { name: "Weather", owner_id: @wen.id }])
 }
 
+// Returns why the call is refused, having checked that it saved and logged nothing.
+pub fn Team.refusal(self, sender: Person, call: ExportCall<()>) -> Text {
+  (stations, log) = (@board().stations, @log())
+  sender.client.send(call) catch e {
+    expect @board().stations == stations and @log() == log
+    return e.message
+  }
+
+  panic("it was accepted")
+}
+
 // Has every owner say yes. The window is then 09:10 to 09:45, between Cooling and Batteries.
-pub fn Team.say_yes(self) {
+pub fn Team.say_yes(self, weather_note: Str = "") {
   @bo.client.send(@yes("Batteries", "09:00", "09:45"))
   @cy.client.send(@yes("Cooling", "09:10", "11:00"))
   @cy.client.send(@yes("Pointing", "09:05", "10:30"))
-  @wen.client.send(@yes("Weather", "08:30", "10:00"))
+  @wen.client.send(@yes("Weather", "08:30", "10:00", weather_note))
 }
 
 pub fn Team.open_board(self, viewer: Person) -> BrowserTab {
@@ -123,9 +134,14 @@ pub fn Team.skip_to(self, clock: Str) {
 }
 
 // Returns a team for whom it's 09:20, and all are ready until 09:45.
-pub fn ready_team(launch_minutes: LaunchMinutes = 0) -> Team {
+pub fn ready_team(launch_minutes: LaunchMinutes = 0, weather_note: Str = "") -> Team {
   team = Team(launch_minutes: launch_minutes)
-  team.say_yes()
+  team.say_yes(weather_note: weather_note)
   team.skip_to("09:20")
   team
 }
+
+pub const front = "Front due at ten"
+
+// Returns a ready team, for whom a launch takes 20 minutes and Wen's yes has that note.
+pub fn noted_team() -> Team { ready_team(launch_minutes: 20, weather_note: front) }

@@ -2,6 +2,7 @@
 import test_tabs { BrowserTab, css }
 import server/scenarios { wait }
 import ./main { play }
+import ./screens { last_go }
 import ./team { Team, ready_team }
 
 with scenarios, test_tabs
@@ -133,16 +134,6 @@ test "the last go's launch is drawn up to its due end, which moves only while th
 
     expect read_off(tab, ".deadline-mark", tick: 30) == [(35, 35)]
   })
-}
-
-// Returns the tone in which both the go's mark and its row are drawn, and what the row says.
-pub fn last_go(tab: BrowserTab) -> (Str, List<Text>) {
-  wait(6s)
-  tone = ["primary", "neutral"].first_where(it => {
-    tab.count(css(":is(.go-mark, .launch).tone-{it}")) == 2
-  })
-
-  (tone else "mixed", tab.texts(css(".launch p")))
 }
 
 const as_recorded = "At 09:20:00 · launch up to 09:40:00"

@@ -1,38 +1,14 @@
 // Taking back a no that was pressed by mistake.
-import calls { ExportCall }
 import server/scenarios { move_clock, power_loss, start }
 import ./account { signed_in }
 import ./main { play }
-import ./team { Person, Team, between }
+import ./team { Person, Team, between, front, noted_team }
 import ./people
 import ./poll_log
 
 with scenarios
 
-pub const front = "Front due at ten"
 const has_no_yes = "The no stands, because Undo has no yes of yours to put back."
-
-// It's 09:20, a launch takes 20 minutes, everyone is ready, and Wen's yes has a note.
-pub fn noted_team() -> Team {
-  team = Team(launch_minutes: 20)
-  team.bo.client.send(team.yes("Batteries", "09:00", "09:45"))
-  team.cy.client.send(team.yes("Cooling", "09:10", "11:00"))
-  team.cy.client.send(team.yes("Pointing", "09:05", "10:30"))
-  team.wen.client.send(team.yes("Weather", "08:30", "10:00", front))
-  team.skip_to("09:20")
-  team
-}
-
-// Returns why the call is refused, having checked that it saved and logged nothing.
-pub fn refusal(team: Team, sender: Person, call: ExportCall<()>) -> Text {
-  (stations, log) = (team.board().stations, team.log())
-  sender.client.send(call) catch e {
-    expect team.board().stations == stations and team.log() == log
-    return e.message
-  }
-
-  panic("it was accepted")
-}
 
 test "Undo puts back the yes and its note, even after a power cut, and is logged" {
   play(() => {
@@ -48,7 +24,7 @@ test "Undo puts back the yes and its note, even after a power cut, and is logged
     line = copy team.bo.client.send(Server.poll_log.lines(team.poll_id))[0]
     expect [line.author, line.system, line.what, line.note]
       == ["Wen", "Weather", "Undid the no. Yes, 08:30 to 10:00.", front]
-    expect refusal(team, team.wen, team.undo("Weather"))
+    expect team.refusal(team.wen, team.undo("Weather"))
       == "There's nothing to undo, because the answer for Weather isn't a no."
   })
 }
@@ -59,7 +35,7 @@ test "a no that replaced no yes has no Undo, and each that does has five minutes
     wen = team.wen.client
     team.skip_to("09:20")
     wen.send(team.no("Weather"))
-    expect refusal(team, team.wen, team.undo("Weather")) == has_no_yes
+    expect team.refusal(team.wen, team.undo("Weather")) == has_no_yes
 
     team.skip_to("09:21")
     wen.send(team.yes("Weather", "09:00", "09:50"))
@@ -92,7 +68,7 @@ test "a yes that had run out before the no doesn't come back" {
     team = noted_team()
     team.skip_to("09:50")
     team.bo.client.send(team.no("Batteries"))
-    expect refusal(team, team.bo, team.undo("Batteries"))
+    expect team.refusal(team.bo, team.undo("Batteries"))
       == "The no stands, because the yes that it replaced ran out at 09:45."
   })
 }
@@ -107,7 +83,7 @@ test "only its owner undoes a no, and only while the poll is open" {
     }
 
     team.dee.client.send(team.close(:scrubbed))
-    expect refusal(team, team.wen, team.undo("Weather")).ends_with("closed as scrubbed.")
+    expect team.refusal(team.wen, team.undo("Weather")).ends_with("closed as scrubbed.")
   })
 }
 
@@ -118,7 +94,7 @@ test "an Undo that was held up can't lift a no that its sender hadn't seen" {
     late_undo = team.undo("Weather")
     if each(false, true) { team.wen.client.send(team.undo("Weather")) }
     team.wen.client.send(team.no("Weather", "Gusts, for real"))
-    expect refusal(team, team.wen, late_undo).starts_with("Weather changed while your Undo")
+    expect team.refusal(team.wen, late_undo).starts_with("Weather changed while your Undo")
   })
 }
 
@@ -140,9 +116,9 @@ test "a handover ends the Undo, even if the system comes back" {
     team.wen.client.send(team.no("Weather"))
     team.wen.client.send(team.hand_over("Weather", team.bo.id))
     if each(false, true) { team.bo.client.send(team.no("Weather")) }
-    expect refusal(team, team.bo, team.undo("Weather")) == has_no_yes
+    expect team.refusal(team.bo, team.undo("Weather")) == has_no_yes
     team.bo.client.send(team.hand_over("Weather", team.wen.id))
-    expect refusal(team, team.wen, team.undo("Weather")) == has_no_yes
+    expect team.refusal(team.wen, team.undo("Weather")) == has_no_yes
   })
 }
 
@@ -160,7 +136,7 @@ test "disabling an owner ends the yes behind their no too, which is logged if it
     station = team.station("Weather")
     expect station.answer is :no and station.note == "Gusts" and team.log()[0] == newest
     wen = Person { ..team.wen, client: signed_in("wen") }
-    expect refusal(team, wen, team.undo("Weather")).starts_with("The no stands")
+    expect team.refusal(wen, team.undo("Weather")).starts_with("The no stands")
   })
 }
 

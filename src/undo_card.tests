@@ -2,9 +2,8 @@
 import test_tabs { BrowserTab, css }
 import server/scenarios { move_clock, wait }
 import ./main { play }
-import ./outlook { outlook }
-import ./team { Team, between }
-import ./undo { front, noted_team, refusal }
+import ./screens { cards, outlook }
+import ./team { Team, between, front, noted_team }
 
 with scenarios, test_tabs
 
@@ -61,7 +60,7 @@ test "another No, or a reason, neither restarts the five minutes nor changes the
     } else {
       wait(1100ms)  // The first no was saved a moment after 09:20:00.
       expect offers(tab).is_empty()
-      expect refusal(team, team.wen, team.undo("Weather"))
+      expect team.refusal(team.wen, team.undo("Weather"))
         == "The no stands, because the five minutes for undoing it ended at 09:25:00."
     }
   })
@@ -86,7 +85,7 @@ test "Undo puts back a yes that's too short, but not one that has run out" {
       ]
     } else {
       expect offers(tab).is_empty()
-      expect refusal(team, team.bo, team.undo("Batteries"))
+      expect team.refusal(team.bo, team.undo("Batteries"))
         == "The no stands, because the yes that it replaced ran out at 09:45."
     }
   })
@@ -154,6 +153,6 @@ test "Undo stays beside the warning for a later no that was lost, and ends that 
     expect tab.has_text(css(".answer p"), "isn't confirmed") and offers(tab) == ["08:30 to 10:00"]
     tab.click(css(".undo"))
     wait(2s)
-    expect tab.texts(css(".answer p")) == ["You said yes for 08:30 to 10:00."]
+    expect cards(tab) == ["You said yes for 08:30 to 10:00."]
   })
 }
