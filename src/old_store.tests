@@ -13,50 +13,30 @@ import ./team { Person, Team }
 
 with scenarios, test_tabs
 
-type OldStore = four_polls | second_go | odd_names
-
-// `four_polls` has the layout in saved/0002. Dee recorded a go in each poll at 09:20:
+// This has the layout in saved/0002. Dee recorded a go in each poll at 09:20:
 // - Attempt 1 was closed as launched at 09:50, after its go had run out.
 // - Attempt 2 was closed as launched at 09:20, after Wen's no.
 // - Attempt 3 is open. Wen said no, and handed Weather to Bo.
 // - Attempt 4 is open, with the answers of `Team.say_yes`.
-const empty_journal: [u8] = embed "old_store/state.0"
-const journal: [u8] = embed "old_store/state.1.gz"
-const journal_end: [u8] = embed "old_store/state.end"
-const repeats: [u8] = embed "old_store/state.repeats"
+const four_polls = embed "old_store/"
 
-// `second_go` has the layout in saved/0004, and one open poll. Its first go ran out at 09:45. At
+// This has the layout in saved/0004, and one open poll. Its first go ran out at 09:45. At
 // 09:46 Bo said yes until 11:00, and Dee recorded another, which runs out with Weather at 10:00.
-const later_empty_journal: [u8] = embed "old_store_0004/state.0"
-const later_journal: [u8] = embed "old_store_0004/state.1.gz"
-const later_repeats: [u8] = embed "old_store_0004/state.repeats"
+const second_go = embed "old_store_0004/"
 
-// `odd_names` has the layout in saved/0006, from before names were checked for odd characters:
+// This has the layout in saved/0006, from before names were checked for odd characters:
 // - Attempt 1 was scrubbed after Bo's disabling had struck his yes, which had already run out.
 // - Attempt 2 is open. Wen owns its first two systems, and an invitee with an odd name the third.
-const odd_empty_journal: [u8] = embed "old_store_0006/state.0"
-const odd_journal: [u8] = embed "old_store_0006/state.1.gz"
-const odd_repeats: [u8] = embed "old_store_0006/state.repeats"
+const odd_names = embed "old_store_0006/"
 
-// Restarts the server on that data at 09:50, and returns the team of each poll, oldest first.
-fn old_polls(store: OldStore = :four_polls) -> List<Team> {
+// Restarts the server on these files at 09:50, and returns the team of each poll, oldest first.
+fn old_polls(store: [(Str, [u8])] = four_polls) -> List<Team> {
   kill()
-  match store {
-    :four_polls => {
-      write_file("data/state.0", empty_journal)
-      write_file("data/state.1", gzip.decompress(journal, max_output: 100_000))
-      write_file("data/state.end", journal_end)
-      write_file("data/state.repeats", repeats)
-    }
-    :second_go => {
-      write_file("data/state.0", later_empty_journal)
-      write_file("data/state.1", gzip.decompress(later_journal, max_output: 100_000))
-      write_file("data/state.repeats", later_repeats)
-    }
-    :odd_names => {
-      write_file("data/state.0", odd_empty_journal)
-      write_file("data/state.1", gzip.decompress(odd_journal, max_output: 100_000))
-      write_file("data/state.repeats", odd_repeats)
+  for (name, bytes) in store {
+    if name.strip_suffix(".gz") is some(unzipped) {
+      write_file("data/{unzipped}", gzip.decompress(bytes, max_output: 100_000))
+    } else {
+      write_file("data/{name}", bytes)
     }
   }
 
@@ -135,7 +115,7 @@ test "a poll that's closed now says that its old go had ended, and when if that'
 
 test "a go from before there were launch lengths still stands, and its log keeps its words" {
   play(() => {
-    team = copy old_polls(store: :second_go)[0]
+    team = copy old_polls(store: second_go)[0]
     expect team.board().launch_minutes == 0
     expect outlook(team.open_board(team.cy))
       == ["Go for launch", "Dee recorded the go at 09:46:00.", "First to run out: Weather."]
@@ -160,7 +140,7 @@ test "a no from before there was Undo has none, but a yes from then can be put b
 
 test "a closed poll in which a spent yes was struck keeps its words" {
   play(() => {
-    team = copy old_polls(store: :odd_names)[0]
+    team = copy old_polls(store: odd_names)[0]
     expect team.open_board(team.cy).texts(css(".station:first-child .bar"))
       == ["Yes ended when its owner was disabled"]
   })
@@ -168,7 +148,7 @@ test "a closed poll in which a spent yes was struck keeps its words" {
 
 test "names that would be refused today keep working" {
   play(() => {
-    team = copy old_polls(store: :odd_names)[1]
+    team = copy old_polls(store: odd_names)[1]
     team.open_board(team.wen).click(css(".answer:first-child .no"))
     team.wen.client.send(team.yes("Sun\nshade", "09:00", "11:00"))
     expect team.station("Weather\u{2800}").answer is :no and team.log()[0] == "Yes, 09:00 to 11:00."
