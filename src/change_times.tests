@@ -1,5 +1,4 @@
 // Which day a time is saved on, when an owner changes a yes.
-import calls { Seen }
 import test_tabs { BrowserTab, css }
 import time
 import server/scenarios { move_clock, wait }
@@ -7,7 +6,6 @@ import ../share/spans { Span }
 import ./main { play }
 import ./screens { expect_hold }
 import ./team { Team, at, between, ready_team }
-import ./answers
 
 with scenarios, test_tabs
 
@@ -15,10 +13,7 @@ const has_passed = "The end has passed, so this yes can't be saved. Check its ti
 
 // Gives Bo this yes, and opens his form for changing it.
 fn change_times(team: Team, yes: Span, has_go: Bool = true) -> BrowserTab {
-  seen = Seen.of(team.station("Batteries").revision)
-  team.bo.client.send(
-    Server.answers.say_yes(team.poll_id, "Batteries", seen, yes.from, yes.until, "")
-  )
+  team.bo.client.send(team.yes_for("Batteries", yes))
   if has_go { team.dee.client.send(team.go()) }
   tab = team.open_board(team.bo)
   tab.click("Change times for Batteries")

@@ -1,8 +1,9 @@
 // A go needs time for its launch. Here that takes 20 minutes, and Batteries runs out at 09:45.
 import test_tabs { css }
 import server/scenarios { move_clock, stored_rows, wait }
+import ../share/spans { Span }
 import ./main { play }
-import ./screens { outlook }
+import ./screens { expect_hold, last_go, outlook }
 import ./team { at, ready_team }
 
 with scenarios
@@ -144,5 +145,25 @@ test "a go gives its due end, which moves with the length, and stands past it" w
 
     team.skip_to("09:45")
     expect outlook(tab)[0] == "Batteries ran out" and tab.has_text(css(".alarm"), "Hold.")
+  })
+}
+
+test "a go whose launch crosses midnight gives the day of each time that needs one" with test_tabs {
+  play(() => {
+    team = ready_team(launch_minutes: 20)
+    team.skip_to("23:50")
+    overnight = Span { from: at("23:30"), until: at("00:30") + 24h }
+    team.bo.client.send(team.yes_for("Batteries", overnight))
+    for system in ["Cooling", "Pointing"] { team.cy.client.send(team.yes_for(system, overnight)) }
+    team.wen.client.send(team.yes_for("Weather", overnight))
+    team.dee.client.send(team.go())
+    expect team.log()[0]
+      == "Recorded a go, in the window 23:30 to Mar 2 00:30. The launch is due to end at Mar 2 00:10:00."
+
+    move_clock(45m)
+    tab = team.open_board(team.dee)
+    expect_hold([tab], "4 systems ran out")
+    expect last_go(tab).1
+      == ["At Mar 1 23:50:00 · launch up to 00:10:00", "It ran out on Mar 2 at 00:30"]
   })
 }

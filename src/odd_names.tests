@@ -15,6 +15,7 @@ with scenarios, test_tabs
 
 const has_blank = "A name can't have a blank Braille character (U+2800)."
 const has_break = "A name can't have a line break."
+const has_control = "A name can't have a tab or another control character."
 const has_direction = "A name can't have a character that changes the direction of text."
 
 fn everything_saved() -> List<List<StoredRow>> {
@@ -26,6 +27,7 @@ test "a person's name that could mislead is refused with its reason" {
     ("Wen\u{2800}", has_blank),
     ("\u{202e}neW", has_direction),
     ("Wen\nB", has_break),
+    ("Sam\tB", has_control),
   )
   play(() => {
     dee = Team().dee.client

@@ -5,7 +5,7 @@ import ../share/wording
 import ./account { signed_in }
 import ./main { play }
 import ./people
-import ./screens { cards, outlook }
+import ./screens { cards, expect_hold, last_go, outlook }
 import ./team { Team, at, ready_team }
 
 with scenarios, test_tabs
@@ -52,6 +52,47 @@ test "the window opens and shuts as time passes" {
     wait(2s)
     expect tab.texts(css(".verdict h2, .verdict li"))
       == ["Batteries ran out", "Batteries (Bo) ran out at 09:45."]
+  })
+}
+
+test "systems that tie are all named, as first to run out or as last to be ready" {
+  play(() => {
+    team = ready_team(launch_minutes: 20)
+    tab = team.open_board(team.dee)
+    team.wen.client.send(team.yes("Weather", "08:30", "09:45"))
+    expect outlook(tab) == [
+      "All ready now",
+      "The window is 09:10 to 09:45 (35 min).",
+      "A go must be recorded before 09:25.",
+      "First to run out: Batteries and Weather.",
+    ]
+
+    team.cy.client.send(team.yes("Cooling", "09:24", "11:00"))
+    team.cy.client.send(team.yes("Pointing", "09:24", "10:30"))
+    expect outlook(tab) == [
+      "All ready at 09:24",
+      "The window is 09:24 to 09:45 (21 min).",
+      "A go must be recorded before 09:25.",
+      "Last to be ready: Cooling and Pointing.",
+    ]
+  })
+}
+
+test "the headline names three noes and counts four, and they're given in the poll's order" {
+  play(() => {
+    team = ready_team(launch_minutes: 20)
+    tab = team.open_board(team.dee)
+    for system in ["Pointing", "Cooling"] { team.cy.client.send(team.no(system)) }
+    team.bo.client.send(team.no("Batteries"))
+    expect outlook(tab)[0] == "No from Batteries, Cooling and Pointing"
+    team.wen.client.send(team.no("Weather"))
+    expect outlook(tab) == [
+      "No from 4 systems",
+      "Batteries (Bo) says no.",
+      "Cooling (Cy) says no.",
+      "Pointing (Cy) says no.",
+      "Weather (Wen) says no.",
+    ]
   })
 }
 
@@ -137,6 +178,41 @@ test "a disabling ends only the yeses that have time left" {
       "Weather (Wen) ran out at 10:00.",
       "The yes for Cooling (Cy) ended when its owner was disabled.",
     ]
+  })
+}
+
+test "disabling the owner of two yeses calls a hold, with one line on the board and in the log" {
+  play(() => {
+    team = ready_team(launch_minutes: 20)
+    team.dee.client.send(team.go())
+    (tab, earlier_log) = (team.open_board(team.dee), team.log())
+    team.skip_to("09:22")
+    team.dee.client.send(Server.people.set_disabled(team.cy.id, true))
+    expect outlook(tab)[1..] == [
+      "The yeses for Cooling (Cy) and Pointing (Cy) ended when their owners were disabled.",
+      "So far, the yeses share 09:00 to 09:45.",
+    ]
+    expect_hold([tab], "Waiting for Cooling and Pointing")
+    expect team.log()[0]
+      == "Disabled Cy's account, which ends their yeses. The earlier go is withdrawn."
+    expect team.log()[1..] == earlier_log
+  })
+}
+
+test "once a go has run out, only a disabling that ends a yes is logged, and it says so" {
+  play(() => {
+    team = ready_team(launch_minutes: 20)
+    team.dee.client.send(team.go())
+    earlier_log = team.log()
+    team.skip_to("09:50")
+    team.dee.client.send(Server.people.set_disabled(team.bo.id, true))
+    expect team.log() == earlier_log
+    team.dee.client.send(Server.people.set_disabled(team.wen.id, true))
+    expect team.log()[0]
+      == "Disabled Wen's account, which ends their yeses. The earlier go had run out at 09:45."
+
+    tab = team.open_board(team.dee)
+    expect outlook(tab)[0] == "Batteries ran out" and last_go(tab).1[1] == "It ran out at 09:45"
   })
 }
 

@@ -5,6 +5,7 @@ import ./main { play }
 import ./people
 import ./reset
 import ./roles { Role }
+import ./team { ready_team }
 
 // Returns someone whom the admin has invited, and their account's id.
 pub fn invited(name: Str, role: Role = :crew) -> (TestClient, Text) {
@@ -80,6 +81,16 @@ test "two people can't have the same name, but one can be invited again" with sc
     expect admin.send(Server.people.invite("sam", "other@example.com", :crew)) fails e
       and e.message.contains("has that name")
     expect admin.send(Server.people.list()).size == 2
+  })
+}
+
+test "withdrawing an invitation frees a name that no poll has" with scenarios {
+  play(() => {
+    dee = ready_team(launch_minutes: 20).dee.client
+    dee.send(Server.people.withdraw(invitee("Sam")))
+    dee.send(Server.people.invite("Sam", "other@example.com", :crew))
+    sams = dee.send(Server.people.list()).filter(it => it.name == "Sam")
+    expect sams.map(it => it.email) == ["other@example.com"]
   })
 }
 

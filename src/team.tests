@@ -73,8 +73,12 @@ pub fn between(from: Str, until: Str) -> Answer { :yes(Span { from: at(from), un
 
 // These make the calls that a page would, if it were up to date.
 pub fn Team.yes(self, system: Str, from: Str, until: Str, note: Str = "") -> ExportCall<()> {
+  @yes_for(system, Span { from: at(from), until: at(until) }, note)
+}
+
+pub fn Team.yes_for(self, system: Str, span: Span, note: Str = "") -> ExportCall<()> {
   seen = Seen.of(@station(system).revision)
-  Server.answers.say_yes(@poll_id, system, seen, at(from), at(until), note)
+  Server.answers.say_yes(@poll_id, system, seen, span.from, span.until, note)
 }
 
 pub fn Team.no(self, system: Str, note: Str = "") -> ExportCall<()> {
