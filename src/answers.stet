@@ -241,7 +241,7 @@ pub fn strike_yeses(edit db: State, tx: Tx, owner_id: Str) {
 
     invariant every other: Text {
       identical(db.polls.row(other), polls_before.row(other))
-        or poll_rules.keeps_spent_yeses(
+        or poll_rules.keeps_yeses_that_ran_out(
           polls_before.row(other),
           db.polls.row(other),
           tx.user_id,

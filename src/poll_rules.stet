@@ -1,15 +1,16 @@
 // How a poll may change. `State.rules` holds every change to these. They're written apart from the
-// mutations, so that one slip can't change both.
+// mutations, so that one slip can't change both. They're grouped as the files in rules/ are.
+//
+// In each rule, `previous` is none for a poll that's being opened, and `next` for one that's being
+// removed.
 import server/saved_state { Tx }
 import ../share/go_ends { GoEnd }
 import ./model { Entry, Go, Poll, System }
 
-// In each rule, `previous` is none for a poll that's being opened, and `next` for one that's being
-// removed.
-pub fn drops_nothing(previous: Poll?, next: Poll?) -> Bool {
-  earlier = previous else return true
-  later = next else return false
-  earlier.systems.all((name, _) => later.systems.has(name))
+// ## Polls
+
+pub fn has_rightful_director(previous: Poll?, next: Poll?, user_id: Str, may_direct: Bool) -> Bool {
+  next?.director_id == previous?.director_id or (may_direct and next?.director_id == user_id)
 }
 
 // With no systems, "everyone is ready" would be true of nobody.
@@ -18,8 +19,10 @@ pub fn has_systems(previous: Poll?, next: Poll?) -> Bool {
   1 <= size <= 40 or size == previous?.systems.size
 }
 
-pub fn has_rightful_director(previous: Poll?, next: Poll?, user_id: Str, may_direct: Bool) -> Bool {
-  next?.director_id == previous?.director_id or (may_direct and next?.director_id == user_id)
+pub fn drops_nothing(previous: Poll?, next: Poll?) -> Bool {
+  earlier = previous else return true
+  later = next else return false
+  earlier.systems.all((name, _) => later.systems.has(name))
 }
 
 pub fn has_rightful_length(previous: Poll?, next: Poll?, user_id: Str, may_direct: Bool) -> Bool {
@@ -27,8 +30,18 @@ pub fn has_rightful_length(previous: Poll?, next: Poll?, user_id: Str, may_direc
   later.launch_minutes == earlier.launch_minutes or (may_direct and earlier.director_id == user_id)
 }
 
+pub fn is_rightly_closed(previous: Poll?, next: Poll?, user_id: Str, may_direct: Bool) -> Bool {
+  if previous?.closing is not none { return false }
+  closing = next?.closing else return true
+  may_direct
+    and previous?.director_id == user_id
+    and (closing.outcome is :scrubbed or previous?.go is not none)
+}
+
+// ## Answers
+
 // A reply that appears, or takes another's place, is from whoever owned the system beforehand. A no
-// can only be replaced, and the next rule says who may take a yes off the board.
+// can only be replaced, and `strikes_rightly` says who may take a yes off the board.
 pub fn only_owners_answer(previous: Poll?, next: Poll?, user_id: Str) -> Bool {
   later = next else return true
   later.systems.all((name, system) => {
@@ -37,18 +50,6 @@ pub fn only_owners_answer(previous: Poll?, next: Poll?, user_id: Str) -> Bool {
     reply = system.reply else return earlier.answer() is :yes(_)
     earlier.owner_id == user_id and reply.author_id == user_id
   })
-}
-
-// Only its log entry tells an Undo from a new yes. log_rules.stet says which yes a no remembers,
-// and that the entry's yes is the one that's saved.
-pub fn undoes_rightly(entry: Entry, previous: Poll?) -> Bool {
-  :undid_no(name, span, note) = entry.event else return true
-  system = system_in(previous, name) else return false
-  replaced = system.replaced else return false
-  system.answer() is :no
-    and (span, note) == (replaced.span, replaced.note)
-    and entry.at < replaced.no_at + 5m
-    and entry.at < span.until
 }
 
 pub fn strikes_rightly(previous: Poll?, next: Poll?, tx: Tx) -> Bool {
@@ -62,7 +63,7 @@ pub fn strikes_rightly(previous: Poll?, next: Poll?, tx: Tx) -> Bool {
 }
 
 // A yes that has run out ended by itself, and the board mustn't come to give another reason.
-pub fn keeps_spent_yeses(previous: Poll?, next: Poll?, user_id: Str, now: Moment) -> Bool {
+pub fn keeps_yeses_that_ran_out(previous: Poll?, next: Poll?, user_id: Str, now: Moment) -> Bool {
   earlier = previous else return true
   earlier.systems.all((name, system) => {
     until = end_of_yes(system) else return true
@@ -73,6 +74,8 @@ pub fn keeps_spent_yeses(previous: Poll?, next: Poll?, user_id: Str, now: Moment
         and kept.is_struck == system.is_struck)
   })
 }
+
+// ## Handovers
 
 // A system that gets a new owner doesn't bring a yes along.
 pub fn has_rightful_owners(previous: Poll?, next: Poll?, user_id: Str, may_direct: Bool) -> Bool {
@@ -115,6 +118,8 @@ pub fn forgets_no_answer(previous: Poll?, next: Poll?, user_id: Str) -> Bool {
 }
 
 fn is_spoken_for(system: System) -> Bool { system.reply is not none or system.is_struck }
+
+// ## Goes
 
 pub fn has_rightful_go(
   previous: Poll?,
@@ -189,6 +194,12 @@ pub fn closes_with_end_of_go(previous: Poll?, next: Poll?, now: Moment) -> Bool 
   }
 }
 
+fn is_inside_every_span(poll: Poll, now: Moment) -> Bool {
+  poll.systems.size > 0 and poll.systems.all((_, system) => {
+    system.reply is some(reply) and reply.answer is :yes(span) and span.from <= now < span.until
+  })
+}
+
 fn has_run_out(poll: Poll, now: Moment) -> Bool {
   poll.systems.any((_, system) => end_of_yes(system) is some(until) and until <= now)
 }
@@ -200,22 +211,24 @@ fn is_first_end(end: GoEnd?, poll: Poll) -> Bool {
     and not poll.systems.any((_, system) => end_of_yes(system) is some(until) and until < at)
 }
 
+// ## Undo
+
+// Only its log entry tells an Undo from a new yes. log_rules.stet says which yes a no remembers,
+// and that the entry's yes is the one that's saved.
+pub fn undoes_rightly(entry: Entry, previous: Poll?) -> Bool {
+  :undid_no(name, span, note) = entry.event else return true
+  system = system_in(previous, name) else return false
+  replaced = system.replaced else return false
+  system.answer() is :no
+    and (span, note) == (replaced.span, replaced.note)
+    and entry.at < replaced.no_at + 5m
+    and entry.at < span.until
+}
+
+// ## Helpers for several subjects
+
 fn end_of_yes(system: System) -> Moment? {
   if system.reply?.answer is some(:yes(span)) { span.until } else { none }
-}
-
-pub fn is_rightly_closed(previous: Poll?, next: Poll?, user_id: Str, may_direct: Bool) -> Bool {
-  if previous?.closing is not none { return false }
-  closing = next?.closing else return true
-  may_direct
-    and previous?.director_id == user_id
-    and (closing.outcome is :scrubbed or previous?.go is not none)
-}
-
-fn is_inside_every_span(poll: Poll, now: Moment) -> Bool {
-  poll.systems.size > 0 and poll.systems.all((_, system) => {
-    system.reply is some(reply) and reply.answer is :yes(span) and span.from <= now < span.until
-  })
 }
 
 fn system_in(poll: Poll?, name: Str) -> System? { (try poll).systems.get(name) }

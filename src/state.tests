@@ -5,6 +5,7 @@ import ../share/launches { LaunchMinutes }
 import ../share/readiness { Answer }
 import ../share/spans { Span }
 import ./model { Closing, Go, Note, Reply, System }
+import ./poll_rules
 
 pub const nine = Moment.epoch() + 9h
 
@@ -492,6 +493,6 @@ test "only its owner replaces a yes that has run out" {
   start = with_weather(yes_for(nine - 1h, until))
   var struck = copy start
   struck.systems["Weather"] = System { owner_id: "wen", is_struck: true }
-  expect poll_rules.keeps_spent_yeses(start, struck, "dee", nine) == is_kept
-  expect poll_rules.keeps_spent_yeses(start, struck, "wen", nine)
+  expect poll_rules.keeps_yeses_that_ran_out(start, struck, "dee", nine) == is_kept
+  expect poll_rules.keeps_yeses_that_ran_out(start, struck, "wen", nine)
 }
