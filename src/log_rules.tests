@@ -1,6 +1,6 @@
 // Each of these changes is one that its user may make, and is logged as something else.
 import ./model { Event, Reply }
-import ./state {
+import ./rules/samples {
   nine, reply_by, sample_poll, stopped_by, this_hour, with_slip, with_weather, yes_for,
 }
 

@@ -171,8 +171,7 @@ pub State is saved_state.Stored {
     proved require only_changes_are_logged
 
     // ## Undo
-    // Only its entry tells an Undo from a new yes, so this follows the rules that keep entries
-    // true.
+    // Only its entry tells an Undo from a new yes, so this follows the log's rules.
     undo.check(before, after, edit tx)
   }
 }
