@@ -49,14 +49,19 @@ pub fn tx_for(user_id: Str) -> saved_state.Tx {
   saved_state.fake_tx(user_id, nine, role.rank())
 }
 
-// Returns the name of the rule that stops this edit, or "" if none does.
+// Returns the name of the rule that stops this change, or "" if none does.
+pub fn first_broken(before: State, after: State, edit tx: saved_state.Tx) -> Text {
+  saved_state.run_rules(before, after, edit tx)
+  if tx.broken_rule is some(rule) { "{rule.text()}" } else { "" }
+}
+
+// The same, for this user's edit to a store that has one poll.
 pub fn broken_by(user_id: Str, start: Poll = sample_poll(), make_edit: fn(edit State)) -> Text {
   var before = empty_state()
   before.record(tx_for("dee"), "1", start, :opened)
   var after = copy before, tx = tx_for(user_id)
   make_edit(edit after)
-  saved_state.run_rules(before, after, edit tx)
-  if tx.broken_rule is some(rule) { "{rule.text()}" } else { "" }
+  first_broken(before, after, edit tx)
 }
 
 // The same, for an edit to the poll that's logged as `event`. The log's rules follow those for what
