@@ -7,9 +7,12 @@ import ../../share/spans { Span }
 import ../../share/wording
 import ../../src/answers
 import ../../src/polls { Board, Station }
+import ./board_answers { answers_of }
 import ./clock
+import ./go_state
 import ./noes
-import ./verdict { Tone }
+import ./tones { Tone }
+import ./verdict
 import ./yes_dialog { YesDialog }
 
 // An owner is warned this long before their yes runs out.
@@ -30,10 +33,10 @@ fn prompt(board: Board, station: Station, now: Moment) -> (Text, Tone) {
 }
 
 fn prompt_for_yes(board: Board, span: Span, now: Moment) -> (Text, Tone) {
-  needed = if verdict.window_of_go(board, now) is none {
-    readiness.end_needed(span, verdict.answers_of(board.stations), board.launch_minutes, now)
-  } else {
+  needed = if go_state.stands(board, now) {
     none
+  } else {
+    readiness.end_needed(span, answers_of(board.stations), board.launch_minutes, now)
   }
 
   advice = verdict.advice(needed, board.launch_minutes, now)

@@ -1,10 +1,10 @@
 // The form with which the director closes a poll.
 import calls
 import widgets/dialog
-import ../../share/go_ends
 import ../../src/closing
 import ../../src/polls { Board }
 import ./clock
+import ./go_state
 import ./layout { Field }
 import ./verdict
 
@@ -20,9 +20,7 @@ pub view CloseDialog(board: Board, on.close) {
     >
       <h2>"Close the poll"</h2>
       <p class="muted">"Nobody can answer after this, and it can't be reopened."</p>
-      if board.go is some(go)
-          and go_ends.find(go.saved_end, verdict.answers_of(board.stations), clock.now)
-            is some(end) {
+      if board.go is some(go) and go_state.how_it_ended(board, clock.now) is some(end) {
         <p class="alert warning">{verdict.describe_go(go, end)}</p>
       }
       <fieldset name="outcome">

@@ -3,31 +3,19 @@ import calls { Seen }
 import icons { Icon }
 import widgets/dialog
 import ../../share/launches { LaunchMinutes }
-import ../../share/readiness
 import ../../share/spans { Span }
 import ../../share/wording
 import ../../src/decisions
 import ../../src/polls { Board }
 import ./clock
-import ./verdict
-
-// Returns the window in which the director can record a go now, if they can.
-fn offered_window(board: Board, now: Moment) -> Span? {
-  claim (result is not none)
-    == (board.go?.is_withdrawn != false
-      and verdict.allows_go(board.stations, board.launch_minutes, now))
-
-  if verdict.window_of_go(board, now) is not none { return none }
-  outlook = readiness.outlook(verdict.answers_of(board.stations), board.launch_minutes, now)
-  if outlook is :open(window) { window } else { none }
-}
+import ./go_state
 
 // What the director is asked to confirm, as it was when they pressed the button.
 data Question { revision: Int, window: Span, minutes: LaunchMinutes }
 
 pub view GoButton(board: Board) {
   var asked: Question? = none
-  live offered = offered_window(board, clock.now)
+  live offered = go_state.offered_window(board, clock.now)
 
   fn record() {
     revision = @asked?.revision else return

@@ -7,6 +7,7 @@ import ./clock { ConnectionWarning }
 import ./crew_dialogs { HandOverDialog }
 import ./director_tools { DirectorTools }
 import ./go_button { GoButton }
+import ./go_state
 import ./launch_length { LaunchLength }
 import ./layout { Shell }
 import ./log_table { LogTable }
@@ -71,7 +72,7 @@ view Briefing(text: Str) {
 view OpenBoard(board: Board) {
   var handing_over: Text? = none
   live outcome = verdict.of_board(board, clock.now, clock.is_live)
-  live needs_go = board.go is none or @outcome.alarm is not none
+  live needs_go = not go_state.stands(board, clock.now)
 
   <VerdictPanel verdict={@outcome}>
     if board.is_mine and @needs_go { <GoButton board={board}/> }

@@ -7,7 +7,10 @@ import ../../share/spans { Span }
 import ../../share/wording
 import ../../src/polls { Board, RecordedGo, Station }
 import ./axis { Axis, Zoom, tick_label }
-import ./verdict { Tone, answers_of }
+import ./board_answers { answers_of }
+import ./go_state
+import ./tones { Tone }
+import ./verdict
 
 pub table look_of(standing: Standing, is_struck: Bool) -> (Str, Tone) {
   :unanswered | true  => ("Yes ended", :warning)
@@ -36,12 +39,6 @@ fn marks_to_fit(board: Board) -> List<Moment> {
   if board.closing is not none and board.go is some(go) { [go.at, go.due_end] } else { [] }
 }
 
-// How the last go has ended, in the words of the closing form or of a closed poll's summary.
-fn end_to_tell(board: Board, go: RecordedGo, now: Moment) -> GoEnd? {
-  if board.closing is some(closing) { return verdict.end_told_by(closing, go) }
-  go_ends.find(go.saved_end, answers_of(board.stations), now)
-}
-
 pub view Timeline(board: Board, now: Moment, now_label: Str = "Now", on.hand_over: Text) {
   var zoom = Zoom.fit
   live axis = Axis(
@@ -51,8 +48,8 @@ pub view Timeline(board: Board, now: Moment, now_label: Str = "Now", on.hand_ove
     marks: marks_to_fit(board),
   )
   live band = band_of(board.stations)
-  live deadline = verdict.deadline(board, now)
-  live go_tone: Tone = if verdict.window_of_go(board, now) is none { :neutral } else { :primary }
+  live deadline = go_state.deadline(board, now)
+  live go_tone: Tone = if go_state.stands(board, now) { :primary } else { :neutral }
 
   <section class="card timeline" aria-label="Timeline">
     <div class="line ruler">
@@ -92,7 +89,7 @@ pub view Timeline(board: Board, now: Moment, now_label: Str = "Now", on.hand_ove
       if board.go is some(go) {
         <LaunchLine
           go={go}
-          end={end_to_tell(board, go, now)}
+          end={go_state.how_it_ended(board, now)}
           tone={@go_tone}
           axis={@axis}
           now={now}

@@ -3,18 +3,19 @@ import time
 import ../../share/direction { isolated }
 import ../../share/go_ends { GoEnd }
 import ../../share/launches { LaunchMinutes }
-import ../../share/readiness { Answer, Outlook, Standing }
+import ../../share/readiness { Standing }
 import ../../share/spans { Span }
 import ../../share/wording { clock, listed }
 import ../../src/polls { Board, Ending, RecordedGo, Station }
+import ./board_answers { allows_go, answers_of, are_all_ready, are_ready_until }
+import ./go_state
+import ./tones { Tone }
 
 // A screen asks for its board every 5 seconds, so this lets it miss two.
 const max_age = 15s
 
 // More lines than this about yeses that end too early would push the timeline off the screen.
 const max_early_ends = 5
-
-pub type Tone = neutral | primary | success | warning | danger
 
 pub data Countdown { label: Text, until: Moment }
 
@@ -30,57 +31,6 @@ pub data Verdict {
 
 pub fn Verdict.tone_when(self, is_live: Bool) -> Tone {
   if is_live { @tone } else { :neutral }
-}
-
-pub fn answers_of(stations: [Station]) -> List<Answer> { stations.map(station => station.answer) }
-
-spec fn are_all_ready(stations: [Station], moment: Moment) -> Bool {
-  stations.size > 0
-    and every it in stations { it.answer is :yes(span) and span.from <= moment < span.until }
-}
-
-pub spec fn allows_go(stations: [Station], minutes: LaunchMinutes, moment: Moment) -> Bool {
-  stations.size > 0 and every it in stations {
-    it.answer is :yes(span) and span.from <= moment and moment + 1m * minutes < span.until
-  }
-}
-
-// Whether everyone is ready from `now` right up to `end`, and no longer.
-spec fn are_ready_until(stations: [Station], now: Moment, end: Moment) -> Bool {
-  every moment: Moment {
-    if now <= moment { are_all_ready(stations, moment) == (moment < end) }
-  }
-}
-
-// Returns the window, while a go stands in it.
-pub fn window_of_go(board: Board, now: Moment) -> Span? {
-  claim (result is not none)
-    == (board.go?.is_withdrawn == false and are_all_ready(board.stations, now))
-
-  window = try readiness.window(answers_of(board.stations))
-  if board.go?.is_withdrawn == false and window.holds_at(now) { window } else { none }
-}
-
-// Returns the time before which a go has to be recorded, while none stands and one is possible.
-pub fn deadline(board: Board, now: Moment) -> Moment? {
-  spec stations = board.stations
-  spec minutes = board.launch_minutes
-  spec go_stands = board.go?.is_withdrawn == false and are_all_ready(stations, now)
-  claim (result is not none)
-    == (board.closing is none
-      and not go_stands
-      and any moment: Moment { now <= moment and allows_go(stations, minutes, moment) })
-  claim if result is some(limit) {
-    every moment: Moment {
-      allows_go(stations, minutes, moment) == (are_all_ready(stations, moment) and moment < limit)
-    }
-  }
-
-  if board.closing is not none or window_of_go(board, now) is not none { return none }
-  match readiness.outlook(answers_of(board.stations), board.launch_minutes, now) {
-    :opens_later(window) | :open(window) => launches.deadline(window, board.launch_minutes)
-    else => none
-  }
 }
 
 // `is_live` says whether the server has lately confirmed `now`.
@@ -106,7 +56,7 @@ pub fn of_board(board: Board, now: Moment, is_live: Bool) -> Verdict {
   plain = of_stations(board.stations, board.launch_minutes, now)
   go = board.go else return plain
   when = wording.to_the_second(go.at)
-  if window_of_go(board, now) is some(window) {
+  if go_state.standing_window(board, now) is some(window) {
     if not is_live or now - board.as_of > max_age {
       return Verdict {
         tone: :warning,
@@ -145,17 +95,15 @@ fn of_closing(board: Board, closing: Ending) -> Verdict {
   var details: List<Text> = [
     "{isolated(board.director)} closed the poll on {wording.day(closing.at)} at {wording.to_the_second(closing.at)}.",
   ]
-  if board.go is some(go) { details.push(describe_go(go, end_told_by(closing, go))) }
+  if board.go is some(go) {
+    details.push(describe_go(go, go_state.how_it_ended(board, closing.at)))
+  }
+
   if not closing.note.is_blank() { details.push("“{isolated(closing.note)}”") }
   match closing.outcome {
     :launched => Verdict { tone: :primary, headline: "Launched", details }
     :scrubbed => Verdict { tone: :neutral, headline: "Scrubbed", details }
   }
-}
-
-// A poll that an earlier build closed has no `go_end`, even if its go was withdrawn.
-pub fn end_told_by(closing: Ending, go: RecordedGo) -> GoEnd? {
-  if go.is_withdrawn { go.saved_end } else { closing.go_end }
 }
 
 pub fn describe_go(go: RecordedGo, end: GoEnd?) -> Text {

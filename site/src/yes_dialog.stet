@@ -9,6 +9,7 @@ import ../../share/wording
 import ../../src/answers
 import ../../src/polls { Board, RecordedGo, Station }
 import ./clock
+import ./go_state
 import ./typed_time { Day, TypedTime }
 import ./verdict
 import ./verdict_panel { FoldedLines }
@@ -140,8 +141,7 @@ fn with_yes(board: Board, name: Str, span: Span, now: Moment) -> Board {
   })
 
   go = board.go else return Board { ..board, stations }
-  is_kept =
-    verdict.window_of_go(board, now) is not none and span.holds_at(now) and go.due_end < span.until
+  is_kept = go_state.stands(board, now) and span.holds_at(now) and go.due_end < span.until
   Board { ..board, stations, go: RecordedGo { ..go, is_withdrawn: not is_kept } }
 }
 
@@ -153,7 +153,8 @@ view Preview(board: Board, name: Str, span: Span) {
     "in {wording.length(span.from - clock.now)}"
   }
 
-  live outcome = verdict.of_board(with_yes(board, name, span, clock.now), clock.now, clock.is_live)
+  live changed = with_yes(board, name, span, clock.now)
+  live outcome = verdict.of_board(@changed, clock.now, clock.is_live)
 
   <p>
     "Your yes is for {wording.from_to(span, clock.now)} UTC ({wording.length(span.length())}), starting {@wait}."
@@ -162,7 +163,7 @@ view Preview(board: Board, name: Str, span: Span) {
     }
   </p>
   <p class="outcome tone-{@outcome.tone.name}">"The board will say: {@outcome.headline}"</p>
-  if @outcome.alarm is not none and verdict.window_of_go(board, clock.now) is not none {
+  if go_state.stands(board, clock.now) and not go_state.stands(@changed, clock.now) {
     <p class="outcome tone-danger">"This yes withdraws the go."</p>
   }
   if not @outcome.details.is_empty() { <p class="muted">{@outcome.details.join(" ")}</p> }
