@@ -130,7 +130,9 @@ fn by_eight_hour_rule(hour: Int, near: Moment) -> Moment {
   tries.first_where(it => it >= near - 8h) else never
 }
 
-// The times that the ticket's rule gives, for a form that was opened on `yes`.
+// A plain model of README.md's rule for Change times, in a form that was opened on `yes`. Of the
+// day that it opened with and the 8-hour rule's, a retyped start takes the later and an end the
+// earlier.
 fn meant(yes: Span, now: Moment, start: Entry, end: Entry) -> (Moment, Moment) {
   from = if start.picked is some(day) {
     at_hour(day, start.hour)

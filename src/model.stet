@@ -41,8 +41,8 @@ pub fn System.answer(self) -> Answer { @reply?.answer else :unanswered }
 // A struck yes is off the board, but its owner has still spoken.
 pub fn System.is_silent(self) -> Bool { @reply is none and not @is_struck }
 
-// A yes that has run out doesn't count.
-pub fn System.has_yes_from(self, person_id: Str, now: Moment) -> Bool {
+// A yes is unexpired until it runs out, even if it hasn't begun.
+pub fn System.has_unexpired_yes_from(self, person_id: Str, now: Moment) -> Bool {
   @owner_id == person_id and @answer().lasts_beyond(now)
 }
 
@@ -142,21 +142,25 @@ pub fn Poll.set_launch_minutes(edit self, minutes: LaunchMinutes, now: Moment) {
 pub fn Poll.strike_yeses(edit self, owner_id: Str, now: Moment) {
   @withdraw_go(@go_end(now), now)
   struck = System { owner_id, revision: @revision + 1, is_struck: true }
-  @systems = without_yeses(@systems, struck, now)
+  @systems = without_unexpired_yeses(@systems, struck, now)
 }
 
-// `struck` takes the place of a system that has a yes from its owner. Their no stands, but can no
-// longer be undone.
-fn System.without_yes(self, struck: System, now: Moment) -> System {
-  if @has_yes_from(struck.owner_id, now) { return struck }
+// `struck` takes the place of a system that has an unexpired yes from its owner. Their no stands,
+// but can no longer be undone.
+fn System.without_unexpired_yes(self, struck: System, now: Moment) -> System {
+  if @has_unexpired_yes_from(struck.owner_id, now) { return struck }
   if not @has_undo_for(struck.owner_id, now) { return self }
   System { ..self, revision: struck.revision, replaced: none }
 }
 
-fn without_yeses(systems: Map<Text, System>, struck: System, now: Moment) -> Map<Text, System> {
+fn without_unexpired_yeses(
+  systems: Map<Text, System>,
+  struck: System,
+  now: Moment,
+) -> Map<Text, System> {
   claim result.size == systems.size
   claim every name: Text {
-    result.get(name) == systems.get(name)?.without_yes(struck, now)
+    result.get(name) == systems.get(name)?.without_unexpired_yes(struck, now)
   }
 
   var kept = copy systems
@@ -166,11 +170,11 @@ fn without_yeses(systems: Map<Text, System>, struck: System, now: Moment) -> Map
         == if _rest.has(other) {
           systems.get(other)
         } else {
-          systems.get(other)?.without_yes(struck, now)
+          systems.get(other)?.without_unexpired_yes(struck, now)
         }
     }
 
-    kept[name] = system.without_yes(struck, now)
+    kept[name] = system.without_unexpired_yes(struck, now)
   }
 
   kept

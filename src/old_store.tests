@@ -138,7 +138,7 @@ test "a no from before there was Undo has none, but a yes from then can be put b
   })
 }
 
-test "a closed poll in which a spent yes was struck keeps its words" {
+test "a closed poll in which a yes was struck after it had run out keeps its words" {
   play(() => {
     team = copy old_polls(store: odd_names)[0]
     expect team.open_board(team.cy).texts(css(".station:first-child .bar"))

@@ -1,4 +1,4 @@
-// What the panel at the top of a board says.
+// What a board's outlook says.
 import test_tabs { BrowserTab, css }
 import server/scenarios { becomes_true, move_clock, wait }
 import ../share/wording

@@ -15,11 +15,11 @@ import ../share/direction { isolated }
 import ./account
 import ./account { UserName }
 import ./account_mail
-import ./answers
-import ./lookalikes
+import ./name_checks
 import ./roles
 import ./roles { Role }
 import ./state { database, State }
+import ./strikes
 
 // If the role went to whoever joined first, a stranger could take over a new server. If no admin
 // can sign in, a new ADMIN_EMAIL adds another, who can then disable the old ones.
@@ -34,7 +34,7 @@ pub fn add_first_admin() {
     Role.admin.rank(),
     (draft, admin) => {
       // This is only checked here, since an admin who was added earlier may still have such a name.
-      if lookalikes.fault(name) is not none {
+      if name_checks.fault(name) is not none {
         fail config.invalid("ADMIN_NAME", "leave out line breaks, U+2800 and control characters")
       }
 
@@ -92,9 +92,9 @@ data Invitation { name: UserName, email: Text, role: Role }
 Invitation is backend.Change {
   fn save(self, staff: Staff, edit db: State, edit tx: Tx) {
     if @role is not :crew { roles.check_at_least(staff.role, :admin) }
-    if lookalikes.key(@name).is_empty() { fail calls.invalid("Enter their name.", field: "name") }
+    if name_checks.key(@name).is_empty() { fail calls.invalid("Enter their name.", field: "name") }
     member = password_reset.invite(edit tx, @email, members.as_staff(staff), database)
-    if db.names.get(member.id) != @name { lookalikes.check_new(@name) }
+    if db.names.get(member.id) != @name { name_checks.check_new(@name) }
     members.set_role(edit tx, member.id, @role.rank(), members.as_staff(staff), database)
     if is_name_taken(db, @name, member.id) {
       fail calls.invalid(
@@ -119,7 +119,7 @@ Invitation is backend.Change {
 // Owners are chosen by name, and the log goes by name, so no two people may look alike.
 fn is_name_taken(db: State, name: Str, member_id: Str) -> Bool {
   for row in db.names.all() {
-    if row.key() != member_id and lookalikes.key(row.value()) == lookalikes.key(name) {
+    if row.key() != member_id and name_checks.key(row.value()) == name_checks.key(name) {
       return true
     }
   }
@@ -156,9 +156,11 @@ export mutation set_disabled(
 // A claim in main.stet makes this the only way to disable anyone.
 fn disable(staff: Staff, edit db: State, edit tx: Tx, id: Str) {
   claim if succeeds {
-    every poll_id: Text { answers.has_no_yes_from(db.polls.row(poll_id), id, tx.now) }
+    every poll_id: Text {
+      strikes.has_no_unexpired_yes_from(db.polls.row(poll_id), id, tx.now)
+    }
   }
 
   members.disable(edit tx, id, members.as_staff(staff), database)
-  answers.strike_yeses(edit db, tx, id)
+  strikes.strike_yeses(edit db, tx, id)
 }

@@ -7,7 +7,7 @@ import ../share/launches { LaunchMinutes }
 import ../share/wording
 import ./access
 import ./account
-import ./lookalikes
+import ./name_checks
 import ./model { Note, Poll, System, SystemName, Title }
 import ./state { database, State }
 
@@ -87,14 +87,14 @@ export mutation add_system(user: User, edit db: State, edit tx: Tx, id: Text, sy
 fn new_name(poll: Poll, typed: Str, field: Str = "name") -> Text {
   claim if succeeds { not poll.systems.has(result) }
 
-  lookalikes.check_new(typed, field: field)
+  name_checks.check_new(typed, field: field)
   name = Text(unicode.trim(typed))
-  looks_taken = poll.systems.any((other, _) => lookalikes.key(other) == lookalikes.key(name))
+  looks_taken = poll.systems.any((other, _) => name_checks.key(other) == name_checks.key(name))
   if poll.systems.has(name) or looks_taken {
     fail calls.invalid("This poll already has a system called {isolated(name)}.", field: field)
   }
 
-  if lookalikes.key(name).is_empty() { fail calls.invalid("Name the system.", field: field) }
+  if name_checks.key(name).is_empty() { fail calls.invalid("Name the system.", field: field) }
   if poll.systems.size >= max_systems {
     fail calls.invalid("A poll can have at most {max_systems} systems.")
   }

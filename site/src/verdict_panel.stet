@@ -1,4 +1,4 @@
-// The panel at the top of a board, which has to be readable from across a room.
+// The panel with a board's outlook, which has to be readable from across a room.
 import icons { Icon }
 import ../../share/wording
 import ./clock

@@ -1,7 +1,7 @@
 // The rules for the names of people and systems. These are checked as the server runs, and aren't
 // proved.
 import server/saved_state { Tx }
-import ../lookalikes
+import ../name_checks
 import ../state { State }
 
 pub fn check(before: State, after: State, edit tx: Tx, may_direct: Bool) {
@@ -11,22 +11,22 @@ pub fn check(before: State, after: State, edit tx: Tx, may_direct: Bool) {
 
   names_differ = after.names.all_new_values(
     before.names,
-    name => lookalikes.key(name),
+    name => name_checks.key(name),
     key => {
-      after.names.all().values().count(other => lookalikes.key(other) == key) == 1
+      after.names.all().values().count(other => name_checks.key(other) == key) == 1
     },
   )
 
   tx.guard_rule("no two people have the same name", names_differ)
 
   plain_people = after.names.all_changes(before.names, (_, previous, next) => {
-    previous == next or lookalikes.fault(next else "") is none
+    previous == next or name_checks.fault(next else "") is none
   })
 
   plain_systems = after.polls.all_changes(before.polls, (_, previous, next) => {
     poll = next else return true
     poll.systems.all(
-      (name, _) => previous?.systems.has(name) == true or lookalikes.fault(name) is none
+      (name, _) => previous?.systems.has(name) == true or name_checks.fault(name) is none
     )
   })
 

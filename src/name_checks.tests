@@ -25,7 +25,7 @@ test "a name's key is just its words, however they're spaced or padded" (
 
 expect key("Zoe\u{308}") == key("Zoë") and key("Zoë") != key("Zoe")
 
-test "a name is at fault for just the characters that the ticket lists, wherever they are" {
+test "a name is at fault for just U+2800, line breaks and controls, wherever they are" {
   for code in 0..0x11_0000 {
     char = Char.of(code) else continue
     is_listed = unicode.category(char) is :control | :line_separator | :paragraph_separator

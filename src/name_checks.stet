@@ -1,4 +1,5 @@
-// Boards and logs go by name, so two names that look the same have to count as one.
+// Boards and logs go by name. So two names that look the same count as one, and a new name is
+// refused if it has a blank, a line break or a control character that could disguise it.
 import calls
 import unicode
 
