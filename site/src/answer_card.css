@@ -21,11 +21,13 @@ h2 small { color: var(--muted-foreground); font-size: inherit; font-weight: 400 
 .reason { display: grid; grid-template-columns: 1fr auto; gap: 0.5rem; align-items: start }
 .reason input { width: 100% }
 
+/* Compact */
 @media (max-width: 44rem), (max-height: 40rem) {
   .answer { padding: 0.5rem 0.75rem }
   h2 { font-size: 1rem; line-height: 1.2 }
 }
 
+/* Narrow, or sideways, where a card has half of the window and so is narrow up to 72rem. */
 @media (max-width: 44rem), (max-height: 34rem) and (max-width: 72rem) {
   .choices { flex-basis: 100%; grid-template-columns: 1fr 1fr }
 }

@@ -9,6 +9,7 @@ svg { width: min(100%, 28rem); margin-top: 1rem }
 .shared { fill: #4cd08d }
 main { place-self: center; width: min(100%, 27rem); padding: 1.5rem }
 
+/* Narrow */
 @media (max-width: 44rem) {
   .entrance { grid-template: auto 1fr / 1fr }
   main { align-self: start }

@@ -4,6 +4,7 @@
 .asking { display: contents }
 .due-end { font-variant-numeric: tabular-nums }
 
+/* Narrow */
 @media (max-width: 44rem) {
   .go { flex: 1 }
 }

@@ -22,7 +22,7 @@
 .poll > .left { margin-top: -0.5rem; text-align: start }
 ul { display: flex; flex-wrap: wrap; gap: 0.375rem; padding: 0; list-style: none }
 
-/* In a short window, an open poll's headline and any Hold have to stay in view. */
+/* Short. That's up to 48rem high if it's narrow too, since the heading and the title wrap there. */
 @media (max-height: 40rem), (max-width: 44rem) and (max-height: 48rem) {
   :global(main):has(.poll) { display: flex; flex-direction: column; gap: 0.5rem; padding-top: 0.5rem }
   :global(main):has(.poll) > :global(.not-live), header, .cards { margin-block: 0 }
@@ -32,5 +32,5 @@ ul { display: flex; flex-wrap: wrap; gap: 0.375rem; padding: 0; list-style: none
   .poll > .danger { padding: 0.25rem 0.5rem }
 }
 
-/* On a phone that's on its side, that puts the poll before the heading. */
+/* Sideways. The poll goes before the heading. */
 @media (max-height: 34rem) { :global(main):has(.poll) > :global(.not-live), .cards { order: -1 } }

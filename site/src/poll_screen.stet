@@ -31,7 +31,7 @@ view PollScreen(id: Text, edit log_before: Int? = none) at "/polls/{id}" in Shel
   <title>{@board.title}</title>
   <div class="board">
     // Nothing in here changes size with the answers or the time, so a No button stays put.
-    <div class="top">
+    <div class="top" class.has-cards={not @mine.is_empty()}>
       <Heading board={@board}/>
       if not @mine.is_empty() {
         <div class="cards">

@@ -49,6 +49,7 @@ ul { margin: 0; padding: 0; list-style: none }
 .ends-early::after { right: 0 }
 .starts-late::before { left: 0 }
 
+/* Narrow */
 @media (max-width: 44rem) {
   .timeline { --labels: 0rem; padding-inline: 0.75rem }
   .line { grid-template-columns: minmax(0, 1fr); gap: 0.35rem }

@@ -28,9 +28,10 @@ ul { display: grid; gap: 0.15rem; margin: 0; padding: 0; list-style: none }
 .is-go { border-color: #0f7343; background: #0f7343; color: white }
 .is-go :is(h2, .countdown small) { color: inherit }
 
-/* Otherwise a Hold and a few long names would push the headline off a small screen. */
+/* Even in a roomy window, such as a tablet's, a few long names could wrap off the screen. */
 @media (max-width: 64rem) { h2.long { font-size: 1.0625rem } }
 
+/* Compact. --outlook-room in poll_screen.css goes by these sizes, and by those above. */
 @media (max-width: 44rem), (max-height: 40rem) {
   .verdict { gap: 0.5rem; align-content: start; min-height: 0; padding: 0.5rem 0.75rem }
   .alarm { padding: 0.25rem 0.5rem; font-size: 0.875rem; line-height: 1.25 }
@@ -38,6 +39,7 @@ ul { display: grid; gap: 0.15rem; margin: 0; padding: 0; list-style: none }
   h2.long { font-size: 1rem }
 }
 
+/* Sideways. The panel may have only half of the window's width. */
 @media (max-height: 34rem) {
   .alarm { font-size: 0.8125rem }
   h2 { font-size: 1.25rem }
