@@ -1,17 +1,32 @@
 # All Ready at Once
 
-A launch readiness poll for a balloon telescope, in which every yes expires. A flight director asks the owner of each system whether they're ready. Each says no, or from when until when. The board draws those spans with the window that they share, or else shows whose yes runs out before whose begins. A launch takes time, so each poll has a launch length. The director can record a go only if every yes will outlast the launch, and every screen calls a hold if the go then stops being true. A No that's pressed by mistake can be undone for five minutes.
+This is a web app for the team that launches a balloon telescope. It tells them whether everyone will be ready at the same moment.
 
-SPEC.md is the brief, and NOTES.md has the rules in full.
+A flight director opens a poll, which asks the owner of each system whether they're ready. Each says no, or says yes from one time until another, so every yes runs out. The poll's board draws those spans with the window that they share, or else shows whose yes runs out before whose begins. The director can record a go only if every yes has begun and will outlast the launch. If the go then stops being true, every screen calls a Hold.
 
-## Starting it
+SPEC.md is the brief, and NOTES.md has the rules that aren't given here. All times are in UTC, by the server's clock.
+
+## Trying it: from an empty server to a go and a Hold
+In this example Dee directs, and Wen owns the weather. One person can play both. A browser's tabs share a sign-in, so use an ordinary window for Dee, and a private window or another browser for Wen.
+
+Build the server, and start it in a terminal that you can watch:
 
     stet build
     SMTP=log ADMIN_NAME=Dee ADMIN_EMAIL=dee@example.com ADMIN_PASSWORD=a-long-password tmp/main
 
-Sign in at http://127.0.0.1:8080, invite the owners on the Team screen, and open a poll. With `SMTP=log`, each invitation's link is printed and not mailed. The server also starts with no settings, but has no accounts then. Admins can demote or disable each other.
+That makes Dee an admin, who can do all that a flight director can. `SMTP=log` prints each mail in the terminal, and doesn't send it.
 
-To work on it, use `stet run --watch`, `stet test` and `stet prove`. The first two need Node 22.15 or later, and some tests need Chromium.
+1. **Dee signs in.** Open http://127.0.0.1:8080, and sign in as dee@example.com with the password `a-long-password`.
+2. **Dee invites Wen,** since nobody can join by themselves. Press Team, enter the name Wen and the email wen@example.com, and press Invite.
+3. **Wen gets in.** Her mail is in the terminal, with a link that starts `http://127.0.0.1:8080/reset#`. Open the whole link in her window, enter `another-long-password`, and press Set password. Then press Sign in with it, and sign in as wen@example.com.
+4. **Dee opens a poll.** Press Polls, and then Open a poll. Enter the title Attempt 1 and a launch length of 20. Remove the first three systems with their × buttons, choose Wen as Weather's owner, and press Open the poll. The board says "Waiting for Weather".
+5. **Wen says yes.** In her window, press Attempt 1 and then Yes…, For 1 h and Send yes. Both boards say "All ready now".
+6. **Dee records a go.** Press Record go, and confirm it with Go for launch. Both boards say "Go for launch", and count down to the end of Wen's yes.
+7. **Wen calls it off.** Press No in her window. Both boards show a red Hold, and say "No from Weather".
+
+Wen now has five minutes to press Undo, which puts back her yes, though a launch then takes a new go. Dee ends the attempt with Close the poll…, as launched or as scrubbed.
+
+Ctrl-C stops the server. It keeps everything in the folder data/, so remove that to try again from nothing.
 
 ## Limits that could surprise you
 - **Check a typed time's day.** With no day picked, it's the first such time since 8 hours ago, or for an end, since 8 hours before a start that's to come. So at 09:20, "05:00 to 11:00" is today's and counts as ready now, even if tomorrow's was meant.
@@ -28,53 +43,54 @@ To work on it, use `stet run --watch`, `stet test` and `stet prove`. The first t
 - **Apart from No, a press that's repeated after a lost reply can be taken for the first.** So a second Disable may save nothing, though the page says so.
 
 ## What's proved
-A launch's *due end* is its go's time plus the poll's launch length. A yes is *struck* when it's taken off the board because its owner was disabled. A screen is *up to date* if it has the latest change to the system or poll that it acts on.
+Stet's compiler proves these promises for every input, within the limits under "Where the proofs stop":
+- **Only a system's owner answers for it.** Once they have, nobody else can take the system or lift their no.
+- **A go needs everyone.** Only the poll's director records one, and only while every system's latest yes has begun and will outlast the launch.
+- **A no always counts.** The server never refuses an owner's no in an open poll, and no go stands after it.
+- **A screen doesn't say go by mistake.** Its headline is "Go for launch" only while the go stands on a board that's at most 15 seconds old. Once an open poll's go has ended, it has a Hold.
+- **The record is true.** Every change to a poll is logged, the log is never edited, and a closed poll never changes.
 
-These hold for every change that the server saves, including any kind that's added later:
-- Only a system's owner gives an answer for it, and only its owner's answer lifts a no.
-- A yes or an Undo is only saved if its sender's screen was up to date.
-- An Undo puts back exactly the yes that the no replaced, with its note. It's only saved less than five minutes after that no, and before that yes runs out. No later no or other change restarts the five minutes, or changes which yes comes back. A handover ends the Undo.
-- The server never uses the calls by which staff could set someone's password or address.
-- Nobody is disabled without their yeses that have time left being struck from open polls, including any that Undo could still put back.
-- A yes that has run out stays on the board as it is, until its owner answers again or hands the system over.
-- Only a poll's director records a go, and only while the server's time lies inside every system's latest saved span.
-- A change to the systems withdraws a go, unless all of them were ready just before it and still are.
-- No go is recorded, or is left standing, unless every system's yes lasts beyond its due end.
-- Only the director of an open poll changes its launch length.
-- A poll has 1 to 40 systems, and none is ever dropped.
-- Only its owner hands over a system that has an answer or a struck yes. A yes doesn't go with it, and a no never goes to someone who has only been invited.
-- No account can make someone else's system its own, or get to answer for it without another account's help.
-- Once an owner has answered, nothing that others do in that poll takes their system, lifts their no, or gets a go at a time for which they didn't say yes.
-- No poll is opened while another is open.
-- Only a flight director takes charge of a poll. Only its director closes it, and it then never changes.
-- A withdrawn go records when it ended, whether it had run out first, and its launch length at the time. That's never rewritten. A closed poll records how its last go ended, or nothing if that still stood.
-- Each change to a poll adds one log entry, which says who, when and just what changed. That includes both owners in a handover, the old and new launch lengths, and when a go that it withdraws had run out. Nothing else is logged, and no entry is ever edited.
+The next three sections say exactly what's proved. A launch's *due end* is its go's time plus the poll's launch length. A yes is *struck* when it's taken off the board because its owner was disabled. A screen is *up to date* if it has the latest change to the system or poll that it acts on.
 
-These hold for the calls that the server has today, once it carries one out:
-- An owner's no in an open poll is never refused, and leaves no go standing. Their yes is accepted exactly when its times are allowed and their screen is up to date. Either is saved with the answer and the note that were sent.
-- An Undo is accepted exactly when it's from the owner's up-to-date screen, in an open poll, for a no that still has a yes behind it, and in time. It leaves no go standing.
-- A go is accepted and saved exactly when it's from the director's up-to-date screen, the poll is open, no go stands, and all are ready and will still be at the due end.
-- A launch length from 0 to 720 is accepted and saved exactly when it's from the director's up-to-date screen, and the poll is open. Saving the same length leaves the poll as it was.
-- The list of polls has every open one.
-- A board that's sent to a page has its poll's answers and launch length as they're saved, its go's due end and how that go ended, and whether the poll is closed. An open one says when it was read. Its names and notes are only tested.
-- A board marks as the user's own exactly the systems that they own, and as left by someone else exactly the answers that their owner didn't give.
-- A board has the times that Undo would put back, and when the offer ends, for just the user's own noes in an open poll that have a yes behind them.
-- A page is sent at most 500 lines of a log at a time.
+### For every change that the server saves
+These also cover any kind of change that's added later.
 
-These hold for what a page works out, from any board at any time:
-- The headline is "Go for launch" exactly when a go stands in an open poll, the screen is live, and its board is at most 15 seconds old. Its countdown ends just when the first yes does. If the go stands but the screen isn't live or the board is older, it calls no go and has no countdown. An open poll whose go no longer stands gets a "Hold".
-- The home screen asks for an answer for exactly those of the user's systems that have no answer of their own in force, as after they're handed another's no.
-- The window is exactly the moments at which every system's yes holds. That's the span which the outlook gives, and which a go logs.
-- There's a clash exactly when one yes runs out by the time that another begins. If everyone has said yes, there's either a window or a clash.
-- The outlook is the first of these to apply: a no, a clash, a yes that has run out, a window that's too short, or a wait for an answer. If none does, a go is possible now or as the window opens. With a length of 0, no window is too short.
-- A yes is short exactly when it wouldn't outlast the earliest launch, which starts now, or at the yeses' latest start if that's later. The end that it needs is the first whole minute that would, for any launch from 1970 to about the year 10,000.
-- A go is offered exactly when none stands, every system is ready, and every yes will outlast a launch from now. The countdown then ends just when that stops being so.
-- The timeline is given a deadline exactly when the poll is open, no go stands, and one is possible now or later. A go is possible at just those moments of the window that are before it.
+**Polls.** No poll is opened while another is open. A poll has 1 to 40 systems, and none is ever dropped. Only a flight director takes charge of a poll. Only its director changes its launch length or closes it, and once closed it never changes.
+
+**Answers.** Only a system's owner answers for it, and only their answer lifts a no. A yes or an Undo is only saved from an up-to-date screen. A yes that has run out stays as it is, until its owner answers again or hands the system over.
+
+**Undo.** It puts back exactly the yes that the no replaced, with its note, less than five minutes after that no and before that yes runs out. No later no or other change restarts the five minutes, or changes which yes comes back. A handover ends the Undo.
+
+**Handovers.** Only its owner hands over a system that has an answer or a struck yes. A yes doesn't go with it, and a no never goes to someone who has only been invited. No account can make someone else's system its own, or get to answer for it without another account's help. Once an owner has answered, nothing that others do in that poll takes their system, lifts their no, or gets a go at a time for which they didn't say yes.
+
+**Accounts.** Disabling someone strikes their yeses that have time left from open polls, including any that Undo could still put back. The server never uses the calls by which staff could set someone's password or address.
+
+**Goes.** Only a poll's director records a go, and only while the server's time lies inside every system's latest saved span. No go is recorded, or is left standing, unless every yes lasts beyond its due end. A change to the systems withdraws a go, unless all were ready just before it and still are.
+
+**The record.** Each change to a poll adds one log entry, which says who, when and just what changed. That includes both owners in a handover, the old and new launch lengths, and when a go that it withdraws had run out. Nothing else is logged, and no entry is edited. A withdrawn go records for good when it ended, whether it had run out first, and its launch length at the time. A closed poll records how its last go ended, or nothing if that still stood.
+
+### For today's calls, once the server carries one out
+**An owner's calls.** In an open poll, their no is never refused, and their yes is accepted exactly when its times are allowed and their screen is up to date. Either is saved with the answer and the note that were sent. Their Undo is accepted exactly when their screen is up to date, the no still has a yes behind it, and it's in time. Neither a no nor an Undo leaves a go standing.
+
+**The director's calls.** A go or a launch length has to come from the director's up-to-date screen, in an open poll. A go is then saved exactly when none stands, and all are ready and will still be at the due end. Any length from 0 to 720 is then saved, and the same length leaves the poll as it was.
+
+**What a page is sent.** The list of polls has every open one, and a log comes at most 500 lines at a time. A board has its poll's answers and launch length as they're saved, its go's due end and how that go ended, and whether the poll is closed. An open one says when it was read. It marks exactly the systems that the user owns, and the answers that their owner didn't give. It has Undo's times for just the user's own noes in an open poll that have a yes behind them. Its names and notes are only tested.
+
+### For what a page works out, from any board at any time
+**Go or Hold.** The headline is "Go for launch" exactly when a go stands in an open poll, the screen is live, and its board is at most 15 seconds old. Its countdown ends just when the first yes does. If the go stands but the screen can't confirm that, there's no countdown. An open poll whose go no longer stands gets a "Hold".
+
+**The window.** It's exactly the moments at which every system's yes holds, and it's the span that the outlook gives and a go logs. There's a clash exactly when one yes runs out by the time that another begins. If everyone has said yes, there's either a window or a clash.
+
+**The outlook.** It's the first of these to apply: a no, a clash, a yes that has run out, a window that's too short, or a wait for an answer. If none does, a go is possible now or as the window opens. With a length of 0, no window is too short. A yes is short exactly when it wouldn't outlast the earliest launch, which starts now, or at the yeses' latest start if that's later. The end that it needs is the first whole minute that would, for any launch from 1970 to about the year 10,000.
+
+**The next go.** One is offered exactly when none stands, every system is ready, and every yes will outlast a launch from now. The countdown then ends just when that stops being so. The timeline is given a deadline exactly when the poll is open, no go stands, and one is possible now or later. A go is possible at just those moments of the window that are before it.
+
+**The home screen.** It asks for an answer for exactly those of the user's systems that have no answer of their own in force, as after they're handed another's no.
 
 ### Where the proofs stop
 - **It isn't proved that a press on No reaches the server, or that its owner is warned if it doesn't.** Both are only tested.
 - Of a screen's words, only "Go for launch" and "Hold" are proved to be the right ones. The other headlines, and showing and enabling Record go and Undo, are only tested. So are keeping a screen's board and clock fresh, and telling the server truly which change it last showed.
-- They're about accounts, and not people. An owner who hasn't answered yet can be replaced, so a director can invite a second account of their own, hand it the system and answer from it. NOTES.md has two other ways, which need a teammate.
+- They're about accounts, and not people. An owner who hasn't answered yet can be replaced, so a director can invite a second account of their own, hand it the system and answer from it. A teammate can also be handed the system and hand it on to the director, or take over the poll and do that. Each step is logged, and the owner's board tells them.
 - A no binds only its own poll.
 - They trust Stet's own store and sign-in, including that a disabled account can't call. A call can still fail for a full disk or a crash.
 - They're about the changes that this build makes. Rows that an earlier one saved aren't checked again. So close any open poll before you upgrade: if an early build struck a yes there, its director could still move that system.
@@ -86,29 +102,26 @@ These hold for what a page works out, from any board at any time:
 - A name that a board or a log shows never changes. Finding which those are is only tested.
 
 ## What's only tested
-- That a rightful opening, handover, takeover, added system or closing is accepted, and saved as it was sent. That a go survives any change that leaves everyone ready beyond its due end.
-- That a poll opens with the length that was sent, and that a length outside 0 to 720 is refused.
-- Which yeses the board, a card and a refusal name as clashing or short, and the fold. The yes form's preview, including whether a yes would withdraw the go.
-- That a yes ended by disabling its owner says so, that one which had run out still says that, and that a Hold is left out of what's grayed. Its color was only checked in pictures.
-- Telling a replaced owner who moved their system, and whom the handover form offers.
-- Refusing a handover or a close from an old screen, and a second system with the same name.
-- Which names look the same. Letters from different alphabets never do.
-- Who may invite, disable and give roles.
-- That a visitor sees nothing, and that crew can't learn email addresses, even from a refusal. No table is private, since the whole team may see every row.
-- Races, lost replies, crashes, restarts, and starting on an earlier build's data. Generated runs of answers, Undos, handovers, goes, launch lengths and disablings are also compared with a plain model.
-- The words in which the closing form, a summary and the timeline give a go's end, and when the timeline draws a go grey. The grey itself was only checked in pictures.
-- The reason that a refused Undo gives.
-- That each press on No saves one no on a working connection, after drawn faults and outages.
-- Which day a typed time gets, which is compared with a plain model, and the preview of an end that has passed.
-- That a right-to-left name is isolated on each screen and in refusals. How that's drawn is measured for a timeline's row, and was otherwise only checked in pictures.
-- That a card says when its no is being sent or isn't confirmed, and for how long. It's proved only that the page notes each no that it sends, and not each press.
-- That No buttons stay put, that Undo is clear of them, and that the headline, a Hold and the first No are in view. That's measured in Chromium, in windows from the least sizes up, with and without a touch screen.
-- The rest of what the page shows: its other words, the log's words, its drawing, which is measured against its own ruler, and its clock.
+**Accounts and privacy.** Tests cover who may invite, disable and give roles, and which names look the same. Letters from different alphabets never do. They check that nobody joins uninvited, that a visitor sees nothing, and that crew can't learn email addresses, even from a refusal. No table is private, since the whole team may see every row.
+
+**The other calls.** Tests check that a rightful opening, handover, takeover, added system or closing is accepted and saved as it was sent, and that a go survives any change that leaves everyone ready beyond its due end. They check the refusal of a length outside 0 to 720, of a handover or a close from an old screen, and of a second system with the same name.
+
+**Things going wrong.** Tests try races, lost replies, crashes, restarts, and starting on an earlier build's data. Generated runs of answers, Undos, handovers, goes, launch lengths and disablings are compared with a plain model.
+
+**Pressing No.** Tests check that each press saves one no on a working connection, after generated faults and outages. They check that a card says when its no is being sent or isn't confirmed, and for how long. It's proved only that the page notes each no that it sends, and not each press.
+
+**The forms.** The day that a typed time gets is compared with a plain model. Tests read the yes form's preview, including whether the yes would withdraw the go or has already ended, and whom the handover form offers.
+
+**The words.** Tests read back the screens, the log and the refusals. That covers which yeses they name as clashing, short, struck or run out, which lines are folded away, how a go ended, why an Undo was refused, who moved a replaced owner's system, and the clock. They also check that a right-to-left name is isolated everywhere.
+
+**The drawing.** Chromium measures that No buttons stay put, that Undo is clear of them, and that the headline, a Hold and the first No are in view. It does so in windows from the least sizes up, with and without a touch screen. It also measures the timeline against its own ruler, and a row that has a right-to-left name. Tests check when a go is drawn grey and that a Hold never is, but the colors themselves were only checked in pictures.
 
 ## The code
 - share/ has the arithmetic of spans, answers and launches, which both sides use.
-- src/ is the server. Start with model.stet for the data, poll_rules.stet, log_rules.stet and state.stet for the rules, and access.stet for who may do what.
+- src/ is the server. Start with model.stet for the data, state.stet and then rules/ for the rules, and access.stet for who may do what.
 - site/src/ is the page. Start with poll_screen.stet.
+
+To work on it, read AGENTS.md, and use `stet run --watch`, `stet test` and `stet prove`. The first two need Node 22.15 or later, and some tests need Chromium. The server also starts with no settings, but has no accounts then.
 
 Some of Stet's parts nearly fit, and were left out:
 - widgets/range_slider, since owners have exact times to give, which may be days apart.
