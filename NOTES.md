@@ -54,7 +54,7 @@ These are the ones that neither SPEC.md nor README.md gives.
 - The refusal to open a poll names the open one, and the page says so in place of the form.
 - The director can add a system at any time, and may own one from its start.
 - Any flight director can take over an open poll without its director's consent. A go that stands goes on standing.
-- A poll can be closed as launched once it has had any go, since a launch is entered after the fact.
+- A go doesn't end the poll, which stays open until its director closes it. It can be closed as launched once it has had any go, since a launch is entered after the fact.
 - The log is shown, searched and sorted 500 entries at a time.
 
 ### A yes and its form

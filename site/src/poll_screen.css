@@ -16,7 +16,7 @@ hgroup { display: flex; flex: 1 1 24rem; flex-flow: row wrap; gap: 0.15rem 0.75r
 
 .has-cards {
   --outlook-room: 16rem; /* for all of those at full size */
-  --first-card-room: 11rem; /* for the heading and the first No, however short the window is */
+  --first-card-room: 11rem; /* for a one-line heading and a card, however short the window is */
   max-height: max(var(--first-card-room), 100svh - var(--look-bars) - var(--outlook-room));
 }
 
